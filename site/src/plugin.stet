@@ -1,0 +1,40 @@
+// What a plugin adds to the menus, and where it asks for each thing to go. The editor describes its
+// own menus in the same way.
+import unicode
+
+pub const editor_id = "editor"
+
+pub type Relation = inside | after | before
+
+// The anchor is an item's id, such as "editor.save". No item has to have that id.
+pub data Request { relation: Relation, anchor: Text }
+
+pub type Kind = command | menu | divider
+
+pub data Item {
+  id: Text,
+  label: Text,
+  // The key that picks the item while its menu is open, as a capital.
+  letter: Char? = none,
+  kind: Kind = :command,
+  place: List<Request> = [],
+}
+
+pub data Plugin { id: Text, name: Text, items: List<Item> }
+
+pub fn Request.text(self) -> Text { "{@relation.name} {@anchor}" }
+
+// Every id begins with its plugin's, so even a missing anchor says who should have supplied it.
+pub fn owner_of(id: Str) -> Str { id.cut('.').0 }
+
+pub fn Item.is_built_in(self) -> Bool { owner_of(@id) == editor_id }
+
+// Returns the keys that could pick an item with this label, as capitals, in the label's order.
+pub fn letters_in(label: Str) -> List<Char> {
+  var letters = List<Char>()
+  for char in label.chars {
+    if unicode.is_letter(char) or char.is_digit() { letters.push_unique(unicode.upper_char(char)) }
+  }
+
+  letters
+}
