@@ -1,0 +1,134 @@
+// Merges the editor's menus with its plugins'. The page's three rules are claimed here.
+import ./plugin { Item, Plugin }
+import ./rulings { Ask, Home, Ruling, are_asked, is_outline, is_true }
+import ./seating
+
+pub type Layout {
+  pub readonly items: List<Item>,
+  pub readonly homes: List<Home>,
+  pub readonly rulings: List<Ruling>,
+  depths: List<Size>,
+  ranks: List<Size>,
+}
+  // Every item has one home, which can be reached from the bar or the fallback group.
+  claim is_outline(@items, @homes, @depths) and @ranks.size == @items.size
+  // Every request has a ruling, and every ruling is true.
+  claim every asker, item in @items {
+    every request in item.place {
+      any ruling in @rulings { ruling.ask == Ask { asker, request } }
+    }
+  }
+  claim every ruling in @rulings { is_true(ruling, @items, @homes, @ranks) }
+
+// The editor is heard first, and then the plugins in the order of their ids.
+pub fn merge(editor: Plugin, plugins: [Plugin]) -> Layout {
+  claim result.items == editor.items + by_id(plugins).flat_map(one => one.items)
+  claim identical(result, lay_out(result.items))
+
+  // No item is lost, repeated or made up.
+  claim every item: Item {
+    result.items.count_of(item)
+      == editor.items.count_of(item) + plugins.sum(one => one.items.count_of(item))
+  }
+
+  in_order = by_id(plugins)
+  added = in_order.flat_map(one => one.items)
+  prove every item: Item {
+    added.count_of(item) == plugins.sum(one => one.items.count_of(item))
+  } by {
+    counts_add_up(in_order, item)
+    permutation_sum(in_order, plugins, one => one.items.count_of(item))
+  }
+
+  lay_out(editor.items + added)
+}
+
+fn by_id(plugins: [Plugin]) -> List<Plugin> { plugins.sorted_by(one => one.id) }
+
+pub proof fn load_order_is_ignored(editor: Plugin, loaded: [Plugin], reloaded: [Plugin]) {
+  require is_permutation(loaded, reloaded)
+  require every a in loaded {
+    every b in loaded { a.id != b.id or a == b }
+  }
+
+  claim if merge(editor, loaded) returns first {
+    if merge(editor, reloaded) returns second { identical(first, second) }
+  }
+
+  prove by_id(loaded) == by_id(reloaded)
+}
+
+proof fn counts_add_up(plugins: [Plugin], item: Item) {
+  claim plugins.flat_map(one => one.items).count_of(item)
+    == plugins.sum(one => one.items.count_of(item))
+
+  if plugins.size > 0 { counts_add_up(plugins[..plugins.size - 1], item) }
+}
+
+fn lay_out(take items: List<Item>) -> Layout {
+  claim result.items == old items
+
+  asks = asks_of(items)
+  nesting = rulings.nest(items, asks.filter(ask => ask.request.relation == :inside))
+  start = seating.starting_ranks(items, nesting.homes)
+  for_order = asks.filter(ask => ask.request.relation != :inside)
+  arranged = rulings.arrange(items, nesting.homes, for_order, start)
+  Layout {
+    items,
+    homes: nesting.homes,
+    rulings: nesting.rulings + arranged.rulings,
+    depths: nesting.depths,
+    ranks: arranged.ranks,
+  }
+}
+
+fn asks_of(items: [Item]) -> List<Ask> {
+  claim are_asked(result, items)
+  claim every asker, item in items {
+    every request in item.place { result.has(Ask { asker, request }) }
+  }
+
+  var asks = List<Ask>()
+  for asker, item in items {
+    asks.append(item.place.map(request => Ask { asker, request }))
+  }
+
+  asks
+}
+
+// Returns the items in one home, from top to bottom.
+pub fn Layout.rows(self, home: Home) -> List<Size> {
+  claim every index, its_home in @homes { result.count_of(index) == Int(its_home == home) }
+  claim every index in result { index < @items.size }
+  claim every i, a in result {
+    every j, b in result {
+      if @ranks[a] < @ranks[b] { i < j }
+    }
+  }
+
+  var rows = List<Size>()
+  for index, its_home in @homes {
+    invariant every other: Size {
+      rows.count_of(other) == Int(other < index and @homes[other] == home)
+    }
+
+    if its_home == home { rows.push(index) }
+  }
+
+  rows.sorted_by(index => @ranks[index])
+}
+
+pub fn Layout.find(self, id: Str) -> Size? { rulings.index_of(@items, id) }
+
+pub fn Layout.ids_in(self, home: Home) -> List<Text> { @rows(home).map(index => @items[index].id) }
+
+// Returns the menus that lead to a home, from the innermost outward.
+pub fn Layout.menus_around(self, home: Home) -> List<Size> {
+  var menus = List<Size>(), current = home
+  while current is :menu(menu) {
+    menus.push(menu)
+    current = @homes[menu]
+  }
+
+  menus
+}
