@@ -1,0 +1,23 @@
+// The editor and the plugins that the page starts with. They're all made up, and so are their
+// mistakes.
+import ./manifest
+import ./plugin { Plugin }
+
+const editor_text: Str = embed "samples/editor.json"
+const wordsmith_text: Str = embed "samples/wordsmith.json"
+const git_text: Str = embed "samples/git.json"
+const markdown_text: Str = embed "samples/markdown.json"
+const lint_text: Str = embed "samples/lint.json"
+const format_text: Str = embed "samples/format.json"
+const snippets_text: Str = embed "samples/snippets.json"
+const cloud_text: Str = embed "samples/cloud.json"
+
+pub const editor = read(editor_text)
+pub const wordsmith = read(wordsmith_text)
+
+pub const others =
+  [git_text, markdown_text, lint_text, format_text, snippets_text, cloud_text].map(read)
+
+fn read(text: Str) -> Plugin {
+  manifest.read(text) catch _ { panic("a sample can't be read") }
+}
