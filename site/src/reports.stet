@@ -1,0 +1,158 @@
+// Puts findings into words.
+import ./findings { Finding }
+import ./layout { Layout }
+import ./ordering { Link }
+import ./plugin { Item, Plugin, Request, owner_of }
+import ./rulings { Home, Ruling }
+
+pub const fallback_name = "More Commands"
+
+pub table Topic  | title: Str {
+  no_menu        | "No menu"
+  contradiction  | "Contradiction"
+  missing_anchor | "Missing anchor"
+  wrong_menu     | "Different menus"
+  letter_clash   | "Letter clash"
+}
+
+// One of the requests that stands in the way, and the id of the plugin that made it.
+pub data Cause { owner: Text, text: Text }
+
+pub data Report {
+  topic: Topic,
+  headline: Text,
+  detail: Text,
+  causes: List<Cause> = [],
+  // The ids of the items involved, beginning with the one that it's about.
+  parties: List<Text> = [],
+  request: Request? = none,
+  is_harmless: Bool = false,
+}
+
+pub fn Report.involves(self, plugin_id: Str) -> Bool {
+  @parties.any(id => owner_of(id) == plugin_id)
+}
+
+// `known` has the editor and every plugin, whether it's on or off.
+pub fn explain(finding: Finding, menus: Layout, known: [Plugin]) -> Report {
+  report = match finding {
+    :refused(ruling) => Report {
+      ..explain_refusal(ruling, menus, known),
+      request: ruling.ask.request,
+    }
+    :unplaced(index) => Report {
+      topic: :no_menu,
+      headline: "{quoted(menus.items[index])} doesn't ask for a menu",
+      detail: "So it waits in {fallback_name}.",
+    }
+    :clash(indexes) => Report {
+      topic: :letter_clash,
+      headline: "{listed(indexes.map(index => quoted(menus.items[index])))} share the letter "
+        + "{menus.items[indexes[0]].letter else panic("a clash has a letter")}",
+      detail: "In {path_of(menus.homes[indexes[0]], menus)}, that key no longer picks one item.",
+    }
+  }
+
+  parties = finding.parties().map(index => menus.items[index].id)
+  Report { ..report, parties, is_harmless: finding.is_harmless(menus) }
+}
+
+fn explain_refusal(ruling: Ruling, menus: Layout, known: [Plugin]) -> Report {
+  (asker, request) = (ruling.ask.asker, ruling.ask.request)
+  name = quoted(menus.items[asker])
+  anchor = menus.find(request.anchor) else {
+    detail = why_missing(request.anchor, known)
+    return Report { topic: :missing_anchor, headline: "{name} can't go {request.text()}", detail }
+  }
+
+  anchor_name = quoted(menus.items[anchor])
+  headline = "{name} can't go {request.relation.name} {anchor_name}"
+  match ruling.verdict {
+    :not_a_menu => Report { topic: :missing_anchor, headline, detail: "That isn't a menu." }
+    :outranked => {
+      detail = "It can be in only one menu, and an earlier choice was granted."
+      Report { topic: :wrong_menu, headline, detail, causes: [why_there(asker, menus, known)] }
+    }
+    :elsewhere => {
+      causes = [asker, anchor].map(index => why_there(index, menus, known))
+      Report { topic: :wrong_menu, headline, detail: "They aren't in the same menu.", causes }
+    }
+    :contradicted([]) => Report { topic: :contradiction, headline, detail: "It names itself." }
+    :contradicted(chain) => {
+      detail = "That would close a loop with what was asked first."
+      Report { topic: :contradiction, headline, detail, causes: spell_out(chain, menus, known) }
+    }
+    :honored | :missing => panic("only a refusal with an anchor gets here")
+  }
+}
+
+fn why_missing(id: Str, known: [Plugin]) -> Text {
+  owner =
+    known.first_where(one => one.id == owner_of(id)) else return "No loaded plugin has that id."
+  item = owner.items.first_where(item => item.id == id) else return "{owner.name} has no such item."
+  "That's {quoted(item)}, and {owner.name} is off."
+}
+
+fn why_there(index: Size, menus: Layout, known: [Plugin]) -> Cause {
+  if menus.homes[index] is :menu(anchor) {
+    return cause_of(Link { asker: index, relation: :inside, anchor }, menus, known)
+  }
+
+  item = menus.items[index]
+  Cause {
+    owner: owner_of(item.id),
+    text: "{quoted(item)} is in {path_of(menus.homes[index], menus)}",
+  }
+}
+
+// The editor puts each of its items after the last, so a run of its requests is told as one.
+pub fn shortened(chain: [Link], menus: Layout) -> List<Link> {
+  var short = List<Link>()
+  for link in chain {
+    if edit short.last() is some(last)
+        and menus.items[last.asker].is_built_in()
+        and menus.items[link.asker].is_built_in() {
+      last.asker = link.asker
+    } else {
+      short.push(link)
+    }
+  }
+
+  short
+}
+
+fn spell_out(chain: [Link], menus: Layout, known: [Plugin]) -> List<Cause> {
+  shortened(chain, menus).map(link => cause_of(link, menus, known))
+}
+
+fn cause_of(link: Link, menus: Layout, known: [Plugin]) -> Cause {
+  (asker, anchor) = (menus.items[link.asker], menus.items[link.anchor])
+  wish = "{quoted(asker)} {link.relation.name} {quoted(anchor)}"
+  Cause { owner: owner_of(asker.id), text: "{owner_name(asker.id, known)} puts {wish}" }
+}
+
+pub fn owner_name(id: Str, known: [Plugin]) -> Text {
+  known.first_where(one => one.id == owner_of(id))?.name else owner_of(id)
+}
+
+// A divider's label describes it, and is never shown in a menu, so it gets no quotes.
+pub fn quoted(item: Item) -> Text {
+  if item.kind == :divider { item.label } else { "“{item.label}”" }
+}
+
+pub fn path_of(home: Home, menus: Layout) -> Text {
+  if home == :bar { return "the menu bar" }
+  around = menus.menus_around(home)
+  var names = around.map(menu => menus.items[menu].label)
+  if home == :fallback or around.any(menu => menus.homes[menu] == :fallback) {
+    names.push(fallback_name)
+  }
+
+  names.reversed().join(" › ")
+}
+
+// Joins words as in "A, B and C".
+pub fn listed(words: [Text]) -> Text {
+  if words.size < 2 { return words.join("") }
+  "{words[..words.size - 1].join(", ")} and {words[words.size - 1]}"
+}
