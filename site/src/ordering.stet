@@ -14,8 +14,6 @@ pub fn Link.lower(self) -> Size {
   if @relation == :before { @anchor } else { @asker }
 }
 
-fn Link.flipped(self) -> Link { Link { asker: @anchor, relation: @relation, anchor: @asker } }
-
 // Whether the links, joined end to end, lead down from `top` to `bottom`.
 pub spec fn leads_down(chain: [Link], top: Int, bottom: Int) -> Bool {
   if chain.is_empty() { return top == bottom }
@@ -49,19 +47,43 @@ pub fn Ordering.hear(edit self, link: Link) -> List<Link>? {
     below = chains_from(link.lower(), @granted)
     if below.get(link.upper()) is some(chain) { return chain }
 
-    // The item that asked is the one that moves, along with whatever has to stay beyond it.
-    if link.relation == :before {
-      above = chains_from(link.asker, @granted.map(other => other.flipped()))
-      is_carried = List.filled_by(@ranks.size, item => above.has(item) and not below.has(item))
-      @ranks = raised(@ranks, is_carried, @ranks[link.anchor])
-    } else {
-      is_carried = List.filled_by(@ranks.size, item => below.has(item))
-      @ranks = lowered(@ranks, is_carried, @ranks[link.anchor])
-    }
+    is_carried = List.filled_by(@ranks.size, item => below.has(item))
+    @ranks = lowered(@ranks, is_carried, @ranks[link.upper()])
   }
 
   @granted.push(link)
   none
+}
+
+// Goes back to the preferred order, as far as the granted links allow. The ranks then depend only
+// on what was granted, and not on the moves that were made to grant it.
+pub fn Ordering.settle(edit self, preferred: [Size]) {
+  claim @granted == old @granted and @ranks.size == old @ranks.size
+
+  // The ranks that we have are proved to keep every link, so new ones are taken only if they do
+  // too.
+  ranks = ranks_nearest(preferred, @granted)
+  if ranks.size == @ranks.size and @granted.all(link => ranks[link.upper()] < ranks[link.lower()]) {
+    @ranks = ranks
+  }
+}
+
+// Each rank goes to the most preferred item that has nothing left to wait for.
+fn ranks_nearest(preferred: [Size], links: [Link]) -> List<Size> {
+  var waits_for = List.filled(preferred.size, 0)
+  for link in links { waits_for[link.lower()] += 1 }
+
+  var queue = preferred.sorted_indexes((a, b) => a < b)
+  var ranks = List.filled(preferred.size, Size(0))
+  while queue.find_where(item => waits_for[item] == 0) is some(position) {
+    ranks[queue[position]] = preferred.size - queue.size
+    next = queue.remove(position)
+    for link in links {
+      if link.upper() == next { waits_for[link.lower()] -= 1 }
+    }
+  }
+
+  ranks
 }
 
 // Finds `top` and every item that the links hold below it, each with a chain that leads there.
@@ -95,14 +117,6 @@ fn lowered(ranks: [Size], is_carried: [Bool], limit: Size) -> List<Size> {
   ranked(List.filled_by(ranks.size, item => {
     rank = ranks[item]
     if is_carried[item] and rank <= limit { (limit, 1, rank) } else { (rank, 0, rank) }
-  }))
-}
-
-// Moves the carried items that are at `limit` or below it to just above it.
-fn raised(ranks: [Size], is_carried: [Bool], limit: Size) -> List<Size> {
-  ranked(List.filled_by(ranks.size, item => {
-    rank = ranks[item]
-    if is_carried[item] and rank >= limit { (limit, -1, rank) } else { (rank, 0, rank) }
   }))
 }
 

@@ -4,14 +4,14 @@ fn in_order(ordering: Ordering) -> List<Int> {
 
 fn ask(asker: Size, relation: Relation, anchor: Size) -> Link { Link { asker, relation, anchor } }
 
-test "the item that asks moves, and no further than it has to" {
-  var ordering = Ordering([0, 1, 2, 3, 4])
-  expect ordering.hear(ask(0, :after, 2)) is none
-  expect in_order(ordering) == [1, 2, 0, 3, 4]
-  expect ordering.hear(ask(4, :before, 2)) is none
-  expect in_order(ordering) == [1, 4, 2, 0, 3]
-  expect ordering.hear(ask(3, :after, 1)) is none
-  expect in_order(ordering) == [1, 4, 2, 0, 3]
+test "once settled, an item has waited only for those that must be above it" {
+  links = [ask(0, :after, 2), ask(1, :after, 2), ask(4, :before, 3)]
+  for heard in [links.list(), links.reversed()] {
+    var ordering = Ordering([0, 1, 2, 3, 4])
+    for link in heard { expect ordering.hear(link) is none }
+    ordering.settle([0, 1, 2, 3, 4])
+    expect in_order(ordering) == [2, 0, 1, 4, 3]
+  }
 }
 
 test "an item carries along those that have to stay beyond it" {

@@ -125,7 +125,7 @@ pub fn nest(items: [Item], asks: [Ask]) -> Nesting {
 pub data Arrangement { ranks: List<Size>, rulings: List<Ruling> }
 
 // Moves items from the ranks that they start with until each request that can be met has been.
-pub fn arrange(items: [Item], homes: [Home], asks: [Ask], take start: List<Size>) -> Arrangement {
+pub fn arrange(items: [Item], homes: [Home], asks: [Ask], start: [Size]) -> Arrangement {
   proved require are_asked(asks, items) and every ask in asks { ask.request.relation != :inside }
   require homes.size == items.size and start.size == items.size
   claim result.ranks.size == items.size
@@ -157,6 +157,7 @@ pub fn arrange(items: [Item], homes: [Home], asks: [Ask], take start: List<Size>
     rulings.push(Ruling { ask, verdict })
   }
 
+  order.settle(start)
   Arrangement { ranks: order.ranks, rulings }
 }
 

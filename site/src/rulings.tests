@@ -41,7 +41,7 @@ test "an item can only be beside one in the same menu" {
     ask(3, :after, "a.menu"),
   ]
   arranged = arrange(asking(asks), [:bar, :fallback, :fallback, :fallback], asks, [0, 1, 2, 3])
-  expect arranged.ranks == [0, 2, 3, 1]
+  expect arranged.ranks == [0, 3, 1, 2]
   expect arranged.rulings.map(ruling => ruling.verdict) == [
     :honored,
     :elsewhere,
