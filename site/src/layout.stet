@@ -120,6 +120,8 @@ pub fn Layout.rows(self, home: Home) -> List<Size> {
 
 pub fn Layout.find(self, id: Str) -> Size? { rulings.index_of(@items, id) }
 
+pub fn Layout.items_in(self, home: Home) -> List<Item> { @rows(home).map(index => @items[index]) }
+
 pub fn Layout.ids_in(self, home: Home) -> List<Text> { @rows(home).map(index => @items[index].id) }
 
 // Returns the menus that lead to a home, from the innermost outward.

@@ -1,0 +1,163 @@
+// Turns a drag into requests. Each suggestion is tried in a real merge, and the first one that
+// gives the menu as the author left it is kept.
+import ./anchors { Gap }
+import ./layout { Layout }
+import ./plugin { Item, Plugin, Request }
+import ./rulings { Home }
+
+// `others` has only the plugins that are on.
+pub data Scene { editor: Plugin, others: List<Plugin>, mine: Plugin }
+
+// A drop with no menu is in the fallback group, and one that's before nothing is at the end.
+pub data Drop { id: Text, menu: Text?, before: Text? }
+
+pub type Refusal = not_mine | no_such_menu | into_itself | within_fallback
+
+// It's exact if the item landed in its gap, and every other row stayed where it was.
+pub data Placed { mine: Plugin, is_exact: Bool }
+
+pub fn Scene.merged(self) -> Layout { layout.merge(@editor, @others + [@mine]) }
+
+pub fn place(scene: Scene, drop: Drop) -> Placed {
+  shown = scene.merged()
+  home = home_for(drop, scene.mine, shown)
+  wanted = rows_after(drop, shown)
+
+  // The author moved one row. Her others that hang from it would go along, so they're cut loose,
+  // and then fixed again where they were.
+  var loose = followers(drop.id, scene.mine)
+  var draft = copy scene
+  for id in loose { draft.set_place(id, scene.place_of(id).filter(is_for_menu)) }
+
+  draft.set_place(drop.id, [])
+  if drop.menu is some(menu) {
+    (inside, spare) = ways_in(home, shown, scene.mine.id, loose + [drop.id])
+    draft.pin(drop.id, menu, settled(wanted, menu, loose), inside, spare)
+  }
+
+  for id in copy loose {
+    loose.retain(other => other != id)
+    kept = scene.place_of(id).filter(request => is_for_menu(request) or request.anchor != drop.id)
+    draft.set_place(id, kept)
+    if menu_of(id, shown) is some(menu) { draft.pin_again(id, menu, settled(wanted, menu, loose)) }
+  }
+
+  merged = draft.merged()
+  Placed { is_exact: wanted.all((menu, rows) => shows(merged, menu, rows)), mine: draft.mine }
+}
+
+fn home_for(drop: Drop, mine: Plugin, shown: Layout) -> Home {
+  if not mine.items.any(item => item.id == drop.id) { fail Refusal.not_mine }
+  menu_id = drop.menu else {
+    if menu_of(drop.id, shown) is none { fail Refusal.within_fallback }
+    return :fallback
+  }
+
+  home = Home.menu(shown.find(menu_id) else fail Refusal.no_such_menu)
+  if shown.menus_around(home).any(menu => shown.items[menu].id == drop.id) {
+    fail Refusal.into_itself
+  }
+
+  home
+}
+
+// Returns each menu's rows as the author sees them when she lets go.
+fn rows_after(drop: Drop, shown: Layout) -> Map<Text, List<Item>> {
+  dragged =
+    shown.items.first_where(item => item.id == drop.id) else panic("her items are all shown")
+  var wanted = Map<Text, List<Item>>()
+  for index, menu in shown.items {
+    if menu.kind != :menu { continue }
+    var rows = shown.items_in(:menu(index)).filter(row => row.id != drop.id)
+    if drop.menu == menu.id {
+      rows.insert(rows.find_where(row => drop.before == row.id) else rows.size, dragged)
+    }
+
+    wanted[menu.id] = rows
+  }
+
+  wanted
+}
+
+fn settled(wanted: Map<Text, List<Item>>, menu: Str, loose: [Text]) -> List<Item> {
+  rows = wanted.get(menu) else panic("every menu has its rows")
+  rows.filter(row => not loose.has(row.id))
+}
+
+// Returns the author's items that are placed by way of this one, each after the one that it names.
+fn followers(id: Str, mine: Plugin) -> List<Text> {
+  var found: List<Text> = [id]
+  loop {
+    next = mine.items.first_where(item => {
+      not found.has(item.id)
+        and item.place.any(request => not is_for_menu(request) and found.has(request.anchor))
+    }) else return found[1..]
+
+    found.push(next.id)
+  }
+}
+
+// Returns the requests for a menu, and some spare ones for a place. Another plugin's submenu goes
+// when that plugin is off, so the item also asks to stand where the submenu stood.
+fn ways_in(
+  home: Home,
+  shown: Layout,
+  author: Str,
+  moving: [Text],
+) -> (List<Request>, List<Request>) {
+  var inside = List<Request>(), spare = List<Request>()
+  for index in shown.menus_around(home) {
+    menu = shown.items[index]
+    inside.push(Request { relation: :inside, anchor: menu.id })
+    if menu.is_built_in() or plugin.owner_of(menu.id) == author { break }
+    outer = menu_of(menu.id, shown) else break
+    rows = shown.items_in(shown.homes[index]).filter(row => not moving.has(row.id))
+    spare.extend(gap_of(menu.id, rows, author, outer).steady_requests().first_items(1))
+  }
+
+  (inside, spare)
+}
+
+// If no suggestion works, the last is left in place, which names both of the item's neighbors.
+fn Scene.pin(edit self, id: Str, menu: Str, rows: [Item], inside: [Request], spare: [Request]) {
+  for beside in gap_of(id, rows, @mine.id, menu).suggestions() {
+    @set_place(id, inside + beside + spare)
+    if shows(@merged(), menu, rows) { return }
+  }
+}
+
+// Leaves an item alone if the requests that it has left still hold it in its place.
+fn Scene.pin_again(edit self, id: Str, menu: Str, rows: [Item]) {
+  kept = @place_of(id)
+  ids = rows.map(row => row.id)
+  if kept.any(request => ids.has(request.anchor)) and shows(@merged(), menu, rows) { return }
+  spare = kept.filter(request => not is_for_menu(request) and not ids.has(request.anchor))
+  @pin(id, menu, rows, kept.filter(is_for_menu), spare)
+}
+
+// Whether a menu has these rows in this order, whatever else it has.
+fn shows(menus: Layout, menu: Str, rows: [Item]) -> Bool {
+  index = menus.find(menu) else return false
+  ids = rows.map(row => row.id)
+  menus.ids_in(:menu(index)).filter(id => ids.has(id)) == ids
+}
+
+fn gap_of(id: Str, rows: [Item], author: Str, menu: Str) -> Gap {
+  position = rows.find_where(row => row.id == id) else panic("an item is among its menu's rows")
+  Gap { author, menu, above: rows[..position].reversed(), below: rows[position + 1..] }
+}
+
+fn menu_of(id: Str, menus: Layout) -> Text? {
+  :menu(menu) = menus.homes[try menus.find(id)] else return none
+  menus.items[menu].id
+}
+
+fn is_for_menu(request: Request) -> Bool { request.relation == :inside }
+
+fn Scene.place_of(self, id: Str) -> List<Request> {
+  @mine.items.first_where(item => item.id == id)?.place else panic("it's one of her items")
+}
+
+fn Scene.set_place(edit self, id: Str, requests: [Request]) {
+  if edit @mine.items.first_where(item => item.id == id) is some(item) { item.place = requests }
+}
