@@ -1,0 +1,79 @@
+// Tries the author's plugin in every setup, and gathers what happened to it.
+import ./findings
+import ./layout { Layout }
+import ./plugin { Item, Plugin, owner_of }
+import ./reports { Report, path_of, quoted }
+import ./setups
+
+pub data Trouble { report: Report, setups: List<Int> }
+
+// What became of one of the author's items.
+pub data Fate {
+  // The setups in which it landed in each place.
+  landings: Map<Text, List<Int>> = Map(),
+  // The letters that others have in any menu that it lands in, each with an item that has it.
+  rivals: Map<Char, Item> = Map(),
+}
+
+pub data Survey {
+  // How many problems involve her plugin, in each setup.
+  counts: List<Int> = [],
+  troubles: List<Trouble> = [],
+  fates: Map<Text, Fate> = Map(),
+}
+
+pub fn run(editor: Plugin, others: [Plugin], mine: Plugin) -> Survey {
+  known = others + [editor, mine]
+  var survey = Survey {}
+  for setup in 0..setups.count(others) {
+    menus = layout.merge(editor, setups.switched_on(setup, others) + [mine])
+    problems = findings.find_all(menus).filter(finding => {
+      not finding.is_harmless(menus)
+        and finding.parties().any(party => owner_of(menus.items[party].id) == mine.id)
+    })
+
+    survey.counts.push(problems.size)
+    for problem in problems { survey.note(reports.explain(problem, menus, known), setup) }
+    for index, item in menus.items {
+      if owner_of(item.id) != mine.id { continue }
+      survey.fates.get_or_insert(item.id, Fate {}).note(index, menus, setup)
+    }
+  }
+
+  survey
+}
+
+fn Survey.note(edit self, report: Report, setup: Int) {
+  if edit @troubles.first_where(trouble => trouble.report == report) is some(trouble) {
+    trouble.setups.push(setup)
+  } else {
+    @troubles.push(Trouble { report, setups: [setup] })
+  }
+}
+
+fn Fate.note(edit self, index: Size, menus: Layout, setup: Int) {
+  @landings.get_or_insert(landing(index, menus), []).push(setup)
+  for other, item in menus.items {
+    if other != index and menus.homes[other] == menus.homes[index] and item.letter is some(letter) {
+      if not @rivals.has(letter) { @rivals[letter] = item }
+    }
+  }
+}
+
+// A place is told by the editor's commands around it, since those are there in every setup.
+pub fn landing(index: Size, menus: Layout) -> Text {
+  rows = menus.rows(menus.homes[index])
+  position = rows.find(index) else panic("an item is among its menu's rows")
+  above = rows[..position].last_where(row => is_landmark(menus.items[row]))
+  below = rows[position + 1..].first_where(row => is_landmark(menus.items[row]))
+
+  path = path_of(menus.homes[index], menus)
+  match (above.map(row => quoted(menus.items[row])), below.map(row => quoted(menus.items[row]))) {
+    (some(upper), some(lower)) => "{path}, between {upper} and {lower}"
+    (some(upper), none) => "{path}, below {upper}"
+    (none, some(lower)) => "{path}, above {lower}"
+    (none, none) => path
+  }
+}
+
+fn is_landmark(item: Item) -> Bool { item.is_built_in() and item.kind != :divider }
