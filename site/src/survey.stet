@@ -26,7 +26,7 @@ pub fn run(editor: Plugin, others: [Plugin], mine: Plugin) -> Survey {
   known = others + [editor, mine]
   var survey = Survey {}
   for setup in 0..setups.count(others) {
-    menus = layout.merge(editor, setups.switched_on(setup, others) + [mine])
+    menus = layout.merge(editor, setups.switched_on(setup, others) + [copy mine])
     problems = findings.find_all(menus).filter(finding => {
       not finding.is_harmless(menus)
         and finding.parties().any(party => owner_of(menus.items[party].id) == mine.id)

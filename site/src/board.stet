@@ -1,0 +1,110 @@
+// The merged menus, all open at once. Each submenu hangs below the menu that it's in.
+import icons { Icon }
+import extra/sortable
+import ./layout { Layout }
+import ./parts { Dot, Label, tint }
+import ./placing { Drop }
+import ./plugin { Item }
+import ./reports { path_of }
+import ./rulings { Home }
+import ./session
+
+// The fallback group is drawn under the View menu, where there's most room.
+const fallback_column = 2
+
+pub view Board() {
+  live columns = columns_of(session.menus)
+  live homes = @columns.flatten()
+  live lists = @homes.map(home => session.menus.items_in(home))
+  live board = sortable.board(@lists, item => item.id, item => item.label, on.move: move(value))
+
+  fn move(moved: sortable.Move<Text>) {
+    menu = if @homes[moved.to.list] is :menu(index) {
+      some(session.menus.items[index].id)
+    } else {
+      none
+    }
+
+    session.drop(Drop { id: moved.id, menu, before: moved.before })
+  }
+
+  <div class="window dark">
+    <header>"Quill, with every menu open"</header>
+    <div class="menus">
+      for position, column in @columns key position {
+        <div class="column">
+          for home in column key home {
+            <Menu home={home} board={@board} index={@homes.find(home) else panic("it's listed")}/>
+          }
+        </div>
+      }
+    </div>
+  </div>
+}
+
+view Menu(home: Home, board: sortable.board<Item, Text>, index: Size) {
+  <div class.fallback={home == :fallback}>
+    <Title home={home}/>
+    <div class="sheet">
+      <sortable.Column
+        board={board}
+        index={index}
+        label={path_of(home, session.menus)}
+        class="rows"
+      >
+        view row(item) { <Row item={item}/> }
+      </sortable.Column>
+    </div>
+    if home == :fallback { <p>"The fallback group, for anything that gets no menu."</p> }
+  </div>
+}
+
+view Title(home: Home) {
+  if home is :menu(index) and session.menus.homes.get(index) == :bar {
+    <h3 class="in-bar"><Label item={session.menus.items[index]}/></h3>
+  } else if home == :fallback {
+    <h3><Icon name={icons.inbox}/>{reports.fallback_name}</h3>
+  } else {
+    <h3><Icon name={icons.corner_down_right}/>{path_of(home, session.menus)}</h3>
+  }
+}
+
+view Row(item: Item) {
+  is_mine = session.is_mine(item.id)
+
+  <div
+    class="item {tint(item.id)}"
+    data-id={item.id}
+    class.mine={is_mine}
+    class.divider={item.kind == :divider}
+    // Only her own rows can be lifted, so the list never hears a press on another.
+    on.pointerdown={if not is_mine { event.stop_propagation() }}
+  >
+    if item.kind == :divider {
+      <hr/>
+    } else {
+      if not item.is_built_in() and not is_mine { <Dot of={item.id}/> }
+      <Label item={item}/>
+      if item.kind == :menu { <Icon name={icons.chevron_right}/> }
+    }
+  </div>
+}
+
+// Each menu in the bar has a column, for itself and its submenus.
+fn columns_of(menus: Layout) -> List<List<Home>> {
+  var columns = menus.rows(:bar).map(menu => with_submenus(:menu(menu), menus))
+  columns[fallback_column].append(with_submenus(:fallback, menus))
+  columns
+}
+
+fn with_submenus(top: Home, menus: Layout) -> List<Home> {
+  var found = List<Home>(), waiting: List<Home> = [top]
+  while waiting.pop() is some(home) {
+    found.push(home)
+    for row in reverse menus.rows(home) {
+      if menus.items[row].kind == :menu { waiting.push(:menu(row)) }
+    }
+  }
+
+  found
+}

@@ -1,0 +1,33 @@
+// Small views that several panels share.
+import unicode
+import ./plugin { Item, owner_of }
+import ./session
+
+// Returns the color of a plugin, given its id or one of its items' ids.
+pub fn tint(id: Str) -> HtmlName {
+  if session.is_mine(id) { return "tint-mine" }
+  index = session.by_id.find_where(one => one.id == owner_of(id)) else return "tint-editor"
+  "tint-{index}"
+}
+
+pub view Dot(of: Str) {
+  <span class="dot {tint(of)}"></span>
+}
+
+// An item's label, with its letter underlined where it's a capital, or else where it first appears.
+pub view Label(item: Item) {
+  chars = item.label.char_list()
+
+  position = chars.find_where(char => item.letter == char)
+    else chars.find_where(char => item.letter == unicode.upper_char(char))
+
+  <span class="label">
+    if position is some(at) {
+      {item.label.first_chars(at)}
+      <u>"{chars[at]}"</u>
+      {item.label.trim_prefix(item.label.first_chars(at + 1))}
+    } else {
+      {item.label}
+    }
+  </span>
+}

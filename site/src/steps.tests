@@ -1,0 +1,30 @@
+// Steps and questions that the page tests share.
+import test_tabs { BrowserTab, css, open_tab, wait }
+
+pub fn open_page() -> BrowserTab {
+  tab = open_tab("/")
+  tab.resize(1440, 900)
+  tab
+}
+
+pub fn row(id: Str) -> Text { css(".item[data-id='{id}']") }
+
+// Returns a menu's labels from top to bottom, without its dividers.
+pub fn menu(tab: BrowserTab, path: Str) -> Text {
+  tab.texts(css("ul[aria-label='{path}'] .label")).join(", ")
+}
+
+// Carries a row with the mouse to the top edge of another, and keeps hold of it.
+pub fn hold_above(tab: BrowserTab, id: Str, other: Str) {
+  tab.point_at(row(id), 60.0, 14.0)
+  tab.pointer_down()
+  tab.point_at(row(id), 70.0, 14.0)
+  tab.point_at(row(other), 60.0, 4.0)
+  wait(400ms)
+}
+
+pub fn drag_above(tab: BrowserTab, id: Str, other: Str) {
+  hold_above(tab, id, other)
+  tab.pointer_up()
+  wait(400ms)
+}
