@@ -2,6 +2,9 @@
 
 @palette { color: #6d4bd8 }
 
+h2 { margin: 0; font-size: 0.9375rem }
+.hint { margin: 0; color: var(--muted-foreground); font-size: 0.8125rem }
+
 /* Each plugin has a color. The author's is the page's own. */
 .tint-editor { --tint: light-dark(#6b6b7b, #a3a3b5) }
 .tint-mine { --tint: light-dark(#6d4bd8, #b29cff) }
@@ -50,3 +53,6 @@
 }
 
 .rows .sortable-row:not(:has(.mine)) .sortable-handle { display: none }
+
+.sortable.shelf { gap: 0; min-height: 0; margin: 0.25rem 0 0.25rem -0.625rem }
+.shelf .sortable-row { gap: 0; min-height: 0; padding: 0; border: 0; background: var(--background) }

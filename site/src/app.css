@@ -1,4 +1,11 @@
+.app {
+  display: grid;
+  grid-template: "top top top" auto "left stage right" minmax(0, 1fr) / 15.5rem minmax(0, 1fr) clamp(19.5rem, 25vw, 28rem);
+  height: 100dvh;
+}
+
 .top {
+  grid-area: top;
   display: flex;
   align-items: center;
   gap: 0.625rem;
@@ -9,5 +16,22 @@
 .top > :global(svg) { color: var(--primary-text); font-size: 1.25rem }
 h1 { margin: 0 auto 0 0; font-size: 1.0625rem }
 
-.stage { container-type: inline-size; padding: 1rem; background: var(--muted) }
+.left {
+  grid-area: left;
+  display: grid;
+  grid-template-columns: minmax(0, 1fr);
+  align-content: start;
+  gap: 1.5rem;
+  padding: 0.75rem 1rem 1rem 1.25rem;
+  overflow-y: auto;
+}
+
+.stage {
+  grid-area: stage;
+  container-type: inline-size;
+  padding: 1rem;
+  overflow-y: auto;
+  background: var(--muted);
+}
+
 .lead { margin-bottom: 0.875rem }

@@ -2,6 +2,7 @@ import icons { Icon }
 import widgets/toasts
 import ./board { Board }
 import ./session
+import ./shelf { Shelf }
 
 view Page() {
   <div class="app">
@@ -9,6 +10,9 @@ view Page() {
       <Icon name={icons.list_tree}/>
       <h1>"Where Plugin Menus Land"</h1>
     </header>
+    <aside class="left" aria-label="Setups">
+      <Shelf/>
+    </aside>
     <main class="stage">
       <p class="lead">
         "You're writing " <strong>{session.mine.name}</strong>

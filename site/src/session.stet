@@ -1,4 +1,6 @@
 // The page's state, and everything that changes it.
+import random
+import extra/sortable
 import widgets/toasts
 import ./placing { Drop, Refusal, Scene }
 import ./plugin { owner_of }
@@ -7,6 +9,9 @@ import ./workspace { Workspace }
 
 var work = Workspace { mine: samples.wordsmith, others: samples.others }
 
+// The ids of the plugins that are switched off.
+pub var off: List<Text> = []
+
 pub live mine = @work.mine
 pub live loaded = @work.others
 
@@ -14,10 +19,26 @@ pub live loaded = @work.others
 pub live by_id = @loaded.sorted_by(one => one.id)
 pub live known = @by_id + [samples.editor, @mine]
 
-live scene = Scene { editor: samples.editor, others: @loaded, mine: @mine }
+live switched_on = @loaded.filter(one => not @off.has(one.id))
+live scene = Scene { editor: samples.editor, others: @switched_on, mine: @mine }
 pub live menus = @scene.merged()
 
 pub fn is_mine(id: Str) -> Bool { owner_of(id) == @mine.id }
+
+pub fn switch(id: Str, is_on: Bool) {
+  @off.retain(other => other != id)
+  if not is_on { @off.push(id) }
+}
+
+pub fn reorder(move: sortable.Move<Text>) { move.apply(edit @work.others, one => one.id) }
+
+pub fn shuffle() {
+  if @loaded.size < 2 { return }
+  var shuffled = copy @loaded, generator = random.new(Random.below(1_000_000))
+  while shuffled == @loaded { generator.shuffle(edit shuffled) }
+
+  @work.others = shuffled
+}
 
 pub fn drop(dropped: Drop) {
   placed = placing.place(@scene, dropped) catch refusal {

@@ -1,0 +1,14 @@
+header { display: flex; align-items: center; justify-content: space-between }
+
+label {
+  --primary: var(--tint);
+  display: flex;
+  flex: 1;
+  align-items: center;
+  gap: 0.5rem;
+  min-width: 0;
+  cursor: pointer;
+}
+
+label span { overflow: hidden; text-overflow: ellipsis; white-space: nowrap }
+label:not(:has(:checked)) { color: var(--muted-foreground) }

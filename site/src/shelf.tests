@@ -1,0 +1,37 @@
+import test_tabs { css, role }
+import ./steps { menu, open_page }
+
+with test_tabs
+
+test "the menus are rebuilt as plugins are switched" {
+  tab = open_page()
+  tab.click(role(:switch, "Git"))
+  tab.click(role(:switch, "Markdown"))
+  expect menu(tab, "Tools") == "Terminal, Check Spelling, Settings…, Edit Snippets…"
+  expect menu(tab, "More Commands") == "Sync Now, Word Count, Add Footnote"
+  tab.click(role(:switch, "Git"))
+  expect menu(tab, "Tools › Git") == "Commit…, Push, Sync Now"
+  expect menu(tab, "More Commands") == "Word Count, Add Footnote"
+}
+
+test "each shuffle changes the load order, and not the menus" {
+  tab = open_page()
+  menus = tab.texts(css(".item"))
+  for _ in 0..4 {
+    order = tab.texts(css(".shelf label"))
+    tab.click("Shuffle")
+    expect tab.texts(css(".shelf label")) != order
+    expect tab.texts(css(".shelf label")).sorted() == order.sorted()
+    expect tab.texts(css(".item")) == menus
+  }
+}
+
+test "the loser of a contradiction still loses when the two are loaded the other way round" {
+  tab = open_page()
+  edit_menu = menu(tab, "Edit")
+  tab.press_in("Move the Formatter plugin", "space")
+  tab.press("up")
+  tab.press("space")
+  expect tab.texts(css(".shelf label"))[2..4] == ["Formatter", "Linter"]
+  expect menu(tab, "Edit") == edit_menu
+}
