@@ -105,8 +105,10 @@ fn chains_from(top: Size, links: [Link]) -> Map<Int, List<Link>> {
       leads_down(chain, top, bottom) and every step in chain { links.has(step) }
     }
 
-    next = links.first_where(link => chains.has(link.upper()) and not chains.has(link.lower()))
-      else return chains
+    onward = links.filter(link => chains.has(link.upper()) and not chains.has(link.lower()))
+
+    // Extending the shortest chain first gives the shortest explanations.
+    next = onward.min_by(link => chains.get(link.upper())?.size else 0) else return chains
     so_far = chains.get(next.upper()) else panic("the link was chosen for having a chain")
     chains[next.lower()] = so_far + [next]
   }

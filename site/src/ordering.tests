@@ -32,3 +32,12 @@ test "a loop is refused, with the rest of the loop and nothing else" {
   expect ordering.hear(ask(2, :before, 0)) == some([ask(1, :after, 0), ask(1, :before, 2)])
   expect ordering.hear(ask(1, :after, 1)) == some([])
 }
+
+test "of two loops, the shorter is returned" {
+  var ordering = Ordering([0, 1, 2])
+  for link in [ask(1, :after, 0), ask(2, :after, 1), ask(2, :after, 0)] {
+    expect ordering.hear(link) is none
+  }
+
+  expect ordering.hear(ask(0, :after, 2)) == some([ask(2, :after, 0)])
+}
