@@ -2,6 +2,12 @@
 
 @palette { color: #6d4bd8 }
 
+:root {
+  --fine: light-dark(#17794a, #5fd69a);
+  --caution: light-dark(#9a5b00, #f5bd5a);
+  --broken: light-dark(#c42b3c, #ff8590);
+}
+
 h2 { margin: 0; font-size: 0.9375rem }
 .hint { margin: 0; color: var(--muted-foreground); font-size: 0.8125rem }
 

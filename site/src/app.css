@@ -35,3 +35,10 @@ h1 { margin: 0 auto 0 0; font-size: 1.0625rem }
 }
 
 .lead { margin-bottom: 0.875rem }
+
+.right {
+  grid-area: right;
+  display: grid;
+  grid-template: auto minmax(0, 1fr) / minmax(0, 1fr);
+  padding: 0.375rem 1rem 0;
+}

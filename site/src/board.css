@@ -98,3 +98,5 @@ h3.in-bar {
 
 .item.divider:not(.mine) { height: 0.625rem; padding-inline: 0.5rem }
 .item hr { flex: 1; margin: 0; border: 0; border-top: 1px solid #ffffff26 }
+
+.flag { display: flex; flex: none; color: #ffd479 }

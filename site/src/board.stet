@@ -5,6 +5,7 @@ import ./layout { Layout }
 import ./parts { Dot, Label, tint }
 import ./placing { Drop }
 import ./plugin { Item }
+import ./problems { TopicIcon }
 import ./reports { path_of }
 import ./rulings { Home }
 import ./session
@@ -85,6 +86,11 @@ view Row(item: Item) {
     } else {
       if not item.is_built_in() and not is_mine { <Dot of={item.id}/> }
       <Label item={item}/>
+      if session.problems.first_where(report => report.is_about(item.id)) is some(report) {
+        <span class="flag" role="img" aria-label={report.topic.title}>
+          <TopicIcon topic={report.topic}/>
+        </span>
+      }
       if item.kind == :menu { <Icon name={icons.chevron_right}/> }
     }
   </div>

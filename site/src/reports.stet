@@ -33,6 +33,11 @@ pub fn Report.involves(self, plugin_id: Str) -> Bool {
   @parties.any(id => owner_of(id) == plugin_id)
 }
 
+// A clash is about all of its parties, but a contradiction only about the one that lost.
+pub fn Report.is_about(self, id: Str) -> Bool {
+  if @topic == :letter_clash { @parties.has(id) } else { @parties.first() == id }
+}
+
 // `known` has the editor and every plugin, whether it's on or off.
 pub fn explain(finding: Finding, menus: Layout, known: [Plugin]) -> Report {
   report = match finding {

@@ -2,10 +2,19 @@
 import random
 import extra/sortable
 import widgets/toasts
+import ./findings
 import ./placing { Drop, Refusal, Scene }
 import ./plugin { owner_of }
+import ./reports
 import ./samples
 import ./workspace { Workspace }
+
+pub table Panel | title: Str {
+  problems      | "Problems"
+  instructions  | "Instructions"
+}
+
+pub var panel = Panel.problems
 
 var work = Workspace { mine: samples.wordsmith, others: samples.others }
 
@@ -22,6 +31,14 @@ pub live known = @by_id + [samples.editor, @mine]
 live switched_on = @loaded.filter(one => not @off.has(one.id))
 live scene = Scene { editor: samples.editor, others: @switched_on, mine: @mine }
 pub live menus = @scene.merged()
+
+pub live all_reports =
+  findings.find_all(@menus).map(found => reports.explain(found, @menus, @known))
+
+pub live problems = @all_reports.filter(report => not report.is_harmless)
+pub live my_problems = @problems.filter(report => report.involves(@mine.id))
+
+pub fn open(chosen: Panel) { @panel = chosen }
 
 pub fn is_mine(id: Str) -> Bool { owner_of(id) == @mine.id }
 

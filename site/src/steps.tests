@@ -1,5 +1,6 @@
 // Steps and questions that the page tests share.
 import test_tabs { BrowserTab, css, open_tab, wait }
+import ./manifest
 
 pub fn open_page() -> BrowserTab {
   tab = open_tab("/")
@@ -27,4 +28,16 @@ pub fn drag_above(tab: BrowserTab, id: Str, other: Str) {
   hold_above(tab, id, other)
   tab.pointer_up()
   wait(400ms)
+}
+
+pub fn headlines(tab: BrowserTab, section: Str) -> List<Text> {
+  tab.texts(css("section[aria-label=\"{section}\"] h3"))
+}
+
+// Copies the instructions, and returns the requests that they make for one item.
+pub fn copied_place(tab: BrowserTab, id: Str) -> Text {
+  tab.click("Copy instructions")
+  copied = manifest.read(tab.copied() else "")
+  item = copied.items.first_where(item => item.id == id) else return "no such item"
+  item.place.map(request => request.text()).join(", ")
 }

@@ -1,0 +1,68 @@
+// Everything that's wrong with the menus, with the author's own problems first.
+import icons { Icon }
+import ./parts { Dot }
+import ./reports { Report, Topic }
+import ./session
+
+pub view Problems() {
+  live theirs = session.problems.filter(report => not report.involves(session.mine.id))
+  live spare = session.all_reports.filter(report => report.is_harmless)
+
+  <section aria-label="Yours, in this setup">
+    <h2>"Yours, in this setup"</h2>
+    if session.my_problems.is_empty() {
+      <p class="all-clear">
+        <Icon name={icons.circle_check}/>"Nothing of yours is in trouble here."
+      </p>
+    }
+    for position, report in session.my_problems key position { <Card report={report}/> }
+  </section>
+  if not @theirs.is_empty() {
+    <section aria-label="Other plugins' own">
+      <h2>"Other plugins' own"</h2>
+      for position, report in @theirs key position { <Card report={report}/> }
+    </section>
+  }
+  if not @spare.is_empty() {
+    <section aria-label="Spare requests">
+      <h2>"Spare requests"</h2>
+      <p class="hint">
+        "These don't apply here. That does no harm, since another request does the job."
+      </p>
+      for position, report in @spare key position { <Card report={report}/> }
+    </section>
+  }
+}
+
+view Card(report: Report) {
+  <article class="report" class.harmless={report.is_harmless}>
+    <span class="topic {report.topic.name}" role="img" aria-label={report.topic.title}>
+      <TopicIcon topic={report.topic}/>
+    </span>
+    <div>
+      <h3>{report.headline}</h3>
+      <Explanation report={report}/>
+    </div>
+  </article>
+}
+
+pub view Explanation(report: Report) {
+  <p class="detail">{report.detail}</p>
+  if not report.causes.is_empty() {
+    <ol class="causes">
+      for position, cause in report.causes key position {
+        <li><Dot of={cause.owner}/>{cause.text}</li>
+      }
+    </ol>
+  }
+}
+
+pub view TopicIcon(topic: Topic) {
+  match topic {
+    :no_menu => <Icon name={icons.inbox}/>
+    :contradiction => <Icon name={icons.refresh_cw}/>
+    :missing_anchor => <Icon name={icons.unlink}/>
+    :wrong_menu => <Icon name={icons.split}/>
+    :letter_clash => <Icon name={icons.keyboard}/>
+  }
+}
