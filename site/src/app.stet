@@ -1,10 +1,12 @@
 import icons { Icon }
 import widgets/toasts
+import widgets/tooltips
 import ./board { Board }
 import ./manifest
 import ./session
 import ./shelf { Shelf }
 import ./side_panel { SidePanel }
+import ./trials { Trials }
 
 action copy_instructions() {
   skip if running
@@ -31,6 +33,7 @@ view Page() {
     </header>
     <aside class="left" aria-label="Setups">
       <Shelf/>
+      <Trials/>
     </aside>
     <main class="stage">
       <p class="lead">
@@ -41,5 +44,6 @@ view Page() {
     </main>
     <aside class="right" aria-label="Details"><SidePanel/></aside>
     <toasts.ToastList/>
+    <tooltips.Tooltips/>
   </div>
 }

@@ -23,8 +23,10 @@ section { display: grid; gap: 0.5rem; margin-bottom: 1.5rem }
 .topic.contradiction { color: var(--broken) }
 .harmless .topic { color: var(--muted-foreground) }
 
-h3 { margin: 0; font-size: inherit; font-weight: 600; line-height: 1.45 }
+h3 { margin: 0; font-size: inherit; font-weight: 600; line-height: 1.45; text-wrap: wrap }
 .detail { margin: 0; color: var(--muted-foreground) }
+.when { margin: 0.375rem 0 0; color: var(--primary-text) }
+.when button { font-size: inherit; text-decoration: underline }
 
 .causes { display: grid; gap: 0.125rem; margin: 0.375rem 0 0; padding: 0; list-style: none }
 .causes li { display: flex; align-items: baseline; gap: 0.4rem; margin: 0 }

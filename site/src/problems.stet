@@ -3,20 +3,29 @@ import icons { Icon }
 import ./parts { Dot }
 import ./reports { Report, Topic }
 import ./session
+import ./setups
 
 pub view Problems() {
   live theirs = session.problems.filter(report => not report.involves(session.mine.id))
+  live lurking = session.surveyed.troubles.filter(trouble => not trouble.setups.has(session.setup))
   live spare = session.all_reports.filter(report => report.is_harmless)
 
   <section aria-label="Yours, in this setup">
     <h2>"Yours, in this setup"</h2>
     if session.my_problems.is_empty() {
       <p class="all-clear">
-        <Icon name={icons.circle_check}/>"Nothing of yours is in trouble here."
+        <Icon name={icons.circle_check}/>
+        if @lurking.is_empty() { "None here, or in any other setup." } else { "None here." }
       </p>
     }
     for position, report in session.my_problems key position { <Card report={report}/> }
   </section>
+  if not @lurking.is_empty() {
+    <section aria-label="Yours, in other setups">
+      <h2>"Yours, in other setups"</h2>
+      for position, trouble in @lurking key position { <Card report={trouble.report}/> }
+    </section>
+  }
   if not @theirs.is_empty() {
     <section aria-label="Other plugins' own">
       <h2>"Other plugins' own"</h2>
@@ -42,8 +51,23 @@ view Card(report: Report) {
     <div>
       <h3>{report.headline}</h3>
       <Explanation report={report}/>
+      if session.surveyed.troubles.first_where(one => one.report == report) is some(trouble) {
+        <When chosen={trouble.setups} subject={report.headline}/>
+      }
     </div>
   </article>
+}
+
+// Says which setups something happens in, and offers to go to one of them.
+pub view When(chosen: [Int], subject: Str) {
+  <p class="when">
+    "Happens {setups.describe(chosen, session.by_id)}. "
+    if setups.nearest(chosen, session.setup) is some(setup) and setup != session.setup {
+      <button class="link" aria-label="Show me: {subject}" on.click={session.show_setup(setup)}>
+        "Show me"
+      </button>
+    }
+  </p>
 }
 
 pub view Explanation(report: Report) {

@@ -7,6 +7,8 @@ import ./placing { Drop, Refusal, Scene }
 import ./plugin { owner_of }
 import ./reports
 import ./samples
+import ./setups
+import ./survey
 import ./workspace { Workspace }
 
 pub table Panel | title: Str {
@@ -38,6 +40,9 @@ pub live all_reports =
 pub live problems = @all_reports.filter(report => not report.is_harmless)
 pub live my_problems = @problems.filter(report => report.involves(@mine.id))
 
+pub live surveyed = survey.run(samples.editor, @by_id, @mine)
+pub live setup = setups.number_of(@by_id, @off)
+
 pub fn open(chosen: Panel) { @panel = chosen }
 
 pub fn is_mine(id: Str) -> Bool { owner_of(id) == @mine.id }
@@ -45,6 +50,10 @@ pub fn is_mine(id: Str) -> Bool { owner_of(id) == @mine.id }
 pub fn switch(id: Str, is_on: Bool) {
   @off.retain(other => other != id)
   if not is_on { @off.push(id) }
+}
+
+pub fn show_setup(chosen: Int) {
+  for index, one in @by_id { switch(one.id, setups.is_on(chosen, index)) }
 }
 
 pub fn reorder(move: sortable.Move<Text>) { move.apply(edit @work.others, one => one.id) }

@@ -25,6 +25,16 @@ pub fn number_of(plugins: [Plugin], off: [Text]) -> Int {
   setup
 }
 
+pub fn name(setup: Int, plugins: [Plugin]) -> Text {
+  if setup == 0 { return "No other plugins" }
+  listed(switched_on(setup, plugins).map(one => one.name))
+}
+
+// Returns the one of these setups that takes the fewest switches to reach.
+pub fn nearest(chosen: [Int], from: Int) -> Int? {
+  chosen.min_by(setup => (setup ^ from).count_ones())
+}
+
 // Says what some setups have in common, as in "whenever Git is on and Linter is off". It says
 // "whenever" only if every setup that fits the words is among them.
 pub fn describe(chosen: [Int], plugins: [Plugin]) -> Text {

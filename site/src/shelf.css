@@ -1,7 +1,6 @@
 header { display: flex; align-items: center; justify-content: space-between }
 
 label {
-  --primary: var(--tint);
   display: flex;
   flex: 1;
   align-items: center;
@@ -12,3 +11,4 @@ label {
 
 label span { overflow: hidden; text-overflow: ellipsis; white-space: nowrap }
 label:not(:has(:checked)) { color: var(--muted-foreground) }
+input:checked { border-color: var(--tint); background-color: var(--tint) }

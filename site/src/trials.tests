@@ -1,0 +1,53 @@
+import test_tabs { css, role }
+import ./steps { headlines, menu, open_page }
+
+with test_tabs
+
+test "each square counts her problems in its setup" {
+  tab = open_page()
+
+  // In the order of their ids, the plugins are cloud, format, git, lint, markdown and snippets.
+  // Word Count is always unplaced. Git and Linter each bring a problem, and the last two each end
+  // one.
+  expected =
+    List.filled_by(64, n => "{1 + n / 4 % 2 + n / 8 % 2 + (1 - n / 16 % 2) + (1 - n / 32)}")
+  expect tab.texts(css(".square")) == expected
+  expect tab.texts(css(".score strong")) == ["0 of 64"]
+}
+
+test "the bars beside a square show the plugins that it switches on" {
+  tab = open_page()
+  tab.click(css(".grid > :nth-child(7) > :nth-child(2)"))
+  expect tab.texts(css(".shelf label:has(:checked)")) == ["Markdown", "Cloud Sync"]
+  expect tab.attribute(css(".heading > :nth-child(2) .on"), "class") == "tint-0 on"
+  expect tab.attribute(css(".grid > :nth-child(6) .on"), "class") == "tint-4 on"
+  expect tab.texts(css(".shelf .tint-4, .shelf .tint-0")) == ["Markdown", "Cloud Sync"]
+}
+
+test "the squares, the arrow keys and the switches agree" {
+  tab = open_page()
+  tab.click("No other plugins: 3 problems")
+  expect menu(tab, "Tools") == "Terminal, Check Spelling, Settings…"
+  tab.press("left")
+  tab.press("down")
+  expect tab.is_focused(role(:button, "Linter: 4 problems"))
+  tab.click(role(:switch, "Git"))
+  expect tab.name_of(css(".square[aria-pressed=true]")) == "Git and Linter: 5 problems"
+}
+
+test "a problem in another setup says when it happens, and can be shown" {
+  tab = open_page()
+  footnote = "“Add Footnote” can't go inside markdown.menu"
+  expect headlines(tab, "Yours, in other setups")
+    == [footnote, "“Swap Synonym” can't go after snippets.insert"]
+  expect tab.texts(css(".when")) == [
+    "Happens whenever Git is on.",
+    "Happens in every setup.",
+    "Happens whenever Linter is on.",
+    "Happens whenever Markdown is off. Show me",
+    "Happens whenever Snippets is off. Show me",
+  ]
+  tab.click("Show me: {footnote}")
+  expect tab.texts(css(".shelf label:not(:has(:checked))")) == ["Markdown"]
+  expect headlines(tab, "Yours, in this setup").has(footnote)
+}
