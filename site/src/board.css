@@ -68,7 +68,6 @@ h3.in-bar {
   gap: 0.25rem;
   width: 100%;
   min-width: 0;
-  height: 1.75rem;
   padding: 0 0.3rem 0 1.5rem;
   border-radius: 0.375rem;
   color: #ececf4;
@@ -96,7 +95,39 @@ h3.in-bar {
   cursor: grab;
 }
 
-.item.divider:not(.mine) { height: 0.625rem; padding-inline: 0.5rem }
+.item.divider:not(.mine) { padding-inline: 0.5rem }
 .item hr { flex: 1; margin: 0; border: 0; border-top: 1px solid #ffffff26 }
 
 .flag { display: flex; flex: none; color: #ffd479 }
+
+.item:not(.divider, .mine):hover { background: #ffffff12; cursor: pointer }
+.item[aria-current="true"] { box-shadow: inset 0 0 0 2px white }
+
+.tie {
+  position: absolute;
+  left: 100%;
+  width: 0.625rem;
+  margin-top: 0.25rem;
+  border: 2px solid;
+  border-left: 0;
+  border-radius: 0 0.75rem 0.75rem 0;
+  pointer-events: none;
+}
+
+.tie.honored { color: #5fd69a }
+.tie.in_the_way { color: #a9a7bd }
+.tie.refused { width: 1.125rem; border-style: dashed; color: #ff8590 }
+
+.legend {
+  display: flex;
+  flex-wrap: wrap;
+  justify-content: center;
+  gap: 0.25rem 1.25rem;
+  padding: 0.5rem 1rem;
+  border-top: 1px solid #ffffff14;
+  color: #a9a7bd;
+  font-size: 0.75rem;
+}
+
+.legend span { display: flex; align-items: center; gap: 0.4rem }
+.legend .tie { position: static; width: 0.625rem; height: 0.875rem; margin: 0 }

@@ -9,6 +9,7 @@ import ./problems { TopicIcon }
 import ./reports { path_of }
 import ./rulings { Home }
 import ./session
+import ./ties
 
 // The fallback group is drawn under the View menu, where there's most room.
 const fallback_column = 2
@@ -40,7 +41,17 @@ pub view Board() {
         </div>
       }
     </div>
+    <Legend/>
   </div>
+}
+
+view Legend() {
+  <footer class="legend">
+    <span>"Pick an item to see its requests:"</span>
+    <span><i class="tie honored"></i>"honored"</span>
+    <span><i class="tie refused"></i>"refused"</span>
+    <span><i class="tie in_the_way"></i>"in the way"</span>
+  </footer>
 }
 
 view Menu(home: Home, board: sortable.board<Item, Text>, index: Size) {
@@ -55,6 +66,7 @@ view Menu(home: Home, board: sortable.board<Item, Text>, index: Size) {
       >
         view row(item) { <Row item={item}/> }
       </sortable.Column>
+      if board.holding is none { <Ties home={home}/> }
     </div>
     if home == :fallback { <p>"The fallback group, for anything that gets no menu."</p> }
   </div>
@@ -78,6 +90,14 @@ view Row(item: Item) {
     data-id={item.id}
     class.mine={is_mine}
     class.divider={item.kind == :divider}
+    style.height="{height_of(item)}rem"
+    role="button"
+    tabindex={if is_mine or item.kind != :divider { 0 } else { -1 }}
+    aria-label={if item.kind == :divider { some(item.label) } else { none }}
+    aria-current={session.is_selected(item.id)}
+    on.click={session.select(item.id)}
+    on.keydown.enter={session.select(item.id)}
+    on.keydown.space.prevent={session.select(item.id)}
     // Only her own rows can be lifted, so the list never hears a press on another.
     on.pointerdown={if not is_mine { event.stop_propagation() }}
   >
@@ -94,6 +114,25 @@ view Row(item: Item) {
       if item.kind == :menu { <Icon name={icons.chevron_right}/> }
     }
   </div>
+}
+
+view Ties(home: Home) {
+  selected = session.selected_index else return
+  rows = session.menus.items_in(home)
+
+  for position, tie in ties.of(selected, home, session.menus) key position {
+    (top, bottom) = (middle_of(tie.top, rows), middle_of(tie.bottom, rows))
+    <i class="tie {tie.tone.name}" style.top="{top}rem" style.height="{bottom - top}rem"></i>
+  }
+}
+
+// Rows get their heights here, in rems, so that the ties can meet them without measuring.
+fn height_of(item: Item) -> F64 {
+  if item.kind == :divider and not session.is_mine(item.id) { 0.625 } else { 1.875 }
+}
+
+fn middle_of(row: Int, rows: [Item]) -> F64 {
+  rows[..row].sum(item => height_of(item)) + height_of(rows[row]) / 2.0
 }
 
 // Each menu in the bar has a column, for itself and its submenus.

@@ -24,6 +24,8 @@ section { display: grid; gap: 0.5rem; margin-bottom: 1.5rem }
 .harmless .topic { color: var(--muted-foreground) }
 
 h3 { margin: 0; font-size: inherit; font-weight: 600; line-height: 1.45; text-wrap: wrap }
+h3 button { font: inherit; text-align: start; white-space: normal }
+h3 button:hover { text-decoration: underline }
 .detail { margin: 0; color: var(--muted-foreground) }
 .when { margin: 0.375rem 0 0; color: var(--primary-text) }
 .when button { font-size: inherit; text-decoration: underline }

@@ -44,12 +44,14 @@ pub view Problems() {
 }
 
 view Card(report: Report) {
+  subject = report.parties.first_where(id => session.is_mine(id)) else report.parties[0]
+
   <article class="report" class.harmless={report.is_harmless}>
     <span class="topic {report.topic.name}" role="img" aria-label={report.topic.title}>
       <TopicIcon topic={report.topic}/>
     </span>
     <div>
-      <h3>{report.headline}</h3>
+      <h3><button class="plain" on.click={session.select(subject)}>{report.headline}</button></h3>
       <Explanation report={report}/>
       if session.surveyed.troubles.first_where(one => one.report == report) is some(trouble) {
         <When chosen={trouble.setups} subject={report.headline}/>

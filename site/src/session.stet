@@ -13,10 +13,12 @@ import ./workspace { Workspace }
 
 pub table Panel | title: Str {
   problems      | "Problems"
+  item          | "Item"
   instructions  | "Instructions"
 }
 
 pub var panel = Panel.problems
+var selected: Text? = none
 
 var work = Workspace { mine: samples.wordsmith, others: samples.others }
 
@@ -33,6 +35,7 @@ pub live known = @by_id + [samples.editor, @mine]
 live switched_on = @loaded.filter(one => not @off.has(one.id))
 live scene = Scene { editor: samples.editor, others: @switched_on, mine: @mine }
 pub live menus = @scene.merged()
+pub live selected_index = if @selected is some(id) { @menus.find(id) } else { none }
 
 pub live all_reports =
   findings.find_all(@menus).map(found => reports.explain(found, @menus, @known))
@@ -44,6 +47,13 @@ pub live surveyed = survey.run(samples.editor, @by_id, @mine)
 pub live setup = setups.number_of(@by_id, @off)
 
 pub fn open(chosen: Panel) { @panel = chosen }
+
+pub fn select(id: Str) {
+  @selected = id
+  @panel = :item
+}
+
+pub fn is_selected(id: Str) -> Bool { @selected == id }
 
 pub fn is_mine(id: Str) -> Bool { owner_of(id) == @mine.id }
 
@@ -72,6 +82,7 @@ pub fn drop(dropped: Drop) {
   }
 
   @work.mine = placed.mine
+  select(dropped.id)
   if not placed.is_exact {
     toasts.show("Another plugin's requests name that item, so the menus differ from your drop.")
   }

@@ -1,4 +1,5 @@
 import widgets/tabs
+import ./inspector { Inspector }
 import ./instructions { Instructions }
 import ./problems { Problems }
 import ./session { Panel }
@@ -21,6 +22,7 @@ pub view SidePanel() {
   <tabs.Panel id="panel" class="panel" key={session.panel}>
     match session.panel {
       :problems => <Problems/>
+      :item => <Inspector/>
       :instructions => <Instructions/>
     }
   </tabs.Panel>

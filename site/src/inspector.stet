@@ -1,0 +1,62 @@
+// Why the selected item is where it is.
+import ./parts { Dot }
+import ./plugin { Item, Request }
+import ./problems { Explanation, When }
+import ./reports { Report, owner_name }
+import ./session
+import ./survey
+
+pub view Inspector() {
+  if session.selected_index is some(index) {
+    item = session.menus.items[index]
+    <Details key={item.id} item={item} landed={survey.landing(index, session.menus)}/>
+  } else {
+    <p class="empty">"Pick any item in the menus to see why it lands where it does."</p>
+  }
+}
+
+view Details(item: Item, landed: Str) {
+  <div class="inspector">
+    <header>
+      <h2>{item.label}</h2>
+      <p class="hint"><Dot of={item.id}/>" {owner_name(item.id, session.known)} · {item.id}"</p>
+      <p class="landing">"Lands in {landed}."</p>
+    </header>
+    <section aria-label="Requests">
+      <h3>"Requests"</h3>
+      if item.place.is_empty() { <p class="hint">"It makes none."</p> }
+      <ul class="requests" tabindex="-1">
+        for position, request in item.place key position {
+          <RequestLine item={item} request={request}/>
+        }
+      </ul>
+    </section>
+    if session.surveyed.fates.get(item.id) is some(fate) {
+      <section aria-label="Across all setups">
+        <h3>"Across all setups"</h3>
+        <ul class="landings">
+          for landing, chosen in fate.landings key landing {
+            <li>{landing} <When chosen={chosen} subject={landing}/></li>
+          }
+        </ul>
+      </section>
+    }
+  </div>
+}
+
+view RequestLine(item: Item, request: Request) {
+  refusal: read Report? =
+    session.all_reports.first_where(one => one.is_about(item.id) and one.request == request)
+
+  <li>
+    <div class="request">
+      <code>{request.text()}</code>
+      match refusal {
+        none => <span class="badge success">"honored"</span>
+        some(report) if report.is_harmless => <span class="badge">"spare"</span>
+        some(_) => <span class="badge danger">"refused"</span>
+      }
+    </div>
+    if refusal is some(report) { <Explanation report={report}/> }
+  </li>
+}

@@ -1,0 +1,52 @@
+import test_tabs { BrowserTab, css, role }
+import ./steps { drag_above, open_page, row }
+
+with test_tabs
+
+fn middle(tab: BrowserTab, id: Str) -> F64 {
+  box = tab.bounding_box(row(id))
+  box.y + box.height / 2.0
+}
+
+fn tie_ends(tab: BrowserTab, tone: Str) -> List<(F64, F64)> {
+  tab.bounding_boxes(css(".sheet .tie.{tone}")).map(box => (box.y, box.y + box.height))
+}
+
+test "an item's requests are listed with what became of each" {
+  tab = open_page()
+  tab.click("“Curl Quotes” can't go before “Find…”")
+  expect tab.texts(css(".request code"))
+    == ["inside editor.edit", "after lint.fix", "before editor.find"]
+  expect tab.texts(css(".request .badge")) == ["honored", "honored", "refused"]
+  expect tab.texts(css(".landing")) == ["Lands in Edit, below “Replace…”."]
+  expect tab.texts(css(".landings .when"))
+    == ["Happens whenever Linter is off. Show me", "Happens whenever Linter is on."]
+  tab.click("Show me: Edit, between “Paste” and “Find…”")
+  expect tab.texts(css(".request .badge")) == ["honored", "spare", "honored"]
+}
+
+test "the brackets join the rows that a contradiction is about" {
+  tab = open_page()
+  tab.click(row("wordsmith.quotes"))
+  [find, swap, fix, quotes] = ["editor.find", "editor.replace", "lint.fix", "wordsmith.quotes"].map(
+    id => middle(tab, id)
+  ) else panic("there are four")
+  expect tie_ends(tab, "refused") == [(find, quotes)]
+  expect tie_ends(tab, "honored") == [(fix, quotes)]
+  expect tie_ends(tab, "in_the_way") == [(find, swap), (swap, fix)]
+}
+
+test "a drop shows the requests that it made" {
+  tab = open_page()
+  drag_above(tab, "wordsmith.count", "lint.problems")
+  expect tab.texts(css(".request code"))
+    == ["inside editor.view", "before lint.problems", "after editor.sidebar"]
+}
+
+test "the selected item may go with its plugin" {
+  tab = open_page()
+  tab.press_in(row("git.revert"), "enter")
+  expect tab.is_visible("Git · git.revert")
+  tab.click(role(:switch, "Git"))
+  expect tab.is_visible("Pick any item in the menus to see why it lands where it does.")
+}
