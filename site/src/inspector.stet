@@ -1,4 +1,6 @@
 // Why the selected item is where it is.
+import icons { Icon }
+import ./mending { Advice, LetterPicker, RequestAdder }
 import ./parts { Dot }
 import ./plugin { Item, Request }
 import ./problems { Explanation, When }
@@ -24,14 +26,29 @@ view Details(item: Item, landed: Str) {
     </header>
     <section aria-label="Requests">
       <h3>"Requests"</h3>
-      if item.place.is_empty() { <p class="hint">"It makes none."</p> }
+      if item.place.is_empty() {
+        <p class="hint">
+          "It makes none."
+          if session.is_mine(item.id) { " Drag it into a menu, and they'll be written for you." }
+        </p>
+      }
       <ul class="requests" tabindex="-1">
         for position, request in item.place key position {
           <RequestLine item={item} request={request}/>
         }
       </ul>
+      if session.is_mine(item.id) {
+        <RequestAdder item={item}/>
+        <Advice item={item}/>
+      }
     </section>
     if session.surveyed.fates.get(item.id) is some(fate) {
+      if item.kind != :divider {
+        <section aria-label="Keyboard letter">
+          <h3>"Keyboard letter"</h3>
+          <LetterPicker item={item} rivals={fate.rivals}/>
+        </section>
+      }
       <section aria-label="Across all setups">
         <h3>"Across all setups"</h3>
         <ul class="landings">
@@ -55,6 +72,15 @@ view RequestLine(item: Item, request: Request) {
         none => <span class="badge success">"honored"</span>
         some(report) if report.is_harmless => <span class="badge">"spare"</span>
         some(_) => <span class="badge danger">"refused"</span>
+      }
+      if session.is_mine(item.id) {
+        <button
+          class="ghost icon small"
+          aria-label="Remove {request.text()}"
+          on.click={session.remove_request(item.id, request)}
+        >
+          <Icon name={icons.x}/>
+        </button>
       }
     </div>
     if refusal is some(report) { <Explanation report={report}/> }

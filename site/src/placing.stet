@@ -46,6 +46,13 @@ pub fn place(scene: Scene, drop: Drop) -> Placed {
   Placed { is_exact: wanted.all((menu, rows) => shows(merged, menu, rows)), mine: draft.mine }
 }
 
+// Returns the drop that would leave an item where it is, unless that's in the fallback group.
+pub fn drop_in_place(id: Str, shown: Layout) -> Drop? {
+  rows = shown.ids_in(shown.homes[try shown.find(id)])
+  position = try rows.find_where(row => row == id)
+  Drop { id, menu: try menu_of(id, shown), before: rows.get(position + 1) }
+}
+
 fn home_for(drop: Drop, mine: Plugin, shown: Layout) -> Home {
   if not mine.items.any(item => item.id == drop.id) { fail Refusal.not_mine }
   menu_id = drop.menu else {

@@ -4,7 +4,7 @@ import extra/sortable
 import widgets/toasts
 import ./findings
 import ./placing { Drop, Refusal, Scene }
-import ./plugin { owner_of }
+import ./plugin { Item, Request, owner_of }
 import ./reports
 import ./samples
 import ./setups
@@ -86,6 +86,35 @@ pub fn drop(dropped: Drop) {
   if not placed.is_exact {
     toasts.show("Another plugin's requests name that item, so the menus differ from your drop.")
   }
+}
+
+// For an item whose requests fail in some setup, returns what a drop in its own place would derive.
+pub fn sturdier_place(id: Str) -> List<Request>? {
+  if not @surveyed.troubles.any(one => one.report.is_about(id) and one.report.request is not none) {
+    return none
+  }
+
+  placed = placing.place(@scene, try placing.drop_in_place(id, @menus)) catch _ { return none }
+  if not placed.is_exact or placed.mine == @mine { return none }
+  placed.mine.items.first_where(item => item.id == id)?.place
+}
+
+pub fn anchor_in_place(id: Str) { drop(placing.drop_in_place(id, @menus) else return) }
+
+pub fn add_request(id: Str, request: Request) {
+  change_item(id, item => item.place.push_unique(request))
+}
+
+pub fn remove_request(id: Str, request: Request) {
+  change_item(id, item => item.place.retain(other => other != request))
+}
+
+pub fn set_letter(id: Str, letter: Char?) { change_item(id, item => item.letter = letter) }
+
+fn change_item(id: Str, change: fn(edit Item)) {
+  var changed = copy @mine
+  if edit changed.items.first_where(item => item.id == id) is some(item) { change(edit item) }
+  @work.mine = changed
 }
 
 table excuse(refusal: Refusal) -> Str {

@@ -1,0 +1,81 @@
+// The controls with which the author changes one of her items without dragging it.
+import unicode
+import widgets/combobox { Combobox }
+import ./parts { Dot }
+import ./plugin { Item, Relation, Request }
+import ./reports { owner_name, quoted }
+import ./session
+
+// Dropping a row where it already is changes nothing, so this offers what such a drop would derive.
+pub view Advice(item: Item) {
+  if session.sturdier_place(item.id) is some(requests) {
+    <div class="advice">
+      <p>"Its requests fail in some setups. A drop in this same spot would ask for:"</p>
+      for request in requests key request.text() { <code>{request.text()}</code> }
+      <button class="small" on.click={session.anchor_in_place(item.id)}>"Use these"</button>
+    </div>
+  }
+}
+
+pub view RequestAdder(item: Item) {
+  var relation = Relation.after
+  var query = ""
+
+  live matches = session.known.flat_map(one => one.items).filter(other => {
+    other.id != item.id
+      and (@relation != :inside or other.kind == :menu)
+      and unicode.lower("{other.label} {other.id}").contains(unicode.lower(@query.trim()))
+  })
+
+  fn add(anchor: Item) {
+    session.add_request(item.id, Request { relation: @relation, anchor: anchor.id })
+    @query = ""
+  }
+
+  <div class="adder">
+    <select aria-label="Kind of request" value={edit @relation}>
+      for choice in Relation.all { <option value={choice.name}>{choice.name}</option> }
+    </select>
+    <Combobox
+      aria-label="Add a request"
+      placeholder="Add a request…"
+      text={@query}
+      options={@matches}
+      mode={:auto_highlight}
+      no_options="No item matches."
+      on.input={@query = value}
+      on.pick={add(value)}
+    >
+      view row(other) {
+        <span><Dot of={other.id}/>" {other.label} "<small class="muted">{other.id}</small></span>
+      }
+    </Combobox>
+  </div>
+}
+
+pub view LetterPicker(item: Item, rivals: Map<Char, Item>) {
+  <div class="keys">
+    for letter in plugin.letters_in(item.label) key "{letter}" {
+      <button
+        class.taken={rivals.has(letter)}
+        aria-label={if rivals.has(letter) { "{letter}, taken" } else { "{letter}, free" }}
+        aria-pressed={item.letter == letter}
+        data-tip={about_letter(letter, rivals)}
+        on.click={session.set_letter(item.id, letter)}
+      >
+        "{letter}"
+      </button>
+    }
+    <button aria-pressed={item.letter is none} on.click={session.set_letter(item.id, none)}>
+      "None"
+    </button>
+  </div>
+  <p class="hint" role="status">
+    if item.letter is some(letter) { {about_letter(letter, rivals)} } else { "No key picks it." }
+  </p>
+}
+
+fn about_letter(letter: Char, rivals: Map<Char, Item>) -> Text {
+  rival = rivals.get(letter) else return "{letter} is free in every setup."
+  "{letter} is taken by {quoted(rival)}, from {owner_name(rival.id, session.known)}."
+}
