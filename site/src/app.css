@@ -4,18 +4,6 @@
   height: 100dvh;
 }
 
-.top {
-  grid-area: top;
-  display: flex;
-  align-items: center;
-  gap: 0.625rem;
-  padding: 0.625rem 1.25rem;
-  border-bottom: 1px solid var(--border);
-}
-
-.top > :global(svg) { color: var(--primary-text); font-size: 1.25rem }
-h1 { margin: 0 auto 0 0; font-size: 1.0625rem }
-
 .left {
   grid-area: left;
   display: grid;

@@ -1,36 +1,35 @@
-import icons { Icon }
+import widgets/dialog
+import widgets/shortcuts
 import widgets/toasts
 import widgets/tooltips
 import ./board { Board }
-import ./manifest
+import ./document
 import ./session
 import ./shelf { Shelf }
 import ./side_panel { SidePanel }
+import ./top_bar { TopBar }
 import ./trials { Trials }
 
-action copy_instructions() {
-  skip if running
+type Shortcut = undo | redo
 
-  session.open(:instructions)
-  if await Clipboard.write(manifest.write(session.mine)) {
-    toasts.show("The instructions are copied.", kind: :success)
-  } else {
-    toasts.show(
-      "This browser wouldn't copy them. Select the text and copy it yourself.",
-      kind: :error,
-    )
+const commands = [
+  shortcuts.Command { id: Shortcut.undo, label: "Undo", keys: "mod+z" },
+  shortcuts.Command { id: Shortcut.redo, label: "Redo", keys: "mod+shift+z" },
+]
+
+var listener = shortcuts.Listener()
+
+fn press(key: KeyEvent) {
+  shortcut = @listener.press(key, commands) else return
+  match shortcut {
+    :undo => document.undo()
+    :redo => document.redo()
   }
 }
 
 view Page() {
-  <div class="app">
-    <header class="top">
-      <Icon name={icons.list_tree}/>
-      <h1>"Where Plugin Menus Land"</h1>
-      <button class="primary" on.click={copy_instructions()}>
-        <Icon name={icons.clipboard_copy}/>"Copy instructions"
-      </button>
-    </header>
+  <div class="app" on.keydown={press(event)}>
+    <TopBar/>
     <aside class="left" aria-label="Setups">
       <Shelf/>
       <Trials/>
@@ -43,6 +42,7 @@ view Page() {
       <Board/>
     </main>
     <aside class="right" aria-label="Details"><SidePanel/></aside>
+    <dialog.ConfirmDialog/>
     <toasts.ToastList/>
     <tooltips.Tooltips/>
   </div>

@@ -2,6 +2,7 @@
 // mistakes.
 import ./manifest
 import ./plugin { Plugin }
+import ./workspace { Workspace }
 
 const editor_text: Str = embed "samples/editor.json"
 const wordsmith_text: Str = embed "samples/wordsmith.json"
@@ -17,6 +18,8 @@ pub const wordsmith = read(wordsmith_text)
 
 pub const others =
   [git_text, markdown_text, lint_text, format_text, snippets_text, cloud_text].map(read)
+
+pub const start = Workspace(wordsmith, others) catch _ { panic("the samples' ids differ") }
 
 fn read(text: Str) -> Plugin {
   manifest.read(text) catch _ { panic("a sample can't be read") }

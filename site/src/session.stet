@@ -2,6 +2,7 @@
 import random
 import extra/sortable
 import widgets/toasts
+import ./document
 import ./findings
 import ./placing { Drop, Refusal, Scene }
 import ./plugin { Item, Request, owner_of }
@@ -9,7 +10,6 @@ import ./reports
 import ./samples
 import ./setups
 import ./survey
-import ./workspace { Workspace }
 
 pub table Panel | title: Str {
   problems      | "Problems"
@@ -20,13 +20,11 @@ pub table Panel | title: Str {
 pub var panel = Panel.problems
 var selected: Text? = none
 
-var work = Workspace { mine: samples.wordsmith, others: samples.others }
-
 // The ids of the plugins that are switched off.
 pub var off: List<Text> = []
 
-pub live mine = @work.mine
-pub live loaded = @work.others
+pub live mine = document.work.mine
+pub live loaded = document.work.others
 
 // Colors and setups go by this order, so that they stay put when the load order changes.
 pub live by_id = @loaded.sorted_by(one => one.id)
@@ -57,6 +55,11 @@ pub fn is_selected(id: Str) -> Bool { @selected == id }
 
 pub fn is_mine(id: Str) -> Bool { owner_of(id) == @mine.id }
 
+pub fn start_over() {
+  document.commit(samples.start)
+  (@off, @selected, @panel) = ([], none, :problems)
+}
+
 pub fn switch(id: Str, is_on: Bool) {
   @off.retain(other => other != id)
   if not is_on { @off.push(id) }
@@ -66,14 +69,18 @@ pub fn show_setup(chosen: Int) {
   for index, one in @by_id { switch(one.id, setups.is_on(chosen, index)) }
 }
 
-pub fn reorder(move: sortable.Move<Text>) { move.apply(edit @work.others, one => one.id) }
+pub fn reorder(move: sortable.Move<Text>) {
+  var moved = copy @loaded
+  move.apply(edit moved, one => one.id)
+  document.set_others(moved)
+}
 
 pub fn shuffle() {
   if @loaded.size < 2 { return }
   var shuffled = copy @loaded, generator = random.new(Random.below(1_000_000))
   while shuffled == @loaded { generator.shuffle(edit shuffled) }
 
-  @work.others = shuffled
+  document.set_others(shuffled)
 }
 
 pub fn drop(dropped: Drop) {
@@ -81,7 +88,7 @@ pub fn drop(dropped: Drop) {
     return toasts.show(excuse(refusal), kind: :warning)
   }
 
-  @work.mine = placed.mine
+  document.set_mine(placed.mine)
   select(dropped.id)
   if not placed.is_exact {
     toasts.show("Another plugin's requests name that item, so the menus differ from your drop.")
@@ -114,7 +121,7 @@ pub fn set_letter(id: Str, letter: Char?) { change_item(id, item => item.letter 
 fn change_item(id: Str, change: fn(edit Item)) {
   var changed = copy @mine
   if edit changed.items.first_where(item => item.id == id) is some(item) { change(edit item) }
-  @work.mine = changed
+  document.set_mine(changed)
 }
 
 table excuse(refusal: Refusal) -> Str {

@@ -1,0 +1,52 @@
+import test_tabs { BrowserTab, role }
+import ./steps { menu, open_page, row }
+
+with test_tabs
+
+fn unplace_ebook(tab: BrowserTab) {
+  tab.click(row("wordsmith.ebook"))
+  tab.click("Remove inside editor.export")
+}
+
+test "a change can be undone and redone, and outlasts a reload" {
+  tab = open_page()
+  expect tab.is_disabled("Undo change")
+  unplace_ebook(tab)
+  tab.click("Undo change")
+  expect menu(tab, "More Commands") == "Word Count" and tab.is_disabled("Undo change")
+  tab.press("ctrl+shift+z")
+  tab.reload()
+  expect menu(tab, "More Commands") == "Word Count, E-book…"
+}
+
+test "starting over asks first, and can be undone" {
+  tab = open_page()
+  unplace_ebook(tab)
+  tab.click(role(:switch, "Git"))
+  tab.click("Start over")
+  tab.press("escape")
+  expect menu(tab, "More Commands") == "Sync Now, Word Count, E-book…"
+  tab.click("Start over")
+  tab.click("Load the samples")
+  expect menu(tab, "More Commands") == "Word Count"
+  tab.press("ctrl+z")
+  expect menu(tab, "More Commands") == "Word Count, E-book…"
+}
+
+test "two tabs share the work, and neither can undo the other's" {
+  (first, second) = (open_page(), open_page())
+  unplace_ebook(first)
+  second.click(row("wordsmith.focus"))
+  second.click("Remove inside editor.view")
+  expect menu(first, "More Commands") == "Word Count, Focus Mode, E-book…"
+  expect first.is_disabled("Undo change") and second.is_enabled("Undo change")
+}
+
+test "saved work that can't be read gives way to the samples, and is kept aside" {
+  tab = open_page()
+  damaged = `{"mine": "oops", "others": []}`
+  tab.store(:local, "workspace", damaged)
+  tab.reload()
+  unplace_ebook(tab)
+  expect tab.stored(:local, "workspace.unread") == damaged
+}
