@@ -4,6 +4,7 @@ import widgets/toasts
 import widgets/tooltips
 import ./board { Board }
 import ./document
+import ./new_item { NewItem }
 import ./session
 import ./shelf { Shelf }
 import ./side_panel { SidePanel }
@@ -40,6 +41,7 @@ view Page() {
         ", a plugin for the Quill editor. Drag its commands to where they belong."
       </p>
       <Board/>
+      <NewItem/>
     </main>
     <aside class="right" aria-label="Details"><SidePanel/></aside>
     <dialog.ConfirmDialog/>

@@ -13,3 +13,4 @@ li { margin: 0; padding: 0.375rem 0.625rem; border: 1px solid var(--border); bor
 .request .badge { flex: none }
 
 .landings :global(.when) { margin: 0 }
+.delete { justify-self: start }

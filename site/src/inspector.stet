@@ -57,6 +57,9 @@ view Details(item: Item, landed: Str) {
           }
         </ul>
       </section>
+      <button class="ghost small danger delete" on.click={session.delete_item(item.id)}>
+        <Icon name={icons.trash_2}/>"Delete this item"
+      </button>
     }
   </div>
 }

@@ -2,10 +2,11 @@
 import random
 import extra/sortable
 import widgets/toasts
+import ./authoring
 import ./document
 import ./findings
 import ./placing { Drop, Refusal, Scene }
-import ./plugin { Item, Request, owner_of }
+import ./plugin { Item, Kind, Plugin, Request, owner_of }
 import ./reports
 import ./samples
 import ./setups
@@ -107,6 +108,14 @@ pub fn sturdier_place(id: Str) -> List<Request>? {
 }
 
 pub fn anchor_in_place(id: Str) { drop(placing.drop_in_place(id, @menus) else return) }
+
+pub fn add_item(label: Str, kind: Kind) {
+  item = authoring.new_item(label, kind, @mine)
+  document.set_mine(Plugin { ..@mine, items: @mine.items + [item] })
+  select(item.id)
+}
+
+pub fn delete_item(id: Str) { document.set_mine(authoring.without(id, @scene)) }
 
 pub fn add_request(id: Str, request: Request) {
   change_item(id, item => item.place.push_unique(request))

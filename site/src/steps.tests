@@ -15,12 +15,12 @@ pub fn menu(tab: BrowserTab, path: Str) -> Text {
   tab.texts(css("ul[aria-label='{path}'] .label")).join(", ")
 }
 
-// Carries a row with the mouse to the top edge of another, and keeps hold of it.
+// Carries a row with the mouse until it covers another, which makes way, and keeps hold of it.
 pub fn hold_above(tab: BrowserTab, id: Str, other: Str) {
   tab.point_at(row(id), 60.0, 14.0)
   tab.pointer_down()
   tab.point_at(row(id), 70.0, 14.0)
-  tab.point_at(row(other), 60.0, 4.0)
+  tab.point_at(row(other), 60.0, 14.0)
   wait(400ms)
 }
 

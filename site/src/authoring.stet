@@ -1,0 +1,38 @@
+// Adds items to the author's plugin, and takes them out.
+import ./placing { Drop, Scene }
+import ./plugin { Item, Kind, Plugin }
+
+// A new item asks for nothing, so it starts in the fallback group.
+pub fn new_item(label: Str, kind: Kind, mine: Plugin) -> Item {
+  claim every item in mine.items { item.id != result.id }
+
+  stem = "{mine.id}.{slug(label)}"
+  var id = copy stem, number = 1
+  while mine.items.any(item => item.id == id) {
+    number += 1
+    id = "{stem}-{number}"
+  }
+
+  Item { id, label, kind, letter: plugin.letters_in(label).first() }
+}
+
+fn slug(label: Str) -> Text {
+  var spaced = ""
+  for char in label.lower_ascii().chars {
+    spaced.push_char(if char is 'a'..='z' | '0'..='9' { char } else { ' ' })
+  }
+
+  if spaced.is_blank() { "item" } else { spaced.words().list().join("-") }
+}
+
+// The item is first dropped in the fallback group, so that those that hung from it stay in place.
+pub fn without(id: Str, scene: Scene) -> Plugin {
+  var mine = (placing.place(scene, Drop { id, menu: none, before: none }).mine) catch _ {
+    scene.mine
+  }
+
+  mine.items.retain(item => item.id != id)
+  for edit item in mine.items { item.place.retain(request => request.anchor != id) }
+
+  mine
+}

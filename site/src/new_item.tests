@@ -1,0 +1,37 @@
+import test_tabs { css, wait }
+import ./steps { copied_place, drag_above, menu, open_page, row }
+
+with test_tabs
+
+test "a new command waits in the fallback group, and can be deleted" {
+  tab = open_page()
+  tab.type("New item's label", "  ")
+  expect tab.is_disabled("Add command")
+  tab.type("New item's label", " Read Aloud ")
+  tab.press("enter")
+  tab.press("enter")
+  expect menu(tab, "More Commands") == "Word Count, Read Aloud"
+  tab.click("Delete this item")
+  expect menu(tab, "More Commands") == "Word Count"
+}
+
+test "her own submenu takes commands, and can't be dropped into itself" {
+  set_time_limit(120s)
+  tab = open_page()
+  tab.type("New item's label", "Prose")
+  tab.click("Add submenu")
+  drag_above(tab, "wordsmith.prose", "editor.find")
+
+  tab.point_at(row("wordsmith.count"), 60.0, 14.0)
+  tab.pointer_down()
+  tab.point_at(css("ul[aria-label='Edit › Prose']"), 60.0, 14.0)
+  wait(400ms)
+  tab.pointer_up()
+  wait(400ms)
+  expect menu(tab, "Edit › Prose") == "Word Count"
+
+  tab.click("Move Prose")
+  tab.click(row("wordsmith.count"))
+  expect tab.is_visible("A submenu can't go inside itself.")
+  expect copied_place(tab, "wordsmith.prose") == "inside editor.edit, before editor.find"
+}
