@@ -1,12 +1,30 @@
 // Small views that several panels share.
 import unicode
 import ./plugin { Item, owner_of }
+import ./samples
 import ./session
+
+// The samples always have the same colors, and other plugins get whichever are free.
+live color_holders =
+  with_newcomers(samples.others.map(one => one.id).sorted(), session.by_id.map(one => one.id))
+
+fn with_newcomers(take holders: List<Text>, loaded: [Text]) -> List<Text> {
+  for id in loaded {
+    if holders.has(id) { continue }
+    if holders.find_where(holder => not loaded.has(holder)) is some(free) {
+      holders[free] = id
+    } else {
+      holders.push(id)
+    }
+  }
+
+  holders
+}
 
 // Returns the color of a plugin, given its id or one of its items' ids.
 pub fn tint(id: Str) -> HtmlName {
   if session.is_mine(id) { return "tint-mine" }
-  index = session.by_id.find_where(one => one.id == owner_of(id)) else return "tint-editor"
+  index = @color_holders.find_where(holder => holder == owner_of(id)) else return "tint-editor"
   "tint-{index}"
 }
 

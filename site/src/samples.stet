@@ -13,6 +13,9 @@ const format_text: Str = embed "samples/format.json"
 const snippets_text: Str = embed "samples/snippets.json"
 const cloud_text: Str = embed "samples/cloud.json"
 
+// What the dialog for a new plugin starts with.
+pub const template: Str = embed "samples/template.json"
+
 pub const editor = read(editor_text)
 pub const wordsmith = read(wordsmith_text)
 

@@ -11,6 +11,7 @@ import ./reports
 import ./samples
 import ./setups
 import ./survey
+import ./workspace { Slot }
 
 pub table Panel | title: Str {
   problems      | "Problems"
@@ -27,7 +28,7 @@ pub var off: List<Text> = []
 pub live mine = document.work.mine
 pub live loaded = document.work.others
 
-// Colors and setups go by this order, so that they stay put when the load order changes.
+// Setups go by this order, so that they stay put when the load order changes.
 pub live by_id = @loaded.sorted_by(one => one.id)
 pub live known = @by_id + [samples.editor, @mine]
 
@@ -70,6 +71,13 @@ pub fn show_setup(chosen: Int) {
   for index, one in @by_id { switch(one.id, setups.is_on(chosen, index)) }
 }
 
+pub fn load(incoming: Plugin, slot: Slot) {
+  document.commit(document.work.loading(incoming, slot))
+  switch(incoming.id, true)
+}
+
+pub fn unload(id: Str) { document.set_others(@loaded.filter(one => one.id != id)) }
+
 pub fn reorder(move: sortable.Move<Text>) {
   var moved = copy @loaded
   move.apply(edit moved, one => one.id)
@@ -92,7 +100,7 @@ pub fn drop(dropped: Drop) {
   document.set_mine(placed.mine)
   select(dropped.id)
   if not placed.is_exact {
-    toasts.show("Another plugin's requests name that item, so the menus differ from your drop.")
+    toasts.show("Other requests depend on that item, so the menus differ from your drop.")
   }
 }
 

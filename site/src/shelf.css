@@ -12,3 +12,6 @@ label {
 label span { overflow: hidden; text-overflow: ellipsis; white-space: nowrap }
 label:not(:has(:checked)) { color: var(--muted-foreground) }
 input:checked { border-color: var(--tint); background-color: var(--tint) }
+
+.icon { color: var(--muted-foreground) }
+.add { margin-top: 0.5rem }

@@ -32,6 +32,21 @@ pub fn Workspace.new(mine: Plugin, others: [Plugin]) -> Workspace {
   Workspace { mine, others }
 }
 
+// A manifest takes the place of the author's plugin or of another, or else is added to the others.
+pub type Slot = mine | other(id: Text) | added
+
+pub fn Workspace.loading(self, incoming: Plugin, slot: Slot) -> Workspace {
+  if slot == :mine { return Workspace(incoming, @others) }
+  var others = copy @others
+  if others.find_where(one => slot == :other(one.id)) is some(index) {
+    others[index] = incoming
+  } else {
+    others.push(incoming)
+  }
+
+  Workspace(@mine, others)
+}
+
 // Plugins are saved as manifests, so what's restored is checked just as a pasted one is.
 pub data Saved is Json { mine: Text, others: List<Text> }
 
