@@ -7,6 +7,7 @@ import ./problems { Explanation, When }
 import ./reports { Report, owner_name }
 import ./session
 import ./survey
+import ./surveyor
 
 pub view Inspector() {
   if session.selected_index is some(index) {
@@ -42,7 +43,7 @@ view Details(item: Item, landed: Str) {
         <Advice item={item}/>
       }
     </section>
-    if session.surveyed.fates.get(item.id) is some(fate) {
+    if surveyor.surveyed.fates.get(item.id) is some(fate) {
       if item.kind != :divider {
         <section aria-label="Keyboard letter">
           <h3>"Keyboard letter"</h3>

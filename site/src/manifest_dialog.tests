@@ -1,4 +1,4 @@
-import test_tabs { BrowserTab, css, role }
+import test_tabs { BrowserTab, css, role, wait }
 import ./steps { drag_above, menu, open_page }
 import ./worlds { command, plugin_of }
 
@@ -45,6 +45,7 @@ test "plugins can be added up to the limit, and each doubles the setups" {
 
   expect tab.is_visible("Up to 8 other plugins can be tried. Remove one first.")
   tab.click("Cancel")
+  wait(1s)
   expect tab.count(css(".square")) == 256
 }
 

@@ -5,14 +5,19 @@ import ./parts { Dot }
 import ./plugin { Item, Relation, Request }
 import ./reports { owner_name, quoted }
 import ./session
+import ./surveyor
 
 // Dropping a row where it already is changes nothing, so this offers what such a drop would derive.
 pub view Advice(item: Item) {
-  if session.sturdier_place(item.id) is some(requests) {
+  is_ever_refused = surveyor.surveyed.troubles.any(trouble => {
+    trouble.report.is_about(item.id) and trouble.report.request is not none
+  })
+
+  if is_ever_refused and session.derived_in_place(item.id) is some(requests) {
     <div class="advice">
       <p>"Its requests fail in some setups. A drop in this same spot would ask for:"</p>
       for request in requests key request.text() { <code>{request.text()}</code> }
-      <button class="small" on.click={session.anchor_in_place(item.id)}>"Use these"</button>
+      <button class="small primary" on.click={session.anchor_in_place(item.id)}>"Use these"</button>
     </div>
   }
 }

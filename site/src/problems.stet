@@ -4,10 +4,11 @@ import ./parts { Dot }
 import ./reports { Report, Topic }
 import ./session
 import ./setups
+import ./surveyor
 
 pub view Problems() {
   live theirs = session.problems.filter(report => not report.involves(session.mine.id))
-  live lurking = session.surveyed.troubles.filter(trouble => not trouble.setups.has(session.setup))
+  live lurking = surveyor.surveyed.troubles.filter(trouble => not trouble.setups.has(session.setup))
   live spare = session.all_reports.filter(report => report.is_harmless)
 
   <section aria-label="Yours, in this setup">
@@ -15,7 +16,11 @@ pub view Problems() {
     if session.my_problems.is_empty() {
       <p class="all-clear">
         <Icon name={icons.circle_check}/>
-        if @lurking.is_empty() { "None here, or in any other setup." } else { "None here." }
+        if @lurking.is_empty() and not surveyor.is_busy {
+          "None here, or in any other setup."
+        } else {
+          "None here."
+        }
       </p>
     }
     for position, report in session.my_problems key position { <Card report={report}/> }
@@ -53,7 +58,7 @@ view Card(report: Report) {
     <div>
       <h3><button class="plain" on.click={session.select(subject)}>{report.headline}</button></h3>
       <Explanation report={report}/>
-      if session.surveyed.troubles.first_where(one => one.report == report) is some(trouble) {
+      if surveyor.surveyed.troubles.first_where(one => one.report == report) is some(trouble) {
         <When chosen={trouble.setups} subject={report.headline}/>
       }
     </div>

@@ -10,7 +10,6 @@ import ./plugin { Item, Kind, Plugin, Request, owner_of }
 import ./reports
 import ./samples
 import ./setups
-import ./survey
 import ./workspace { Slot }
 
 pub table Panel | title: Str {
@@ -43,7 +42,6 @@ pub live all_reports =
 pub live problems = @all_reports.filter(report => not report.is_harmless)
 pub live my_problems = @problems.filter(report => report.involves(@mine.id))
 
-pub live surveyed = survey.run(samples.editor, @by_id, @mine)
 pub live setup = setups.number_of(@by_id, @off)
 
 pub fn open(chosen: Panel) { @panel = chosen }
@@ -104,12 +102,8 @@ pub fn drop(dropped: Drop) {
   }
 }
 
-// For an item whose requests fail in some setup, returns what a drop in its own place would derive.
-pub fn sturdier_place(id: Str) -> List<Request>? {
-  if not @surveyed.troubles.any(one => one.report.is_about(id) and one.report.request is not none) {
-    return none
-  }
-
+// Returns what a drop in an item's own place would derive, unless that's what it has already.
+pub fn derived_in_place(id: Str) -> List<Request>? {
   placed = placing.place(@scene, try placing.drop_in_place(id, @menus)) catch _ { return none }
   if not placed.is_exact or placed.mine == @mine { return none }
   placed.mine.items.first_where(item => item.id == id)?.place

@@ -22,25 +22,25 @@ pub data Survey {
   fates: Map<Text, Fate> = Map(),
 }
 
-pub fn run(editor: Plugin, others: [Plugin], mine: Plugin) -> Survey {
-  known = others + [editor, mine]
-  var survey = Survey {}
-  for setup in 0..setups.count(others) {
-    menus = layout.merge(editor, setups.switched_on(setup, others) + [copy mine])
-    problems = findings.find_all(menus).filter(finding => {
-      not finding.is_harmless(menus)
-        and finding.parties().any(party => owner_of(menus.items[party].id) == mine.id)
-    })
+// Tries the next setup, and returns how many items it had, or none if every setup has been tried.
+pub fn Survey.try_next(edit self, editor: Plugin, others: [Plugin], mine: Plugin) -> Int? {
+  setup = @counts.size
+  if setup == setups.count(others) { return none }
+  menus = layout.merge(editor, setups.switched_on(setup, others) + [mine])
+  problems = findings.find_all(menus).filter(finding => {
+    finding.parties().any(party => owner_of(menus.items[party].id) == mine.id)
+      and not finding.is_harmless(menus)
+  })
 
-    survey.counts.push(problems.size)
-    for problem in problems { survey.note(reports.explain(problem, menus, known), setup) }
-    for index, item in menus.items {
-      if owner_of(item.id) != mine.id { continue }
-      survey.fates.get_or_insert(item.id, Fate {}).note(index, menus, setup)
-    }
+  @counts.push(problems.size)
+  known = others + [editor, mine]
+  for problem in problems { @note(reports.explain(problem, menus, known), setup) }
+  for index, item in menus.items {
+    if owner_of(item.id) != mine.id { continue }
+    @fates.get_or_insert(item.id, Fate {}).note(index, menus, setup)
   }
 
-  survey
+  menus.items.size
 }
 
 fn Survey.note(edit self, report: Report, setup: Int) {

@@ -10,7 +10,10 @@ fn surveyed() -> Survey {
     command("me.x", "inside editor.file, after a.menu", letter: 'X'),
     command("me.y", "inside a.menu, inside editor.tools"),
   ])
-  run(editor(), others, mine)
+  var survey = Survey {}
+  while survey.try_next(editor(), others, mine) is not none {}
+
+  survey
 }
 
 test "only her own problems are counted, each with the setups that have it" {

@@ -5,6 +5,7 @@ section { display: grid; gap: 0.5rem }
 .score.perfect, .score.perfect strong { color: var(--fine) }
 
 .grid { display: grid; grid-template-columns: auto minmax(0, 1fr); gap: 2px; max-width: 22rem }
+.grid.stale { opacity: 0.5; transition: opacity 0.2s 0.2s }
 
 .line { display: grid; grid-auto-flow: column; grid-auto-columns: minmax(0, 3rem); gap: 2px }
 .line.heading { grid-column: 2 }

@@ -3,17 +3,18 @@
 import ./parts { tint }
 import ./session
 import ./setups
+import ./surveyor
 
 pub view Trials() {
-  live counts = session.surveyed.counts
-  live clean = @counts.count(count => count == 0)
+  live total = setups.count(session.by_id)
+  live clean = surveyor.surveyed.counts.count(count => count == 0)
   live across = session.by_id.size.ceil_div(2)
   live width = 1 << @across
 
   // The arrow keys walk through the setups, so the grid is one stop for Tab.
   fn step(by: Int) {
     next = session.setup + by
-    if 0 <= next < @counts.size {
+    if 0 <= next < @total {
       session.show_setup(next)
       Window.focus("setup-{next}")
     }
@@ -21,11 +22,16 @@ pub view Trials() {
 
   <section aria-label="Every setup">
     <h2>"Every setup"</h2>
-    <p class="score" class.perfect={@clean == @counts.size} role="status">
-      <strong>"{@clean} of {@counts.size}"</strong>" trouble-free for you"
+    <p class="score" class.perfect={not surveyor.is_busy and @clean == @total} role="status">
+      if surveyor.is_busy {
+        <strong>"Trying {@total}…"</strong>
+      } else {
+        <strong>"{@clean} of {@total}"</strong>" trouble-free for you"
+      }
     </p>
     <div
       class="grid"
+      class.stale={surveyor.is_busy}
       class.dense={@width > 8}
       on.keydown.left.prevent={step(-1)}
       on.keydown.right.prevent={step(1)}
@@ -35,7 +41,7 @@ pub view Trials() {
       <div class="line heading">
         for column in 0..@width { <Bars setup={column} from={0} to={@across}/> }
       </div>
-      for line in 0..@counts.size / @width {
+      for line in 0..@total / @width {
         <Bars setup={line * @width} from={@across} to={session.by_id.size}/>
         <div class="line">
           for column in 0..@width { <Square setup={line * @width + column}/> }
@@ -59,7 +65,7 @@ view Bars(setup: Int, from: Int, to: Int) {
 }
 
 view Square(setup: Int) {
-  count = session.surveyed.counts.get(setup) else return
+  count = surveyor.surveyed.counts.get(setup) else return
   name = "{setups.name(setup, session.by_id)}: {count.with_noun("problem", "problems")}"
 
   <button
