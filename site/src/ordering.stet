@@ -22,6 +22,32 @@ pub spec fn leads_down(chain: [Link], top: Int, bottom: Int) -> Bool {
     and every i in 1..chain.size { chain[i - 1].lower() == chain[i].upper() }
 }
 
+// Whether a link is met when each item is on the given line of an outline.
+pub spec fn is_met(link: Link, lines: [Int]) -> Bool {
+  link.asker < lines.size and link.anchor < lines.size and match link.relation {
+    :inside | :after => lines[link.asker] > lines[link.anchor]
+    :before => lines[link.asker] < lines[link.anchor]
+  }
+}
+
+// Nobody is refused for nothing: no outline at all could meet both a link and the chain against it.
+pub proof fn a_loop_is_never_met(link: Link, chain: [Link], lines: [Int]) {
+  require leads_down(chain, link.lower(), link.upper())
+  require every step in chain { is_met(step, lines) }
+  claim not is_met(link, lines)
+
+  if not chain.is_empty() { goes_down(chain, chain.size - 1, lines) }
+}
+
+proof fn goes_down(chain: [Link], last: Int, lines: [Int]) {
+  require 0 <= last < chain.size
+  require every i in 1..chain.size { chain[i - 1].lower() == chain[i].upper() }
+  require every step in chain { is_met(step, lines) }
+  claim lines[chain[0].upper()] < lines[chain[last].lower()]
+
+  if last > 0 { goes_down(chain, last - 1, lines) }
+}
+
 // An item with a smaller rank is higher up.
 pub type Ordering { pub readonly ranks: List<Size>, pub readonly granted: List<Link> }
   claim every link in @granted {

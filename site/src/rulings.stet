@@ -61,8 +61,11 @@ pub spec fn is_true(ruling: Ruling, items: [Item], homes: [Home], ranks: [Size])
 // fallback group.
 pub spec fn is_outline(items: [Item], homes: [Home], depths: [Size]) -> Bool {
   homes.size == items.size and depths.size == items.size and every index, home in homes {
-    if home is :menu(menu) {
-      menu < items.size and items[menu].kind == :menu and depths[menu] < depths[index]
+    match home {
+      :bar => items[index].is_built_in()
+      :menu(menu) =>
+        menu < items.size and items[menu].kind == :menu and depths[menu] < depths[index]
+      :fallback => true
     }
   }
 }
