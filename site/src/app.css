@@ -1,6 +1,8 @@
 .app {
   display: grid;
-  grid-template: "top top top" auto "left stage right" minmax(0, 1fr) / 15.5rem minmax(0, 1fr) clamp(19.5rem, 25vw, 28rem);
+  grid-template:
+    "top top top" auto
+    "left stage right" minmax(0, 1fr) / 15.5rem minmax(0, 1fr) clamp(19.5rem, 25vw, 28rem);
   height: 100dvh;
 }
 
@@ -22,11 +24,28 @@
   background: var(--muted);
 }
 
-.lead { margin-bottom: 0.875rem }
+.lead { margin-bottom: 0.875rem; overflow-wrap: anywhere }
+.lead .mine { padding: 0.125rem 0.375rem; border-radius: 0.375rem; color: white; background: #6d4bd8 }
+.lead .done { color: var(--fine) }
+
+.how { max-width: 36rem; margin: 0.75rem auto 0; font-size: 0.8125rem }
 
 .right {
   grid-area: right;
   display: grid;
   grid-template: auto minmax(0, 1fr) / minmax(0, 1fr);
   padding: 0.375rem 1rem 0;
+}
+
+/* With less room the page scrolls as a whole, and the panels go below the menus. */
+@media (width < 76rem) {
+  .app {
+    grid-template: "top top" "left stage" "left right" / 15.5rem minmax(0, 1fr);
+    height: auto;
+  }
+}
+
+@media (width < 40rem) {
+  .app { grid-template: "top" "stage" "right" "left" / minmax(0, 1fr) }
+  .stage { padding-inline: 0.5rem }
 }

@@ -8,6 +8,7 @@ import ./new_item { NewItem }
 import ./session
 import ./shelf { Shelf }
 import ./side_panel { SidePanel }
+import ./surveyor
 import ./top_bar { TopBar }
 import ./trials { Trials }
 
@@ -36,16 +37,44 @@ view Page() {
       <Trials/>
     </aside>
     <main class="stage">
-      <p class="lead">
-        "You're writing " <strong>{session.mine.name}</strong>
-        ", a plugin for the Quill editor. Drag its commands to where they belong."
-      </p>
+      <Lead/>
       <Board/>
       <NewItem/>
+      <HowItWorks/>
     </main>
     <aside class="right" aria-label="Details"><SidePanel/></aside>
     <dialog.ConfirmDialog/>
     <toasts.ToastList/>
     <tooltips.Tooltips/>
   </div>
+}
+
+view Lead() {
+  <p class="lead">
+    if not surveyor.surveyed.counts.is_empty() and surveyor.surveyed.troubles.is_empty() {
+      <strong class="done">"{session.mine.name} lands cleanly in every setup."</strong>
+      " Its instructions are ready to copy."
+    } else {
+      "You're writing " <strong class="mine">{session.mine.name}</strong>
+      ", a plugin for the Quill editor. Drag its commands to where they belong."
+    }
+  </p>
+}
+
+view HowItWorks() {
+  <details class="how">
+    <summary>"How Quill places things"</summary>
+    <ol>
+      <li>
+        "An item goes inside the first menu that it asks for and can have, or else in More Commands."
+      </li>
+      <li>
+        "It sits beside the first of its anchors that's in that menu, or else at the end. " "Its other requests only keep it somewhere above or below."
+      </li>
+      <li>
+        "Quill is heard first, and then the plugins in the order of their ids. " "A request that contradicts earlier ones is refused."
+      </li>
+      <li>"A drag names Quill's items or your own where it can, since those are always there."</li>
+    </ol>
+  </details>
 }

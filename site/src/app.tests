@@ -41,3 +41,12 @@ test "a canceled drag, or a drag of someone else's command, moves nothing" {
   expect menu(tab, "File") == file_menu
   expect not tab.is_visible("Move Revert File") and tab.is_visible("Move Word Count")
 }
+
+test "the page fits a phone and a tablet" {
+  tab = open_page()
+  tab.click(row("wordsmith.quotes"))
+  for width in [360, 820] {
+    tab.resize(width, 800)
+    expect not tab.overflows_horizontally(css("html"))
+  }
+}

@@ -20,8 +20,12 @@
   padding: 0.75rem 1.375rem 1.5rem 1rem;
 }
 
-@container (width < 41rem) {
+@container (width < 39rem) {
   .menus { grid-template-columns: repeat(2, minmax(0, 1fr)) }
+}
+
+@container (width > 52rem) {
+  .menus .item { font-size: 0.875rem }
 }
 
 .column { display: flex; flex-direction: column; gap: 1rem }

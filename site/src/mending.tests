@@ -17,7 +17,9 @@ test "the sample plugin can be made trouble-free in every setup" {
   }
 
   tab.click(row("wordsmith.focus"))
+  expect not tab.is_visible("Wordsmith lands cleanly in every setup.")
   tab.click("M, free")
+  expect tab.is_visible("Wordsmith lands cleanly in every setup.")
   expect tab.texts(css(".score strong")) == ["64 of 64"]
   expect tab.texts(css(".item")) == menus
   tab.click(role(:tab, "Problems"))

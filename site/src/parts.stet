@@ -39,7 +39,7 @@ pub view Label(item: Item) {
   position = chars.find_where(char => item.letter == char)
     else chars.find_where(char => item.letter == unicode.upper_char(char))
 
-  <span class="label">
+  <span class="label" title={item.label}>
     if position is some(at) {
       {item.label.first_chars(at)}
       <u>"{chars[at]}"</u>

@@ -79,6 +79,7 @@ pub view When(chosen: [Int], subject: Str) {
 
 pub view Explanation(report: Report) {
   <p class="detail">{report.detail}</p>
+  if report.outcome() is some(outcome) { <p class="detail outcome">{outcome}</p> }
   if not report.causes.is_empty() {
     <ol class="causes">
       for position, cause in report.causes key position {

@@ -38,6 +38,17 @@ pub fn Report.is_about(self, id: Str) -> Bool {
   if @topic == :letter_clash { @parties.has(id) } else { @parties.first() == id }
 }
 
+// Says what comes of a request that couldn't apply, when the item has no other to fall back on.
+pub fn Report.outcome(self) -> Text? {
+  relation = try @request?.relation
+  if @is_harmless or @topic == :contradiction { return none }
+  if relation == :inside {
+    "So it waits in {fallback_name}."
+  } else {
+    "No other anchor holds it in place."
+  }
+}
+
 // `known` has the editor and every plugin, whether it's on or off.
 pub fn explain(finding: Finding, menus: Layout, known: [Plugin]) -> Report {
   report = match finding {

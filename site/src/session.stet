@@ -29,7 +29,7 @@ pub live loaded = document.work.others
 
 // Setups go by this order, so that they stay put when the load order changes.
 pub live by_id = @loaded.sorted_by(one => one.id)
-pub live known = @by_id + [samples.editor, @mine]
+pub live known = [samples.editor, @mine] + @by_id
 
 live switched_on = @loaded.filter(one => not @off.has(one.id))
 live scene = Scene { editor: samples.editor, others: @switched_on, mine: @mine }

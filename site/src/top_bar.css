@@ -10,3 +10,8 @@ header {
 
 h1 { display: flex; align-items: center; gap: 0.625rem; margin: 0 auto 0 0; font-size: 1.0625rem }
 h1 :global(svg) { color: var(--primary-text) }
+
+@media (width < 40rem) {
+  h1 { width: 100% }
+  .primary { margin-inline-start: auto }
+}

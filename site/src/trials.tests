@@ -47,6 +47,8 @@ test "a problem in another setup says when it happens, and can be shown" {
     "Happens whenever Markdown is off. Show me",
     "Happens whenever Snippets is off. Show me",
   ]
+  expect tab.texts(css("[aria-label^=Yours] .outcome"))
+    == ["So it waits in More Commands.", "No other anchor holds it in place."]
   tab.click("Show me: {footnote}")
   expect tab.texts(css(".shelf label:not(:has(:checked))")) == ["Markdown"]
   expect headlines(tab, "Yours, in this setup").has(footnote)
