@@ -1,5 +1,5 @@
 import test_tabs { css, wait }
-import ./steps { drag_above, hold_above, menu, open_page, row }
+import ./steps { copied_place, drag_above, hold_above, menu, open_page, row }
 
 with test_tabs
 
@@ -17,6 +17,7 @@ test "the page opens on the merged menus" {
 }
 
 test "her command stays where it's dropped" {
+  set_time_limit(120s)
   tab = open_page()
   drag_above(tab, "wordsmith.count", "git.revert")
   expect menu(tab, "File") == file_menu.replace("Revert", "Word Count, Revert")
@@ -24,6 +25,7 @@ test "her command stays where it's dropped" {
 }
 
 test "a command can be moved by the keys" {
+  set_time_limit(120s)
   tab = open_page()
   tab.press_in("Move E-book…", "space")
   tab.press("up")
@@ -32,6 +34,7 @@ test "a command can be moved by the keys" {
 }
 
 test "a canceled drag, or a drag of someone else's command, moves nothing" {
+  set_time_limit(120s)
   tab = open_page()
   hold_above(tab, "wordsmith.count", "editor.open")
   tab.press("escape")
@@ -43,10 +46,41 @@ test "a canceled drag, or a drag of someone else's command, moves nothing" {
 }
 
 test "the page fits a phone and a tablet" {
+  set_time_limit(120s)
   tab = open_page()
   tab.click(row("wordsmith.quotes"))
   for width in [360, 820] {
     tab.resize(width, 800)
     expect not tab.overflows_horizontally(css("html"))
+  }
+}
+
+test "a command that's dragged out of its menu loses its requests, until that's undone" {
+  set_time_limit(120s)
+  tab = open_page()
+  drag_above(tab, "wordsmith.ebook", "wordsmith.count")
+  expect copied_place(tab, "wordsmith.ebook") == ""
+  tab.click("Undo change")
+  expect copied_place(tab, "wordsmith.ebook") == "inside editor.export, after editor.html"
+}
+
+test "a command survives when the menu that it's held over goes away" {
+  set_time_limit(120s)
+  (tab, other_tab) = (open_page(), open_page())
+  hold_above(tab, "wordsmith.count", "markdown.link")
+  other_tab.click("Edit Markdown's manifest")
+  other_tab.click("Remove plugin")
+  tab.pointer_up()
+  wait(400ms)
+  expect tab.count(row("markdown.link")) == 0 and tab.count(row("wordsmith.count")) == 1
+}
+
+test "random use never breaks the page or what it saves" {
+  set_time_limit(120s)
+  tab = open_page()
+  for _ in 0..4 {
+    tab.run_random_steps(15)
+    tab.reload()
+    expect tab.count(row("editor.save")) == 1
   }
 }

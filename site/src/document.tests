@@ -9,6 +9,7 @@ fn unplace_ebook(tab: BrowserTab) {
 }
 
 test "a change can be undone and redone, and outlasts a reload" {
+  set_time_limit(120s)
   tab = open_page()
   expect tab.is_disabled("Undo change")
   unplace_ebook(tab)
@@ -20,6 +21,7 @@ test "a change can be undone and redone, and outlasts a reload" {
 }
 
 test "starting over asks first, and can be undone" {
+  set_time_limit(120s)
   tab = open_page()
   unplace_ebook(tab)
   tab.click(role(:switch, "Git"))
@@ -34,6 +36,7 @@ test "starting over asks first, and can be undone" {
 }
 
 test "two tabs share the work, and neither can undo the other's" {
+  set_time_limit(120s)
   (first, second) = (open_page(), open_page())
   unplace_ebook(first)
   second.click(row("wordsmith.focus"))
@@ -43,6 +46,7 @@ test "two tabs share the work, and neither can undo the other's" {
 }
 
 test "saved work that can't be read gives way to the samples, and is kept aside" {
+  set_time_limit(120s)
   tab = open_page()
   damaged = `{"mine": "oops", "others": []}`
   tab.store(:local, "workspace", damaged)

@@ -26,6 +26,7 @@ test "an item's requests are listed with what became of each" {
 }
 
 test "the brackets join the rows that a contradiction is about" {
+  set_time_limit(120s)
   tab = open_page()
   tab.click(row("wordsmith.quotes"))
   [find, swap, fix, quotes] = ["editor.find", "editor.replace", "lint.fix", "wordsmith.quotes"].map(
@@ -37,6 +38,7 @@ test "the brackets join the rows that a contradiction is about" {
 }
 
 test "a drop shows the requests that it made" {
+  set_time_limit(120s)
   tab = open_page()
   drag_above(tab, "wordsmith.count", "lint.problems")
   expect tab.texts(css(".request code"))

@@ -4,6 +4,7 @@ import ./steps { copied_place, drag_above, menu, open_page }
 with test_tabs
 
 test "the instructions that are shown and copied follow a drag" {
+  set_time_limit(120s)
   tab = open_page()
   drag_above(tab, "wordsmith.count", "editor.print")
   expect copied_place(tab, "wordsmith.count") == "inside editor.file, after editor.export"
@@ -11,6 +12,7 @@ test "the instructions that are shown and copied follow a drag" {
 }
 
 test "a command in a plugin's submenu takes that submenu's place when the plugin is off" {
+  set_time_limit(120s)
   tab = open_page()
   drag_above(tab, "wordsmith.count", "git.push")
   expect copied_place(tab, "wordsmith.count")

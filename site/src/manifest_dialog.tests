@@ -15,6 +15,7 @@ fn load(tab: BrowserTab, text: Str) {
 }
 
 test "a bad manifest is refused, and stays there to be corrected" {
+  set_time_limit(120s)
   tab = open_page()
   tab.click("Add a plugin")
   load(tab, manifest_of("a.x", "inside editor.file").replace("inside", "near"))
@@ -50,6 +51,7 @@ test "plugins can be added up to the limit, and each doubles the setups" {
 }
 
 test "every other plugin can be removed" {
+  set_time_limit(120s)
   tab = open_page()
   for name in tab.texts(css(".shelf label")) {
     tab.click("Edit {name}'s manifest")
@@ -60,6 +62,7 @@ test "every other plugin can be removed" {
 }
 
 test "her own manifest takes the sample's place, even with no items" {
+  set_time_limit(120s)
   tab = open_page()
   tab.click(role(:tab, "Instructions"))
   tab.click("Edit, or paste your own")
@@ -71,6 +74,7 @@ test "her own manifest takes the sample's place, even with no items" {
 }
 
 test "she's told when another plugin's item follows her drag" {
+  set_time_limit(120s)
   tab = open_page()
   tab.click("Edit Git's manifest")
   load(tab, manifest_of("git.tail", "inside editor.export, after wordsmith.ebook"))

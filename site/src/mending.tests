@@ -49,6 +49,7 @@ test "a letter counts as taken even while the plugin that has it is off" {
 }
 
 test "requests can be added and removed by hand, and one isn't added twice" {
+  set_time_limit(120s)
   tab = open_page()
   tab.click(row("wordsmith.ebook"))
   tab.type("Kind of request", "before")

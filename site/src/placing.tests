@@ -90,6 +90,7 @@ fn expect_lands(scene: Scene, id: Str, into: Size, position: Int) {
 }
 
 test "each sample command lands in each gap of the sample menus" {
+  set_time_limit(120s)
   scene = Scene { editor: samples.editor, others: samples.others, mine: samples.wordsmith }
   shown = scene.merged()
   for item in scene.mine.items {

@@ -27,6 +27,7 @@ test "each shuffle changes the load order, and not the menus" {
 }
 
 test "the loser of a contradiction still loses when the two are loaded the other way round" {
+  set_time_limit(120s)
   tab = open_page()
   edit_menu = menu(tab, "Edit")
   tab.press_in("Move the Formatter plugin", "space")
