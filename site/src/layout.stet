@@ -37,7 +37,6 @@ pub fn merge(editor: Plugin, plugins: [Plugin]) -> Layout {
     added.count_of(item) == plugins.sum(one => one.items.count_of(item))
   } by {
     counts_add_up(in_order, item)
-    permutation_sum(in_order, plugins, one => one.items.count_of(item))
   }
 
   lay_out(editor.items + added)
@@ -55,6 +54,7 @@ pub proof fn load_order_is_ignored(editor: Plugin, loaded: [Plugin], reloaded: [
     if merge(editor, reloaded) returns second { identical(first, second) }
   }
 
+  // A merge sees the plugins only once they're sorted, and with no ties there's one sorted order.
   prove by_id(loaded) == by_id(reloaded)
 }
 

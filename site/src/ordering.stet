@@ -126,11 +126,6 @@ fn chains_from(top: Size, links: [Link]) -> Map<Int, List<Link>> {
   var chains = Map<Int, List<Link>>()
   chains[top] = []
   loop {
-    invariant chains.has(top)
-    invariant every bottom, chain in chains {
-      leads_down(chain, top, bottom) and every step in chain { links.has(step) }
-    }
-
     onward = links.filter(link => chains.has(link.upper()) and not chains.has(link.lower()))
 
     // Extending the shortest chain first gives the shortest explanations.

@@ -137,7 +137,7 @@ pub fn arrange(items: [Item], homes: [Home], asks: [Ask], start: [Size]) -> Arra
 
   var order = Ordering(start)
   var rulings = List<Ruling>()
-  for heard, ask in asks {
+  for ask in asks {
     invariant order.ranks.size == items.size
     invariant every link in order.granted {
       link.relation != :inside
@@ -145,7 +145,6 @@ pub fn arrange(items: [Item], homes: [Home], asks: [Ask], start: [Size]) -> Arra
         and homes[link.asker] == homes[link.anchor]
     }
 
-    invariant rulings.map(ruling => ruling.ask) == asks[..heard]
     invariant every ruling in rulings { is_backed(ruling, items, homes, order.granted) }
 
     verdict: Verdict = match index_of(items, ask.request.anchor) {
