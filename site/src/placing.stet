@@ -18,14 +18,27 @@ pub data Placed { mine: Plugin, is_exact: Bool }
 
 pub fn Scene.merged(self) -> Layout { layout.merge(@editor, @others + [@mine]) }
 
+// The author moved one row, so her others should stay where they are. Those that hang from it would
+// go along, so they're cut loose, and then fixed again.
 pub fn place(scene: Scene, drop: Drop) -> Placed {
   shown = scene.merged()
+  hanging = followers(drop.id, scene.mine)
+  placed = attempt(scene, drop, shown, hanging)
+  if placed.is_exact { return placed }
+
+  // An item can also owe its place to one that it doesn't name, if that keeps a third row below it.
+  menus = (hanging + [drop.id]).filter_map(id => menu_of(id, shown))
+  nearby = scene.mine.items.map(item => item.id).filter(id => {
+    id != drop.id and menu_of(id, shown) is some(menu) and menus.has(menu)
+  })
+
+  thorough = attempt(scene, drop, shown, nearby + hanging.filter(id => not nearby.has(id)))
+  if thorough.is_exact { thorough } else { placed }
+}
+
+fn attempt(scene: Scene, drop: Drop, shown: Layout, take loose: List<Text>) -> Placed {
   home = home_for(drop, scene.mine, shown)
   wanted = rows_after(drop, shown)
-
-  // The author moved one row. Her others that hang from it would go along, so they're cut loose,
-  // and then fixed again where they were.
-  var loose = followers(drop.id, scene.mine)
   var draft = copy scene
   for id in loose { draft.set_place(id, scene.place_of(id).filter(is_for_menu)) }
 
@@ -37,7 +50,10 @@ pub fn place(scene: Scene, drop: Drop) -> Placed {
 
   for id in copy loose {
     loose.retain(other => other != id)
-    kept = scene.place_of(id).filter(request => is_for_menu(request) or request.anchor != drop.id)
+    kept = scene.place_of(id).filter(request => {
+      is_for_menu(request) or (request.anchor != drop.id and not loose.has(request.anchor))
+    })
+
     draft.set_place(id, kept)
     if menu_of(id, shown) is some(menu) { draft.pin_again(id, menu, settled(wanted, menu, loose)) }
   }

@@ -61,6 +61,16 @@ test "her items that hung from the dragged one stay where they were" {
   ]
 }
 
+test "her item stays where it was when the one that kept a row below it leaves" {
+  items = [
+    command("a.x", "inside editor.file, after editor.open"),
+    command("me.y", "inside editor.file, after editor.open"),
+    command("me.x", "inside editor.file, after editor.open, before a.x"),
+  ]
+  expect dropped(items, "editor.tools", none)
+    == ["inside editor.file, after editor.open, before a.x", "inside editor.tools"]
+}
+
 test "a drop in the fallback group clears an item's requests" {
   expect dropped([command("me.x", "inside editor.file, after editor.open")], none, none) == [""]
 }
