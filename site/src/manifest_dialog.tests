@@ -82,3 +82,12 @@ test "she's told when another plugin's item follows her drag" {
   expect menu(tab, "File › Export") == "E-book…, tail, PDF…, Web Page…"
   expect tab.has_text(css(".toasts"), "differ from your drop")
 }
+
+test "a plugin is switched on when it's loaded, so that its items can be seen" {
+  set_time_limit(120s)
+  tab = open_page()
+  tab.click(role(:switch, "Git"))
+  tab.click("Edit Git's manifest")
+  tab.click("Load")
+  expect tab.is_checked(role(:switch, "Git"))
+}

@@ -48,6 +48,15 @@ test "her item that hangs from a plugin's isn't a steady anchor" {
     == "inside editor.file, before editor.save, before me.y"
 }
 
+test "her item that's only here while a plugin is off isn't a steady anchor" {
+  items = [
+    command("me.x"),
+    command("me.y", "inside off.menu, inside editor.file, after editor.quit"),
+  ]
+  expect dropped(items, "editor.file", none)[0]
+    == "inside editor.file, after editor.quit, after me.y"
+}
+
 test "her items that hung from the dragged one stay where they were" {
   items = [
     command("me.x", "inside editor.file, after editor.open"),

@@ -86,3 +86,8 @@ test "every request that isn't honored gets exactly one report" (wishes: [Wishes
   expect reported.filter_map(report => some((report.parties[0], try report.request)))
     == refused.map(ruling => (menus.items[ruling.ask.asker].id, ruling.ask.request))
 }
+
+test "the path of a submenu that has no menu begins at the fallback group" {
+  menus = merged([menu("a.outer"), menu("a.inner", "inside a.outer")])
+  expect path_of(worlds.home(menus, "a.inner"), menus) == "More Commands › outer › inner"
+}
