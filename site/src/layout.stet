@@ -118,6 +118,16 @@ pub fn Layout.rows(self, home: Home) -> List<Size> {
   rows.sorted_by(index => @ranks[index])
 }
 
+// Whether every other item has the same home in both, and is in the same order there.
+pub fn Layout.differs_only_by(self, moved: Size, earlier: Layout) -> Bool {
+  var homes = List<Home>()
+  for home in @homes + earlier.homes { homes.push_unique(home) }
+
+  homes.all(home => {
+    @rows(home).filter(row => row != moved) == earlier.rows(home).filter(row => row != moved)
+  })
+}
+
 pub fn Layout.find(self, id: Str) -> Size? { rulings.index_of(@items, id) }
 
 pub fn Layout.items_in(self, home: Home) -> List<Item> { @rows(home).map(index => @items[index]) }

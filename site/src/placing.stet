@@ -58,8 +58,22 @@ fn attempt(scene: Scene, drop: Drop, shown: Layout, take loose: List<Text>) -> P
     if menu_of(id, shown) is some(menu) { draft.pin_again(id, menu, settled(wanted, menu, loose)) }
   }
 
-  merged = draft.merged()
-  Placed { is_exact: wanted.all((menu, rows) => shows(merged, menu, rows)), mine: draft.mine }
+  Placed { is_exact: is_as_dropped(drop, shown, draft.merged()), mine: draft.mine }
+}
+
+fn is_as_dropped(drop: Drop, shown: Layout, merged: Layout) -> Bool {
+  dragged = shown.find(drop.id) else panic("her items are all shown")
+  is_in_gap(dragged, drop, merged) and merged.differs_only_by(dragged, shown)
+}
+
+// The fallback group has no gaps, since an item there asks for nothing.
+fn is_in_gap(dragged: Size, drop: Drop, menus: Layout) -> Bool {
+  home = menus.homes[dragged]
+  :menu(menu) = home else return drop.menu is none
+  rows = menus.rows(home)
+  position = rows.find(dragged) else panic("an item is among its menu's rows")
+  drop.menu == menus.items[menu].id
+    and drop.before == rows.get(position + 1).map(row => menus.items[row].id)
 }
 
 // Returns the drop that would leave an item where it is, unless that's in the fallback group.

@@ -91,6 +91,16 @@ test "some drops are refused" {
   expect place(scene, Drop { id: "a.x", menu: "me.x", before: none }) fails Refusal.not_mine
 }
 
+test "a drop isn't exact if another plugin's submenu leaves the fallback group for hers" {
+  scene = scene_of([menu("me.m", "inside zed.m"), menu("zed.m", "inside me.m")])
+  expect scene.merged().ids_in(:fallback) == ["zed.m"]
+
+  placed = place(scene, Drop { id: "me.m", menu: "editor.tools", before: none })
+  rebuilt = Scene { ..scene, mine: placed.mine }.merged()
+  expect rebuilt.ids_in(worlds.home(rebuilt, "me.m")) == ["zed.m"]
+  expect not placed.is_exact
+}
+
 // Checks a drop against the plain thing: take the row out of its list, and put it in the other.
 fn expect_lands(scene: Scene, id: Str, into: Size, position: Int) {
   shown = scene.merged()
