@@ -1,5 +1,7 @@
 import ./manifest
-import ./worlds { command, editor, menu, plugin_of }
+import ./worlds {
+  command, editor, in_menus, leaves_others_alone, menu, outline, plugin_of, tangle, unnamed,
+}
 
 test "an id comes from the label, and is never used twice" {
   var mine = plugin_of([command("me.x")])
@@ -24,4 +26,29 @@ test "deleting a submenu frees what was in it, and leaves its neighbor in place"
   ])
   expect without("me.menu", Scene { editor: editor(), others: [], mine }).items
     == [command("me.child"), command("me.next", "inside editor.file, after editor.open")]
+}
+
+test "deleting an item moves only what was inside it" (seed: u64) {
+  scene = unnamed(tangle(seed))
+  if not leaves_others_alone(scene) { return }
+  shown = outline(scene.merged())
+  for item in scene.mine.items {
+    mine = without(item.id, scene)
+    expect mine.items.map(one => one.id)
+      == scene.mine.items.map(one => one.id).filter(id => id != item.id)
+    expect not mine.items.any(one => one.place.any(request => request.anchor == item.id))
+
+    freed = shown.get(item.id) else []
+    for name, rows in in_menus(outline(Scene { ..scene, mine }.merged())) {
+      stayed = shown[name].filter(id => id != item.id)
+
+      // An item that moves on to its next choice of menu wakes the spare requests that it has
+      // there, and those that name it, which may reorder that menu.
+      if rows.any(id => freed.has(id)) {
+        expect rows.filter(id => not freed.has(id)).sorted() == stayed.sorted()
+      } else {
+        expect rows == stayed
+      }
+    }
+  }
 }

@@ -20,8 +20,9 @@ pub fn Scene.merged(self) -> Layout { layout.merge(@editor, @others + [@mine]) }
 
 // The author moved one row, so her others should stay where they are. Those that hang from it would
 // go along, so they're cut loose, and then fixed again.
-pub fn place(scene: Scene, drop: Drop) -> Placed {
-  shown = scene.merged()
+pub fn place(before: Scene, drop: Drop) -> Placed {
+  shown = before.merged()
+  scene = without_loops_through(drop.id, before, shown)
   hanging = followers(drop.id, scene.mine)
   placed = attempt(scene, drop, shown, hanging)
   if placed.is_exact { return placed }
@@ -34,6 +35,22 @@ pub fn place(scene: Scene, drop: Drop) -> Placed {
 
   thorough = attempt(scene, drop, shown, nearby + hanging.filter(id => not nearby.has(id)))
   if thorough.is_exact { thorough } else { placed }
+}
+
+// Moving a submenu opens any loop of menus that it's in. Her request that the loop had blocked
+// would then be granted, and would move its item, so it's taken out.
+fn without_loops_through(id: Str, scene: Scene, shown: Layout) -> Scene {
+  var freed = copy scene
+  for ruling in shown.rulings {
+    :contradicted(chain) = ruling.verdict else continue
+    (asker, request) = (shown.items[ruling.ask.asker].id, ruling.ask.request)
+    is_opened = is_for_menu(request) and chain.any(link => shown.items[link.asker].id == id)
+    if is_opened and plugin.owner_of(asker) == scene.mine.id {
+      freed.set_place(asker, freed.place_of(asker).filter(other => other != request))
+    }
+  }
+
+  freed
 }
 
 fn attempt(scene: Scene, drop: Drop, shown: Layout, take loose: List<Text>) -> Placed {

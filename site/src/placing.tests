@@ -1,11 +1,8 @@
+import random
 import ./samples
-import ./worlds { Wishes, command, editor, generated, menu, plugins_of }
-
-// The author's plugin is "me".
-fn scene_of(items: [Item]) -> Scene {
-  plugins = plugins_of(items)
-  mine = plugins.first_where(one => one.id == "me") else panic("she has no items")
-  Scene { editor: editor(), others: plugins.filter(one => one.id != "me"), mine }
+import ./worlds {
+  Outline, Wishes, command, editor, generated, in_menus, leaves_others_alone, menu, outline, pick,
+  plugins_of, scene_of, tangle, unnamed,
 }
 
 // Drops me.x, and returns the requests of each of the author's items.
@@ -101,6 +98,11 @@ test "a drop isn't exact if another plugin's submenu leaves the fallback group f
   expect not placed.is_exact
 }
 
+test "her submenu stays put when the drag opens the loop that kept it out of another" {
+  items = [menu("me.x", "inside me.y"), menu("me.y", "inside me.x, inside editor.file")]
+  expect dropped(items, "editor.tools", none) == ["inside editor.tools", "inside editor.file"]
+}
+
 // Checks a drop against the plain thing: take the row out of its list, and put it in the other.
 fn expect_lands(scene: Scene, id: Str, into: Size, position: Int) {
   shown = scene.merged()
@@ -158,5 +160,74 @@ test "one drag after another lands, whatever other plugins ask" (
     position = gap % (rows.size + 1)
     expect_lands(scene, id, shown.find(into) else panic("no menu"), position)
     scene.mine = place(scene, Drop { id, menu: into, before: rows.get(position) }).mine
+  }
+}
+
+// Picks one of her items and a gap that it may go in. Some drops are in the fallback group.
+fn any_drop(edit generator: random.Rng, scene: Scene) -> Drop {
+  rows = outline(scene.merged())
+  id = pick(edit generator, scene.mine.items).id
+  if generator.below(8) == 0 and not rows[""].has(id) {
+    return Drop { id, menu: none, before: none }
+  }
+
+  open = rows.keys().filter(name => name != "" and not is_within(name, id, rows))
+  into = pick(edit generator, ["editor.file"] + open)
+  gaps = rows[into].filter(other => other != id)
+  Drop { id, menu: into, before: gaps.get(generator.below(gaps.size + 1)) }
+}
+
+fn is_within(id: Str, outer: Str, rows: Outline) -> Bool {
+  id == outer or rows.get(outer) is some(inside) and inside.any(row => is_within(id, row, rows))
+}
+
+// The plain thing again. In the fallback group any position will do, so it's taken from `rebuilt`.
+fn moved(take rows: Outline, drop: Drop, rebuilt: Outline) -> Outline {
+  for name in rows.keys() { rows[name].retain(other => other != drop.id) }
+
+  edit target = rows[drop.menu else ""]
+  position = if drop.menu is none {
+    min(rebuilt[""].find(drop.id) else 0, target.size)
+  } else {
+    target.find_where(row => drop.before == row) else target.size
+  }
+
+  target.insert(position, drop.id)
+  rows
+}
+
+fn without_requests(mine: Plugin) -> Plugin {
+  Plugin { ..mine, items: mine.items.map(item => Item { ..item, place: [] }) }
+}
+
+test "in any tangle, she's warned just when the menus differ from her drop" (seed: u64) {
+  var scene = tangle(seed), generator = random.stream(seed, 1)
+  for _ in 0..12 {
+    drop = any_drop(edit generator, scene)
+    placed = place(scene, drop)
+    rebuilt = outline(Scene { ..scene, mine: placed.mine }.merged())
+    expect placed.is_exact == (rebuilt == moved(outline(scene.merged()), drop, rebuilt))
+
+    // Whatever else moves, her item is in the menu that she chose, and only requests have changed.
+    expect rebuilt[drop.menu else ""].has(drop.id)
+    expect without_requests(placed.mine) == without_requests(scene.mine)
+    scene.mine = placed.mine
+  }
+}
+
+// A drop that moved other rows every time, and said so, would pass the test above.
+test "a drop moves nothing else in the menus, unless other plugins' rows depend on her" (
+  seed: u64,
+) {
+  var scene = unnamed(tangle(seed)), generator = random.stream(seed, 1)
+  for _ in 0..12 {
+    drop = any_drop(edit generator, scene)
+    next = Scene { ..scene, mine: place(scene, drop).mine }
+    if leaves_others_alone(scene) {
+      rebuilt = outline(next.merged())
+      expect in_menus(rebuilt) == in_menus(moved(outline(scene.merged()), drop, rebuilt))
+    }
+
+    scene = next
   }
 }

@@ -1,5 +1,7 @@
 // Small editors and plugins for tests, written by hand or generated.
+import random
 import ./layout { Layout }
+import ./placing { Scene }
 import ./plugin { Item, Kind, Plugin, Relation, Request }
 import ./rulings { Home }
 
@@ -66,4 +68,89 @@ pub fn generated(wishes: [Wishes; 7]) -> List<Plugin> {
     kind: Kind = if added_ids[index].ends_with(".menu") { :menu } else { :command }
     Item { ..command(added_ids[index]), kind, place: inside + beside }
   }))
+}
+
+// In a tangle the author, "me", has submenus and requests, and plugins on both sides of hers in the
+// order of ids can name her items. A request may be made twice, as it can in a pasted manifest.
+const tangled_ids: List<Text> = [
+  "me.menu", "me.submenu", "me.one", "me.two", "me.three", "a.menu", "a.one", "a.two", "b.one",
+  "zed.menu", "zed.one",
+]
+
+const tangled_menus: List<Text> = [
+  "editor.file", "editor.file", "editor.file", "me.menu", "editor.file", "zed.menu", "a.menu",
+  "me.submenu", "editor.tools", "editor.save", "gone.menu",
+]
+
+const tangled_anchors = tangled_ids + ["editor.open", "editor.save", "editor.quit", "gone.one"]
+const tangled_letters: List<Char?> = [none, 'S', 'X', 'Y']
+
+// Generated numbers are mostly small, so they only seed the choices, which are then even.
+pub fn tangle(seed: u64) -> Scene {
+  var generator = random.new(seed)
+  var items = List<Item>()
+  for id in tangled_ids {
+    var item = if id.ends_with("menu") { menu(id) } else { command(id) }
+    item.letter = pick(edit generator, tangled_letters)
+    item.label += " (SXY)"
+    for _ in 0..pick(edit generator, [0, 1, 1, 1, 2, 3]) {
+      item.place.push(Request { relation: :inside, anchor: pick(edit generator, tangled_menus) })
+    }
+
+    for _ in 0..generator.below(4) {
+      relation = pick(edit generator, [Relation.after, :before])
+      item.place.push(Request { relation, anchor: pick(edit generator, tangled_anchors) })
+    }
+
+    generator.shuffle(edit item.place)
+    items.push(item)
+  }
+
+  scene_of(items)
+}
+
+pub fn pick<T: Copy>(edit generator: random.Rng, choices: [T]) -> T {
+  choices[generator.below(choices.size)]
+}
+
+// The author's plugin is "me".
+pub fn scene_of(items: [Item]) -> Scene {
+  plugins = plugins_of(items)
+  mine = plugins.first_where(one => one.id == "me") else panic("she has no items")
+  Scene { editor: editor(), others: plugins.filter(one => one.id != "me"), mine }
+}
+
+// The ids in each menu from top to bottom, with those in the fallback group under "".
+pub type Outline = Map<Text, List<Text>>
+
+pub fn outline(menus: Layout) -> Outline {
+  var rows = Outline()
+  rows[""] = menus.ids_in(:fallback)
+  for index, item in menus.items {
+    if item.kind == :menu { rows[item.id] = menus.ids_in(:menu(index)) }
+  }
+
+  rows
+}
+
+pub fn in_menus(take rows: Outline) -> Outline {
+  rows.retain((name, _) => name != "")
+  rows
+}
+
+// Takes out other plugins' requests that name her items.
+pub fn unnamed(take scene: Scene) -> Scene {
+  for edit other in scene.others {
+    for edit item in other.items { item.place.retain(one => not one.anchor.starts_with("me.")) }
+  }
+
+  scene
+}
+
+// Whether the other plugins' rows are where they'd be without her. Her requests can push them.
+pub fn leaves_others_alone(scene: Scene) -> Bool {
+  with_her = outline(scene.merged())
+  outline(layout.merge(scene.editor, scene.others)).all((name, rows) => {
+    with_her[name].filter(id => not id.starts_with("me.")) == rows
+  })
 }
