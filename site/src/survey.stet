@@ -45,7 +45,8 @@ pub fn Survey.try_next(edit self, editor: Plugin, others: [Plugin], mine: Plugin
 
 fn Survey.note(edit self, report: Report, setup: Int) {
   if edit @troubles.first_where(trouble => trouble.report == report) is some(trouble) {
-    trouble.setups.push(setup)
+    // A manifest may make the same request twice.
+    trouble.setups.push_unique(setup)
   } else {
     @troubles.push(Trouble { report, setups: [setup] })
   }

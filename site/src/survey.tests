@@ -1,4 +1,13 @@
-import ./worlds { command, editor, menu, plugin_of, plugins_of }
+import ./placing { Scene }
+import ./plugin { Request }
+import ./worlds { Outline, command, editor, menu, outline, plugin_of, plugins_of, scene_of, tangle }
+
+fn survey_of(scene: Scene) -> Survey {
+  var survey = Survey {}
+  while survey.try_next(scene.editor, scene.others, scene.mine) is not none {}
+
+  survey
+}
 
 fn surveyed() -> Survey {
   others = plugins_of([
@@ -10,10 +19,7 @@ fn surveyed() -> Survey {
     command("me.x", "inside editor.file, after a.menu", letter: 'X'),
     command("me.y", "inside a.menu, inside editor.tools"),
   ])
-  var survey = Survey {}
-  while survey.try_next(editor(), others, mine) is not none {}
-
-  survey
+  survey_of(Scene { editor: editor(), others, mine })
 }
 
 test "only her own problems are counted, each with the setups that have it" {
@@ -35,4 +41,128 @@ test "each place that an item lands is listed with its setups" {
 
 test "a letter is taken if it's taken in any setup" {
   expect surveyed().fates.values().map(fate => fate.rivals.keys()) == [['O', 'S', 'Q', 'X'], []]
+}
+
+test "a request that's made twice fails in each setup once" {
+  scene = scene_of([command("a.x"), command("me.x", "inside editor.file, after a.y, after a.y")])
+  survey = survey_of(scene)
+  expect survey.troubles.map(trouble => setups.describe(trouble.setups, scene.others))
+    == ["in every setup"]
+}
+
+// What follows works the survey out again in a plain way, from the menus as a person reads them.
+
+// Each plugin doubles the list, with those that have it off coming first.
+fn every_setup(scene: Scene) -> List<Scene> {
+  var scenes: List<Scene> = [Scene { ..scene, others: [] }]
+  for one in scene.others {
+    scenes += scenes.map(earlier => Scene { ..earlier, others: earlier.others + [one] })
+  }
+
+  scenes
+}
+
+fn is_hers(id: Str) -> Bool { id.starts_with("me.") }
+
+fn letter_of(id: Str, menus: Layout) -> Char? {
+  (menus.items.first_where(item => item.id == id) else panic("a row is an item")).letter
+}
+
+fn is_met(id: Str, request: Request, rows: Outline) -> Bool {
+  rows.any((name, ids) => {
+    at = ids.find(id) else return false
+    match request.relation {
+      :inside => name == request.anchor
+      :after => ids[..at].has(request.anchor)
+      :before => ids[at + 1..].has(request.anchor)
+    }
+  })
+}
+
+// Returns the ids in each group that shares a letter in one menu, and has one of her items.
+fn plain_clashes(menus: Layout) -> List<List<Text>> {
+  var clashes = List<List<Text>>()
+  for _, ids in outline(menus) {
+    for letter in ['O', 'S', 'Q', 'X', 'Y'] {
+      sharing = ids.filter(id => letter_of(id, menus) == letter)
+      if sharing.size > 1 and sharing.any(id => is_hers(id)) { clashes.push(sharing.sorted()) }
+    }
+  }
+
+  clashes.sorted()
+}
+
+fn plain_count(scene: Scene) -> Int {
+  menus = scene.merged()
+  rows = outline(menus)
+  var count = plain_clashes(menus).size
+  count += scene.mine.items.count(item => item.place.all(one => one.relation != :inside))
+
+  // Only the rulings know of loops, and what they say of those is proved.
+  for ruling in menus.rulings {
+    (item, request) = (menus.items[ruling.ask.asker], ruling.ask.request)
+    if ruling.verdict is :contradicted(chain) {
+      if is_hers(item.id) or chain.any(link => is_hers(menus.items[link.asker].id)) { count += 1 }
+    } else if is_hers(item.id) {
+      alike = item.place.filter(one => (one.relation == :inside) == (request.relation == :inside))
+      if not alike.any(one => is_met(item.id, one, rows)) { count += 1 }
+    }
+  }
+
+  count
+}
+
+test "each square has a plain count of her problems, and each is among the troubles" (seed: u64) {
+  scene = tangle(seed)
+  survey = survey_of(scene)
+  expect survey.counts == every_setup(scene).map(plain_count)
+  for setup, count in survey.counts {
+    expect (count == 0) == not survey.troubles.any(trouble => trouble.setups.has(setup))
+  }
+}
+
+test "the clashes in each setup are the letters that her items share with a neighbor" (seed: u64) {
+  scene = tangle(seed)
+  clashes = survey_of(scene).troubles.filter(trouble => trouble.report.topic == :letter_clash)
+  for setup, tried in every_setup(scene) {
+    here = clashes.filter(trouble => trouble.setups.has(setup))
+    expect here.map(one => one.report.parties.sorted()).sorted() == plain_clashes(tried.merged())
+  }
+}
+
+test "a letter is called free just when taking it would clash in no setup" (seed: u64) {
+  scene = tangle(seed)
+  survey = survey_of(scene)
+  for index, item in scene.mine.items {
+    for letter in ['S', 'X', 'Y'] {
+      var changed = copy scene
+      changed.mine.items[index].letter = letter
+      clashing = every_setup(changed).flat_map(tried => plain_clashes(tried.merged()))
+      met = clashing.filter(ids => ids.has(item.id)).flatten().filter(id => id != item.id)
+      match survey.fates[item.id].rivals.get(letter) {
+        none => expect met.is_empty()
+        some(rival) => expect met.has(rival.id) and rival.letter == letter
+      }
+    }
+  }
+}
+
+test "a trouble or a landing is listed with just the setups that show it" (seed: u64) {
+  scene = tangle(seed)
+  survey = survey_of(scene)
+  known = [scene.editor, scene.mine] + scene.others
+  merges = every_setup(scene).map(tried => tried.merged())
+  shown = merges.map(menus => {
+    findings.find_all(menus).map(finding => reports.explain(finding, menus, known))
+  })
+
+  all = List.filled_by(merges.size, setup => Int(setup))
+  for trouble in survey.troubles {
+    expect trouble.setups == all.filter(setup => shown[setup].has(trouble.report))
+  }
+
+  for item in scene.mine.items {
+    places = merges.map(menus => landing(menus.find(item.id) else panic("it's lost"), menus))
+    expect survey.fates[item.id].landings == all.group_by(setup => places[setup])
+  }
 }
