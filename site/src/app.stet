@@ -51,7 +51,7 @@ view Page() {
 
 view Lead() {
   <p class="lead">
-    if not surveyor.surveyed.counts.is_empty() and surveyor.surveyed.troubles.is_empty() {
+    if not surveyor.is_busy and surveyor.surveyed.troubles.is_empty() {
       <strong class="done">"{session.mine.name} lands cleanly in every setup."</strong>
       " Its instructions are ready to copy."
     } else {

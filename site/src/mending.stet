@@ -63,7 +63,7 @@ pub view LetterPicker(item: Item, rivals: Map<Char, Item>) {
     for letter in plugin.letters_in(item.label) key "{letter}" {
       <button
         class.taken={rivals.has(letter)}
-        aria-label={if rivals.has(letter) { "{letter}, taken" } else { "{letter}, free" }}
+        aria-label={letter_label(letter, rivals)}
         aria-pressed={item.letter == letter}
         data-tip={about_letter(letter, rivals)}
         on.click={session.set_letter(item.id, letter)}
@@ -80,7 +80,13 @@ pub view LetterPicker(item: Item, rivals: Map<Char, Item>) {
   </p>
 }
 
+fn letter_label(letter: Char, rivals: Map<Char, Item>) -> Text {
+  if surveyor.is_busy { return "{letter}" }
+  if rivals.has(letter) { "{letter}, taken" } else { "{letter}, free" }
+}
+
 fn about_letter(letter: Char, rivals: Map<Char, Item>) -> Text {
+  if surveyor.is_busy { return "Trying {letter} in every setup…" }
   rival = rivals.get(letter) else return "{letter} is free in every setup."
   "{letter} is taken by {quoted(rival)}, from {owner_name(rival.id, session.known)}."
 }

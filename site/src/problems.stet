@@ -68,7 +68,11 @@ view Card(report: Report) {
 // Says which setups something happens in, and offers to go to one of them.
 pub view When(chosen: [Int], subject: Str) {
   <p class="when">
-    "Happens {setups.describe(chosen, session.by_id)}. "
+    if surveyor.is_busy {
+      "Trying every setup… "
+    } else {
+      "Happens {setups.describe(chosen, session.by_id)}. "
+    }
     if setups.nearest(chosen, session.setup) is some(setup) and setup != session.setup {
       <button class="link" aria-label="Show me: {subject}" on.click={session.show_setup(setup)}>
         "Show me"

@@ -1,11 +1,19 @@
 // Steps and questions that the page tests share.
+import json
 import test_tabs { BrowserTab, css, open_tab, wait }
 import ./manifest
+import ./plugin { Plugin }
+import ./workspace { Workspace }
 
 pub fn open_page() -> BrowserTab {
   tab = open_tab("/")
   tab.resize(1440, 900)
   tab
+}
+
+// The page hears this as work that another tab has saved.
+pub fn store_work(tab: BrowserTab, mine: Plugin, others: [Plugin]) {
+  tab.store(:local, "workspace", json.encode(Workspace(mine, others).saved()))
 }
 
 pub fn row(id: Str) -> Text { css(".item[data-id='{id}']") }

@@ -13,7 +13,8 @@ pub var is_busy = true
 
 live ids = session.by_id.map(one => one.id)
 
-// The last survey stands in while the next is made, unless its setups were of other plugins.
+// The last survey stands in while the next is made, unless its setups were of other plugins. It may
+// be out of date then, so a view promises nothing from it while `is_busy`.
 pub live surveyed = if @latest_ids == @ids { @latest } else { Survey {} }
 
 task keep_up {

@@ -1,24 +1,47 @@
-import json
 import test_tabs { becomes_true, css }
-import ./steps { open_page, row }
+import ./plugin { Plugin }
+import ./steps { open_page, row, store_work }
 import ./worlds { command, plugin_of }
-import ./workspace { Workspace }
 
-test "with eight large plugins, a change in the middle of a survey starts it again" with test_tabs {
-  set_time_limit(180s)
-  others = List.filled_by(8, owner => {
+with test_tabs
+
+fn large_plugins() -> List<Plugin> {
+  List.filled_by(8, owner => {
     plugin_of(List.filled_by(25, number => {
       command("p{owner}.c{number}", "inside editor.tools, after editor.terminal")
     }))
   })
+}
 
+test "with eight large plugins, a change in the middle of a survey starts it again" {
+  set_time_limit(180s)
   mine = plugin_of([command("me.x", "inside editor.tools, after p0.c0")])
 
   tab = open_page()
-  tab.store(:local, "workspace", json.encode(Workspace(mine, others).saved()))
+  store_work(tab, mine, large_plugins())
   tab.click(row("me.x"))
   expect tab.texts(css(".score strong")) == ["Trying 256…"] and tab.count(css(".square")) == 0
   tab.click("Remove after p0.c0")
   expect becomes_true(5s, () => tab.count(css(".square")) == 256)
   expect tab.texts(css(".score strong")) == ["256 of 256"]
+}
+
+test "nothing is promised of every setup on the strength of an old survey" {
+  set_time_limit(180s)
+  (clean, free) = ("ME lands cleanly in every setup.", "S is free in every setup.")
+  mine = plugin_of([command("me.s", "inside editor.edit, inside editor.file", letter: 'S')])
+
+  tab = open_page()
+  store_work(tab, mine, large_plugins())
+  tab.click(row("me.s"))
+  expect becomes_true(5s, () => tab.is_visible(clean) and tab.is_visible(free))
+  expect tab.is_visible("S, free") and tab.texts(css(".when")) == ["Happens in every setup."]
+
+  // That moves it to File, where Save has the letter.
+  tab.click("Remove inside editor.edit")
+  expect tab.texts(css(".score strong")) == ["Trying 256…"]
+  expect not tab.is_visible(clean)
+  expect not tab.is_visible(free) and not tab.is_visible("S, free")
+  expect tab.texts(css(".when")) == ["Trying every setup…"]
+  expect becomes_true(5s, () => tab.is_visible("S is taken by “Save”, from Quill."))
 }
