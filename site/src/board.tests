@@ -1,5 +1,7 @@
+import test_tabs { css }
 import ./samples
-import ./worlds { Wishes, generated }
+import ./steps { open_page, store_work }
+import ./worlds { Wishes, generated, tangle }
 
 test "whatever plugins ask, the columns have each of their items once" (wishes: [Wishes; 7]) {
   plugins = generated(wishes)
@@ -7,4 +9,23 @@ test "whatever plugins ask, the columns have each of their items once" (wishes: 
   drawn = columns_of(menus).flatten().flat_map(home => menus.items_in(home))
   expect drawn.filter(item => not item.is_built_in()).map(item => item.id).sorted()
     == plugins.flat_map(one => one.items).map(item => item.id).sorted()
+}
+
+test "the page draws each item of a tangle once, in its place" (seed: u64) with test_tabs {
+  set_time_limit(120s)
+  scene = placing.Scene { ..tangle(seed), editor: samples.editor }
+  tab = open_page()
+  store_work(tab, scene.mine, scene.others)
+
+  // The editor's menus in the bar are drawn as headings, and everything else as rows.
+  added = (scene.others + [scene.mine]).flat_map(one => one.items)
+  labels =
+    (samples.editor.items + added).filter(item => item.kind != :divider).map(one => one.label)
+  expect tab.texts(css(".in-bar .label, .item .label")).sorted() == labels.sorted()
+
+  menus = scene.merged()
+  for home in menus.homes.filter(home => home != :bar) {
+    rows = menus.items_in(home).filter(item => item.kind != :divider)
+    expect steps.menu(tab, path_of(home, menus)) == rows.map(item => item.label).join(", ")
+  }
 }

@@ -1,5 +1,6 @@
 import test_tabs { css, role }
-import ./steps { headlines, menu, open_page }
+import ./steps { headlines, menu, open_page, store_work }
+import ./worlds { tangle }
 
 with test_tabs
 
@@ -52,4 +53,20 @@ test "a problem in another setup says when it happens, and can be shown" {
   tab.click("Show me: {footnote}")
   expect tab.texts(css(".shelf label:not(:has(:checked))")) == ["Markdown"]
   expect headlines(tab, "Yours, in this setup").has(footnote)
+}
+
+test "in a tangle, a square counts the problems that are listed when it's picked" {
+  set_time_limit(120s)
+  scene = tangle(each(1, 2, 3))
+  tab = open_page()
+
+  // The grid goes by the plugins' ids, whatever order they were loaded in.
+  store_work(tab, scene.mine, scene.others.reversed())
+  counts = tab.texts(css(".square"))
+  expect counts.size == 8
+  for setup, count in counts {
+    tab.click(css("#setup-{setup}"))
+    listed = headlines(tab, "Yours, in this setup").size
+    expect count == if listed == 0 { "✓" } else { "{listed}" }
+  }
 }

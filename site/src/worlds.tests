@@ -92,7 +92,7 @@ pub fn tangle(seed: u64) -> Scene {
   for id in tangled_ids {
     var item = if id.ends_with("menu") { menu(id) } else { command(id) }
     item.letter = pick(edit generator, tangled_letters)
-    item.label += " (SXY)"
+    item.label = "{id} (SXY)"  // A manifest's letter has to be in its label.
     for _ in 0..pick(edit generator, [0, 1, 1, 1, 2, 3]) {
       item.place.push(Request { relation: :inside, anchor: pick(edit generator, tangled_menus) })
     }
