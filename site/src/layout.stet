@@ -22,6 +22,10 @@ pub type Layout {
 
 // The editor is heard first, and then the plugins in the order of their ids.
 pub fn merge(editor: Plugin, plugins: [Plugin]) -> Layout {
+  // Whatever plugins ask, a merge finishes, so the other claims leave no case out.
+  claim terminates
+  claim never panics
+
   claim result.items == editor.items + by_id(plugins).flat_map(one => one.items)
   claim identical(result, lay_out(result.items))
 
@@ -50,9 +54,7 @@ pub proof fn load_order_is_ignored(editor: Plugin, loaded: [Plugin], reloaded: [
     every b in loaded { a.id != b.id or a == b }
   }
 
-  claim if merge(editor, loaded) returns first {
-    if merge(editor, reloaded) returns second { identical(first, second) }
-  }
+  claim identical(merge(editor, loaded), merge(editor, reloaded))
 
   // A merge sees the plugins only once they're sorted, and with no ties there's one sorted order.
   prove by_id(loaded) == by_id(reloaded)
@@ -66,6 +68,8 @@ proof fn counts_add_up(plugins: [Plugin], item: Item) {
 }
 
 fn lay_out(take items: List<Item>) -> Layout {
+  claim terminates
+  claim never panics
   claim result.items == old items
 
   asks = asks_of(items)

@@ -84,6 +84,7 @@ pub fn Ordering.hear(edit self, link: Link) -> List<Link>? {
 // Goes back to the preferred order, as far as the granted links allow. The ranks then depend only
 // on what was granted, and not on the moves that were made to grant it.
 pub fn Ordering.settle(edit self, preferred: [Size]) {
+  proved require preferred.size == @ranks.size
   claim @granted == old @granted and @ranks.size == old @ranks.size
 
   // The ranks that we have are proved to keep every link, so new ones are taken only if they do
@@ -96,15 +97,39 @@ pub fn Ordering.settle(edit self, preferred: [Size]) {
 
 // Each rank goes to the most preferred item that has nothing left to wait for.
 fn ranks_nearest(preferred: [Size], links: [Link]) -> List<Size> {
+  proved require every link in links { link.lower() < preferred.size }
+  claim never panics
+
   var waits_for = List.filled(preferred.size, 0)
-  for link in links { waits_for[link.lower()] += 1 }
+  for at, link in links {
+    invariant waits_for.size == preferred.size and every waits in waits_for { 0 <= waits <= at }
+
+    waits_for[link.lower()] += 1
+  }
 
   var queue = preferred.sorted_indexes((a, b) => a < b)
   var ranks = List.filled(preferred.size, Size(0))
   while queue.find_where(item => waits_for[item] == 0) is some(position) {
+    invariant waits_for.size == preferred.size and ranks.size == preferred.size
+    invariant queue.size <= preferred.size and every item in queue { 0 <= item < preferred.size }
+    invariant queue.all_distinct(item => item)
+
+    // Each link is counted off once at most, so no count can overflow.
+    invariant every waits in waits_for {
+      waits >= -links.count(link => not queue.has(link.upper()))
+    }
+
+    spec counted = links.count(link => not queue.has(link.upper()))
     ranks[queue[position]] = preferred.size - queue.size
     next = queue.remove(position)
-    for link in links {
+    prove links.count(link => not queue.has(link.upper()))
+      == counted + links.count(link => link.upper() == next)
+    for at, link in links {
+      invariant waits_for.size == preferred.size
+      invariant every waits in waits_for {
+        waits >= -counted - links[..at].count(one => one.upper() == next)
+      }
+
       if link.upper() == next { waits_for[link.lower()] -= 1 }
     }
   }
@@ -126,6 +151,8 @@ fn chains_from(top: Size, links: [Link]) -> Map<Int, List<Link>> {
   var chains = Map<Int, List<Link>>()
   chains[top] = []
   loop {
+    decreases links.count(link => not chains.has(link.lower()))
+
     onward = links.filter(link => chains.has(link.upper()) and not chains.has(link.lower()))
 
     // Extending the shortest chain first gives the shortest explanations.
