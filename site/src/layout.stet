@@ -1,6 +1,8 @@
 // Merges the editor's menus with its plugins'. The page's three rules are claimed here.
-import ./plugin { Item, Plugin }
-import ./rulings { Ask, Home, Ruling, are_asked, is_outline, is_true }
+import ./plugin { Item, Plugin, Request }
+import ./rulings {
+  Ask, Home, Ruling, are_asked, are_in_order, is_asked, is_fair, is_outline, is_true,
+}
 import ./seating
 
 pub type Layout {
@@ -10,15 +12,19 @@ pub type Layout {
   depths: List<Size>,
   ranks: List<Size>,
 }
-  // Every item has one home, which can be reached from the bar or the fallback group.
+  // Every item has one home, which can be reached from the bar or the fallback group. If that's a
+  // menu, the item asked for it.
   claim is_outline(@items, @homes, @depths) and @ranks.size == @items.size
   // Every request has a ruling, and every ruling is true.
   claim every asker, item in @items {
-    every request in item.place {
-      any ruling in @rulings { ruling.ask == Ask { asker, request } }
+    every position, request in item.place {
+      any ruling in @rulings { ruling.ask == Ask { asker, position, request } }
     }
   }
+  claim every ruling in @rulings { is_asked(ruling.ask, @items) }
   claim every ruling in @rulings { is_true(ruling, @items, @homes, @ranks) }
+  // A request loses only to those that were heard before it.
+  claim every ruling in @rulings { is_fair(ruling, @items, @homes) }
 
 // The editor is heard first, and then the plugins in the order of their ids.
 pub fn merge(editor: Plugin, plugins: [Plugin]) -> Layout {
@@ -60,6 +66,28 @@ pub proof fn load_order_is_ignored(editor: Plugin, loaded: [Plugin], reloaded: [
   prove by_id(loaded) == by_id(reloaded)
 }
 
+// Nothing that other plugins ask can keep a command out of the first loaded menu that it names.
+pub proof fn a_command_gets_its_first_menu(
+  menus: Layout,
+  command: Size,
+  position: Size,
+  menu: Size,
+) {
+  require command < menus.items.size and menus.items[command].kind != :menu
+  require menus.items[command].place.get(position) is some(request)
+    and menu_named(request, menus.items) == menu
+  require every earlier in menus.items[command].place[..position] {
+    menu_named(earlier, menus.items) is none
+  }
+
+  claim menus.homes[command] == :menu(menu)
+}
+
+spec fn menu_named(request: Request, items: [Item]) -> Size? {
+  index = try rulings.index_of(items, request.anchor)
+  if request.relation == :inside and items[index].kind == :menu { index } else { none }
+}
+
 proof fn counts_add_up(plugins: [Plugin], item: Item) {
   claim plugins.flat_map(one => one.items).count_of(item)
     == plugins.sum(one => one.items.count_of(item))
@@ -87,14 +115,22 @@ fn lay_out(take items: List<Item>) -> Layout {
 }
 
 fn asks_of(items: [Item]) -> List<Ask> {
-  claim are_asked(result, items)
+  claim are_asked(result, items) and are_in_order(result)
   claim every asker, item in items {
-    every request in item.place { result.has(Ask { asker, request }) }
+    every position, request in item.place { result.has(Ask { asker, position, request }) }
   }
 
   var asks = List<Ask>()
   for asker, item in items {
-    asks.append(item.place.map(request => Ask { asker, request }))
+    invariant are_asked(asks, items)
+      and are_in_order(asks)
+      and every ask in asks { ask.asker < asker }
+
+    asks.append(List.filled_by(item.place.size, position => Ask {
+      asker,
+      position,
+      request: item.place[position],
+    }))
   }
 
   asks

@@ -14,7 +14,8 @@ pub type Verdict =
   | elsewhere                 // The anchor is in a different menu.
   | contradicted(List<Link>)  // It would close a loop with these honored requests.
 
-pub data Ask { asker: Size, request: Request }
+// `position` is where the request is among its item's.
+pub data Ask { asker: Size, position: Size, request: Request }
 pub data Ruling { ask: Ask, verdict: Verdict }
 
 pub fn index_of(items: [Item], id: Str) -> Size? {
@@ -40,6 +41,31 @@ spec fn was_asked(link: Link, items: [Item]) -> Bool {
   }
 }
 
+// Requests are heard in the order of their items, and an item's in the order that it lists them.
+spec fn is_earlier(asker: Int, position: Int, than: Ask) -> Bool {
+  asker < than.asker or (asker == than.asker and position < than.position)
+}
+
+// Whether an item made this request before `ask` was heard.
+pub spec fn was_asked_before(link: Link, ask: Ask, items: [Item]) -> Bool {
+  link.asker < items.size and any position, request in items[link.asker].place {
+    is_earlier(link.asker, position, ask)
+      and request.relation == link.relation
+      and index_of(items, request.anchor) == link.anchor
+  }
+}
+
+// Whether a request lost only to earlier ones, if it lost to any.
+pub spec fn is_fair(ruling: Ruling, items: [Item], homes: [Home]) -> Bool {
+  asker = ruling.ask.asker
+  match ruling.verdict {
+    :outranked => homes.get(asker) is some(:menu(anchor))
+      and was_asked_before(Link { asker, relation: :inside, anchor }, ruling.ask, items)
+    :contradicted(chain) => every step in chain { was_asked_before(step, ruling.ask, items) }
+    else => true
+  }
+}
+
 // Whether a ruling tells the truth about the finished menus.
 pub spec fn is_true(ruling: Ruling, items: [Item], homes: [Home], ranks: [Size]) -> Bool {
   (asker, relation) = (ruling.ask.asker, ruling.ask.request.relation)
@@ -57,22 +83,31 @@ pub spec fn is_true(ruling: Ruling, items: [Item], homes: [Home], ranks: [Size])
   }
 }
 
-// Each item is inside a real menu that's less deep, so going up always reaches the bar or the
-// fallback group.
+// Each item is inside a real menu that it asked for and that's less deep, so going up always
+// reaches the bar or the fallback group.
 pub spec fn is_outline(items: [Item], homes: [Home], depths: [Size]) -> Bool {
   homes.size == items.size and depths.size == items.size and every index, home in homes {
     match home {
       :bar => items[index].is_built_in()
-      :menu(menu) =>
-        menu < items.size and items[menu].kind == :menu and depths[menu] < depths[index]
-      :fallback => true
+      :menu(menu) => was_asked(Link { asker: index, relation: :inside, anchor: menu }, items)
+        and items[menu].kind == :menu
+        and depths[menu] < depths[index]
+      :fallback => not items[index].is_built_in()
     }
   }
 }
 
 pub spec fn are_asked(asks: [Ask], items: [Item]) -> Bool {
-  every ask in asks {
-    ask.asker < items.size and items[ask.asker].place.has(ask.request)
+  every ask in asks { is_asked(ask, items) }
+}
+
+pub spec fn is_asked(ask: Ask, items: [Item]) -> Bool {
+  ask.asker < items.size and items[ask.asker].place.get(ask.position) == ask.request
+}
+
+pub spec fn are_in_order(asks: [Ask]) -> Bool {
+  every j in 0..asks.size {
+    every i in 0..j { is_earlier(asks[i].asker, asks[i].position, asks[j]) }
   }
 }
 
@@ -81,9 +116,11 @@ pub data Nesting { homes: List<Home>, depths: List<Size>, rulings: List<Ruling> 
 // Puts each item in the first menu that it asks for and can have.
 pub fn nest(items: [Item], asks: [Ask]) -> Nesting {
   proved require are_asked(asks, items) and every ask in asks { ask.request.relation == :inside }
+  proved require are_in_order(asks)
   claim is_outline(items, result.homes, result.depths)
   claim result.rulings.map(ruling => ruling.ask) == asks
   claim every ruling in result.rulings { is_true(ruling, items, result.homes, []) }
+  claim every ruling in result.rulings { is_fair(ruling, items, result.homes) }
 
   var homes = items.map(item => if item.is_built_in() { Home.bar } else { Home.fallback })
   var outline = Ordering(List.filled_by(items.size, index => Size(index)))
@@ -100,6 +137,11 @@ pub fn nest(items: [Item], asks: [Ask]) -> Nesting {
       link.relation == :inside and stands(link, items, homes, [])
     }
 
+    invariant every link in outline.granted {
+      every later in heard..asks.size { was_asked_before(link, asks[later], items) }
+    }
+
+    invariant every ruling in rulings { is_fair(ruling, items, homes) }
     invariant rulings.map(ruling => ruling.ask) == asks[..heard]
     invariant every ruling in rulings {
       ruling.ask.request.relation == :inside and is_true(ruling, items, homes, [])
@@ -130,14 +172,16 @@ pub data Arrangement { ranks: List<Size>, rulings: List<Ruling> }
 // Moves items from the ranks that they start with until each request that can be met has been.
 pub fn arrange(items: [Item], homes: [Home], asks: [Ask], start: [Size]) -> Arrangement {
   proved require are_asked(asks, items) and every ask in asks { ask.request.relation != :inside }
+  proved require are_in_order(asks)
   require homes.size == items.size and start.size == items.size
   claim result.ranks.size == items.size
   claim result.rulings.map(ruling => ruling.ask) == asks
   claim every ruling in result.rulings { is_true(ruling, items, homes, result.ranks) }
+  claim every ruling in result.rulings { is_fair(ruling, items, homes) }
 
   var order = Ordering(start)
   var rulings = List<Ruling>()
-  for ask in asks {
+  for heard, ask in asks {
     invariant order.ranks.size == items.size
     invariant every link in order.granted {
       link.relation != :inside
@@ -145,6 +189,11 @@ pub fn arrange(items: [Item], homes: [Home], asks: [Ask], start: [Size]) -> Arra
         and homes[link.asker] == homes[link.anchor]
     }
 
+    invariant every link in order.granted {
+      every later in heard..asks.size { was_asked_before(link, asks[later], items) }
+    }
+
+    invariant every ruling in rulings { is_fair(ruling, items, homes) }
     invariant every ruling in rulings { is_backed(ruling, items, homes, order.granted) }
 
     verdict: Verdict = match index_of(items, ask.request.anchor) {

@@ -1,4 +1,4 @@
-import ./plugin { Kind, Relation }
+import ./worlds
 
 const items = [
   Item { id: "editor.file", label: "File", kind: :menu },
@@ -7,8 +7,10 @@ const items = [
   Item { id: "b.run", label: "Run" },
 ]
 
-fn ask(asker: Size, relation: Relation, anchor: Str) -> Ask {
-  Ask { asker, request: Request { relation, anchor } }
+// Returns one item's requests, which are written as in "inside a.menu, after b.run".
+fn asks_by(asker: Size, written: Str) -> List<Ask> {
+  requests = worlds.place(written)
+  List.filled_by(requests.size, position => Ask { asker, position, request: requests[position] })
 }
 
 fn asking(asks: [Ask]) -> List<Item> {
@@ -18,7 +20,8 @@ fn asking(asks: [Ask]) -> List<Item> {
 }
 
 test "an item goes in the first menu that it can have" {
-  asks = ["gone.menu", "b.run", "a.menu", "editor.file", "a.menu"].map(id => ask(3, :inside, id))
+  asks =
+    asks_by(3, "inside gone.menu, inside b.run, inside a.menu, inside editor.file, inside a.menu")
   nesting = nest(asking(asks), asks)
   expect nesting.homes == [:bar, :fallback, :fallback, :menu(1)]
   expect nesting.rulings.map(ruling => ruling.verdict)
@@ -26,7 +29,7 @@ test "an item goes in the first menu that it can have" {
 }
 
 test "two menus can't be inside each other" {
-  asks = [ask(1, :inside, "b.menu"), ask(2, :inside, "a.menu")]
+  asks = asks_by(1, "inside b.menu") + asks_by(2, "inside a.menu")
   nesting = nest(asking(asks), asks)
   expect nesting.homes == [:bar, :menu(2), :fallback, :fallback]
   expect nesting.rulings[1].verdict
@@ -34,12 +37,7 @@ test "two menus can't be inside each other" {
 }
 
 test "an item can only be beside one in the same menu" {
-  asks = [
-    ask(3, :before, "a.menu"),
-    ask(3, :after, "editor.file"),
-    ask(3, :after, "gone.run"),
-    ask(3, :after, "a.menu"),
-  ]
+  asks = asks_by(3, "before a.menu, after editor.file, after gone.run, after a.menu")
   arranged = arrange(asking(asks), [:bar, :fallback, :fallback, :fallback], asks, [0, 1, 2, 3])
   expect arranged.ranks == [0, 3, 1, 2]
   expect arranged.rulings.map(ruling => ruling.verdict) == [
