@@ -10,6 +10,9 @@ pub type Finding =
 pub fn find_all(menus: Layout) -> List<Finding> {
   // No request is dropped in silence.
   claim every ruling in menus.rulings { ruling.verdict == :honored or result.has(:refused(ruling)) }
+  claim every finding in result {
+    if finding is :refused(ruling) { ruling.verdict != :honored and menus.rulings.has(ruling) }
+  }
 
   var found = List<Finding>()
   for index, item in menus.items {

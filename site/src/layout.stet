@@ -1,7 +1,8 @@
 // Merges the editor's menus with its plugins'. The page's three rules are claimed here.
+import ./ordering { Link }
 import ./plugin { Item, Plugin, Request }
 import ./rulings {
-  Ask, Home, Ruling, are_asked, are_in_order, is_asked, is_fair, is_outline, is_true,
+  Ask, Home, Ruling, are_asked, are_in_order, is_asked, is_fair, is_outline, is_so, is_true, stands,
 }
 import ./seating
 
@@ -167,6 +168,12 @@ pub fn Layout.differs_only_by(self, moved: Size, earlier: Layout) -> Bool {
     @rows(home).filter(row => row != moved) == earlier.rows(home).filter(row => row != moved)
   })
 }
+
+// Whether an item made this request, and the menus do as it says.
+pub spec fn Layout.has_granted(self, link: Link) -> Bool { stands(link, @items, @homes, @ranks) }
+
+// Whether the menus do as a link says, whether or not anyone asked for that.
+pub spec fn Layout.meets(self, link: Link) -> Bool { is_so(link, @homes, @ranks) }
 
 pub fn Layout.find(self, id: Str) -> Size? { rulings.index_of(@items, id) }
 

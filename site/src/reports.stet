@@ -1,7 +1,7 @@
 // Puts findings into words.
 import ./findings { Finding }
 import ./layout { Layout }
-import ./ordering { Link }
+import ./obstacles { Obstacle }
 import ./plugin { Item, Plugin, Request, owner_of }
 import ./rulings { Home, Ruling }
 
@@ -50,11 +50,42 @@ pub fn Report.outcome(self) -> Text? {
 }
 
 // `known` has the editor and every plugin, whether it's on or off.
+pub fn explain_all(menus: Layout, known: [Plugin]) -> List<Report> {
+  // Each request is honored, or else reported with what stands in its way.
+  claim every ruling in menus.rulings {
+    ruling.verdict == :honored or any report in result { tells_of(report, ruling, menus, known) }
+  }
+
+  // No report names a request unless it was made and refused.
+  claim every report in result {
+    report.request is none or any ruling in menus.rulings {
+      ruling.verdict != :honored and tells_of(report, ruling, menus, known)
+    }
+  }
+
+  findings.find_all(menus).map(finding => explain(finding, menus, known))
+}
+
+spec fn tells_of(report: Report, ruling: Ruling, menus: Layout, known: [Plugin]) -> Bool {
+  in_the_way = obstacles.against(ruling, menus)
+  report.request == ruling.ask.request
+    and report.is_about(menus.items[ruling.ask.asker].id)
+    and report.causes.size == in_the_way.size
+    and every i, cause in report.causes { cause == cause_of(in_the_way[i], menus, known) }
+}
+
 pub fn explain(finding: Finding, menus: Layout, known: [Plugin]) -> Report {
+  claim if finding is :refused(ruling) {
+    tells_of(result, ruling, menus, known)
+  } else {
+    result.request is none
+  }
+
   report = match finding {
     :refused(ruling) => Report {
       ..explain_refusal(ruling, menus, known),
       request: ruling.ask.request,
+      causes: obstacles.against(ruling, menus).map(one => cause_of(one, menus, known)),
     }
     :unplaced(index) => Report {
       topic: :no_menu,
@@ -87,16 +118,13 @@ fn explain_refusal(ruling: Ruling, menus: Layout, known: [Plugin]) -> Report {
     :not_a_menu => Report { topic: :missing_anchor, headline, detail: "That isn't a menu." }
     :outranked => {
       detail = "It can be in only one menu, and an earlier choice was granted."
-      Report { topic: :wrong_menu, headline, detail, causes: [why_there(asker, menus, known)] }
+      Report { topic: :wrong_menu, headline, detail }
     }
-    :elsewhere => {
-      causes = [asker, anchor].map(index => why_there(index, menus, known))
-      Report { topic: :wrong_menu, headline, detail: "They aren't in the same menu.", causes }
-    }
+    :elsewhere => Report { topic: :wrong_menu, headline, detail: "They aren't in the same menu." }
     :contradicted([]) => Report { topic: :contradiction, headline, detail: "It names itself." }
-    :contradicted(chain) => {
+    :contradicted(_) => {
       detail = "That would close a loop with what was asked first."
-      Report { topic: :contradiction, headline, detail, causes: spell_out(chain, menus, known) }
+      Report { topic: :contradiction, headline, detail }
     }
     :honored | :missing => panic("only a refusal with an anchor gets here")
   }
@@ -109,42 +137,21 @@ fn why_missing(id: Str, known: [Plugin]) -> Text {
   "That's {quoted(item)}, and {owner.name} is off."
 }
 
-fn why_there(index: Size, menus: Layout, known: [Plugin]) -> Cause {
-  if menus.homes[index] is :menu(anchor) {
-    return cause_of(Link { asker: index, relation: :inside, anchor }, menus, known)
-  }
-
-  item = menus.items[index]
-  Cause {
-    owner: owner_of(item.id),
-    text: "{quoted(item)} is in {path_of(menus.homes[index], menus)}",
-  }
-}
-
-// The editor puts each of its items after the last, so a run of its requests is told as one.
-pub fn shortened(chain: [Link], menus: Layout) -> List<Link> {
-  var short = List<Link>()
-  for link in chain {
-    if edit short.last() is some(last)
-        and menus.items[last.asker].is_built_in()
-        and menus.items[link.asker].is_built_in() {
-      last.asker = link.asker
-    } else {
-      short.push(link)
+fn cause_of(obstacle: Obstacle, menus: Layout, known: [Plugin]) -> Cause {
+  match obstacle {
+    :request(link) => {
+      (asker, anchor) = (menus.items[link.asker], menus.items[link.anchor])
+      wish = "{quoted(asker)} {link.relation.name} {quoted(anchor)}"
+      Cause { owner: owner_of(asker.id), text: "{owner_name(asker.id, known)} puts {wish}" }
+    }
+    :no_menu(index) => {
+      item = menus.items[index]
+      Cause {
+        owner: owner_of(item.id),
+        text: "{quoted(item)} is in {path_of(menus.homes[index], menus)}",
+      }
     }
   }
-
-  short
-}
-
-fn spell_out(chain: [Link], menus: Layout, known: [Plugin]) -> List<Cause> {
-  shortened(chain, menus).map(link => cause_of(link, menus, known))
-}
-
-fn cause_of(link: Link, menus: Layout, known: [Plugin]) -> Cause {
-  (asker, anchor) = (menus.items[link.asker], menus.items[link.anchor])
-  wish = "{quoted(asker)} {link.relation.name} {quoted(anchor)}"
-  Cause { owner: owner_of(asker.id), text: "{owner_name(asker.id, known)} puts {wish}" }
 }
 
 pub fn owner_name(id: Str, known: [Plugin]) -> Text {

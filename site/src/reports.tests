@@ -1,10 +1,12 @@
-import ./worlds { Wishes, command, editor, generated, menu, merged, plugins_of }
+import ./worlds {
+  Wishes, command, editor, generated, is_met, menu, merged, outline, plugin_of, plugins_of, tangle,
+}
 
 // The plugin "off" is known, but isn't merged.
 fn reports_on(items: [Item]) -> List<Report> {
   menus = merged(items)
   known = plugins_of(items + [command("off.x")]) + [editor()]
-  findings.find_all(menus).map(finding => explain(finding, menus, known))
+  explain_all(menus, known)
 }
 
 fn told(report: Report) -> List<Text> {
@@ -90,4 +92,86 @@ test "every request that isn't honored gets exactly one report" (wishes: [Wishes
 test "the path of a submenu that has no menu begins at the fallback group" {
   menus = merged([menu("a.outer"), menu("a.inner", "inside a.outer")])
   expect path_of(worlds.home(menus, "a.inner"), menus) == "More Commands › outer › inner"
+}
+
+test "the editor's requests are run together only where each puts an item after the last" {
+  backward = plugin_of([
+    command("editor.a", "before editor.b"),
+    command("editor.b", "before editor.c"),
+    command("editor.c", "before editor.a"),
+  ])
+  expect explain_all(layout.merge(backward, []), [backward]).flat_map(told)[2..]
+    == ["EDITOR puts “a” before “b”", "EDITOR puts “b” before “c”"]
+}
+
+// A cause as its reader understands it. One that names no request says that the item has no menu.
+data Said { id: Text, request: Request? }
+
+// Reads a cause back from its words alone.
+fn said_by(cause: Cause, items: [Item]) -> Said {
+  parts = cause.text.replace("”", "“").split_text("“")
+  item = items.first_where(one => one.label == parts[1]) else panic("no item has that label")
+  expect cause.owner == owner_of(item.id)
+  if parts.size == 3 {
+    expect cause.text == "“{item.label}” is in More Commands"
+    return Said { id: item.id, request: none }
+  }
+
+  expect parts[0] == "{owner_of(item.id).upper_ascii()} puts "
+  anchor = items.first_where(one => one.label == parts[3]) else panic("no item has that label")
+  Said { id: item.id, request: worlds.place("{parts[2].trim()} {anchor.id}")[0] }
+}
+
+// Returns the item that a request puts on top, and then the one that it puts under that.
+fn ends(id: Text, request: Request) -> (Text, Text) {
+  if request.relation == :before { (id, request.anchor) } else { (request.anchor, id) }
+}
+
+test "in any tangle, the causes that she reads are true, and rule the request out" (seed: u64) {
+  scene = tangle(seed)
+  menus = scene.merged()
+  rows = outline(menus)
+  for report in explain_all(menus, [scene.editor, scene.mine] + scene.others) {
+    refused = report.request else continue
+    said = report.causes.map(cause => said_by(cause, menus.items))
+    for one in said {
+      request = one.request else {
+        expect rows[""].has(one.id)
+        continue
+      }
+
+      was_made = menus.items.any(item => item.id == one.id and item.place.has(request))
+      expect is_met(one.id, request, rows)
+      expect was_made or (one.id == "editor.quit" and request.text() == "after editor.open")
+    }
+
+    asker = report.parties[0]
+    expect not is_met(asker, refused, rows)
+    if report.topic == :contradiction {
+      (top, bottom) = ends(asker, refused)
+      var reached = bottom
+      for one in said {
+        (upper, lower) = ends(one.id, one.request else panic("a loop is made of requests"))
+        expect upper == reached
+        reached = lower
+      }
+
+      expect reached == top
+    } else if report.topic == :wrong_menu {
+      homes = said.map(one => one.request?.anchor else "")
+      expect said.all(one => one.request is none or one.request?.relation == :inside)
+      if refused.relation == :inside {
+        expect said.map(one => one.id) == [asker] and homes[0] != "" and homes[0] != refused.anchor
+      } else {
+        expect said.map(one => one.id) == [asker, refused.anchor] and homes[0] != homes[1]
+      }
+    } else {
+      expect said.is_empty()
+      expect if refused.relation == :inside {
+        not rows.has(refused.anchor)
+      } else {
+        menus.find(refused.anchor) is none
+      }
+    }
+  }
 }

@@ -27,8 +27,12 @@ pub fn index_of(items: [Item], id: Str) -> Size? {
 
 // Whether an item really made this request, and the menus do as it says.
 pub spec fn stands(link: Link, items: [Item], homes: [Home], ranks: [Size]) -> Bool {
+  was_asked(link, items) and is_so(link, homes, ranks)
+}
+
+pub spec fn is_so(link: Link, homes: [Home], ranks: [Size]) -> Bool {
   (asker, anchor) = (link.asker, link.anchor)
-  was_asked(link, items) and match link.relation {
+  asker < homes.size and anchor < homes.size and match link.relation {
     :inside => homes[asker] == :menu(anchor)
     :after => homes[asker] == homes[anchor] and ranks[asker] > ranks[anchor]
     :before => homes[asker] == homes[anchor] and ranks[asker] < ranks[anchor]

@@ -4,7 +4,6 @@ import extra/sortable
 import widgets/toasts
 import ./authoring
 import ./document
-import ./findings
 import ./placing { Drop, Refusal, Scene }
 import ./plugin { Item, Kind, Plugin, Request, owner_of }
 import ./reports
@@ -36,8 +35,7 @@ live scene = Scene { editor: samples.editor, others: @switched_on, mine: @mine }
 pub live menus = @scene.merged()
 pub live selected_index = if @selected is some(id) { @menus.find(id) } else { none }
 
-pub live all_reports =
-  findings.find_all(@menus).map(found => reports.explain(found, @menus, @known))
+pub live all_reports = reports.explain_all(@menus, @known)
 
 pub live problems = @all_reports.filter(report => not report.is_harmless)
 pub live my_problems = @problems.filter(report => report.involves(@mine.id))

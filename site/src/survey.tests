@@ -1,6 +1,5 @@
 import ./placing { Scene }
-import ./plugin { Request }
-import ./worlds { Outline, command, editor, menu, outline, plugin_of, plugins_of, scene_of, tangle }
+import ./worlds { command, editor, is_met, menu, outline, plugin_of, plugins_of, scene_of, tangle }
 
 fn survey_of(scene: Scene) -> Survey {
   var survey = Survey {}
@@ -66,17 +65,6 @@ fn is_hers(id: Str) -> Bool { id.starts_with("me.") }
 
 fn letter_of(id: Str, menus: Layout) -> Char? {
   (menus.items.first_where(item => item.id == id) else panic("a row is an item")).letter
-}
-
-fn is_met(id: Str, request: Request, rows: Outline) -> Bool {
-  rows.any((name, ids) => {
-    at = ids.find(id) else return false
-    match request.relation {
-      :inside => name == request.anchor
-      :after => ids[..at].has(request.anchor)
-      :before => ids[at + 1..].has(request.anchor)
-    }
-  })
 }
 
 // Returns the ids in each group that shares a letter in one menu, and has one of her items.

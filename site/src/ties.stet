@@ -1,6 +1,6 @@
 // Works out the brackets that are drawn beside a menu, from the selected item to its anchors.
 import ./layout { Layout }
-import ./reports
+import ./obstacles
 import ./rulings { Home }
 
 // A tie that's in the way stands for the requests that contradict a refused one.
@@ -19,7 +19,7 @@ pub fn of(item: Size, home: Home, menus: Layout) -> List<Tie> {
     if ruling.verdict == :honored { ties.push(between(item, anchor, rows, :honored)) }
     if ruling.verdict is :contradicted(chain) {
       ties.push(between(item, anchor, rows, :refused))
-      for link in reports.shortened(chain, menus) {
+      for link in obstacles.shortened(chain, menus) {
         if link.asker != item {
           ties.push(between(link.asker, link.anchor, rows, :in_the_way))
         }

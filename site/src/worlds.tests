@@ -133,6 +133,17 @@ pub fn outline(menus: Layout) -> Outline {
   rows
 }
 
+pub fn is_met(id: Str, request: Request, rows: Outline) -> Bool {
+  rows.any((name, ids) => {
+    at = ids.find(id) else return false
+    match request.relation {
+      :inside => name == request.anchor
+      :after => ids[..at].has(request.anchor)
+      :before => ids[at + 1..].has(request.anchor)
+    }
+  })
+}
+
 pub fn in_menus(take rows: Outline) -> Outline {
   rows.retain((name, _) => name != "")
   rows
