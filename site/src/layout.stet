@@ -67,6 +67,26 @@ pub proof fn load_order_is_ignored(editor: Plugin, loaded: [Plugin], reloaded: [
   prove by_id(loaded) == by_id(reloaded)
 }
 
+pub proof fn own_ids_differ(editor: Plugin, plugins: [Plugin]) {
+  require editor.has_own_ids() and plugins.all_distinct(one => one.id)
+  require every one in plugins { one.has_own_ids() and one.id != editor.id }
+  claim merge(editor, plugins).items.all_distinct(item => item.id)
+
+  joined_ids_differ(by_id(plugins))
+}
+
+proof fn joined_ids_differ(plugins: [Plugin]) {
+  require plugins.all_distinct(one => one.id) and every one in plugins { one.has_own_ids() }
+
+  spec joined = plugins.flat_map(one => one.items)
+  claim joined.all_distinct(item => item.id)
+  claim every item in joined {
+    any one in plugins { plugin.owner_of(item.id) == one.id }
+  }
+
+  if plugins.size > 0 { joined_ids_differ(plugins[..plugins.size - 1]) }
+}
+
 // Nothing that other plugins ask can keep a command out of the first loaded menu that it names.
 pub proof fn a_command_gets_its_first_menu(
   menus: Layout,

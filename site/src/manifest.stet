@@ -1,7 +1,7 @@
 // Reads and writes a plugin's manifest, which is the text that its author copies.
 import json { Json }
 import unicode
-import ./plugin { Item, Kind, Plugin, Relation, Request }
+import ./plugin { Item, Kind, Plugin, Relation, Request, owner_of }
 
 pub data Unreadable { reason: Text }
 
@@ -16,6 +16,8 @@ data WrittenItem is Json {
 data WrittenPlugin is Json { id: Text, name: Text, items: List<WrittenItem> }
 
 pub fn read(text: Str) -> Plugin {
+  claim if succeeds { result.has_own_ids() }
+
   written = json.decode_strict<WrittenPlugin>(text) catch error {
     fail Unreadable { reason: "That isn't a manifest: {error}" }
   }
@@ -28,6 +30,9 @@ pub fn read(text: Str) -> Plugin {
 
   var items = List<Item>()
   for item in written.items {
+    invariant items.all_distinct(one => one.id)
+      and every one in items { owner_of(one.id) == written.id }
+
     if items.any(earlier => earlier.id == item.id) {
       fail Unreadable { reason: "Two items have the id {item.id}." }
     }
@@ -39,6 +44,9 @@ pub fn read(text: Str) -> Plugin {
 }
 
 fn read_item(item: WrittenItem, plugin_id: Str) -> Item {
+  proved require is_word(plugin_id)
+  claim if succeeds { result.id == item.id and owner_of(result.id) == plugin_id }
+
   if not is_word(item.id.strip_prefix("{plugin_id}.") else "") {
     fail Unreadable { reason: "The id “{item.id}” should look like {plugin_id}.my-command." }
   }

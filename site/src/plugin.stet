@@ -27,6 +27,26 @@ pub fn Request.text(self) -> Text { "{@relation.name} {@anchor}" }
 // Every id begins with its plugin's, so even a missing anchor says who should have supplied it.
 pub fn owner_of(id: Str) -> Str { id.cut('.').0 }
 
+// Requests and rows go by id, so each item needs one that no other item of any plugin could have.
+pub fn Plugin.has_own_ids(self) -> Bool {
+  claim result
+    == (@items.all_distinct(item => item.id) and every item in @items { owner_of(item.id) == @id })
+
+  var seen = Set<Text>()
+  for at, item in @items {
+    invariant every id: Text {
+      seen.has(id) == any earlier in @items[..at] { earlier.id == id }
+    }
+
+    invariant @items[..at].all_distinct(one => one.id)
+
+    if owner_of(item.id) != @id or seen.has(item.id) { return false }
+    seen.add(item.id)
+  }
+
+  true
+}
+
 pub fn Item.is_built_in(self) -> Bool { owner_of(@id) == editor_id }
 
 // Returns the keys that could pick an item with this label, as capitals, in the label's order.

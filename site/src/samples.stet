@@ -27,3 +27,8 @@ pub const start = Workspace(wordsmith, others) catch _ { panic("the samples' ids
 fn read(text: Str) -> Plugin {
   manifest.read(text) catch _ { panic("a sample can't be read") }
 }
+
+const editor_has_own_ids = editor.id == plugin.editor_id and editor.has_own_ids()
+
+// This is what `workspace.ids_differ` needs of the editor. The build works it out.
+pub proof fn the_editor_has_own_ids() { claim editor_has_own_ids }

@@ -30,8 +30,7 @@ pub live loaded = document.work.others
 pub live by_id = @loaded.sorted_by(one => one.id)
 pub live known = [samples.editor, @mine] + @by_id
 
-live switched_on = @loaded.filter(one => not @off.has(one.id))
-live scene = Scene { editor: samples.editor, others: @switched_on, mine: @mine }
+live scene = document.work.scene(samples.editor, @off)
 pub live menus = @scene.merged()
 pub live selected_index = if @selected is some(id) { @menus.find(id) } else { none }
 

@@ -1,6 +1,8 @@
 // The author's plugin, and the others that she has loaded, in the order that they were loaded.
 import json { Json }
+import ./layout
 import ./manifest
+import ./placing { Scene }
 import ./plugin { Plugin, editor_id }
 
 // Each plugin doubles the number of setups, and all of them are tried after every change.
@@ -13,14 +15,29 @@ pub type Workspace { pub readonly mine: Plugin, pub readonly others: List<Plugin
   claim every i, one in @others {
     one.id != @mine.id and every j, other in @others { i == j or one.id != other.id }
   }
+  // Nor is one the editor's, and each keeps to its own ids, which is why no two items share one.
+  claim is_welcome(@mine) and every one in @others { is_welcome(one) }
+
+spec fn is_welcome(one: Plugin) -> Bool { one.id != editor_id and one.has_own_ids() }
 
 pub fn Workspace.new(mine: Plugin, others: [Plugin]) -> Workspace {
+  claim succeeds
+    == (others.size <= max_others
+      and (others + [mine]).all_distinct(one => one.id)
+      and is_welcome(mine)
+      and every one in others { is_welcome(one) })
+  claim if succeeds { result.mine == mine and result.others == others }
+
   if others.size > max_others {
     fail Unwelcome { reason: "Up to {max_others} other plugins can be tried. Remove one first." }
   }
 
   if mine.id == editor_id or others.any(one => one.id == editor_id) {
     fail Unwelcome { reason: "The id “{editor_id}” belongs to the editor." }
+  }
+
+  if not mine.has_own_ids() or others.any(one => not one.has_own_ids()) {
+    fail Unwelcome { reason: "Each item needs an id of its own, which begins with its plugin's." }
   }
 
   for index, one in others {
@@ -30,6 +47,20 @@ pub fn Workspace.new(mine: Plugin, others: [Plugin]) -> Workspace {
   }
 
   Workspace { mine, others }
+}
+
+// `off` has the ids of the plugins that are switched off.
+pub fn Workspace.scene(self, editor: Plugin, off: [Text]) -> Scene {
+  Scene { editor, others: @others.filter(one => not off.has(one.id)), mine: @mine }
+}
+
+// Whatever is loaded and switched on, an id picks out one item of the menus.
+pub proof fn ids_differ(work: Workspace, editor: Plugin, off: [Text]) {
+  require editor.id == editor_id and editor.has_own_ids()
+  claim work.scene(editor, off).merged().items.all_distinct(item => item.id)
+
+  on = work.others.filter(one => not off.has(one.id))
+  layout.own_ids_differ(editor, on + [work.mine])
 }
 
 // A manifest takes the place of the author's plugin or of another, or else is added to the others.
