@@ -1,7 +1,7 @@
 // The merged menus, all open at once. Each submenu hangs below the menu that it's in.
 import icons { Icon }
 import extra/sortable
-import ./layout { Layout }
+import ./columns
 import ./parts { Dot, Label, tint }
 import ./placing { Drop }
 import ./plugin { Item }
@@ -11,12 +11,9 @@ import ./rulings { Home }
 import ./session
 import ./ties
 
-// The fallback group is drawn under the View menu, where there's most room.
-const fallback_column = 2
-
 pub view Board() {
-  live columns = columns_of(session.menus)
-  live homes = @columns.flatten()
+  live stacks = columns.of(session.menus)
+  live homes = @stacks.flatten()
   live lists = @homes.map(home => session.menus.items_in(home))
   live board = sortable.board(@lists, item => item.id, item => item.label, on.move: move(value))
 
@@ -33,7 +30,7 @@ pub view Board() {
   <div class="window dark">
     <header>"Quill, with every menu open"</header>
     <div class="menus">
-      for position, column in @columns key position {
+      for position, column in @stacks key position {
         <div class="column">
           for home in column key home {
             <Menu home={home} board={@board} index={@homes.find(home) else panic("it's listed")}/>
@@ -133,23 +130,4 @@ fn height_of(item: Item) -> F64 {
 
 fn middle_of(row: Int, rows: [Item]) -> F64 {
   rows[..row].sum(item => height_of(item)) + height_of(rows[row]) / 2.0
-}
-
-// Each menu in the bar has a column, for itself and its submenus.
-fn columns_of(menus: Layout) -> List<List<Home>> {
-  var columns = menus.rows(:bar).map(menu => with_submenus(:menu(menu), menus))
-  columns[fallback_column].append(with_submenus(:fallback, menus))
-  columns
-}
-
-fn with_submenus(top: Home, menus: Layout) -> List<Home> {
-  var found = List<Home>(), waiting: List<Home> = [top]
-  while waiting.pop() is some(home) {
-    found.push(home)
-    for row in reverse menus.rows(home) {
-      if menus.items[row].kind == :menu { waiting.push(:menu(row)) }
-    }
-  }
-
-  found
 }

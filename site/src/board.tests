@@ -1,4 +1,5 @@
 import test_tabs { css }
+import ./layout
 import ./samples
 import ./steps { open_page, store_work }
 import ./worlds { Wishes, generated, tangle }
@@ -6,14 +7,14 @@ import ./worlds { Wishes, generated, tangle }
 test "whatever plugins ask, the columns have each of their items once" (wishes: [Wishes; 7]) {
   plugins = generated(wishes)
   menus = layout.merge(samples.editor, plugins)
-  drawn = columns_of(menus).flatten().flat_map(home => menus.items_in(home))
+  drawn = columns.of(menus).flatten().flat_map(home => menus.items_in(home))
   expect drawn.filter(item => not item.is_built_in()).map(item => item.id).sorted()
     == plugins.flat_map(one => one.items).map(item => item.id).sorted()
 }
 
-test "the page draws each item of a tangle once, in its place" (seed: u64) with test_tabs {
+test "the page draws each item of a tangle once, in its place" with test_tabs {
   set_time_limit(120s)
-  scene = placing.Scene { ..tangle(seed), editor: samples.editor }
+  scene = placing.Scene { ..tangle(u64(each(0..24))), editor: samples.editor }
   tab = open_page()
   store_work(tab, scene.mine, scene.others)
 

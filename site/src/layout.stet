@@ -195,6 +195,11 @@ pub spec fn Layout.has_granted(self, link: Link) -> Bool { stands(link, @items, 
 // Whether the menus do as a link says, whether or not anyone asked for that.
 pub spec fn Layout.meets(self, link: Link) -> Bool { is_so(link, @homes, @ranks) }
 
+// A menu is deeper than the home that it's in.
+pub spec fn Layout.depth_of(self, home: Home) -> Int {
+  if home is :menu(menu) and menu < @depths.size { @depths[menu] + 1 } else { 0 }
+}
+
 pub fn Layout.find(self, id: Str) -> Size? { rulings.index_of(@items, id) }
 
 pub fn Layout.items_in(self, home: Home) -> List<Item> { @rows(home).map(index => @items[index]) }

@@ -1,0 +1,160 @@
+// Sorts the menus into the board's columns. Each menu in the bar has one, for itself and its
+// submenus.
+import ./layout { Layout }
+import ./rulings { Home }
+
+// The fallback group is drawn under the View menu, where there's most room.
+const fallback_column = 2
+
+pub fn of(menus: Layout) -> List<List<Home>> {
+  // Whatever holds an item is listed once, apart from the bar, whose menus head the columns.
+  claim every index, home in menus.homes {
+    times_listed(if home == :bar { :menu(index) } else { home }, result) == 1
+  }
+
+  claim terminates
+
+  var columns = List<List<Home>>()
+  bar = menus.rows(:bar)
+  for at, menu in bar {
+    invariant every home: Home {
+      times_listed(home, columns)
+        == Int(is_drawn(home, menus) and top_of(home, menus) is :menu(top) and bar[..at].has(top))
+    }
+
+    columns.push(with_submenus(:menu(menu), menus))
+  }
+
+  columns[fallback_column].append(with_submenus(:fallback, menus))
+  columns
+}
+
+spec fn times_listed(home: Home, columns: [List<Home>]) -> Int {
+  columns.sum(column => column.count_of(home))
+}
+
+spec fn is_top(home: Home, menus: Layout) -> Bool {
+  home == :fallback or (home is :menu(menu) and menus.homes.get(menu) == :bar)
+}
+
+spec fn is_drawn(home: Home, menus: Layout) -> Bool {
+  is_top(home, menus)
+    or (home is :menu(menu) and menu < menus.items.size and menus.items[menu].kind == :menu)
+}
+
+// The menu in the bar that a home hangs from, or else the fallback group.
+spec fn top_of(home: Home, menus: Layout) -> Home {
+  claim if is_drawn(home, menus) { is_top(result, menus) }
+  decreases menus.depth_of(home)
+
+  if home is :menu(menu) and menu < menus.items.size and not is_top(home, menus) {
+    top_of(menus.homes[menu], menus)
+  } else {
+    home
+  }
+}
+
+fn with_submenus(top: Home, menus: Layout) -> List<Home> {
+  proved require is_top(top, menus)
+  claim every home: Home {
+    result.count_of(home) == Int(is_drawn(home, menus) and top_of(home, menus) == top)
+  }
+
+  claim terminates
+
+  var found = List<Home>(), waiting: List<Home> = [top]
+  while waiting.pop() is some(home) {
+    invariant every one: Home {
+      found.count_of(one) + waiting.count_of(one) == Int(is_reached(one, top, found, menus))
+    }
+
+    invariant every one in found { top_of(one, menus) == top }
+    decreases left_to_find(found, menus)
+
+    prove is_drawn(home, menus) and not found.has(home)
+    spec earlier = found
+    found.push(home)
+    proof one_less_to_find(home, earlier, menus)
+    waiting.extend(submenus_in(home, menus).reversed())
+  }
+
+  prove every home: Home {
+    if is_drawn(home, menus) and top_of(home, menus) == top { found.has(home) }
+  } by {
+    all_are_found(home, top, found, menus)
+  }
+
+  found
+}
+
+fn submenus_in(home: Home, menus: Layout) -> List<Home> {
+  claim every one: Home {
+    result.count_of(one)
+      == Int(is_submenu(one, menus) and one is :menu(menu) and menus.homes[menu] == home)
+  }
+
+  var submenus = List<Home>()
+  rows = menus.rows(home)
+  for at, row in rows {
+    invariant every one: Home {
+      submenus.count_of(one)
+        == if is_submenu(one, menus) and one is :menu(menu) { rows[..at].count_of(menu) } else { 0 }
+    }
+
+    if menus.items[row].kind == :menu { submenus.push(:menu(row)) }
+  }
+
+  submenus
+}
+
+spec fn is_submenu(home: Home, menus: Layout) -> Bool {
+  home is :menu(menu) and menu < menus.items.size and menus.items[menu].kind == :menu
+}
+
+spec fn is_reached(home: Home, top: Home, found: [Home], menus: Layout) -> Bool {
+  home == top or (is_submenu(home, menus) and home is :menu(menu) and found.has(menus.homes[menu]))
+}
+
+proof fn all_are_found(home: Home, top: Home, found: [Home], menus: Layout) {
+  require every one: Home {
+    if is_reached(one, top, found, menus) { found.has(one) }
+  }
+
+  require is_drawn(home, menus) and top_of(home, menus) == top
+  claim found.has(home)
+  decreases menus.depth_of(home)
+
+  if home is :menu(menu) and not is_top(home, menus) {
+    all_are_found(menus.homes[menu], top, found, menus)
+  }
+}
+
+spec fn left_to_find(found: [Home], menus: Layout) -> Int {
+  Int(not found.has(:fallback))
+    + range_list(0, menus.items.size).count(index => not has_menu(found, index))
+}
+
+spec fn has_menu(found: [Home], index: Int) -> Bool {
+  any one in found { one is :menu(menu) and menu == index }
+}
+
+proof fn one_less_to_find(home: Home, found: [Home], menus: Layout) {
+  require is_drawn(home, menus) and not found.has(home)
+  claim 0 <= left_to_find(found + [home], menus) < left_to_find(found, menus)
+
+  all = range_list(0, menus.items.size)
+  if home is :menu(menu) {
+    count_differs_at(
+      all,
+      menu,
+      index => not has_menu(found, index),
+      index => not has_menu(found + [home], index),
+    )
+  } else {
+    count_same(
+      all,
+      index => not has_menu(found, index),
+      index => not has_menu(found + [home], index),
+    )
+  }
+}
