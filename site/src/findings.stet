@@ -1,5 +1,6 @@
 // Lists what an author should hear about in a set of merged menus.
 import ./layout { Layout }
+import ./plugin { Item }
 import ./rulings { Ruling }
 
 pub type Finding =
@@ -14,8 +15,34 @@ pub fn find_all(menus: Layout) -> List<Finding> {
     if finding is :refused(ruling) { ruling.verdict != :honored and menus.rulings.has(ruling) }
   }
 
+  // Any two items that one key would pick are in a clash, and a clash has no other kind.
+  claim every one in 0..menus.items.size {
+    every other in 0..one {
+      if share_a_key(one, other, menus) { are_in_a_clash(one, other, result) }
+    }
+  }
+
+  claim every finding in result {
+    if finding is :clash(items) { is_clash(items, menus) }
+  }
+
+  // Nothing but the editor's menus can ask for no menu and go unreported.
+  claim every index: Size {
+    result.has(:unplaced(index)) == (index < menus.items.size and is_unplaced(menus.items[index]))
+  }
+
   var found = List<Finding>()
   for index, item in menus.items {
+    invariant every first in 0..index {
+      every one in 0..menus.items.size {
+        every other in 0..one {
+          if share_a_key(first, one, menus) and share_a_key(first, other, menus) {
+            are_in_a_clash(one, other, found)
+          }
+        }
+      }
+    }
+
     asks_for_menu = item.place.any(request => request.relation == :inside)
     if menus.homes[index] == :fallback and not asks_for_menu { found.push(:unplaced(index)) }
 
@@ -25,14 +52,51 @@ pub fn find_all(menus: Layout) -> List<Finding> {
   }
 
   for ruling in menus.rulings {
+    invariant every one in 0..menus.items.size {
+      every other in 0..one {
+        if share_a_key(one, other, menus) { are_in_a_clash(one, other, found) }
+      }
+    }
+
     if ruling.verdict != :honored { found.push(:refused(ruling)) }
   }
 
   found
 }
 
+spec fn share_a_key(one: Int, other: Int, menus: Layout) -> Bool {
+  0 <= one < menus.items.size
+    and 0 <= other < menus.items.size
+    and menus.items[one].letter is not none
+    and menus.items[one].letter == menus.items[other].letter
+    and menus.homes[one] == menus.homes[other]
+}
+
+spec fn are_in_a_clash(one: Int, other: Int, found: [Finding]) -> Bool {
+  any finding in found {
+    finding is :clash(items)
+      and (any item in items { item == one })
+      and any item in items { item == other }
+  }
+}
+
+spec fn is_clash(items: [Size], menus: Layout) -> Bool {
+  items.size > 1
+    and items.all_distinct(item => item)
+    and every item in items { share_a_key(item, items[0], menus) }
+}
+
+spec fn is_unplaced(item: Item) -> Bool {
+  not item.is_built_in() and every request in item.place { request.relation != :inside }
+}
+
 // Returns the items that this one's key would pick, including itself.
 fn sharing_letter(menus: Layout, index: Size) -> List<Size> {
+  claim every other: Size { result.has(other) == share_a_key(index, other, menus) }
+  claim every j in 0..result.size {
+    every i in 0..j { result[i] < result[j] }
+  }
+
   letter = menus.items[index].letter else return []
   var sharing = List<Size>()
   for other, item in menus.items {
@@ -54,8 +118,20 @@ pub fn Finding.is_harmless(self, menus: Layout) -> Bool {
   })
 }
 
+spec fn Finding.has_party(self, party: Size) -> Bool {
+  match self {
+    :unplaced(item) => party == item
+    :clash(items) => items.has(party)
+    :refused(ruling) => party == ruling.ask.asker
+      or (ruling.verdict is :contradicted(chain) and any link in chain { link.asker == party })
+  }
+}
+
 // Returns the items whose authors could put it right, beginning with the one that it's about.
 pub fn Finding.parties(self) -> List<Size> {
+  claim every party: Size { result.has(party) == @has_party(party) }
+  claim if self is :refused(ruling) { result.first() == ruling.ask.asker }
+
   match self {
     :unplaced(item) => [item]
     :clash(items) => items

@@ -195,6 +195,10 @@ pub spec fn Layout.has_granted(self, link: Link) -> Bool { stands(link, @items, 
 // Whether the menus do as a link says, whether or not anyone asked for that.
 pub spec fn Layout.meets(self, link: Link) -> Bool { is_so(link, @homes, @ranks) }
 
+pub spec fn Layout.has_home(self, home: Home) -> Bool {
+  if home is :menu(menu) { menu < @items.size } else { true }
+}
+
 // A menu is deeper than the home that it's in.
 pub spec fn Layout.depth_of(self, home: Home) -> Int {
   if home is :menu(menu) and menu < @depths.size { @depths[menu] + 1 } else { 0 }
@@ -210,6 +214,12 @@ pub fn Layout.ids_in(self, home: Home) -> List<Text> { @rows(home).map(index => 
 pub fn Layout.menus_around(self, home: Home) -> List<Size> {
   var menus = List<Size>(), current = home
   while current is :menu(menu) {
+    invariant if @has_home(home) {
+      @has_home(current) and every outer in menus { outer < @items.size }
+    }
+
+    decreases @depth_of(current)
+
     menus.push(menu)
     current = @homes[menu]
   }

@@ -9,6 +9,9 @@ pub type Obstacle =
 
 pub fn against(ruling: Ruling, menus: Layout) -> List<Obstacle> {
   claim if menus.rulings.has(ruling) { are_against(result, ruling, menus) }
+  claim if menus.rulings.has(ruling) {
+    every obstacle in result { names_items(obstacle, menus) }
+  }
 
   asker = ruling.ask.asker
   anchor = menus.find(ruling.ask.request.anchor) else return []
@@ -40,6 +43,13 @@ pub spec fn are_against(obstacles: [Obstacle], ruling: Ruling, menus: Layout) ->
         and sums_up(links, chain, menus)
     }
     :honored | :missing | :not_a_menu => obstacles.is_empty()
+  }
+}
+
+spec fn names_items(obstacle: Obstacle, menus: Layout) -> Bool {
+  match obstacle {
+    :request(link) => link.asker < menus.items.size and link.anchor < menus.items.size
+    :no_menu(item) => item < menus.items.size
   }
 }
 
@@ -85,6 +95,7 @@ fn is_editors(link: Link, menus: Layout) -> Bool {
 
 fn as_obstacles(links: [Link]) -> List<Obstacle> {
   claim result.size == links.size and result.filter_map(one => link_of(one)) == links
+  claim every i, link in links { result[i] == :request(link) }
 
   var found = List<Obstacle>()
   for link in links { found.push(:request(link)) }

@@ -51,6 +51,9 @@ pub fn Report.outcome(self) -> Text? {
 
 // `known` has the editor and every plugin, whether it's on or off.
 pub fn explain_all(menus: Layout, known: [Plugin]) -> List<Report> {
+  claim terminates
+  claim never panics
+
   // Each request is honored, or else reported with what stands in its way.
   claim every ruling in menus.rulings {
     ruling.verdict == :honored or any report in result { tells_of(report, ruling, menus, known) }
