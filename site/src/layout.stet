@@ -160,7 +160,7 @@ fn asks_of(items: [Item]) -> List<Ask> {
 // Returns the items in one home, from top to bottom.
 pub fn Layout.rows(self, home: Home) -> List<Size> {
   claim every index, its_home in @homes { result.count_of(index) == Int(its_home == home) }
-  claim every index in result { index < @items.size }
+  claim every index in result { index < @items.size and @homes[index] == home }
   claim every i, a in result {
     every j, b in result {
       if @ranks[a] < @ranks[b] { i < j }
@@ -179,14 +179,26 @@ pub fn Layout.rows(self, home: Home) -> List<Size> {
   rows.sorted_by(index => @ranks[index])
 }
 
-// Whether every other item has the same home in both, and is in the same order there.
+// Whether both have the same items, and all but one have the same home and the same order there.
 pub fn Layout.differs_only_by(self, moved: Size, earlier: Layout) -> Bool {
-  var homes = List<Home>()
-  for home in @homes + earlier.homes { homes.push_unique(home) }
+  claim result
+    == (@items.map(item => item.id) == earlier.items.map(item => item.id)
+      and every home: Home { @others_in(home, moved) == earlier.others_in(home, moved) })
 
-  homes.all(home => {
-    @rows(home).filter(row => row != moved) == earlier.rows(home).filter(row => row != moved)
-  })
+  if @items.map(item => item.id) != earlier.items.map(item => item.id) { return false }
+  homes = Set.of(@homes + earlier.homes)
+  prove every home: Home {
+    homes.has(home) or (@rows(home).is_empty() and earlier.rows(home).is_empty())
+  } by {
+    prove if @rows(home).first() is some(row) { @homes[row] == home }
+    prove if earlier.rows(home).first() is some(row) { earlier.homes[row] == home }
+  }
+
+  homes.all(home => @others_in(home, moved) == earlier.others_in(home, moved))
+}
+
+fn Layout.others_in(self, home: Home, moved: Size) -> List<Size> {
+  @rows(home).filter(row => row != moved)
 }
 
 // Whether an item made this request, and the menus do as it says.

@@ -21,6 +21,12 @@ pub fn Scene.merged(self) -> Layout { layout.merge(@editor, @others + [@mine]) }
 // The author moved one row, so her others should stay where they are. Those that hang from it would
 // go along, so they're cut loose, and then fixed again.
 pub fn place(before: Scene, drop: Drop) -> Placed {
+  // She's warned just when the menus that her new requests give differ from her drop.
+  claim if succeeds {
+    result.is_exact
+      == is_as_dropped(drop, before.merged(), Scene { ..before, mine: result.mine }.merged())
+  }
+
   shown = before.merged()
   scene = without_loops_through(drop.id, before, shown)
   hanging = followers(drop.id, scene.mine)
@@ -54,6 +60,10 @@ fn without_loops_through(id: Str, scene: Scene, shown: Layout) -> Scene {
 }
 
 fn attempt(scene: Scene, drop: Drop, shown: Layout, take loose: List<Text>) -> Placed {
+  claim if succeeds {
+    result.is_exact == is_as_dropped(drop, shown, Scene { ..scene, mine: result.mine }.merged())
+  }
+
   home = home_for(drop, scene.mine, shown)
   wanted = rows_after(drop, shown)
   var draft = copy scene
