@@ -3,6 +3,8 @@
 import ./layout { Layout }
 import ./rulings { Home }
 
+part proofs/columns
+
 // The fallback group is drawn under the View menu, where there's most room.
 const fallback_column = 2
 
@@ -33,27 +35,6 @@ spec fn times_listed(home: Home, columns: [List<Home>]) -> Int {
   columns.sum(column => column.count_of(home))
 }
 
-spec fn is_top(home: Home, menus: Layout) -> Bool {
-  home == :fallback or (home is :menu(menu) and menus.homes.get(menu) == :bar)
-}
-
-spec fn is_drawn(home: Home, menus: Layout) -> Bool {
-  is_top(home, menus)
-    or (home is :menu(menu) and menu < menus.items.size and menus.items[menu].kind == :menu)
-}
-
-// The menu in the bar that a home hangs from, or else the fallback group.
-spec fn top_of(home: Home, menus: Layout) -> Home {
-  claim if is_drawn(home, menus) { is_top(result, menus) }
-  decreases menus.depth_of(home)
-
-  if home is :menu(menu) and menu < menus.items.size and not is_top(home, menus) {
-    top_of(menus.homes[menu], menus)
-  } else {
-    home
-  }
-}
-
 fn with_submenus(top: Home, menus: Layout) -> List<Home> {
   proved require is_top(top, menus)
   claim every home: Home {
@@ -71,7 +52,6 @@ fn with_submenus(top: Home, menus: Layout) -> List<Home> {
     invariant every one in found { top_of(one, menus) == top }
     decreases left_to_find(found, menus)
 
-    prove is_drawn(home, menus) and not found.has(home)
     spec earlier = found
     found.push(home)
     proof one_less_to_find(home, earlier, menus)
@@ -105,56 +85,4 @@ fn submenus_in(home: Home, menus: Layout) -> List<Home> {
   }
 
   submenus
-}
-
-spec fn is_submenu(home: Home, menus: Layout) -> Bool {
-  home is :menu(menu) and menu < menus.items.size and menus.items[menu].kind == :menu
-}
-
-spec fn is_reached(home: Home, top: Home, found: [Home], menus: Layout) -> Bool {
-  home == top or (is_submenu(home, menus) and home is :menu(menu) and found.has(menus.homes[menu]))
-}
-
-proof fn all_are_found(home: Home, top: Home, found: [Home], menus: Layout) {
-  require every one: Home {
-    if is_reached(one, top, found, menus) { found.has(one) }
-  }
-
-  require is_drawn(home, menus) and top_of(home, menus) == top
-  claim found.has(home)
-  decreases menus.depth_of(home)
-
-  if home is :menu(menu) and not is_top(home, menus) {
-    all_are_found(menus.homes[menu], top, found, menus)
-  }
-}
-
-spec fn left_to_find(found: [Home], menus: Layout) -> Int {
-  Int(not found.has(:fallback))
-    + range_list(0, menus.items.size).count(index => not has_menu(found, index))
-}
-
-spec fn has_menu(found: [Home], index: Int) -> Bool {
-  any one in found { one is :menu(menu) and menu == index }
-}
-
-proof fn one_less_to_find(home: Home, found: [Home], menus: Layout) {
-  require is_drawn(home, menus) and not found.has(home)
-  claim 0 <= left_to_find(found + [home], menus) < left_to_find(found, menus)
-
-  all = range_list(0, menus.items.size)
-  if home is :menu(menu) {
-    count_differs_at(
-      all,
-      menu,
-      index => not has_menu(found, index),
-      index => not has_menu(found + [home], index),
-    )
-  } else {
-    count_same(
-      all,
-      index => not has_menu(found, index),
-      index => not has_menu(found + [home], index),
-    )
-  }
 }

@@ -15,7 +15,7 @@ pub fn find_all(menus: Layout) -> List<Finding> {
     if finding is :refused(ruling) { ruling.verdict != :honored and menus.rulings.has(ruling) }
   }
 
-  // Any two items that one key would pick are in a clash, and a clash has no other kind.
+  // Any two items that one key would pick are in a clash, and each clash is of such items.
   claim every one in 0..menus.items.size {
     every other in 0..one {
       if share_a_key(one, other, menus) { are_in_a_clash(one, other, result) }
@@ -26,7 +26,7 @@ pub fn find_all(menus: Layout) -> List<Finding> {
     if finding is :clash(items) { is_clash(items, menus) }
   }
 
-  // Nothing but the editor's menus can ask for no menu and go unreported.
+  // A plugin's item is listed as unplaced just when it asks for no menu.
   claim every index: Size {
     result.has(:unplaced(index)) == (index < menus.items.size and is_unplaced(menus.items[index]))
   }

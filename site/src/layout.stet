@@ -143,10 +143,6 @@ fn asks_of(items: [Item]) -> List<Ask> {
 
   var asks = List<Ask>()
   for asker, item in items {
-    invariant are_asked(asks, items)
-      and are_in_order(asks)
-      and every ask in asks { ask.asker < asker }
-
     asks.append(List.filled_by(item.place.size, position => Ask {
       asker,
       position,

@@ -20,15 +20,15 @@ pub fn Scene.merged(self) -> Layout { layout.merge(@editor, @others + [@mine]) }
 
 // The author moved one row, so her others should stay where they are. Those that hang from it would
 // go along, so they're cut loose, and then fixed again.
-pub fn place(before: Scene, drop: Drop) -> Placed {
+pub fn place(start: Scene, drop: Drop) -> Placed {
   // She's warned just when the menus that her new requests give differ from her drop.
   claim if succeeds {
     result.is_exact
-      == is_as_dropped(drop, before.merged(), Scene { ..before, mine: result.mine }.merged())
+      == is_as_dropped(drop, start.merged(), Scene { ..start, mine: result.mine }.merged())
   }
 
-  shown = before.merged()
-  scene = without_loops_through(drop.id, before, shown)
+  shown = start.merged()
+  scene = without_loops_through(drop.id, start, shown)
   hanging = followers(drop.id, scene.mine)
   placed = attempt(scene, drop, shown, hanging)
   if placed.is_exact { return placed }

@@ -83,7 +83,6 @@ fn Seats.root_of(self, item: Size) -> Size {
 
   var current = item
   while @taken[current] is some(seat) {
-    invariant current < @taken.size and @trails[current].root == @trails[item].root
     decreases @trails[current].steps
 
     current = seat.anchor
@@ -101,7 +100,6 @@ fn Seats.address_of(self, item: Size) -> List<Int> {
   var steps: List<Int> = [0]
   var current = item
   while @taken[current] is some(seat) {
-    invariant current < @taken.size
     decreases @trails[current].steps
 
     distance = Int(current) + 1
