@@ -103,6 +103,11 @@ test "her submenu stays put when the drag opens the loop that kept it out of ano
   expect dropped(items, "editor.tools", none) == ["inside editor.tools", "inside editor.file"]
 }
 
+test "a drag keeps her refused request if its loop doesn't go through the dragged item" {
+  items = [menu("me.x"), menu("me.y", "inside me.y, inside editor.file")]
+  expect dropped(items, "editor.tools", none)[1] == "inside me.y, inside editor.file"
+}
+
 // Checks a drop against the plain thing: take the row out of its list, and put it in the other.
 fn expect_lands(scene: Scene, id: Str, into: Size, position: Int) {
   shown = scene.merged()

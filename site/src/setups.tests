@@ -48,3 +48,7 @@ test "a setup's number leads back to the plugins that are on" (is_off: [Bool; 8]
   off = plugins.filter(one => is_off[one.id[1] - '0']).map(one => one.id)
   expect switched_on(number_of(plugins, off), plugins) == plugins.filter(one => not off.has(one.id))
 }
+
+test "the nearest setup is the one that takes the fewest switches" {
+  expect nearest([3, 12], 4) == 12 and nearest([], 4) is none
+}

@@ -100,7 +100,7 @@ fn plain_count(scene: Scene) -> Int {
   count
 }
 
-test "each square has a plain count of her problems, and each is among the troubles" (seed: u64) {
+test "each square has a plain count of her problems" (seed: u64) {
   scene = tangle(seed)
   survey = survey_of(scene)
   expect survey.counts == every_setup(scene).map(plain_count)
@@ -147,6 +147,11 @@ test "a trouble or a landing is listed with just the setups that show it" (seed:
   all = List.filled_by(merges.size, setup => Int(setup))
   for trouble in survey.troubles {
     expect trouble.setups == all.filter(setup => shown[setup].has(trouble.report))
+  }
+
+  for told in shown {
+    hers = told.filter(report => not report.is_harmless and report.parties.any(id => is_hers(id)))
+    expect hers.all(report => survey.troubles.count(trouble => trouble.report == report) == 1)
   }
 
   for item in scene.mine.items {
