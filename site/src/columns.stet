@@ -9,12 +9,15 @@ part proofs/columns
 const fallback_column = 2
 
 pub fn of(menus: Layout) -> List<List<Home>> {
+  require menus.rows(:bar).size > fallback_column
+
   // Whatever holds an item is listed once, apart from the bar, whose menus head the columns.
   claim every index, home in menus.homes {
     times_listed(if home == :bar { :menu(index) } else { home }, result) == 1
   }
 
   claim terminates
+  claim never panics
 
   var columns = List<List<Home>>()
   bar = menus.rows(:bar)

@@ -155,6 +155,8 @@ fn asks_of(items: [Item]) -> List<Ask> {
 
 // Returns the items in one home, from top to bottom.
 pub fn Layout.rows(self, home: Home) -> List<Size> {
+  claim terminates
+  claim never panics
   claim every index, its_home in @homes { result.count_of(index) == Int(its_home == home) }
   claim every index in result { index < @items.size and @homes[index] == home }
   claim every i, a in result {
