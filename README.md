@@ -36,40 +36,79 @@ You start as the author of Wordsmith, which has a problem in all 64 setups. Try 
   items or yours where it can, and another plugin's only to get between crowded rows or inside that
   plugin's submenu. There it also asks for the submenu's own place, for when the plugin is off.
 - Your other items stay put when you drag or delete their anchor, so their requests may be rewritten.
-  If another plugin's item follows yours, the page says that the menus differ from your drop.
+  That includes taking out a request that only a loop through the dragged submenu had blocked. Their
+  order within More Commands isn't held. What was in a deleted submenu goes to its next choice of menu,
+  where its spare requests then apply.
+- If a drop moves any other row, the page says that the menus differ from your drop. That goes for rows
+  in More Commands too. It can happen when another plugin's item follows yours, or your old requests had
+  pushed it aside.
+- A request that a manifest makes twice is listed and counted twice.
+- While large plugins are being tried again, the grid is dimmed, and nothing is promised of every setup.
 - Up to eight other plugins can be loaded, since each doubles the setups. The switches and the undo
   history aren't kept after a reload.
 
 ## The rules, and how they're checked
 
-These are proved of the merge, for any plugins. The proofs cover merges that finish, and that they do
-finish is only tested.
+### Proved
+
+These hold for any plugins. A merge always finishes without a panic, and so does explaining it, so no
+input slips past them that way. Running out of memory or time isn't covered.
 
 | Rule | What's proved | Where |
 |-|-|-|
-| Load order doesn't matter. | The same plugins in any order give identical menus and rulings, if their ids differ. A workspace never has two with one id. | layout.stet, workspace.stet |
-| Every command appears once. | No item is lost or repeated. Each is listed once, in one place, which can be reached from the bar or the fallback group. | layout.stet, rulings.stet |
-| Each request is honored or reported. | Every request has a ruling. An honored one is true of the menus, and so is the reason given for any other, which is always among the findings. | layout.stet, rulings.stet, findings.stet |
-| A contradiction comes with its cause. | The requests given against it were really made, are met by the menus, and close a loop with it. No outline could meet such a loop. | rulings.stet, ordering.stet |
+| Load order doesn't matter. | The same plugins in any order give identical menus and rulings, if their ids differ. A workspace never has two with one id. | layout, workspace |
+| Every command appears once. | No item is lost or repeated, and each is listed once, in one menu or the fallback group. The board's columns have each of those once. | layout, rulings, columns |
+| An id picks out one item. | Whichever of a workspace's plugins are on, no two items in the menus share an id. A manifest that's accepted has only its own ids, each once. | workspace, manifest, samples |
+| An item goes in the first menu that it can have. | It's only ever in a menu that it asked for. Each menu that it named before that, or at all if it's in the fallback group, is missing, isn't a menu or would close a loop. A command always gets the first loaded menu that it names. | layout, rulings |
+| Each request is honored or reported. | Every request has a ruling. An honored one is true of the menus, and so is the reason for any other. Each of those others has a report, and no report names a request that wasn't refused. | layout, rulings, findings, reports |
+| Earlier requests win. | The requests that one loses to were really made, were heard before it, and are met by the menus. | layout, rulings |
+| A contradiction comes with its cause. | The causes in its report are true of the menus and close a loop with it, and no outline could meet such a loop. They have every plugin's request in that loop, and a line for the editor stands for a run of its own requests. | obstacles, reports, ordering |
+| So does "different menus". | Its causes are the granted requests that chose each item's menu, or say truly that the item has none. | obstacles, reports |
+| Clashing letters are found. | In any one setup, every two items with one letter in one menu are in a clash, and each clash is of such items. | findings |
 
-These are only tested:
+The proofs stop at these points:
 
-- **Deriving requests.** Every sample command is dropped in every gap, and series of drags are made
-  among generated plugins. Each has to land in its gap and move nothing else. Which anchors are
-  preferred is tested by examples.
+- **At the words.** A report is proved to name the right item and request, and to have a sentence for
+  each cause. What its sentences say, and whether it counts as spare, are tested.
+- **At the views.** They get the columns, rows and reports that are proved, but what they draw is tested.
+- **At one setup.** Nothing is proved of the survey, which gathers all of them.
+- **At the three menus that the columns need.** With fewer in the bar, the board would panic. Quill has four.
+
+### Checked as it runs
+
+- **That a drop landed.** The requests come from a search, which can miss. Each result is merged and
+  compared with the drop, and you're told if they differ. It's proved that the comparison is of the menus
+  that your new requests give, and that it covers the other rows of every menu and of the fallback group.
+  Its check of the dragged row's gap is only tested, and so is that a drop finishes.
+- **That tidying the order keeps every granted request.** If it didn't, the untidied order would be used.
+
+### Only tested
+
+A *tangle* is a generated set of plugins, in which yours has submenus, letters and requests, the others
+name your items, and a request may be made twice. It has 11 items and three other plugins.
+
+- **Deriving requests.** Every sample command is dropped in every gap, and series of drags are made in
+  tangles. The warning has to come just when the menus differ from a plain move of one row. Unless other
+  plugins' rows depend on yours, a drag has to land and move nothing else in the menus. Deleting is tried
+  in tangles too. Which anchors are preferred is tested by examples.
+- **The survey.** In tangles, the grid's counts, the clashes in each setup and "free in every setup" are
+  compared with a plain count, which also checks what's spare. Each problem and landing has to be listed
+  with just the setups that show it. "Happens whenever…" is read back for every set of three plugins' setups.
+- **The wording.** In tangles, each cause is read back from its words and checked against the manifests
+  and the menus. The other sentences have examples.
+- **What's drawn.** The board's rows and the grid's counts are read back from the page for some fixed
+  tangles, and the rest for the samples.
 - That an item sits next to its anchor, and that plugins can't reorder the editor's own items.
-- Clashing letters, what counts as spare, and the survey of all setups.
-- The wording of the explanations, including the requests that are named when two items are in
-  different menus.
-- Reading and writing manifests, saving, undo, and all that's drawn, including that the board draws
-  every menu.
+- That a loop is the shortest one, and that the editor's runs are joined at all.
+- That a good manifest is accepted and reads back as it was written, saving, and undo.
 
 ## The code
 
 It's all in site/src. The rules have no vars or views: `plugin` and `manifest` describe plugins;
-`ordering`, `rulings`, `seating` and `layout` merge them; `anchors`, `placing` and `authoring` change
-the author's; and `findings`, `reports`, `setups` and `survey` say what went wrong. The state is in
-`document`, `session` and `surveyor`, and the views start at `app`.
+`ordering`, `rulings`, `seating` and `layout` merge them; `columns` arranges the board; `anchors`,
+`placing` and `authoring` change the author's; and `findings`, `obstacles`, `reports`, `setups` and
+`survey` say what went wrong. The state is in `document`, `session` and `surveyor`, and the views start
+at `app`.
 
 The page uses Stet's look, sortable, code_view, undo, tabs, dialog, toasts, tooltips, shortcuts,
 combobox and icons. It leaves these parts:
