@@ -91,3 +91,15 @@ test "a plugin is switched on when it's loaded, so that its items can be seen" {
   tab.click("Load")
   expect tab.is_checked(role(:switch, "Git"))
 }
+
+test "a pasted manifest can be loaded without a mouse" {
+  set_time_limit(120s)
+  tab = open_page()
+  tab.press_in("Add a plugin", "enter")
+  tab.type("Manifest", "")
+  tab.paste("Manifest", manifest_of("a.typed", "inside editor.export"))
+
+  // Tab indents in that field, and leaves it only after Escape.
+  for key in ["escape", "tab", "tab", "enter"] { tab.press(key) }
+  expect menu(tab, "File › Export") == "PDF…, Web Page…, E-book…, typed"
+}
