@@ -103,3 +103,31 @@ test "a pasted manifest can be loaded without a mouse" {
   for key in ["escape", "tab", "tab", "enter"] { tab.press(key) }
   expect menu(tab, "File › Export") == "PDF…, Web Page…, E-book…, typed"
 }
+
+test "in every dialog, the keys reach each button, and Escape never loses what's typed" {
+  set_time_limit(120s)
+  opener = each("Add a plugin", "Edit Git's manifest", "Edit, or paste your own")
+  is_changed = each(false, true)
+  tab = open_page()
+  tab.click(role(:tab, "Instructions"))
+  tab.press_in(opener, "enter")
+  if is_changed { tab.type("Manifest", "half done") }
+  typed = tab.value("Manifest")
+
+  buttons = tab.texts(css("dialog button"))
+  tab.press("escape")
+  expect tab.count(css("dialog")) == 1
+  for button in buttons {
+    tab.press("tab")
+    expect tab.is_focused(button)
+    if is_changed {
+      for _ in 0..3 { tab.press("escape") }
+    }
+
+    expect tab.value("Manifest") == typed
+  }
+
+  // With nothing to lose, Escape still closes it from a button.
+  tab.press("escape")
+  expect tab.count(css("dialog")) == Int(is_changed)
+}
