@@ -22,8 +22,14 @@ pub view ManifestDialog(title: Str, slot: Slot, start: Str, on.close) {
     on.close()
   }
 
-  // A stray click outside shouldn't throw away what's been typed.
-  <dialog.AlertDialog aria-label={title} class="manifest" on.close={on.close()}>
+  // Neither a stray click outside nor Escape should throw away what's been typed. In the field,
+  // Escape is also what lets Tab move on.
+  <dialog.AlertDialog
+    aria-label={title}
+    class="manifest"
+    on.keydown.escape={if event.in_text_field or @text != start { event.prevent_default() }}
+    on.close={on.close()}
+  >
     <form on.submit={load()}>
       <h2>{title}</h2>
       <p class="hint">
@@ -34,7 +40,8 @@ pub view ManifestDialog(title: Str, slot: Slot, start: Str, on.close) {
         <code>"kind"</code>
         " “menu”."
       </p>
-      <CodeField aria-label="Manifest" language="json" value={edit @text}/>
+      <CodeField aria-label="Manifest" language="json" autofocus value={edit @text}/>
+      <p class="hint">"Tab indents. To leave the field, press Escape and then Tab."</p>
       if not @complaint.is_empty() { <p class="alert danger" role="alert">{@complaint}</p> }
       <footer>
         if slot is :other(id) {
