@@ -54,3 +54,14 @@ test "saved work that can't be read gives way to the samples, and is kept aside"
   unplace_ebook(tab)
   expect tab.stored(:local, "workspace.unread") == damaged
 }
+
+test "a manifest that's been open for a while doesn't erase what another tab added" {
+  set_time_limit(120s)
+  (first, second) = (open_page(), open_page())
+  first.click(role(:tab, "Instructions"))
+  first.click("Edit, or paste your own")
+  second.type("New item's label", "Read Aloud")
+  second.click("Add command")
+  first.click("Load")
+  expect menu(second, "More Commands") == "Word Count, Read Aloud"
+}
