@@ -1,4 +1,4 @@
-import test_tabs { BrowserTab, role }
+import test_tabs { BrowserTab, css, role }
 import ./steps { menu, open_page, row }
 
 with test_tabs
@@ -64,4 +64,25 @@ test "a manifest that's been open for a while doesn't erase what another tab add
   second.click("Add command")
   first.click("Load")
   expect menu(second, "More Commands") == "Word Count, Read Aloud"
+}
+
+test "Load replaces another tab's work only after a warning, and warns of nothing else" {
+  set_time_limit(180s)
+  openers = ["Edit, or paste your own", "Edit Git's manifest", "Edit Linter's manifest"]
+  (mine, theirs) = (openers[each(0, 1)], openers[each(0..3)])
+  (first, second) = (open_page(), open_page())
+  for tab in [first, second] { tab.click(role(:tab, "Instructions")) }
+  first.click(mine)
+  second.click(theirs)
+  second.type("Manifest", second.value("Manifest").replace(`"name": "`, `"name": "New `))
+  second.click("Load")
+  saved = second.stored(:local, "workspace")
+
+  first.click("Load")
+  expect first.stored(:local, "workspace") == saved
+  expect first.count(css("dialog .alert")) == Int(mine == theirs)
+  if mine == theirs {
+    first.click("Load")
+    expect first.count(css("dialog")) == 0 and first.stored(:local, "workspace") != saved
+  }
 }
