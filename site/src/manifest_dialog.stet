@@ -1,6 +1,7 @@
 // A dialog in which to paste a manifest, or edit one by hand.
 import extra/code_view { CodeField }
 import widgets/dialog
+import ./document
 import ./manifest { Unreadable }
 import ./session
 import ./workspace { Slot, Unwelcome }
@@ -8,8 +9,16 @@ import ./workspace { Slot, Unwelcome }
 pub view ManifestDialog(title: Str, slot: Slot, start: Str, on.close) {
   var text = Text(start)
   var complaint = ""
+  var seen = document.work.plugin_in(slot)
 
   fn load() {
+    latest = document.work.plugin_in(slot)
+    if latest != @seen {
+      @seen = latest
+      @complaint = "Another tab has changed this plugin since. Load again to replace that."
+      return
+    }
+
     session.load(manifest.read(@text), slot) catch error {
       @complaint = match error {
         Unreadable(unreadable) => unreadable.reason

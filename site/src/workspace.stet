@@ -66,6 +66,10 @@ pub proof fn ids_differ(work: Workspace, editor: Plugin, off: [Text]) {
 // A manifest takes the place of the author's plugin or of another, or else is added to the others.
 pub type Slot = mine | other(id: Text) | added
 
+pub fn Workspace.plugin_in(self, slot: Slot) -> Plugin? {
+  if slot == :mine { @mine } else { @others.first_where(one => slot == :other(one.id)) }
+}
+
 pub fn Workspace.loading(self, incoming: Plugin, slot: Slot) -> Workspace {
   if slot == :mine { return Workspace(incoming, @others) }
   var others = copy @others
