@@ -52,3 +52,11 @@ test "the selected item may go with its plugin" {
   tab.click(role(:switch, "Git"))
   expect tab.is_visible("Pick any item in the menus to see why it lands where it does.")
 }
+
+test "a divider can be picked without a mouse" {
+  tab = open_page()
+  tab.focus(row("editor.open"))
+  tab.press("tab")
+  tab.press("enter")
+  expect tab.is_visible("Quill · editor.line-above-save")
+}
