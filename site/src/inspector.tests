@@ -1,5 +1,7 @@
 import test_tabs { BrowserTab, css, role }
-import ./steps { drag_above, open_page, row }
+import ./plugin { Item, Kind }
+import ./steps { drag_above, open_page, row, store_work }
+import ./worlds { command, scene_of }
 
 with test_tabs
 
@@ -59,4 +61,23 @@ test "a divider can be picked without a mouse" {
   tab.press("tab")
   tab.press("enter")
   expect tab.is_visible("Quill · editor.line-above-save")
+}
+
+test "Tab stops at every row that a click could pick" {
+  set_time_limit(120s)
+  items = ["me", "a"].flat_map(owner => Kind.all.map(kind => {
+    Item { ..command("{owner}.{kind.name}", "inside editor.tools"), kind }
+  }))
+
+  tab = open_page()
+  scene = scene_of(items)
+  store_work(tab, scene.mine, scene.others)
+  tab.focus(row("editor.new"))
+  var reached = Set<Text>()
+  while tab.count(css(".menus :focus")) == 1 {
+    if tab.attribute(css(":focus"), "data-id") is some(id) { reached.add(id) }
+    tab.press("tab")
+  }
+
+  expect reached.size == tab.count(css(".item"))
 }
