@@ -89,7 +89,7 @@ view Row(item: Item) {
     class.divider={item.kind == :divider}
     style.height="{height_of(item)}rem"
     role="button"
-    tabindex={if is_mine or item.kind != :divider { 0 } else { -1 }}
+    tabindex="0"
     aria-label={if item.kind == :divider { some(item.label) } else { none }}
     aria-current={session.is_selected(item.id)}
     on.click={session.select(item.id)}
