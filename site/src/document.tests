@@ -1,5 +1,6 @@
 import test_tabs { BrowserTab, css, role }
-import ./steps { menu, open_page, row }
+import ./steps { menu, open_page, row, store_work }
+import ./worlds { command, plugins_of }
 
 with test_tabs
 
@@ -67,22 +68,22 @@ test "a manifest that's been open for a while doesn't erase what another tab add
 }
 
 test "Load replaces another tab's work only after a warning, and warns of nothing else" {
-  set_time_limit(180s)
-  openers = ["Edit, or paste your own", "Edit Git's manifest", "Edit Linter's manifest"]
-  (mine, theirs) = (openers[each(0, 1)], openers[each(0..3)])
-  (first, second) = (open_page(), open_page())
-  for tab in [first, second] { tab.click(role(:tab, "Instructions")) }
-  first.click(mine)
-  second.click(theirs)
-  second.type("Manifest", second.value("Manifest").replace(`"name": "`, `"name": "New `))
-  second.click("Load")
-  saved = second.stored(:local, "workspace")
+  set_time_limit(120s)
+  (opened, changed) = (each(0, 1), each(0..3))
+  var plugins = plugins_of([command("me.x"), command("a.x"), command("b.x")])
+  tab = open_page()
+  store_work(tab, plugins[0], plugins[1..])
+  tab.click(role(:tab, "Instructions"))
+  tab.click(["Edit, or paste your own", "Edit A's manifest"][opened])
+  plugins[changed].name = "Newer"
+  store_work(tab, plugins[0], plugins[1..])
+  saved = tab.stored(:local, "workspace")
 
-  first.click("Load")
-  expect first.stored(:local, "workspace") == saved
-  expect first.count(css("dialog .alert")) == Int(mine == theirs)
-  if mine == theirs {
-    first.click("Load")
-    expect first.count(css("dialog")) == 0 and first.stored(:local, "workspace") != saved
+  tab.click("Load")
+  expect tab.stored(:local, "workspace") == saved
+  expect tab.count(css("dialog .alert")) == Int(opened == changed)
+  if opened == changed {
+    tab.click("Load")
+    expect tab.count(css("dialog")) == 0 and tab.stored(:local, "workspace") != saved
   }
 }
