@@ -31,6 +31,14 @@ test "items that lean on each other still sit by the editor's item that they nam
   ]) == "open a.x b.x save quit"
 }
 
+test "an item stays beside its anchor when another plugin's item has to leave its own" {
+  expect file_menu([
+    command("me.x", "inside editor.file, before editor.save"),
+    command("z.x", "inside editor.file, before editor.quit, before editor.open"),
+    command("z.y", "inside editor.file, after z.x"),
+  ]) == "z.x z.y open me.x save quit"
+}
+
 test "what has no menu goes in the fallback group, and takes its own items along" {
   menus = merged([
     command("a.x"),
