@@ -85,3 +85,47 @@ test "whatever plugins ask, the menus as a person reads them match the rulings" 
     expect is_met == (ruling.verdict == :honored)
   }
 }
+
+// Returns an item's requests for a place that name a row of its own menu.
+fn naming_rows(item: Item, rows: [Item]) -> List<Request> {
+  item.place.filter(one => one.relation != :inside and rows.any(row => row.id == one.anchor))
+}
+
+// Whether going from anchor to anchor, in so many steps, leads from one row to another.
+fn leans_on(from: Str, to: Str, rows: [Item], steps: Int) -> Bool {
+  row = rows.first_where(row => row.id == from) else panic("an anchor is a row")
+  from == to
+    or (steps > 0 and naming_rows(row, rows).any(one => leans_on(one.anchor, to, rows, steps - 1)))
+}
+
+// Whether a request by either of two rows puts the one above the other.
+fn is_held_above(upper: Item, lower: Item) -> Bool {
+  upper.place.has(Request { relation: :before, anchor: lower.id })
+    or lower.place.has(Request { relation: :after, anchor: upper.id })
+}
+
+test "an item is beyond one of the editor's rows from its seat only if a request holds it there" (
+  seed: u64,
+) {
+  menus = worlds.crowd(seed).merged()
+  rows = menus.items_in(home(menus, "editor.file"))
+  for at, item in rows {
+    if item.is_built_in() { continue }
+
+    // Its seat is beside its first anchor, or at the end. Rows that name each other can't all be.
+    var seat = rows.size
+    if naming_rows(item, rows).first() is some(first) {
+      if leans_on(first.anchor, item.id, rows, rows.size) { continue }
+      seat = rows.find_where(row => row.id == first.anchor) else panic("an anchor is a row")
+    }
+
+    for between, row in rows {
+      if not row.is_built_in() { continue }
+      if at < between < seat {
+        expect rows[at + 1..=between].any(lower => is_held_above(item, lower))
+      } else if seat < between < at {
+        expect rows[between..at].any(upper => is_held_above(upper, item))
+      }
+    }
+  }
+}

@@ -109,6 +109,22 @@ pub fn tangle(seed: u64) -> Scene {
   scene_of(items)
 }
 
+// A crowd is like a tangle, but all of it is in the File menu, where every request has its anchor.
+pub fn crowd(seed: u64) -> Scene {
+  var generator = random.new(seed)
+  ids = tangled_ids.filter(id => not id.ends_with("menu"))
+  anchors = ids + ["editor.open", "editor.save", "editor.quit"].flat_map(id => [id, id])
+  scene_of(ids.map(id => {
+    var item = command(id, "inside editor.file")
+    for _ in 0..pick(edit generator, [0, 1, 1, 1, 2, 2]) {
+      relation = pick(edit generator, [Relation.after, :before])
+      item.place.push(Request { relation, anchor: pick(edit generator, anchors) })
+    }
+
+    item
+  }))
+}
+
 pub fn pick<T: Copy>(edit generator: random.Rng, choices: [T]) -> T {
   choices[generator.below(choices.size)]
 }
