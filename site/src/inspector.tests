@@ -44,7 +44,7 @@ test "a drop shows the requests that it made" {
   tab = open_page()
   drag_above(tab, "wordsmith.count", "lint.problems")
   expect tab.texts(css(".request code"))
-    == ["inside editor.view", "before lint.problems", "after editor.sidebar"]
+    == ["inside editor.view", "after editor.sidebar", "before lint.problems"]
 }
 
 test "the selected item may go with its plugin" {

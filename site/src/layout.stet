@@ -4,7 +4,6 @@ import ./plugin { Item, Plugin, Request }
 import ./rulings {
   Ask, Home, Ruling, are_asked, are_in_order, is_asked, is_fair, is_outline, is_so, is_true, stands,
 }
-import ./seating
 
 pub type Layout {
   pub readonly items: List<Item>,
@@ -123,9 +122,8 @@ fn lay_out(take items: List<Item>) -> Layout {
 
   asks = asks_of(items)
   nesting = rulings.nest(items, asks.filter(ask => ask.request.relation == :inside))
-  start = seating.starting_ranks(items, nesting.homes)
   for_order = asks.filter(ask => ask.request.relation != :inside)
-  arranged = rulings.arrange(items, nesting.homes, for_order, start)
+  arranged = rulings.arrange(items, nesting.homes, for_order)
   Layout {
     items,
     homes: nesting.homes,

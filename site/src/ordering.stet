@@ -81,60 +81,13 @@ pub fn Ordering.hear(edit self, link: Link) -> List<Link>? {
   none
 }
 
-// Goes back to the preferred order, as far as the granted links allow. The ranks then depend only
-// on what was granted, and not on the moves that were made to grant it.
-pub fn Ordering.settle(edit self, preferred: [Size]) {
-  proved require preferred.size == @ranks.size
+// The ranks that we have are proved to keep every link, so new ones are taken only if they do too.
+pub fn Ordering.settle(edit self, take ranks: List<Size>) {
   claim @granted == old @granted and @ranks.size == old @ranks.size
 
-  // The ranks that we have are proved to keep every link, so new ones are taken only if they do
-  // too.
-  ranks = ranks_nearest(preferred, @granted)
   if ranks.size == @ranks.size and @granted.all(link => ranks[link.upper()] < ranks[link.lower()]) {
     @ranks = ranks
   }
-}
-
-// Each rank goes to the most preferred item that has nothing left to wait for.
-fn ranks_nearest(preferred: [Size], links: [Link]) -> List<Size> {
-  proved require every link in links { link.lower() < preferred.size }
-  claim never panics
-
-  var waits_for = List.filled(preferred.size, 0)
-  for at, link in links {
-    invariant waits_for.size == preferred.size and every waits in waits_for { 0 <= waits <= at }
-
-    waits_for[link.lower()] += 1
-  }
-
-  var queue = preferred.sorted_indexes((a, b) => a < b)
-  var ranks = List.filled(preferred.size, Size(0))
-  while queue.find_where(item => waits_for[item] == 0) is some(position) {
-    invariant waits_for.size == preferred.size and ranks.size == preferred.size
-    invariant queue.size <= preferred.size and every item in queue { 0 <= item < preferred.size }
-    invariant queue.all_distinct(item => item)
-
-    // Each link is counted off once at most, so no count can overflow.
-    invariant every waits in waits_for {
-      waits >= -links.count(link => not queue.has(link.upper()))
-    }
-
-    spec counted = links.count(link => not queue.has(link.upper()))
-    ranks[queue[position]] = preferred.size - queue.size
-    next = queue.remove(position)
-    prove links.count(link => not queue.has(link.upper()))
-      == counted + links.count(link => link.upper() == next)
-    for at, link in links {
-      invariant waits_for.size == preferred.size
-      invariant every waits in waits_for {
-        waits >= -counted - links[..at].count(one => one.upper() == next)
-      }
-
-      if link.upper() == next { waits_for[link.lower()] -= 1 }
-    }
-  }
-
-  ranks
 }
 
 // Finds `top` and every item that the links hold below it, each with a chain that leads there.

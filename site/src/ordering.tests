@@ -4,14 +4,13 @@ fn in_order(ordering: Ordering) -> List<Int> {
 
 fn ask(asker: Size, relation: Relation, anchor: Size) -> Link { Link { asker, relation, anchor } }
 
-test "once settled, an item has waited only for those that must be above it" {
-  links = [ask(0, :after, 2), ask(1, :after, 2), ask(4, :before, 3)]
-  for heard in [links.list(), links.reversed()] {
-    var ordering = Ordering([0, 1, 2, 3, 4])
-    for link in heard { expect ordering.hear(link) is none }
-    ordering.settle([0, 1, 2, 3, 4])
-    expect in_order(ordering) == [2, 0, 1, 4, 3]
-  }
+test "new ranks are taken only if they keep every granted request" {
+  var ordering = Ordering([0, 1, 2])
+  expect ordering.hear(ask(0, :after, 1)) is none
+  ordering.settle([2, 1, 0])
+  expect in_order(ordering) == [2, 1, 0]
+  ordering.settle([0, 1, 2])
+  expect in_order(ordering) == [2, 1, 0]
 }
 
 test "an item carries along those that have to stay beyond it" {

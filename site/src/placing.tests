@@ -67,14 +67,23 @@ test "her items that hung from the dragged one stay where they were" {
   ]
 }
 
-test "her item stays where it was when the one that kept a row below it leaves" {
+test "her item stays where it was when the one that settled a tie above it leaves" {
   items = [
     command("a.x", "inside editor.file, after editor.open"),
     command("me.y", "inside editor.file, after editor.open"),
     command("me.x", "inside editor.file, after editor.open, before a.x"),
   ]
   expect dropped(items, "editor.tools", none)
-    == ["inside editor.file, after editor.open, before a.x", "inside editor.tools"]
+    == ["inside editor.file, after editor.open", "inside editor.tools"]
+}
+
+test "her item stays where it was when the one that held it there leaves" {
+  items = [
+    command("me.y", "inside editor.file"),
+    command("me.x", "inside editor.file, after me.y, before editor.save"),
+  ]
+  expect dropped(items, "editor.tools", none)
+    == ["inside editor.file, after editor.open", "inside editor.tools"]
 }
 
 test "a drop in the fallback group clears an item's requests" {

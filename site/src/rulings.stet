@@ -2,6 +2,8 @@
 // requests contradict each other, the ones that were heard earlier stand.
 import ./ordering { Link, Ordering, leads_down }
 import ./plugin { Item, Request }
+import ./seating
+import ./settling
 
 // The editor's own menus are in the bar. Anything else that gets no menu is in the fallback group.
 pub type Home = bar | menu(Size) | fallback
@@ -173,17 +175,18 @@ pub fn nest(items: [Item], asks: [Ask]) -> Nesting {
 
 pub data Arrangement { ranks: List<Size>, rulings: List<Ruling> }
 
-// Moves items from the ranks that they start with until each request that can be met has been.
-pub fn arrange(items: [Item], homes: [Home], asks: [Ask], start: [Size]) -> Arrangement {
+// Moves items from their seats until each request that can be met has been.
+pub fn arrange(items: [Item], homes: [Home], asks: [Ask]) -> Arrangement {
   proved require are_asked(asks, items) and every ask in asks { ask.request.relation != :inside }
   proved require are_in_order(asks)
-  require homes.size == items.size and start.size == items.size
+  require homes.size == items.size
   claim result.ranks.size == items.size
   claim result.rulings.map(ruling => ruling.ask) == asks
   claim every ruling in result.rulings { is_true(ruling, items, homes, result.ranks) }
   claim every ruling in result.rulings { is_fair(ruling, items, homes) }
 
-  var order = Ordering(start)
+  plan = seating.plan(items, homes)
+  var order = Ordering(plan.ranks)
   var rulings = List<Ruling>()
   for heard, ask in asks {
     invariant order.ranks.size == items.size
@@ -212,7 +215,7 @@ pub fn arrange(items: [Item], homes: [Home], asks: [Ask], start: [Size]) -> Arra
     rulings.push(Ruling { ask, verdict })
   }
 
-  order.settle(start)
+  order.settle(settling.ranks_nearest(plan, order))
   Arrangement { ranks: order.ranks, rulings }
 }
 

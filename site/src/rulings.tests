@@ -38,8 +38,8 @@ test "two menus can't be inside each other" {
 
 test "an item can only be beside one in the same menu" {
   asks = asks_by(3, "before a.menu, after editor.file, after gone.run, after a.menu")
-  arranged = arrange(asking(asks), [:bar, :fallback, :fallback, :fallback], asks, [0, 1, 2, 3])
-  expect arranged.ranks == [0, 3, 1, 2]
+  arranged = arrange(asking(asks), [:bar, :fallback, :fallback, :fallback], asks)
+  expect arranged.ranks == [0, 2, 3, 1]
   expect arranged.rulings.map(ruling => ruling.verdict) == [
     :honored,
     :elsewhere,

@@ -1,10 +1,17 @@
-// Proposes the order that items start in, before any request is heard. "After Save" is met by any
-// row below Save, but its author means the next one, so each item starts beside its first anchor.
+// Proposes the order that items would like, before any request is heard. "After Save" is met by any
+// row below Save, but its author means the next one, so each item has a seat beside its first
+// anchor.
 // Nothing that's proved depends on this order.
 import ./plugin { Item }
 import ./rulings { Home, index_of }
 
-data Seat { anchor: Size, is_below: Bool }
+pub data Seat { anchor: Size, is_below: Bool }
+
+// `ranks` has each item in its seat, and those that have none at the end.
+pub type Plan { pub readonly seats: List<Seat?>, pub readonly ranks: List<Size> }
+  claim @ranks.size == @seats.size and every taken in @seats {
+    if taken is some(seat) { seat.anchor < @seats.size }
+  }
 
 // Going from an item to its seat's anchor, and on from there, ends at `root` after `steps` of them.
 spec data Trail { root: Int, steps: Int }
@@ -20,7 +27,9 @@ type Seats { taken: List<Seat?>, trails: ProofOnly<List<Trail>> }
     }
   }
 
-pub fn starting_ranks(items: [Item], homes: [Home]) -> List<Size> {
+pub fn plan(items: [Item], homes: [Home]) -> Plan {
+  claim result.seats.size == items.size
+
   var seats = Seats {
     taken: List.filled_by(items.size, _ => no_seat),
     trails: proof_only(range_list(0, items.size).map(root => Trail { root, steps: 0 })),
@@ -39,7 +48,7 @@ pub fn starting_ranks(items: [Item], homes: [Home]) -> List<Size> {
   var ranks = List.filled(items.size, Size(0))
   for rank, index in addresses.sorted_indexes((a, b) => a < b) { ranks[index] = rank }
 
-  ranks
+  Plan { seats: seats.taken, ranks }
 }
 
 const no_seat: Seat? = none
