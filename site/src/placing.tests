@@ -1,5 +1,6 @@
 import random
 import ./samples
+import ./survey
 import ./worlds {
   Outline, Wishes, command, editor, generated, in_menus, leaves_others_alone, menu, outline, pick,
   plugins_of, scene_of, tangle, unnamed,
@@ -52,6 +53,16 @@ test "her item that's only here while a plugin is off isn't a steady anchor" {
   ]
   expect dropped(items, "editor.file", none)[0]
     == "inside editor.file, after editor.quit, after me.y"
+}
+
+test "her item that another plugin carries about isn't a steady anchor" {
+  scene = Scene { editor: samples.editor, others: samples.others, mine: samples.wordsmith }
+
+  // That's just below Curl Quotes, which goes up above Find when Linter is off.
+  mine = place(scene, Drop { id: "wordsmith.count", menu: "editor.edit", before: none }).mine
+  alone = Scene { ..scene, others: [], mine }.merged()
+  expect survey.landing(alone.find("wordsmith.count") else panic("it's lost"), alone)
+    == "Edit, below “Replace…”"
 }
 
 test "her items that hung from the dragged one stay where they were" {
