@@ -256,3 +256,32 @@ test "a drop moves nothing else in the menus, unless other plugins' rows depend 
     scene = next
   }
 }
+
+// Whether naming just one of the editor's rows would have given her item the same place.
+fn needs_only_the_editor(id: Str, scene: Scene) -> Bool {
+  rows = outline(scene.merged())
+  ["editor.open", "editor.save", "editor.quit"].any(anchor => ["after", "before"].any(word => {
+    var plain = copy scene
+    plain.set_place(id, worlds.place("inside editor.file, {word} {anchor}"))
+    outline(plain.merged()) == rows
+  }))
+}
+
+fn drops_in_file(id: Str, scene: Scene) -> List<Drop> {
+  rows = outline(scene.merged())["editor.file"].filter(other => other != id)
+  List.filled_by(rows.size + 1, gap => Drop { id, menu: "editor.file", before: rows.get(gap) })
+}
+
+test "a drop that the editor's rows could hold lands among the same ones in every setup" (
+  seed: u64,
+) {
+  start = unnamed(worlds.crowd(seed))
+  for drop in start.mine.items.flat_map(item => drops_in_file(item.id, start)) {
+    scene = Scene { ..start, mine: place(start, drop).mine }
+    if not needs_only_the_editor(drop.id, scene) { continue }
+    var surveyed = survey.Survey {}
+    while surveyed.try_next(scene.editor, scene.others, scene.mine) is not none {}
+
+    expect surveyed.fates[drop.id].landings.size == 1
+  }
+}
