@@ -97,6 +97,17 @@ test "her item stays where it was when the one that held it there leaves" {
     == ["inside editor.file, after editor.open", "inside editor.tools"]
 }
 
+test "a plugin's item isn't named just because another follows the drop" {
+  scene = scene_of([
+    command("me.x", "inside editor.tools"),
+    command("a.tail", "inside editor.file, after me.x"),
+    command("z.x", "inside editor.file, before editor.save"),
+  ])
+  placed = place(scene, Drop { id: "me.x", menu: "editor.file", before: "z.x" })
+  expect placed.mine.items[0].place == worlds.place("inside editor.file, after editor.open")
+  expect not placed.is_exact
+}
+
 test "a drop in the fallback group clears an item's requests" {
   expect dropped([command("me.x", "inside editor.file, after editor.open")], none, none) == [""]
 }
