@@ -268,14 +268,18 @@ test "a drop moves nothing else in the menus, unless other plugins' rows depend 
   }
 }
 
-// Whether naming just one of the editor's rows would have given her item the same place.
-fn needs_only_the_editor(id: Str, scene: Scene) -> Bool {
-  rows = outline(scene.merged())
-  ["editor.open", "editor.save", "editor.quit"].any(anchor => ["after", "before"].any(word => {
+// Whether naming just the editor's row above her drop, or the one below, would have done as well.
+fn needs_only_the_editor(drop: Drop, start: Scene, scene: Scene) -> Bool {
+  (id, rows) = (drop.id, outline(scene.merged()))
+  wanted = moved(outline(start.merged()), drop, rows)["editor.file"]
+  marks = wanted.filter(row => row == id or row.starts_with("editor."))
+  at = marks.find(id) else panic("it was dropped there")
+  [("after", at - 1), ("before", at + 1)].any(((word, position)) => {
+    anchor = marks.get(position) else return false
     var plain = copy scene
     plain.set_place(id, worlds.place("inside editor.file, {word} {anchor}"))
     outline(plain.merged()) == rows
-  }))
+  })
 }
 
 fn drops_in_file(id: Str, scene: Scene) -> List<Drop> {
@@ -289,10 +293,19 @@ test "a drop that the editor's rows could hold lands among the same ones in ever
   start = unnamed(worlds.crowd(seed))
   for drop in start.mine.items.flat_map(item => drops_in_file(item.id, start)) {
     scene = Scene { ..start, mine: place(start, drop).mine }
-    if not needs_only_the_editor(drop.id, scene) { continue }
+    if not needs_only_the_editor(drop, start, scene) { continue }
     var surveyed = survey.Survey {}
     while surveyed.try_next(scene.editor, scene.others, scene.mine) is not none {}
 
     expect surveyed.fates[drop.id].landings.size == 1
+  }
+}
+
+test "a drop names no other plugin's item where the editor's would do, exact or not" (seed: u64) {
+  start = worlds.crowd(seed)
+  for drop in start.mine.items.flat_map(item => drops_in_file(item.id, start)) {
+    scene = Scene { ..start, mine: place(start, drop).mine }
+    if not needs_only_the_editor(drop, start, scene) { continue }
+    expect scene.place_of(drop.id).all(one => plugin.owner_of(one.anchor) is "editor" | "me")
   }
 }
