@@ -10,25 +10,53 @@ fn Gap.is_always_loaded(self, id: Str) -> Bool {
   owner == editor_id or owner == @author or owner == owner_of(@menu)
 }
 
-// Whether a row is in this menu whenever the menu exists, without depending on another plugin for
-// its own place.
-fn Gap.is_steady(self, row: Item) -> Bool {
-  first_choice = row.place.first_where(request => request.relation == :inside) else return false
-  beside = row.place.filter(request => request.relation != :inside)
-  @is_always_loaded(row.id)
-    and first_choice.anchor == @menu
-    and (beside.is_empty() or beside.any(request => @is_always_loaded(request.anchor)))
+// Whether a row is in this menu whenever the menu exists.
+fn Gap.is_always_here(self, row: Item) -> Bool {
+  first_choice = row.place.first_where(request => request.relation == :inside)
+  @is_always_loaded(row.id) and first_choice?.anchor == @menu
+}
+
+// Returns the ids of the rows that are always here, and that no other plugin can move. If there are
+// none, being always here has to do.
+fn Gap.steady_rows(self) -> List<Text> {
+  rows = @above + @below
+  here = rows.filter(row => @is_always_here(row))
+  ids = here.map(row => row.id)
+  var shaky = rows.filter(row => {
+    not ids.has(row.id) or neighbors_named(row).any(id => not ids.has(id) and not is_editors(id))
+  })
+
+  // A request can move either of its two rows, unless that's the editor's.
+  var steady = here.filter(row => not shaky.has(row))
+  while shaky.pop() is some(moving) {
+    shaky.extend(steady.filter(row => not row.is_built_in() and are_tied(row, moving)))
+    steady.retain(row => row.is_built_in() or not are_tied(row, moving))
+  }
+
+  if steady.is_empty() { ids } else { steady.map(row => row.id) }
+}
+
+fn is_editors(id: Str) -> Bool { owner_of(id) == editor_id }
+
+fn neighbors_named(row: Item) -> List<Text> {
+  row.place.filter(request => request.relation != :inside).map(request => request.anchor)
+}
+
+fn are_tied(one: Item, other: Item) -> Bool {
+  neighbors_named(one).has(other.id) or neighbors_named(other).has(one.id)
 }
 
 // Names the nearest steady row on each side, with the better of the two first.
-pub fn Gap.steady_requests(self) -> List<Request> {
+pub fn Gap.steady_requests(self) -> List<Request> { @nearest_of(@steady_rows()) }
+
+fn Gap.nearest_of(self, ids: [Text]) -> List<Request> {
   var found = List<(Int, Request)>()
-  if @above.find_where(row => @is_steady(row)) is some(distance) {
+  if @above.find_where(row => ids.has(row.id)) is some(distance) {
     row = @above[distance]
     found.push((@cost(row, distance), Request { relation: :after, anchor: row.id }))
   }
 
-  if @below.find_where(row => @is_steady(row)) is some(distance) {
+  if @below.find_where(row => ids.has(row.id)) is some(distance) {
     row = @below[distance]
     found.push((@cost(row, distance), Request { relation: :before, anchor: row.id }))
   }
@@ -42,8 +70,9 @@ fn Gap.cost(self, row: Item, distance: Int) -> Int {
   3 * distance + if row.kind == :divider { 2 } else if owner_of(row.id) == @author { 1 } else { 0 }
 }
 
-// One steady anchor is best. If other rows crowd it, a neighbor is named as well, and failing that
-// both neighbors are. An item sits beside the first of its anchors, so each order is worth a try.
+// One steady anchor is best, even if it's the editor's row beyond hers. If other rows crowd it, a
+// neighbor is named as well, and failing that both neighbors are. An item sits beside the first of
+// its anchors, so each order is worth a try.
 pub fn Gap.suggestions(self) -> List<List<Request>> {
   var neighbors = List<Request>()
   if @below.first() is some(row) {
@@ -53,8 +82,9 @@ pub fn Gap.suggestions(self) -> List<List<Request>> {
   if @above.first() is some(row) { neighbors.push(Request { relation: :after, anchor: row.id }) }
 
   steady = @steady_requests()
+  built_in = (@above + @below).map(row => row.id).filter(id => is_editors(id))
   var suggested = List<List<Request>>()
-  for main in steady { suggested.push([main]) }
+  for main in steady + @nearest_of(built_in) { suggested.push_unique([main]) }
   for main in steady {
     for neighbor in neighbors {
       if neighbor != main { suggested.extend([[main, neighbor], [neighbor, main]]) }

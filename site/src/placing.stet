@@ -70,8 +70,8 @@ fn attempt(scene: Scene, drop: Drop, shown: Layout, take loose: List<Text>) -> P
   for id in loose { draft.set_place(id, scene.place_of(id).filter(is_for_menu)) }
 
   draft.set_place(drop.id, [])
+  (inside, spare) = ways_in(home, shown, scene.mine.id, loose + [drop.id])
   if drop.menu is some(menu) {
-    (inside, spare) = ways_in(home, shown, scene.mine.id, loose + [drop.id])
     draft.pin(drop.id, menu, settled(wanted, menu, loose), inside, spare)
   }
 
@@ -83,6 +83,11 @@ fn attempt(scene: Scene, drop: Drop, shown: Layout, take loose: List<Text>) -> P
 
     draft.set_place(id, kept)
     if menu_of(id, shown) is some(menu) { draft.pin_again(id, menu, settled(wanted, menu, loose)) }
+  }
+
+  // Only now that her other items are back can it be seen which anchors are steady, and enough.
+  if drop.menu is some(menu) {
+    draft.pin_better(drop.id, menu, settled(wanted, menu, []), inside, spare)
   }
 
   Placed { is_exact: is_as_dropped(drop, shown, draft.merged()), mine: draft.mine }
@@ -182,11 +187,40 @@ fn ways_in(
   (inside, spare)
 }
 
-// If no suggestion works, the last is left in place, which names both of the item's neighbors.
+// If no suggestion works, it takes the sturdiest of those that leave the fewest rows on the wrong
+// side of the item.
 fn Scene.pin(edit self, id: Str, menu: Str, rows: [Item], inside: [Request], spare: [Request]) {
-  for beside in gap_of(id, rows, @mine.id, menu).suggestions() {
+  wanted = rows.map(row => row.id)
+  latest = rows.map(row => @mine.items.first_where(item => item.id == row.id) else row)
+  var tried = List<(Int, List<Request>)>()
+  for beside in gap_of(id, latest, @mine.id, menu).suggestions() {
     @set_place(id, inside + beside + spare)
-    if shows(@merged(), menu, rows) { return }
+    order = order_of(wanted, menu, @merged())
+    if order == wanted { return }
+    misses = wanted.count(row => is_above(row, id, wanted) != is_above(row, id, order))
+    tried.push((misses, @place_of(id)))
+  }
+
+  @set_place(id, (tried.min_by(one => one.0) else panic("there's always a suggestion")).1)
+}
+
+fn is_above(upper: Text, lower: Text, ids: [Text]) -> Bool {
+  ids.first_where(id => id == upper or id == lower) == upper
+}
+
+// Pins an item afresh, but goes back to requests that worked if the new ones don't, or are more.
+fn Scene.pin_better(
+  edit self,
+  id: Str,
+  menu: Str,
+  rows: [Item],
+  inside: [Request],
+  spare: [Request],
+) {
+  (earlier, did_work) = (@place_of(id), @shows(menu, rows))
+  @pin(id, menu, rows, inside, spare)
+  if did_work and (not @shows(menu, rows) or @place_of(id).size > earlier.size) {
+    @set_place(id, earlier)
   }
 }
 
@@ -194,16 +228,20 @@ fn Scene.pin(edit self, id: Str, menu: Str, rows: [Item], inside: [Request], spa
 fn Scene.pin_again(edit self, id: Str, menu: Str, rows: [Item]) {
   kept = @place_of(id)
   ids = rows.map(row => row.id)
-  if kept.any(request => ids.has(request.anchor)) and shows(@merged(), menu, rows) { return }
+  if kept.any(request => ids.has(request.anchor)) and @shows(menu, rows) { return }
   spare = kept.filter(request => not is_for_menu(request) and not ids.has(request.anchor))
   @pin(id, menu, rows, kept.filter(is_for_menu), spare)
 }
 
 // Whether a menu has these rows in this order, whatever else it has.
-fn shows(menus: Layout, menu: Str, rows: [Item]) -> Bool {
-  index = menus.find(menu) else return false
+fn Scene.shows(self, menu: Str, rows: [Item]) -> Bool {
   ids = rows.map(row => row.id)
-  menus.ids_in(:menu(index)).filter(id => ids.has(id)) == ids
+  order_of(ids, menu, @merged()) == ids
+}
+
+fn order_of(ids: [Text], menu: Str, menus: Layout) -> List<Text> {
+  index = menus.find(menu) else panic("a drop takes no menu away")
+  menus.ids_in(:menu(index)).filter(id => ids.has(id))
 }
 
 fn gap_of(id: Str, rows: [Item], author: Str, menu: Str) -> Gap {
