@@ -97,6 +97,16 @@ test "her item stays where it was when the one that held it there leaves" {
     == ["inside editor.file, after editor.open", "inside editor.tools"]
 }
 
+test "her items keep their order in the submenu of a plugin that's off" {
+  items = [
+    command("me.x", "inside off.menu"),
+    command("me.y", "inside off.menu, after me.x, after me.z"),
+    command("me.z", "inside off.menu, after me.x"),
+  ]
+  expect dropped(items, "editor.tools", none)
+    == ["inside editor.tools", "inside off.menu, after me.z", "inside off.menu"]
+}
+
 test "a plugin's item isn't named just because another follows the drop" {
   scene = scene_of([
     command("me.x", "inside editor.tools"),
