@@ -319,3 +319,23 @@ test "a drop names no other plugin's item where the editor's would do, exact or 
     expect scene.place_of(drop.id).all(one => plugin.owner_of(one.anchor) is "editor" | "me")
   }
 }
+
+// Her other items' requests may be rewritten to hold their order in a menu that's on show.
+test "a drop keeps every request for a place that isn't about a menu on show" (seed: u64) {
+  var scene = tangle(seed), generator = random.stream(seed, 1)
+  for _ in 0..12 {
+    drop = any_drop(edit generator, scene)
+    next = Scene { ..scene, mine: place(scene, drop).mine }
+    shown = in_menus(outline(scene.merged()))
+    for item in scene.mine.items {
+      for request in item.place {
+        pair = [item.id, request.anchor]
+        is_on_show = shown.any((_, rows) => pair.all(id => rows.has(id)))
+        if request.relation == :inside or is_on_show or pair.has(drop.id) { continue }
+        expect next.place_of(item.id).has(request)
+      }
+    }
+
+    scene = next
+  }
+}
