@@ -77,12 +77,15 @@ fn attempt(scene: Scene, drop: Drop, shown: Layout, take loose: List<Text>) -> P
 
   for id in copy loose {
     loose.retain(other => other != id)
+    its_menu = menu_of(id, shown)
     kept = scene.place_of(id).filter(request => {
-      is_for_menu(request) or (request.anchor != drop.id and not loose.has(request.anchor))
+      anchor = request.anchor
+      is_adrift = loose.has(anchor) and its_menu is not none and menu_of(anchor, shown) == its_menu
+      is_for_menu(request) or (anchor != drop.id and not is_adrift)
     })
 
     draft.set_place(id, kept)
-    if menu_of(id, shown) is some(menu) { draft.pin_again(id, menu, settled(wanted, menu, loose)) }
+    if its_menu is some(menu) { draft.pin_again(id, menu, settled(wanted, menu, loose)) }
   }
 
   // Only now that her other items are back can it be seen which anchors are steady, and enough.
