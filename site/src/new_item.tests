@@ -1,5 +1,6 @@
 import test_tabs { css, wait }
-import ./steps { copied_place, drag_above, menu, open_page, row }
+import ./steps { copied_place, drag_above, menu, open_page, row, store_work }
+import ./worlds { command }
 
 with test_tabs
 
@@ -34,4 +35,19 @@ test "her own submenu takes commands, and can't be dropped into itself" {
   tab.click(row("wordsmith.count"))
   expect tab.is_visible("A submenu can't go inside itself.")
   expect copied_place(tab, "wordsmith.prose") == "inside editor.edit, before editor.find"
+}
+
+test "she's told when deleting a submenu moves one of her other commands" {
+  scene = worlds.scene_of([
+    worlds.menu("me.menu", "inside editor.tools"),
+    command("me.last", "inside editor.export"),
+    command("me.child", "inside me.menu, inside editor.export, after me.last, before editor.pdf"),
+  ])
+  tab = open_page()
+  store_work(tab, scene.mine, [])
+  expect menu(tab, "File › Export") == "PDF…, Web Page…, last"
+  tab.click(row("me.menu"))
+  tab.click("Delete this item")
+  expect menu(tab, "File › Export") == "last, child, PDF…, Web Page…"
+  expect tab.has_text(css(".toasts"), "other rows have moved")
 }
