@@ -1,5 +1,5 @@
 // Adds items to the author's plugin, and takes them out.
-import ./placing { Drop, Scene }
+import ./placing { Drop, Placed, Scene }
 import ./plugin { Item, Kind, Plugin }
 
 // A new item asks for nothing, so it starts in the fallback group.
@@ -26,7 +26,7 @@ fn slug(label: Str) -> Text {
 }
 
 // The item is first dropped in the fallback group, so that those that hung from it stay in place.
-pub fn without(id: Str, scene: Scene) -> Plugin {
+pub fn without(id: Str, scene: Scene) -> Placed {
   var mine = (placing.place(scene, Drop { id, menu: none, before: none }).mine) catch _ {
     scene.mine
   }
@@ -34,5 +34,5 @@ pub fn without(id: Str, scene: Scene) -> Plugin {
   mine.items.retain(item => item.id != id)
   for edit item in mine.items { item.place.retain(request => request.anchor != id) }
 
-  mine
+  Placed { mine, is_exact: true }
 }

@@ -24,7 +24,7 @@ test "deleting a submenu frees what was in it, and leaves its neighbor in place"
     command("me.child", "inside me.menu"),
     command("me.next", "inside editor.file, after me.menu"),
   ])
-  expect without("me.menu", Scene { editor: editor(), others: [], mine }).items
+  expect without("me.menu", Scene { editor: editor(), others: [], mine }).mine.items
     == [command("me.child"), command("me.next", "inside editor.file, after editor.open")]
 }
 
@@ -33,7 +33,7 @@ test "deleting an item moves only what was inside it" (seed: u64) {
   if not leaves_others_alone(scene) { return }
   shown = outline(scene.merged())
   for item in scene.mine.items {
-    mine = without(item.id, scene)
+    mine = without(item.id, scene).mine
     expect mine.items.map(one => one.id)
       == scene.mine.items.map(one => one.id).filter(id => id != item.id)
     expect not mine.items.any(one => one.place.any(request => request.anchor == item.id))
@@ -50,5 +50,21 @@ test "deleting an item moves only what was inside it" (seed: u64) {
         expect rows == stayed
       }
     }
+  }
+}
+
+test "in any tangle, she's warned just when a deletion moves a row that wasn't inside it" (
+  seed: u64,
+) {
+  scene = tangle(seed)
+  shown = outline(scene.merged())
+  for item in scene.mine.items {
+    left = without(item.id, scene)
+    expected_to_go = (shown.get(item.id) else []) + [item.id]
+    rebuilt = outline(Scene { ..scene, mine: left.mine }.merged())
+    expect left.is_exact == rebuilt.all((name, rows) => {
+      rows.filter(id => not expected_to_go.has(id))
+        == shown[name].filter(id => not expected_to_go.has(id))
+    })
   }
 }

@@ -114,7 +114,7 @@ pub fn add_item(label: Str, kind: Kind) {
   select(item.id)
 }
 
-pub fn delete_item(id: Str) { document.set_mine(authoring.without(id, @scene)) }
+pub fn delete_item(id: Str) { document.set_mine(authoring.without(id, @scene).mine) }
 
 pub fn add_request(id: Str, request: Request) {
   change_item(id, item => item.place.push_unique(request))
