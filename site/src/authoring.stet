@@ -1,4 +1,5 @@
 // Adds items to the author's plugin, and takes them out.
+import ./layout { Layout }
 import ./placing { Drop, Placed, Scene }
 import ./plugin { Item, Kind, Plugin }
 
@@ -26,6 +27,7 @@ fn slug(label: Str) -> Text {
 }
 
 // The item is first dropped in the fallback group, so that those that hung from it stay in place.
+// It's exact if only the rows that were inside it have moved.
 pub fn without(id: Str, scene: Scene) -> Placed {
   var mine = (placing.place(scene, Drop { id, menu: none, before: none }).mine) catch _ {
     scene.mine
@@ -34,5 +36,20 @@ pub fn without(id: Str, scene: Scene) -> Placed {
   mine.items.retain(item => item.id != id)
   for edit item in mine.items { item.place.retain(request => request.anchor != id) }
 
-  Placed { mine, is_exact: true }
+  shown = scene.merged()
+  deleted = shown.find(id) else panic("her items are all shown")
+  going = shown.ids_in(:menu(deleted)) + [Text(id)]
+  rebuilt = Scene { ..scene, mine }.merged()
+  Placed { mine, is_exact: places_of_all_but(going, rebuilt) == places_of_all_but(going, shown) }
+}
+
+// Gives each of the other rows its menu, if it has one, and its position among them there.
+fn places_of_all_but(going: [Text], menus: Layout) -> Map<Text, (Text?, Int)> {
+  var places = Map<Text, (Text?, Int)>()
+  for home in Set.of(menus.homes) {
+    name: Text? = if home is :menu(menu) { menus.items[menu].id } else { none }
+    for at, id in menus.ids_in(home).filter(row => not going.has(row)) { places[id] = (name, at) }
+  }
+
+  places
 }

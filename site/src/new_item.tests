@@ -14,6 +14,7 @@ test "a new command waits in the fallback group, and can be deleted" {
   expect menu(tab, "More Commands") == "Word Count, Read Aloud"
   tab.click("Delete this item")
   expect menu(tab, "More Commands") == "Word Count"
+  expect not tab.has_text(css(".toasts"), "other rows have moved")
 }
 
 test "her own submenu takes commands, and can't be dropped into itself" {

@@ -114,7 +114,13 @@ pub fn add_item(label: Str, kind: Kind) {
   select(item.id)
 }
 
-pub fn delete_item(id: Str) { document.set_mine(authoring.without(id, @scene).mine) }
+pub fn delete_item(id: Str) {
+  left = authoring.without(id, @scene)
+  document.set_mine(left.mine)
+  if not left.is_exact {
+    toasts.show("Other requests depended on that item, so other rows have moved.")
+  }
+}
 
 pub fn add_request(id: Str, request: Request) {
   change_item(id, item => item.place.push_unique(request))
