@@ -80,6 +80,11 @@ test "letters clash only within a menu" {
   ]
 }
 
+test "a divider's letter clashes with nothing, since no key picks a divider" {
+  line = Item { ..command("a.separator", "inside editor.file", letter: 'S'), kind: :divider }
+  expect reports_on([line]).flat_map(told) == []
+}
+
 test "every request that isn't honored gets exactly one report" (wishes: [Wishes; 7]) {
   plugins = generated(wishes)
   menus = layout.merge(editor(), plugins)
