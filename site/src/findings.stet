@@ -67,6 +67,8 @@ pub fn find_all(menus: Layout) -> List<Finding> {
 spec fn share_a_key(one: Int, other: Int, menus: Layout) -> Bool {
   0 <= one < menus.items.size
     and 0 <= other < menus.items.size
+    and menus.items[one].kind != :divider
+    and menus.items[other].kind != :divider
     and menus.items[one].letter is not none
     and menus.items[one].letter == menus.items[other].letter
     and menus.homes[one] == menus.homes[other]

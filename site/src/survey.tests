@@ -49,6 +49,23 @@ test "a request that's made twice fails in each setup once" {
     == ["in every setup"]
 }
 
+test "in any tangle, the letters of dividers change nothing in the survey" (seed: u64) {
+  [lettered, bare] = [true, false].map(has_letters => {
+    var scene = tangle(seed)
+    for edit other in scene.others {
+      for edit item in other.items {
+        if not item.id.ends_with(".one") { continue }
+        item.kind = :divider
+        if not has_letters { item.letter = none }
+      }
+    }
+
+    survey_of(scene)
+  }) else panic("there are two")
+
+  expect lettered == bare
+}
+
 // What follows works the survey out again in a plain way, from the menus as a person reads them.
 
 // Each plugin doubles the list, with those that have it off coming first.
