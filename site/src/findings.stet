@@ -99,10 +99,14 @@ fn sharing_letter(menus: Layout, index: Size) -> List<Size> {
     every i in 0..j { result[i] < result[j] }
   }
 
-  letter = menus.items[index].letter else return []
+  letter = menus.items[index].hotkey() else return []
   var sharing = List<Size>()
   for other, item in menus.items {
-    if item.letter == letter and menus.homes[other] == menus.homes[index] { sharing.push(other) }
+    invariant every one: Size {
+      sharing.has(one) == (one < other and share_a_key(index, one, menus))
+    }
+
+    if item.hotkey() == letter and menus.homes[other] == menus.homes[index] { sharing.push(other) }
   }
 
   sharing

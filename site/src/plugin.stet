@@ -49,6 +49,11 @@ pub fn Plugin.has_own_ids(self) -> Bool {
 
 pub fn Item.is_built_in(self) -> Bool { owner_of(@id) == editor_id }
 
+// No key picks a divider, even if its manifest gives it a letter.
+pub fn Item.hotkey(self) -> Char? {
+  if @kind == :divider { none } else { @letter }
+}
+
 // Returns the keys that could pick an item with this label, as capitals, in the label's order.
 pub fn letters_in(label: Str) -> List<Char> {
   var letters = List<Char>()

@@ -55,9 +55,8 @@ fn Survey.note(edit self, report: Report, setup: Int) {
 fn Fate.note(edit self, index: Size, menus: Layout, setup: Int) {
   @landings.get_or_insert(landing(index, menus), []).push(setup)
   for other, item in menus.items {
-    if other != index and menus.homes[other] == menus.homes[index] and item.letter is some(letter) {
-      if not @rivals.has(letter) { @rivals[letter] = item }
-    }
+    if other == index or menus.homes[other] != menus.homes[index] { continue }
+    if item.hotkey() is some(letter) and not @rivals.has(letter) { @rivals[letter] = item }
   }
 }
 
