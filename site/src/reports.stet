@@ -66,6 +66,13 @@ pub fn explain_all(menus: Layout, known: [Plugin]) -> List<Report> {
     }
   }
 
+  // Each clash is reported too, with all of its items, and is never passed off as spare.
+  claim every finding in findings.find_all(menus) {
+    if finding is :clash(items) {
+      any report in result { tells_of_clash(report, items, menus) }
+    }
+  }
+
   findings.find_all(menus).map(finding => explain(finding, menus, known))
 }
 
@@ -77,12 +84,20 @@ spec fn tells_of(report: Report, ruling: Ruling, menus: Layout, known: [Plugin])
     and every i, cause in report.causes { cause == cause_of(in_the_way[i], menus, known) }
 }
 
+spec fn tells_of_clash(report: Report, items: [Size], menus: Layout) -> Bool {
+  report.topic == :letter_clash
+    and not report.is_harmless
+    and report.parties == items.map(index => menus.items[index].id)
+}
+
 pub fn explain(finding: Finding, menus: Layout, known: [Plugin]) -> Report {
   claim if finding is :refused(ruling) {
     tells_of(result, ruling, menus, known)
   } else {
     result.request is none
   }
+
+  claim if finding is :clash(items) { tells_of_clash(result, items, menus) }
 
   report = match finding {
     :refused(ruling) => Report {

@@ -71,6 +71,16 @@ pub fn Workspace.plugin_in(self, slot: Slot) -> Plugin? {
 }
 
 pub fn Workspace.loading(self, incoming: Plugin, slot: Slot) -> Workspace {
+  // It's loaded where she asked, and no plugin is lost but the one that it replaces.
+  claim if succeeds {
+    result.mine == if slot == :mine { incoming } else { @mine }
+  }
+
+  claim if succeeds and slot != :mine { result.others.has(incoming) }
+  claim if succeeds {
+    every one in @others { slot == :other(one.id) or result.others.has(one) }
+  }
+
   if slot == :mine { return Workspace(incoming, @others) }
   var others = copy @others
   if others.find_where(one => slot == :other(one.id)) is some(index) {
