@@ -149,6 +149,27 @@ test "a drag keeps her refused request if its loop doesn't go through the dragge
   expect dropped(items, "editor.tools", none)[1] == "inside me.y, inside editor.file"
 }
 
+test "a drag keeps her refused request for a place, even if its loop went through the item" {
+  items = [
+    command("me.x", "inside editor.file, after editor.quit, before me.y"),
+    command("me.y", "inside editor.file, before editor.open"),
+    // These close a longer loop, so the request is still refused afterward.
+    command("a.x", "inside editor.file, after editor.quit"),
+    command("a.y", "inside editor.file, after a.x, before me.y"),
+  ]
+  expect dropped(items, "editor.tools", none)[1] == "inside editor.file, before editor.open"
+}
+
+test "when a drop can't be made exact, her items that don't hang from it aren't rewritten" {
+  scene = scene_of([
+    command("me.x", "inside editor.file, after editor.open"),
+    command("me.y", "inside editor.file"),
+    command("z.tail", "inside editor.file, after me.x"),
+  ])
+  placed = place(scene, Drop { id: "me.x", menu: "editor.file", before: "editor.quit" })
+  expect not placed.is_exact and placed.mine.items[1] == scene.mine.items[1]
+}
+
 // Checks a drop against the plain thing: take the row out of its list, and put it in the other.
 fn expect_lands(scene: Scene, id: Str, into: Size, position: Int) {
   shown = scene.merged()
