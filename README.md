@@ -12,15 +12,40 @@ is made up, and so are its plugins and its manifest format.
 It's written in Stet and has no server. Stet's pages are experimental, and this one has been tried
 only in Chromium.
 
+## Questions for the owner
+
+The brief doesn't settle these. Each says what the page does today, and then the alternative.
+
+1. **Should a drop keep requests for plugins that are off?** It replaces all of the item's requests. So
+   if you drag Add Footnote while Markdown is off, it no longer asks for Markdown's submenu, and only
+   Undo brings that back. It could keep such requests, but then the item wouldn't be where you dropped
+   it once the plugin is on.
+2. **Should an item that wanders count as a problem?** The grid counts refusals and clashes. It's green
+   even if your item lands somewhere else in some setups, or is in a submenu that waits in More Commands.
+   Only the item's own panel lists where it lands. The grid could count those too.
+3. **Should "Use these" be offered only when it helps?** It offers what a drop in the same spot would
+   ask for, and like any drop may rewrite your other items' requests, which it doesn't show. In generated
+   plugins, about 1 offer in 60 added problems. It could try every setup first, which is slow if plugins
+   are large.
+4. **Should More Commands hold its order?** Dragging or deleting an item there can reorder those that
+   named it, and you're warned. Holding them would add requests that are of no use in a real menu.
+5. **Should a request that's made twice count once?** It's listed and counted twice. Repeats could be
+   dropped as a manifest is read, but then it wouldn't come back as it was written.
+6. **Should more be kept, or said, across a reload?** The switches, the undo history and text in an open
+   dialog are lost. Saved work that can't be read, which the page itself never writes, gives way to the
+   samples with no message, and is kept in the browser's storage as `workspace.unread`.
+
 ## Using it
 
 You start as the author of Wordsmith, which has a problem in all 64 setups. Try to turn the grid green.
 
 - **Drag** a purple row, or press Space on its handle and use the arrow keys.
 - **Pick** any row to see its requests and what became of each. On one of yours you can also edit the
-  requests, take sturdier ones for the same spot, or choose a letter that's free in every setup.
+  requests, take those that a drop in the same spot would make, or choose a letter that's free in every
+  setup.
 - **Switch** other plugins on and off, or pick a square of the grid. Shuffle changes their load order.
-- **Add** commands and submenus, or paste manifests, both yours and other people's.
+- **Add** commands and submenus, or paste manifests, both yours and other people's. Tab indents in a
+  manifest, so press Escape first to leave it. Escape never closes a dialog that you've typed in.
 - **Copy instructions** when you're done. Your work is kept in the browser, and Undo takes back a change.
 
 ## Where the brief was silent
@@ -28,24 +53,27 @@ You start as the author of Wordsmith, which has a problem in all 64 setups. Try 
 - A request is `inside`, `after` or `before`, and an item's id. An item goes inside the first menu that
   it can have, or else in the fallback group, More Commands. Plugins can add submenus, but not to the bar.
 - `after` and `before` are honored anywhere below or above the anchor in the same menu. An item sits
-  beside its first anchor unless other requests move it. Of several there, the first plugin by id is nearest.
+  beside its first anchor, or at the end if it has none. Of several there, the first plugin by id is
+  nearest. If granted requests rule that out, it sits as near as they allow, and what hangs from it goes
+  along. Where either could give way, it's the item that asked.
 - The editor is heard first, and then the plugins by id. A request that contradicts earlier ones is refused.
 - A request that can't apply is *spare* if another of the item's requests does its job. It's still
   listed, but isn't counted as a problem. A contradiction always counts, for everyone in its loop.
 - A drop replaces all of that item's requests, going by the plugins that are on. It names the editor's
-  items or yours where it can, and another plugin's only to get between crowded rows or inside that
-  plugin's submenu. There it also asks for the submenu's own place, for when the plugin is off.
-- Your other items stay put when you drag or delete their anchor, so their requests may be rewritten.
-  That includes taking out a request that only a loop through the dragged submenu had blocked. Their
-  order within More Commands isn't held. What was in a deleted submenu goes to its next choice of menu,
-  where its spare requests then apply.
+  items where it can, or yours if no other plugin can move them. It names another plugin's only to get
+  between crowded rows or inside that plugin's submenu. There it also asks for the submenu's own place,
+  for when the plugin is off.
+- Your other items stay put when you drag or delete their anchor, so their requests about rows of their
+  own menu may be rewritten. They also lose any request to be beside that item, and any for a menu that
+  only a loop through it had blocked. What was in a deleted submenu goes to its next choice of menu, where
+  its spare requests then apply.
 - If a drop moves any other row, the page says that the menus differ from your drop. That goes for rows
   in More Commands too. It can happen when another plugin's item follows yours, or your old requests had
-  pushed it aside.
-- A request that a manifest makes twice is listed and counted twice.
+  pushed it aside. A deletion warns likewise, of any row that wasn't inside the deleted item.
+- A divider's letter is ignored.
+- If another tab changes a plugin while its manifest is open, Load warns once before it replaces that.
 - While large plugins are being tried again, the grid is dimmed, and nothing is promised of every setup.
-- Up to eight other plugins can be loaded, since each doubles the setups. The switches and the undo
-  history aren't kept after a reload.
+- Up to eight other plugins can be loaded, since each doubles the setups.
 
 ## The rules, and how they're checked
 
@@ -57,6 +85,7 @@ input slips past them that way. Running out of memory or time isn't covered.
 | Rule | What's proved | Where |
 |-|-|-|
 | Load order doesn't matter. | The same plugins in any order give identical menus and rulings, if their ids differ. A workspace never has two with one id. | layout, workspace |
+| Loading loses no plugin. | A manifest that's accepted is loaded as yours or as another's, as you asked, and every other plugin is kept but the one that it replaces. | workspace |
 | Every command appears once. | No item is lost or repeated, and each is listed once, in one menu or the fallback group. The board's columns have each of those once. | layout, rulings, columns |
 | An id picks out one item. | Whichever of a workspace's plugins are on, no two items in the menus share an id. A manifest that's accepted has only its own ids, each once. | workspace, manifest, samples |
 | An item goes in the first menu that it can have. | It's only ever in a menu that it asked for. Each menu that it named before that, or at all if it's in the fallback group, is missing, isn't a menu or would close a loop. A command always gets the first loaded menu that it names. | layout, rulings |
@@ -64,15 +93,18 @@ input slips past them that way. Running out of memory or time isn't covered.
 | Earlier requests win. | The requests that one loses to were really made, were heard before it, and are met by the menus. | layout, rulings |
 | A contradiction comes with its cause. | The causes in its report are true of the menus and close a loop with it, and no outline could meet such a loop. They have every plugin's request in that loop, and a line for the editor stands for a run of its own requests. | obstacles, reports, ordering |
 | So does "different menus". | Its causes are the granted requests that chose each item's menu, or say truly that the item has none. | obstacles, reports |
-| Clashing letters are found. | In any one setup, every two items with one letter in one menu are in a clash, and each clash is of such items. | findings |
+| Clashing letters are found. | In any one setup, every two commands or submenus with one letter in one menu are in a clash, and each clash is of such items. Each has a report that lists its items and isn't spare. | findings, reports |
 
 The proofs stop at these points:
 
 - **At the words.** A report is proved to name the right item and request, and to have a sentence for
   each cause. What its sentences say, and whether it counts as spare, are tested.
 - **At the views.** They get the columns, rows and reports that are proved, but what they draw is tested.
+- **At "somewhere below".** The proofs allow any order that meets the granted requests. How near an item
+  is to its anchor is only tested.
 - **At one setup.** Nothing is proved of the survey, which gathers all of them.
-- **At the three menus that the columns need.** With fewer in the bar, the board would panic. Quill has four.
+- **At the three menus that the columns need.** With fewer in the bar, the board would panic. Quill has
+  four, and no manifest can change that.
 
 ### Checked as it runs
 
@@ -81,16 +113,21 @@ The proofs stop at these points:
   that your new requests give, and that it covers the other rows of every menu and of the fallback group.
   Its check of the dragged row's gap is only tested, and so is that a drop finishes.
 - **That tidying the order keeps every granted request.** If it didn't, the untidied order would be used.
+  It's tested in crowds that this doesn't happen.
 
 ### Only tested
 
 A *tangle* is a generated set of plugins, in which yours has submenus, letters and requests, the others
-name your items, and a request may be made twice. It has 11 items and three other plugins.
+name your items, and a request may be made twice. It has 11 items and three other plugins. A *crowd* is
+like that, with seven commands that are all in one menu.
 
 - **Deriving requests.** Every sample command is dropped in every gap, and series of drags are made in
   tangles. The warning has to come just when the menus differ from a plain move of one row. Unless other
-  plugins' rows depend on yours, a drag has to land and move nothing else in the menus. Deleting is tried
-  in tangles too. Which anchors are preferred is tested by examples.
+  plugins' rows depend on yours, a drag has to land and move nothing else in the menus. Deleting and its
+  warning are tried in tangles too, and so is that a drag keeps the requests that it has no use for.
+- **Which anchors are preferred.** In crowds, each of your commands is dropped in every gap. Where the
+  editor's row above or below would do, no other plugin's item may be named, and unless other plugins
+  name yours, it has to land among the same rows of the editor in every setup. The rest has examples.
 - **The survey.** In tangles, the grid's counts, the clashes in each setup and "free in every setup" are
   compared with a plain count, which also checks what's spare. Each problem and landing has to be listed
   with just the setups that show it. "Happens whenever…" is read back for every set of three plugins' setups.
@@ -98,17 +135,20 @@ name your items, and a request may be made twice. It has 11 items and three othe
   and the menus. The other sentences have examples.
 - **What's drawn.** The board's rows and the grid's counts are read back from the page for some fixed
   tangles, and the rest for the samples.
-- That an item sits next to its anchor, and that plugins can't reorder the editor's own items.
+- That an item sits next to its anchor. In crowds, none of the editor's rows may come between them unless
+  a request forces that. The order between two of those rows has examples.
+- That plugins can't reorder the editor's own items.
+- That the keys reach every row and every button of a manifest's dialog, and the warning about another tab.
 - That a loop is the shortest one, and that the editor's runs are joined at all.
 - That a good manifest is accepted and reads back as it was written, saving, and undo.
 
 ## The code
 
 It's all in site/src. The rules have no vars or views: `plugin` and `manifest` describe plugins;
-`ordering`, `rulings`, `seating` and `layout` merge them; `columns` arranges the board; `anchors`,
-`placing` and `authoring` change the author's; and `findings`, `obstacles`, `reports`, `setups` and
-`survey` say what went wrong. The state is in `document`, `session` and `surveyor`, and the views start
-at `app`.
+`ordering`, `rulings`, `seating`, `settling` and `layout` merge them; `columns` arranges the board;
+`anchors`, `placing` and `authoring` change the author's; and `findings`, `obstacles`, `reports`,
+`setups` and `survey` say what went wrong. The state is in `document`, `session` and `surveyor`, and the
+views start at `app`.
 
 The page uses Stet's look, sortable, code_view, undo, tabs, dialog, toasts, tooltips, shortcuts,
 combobox and icons. It leaves these parts:

@@ -69,7 +69,7 @@ view HowItWorks() {
         "An item goes inside the first menu that it asks for and can have, or else in More Commands."
       </li>
       <li>
-        "It sits beside the first of its anchors that's in that menu, or else at the end. " "Its other requests only keep it somewhere above or below."
+        "It sits beside the first of its anchors that's in that menu, or else at the end. " "Other requests only keep it somewhere above or below, and it stays as near as they allow."
       </li>
       <li>
         "Quill is heard first, and then the plugins in the order of their ids. " "A request that contradicts earlier ones is refused."
