@@ -29,6 +29,8 @@ fn slug(label: Str) -> Text {
 // The item is first dropped in the fallback group, so that those that hung from it stay in place.
 // It's exact if only the rows that were inside it have moved.
 pub fn without(id: Str, scene: Scene) -> Placed {
+  require scene.mine.items.any(item => item.id == id)
+
   var mine = (placing.place(scene, Drop { id, menu: none, before: none }).mine) catch _ {
     scene.mine
   }
