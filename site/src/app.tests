@@ -1,4 +1,4 @@
-import test_tabs { css, wait }
+import test_tabs { css, role, wait }
 import ./steps { copied_place, drag_above, hold_above, menu, open_page, row }
 
 with test_tabs
@@ -83,4 +83,20 @@ test "random use never breaks the page or what it saves" {
     tab.reload()
     expect tab.count(row("editor.save")) == 1
   }
+}
+
+test "a command that's given a second home keeps its first" {
+  set_time_limit(120s)
+  tab = open_page()
+  tab.click(role(:switch, "Markdown"))
+  drag_above(tab, "wordsmith.footnote", "editor.line-above-settings")
+  expect menu(tab, "Tools")
+    == "Terminal, Git, Check Spelling, Add Footnote, Settings…, Edit Snippets…"
+  expect copied_place(tab, "wordsmith.footnote")
+    == "inside markdown.menu, inside editor.tools, after editor.spelling"
+  tab.click(role(:switch, "Markdown"))
+  expect menu(tab, "Tools › Markdown") == "Insert Table, Insert Link…, Add Footnote"
+
+  drag_above(tab, "wordsmith.footnote", "editor.terminal")
+  expect copied_place(tab, "wordsmith.footnote") == "inside editor.tools, before editor.terminal"
 }
