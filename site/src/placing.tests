@@ -3,7 +3,7 @@ import ./samples
 import ./survey
 import ./worlds {
   Outline, Wishes, command, editor, generated, in_menus, leaves_others_alone, menu, outline, pick,
-  plugins_of, scene_of, tangle, unnamed,
+  menu_with, nest, plugins_of, scene_of, switched_off, tangle, unnamed,
 }
 
 // Drops me.x, and returns the requests of each of the author's items.
@@ -232,8 +232,12 @@ test "one drag after another lands, whatever other plugins ask" (
 
 // Picks one of her items and a gap that it may go in. Some drops are in the fallback group.
 fn any_drop(edit generator: random.Rng, scene: Scene) -> Drop {
-  rows = outline(scene.merged())
   id = pick(edit generator, scene.mine.items).id
+  any_drop_of(id, edit generator, scene)
+}
+
+fn any_drop_of(id: Text, edit generator: random.Rng, scene: Scene) -> Drop {
+  rows = outline(scene.merged())
   if generator.below(8) == 0 and not rows[""].has(id) {
     return Drop { id, menu: none, before: none }
   }
@@ -358,5 +362,24 @@ test "a drop keeps every request for a place that isn't about a menu on show" (s
     }
 
     scene = next
+  }
+}
+
+test "an item is still in a plugin's submenu after any drags while that plugin was off" (
+  seed: u64,
+) {
+  var generator = random.stream(seed, 1)
+  start = nest(seed)
+  already_off = start.others.map(one => one.id).filter(_ => generator.below(4) == 0)
+  for item in start.mine.items {
+    submenu = menu_with(item.id, outline(switched_off(already_off, start).merged()))
+    owner = Text(plugin.owner_of(submenu))
+    if owner is "" | "editor" | "me" { continue }
+    var scene = switched_off(already_off + [owner], start)
+    for _ in 0..4 {
+      scene.mine = place(scene, any_drop_of(item.id, edit generator, scene)).mine
+      on_again = switched_off(already_off, Scene { ..start, mine: scene.mine })
+      expect menu_with(item.id, outline(on_again.merged())) == submenu
+    }
   }
 }

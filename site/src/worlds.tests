@@ -4,6 +4,7 @@ import ./layout { Layout }
 import ./placing { Scene }
 import ./plugin { Item, Kind, Plugin, Relation, Request }
 import ./rulings { Home }
+import ./workspace { Workspace }
 
 // Reads requests such as "inside editor.file, after editor.save".
 pub fn place(text: Str) -> List<Request> {
@@ -86,7 +87,14 @@ const tangled_anchors = tangled_ids + ["editor.open", "editor.save", "editor.qui
 const tangled_letters: List<Char?> = [none, 'S', 'X', 'Y']
 
 // Generated numbers are mostly small, so they only seed the choices, which are then even.
-pub fn tangle(seed: u64) -> Scene {
+pub fn tangle(seed: u64) -> Scene { tangle_among(tangled_menus, seed) }
+
+// A nest is a tangle in which most choices of menu are other plugins' submenus.
+pub fn nest(seed: u64) -> Scene {
+  tangle_among(tangled_menus + ["a.menu", "zed.menu"].flat_map(id => List.filled(6, Text(id))), seed)
+}
+
+fn tangle_among(menus: [Text], seed: u64) -> Scene {
   var generator = random.new(seed)
   var items = List<Item>()
   for id in tangled_ids {
@@ -94,7 +102,7 @@ pub fn tangle(seed: u64) -> Scene {
     item.letter = pick(edit generator, tangled_letters)
     item.label = "{id} (SXY)"  // A manifest's letter has to be in its label.
     for _ in 0..pick(edit generator, [0, 1, 1, 1, 2, 3]) {
-      item.place.push(Request { relation: :inside, anchor: pick(edit generator, tangled_menus) })
+      item.place.push(Request { relation: :inside, anchor: pick(edit generator, menus) })
     }
 
     for _ in 0..generator.below(4) {
@@ -136,6 +144,11 @@ pub fn scene_of(items: [Item]) -> Scene {
   Scene { editor: editor(), others: plugins.filter(one => one.id != "me"), mine }
 }
 
+// The same plugins are loaded, but those with these ids are switched off.
+pub fn switched_off(ids: [Text], all_on: Scene) -> Scene {
+  Workspace(all_on.mine, all_on.others).scene(all_on.editor, ids)
+}
+
 // The ids in each menu from top to bottom, with those in the fallback group under "".
 pub type Outline = Map<Text, List<Text>>
 
@@ -147,6 +160,11 @@ pub fn outline(menus: Layout) -> Outline {
   }
 
   rows
+}
+
+// Returns the menu that an item is in, or "" for the fallback group.
+pub fn menu_with(id: Text, rows: Outline) -> Text {
+  rows.keys().first_where(name => rows[name].has(id)) else panic("every item is somewhere")
 }
 
 pub fn is_met(id: Str, request: Request, rows: Outline) -> Bool {
