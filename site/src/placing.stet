@@ -4,9 +4,10 @@ import ./anchors { Gap }
 import ./layout { Layout }
 import ./plugin { Item, Plugin, Request }
 import ./rulings { Home }
+import ./standing
 
-// `others` has only the plugins that are on.
-pub data Scene { editor: Plugin, others: List<Plugin>, mine: Plugin }
+// `others` has only the plugins that are on, and `off` has the rest of those that are loaded.
+pub data Scene { editor: Plugin, others: List<Plugin>, mine: Plugin, off: List<Plugin> = [] }
 
 // A drop with no menu is in the fallback group, and one that's before nothing is at the end.
 pub data Drop { id: Text, menu: Text?, before: Text? }
@@ -69,10 +70,13 @@ fn attempt(scene: Scene, drop: Drop, shown: Layout, take loose: List<Text>) -> P
   var draft = copy scene
   for id in loose { draft.set_place(id, scene.place_of(id).filter(is_for_menu)) }
 
-  draft.set_place(drop.id, [])
-  (inside, spare) = ways_in(home, shown, scene.mine.id, loose + [drop.id])
+  // What still stands goes first, so that it decides the item's place when those plugins are on.
+  (kept_inside, kept_beside) = standing.requests_of(drop.id, scene, shown)
+  (new_inside, spare) = ways_in(home, shown, scene.mine.id, loose + [drop.id])
+  leading = kept_inside + new_inside + kept_beside
+  draft.set_place(drop.id, kept_inside + kept_beside)
   if drop.menu is some(menu) {
-    draft.pin(drop.id, menu, settled(wanted, menu, loose), inside, spare)
+    draft.pin(drop.id, menu, settled(wanted, menu, loose), leading, spare)
   }
 
   for id in copy loose {
@@ -90,7 +94,7 @@ fn attempt(scene: Scene, drop: Drop, shown: Layout, take loose: List<Text>) -> P
 
   // Only now that her other items are back can it be seen which anchors are steady, and enough.
   if drop.menu is some(menu) {
-    draft.pin_better(drop.id, menu, settled(wanted, menu, []), inside, spare)
+    draft.pin_better(drop.id, menu, settled(wanted, menu, []), leading, spare)
   }
 
   Placed { is_exact: is_as_dropped(drop, shown, draft.merged()), mine: draft.mine }
@@ -101,7 +105,7 @@ fn is_as_dropped(drop: Drop, shown: Layout, merged: Layout) -> Bool {
   is_in_gap(dragged, drop, merged) and merged.differs_only_by(dragged, shown)
 }
 
-// The fallback group has no gaps, since an item there asks for nothing.
+// The fallback group has no gaps, since an item there asks for no place in it.
 fn is_in_gap(dragged: Size, drop: Drop, menus: Layout) -> Bool {
   home = menus.homes[dragged]
   :menu(menu) = home else return drop.menu is none
@@ -192,12 +196,12 @@ fn ways_in(
 
 // If no suggestion works, it takes the sturdiest of those that leave the fewest rows on the wrong
 // side of the item.
-fn Scene.pin(edit self, id: Str, menu: Str, rows: [Item], inside: [Request], spare: [Request]) {
+fn Scene.pin(edit self, id: Str, menu: Str, rows: [Item], leading: [Request], spare: [Request]) {
   wanted = rows.map(row => row.id)
   latest = rows.map(row => @mine.items.first_where(item => item.id == row.id) else row)
   var tried = List<(Int, List<Request>)>()
   for beside in gap_of(id, latest, @mine.id, menu).suggestions() {
-    @set_place(id, inside + beside + spare)
+    @set_place(id, leading + beside + spare)
     order = order_of(wanted, menu, @merged())
     if order == wanted { return }
     misses = wanted.count(row => is_above(row, id, wanted) != is_above(row, id, order))
@@ -217,11 +221,11 @@ fn Scene.pin_better(
   id: Str,
   menu: Str,
   rows: [Item],
-  inside: [Request],
+  leading: [Request],
   spare: [Request],
 ) {
   (earlier, did_work) = (@place_of(id), @shows(menu, rows))
-  @pin(id, menu, rows, inside, spare)
+  @pin(id, menu, rows, leading, spare)
   if did_work and (not @shows(menu, rows) or @place_of(id).size > earlier.size) {
     @set_place(id, earlier)
   }
@@ -252,14 +256,14 @@ fn gap_of(id: Str, rows: [Item], author: Str, menu: Str) -> Gap {
   Gap { author, menu, above: rows[..position].reversed(), below: rows[position + 1..] }
 }
 
-fn menu_of(id: Str, menus: Layout) -> Text? {
+pub fn menu_of(id: Str, menus: Layout) -> Text? {
   :menu(menu) = menus.homes[try menus.find(id)] else return none
   menus.items[menu].id
 }
 
 fn is_for_menu(request: Request) -> Bool { request.relation == :inside }
 
-fn Scene.place_of(self, id: Str) -> List<Request> {
+pub fn Scene.place_of(self, id: Str) -> List<Request> {
   @mine.items.first_where(item => item.id == id)?.place else panic("it's one of her items")
 }
 

@@ -51,7 +51,12 @@ pub fn Workspace.new(mine: Plugin, others: [Plugin]) -> Workspace {
 
 // `off` has the ids of the plugins that are switched off.
 pub fn Workspace.scene(self, editor: Plugin, off: [Text]) -> Scene {
-  Scene { editor, others: @others.filter(one => not off.has(one.id)), mine: @mine }
+  Scene {
+    editor,
+    others: @others.filter(one => not off.has(one.id)),
+    mine: @mine,
+    off: @others.filter(one => off.has(one.id)),
+  }
 }
 
 // Whatever is loaded and switched on, an id picks out one item of the menus.

@@ -1,0 +1,37 @@
+// She can't see the submenu of a plugin that's off, so a drag says nothing about it. These are the
+// dragged item's requests that still stand.
+import ./catalog
+import ./layout { Layout }
+import ./placing { Scene, menu_of }
+import ./plugin { Request, owner_of }
+
+// Returns its requests for such submenus, and those for a place among their plugins' rows there.
+pub fn requests_of(id: Str, scene: Scene, shown: Layout) -> (List<Request>, List<Request>) {
+  dragged_from = menu_of(id, shown)
+  var inside = List<Request>(), is_ahead = true
+  for request in scene.place_of(id) {
+    menu = request.anchor
+    if request.relation != :inside { continue }
+    if dragged_from == menu { is_ahead = false }
+    if not catalog.is_menu(menu, scene.off) { continue }
+
+    // A later choice can be the one that it gets, if that plugin brings a loop with it.
+    if is_ahead or (not inside.has(request) and menu_of(id, with_owner_on(menu, scene)) == menu) {
+      inside.push(request)
+    }
+  }
+
+  known = scene.off + [scene.editor]
+  beside = scene.place_of(id).filter(request => {
+    request.relation != :inside and inside.any(kept => {
+      owner_of(kept.anchor) == owner_of(request.anchor)
+        and catalog.can_be_in(kept.anchor, request.anchor, known)
+    })
+  })
+
+  (inside, beside)
+}
+
+fn with_owner_on(id: Str, scene: Scene) -> Layout {
+  Scene { ..scene, others: scene.others + scene.off.filter(one => one.id == owner_of(id)) }.merged()
+}
