@@ -1,5 +1,6 @@
 import random
 import ./samples
+import ./standing
 import ./survey
 import ./worlds {
   Outline, Wishes, command, editor, generated, in_menus, leaves_others_alone, menu, outline, pick,
@@ -380,6 +381,8 @@ test "an item is still in a plugin's submenu after any drags while that plugin w
       scene.mine = place(scene, any_drop_of(item.id, edit generator, scene)).mine
       on_again = switched_off(already_off, Scene { ..start, mine: scene.mine })
       expect menu_with(item.id, outline(on_again.merged())) == submenu
+      told = standing.reminders(item.id, scene)
+      expect told.count(text => text.starts_with("With {owner.upper_ascii()} on")) == 1
     }
   }
 }

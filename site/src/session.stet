@@ -9,6 +9,7 @@ import ./plugin { Item, Kind, Plugin, Request, owner_of }
 import ./reports
 import ./samples
 import ./setups
+import ./standing
 import ./workspace { Slot }
 
 pub table Panel | title: Str {
@@ -94,6 +95,7 @@ pub fn drop(dropped: Drop) {
 
   document.set_mine(placed.mine)
   select(dropped.id)
+  for reminder in standing.reminders(dropped.id, @scene) { toasts.show(reminder, duration: 10s) }
   if not placed.is_exact {
     toasts.show("Other requests depend on that item, so the menus differ from your drop.")
   }

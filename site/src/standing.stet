@@ -4,6 +4,7 @@ import ./catalog
 import ./layout { Layout }
 import ./placing { Scene, menu_of }
 import ./plugin { Request, owner_of }
+import ./reports { listed, owner_name, path_of, quoted }
 
 // Returns its requests for such submenus, and those for a place among their plugins' rows there.
 pub fn requests_of(id: Str, scene: Scene, shown: Layout) -> (List<Request>, List<Request>) {
@@ -30,6 +31,28 @@ pub fn requests_of(id: Str, scene: Scene, shown: Layout) -> (List<Request>, List
   })
 
   (inside, beside)
+}
+
+// Says where the item goes when each of those plugins is switched on, the earliest choice first.
+pub fn reminders(id: Str, scene: Scene) -> List<Text> {
+  var told = List<Text>(), ahead = List<Text>()
+  for request in Set.of(scene.place_of(id)) {
+    if request.relation != :inside or not catalog.is_menu(request.anchor, scene.off) { continue }
+    menus = with_owner_on(request.anchor, scene)
+    if menu_of(id, menus) != request.anchor { continue }
+
+    index = menus.find(id) else panic("her items are all shown")
+    name = owner_name(request.anchor, scene.off)
+    unless = if ahead.is_empty() { "" } else { " and {listed(ahead)} off" }
+    told.push(
+      "With {name} on{unless}, {quoted(menus.items[index])} still goes in {name}'s submenu, "
+        + "{path_of(menus.homes[index], menus)}. To take it out, switch {name} on and drag it."
+    )
+
+    ahead.push(name)
+  }
+
+  told
 }
 
 fn with_owner_on(id: Str, scene: Scene) -> Layout {

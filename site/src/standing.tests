@@ -69,3 +69,14 @@ test "a later choice is kept if a loop puts the item there whenever its plugin i
   expect placing.place(switched_off(["a"], scene), drop).mine.items[1].place
     == worlds.place("inside a.menu, inside editor.tools")
 }
+
+test "she's reminded once of each plugin that would take the item, and of no other" {
+  scene = with_samples("inside markdown.menu, inside git.menu, inside git.menu, inside editor.view")
+  expect reminders("me.a", switched_off(["git", "markdown"], scene)) == [
+    "With Markdown on, “a” still goes in Markdown's submenu, Tools › Markdown. "
+      + "To take it out, switch Markdown on and drag it.",
+    "With Git on and Markdown off, “a” still goes in Git's submenu, Tools › Git. "
+      + "To take it out, switch Git on and drag it.",
+  ]
+  expect reminders("me.a", switched_off(["git"], scene)) == []
+}
