@@ -1,4 +1,5 @@
 import ./placing { Scene }
+import ./samples
 import ./worlds { command, editor, is_met, menu, outline, plugin_of, plugins_of, scene_of, tangle }
 
 fn survey_of(scene: Scene) -> Survey {
@@ -47,6 +48,32 @@ test "a request that's made twice fails in each setup once" {
   survey = survey_of(scene)
   expect survey.troubles.map(trouble => setups.describe(trouble.setups, scene.others))
     == ["in every setup"]
+}
+
+// Returns the counts that the samples' 64 setups have, if her only command asks for this.
+fn counts_with_samples(requests: Str) -> List<Int> {
+  mine = plugin_of([command("me.a", requests)])
+  survey_of(Scene { editor: samples.editor, others: samples.others, mine }).counts
+}
+
+test "a request about a later choice of menu is no problem while the item has an earlier one" {
+  requests = each(
+    "inside markdown.menu, inside editor.tools, after editor.spelling",
+    "inside git.menu, inside editor.view, before git.push, before editor.zoom-in",
+    // These also name a row whose plugin may be off, and one whose menu may be.
+    "inside markdown.menu, inside editor.tools, after editor.terminal, before git.menu",
+    "inside markdown.menu, inside git.menu, inside editor.tools, after cloud.sync, after git.push, after editor.terminal",
+  )
+  expect counts_with_samples(requests) == List.filled(64, 0)
+}
+
+test "a request about any other menu is a problem, and so is a contradiction" {
+  requests = each(
+    "inside editor.file, inside editor.tools, after editor.zoom-in",
+    "inside editor.file, inside editor.tools, after git.changes",
+    "inside editor.file, inside editor.tools, after editor.quit, before editor.save",
+  )
+  expect counts_with_samples(requests) == List.filled(64, 1)
 }
 
 test "in any tangle, the letters of dividers change nothing in the survey" (seed: u64) {
