@@ -1,5 +1,6 @@
 import random
 import ./samples
+import ./setups
 import ./standing
 import ./survey
 import ./worlds {
@@ -383,6 +384,29 @@ test "an item is still in a plugin's submenu after any drags while that plugin w
       expect menu_with(item.id, outline(on_again.merged())) == submenu
       told = standing.reminders(item.id, scene)
       expect told.count(text => text.starts_with("With {owner.upper_ascii()} on")) == 1
+    }
+  }
+}
+
+test "a drop's requests for a place are no problem while the item is in a submenu that it kept" (
+  seed: u64,
+) {
+  var generator = random.stream(seed, 1)
+  start = nest(seed)
+  for item in start.mine.items {
+    scene = switched_off(["a"], start)
+    mine = place(scene, any_drop_of(item.id, edit generator, scene)).mine
+    var surveyed = survey.Survey {}
+    while surveyed.try_next(start.editor, start.others, mine) is not none {}
+
+    for trouble in surveyed.troubles {
+      request = trouble.report.request else continue
+      if not trouble.report.is_about(item.id) or trouble.report.topic == :contradiction { continue }
+      if request.relation == :inside or request.anchor.starts_with("a.") { continue }
+      for setup in trouble.setups {
+        menus = layout.merge(start.editor, setups.switched_on(setup, start.others) + [mine])
+        expect menu_with(item.id, outline(menus)) != "a.menu"
+      }
     }
   }
 }

@@ -1,6 +1,9 @@
 import ./placing { Scene }
+import ./plugin { Item }
 import ./samples
-import ./worlds { command, editor, is_met, menu, outline, plugin_of, plugins_of, scene_of, tangle }
+import ./worlds {
+  command, editor, is_met, menu, menu_with, nest, outline, plugin_of, plugins_of, scene_of, tangle,
+}
 
 fn survey_of(scene: Scene) -> Survey {
   var survey = Survey {}
@@ -124,7 +127,30 @@ fn plain_clashes(menus: Layout) -> List<List<Text>> {
   clashes.sorted()
 }
 
-fn plain_count(scene: Scene) -> Int {
+// Whether some setup has a row in a menu. Loops make that hard to foresee for a submenu, so it's
+// taken at its word as far as the first of the editor's menus that it asks for.
+fn is_ever_in(menu: Text, id: Text, loaded: Scene) -> Bool {
+  all_on = loaded.merged()
+  row = all_on.items.first_where(item => item.id == id) else return false
+  if row.kind != :menu {
+    return every_setup(loaded).any(tried => outline(tried.merged()).get(menu)?.has(id) == true)
+  }
+
+  real = choices_of(row).filter(choice => outline(all_on).has(choice))
+  real.first_where(choice => choice == menu or choice.starts_with("editor.")) == menu
+}
+
+fn choices_of(item: Item) -> List<Text> {
+  var choices = List<Text>()
+  for request in item.place {
+    if request.relation == :inside { choices.push_unique(request.anchor) }
+  }
+
+  choices
+}
+
+// `loaded` has every plugin on.
+fn plain_count(scene: Scene, loaded: Scene) -> Int {
   menus = scene.merged()
   rows = outline(menus)
   var count = plain_clashes(menus).size
@@ -137,7 +163,11 @@ fn plain_count(scene: Scene) -> Int {
       if is_hers(item.id) or chain.any(link => is_hers(menus.items[link.asker].id)) { count += 1 }
     } else if is_hers(item.id) {
       alike = item.place.filter(one => (one.relation == :inside) == (request.relation == :inside))
-      if not alike.any(one => is_met(item.id, one, rows)) { count += 1 }
+      choices = choices_of(item)
+      is_for_later = request.relation != :inside
+        and choices.find(menu_with(item.id, rows)) is some(at)
+        and choices[at + 1..].any(later => is_ever_in(later, request.anchor, loaded))
+      if not is_for_later and not alike.any(one => is_met(item.id, one, rows)) { count += 1 }
     }
   }
 
@@ -145,9 +175,9 @@ fn plain_count(scene: Scene) -> Int {
 }
 
 test "each square has a plain count of her problems" (seed: u64) {
-  scene = tangle(seed)
+  scene = each(tangle(seed), nest(seed))
   survey = survey_of(scene)
-  expect survey.counts == every_setup(scene).map(plain_count)
+  expect survey.counts == every_setup(scene).map(tried => plain_count(tried, scene))
   for setup, count in survey.counts {
     expect (count == 0) == not survey.troubles.any(trouble => trouble.setups.has(setup))
   }
