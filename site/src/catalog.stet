@@ -8,17 +8,18 @@ pub fn find(id: Str, known: [Plugin]) -> read Item? {
 
 pub fn is_menu(id: Str, known: [Plugin]) -> Bool { find(id, known)?.kind == :menu }
 
-// Whether an item asks for a menu, and for none ahead of it that it's sure to get.
-pub fn can_be_in(menu: Str, id: Str, known: [Plugin]) -> Bool {
-  item = find(id, known) else return false
-  for request in item.place {
-    if request.relation != :inside { continue }
+// Whether a row that `asker` names can be in a menu: it asks for that one, and for none ahead of it
+// that it's sure to get.
+pub fn can_be_in(menu: Str, id: Str, asker: Str, known: [Plugin]) -> Bool {
+  row = find(id, known) else return false
+  for request in row.place {
+    if request.relation != :inside or not is_menu(request.anchor, known) { continue }
     if request.anchor == menu { return true }
 
-    // A loop can keep a submenu out of its own plugin's menu, but never out of the editor's.
+    // These plugins have to be on for it to matter. A loop can keep a submenu out of their menus.
     owner = owner_of(request.anchor)
-    is_sure = owner == editor_id or (owner == owner_of(id) and item.kind != :menu)
-    if is_sure and is_menu(request.anchor, known) { return false }
+    is_on = owner == owner_of(menu) or owner == owner_of(id) or owner == owner_of(asker)
+    if owner == editor_id or (is_on and row.kind != :menu) { return false }
   }
 
   false

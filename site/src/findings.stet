@@ -1,7 +1,8 @@
 // Lists what an author should hear about in a set of merged menus.
+import ./catalog
 import ./layout { Layout }
-import ./plugin { Item }
-import ./rulings { Ruling }
+import ./plugin { Item, Plugin }
+import ./rulings { Ask, Ruling }
 
 pub type Finding =
   | refused(Ruling)
@@ -113,14 +114,31 @@ fn sharing_letter(menus: Layout, index: Size) -> List<Size> {
 }
 
 // An item may have spare requests for when a plugin is on or off. One that doesn't apply does no
-// harm, so long as another does its job. A contradiction is never harmless.
-pub fn Finding.is_harmless(self, menus: Layout) -> Bool {
+// harm, so long as another does its job, or it's meant for a menu that the item hasn't needed. A
+// contradiction is never harmless. `known` has the editor and every plugin, on or off.
+pub fn Finding.is_harmless(self, menus: Layout, known: [Plugin]) -> Bool {
   :refused(refused) = self else return false
-  is_for_menu = refused.ask.request.relation == :inside
-  refused.verdict is not :contradicted(_) and menus.rulings.any(other => {
-    other.ask.asker == refused.ask.asker
+  if refused.verdict is :contradicted(_) { return false }
+  is_done_by_another(refused.ask, menus) or is_for_later_menu(refused.ask, menus, known)
+}
+
+fn is_done_by_another(ask: Ask, menus: Layout) -> Bool {
+  menus.rulings.any(other => {
+    other.ask.asker == ask.asker
       and other.verdict == :honored
-      and (other.ask.request.relation == :inside) == is_for_menu
+      and (other.ask.request.relation == :inside) == (ask.request.relation == :inside)
+  })
+}
+
+// Whether it names a row of a menu that the item asks for only after the one that it has.
+fn is_for_later_menu(ask: Ask, menus: Layout, known: [Plugin]) -> Bool {
+  if ask.request.relation == :inside { return false }
+  :menu(home) = menus.homes[ask.asker] else return false
+  item = menus.items[ask.asker]
+  choices = item.place.filter(request => request.relation == :inside).map(one => one.anchor)
+  granted = choices.find(menus.items[home].id) else panic("it's in a menu that it asked for")
+  choices.any(menu => {
+    not choices[..=granted].has(menu) and catalog.can_be_in(menu, ask.request.anchor, item.id, known)
   })
 }
 

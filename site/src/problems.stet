@@ -41,7 +41,8 @@ pub view Problems() {
     <section aria-label="Spare requests">
       <h2>"Spare requests"</h2>
       <p class="hint">
-        "These don't apply here. That does no harm, since another request does the job."
+        "These don't apply here. That does no harm, since another request does the job, "
+        "or they're for a later choice of menu."
       </p>
       for position, report in @spare key position { <Card report={report}/> }
     </section>

@@ -119,7 +119,7 @@ pub fn explain(finding: Finding, menus: Layout, known: [Plugin]) -> Report {
   }
 
   parties = finding.parties().map(index => menus.items[index].id)
-  Report { ..report, parties, is_harmless: finding.is_harmless(menus) }
+  Report { ..report, parties, is_harmless: finding.is_harmless(menus, known) }
 }
 
 fn explain_refusal(ruling: Ruling, menus: Layout, known: [Plugin]) -> Report {

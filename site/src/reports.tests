@@ -180,3 +180,16 @@ test "in any tangle, the causes that she reads are true, and rule the request ou
     }
   }
 }
+
+test "a request is harmless if it's about a later choice of menu, but not an earlier one" {
+  items = [
+    command(
+      "a.x",
+      "inside off.menu, inside editor.tools, inside editor.file, inside off.menu, after editor.save, after off.x",
+    ),
+  ]
+  off = plugin_of([menu("off.menu"), command("off.x", "inside off.menu")])
+  found = explain_all(merged(items), plugins_of(items) + [editor(), off])
+  expect found.filter(report => not report.is_harmless).map(report => report.headline)
+    == ["“x” can't go after off.x"]
+}

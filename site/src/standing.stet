@@ -22,11 +22,11 @@ pub fn requests_of(id: Str, scene: Scene, shown: Layout) -> (List<Request>, List
     }
   }
 
-  known = scene.off + [scene.editor]
+  known = scene.known()
   beside = scene.place_of(id).filter(request => {
     request.relation != :inside and inside.any(kept => {
       owner_of(kept.anchor) == owner_of(request.anchor)
-        and catalog.can_be_in(kept.anchor, request.anchor, known)
+        and catalog.can_be_in(kept.anchor, request.anchor, id, known)
     })
   })
 

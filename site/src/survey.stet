@@ -27,13 +27,13 @@ pub fn Survey.try_next(edit self, editor: Plugin, others: [Plugin], mine: Plugin
   setup = @counts.size
   if setup == setups.count(others) { return none }
   menus = layout.merge(editor, setups.switched_on(setup, others) + [mine])
+  known = others + [editor, mine]
   problems = findings.find_all(menus).filter(finding => {
     finding.parties().any(party => owner_of(menus.items[party].id) == mine.id)
-      and not finding.is_harmless(menus)
+      and not finding.is_harmless(menus, known)
   })
 
   @counts.push(problems.size)
-  known = others + [editor, mine]
   for problem in problems { @note(reports.explain(problem, menus, known), setup) }
   for index, item in menus.items {
     if owner_of(item.id) != mine.id { continue }
