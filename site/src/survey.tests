@@ -79,6 +79,23 @@ test "a request about any other menu is a problem, and so is a contradiction" {
   expect counts_with_samples(requests) == List.filled(64, 1)
 }
 
+test "a request that names what its owner doesn't have is a problem in every setup" {
+  requests = each(
+    "inside editor.file, after editor.svae, before editor.quit",
+    "inside markdown.mneu, inside editor.tools",
+    "inside editor.save, inside editor.file",
+    "inside git.push, inside editor.file",
+    "inside editor.file, after me.gone, before editor.quit",
+  )
+  expect counts_with_samples(requests) == List.filled(64, 1)
+}
+
+test "an anchor that isn't loaded, or is only off, can still be spare" {
+  anchor = each("vim.write", "git.revert")
+  expect counts_with_samples("inside editor.file, after {anchor}, before editor.quit")
+    == List.filled(64, 0)
+}
+
 test "in any tangle, the letters of dividers change nothing in the survey" (seed: u64) {
   [lettered, bare] = [true, false].map(has_letters => {
     var scene = tangle(seed)
