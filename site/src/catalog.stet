@@ -1,5 +1,5 @@
 // What the manifests of some plugins say of their items, whether those plugins are on or off.
-import ./plugin { Item, Plugin, editor_id, owner_of }
+import ./plugin { Item, Plugin, Request, editor_id, owner_of }
 
 pub fn find(id: Str, known: [Plugin]) -> read Item? {
   owner = try known.first_where(one => one.id == owner_of(id))
@@ -23,4 +23,13 @@ pub fn can_be_in(menu: Str, id: Str, asker: Str, known: [Plugin]) -> Bool {
   }
 
   false
+}
+
+// Whether a request names a plugin that's loaded, though nothing that's loaded could grant it.
+pub spec fn can_never_work(request: Request, known: [Plugin]) -> Bool {
+  (any one in known { one.id == owner_of(request.anchor) }) and every one in known {
+    every item in one.items {
+      item.id != request.anchor or (request.relation == :inside and item.kind != :menu)
+    }
+  }
 }

@@ -117,6 +117,8 @@ fn sharing_letter(menus: Layout, index: Size) -> List<Size> {
 // harm, so long as another does its job, or it's meant for a menu that the item hasn't needed. A
 // contradiction is never harmless. `known` has the editor and every plugin, on or off.
 pub fn Finding.is_harmless(self, menus: Layout, known: [Plugin]) -> Bool {
+  claim if self is :refused(ruling) and catalog.can_never_work(ruling.ask.request, known) { not result }
+
   :refused(refused) = self else return false
   if refused.verdict is :contradicted(_) { return false }
   is_done_by_another(refused.ask, menus) or is_for_later_menu(refused.ask, menus, known)

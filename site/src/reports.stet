@@ -1,4 +1,5 @@
 // Puts findings into words.
+import ./catalog
 import ./findings { Finding }
 import ./layout { Layout }
 import ./obstacles { Obstacle }
@@ -54,7 +55,8 @@ pub fn explain_all(menus: Layout, known: [Plugin]) -> List<Report> {
   claim terminates
   claim never panics
 
-  // Each request is honored, or else reported with what stands in its way.
+  // Each request is honored, or else reported with what stands in its way. One that can never
+  // work isn't passed off as spare.
   claim every ruling in menus.rulings {
     ruling.verdict == :honored or any report in result { tells_of(report, ruling, menus, known) }
   }
@@ -80,6 +82,7 @@ spec fn tells_of(report: Report, ruling: Ruling, menus: Layout, known: [Plugin])
   in_the_way = obstacles.against(ruling, menus)
   report.request == ruling.ask.request
     and report.is_about(menus.items[ruling.ask.asker].id)
+    and not (report.is_harmless and catalog.can_never_work(ruling.ask.request, known))
     and report.causes.size == in_the_way.size
     and every i, cause in report.causes { cause == cause_of(in_the_way[i], menus, known) }
 }

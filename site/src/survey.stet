@@ -1,5 +1,6 @@
 // Tries the author's plugin in every setup, and gathers what happened to it.
-import ./findings
+import ./catalog
+import ./findings { Finding }
 import ./layout { Layout }
 import ./plugin { Item, Plugin, owner_of }
 import ./reports { Report, path_of, quoted }
@@ -22,10 +23,19 @@ pub data Survey {
   fates: Map<Text, Fate> = Map(),
 }
 
-// Tries the next setup, and returns how many items it had, or none if every setup has been tried.
-pub fn Survey.try_next(edit self, editor: Plugin, others: [Plugin], mine: Plugin) -> Int? {
-  setup = @counts.size
-  if setup == setups.count(others) { return none }
+// The menus of one setup, and the problems there that involve her plugin.
+pub data Trial { menus: Layout, problems: List<Finding> }
+
+pub fn try_setup(setup: Int, editor: Plugin, others: [Plugin], mine: Plugin) -> Trial {
+  // No setup is green while one of her requests can never work.
+  claim every item in mine.items {
+    every request in item.place {
+      if owner_of(item.id) == mine.id and catalog.can_never_work(request, others + [editor, mine]) {
+        not result.problems.is_empty()
+      }
+    }
+  }
+
   menus = layout.merge(editor, setups.switched_on(setup, others) + [mine])
   known = others + [editor, mine]
   problems = findings.find_all(menus).filter(finding => {
@@ -33,7 +43,20 @@ pub fn Survey.try_next(edit self, editor: Plugin, others: [Plugin], mine: Plugin
       and not finding.is_harmless(menus, known)
   })
 
+  Trial { menus, problems }
+}
+
+// Tries the next setup, and returns how many items it had, or none if every setup has been tried.
+pub fn Survey.try_next(edit self, editor: Plugin, others: [Plugin], mine: Plugin) -> Int? {
+  claim if result is not none {
+    @counts == (old @counts) + [try_setup((old @counts).size, editor, others, mine).problems.size]
+  }
+
+  setup = @counts.size
+  if setup == setups.count(others) { return none }
+  Trial { menus, problems } = try_setup(setup, editor, others, mine)
   @counts.push(problems.size)
+  known = others + [editor, mine]
   for problem in problems { @note(reports.explain(problem, menus, known), setup) }
   for index, item in menus.items {
     if owner_of(item.id) != mine.id { continue }

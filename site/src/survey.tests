@@ -1,5 +1,5 @@
 import ./placing { Scene }
-import ./plugin { Item }
+import ./plugin { Item, Request }
 import ./samples
 import ./worlds {
   command, editor, is_met, menu, menu_with, nest, outline, plugin_of, plugins_of, scene_of, tangle,
@@ -166,6 +166,13 @@ fn choices_of(item: Item) -> List<Text> {
   choices
 }
 
+// Of the plugins that a tangle names, only "gone" isn't loaded.
+fn names_nothing(request: Request, all_on: Layout) -> Bool {
+  if request.anchor.starts_with("gone.") { return false }
+  if request.relation == :inside { return not outline(all_on).has(request.anchor) }
+  all_on.find(request.anchor) is none
+}
+
 // `loaded` has every plugin on.
 fn plain_count(scene: Scene, loaded: Scene) -> Int {
   menus = scene.merged()
@@ -184,7 +191,8 @@ fn plain_count(scene: Scene, loaded: Scene) -> Int {
       is_for_later = request.relation != :inside
         and choices.find(menu_with(item.id, rows)) is some(at)
         and choices[at + 1..].any(later => is_ever_in(later, request.anchor, loaded))
-      if not is_for_later and not alike.any(one => is_met(item.id, one, rows)) { count += 1 }
+      is_spare = is_for_later or alike.any(one => is_met(item.id, one, rows))
+      if not is_spare or names_nothing(request, loaded.merged()) { count += 1 }
     }
   }
 
@@ -192,7 +200,7 @@ fn plain_count(scene: Scene, loaded: Scene) -> Int {
 }
 
 test "each square has a plain count of her problems" (seed: u64) {
-  scene = each(tangle(seed), nest(seed))
+  scene = each(tangle(seed), nest(seed), worlds.with_typos(nest(seed), seed))
   survey = survey_of(scene)
   expect survey.counts == every_setup(scene).map(tried => plain_count(tried, scene))
   for setup, count in survey.counts {

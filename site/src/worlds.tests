@@ -94,6 +94,22 @@ pub fn nest(seed: u64) -> Scene {
   tangle_among(tangled_menus + ["a.menu", "zed.menu"].flat_map(id => List.filled(6, Text(id))), seed)
 }
 
+// Misspells about one anchor in six, whoever makes the request.
+pub fn with_typos(take scene: Scene, seed: u64) -> Scene {
+  var generator = random.stream(seed, 2)
+  misspell(edit scene.mine, edit generator)
+  for edit other in scene.others { misspell(edit other, edit generator) }
+  scene
+}
+
+fn misspell(edit one: Plugin, edit generator: random.Rng) {
+  for edit item in one.items {
+    for edit request in item.place {
+      if generator.below(6) == 0 { request.anchor += "x" }
+    }
+  }
+}
+
 fn tangle_among(menus: [Text], seed: u64) -> Scene {
   var generator = random.new(seed)
   var items = List<Item>()
