@@ -25,6 +25,16 @@ pub fn can_be_in(menu: Str, id: Str, asker: Str, known: [Plugin]) -> Bool {
   false
 }
 
+// Whether the anchor's owner has no such item, or no such menu. One that isn't loaded can't be
+// asked.
+pub fn is_mistaken(request: Request, known: [Plugin]) -> Bool {
+  claim if can_never_work(request, known) { result }
+
+  if not known.any(one => one.id == owner_of(request.anchor)) { return false }
+  anchor = find(request.anchor, known) else return true
+  request.relation == :inside and anchor.kind != :menu
+}
+
 // Whether a request names a plugin that's loaded, though nothing that's loaded could grant it.
 pub spec fn can_never_work(request: Request, known: [Plugin]) -> Bool {
   (any one in known { one.id == owner_of(request.anchor) }) and every one in known {

@@ -115,12 +115,18 @@ fn sharing_letter(menus: Layout, index: Size) -> List<Size> {
 
 // An item may have spare requests for when a plugin is on or off. One that doesn't apply does no
 // harm, so long as another does its job, or it's meant for a menu that the item hasn't needed. A
-// contradiction is never harmless. `known` has the editor and every plugin, on or off.
+// contradiction is never harmless, and nor is a mistaken anchor. `known` has the editor and every
+// plugin, on or off.
 pub fn Finding.is_harmless(self, menus: Layout, known: [Plugin]) -> Bool {
-  claim if self is :refused(ruling) and catalog.can_never_work(ruling.ask.request, known) { not result }
+  claim if self is :refused(ruling) and catalog.can_never_work(ruling.ask.request, known) {
+    not result
+  }
 
   :refused(refused) = self else return false
-  if refused.verdict is :contradicted(_) { return false }
+  if refused.verdict is :contradicted(_) or catalog.is_mistaken(refused.ask.request, known) {
+    return false
+  }
+
   is_done_by_another(refused.ask, menus) or is_for_later_menu(refused.ask, menus, known)
 }
 
@@ -137,11 +143,15 @@ fn is_for_later_menu(ask: Ask, menus: Layout, known: [Plugin]) -> Bool {
   if ask.request.relation == :inside { return false }
   :menu(home) = menus.homes[ask.asker] else return false
   item = menus.items[ask.asker]
-  choices = item.place.filter(request => request.relation == :inside).map(one => one.anchor)
-  granted = choices.find(menus.items[home].id) else panic("it's in a menu that it asked for")
-  choices.any(menu => {
-    not choices[..=granted].has(menu) and catalog.can_be_in(menu, ask.request.anchor, item.id, known)
-  })
+  var earlier = List<Text>()
+  for request in item.place {
+    if request.relation != :inside or earlier.has(request.anchor) { continue }
+    is_later = earlier.has(menus.items[home].id)
+    if is_later and catalog.can_be_in(request.anchor, ask.request.anchor, item.id, known) { return true }
+    earlier.push(request.anchor)
+  }
+
+  false
 }
 
 spec fn Finding.has_party(self, party: Size) -> Bool {

@@ -66,6 +66,17 @@ pub proof fn load_order_is_ignored(editor: Plugin, loaded: [Plugin], reloaded: [
   prove by_id(loaded) == by_id(reloaded)
 }
 
+pub proof fn items_have_sources(editor: Plugin, plugins: [Plugin]) {
+  spec merged = merge(editor, plugins).items
+  claim every item in merged {
+    editor.items.has(item) or any one in plugins { one.items.has(item) }
+  }
+
+  claim every one in plugins {
+    every item in one.items { merged.has(item) }
+  }
+}
+
 pub proof fn own_ids_differ(editor: Plugin, plugins: [Plugin]) {
   require editor.has_own_ids() and plugins.all_distinct(one => one.id)
   require every one in plugins { one.has_own_ids() and one.id != editor.id }

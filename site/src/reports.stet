@@ -28,6 +28,8 @@ pub data Report {
   parties: List<Text> = [],
   request: Request? = none,
   is_harmless: Bool = false,
+  // Its anchor is mistaken, but the item has another request that may do its job.
+  has_stand_in: Bool = false,
 }
 
 pub fn Report.involves(self, plugin_id: Str) -> Bool {
@@ -42,7 +44,7 @@ pub fn Report.is_about(self, id: Str) -> Bool {
 // Says what comes of a request that couldn't apply, when the item has no other to fall back on.
 pub fn Report.outcome(self) -> Text? {
   relation = try @request?.relation
-  if @is_harmless or @topic == :contradiction { return none }
+  if @is_harmless or @has_stand_in or @topic == :contradiction { return none }
   if relation == :inside {
     "So it waits in {fallback_name}."
   } else {
@@ -55,8 +57,7 @@ pub fn explain_all(menus: Layout, known: [Plugin]) -> List<Report> {
   claim terminates
   claim never panics
 
-  // Each request is honored, or else reported with what stands in its way. One that can never
-  // work isn't passed off as spare.
+  // Each request is honored, or else reported with what stands in its way.
   claim every ruling in menus.rulings {
     ruling.verdict == :honored or any report in result { tells_of(report, ruling, menus, known) }
   }
@@ -67,6 +68,9 @@ pub fn explain_all(menus: Layout, known: [Plugin]) -> List<Report> {
       ruling.verdict != :honored and tells_of(report, ruling, menus, known)
     }
   }
+
+  // Whoever makes a request that can never work, it isn't passed off as spare.
+  claim every report in result { not excuses_a_mistake(report, known) }
 
   // Each clash is reported too, with all of its items, and is never passed off as spare.
   claim every finding in findings.find_all(menus) {
@@ -82,9 +86,12 @@ spec fn tells_of(report: Report, ruling: Ruling, menus: Layout, known: [Plugin])
   in_the_way = obstacles.against(ruling, menus)
   report.request == ruling.ask.request
     and report.is_about(menus.items[ruling.ask.asker].id)
-    and not (report.is_harmless and catalog.can_never_work(ruling.ask.request, known))
     and report.causes.size == in_the_way.size
     and every i, cause in report.causes { cause == cause_of(in_the_way[i], menus, known) }
+}
+
+spec fn excuses_a_mistake(report: Report, known: [Plugin]) -> Bool {
+  report.is_harmless and report.request is some(request) and catalog.can_never_work(request, known)
 }
 
 spec fn tells_of_clash(report: Report, items: [Size], menus: Layout) -> Bool {
@@ -101,6 +108,7 @@ pub fn explain(finding: Finding, menus: Layout, known: [Plugin]) -> Report {
   }
 
   claim if finding is :clash(items) { tells_of_clash(result, items, menus) }
+  claim not excuses_a_mistake(result, known)
 
   report = match finding {
     :refused(ruling) => Report {
@@ -128,6 +136,10 @@ pub fn explain(finding: Finding, menus: Layout, known: [Plugin]) -> Report {
 fn explain_refusal(ruling: Ruling, menus: Layout, known: [Plugin]) -> Report {
   (asker, request) = (ruling.ask.asker, ruling.ask.request)
   name = quoted(menus.items[asker])
+  if catalog.is_mistaken(request, known) {
+    return explain_mistake(request, menus.items[asker], known)
+  }
+
   anchor = menus.find(request.anchor) else {
     detail = why_missing(request.anchor, known)
     return Report { topic: :missing_anchor, headline: "{name} can't go {request.text()}", detail }
@@ -151,11 +163,27 @@ fn explain_refusal(ruling: Ruling, menus: Layout, known: [Plugin]) -> Report {
   }
 }
 
+// This goes by the manifests alone, so that the survey sees it as one problem in every setup.
+fn explain_mistake(request: Request, asker: Item, known: [Plugin]) -> Report {
+  (name, lacked) = match catalog.find(request.anchor, known) {
+    some(anchor) => (quoted(anchor), "menu")
+    none => (request.anchor, "item")
+  }
+
+  Report {
+    topic: :missing_anchor,
+    headline: "{quoted(asker)} can't go {request.relation.name} {name}",
+    detail: "{owner_name(request.anchor, known)} has no such {lacked}.",
+    has_stand_in: asker.place.any(other => {
+      (other.relation == :inside) == (request.relation == :inside)
+        and not catalog.is_mistaken(other, known)
+    }),
+  }
+}
+
 fn why_missing(id: Str, known: [Plugin]) -> Text {
-  owner =
-    known.first_where(one => one.id == owner_of(id)) else return "No loaded plugin has that id."
-  item = owner.items.first_where(item => item.id == id) else return "{owner.name} has no such item."
-  "That's {quoted(item)}, and {owner.name} is off."
+  item = catalog.find(id, known) else return "No loaded plugin has that id."
+  "That's {quoted(item)}, and {owner_name(id, known)} is off."
 }
 
 fn cause_of(obstacle: Obstacle, menus: Layout, known: [Plugin]) -> Cause {

@@ -5,7 +5,7 @@ import ./worlds {
 // The plugin "off" is known, but isn't merged.
 fn reports_on(items: [Item]) -> List<Report> {
   menus = merged(items)
-  known = plugins_of(items + [command("off.x")]) + [editor()]
+  known = plugins_of(items + [command("off.x"), menu("off.menu")]) + [editor()]
   explain_all(menus, known)
 }
 
@@ -32,7 +32,7 @@ test "a missing anchor says why it's missing" {
   found =
     reports_on([command("a.x", "inside editor.save, after off.x, after editor.old, after z.z")])
   expect found.map(report => report.detail) == [
-    "That isn't a menu.",
+    "EDITOR has no such menu.",
     "That's “x”, and OFF is off.",
     "EDITOR has no such item.",
     "No loaded plugin has that id.",
@@ -42,11 +42,11 @@ test "a missing anchor says why it's missing" {
 
 test "a request that doesn't apply is harmless only if another does the same job" {
   found = reports_on([
-    command("a.x", "inside off.x, inside editor.file, after off.x"),
+    command("a.x", "inside off.menu, inside editor.file, after off.x"),
     command("a.y", "inside editor.file, after editor.save, before off.x"),
   ])
   expect found.map(report => (report.headline, report.is_harmless)) == [
-    ("“x” can't go inside off.x", true),
+    ("“x” can't go inside off.menu", true),
     ("“x” can't go after off.x", false),
     ("“y” can't go before off.x", true),
   ]
@@ -192,4 +192,30 @@ test "a request is harmless if it's about a later choice of menu, but not an ear
   found = explain_all(merged(items), plugins_of(items) + [editor(), off])
   expect found.filter(report => not report.is_harmless).map(report => report.headline)
     == ["“x” can't go after off.x"]
+}
+
+test "a mistaken anchor is never harmless, and its report says who has no such item or menu" {
+  found = reports_on([
+    command(
+      "a.x",
+      "inside off.x, inside off.mneu, inside editor.file, after a.y, before editor.quit",
+    ),
+  ])
+  expect found.flat_map(told) == [
+    "“x” can't go inside “x”",
+    "OFF has no such menu.",
+    "“x” can't go inside off.mneu",
+    "OFF has no such item.",
+    "“x” can't go after a.y",
+    "A has no such item.",
+  ]
+
+  // The item has a menu and an anchor all the same, so she mustn't read that it has none.
+  expect found.all(report => not report.is_harmless and report.outcome() is none)
+}
+
+test "an item whose only requests are mistaken is said to have no menu and no anchor" {
+  expect reports_on([command("a.x", "inside editor.flie, after editor.svae")])
+      .filter_map(report => report.outcome())
+    == ["So it waits in More Commands.", "No other anchor holds it in place."]
 }

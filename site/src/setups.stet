@@ -8,6 +8,8 @@ pub fn count(plugins: [Plugin]) -> Int { 1 << plugins.size }
 pub fn is_on(setup: Int, plugin_index: Int) -> Bool { ((setup >> plugin_index) & 1) == 1 }
 
 pub fn switched_on(setup: Int, plugins: [Plugin]) -> List<Plugin> {
+  claim every one in result { plugins.has(one) }
+
   var on = List<Plugin>()
   for index, one in plugins {
     if is_on(setup, index) { on.push(one) }

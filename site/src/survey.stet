@@ -36,14 +36,30 @@ pub fn try_setup(setup: Int, editor: Plugin, others: [Plugin], mine: Plugin) -> 
     }
   }
 
-  menus = layout.merge(editor, setups.switched_on(setup, others) + [mine])
+  on = setups.switched_on(setup, others) + [mine]
+  menus = layout.merge(editor, on)
   known = others + [editor, mine]
-  problems = findings.find_all(menus).filter(finding => {
-    finding.parties().any(party => owner_of(menus.items[party].id) == mine.id)
+  proof layout.items_have_sources(editor, on)
+  Trial { problems: problems_of(mine.id, menus, known), menus }
+}
+
+fn problems_of(author: Str, menus: Layout, known: [Plugin]) -> List<Finding> {
+  proved require every item in menus.items {
+    any one in known { one.items.has(item) }
+  }
+
+  claim every item in menus.items {
+    every request in item.place {
+      if owner_of(item.id) == author and catalog.can_never_work(request, known) {
+        not result.is_empty()
+      }
+    }
+  }
+
+  findings.find_all(menus).filter(finding => {
+    finding.parties().any(party => owner_of(menus.items[party].id) == author)
       and not finding.is_harmless(menus, known)
   })
-
-  Trial { menus, problems }
 }
 
 // Tries the next setup, and returns how many items it had, or none if every setup has been tried.

@@ -53,10 +53,10 @@ test "a request that's made twice fails in each setup once" {
     == ["in every setup"]
 }
 
-// Returns the counts that the samples' 64 setups have, if her only command asks for this.
-fn counts_with_samples(requests: Str) -> List<Int> {
+// Tries the samples' 64 setups, when her only command asks for this.
+fn with_samples(requests: Str) -> Survey {
   mine = plugin_of([command("me.a", requests)])
-  survey_of(Scene { editor: samples.editor, others: samples.others, mine }).counts
+  survey_of(Scene { editor: samples.editor, others: samples.others, mine })
 }
 
 test "a request about a later choice of menu is no problem while the item has an earlier one" {
@@ -67,7 +67,7 @@ test "a request about a later choice of menu is no problem while the item has an
     "inside markdown.menu, inside editor.tools, after editor.terminal, before git.menu",
     "inside markdown.menu, inside git.menu, inside editor.tools, after cloud.sync, after git.push, after editor.terminal",
   )
-  expect counts_with_samples(requests) == List.filled(64, 0)
+  expect with_samples(requests).counts == List.filled(64, 0)
 }
 
 test "a request about any other menu is a problem, and so is a contradiction" {
@@ -76,7 +76,7 @@ test "a request about any other menu is a problem, and so is a contradiction" {
     "inside editor.file, inside editor.tools, after git.changes",
     "inside editor.file, inside editor.tools, after editor.quit, before editor.save",
   )
-  expect counts_with_samples(requests) == List.filled(64, 1)
+  expect with_samples(requests).counts == List.filled(64, 1)
 }
 
 test "a request that names what its owner doesn't have is a problem in every setup" {
@@ -87,12 +87,13 @@ test "a request that names what its owner doesn't have is a problem in every set
     "inside git.push, inside editor.file",
     "inside editor.file, after me.gone, before editor.quit",
   )
-  expect counts_with_samples(requests) == List.filled(64, 1)
+  survey = with_samples(requests)
+  expect survey.counts == List.filled(64, 1) and survey.troubles.size == 1
 }
 
 test "an anchor that isn't loaded, or is only off, can still be spare" {
   anchor = each("vim.write", "git.revert")
-  expect counts_with_samples("inside editor.file, after {anchor}, before editor.quit")
+  expect with_samples("inside editor.file, after {anchor}, before editor.quit").counts
     == List.filled(64, 0)
 }
 

@@ -91,7 +91,10 @@ pub fn tangle(seed: u64) -> Scene { tangle_among(tangled_menus, seed) }
 
 // A nest is a tangle in which most choices of menu are other plugins' submenus.
 pub fn nest(seed: u64) -> Scene {
-  tangle_among(tangled_menus + ["a.menu", "zed.menu"].flat_map(id => List.filled(6, Text(id))), seed)
+  tangle_among(
+    tangled_menus + ["a.menu", "zed.menu"].flat_map(id => List.filled(6, Text(id))),
+    seed,
+  )
 }
 
 // Misspells about one anchor in six, whoever makes the request.
