@@ -1,5 +1,7 @@
-import test_tabs { css, role }
-import ./steps { copied_place, drag_above, headlines, menu, open_page, row }
+import test_tabs { BrowserTab, css, role, wait }
+import ./samples
+import ./steps { copied_place, drag_above, headlines, menu, open_page, row, store_work }
+import ./worlds { command, plugin_of }
 
 with test_tabs
 
@@ -34,6 +36,41 @@ test "the requests that are offered are the ones that are taken" {
     == "inside markdown.menu, inside editor.tools, after markdown.link, after editor.spelling"
   tab.click("Use these")
   expect copied_place(tab, "wordsmith.footnote") == offered
+}
+
+// Gives her the commands “a” and “b”, beside the samples, and picks the first.
+fn pick_a(a: Str, b: Str) -> BrowserTab {
+  tab = open_page()
+  store_work(tab, plugin_of([command("me.a", a), command("me.b", b)]), samples.others)
+  tab.click(row("me.a"))
+  tab
+}
+
+test "there's no offer that would give her a problem in a setup that has none" {
+  tab = pick_a(
+    "inside editor.edit, after format.document",
+    "inside editor.edit, after me.a, after lint.fix",
+  )
+
+  // Formatter is the second plugin by id.
+  expect tab.texts(css(".square"))
+    == List<Text>.filled_by(64, n => if n / 2 % 2 == 1 { "✓" } else { "1" })
+  wait(1s)
+  expect not tab.is_visible("Use these")
+}
+
+test "an offer shows every item that it changes, and one Undo restores them all" {
+  (a, b) = ("inside editor.view, after git.changes", "inside editor.view, after me.a")
+  tab = pick_a(a, b)
+  expect tab.texts(css(".advice h4")) == ["a", "b"]
+  shown = [1, 2].map(n => tab.texts(css(".advice li:nth-child({n}) code")).join(", "))
+  expect shown[0] != a and shown[1] != b
+
+  tab.click("Use these")
+  expect tab.texts(css(".score strong")) == ["64 of 64"]
+  expect [copied_place(tab, "me.a"), copied_place(tab, "me.b")] == shown
+  tab.click("Undo change")
+  expect copied_place(tab, "me.a") == a and copied_place(tab, "me.b") == b
 }
 
 test "a letter counts as taken even while the plugin that has it is off" {
