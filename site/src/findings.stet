@@ -147,7 +147,10 @@ fn is_for_later_menu(ask: Ask, menus: Layout, known: [Plugin]) -> Bool {
   for request in item.place {
     if request.relation != :inside or earlier.has(request.anchor) { continue }
     is_later = earlier.has(menus.items[home].id)
-    if is_later and catalog.can_be_in(request.anchor, ask.request.anchor, item.id, known) { return true }
+    if is_later and catalog.can_be_in(request.anchor, ask.request.anchor, item.id, known) {
+      return true
+    }
+
     earlier.push(request.anchor)
   }
 

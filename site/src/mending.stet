@@ -1,6 +1,7 @@
 // The controls with which the author changes one of her items without dragging it.
 import unicode
 import widgets/combobox { Combobox }
+import ./offers
 import ./parts { Dot }
 import ./plugin { Item, Relation, Request }
 import ./reports { owner_name, quoted }
@@ -13,11 +14,15 @@ pub view Advice(item: Item) {
     trouble.report.is_about(item.id) and trouble.report.request is not none
   })
 
-  if is_ever_refused and session.derived_in_place(item.id) is some(requests) {
+  if is_ever_refused and offers.of(item.id, session.scene) is some(offer) {
     <div class="advice">
       <p>"Its requests fail in some setups. A drop in this same spot would ask for:"</p>
-      for request in requests key request.text() { <code>{request.text()}</code> }
-      <button class="small primary" on.click={session.anchor_in_place(item.id)}>"Use these"</button>
+      for request in offer.changes().flat_map(one => one.place) key request.text() {
+        <code>{request.text()}</code>
+      }
+      <button class="small primary" on.click={session.take_offer(item.id, offer)}>
+        "Use these"
+      </button>
     </div>
   }
 }

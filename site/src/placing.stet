@@ -19,7 +19,7 @@ pub data Placed { mine: Plugin, is_exact: Bool }
 
 pub fn Scene.merged(self) -> Layout { layout.merge(@editor, @others + [@mine]) }
 
-pub fn Scene.known(self) -> List<Plugin> { [@editor, @mine] + @others + @off }
+pub fn Scene.loaded(self) -> List<Plugin> { @others + @off }
 
 // The author moved one row, so her others should stay where they are. Those that hang from it would
 // go along, so they're cut loose, and then fixed again.

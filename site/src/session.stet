@@ -4,6 +4,7 @@ import extra/sortable
 import widgets/toasts
 import ./authoring
 import ./document
+import ./offers { Offer }
 import ./placing { Drop, Refusal, Scene }
 import ./plugin { Item, Kind, Plugin, Request, owner_of }
 import ./reports
@@ -31,7 +32,7 @@ pub live loaded = document.work.others
 pub live by_id = @loaded.sorted_by(one => one.id)
 pub live known = [samples.editor, @mine] + @by_id
 
-live scene = document.work.scene(samples.editor, @off)
+pub live scene = document.work.scene(samples.editor, @off)
 pub live menus = @scene.merged()
 pub live selected_index = if @selected is some(id) { @menus.find(id) } else { none }
 
@@ -93,22 +94,22 @@ pub fn drop(dropped: Drop) {
     return toasts.show(excuse(refusal), kind: :warning)
   }
 
-  document.set_mine(placed.mine)
-  select(dropped.id)
-  for reminder in standing.reminders(dropped.id, @scene) { toasts.show(reminder, duration: 10s) }
+  keep_placement(dropped.id, placed.mine)
   if not placed.is_exact {
     toasts.show("Other requests depend on that item, so the menus differ from your drop.")
   }
 }
 
-// Returns what a drop in an item's own place would derive, unless that's what it has already.
-pub fn derived_in_place(id: Str) -> List<Request>? {
-  placed = placing.place(@scene, try placing.drop_in_place(id, @menus)) catch _ { return none }
-  if not placed.is_exact or placed.mine == @mine { return none }
-  placed.mine.items.first_where(item => item.id == id)?.place
+pub fn take_offer(id: Str, offer: Offer) {
+  if offer.scene != @scene { panic("an offer is withdrawn as soon as anything changes") }
+  keep_placement(id, offer.mine)
 }
 
-pub fn anchor_in_place(id: Str) { drop(placing.drop_in_place(id, @menus) else return) }
+fn keep_placement(id: Str, changed: Plugin) {
+  document.set_mine(changed)
+  select(id)
+  for reminder in standing.reminders(id, @scene) { toasts.show(reminder, duration: 10s) }
+}
 
 pub fn add_item(label: Str, kind: Kind) {
   item = authoring.new_item(label, kind, @mine)

@@ -22,7 +22,7 @@ pub fn requests_of(id: Str, scene: Scene, shown: Layout) -> (List<Request>, List
     }
   }
 
-  known = scene.known()
+  known = scene.loaded() + [scene.editor, scene.mine]
   beside = scene.place_of(id).filter(request => {
     request.relation != :inside and inside.any(kept => {
       owner_of(kept.anchor) == owner_of(request.anchor)
