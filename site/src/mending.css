@@ -9,6 +9,9 @@
 }
 
 .advice p { margin: 0 }
+.advice ul { display: grid; gap: 0.5rem; margin: 0.25rem 0; padding: 0; list-style: none }
+.advice li { display: grid; justify-items: start; gap: 0.25rem; margin: 0 }
+.advice h4 { margin: 0; font-size: inherit; overflow-wrap: anywhere }
 .advice code { padding: 0; border: 0; background: none; font-size: inherit }
 .advice button { margin-top: 0.25rem }
 

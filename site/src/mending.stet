@@ -17,9 +17,15 @@ pub view Advice(item: Item) {
   if is_ever_refused and offers.of(item.id, session.scene) is some(offer) {
     <div class="advice">
       <p>"Its requests fail in some setups. A drop in this same spot would ask for:"</p>
-      for request in offer.changes().flat_map(one => one.place) key request.text() {
-        <code>{request.text()}</code>
-      }
+      <ul>
+        for changed in offer.changes() key changed.id {
+          <li>
+            <h4>{changed.label}</h4>
+            for position, request in changed.place key position { <code>{request.text()}</code> }
+            if changed.place.is_empty() { <p>"No requests."</p> }
+          </li>
+        }
+      </ul>
       <button class="small primary" on.click={session.take_offer(item.id, offer)}>
         "Use these"
       </button>

@@ -5,7 +5,7 @@ import ./setups
 import ./survey
 
 // `mine` is her plugin as it would be if she took the offer.
-pub type Offer { pub readonly scene: Scene, pub readonly mine: Plugin, id: Text }
+pub type Offer { pub readonly scene: Scene, pub readonly mine: Plugin }
   // It adds to no setup's count of problems.
   claim every setup in 0..setups.count(@scene.loaded()) { is_no_worse(@mine, setup, @scene) }
 
@@ -21,7 +21,7 @@ pub fn of(id: Str, scene: Scene) -> Offer? {
   }
 
   if not placed.is_exact or placed.mine == scene.mine { return none }
-  Offer { scene, mine: placed.mine, id }
+  Offer { scene, mine: placed.mine }
 }
 
 // Returns the items that she's shown, with their new requests.
@@ -31,5 +31,5 @@ pub fn Offer.changes(self) -> List<Item> {
     result.has(item) == (@mine.items.has(item) and not @scene.mine.items.has(item))
   }
 
-  @mine.items.filter(item => item.id == @id)
+  @mine.items.filter(item => not @scene.mine.items.has(item))
 }
