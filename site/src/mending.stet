@@ -1,7 +1,7 @@
 // The controls with which the author changes one of her items without dragging it.
 import unicode
 import widgets/combobox { Combobox }
-import ./offers
+import ./offers { Offer }
 import ./parts { Dot }
 import ./plugin { Item, Relation, Request }
 import ./reports { owner_name, quoted }
@@ -10,11 +10,38 @@ import ./surveyor
 
 // Dropping a row where it already is changes nothing, so this offers what such a drop would derive.
 pub view Advice(item: Item) {
-  is_ever_refused = surveyor.surveyed.troubles.any(trouble => {
+  var found: Offer? = none
+
+  live is_wanted = not surveyor.is_busy and surveyor.surveyed.troubles.any(trouble => {
     trouble.report.is_about(item.id) and trouble.report.request is not none
   })
 
-  if is_ever_refused and offers.of(item.id, session.scene) is some(offer) {
+  // Like the survey, this can take seconds, so it stops now and then.
+  task look_for_offer {
+    restart on session.scene, @is_wanted
+
+    @found = none
+    if not @is_wanted { return }
+    var proposal = offers.propose(item.id, session.scene) else return
+    var items = 0
+    loop {
+      match proposal.try_next() {
+        :passed(count) => items += count
+        :harmful => return
+        :ready(offer) => {
+          @found = offer
+          return
+        }
+      }
+
+      if items > surveyor.items_between_frames {
+        items = 0
+        _ = await Window.next_frame()
+      }
+    }
+  }
+
+  if @found is some(offer) {
     <div class="advice">
       <p>"Its requests fail in some setups. A drop in this same spot would ask for:"</p>
       <ul>

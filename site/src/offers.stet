@@ -1,4 +1,4 @@
-// "Use these" offers what a drop in an item's own place would derive.
+// "Use these" offers what a drop in an item's own place would derive, if that does no harm.
 import ./placing { Scene }
 import ./plugin { Item, Plugin }
 import ./setups
@@ -14,14 +14,37 @@ spec fn is_no_worse(mine: Plugin, setup: Int, scene: Scene) -> Bool {
     <= survey.try_setup(setup, scene.editor, scene.loaded(), scene.mine).problems.size
 }
 
+// A proposal becomes an offer once it has passed in every setup.
+pub type Proposal { scene: Scene, mine: Plugin, passed: Int = 0 }
+  claim every setup in 0..@passed { is_no_worse(@mine, setup, @scene) }
+
+pub type Step =
+  | passed(items: Int)  // The setup had this many items.
+  | harmful
+  | ready(Offer)
+
 // There's none if the drop would move a row, or change nothing.
-pub fn of(id: Str, scene: Scene) -> Offer? {
-  placed = placing.place(scene, try placing.drop_in_place(id, scene.merged())) catch _ {
-    return none
+pub fn propose(id: Str, scene: Scene) -> Proposal? {
+  drop = try placing.drop_in_place(id, scene.merged())
+  placed = placing.place(scene, drop) catch _ { return none }
+  if not placed.is_exact or placed.mine == scene.mine { return none }
+  Proposal { scene, mine: placed.mine }
+}
+
+// Tries one setup, so that the page can answer her between them.
+pub fn Proposal.try_next(edit self) -> Step {
+  claim if result == :harmful { not is_no_worse(@mine, @passed, @scene) }
+
+  loaded = @scene.loaded()
+  if @passed == setups.count(loaded) { return :ready(Offer { scene: @scene, mine: @mine }) }
+  trial = survey.try_setup(@passed, @scene.editor, loaded, @mine)
+  if not trial.problems.is_empty() {
+    now = survey.try_setup(@passed, @scene.editor, loaded, @scene.mine)
+    if trial.problems.size > now.problems.size { return :harmful }
   }
 
-  if not placed.is_exact or placed.mine == scene.mine { return none }
-  Offer { scene, mine: placed.mine }
+  @passed += 1
+  :passed(trial.menus.items.size)
 }
 
 // Returns the items that she's shown, with their new requests.

@@ -8,10 +8,21 @@ fn counts(all_on: Scene) -> List<Int> {
   surveyed.counts
 }
 
+fn offer_for(id: Str, scene: Scene) -> Offer? {
+  var proposal = try propose(id, scene)
+  loop {
+    match proposal.try_next() {
+      :passed(_) => continue
+      :harmful => return none
+      :ready(offer) => return offer
+    }
+  }
+}
+
 test "an offer changes just the requests that it shows, and moves no row" (seed: u64) {
   scene = each(crowd(seed), switched_off(["a"], nest(seed)))
   for item in scene.mine.items {
-    offer = of(item.id, scene) else continue
+    offer = offer_for(item.id, scene) else continue
     var expected = copy scene.mine
     for shown in offer.changes() {
       edit changed = expected.items.first_where(one => one.id == shown.id) else panic("it's hers")
@@ -24,15 +35,17 @@ test "an offer changes just the requests that it shows, and moves no row" (seed:
   }
 }
 
-test "an offer adds to no square's count, whichever plugins are off" (seed: u64) {
+test "an offer is made just when it adds to no square's count, whichever plugins are off" (
+  seed: u64,
+) {
   all_on = each(crowd(seed), nest(seed))
   now = counts(all_on)
   for scene in [all_on, switched_off(["a"], all_on)] {
     for item in scene.mine.items {
-      offer = of(item.id, scene) else continue
-      for setup, count in counts(Scene { ..all_on, mine: offer.mine }) {
-        expect count <= now[setup]
-      }
+      proposal = propose(item.id, scene) else continue
+      then = counts(Scene { ..all_on, mine: proposal.mine })
+      is_harmless = not List.filled_by(now.size, setup => then[setup] > now[setup]).has(true)
+      expect offer_for(item.id, scene)?.mine == if is_harmless { some(proposal.mine) } else { none }
     }
   }
 }

@@ -5,7 +5,7 @@ import ./session
 import ./survey { Survey }
 
 // This is enough for the samples to be surveyed without a stop.
-const items_between_frames = 4000
+pub const items_between_frames = 4000
 
 var latest = Survey {}
 var latest_ids: List<Text> = []

@@ -1,4 +1,4 @@
-import test_tabs { becomes_true, css }
+import test_tabs { becomes_true, css, role }
 import ./plugin { Plugin }
 import ./steps { open_page, row, store_work }
 import ./worlds { command, plugin_of }
@@ -44,4 +44,21 @@ test "nothing is promised of every setup on the strength of an old survey" {
   expect not tab.is_visible(free) and not tab.is_visible("S, free")
   expect tab.texts(css(".when")) == ["Trying every setup…"]
   expect becomes_true(5s, () => tab.is_visible("S is taken by “Save”, from Quill."))
+}
+
+test "there's no offer until every setup is tried, and none outlasts a change" {
+  set_time_limit(180s)
+  mine = plugin_of([command("me.x", "inside editor.tools, after p0.c0")])
+  tab = open_page()
+  store_work(tab, mine, large_plugins())
+  expect becomes_true(5s, () => tab.count(css(".square")) == 256)
+
+  tab.click(row("me.x"))
+  expect not tab.is_visible("Use these")
+  tab.click(role(:switch, "P7"))
+  expect tab.count(row("p7.c0")) == 0 and not tab.is_visible("Use these")
+  expect becomes_true(5s, () => tab.is_visible("Use these"))
+
+  tab.click(role(:switch, "P7"))
+  expect not tab.is_visible("Use these")
 }
