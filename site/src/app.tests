@@ -1,4 +1,4 @@
-import test_tabs { becomes_true, css, role, wait }
+import test_tabs { css, role, wait }
 import ./steps { copied_place, drag_above, hold_above, menu, open_page, row }
 
 with test_tabs
@@ -101,7 +101,6 @@ test "a command that's given a second home keeps its first" {
   tab.click(role(:switch, "Markdown"))
   expect menu(tab, "Tools › Markdown") == "Insert Table, Insert Link…, Add Footnote"
 
-  expect becomes_true(15s, () => not tab.has_text(css(".toasts"), "Markdown"))
   drag_above(tab, "wordsmith.footnote", "editor.terminal")
   expect not tab.has_text(css(".toasts"), "Markdown")
   expect copied_place(tab, "wordsmith.footnote") == "inside editor.tools, before editor.terminal"

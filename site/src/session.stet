@@ -108,7 +108,20 @@ pub fn take_offer(id: Str, offer: Offer) {
 fn keep_placement(id: Str, changed: Plugin) {
   document.set_mine(changed)
   select(id)
-  for reminder in standing.reminders(id, @scene) { toasts.show(reminder, duration: 10s) }
+  @last_placed = (id, changed)
+}
+
+// The item that she last placed, and her plugin as that left it.
+var last_placed: (Text, Plugin)? = none
+
+// Her next change may make the reminder untrue. A toast with a button goes when its task is stopped.
+task remind {
+  restart on @last_placed, @mine
+
+  (id, placed) = @last_placed else return
+  if placed != @mine { return }
+  reminders = standing.reminders(id, @scene)
+  if not reminders.is_empty() { _ = await toasts.show_with_button(reminders.join(" "), "OK") }
 }
 
 pub fn add_item(label: Str, kind: Kind) {
