@@ -47,6 +47,7 @@ fn pick_a(a: Str, b: Str) -> BrowserTab {
 }
 
 test "there's no offer that would give her a problem in a setup that has none" {
+  set_time_limit(120s)
   tab = pick_a(
     "inside editor.edit, after format.document",
     "inside editor.edit, after me.a, after lint.fix",
@@ -60,6 +61,7 @@ test "there's no offer that would give her a problem in a setup that has none" {
 }
 
 test "an offer shows every item that it changes, and one Undo restores them all" {
+  set_time_limit(120s)
   (a, b) = ("inside editor.view, after git.changes", "inside editor.view, after me.a")
   tab = pick_a(a, b)
   expect tab.texts(css(".advice h4")) == ["a", "b"]

@@ -114,7 +114,8 @@ fn keep_placement(id: Str, changed: Plugin) {
 // The item that she last placed, and her plugin as that left it.
 var last_placed: (Text, Plugin)? = none
 
-// Her next change may make the reminder untrue. A toast with a button goes when its task is stopped.
+// Her next change may make the reminder untrue. A toast with a button goes when its task is
+// stopped.
 task remind {
   restart on @last_placed, @mine
 
