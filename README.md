@@ -12,29 +12,6 @@ is made up, and so are its plugins and its manifest format.
 It's written in Stet and has no server. Stet's pages are experimental, and this one has been tried
 only in Chromium.
 
-## Questions for the owner
-
-The brief doesn't settle these. Each says what the page does today, and then the alternative.
-
-1. **Should a drop keep requests for plugins that are off?** It replaces all of the item's requests. So
-   if you drag Add Footnote while Markdown is off, it no longer asks for Markdown's submenu, and only
-   Undo brings that back. It could keep such requests, but then the item wouldn't be where you dropped
-   it once the plugin is on.
-2. **Should an item that wanders count as a problem?** The grid counts refusals and clashes. It's green
-   even if your item lands somewhere else in some setups, or is in a submenu that waits in More Commands.
-   Only the item's own panel lists where it lands. The grid could count those too.
-3. **Should "Use these" be offered only when it helps?** It offers what a drop in the same spot would
-   ask for, and like any drop may rewrite your other items' requests, which it doesn't show. In generated
-   plugins, about 1 offer in 60 added problems. It could try every setup first, which is slow if plugins
-   are large.
-4. **Should More Commands hold its order?** Dragging or deleting an item there can reorder those that
-   named it, and you're warned. Holding them would add requests that are of no use in a real menu.
-5. **Should a request that's made twice count once?** It's listed and counted twice. Repeats could be
-   dropped as a manifest is read, but then it wouldn't come back as it was written.
-6. **Should more be kept, or said, across a reload?** The switches, the undo history and text in an open
-   dialog are lost. Saved work that can't be read, which the page itself never writes, gives way to the
-   samples with no message, and is kept in the browser's storage as `workspace.unread`.
-
 ## Using it
 
 You start as the author of Wordsmith, which has a problem in all 64 setups. Try to turn the grid green.
@@ -58,11 +35,29 @@ You start as the author of Wordsmith, which has a problem in all 64 setups. Try 
   along. Where either could give way, it's the item that asked.
 - The editor is heard first, and then the plugins by id. A request that contradicts earlier ones is refused.
 - A request that can't apply is *spare* if another of the item's requests does its job. It's still
-  listed, but isn't counted as a problem. A contradiction always counts, for everyone in its loop.
-- A drop replaces all of that item's requests, going by the plugins that are on. It names the editor's
+  listed, but isn't counted as a problem. So is an `after` or `before` about a row in one of the item's
+  later choices of menu, while it has an earlier one. That's any row that the loaded manifests can put
+  there, whichever plugins are on. A contradiction always counts, for everyone in its loop.
+- A request is never spare if its anchor's id belongs to the editor or to a loaded plugin, yours or not,
+  on or off, that has no such item. Nor is one to be inside an item that isn't a menu. It's a problem in
+  every setup that has the asker. **An anchor of a plugin that isn't loaded can't be checked,** so it's
+  spare if another request does its job, even if it's misspelled, or the typo is in the plugin's id.
+- A request that's made twice is listed and counted twice.
+- The grid counts refusals, clashes and items that ask for no menu. It doesn't count an item that lands
+  in different places in different setups, or whose submenu waits in More Commands. The item's own panel
+  lists where it lands.
+- A drop replaces that item's requests, going by the plugins that are on. It names the editor's
   items where it can, or yours if no other plugin can move them. It names another plugin's only to get
   between crowded rows or inside that plugin's submenu. There it also asks for the submenu's own place,
   for when the plugin is off.
+- A drop keeps the item's requests for submenus of loaded plugins that are off, if they came ahead of the
+  menu that it was dragged from, and from More Commands it keeps them all. It also keeps a later one if a
+  loop puts the item there when that plugin is on. They stay in order, ahead of the new ones, and so do its
+  `after` and `before` requests that name that plugin's rows in that submenu. The page says where the item
+  still goes. To take it out of there, switch the plugin on and drag it.
+- "Use these" shows the new requests of every item that it would change. It's offered only once every
+  setup has been tried, and none would have more problems for you. That takes a few seconds with large
+  plugins, and the page answers meanwhile.
 - Your other items stay put when you drag or delete their anchor, so their requests about rows of their
   own menu may be rewritten. They also lose any request to be beside that item, and any for a menu that
   only a loop through it had blocked. What was in a deleted submenu goes to its next choice of menu, where
@@ -70,7 +65,11 @@ You start as the author of Wordsmith, which has a problem in all 64 setups. Try 
 - If a drop moves any other row, the page says that the menus differ from your drop. That goes for rows
   in More Commands too. It can happen when another plugin's item follows yours, or your old requests had
   pushed it aside. A deletion warns likewise, of any row that wasn't inside the deleted item.
+- More Commands doesn't hold its order. Dragging or deleting an item there can reorder those that named it.
 - A divider's letter is ignored.
+- A reload keeps the plugins and their load order, but not the switches, the undo history or text in an
+  open dialog. Saved work that can't be read, which the page itself never writes, gives way to the samples
+  with no message, and is kept in the browser's storage as `workspace.unread`.
 - If another tab changes a plugin while its manifest is open, Load warns once before it replaces that.
 - While large plugins are being tried again, the grid is dimmed, and nothing is promised of every setup.
 - Up to eight other plugins can be loaded, since each doubles the setups.
@@ -94,15 +93,18 @@ input slips past them that way. Running out of memory or time isn't covered.
 | A contradiction comes with its cause. | The causes in its report are true of the menus and close a loop with it, and no outline could meet such a loop. They have every plugin's request in that loop, and a line for the editor stands for a run of its own requests. | obstacles, reports, ordering |
 | So does "different menus". | Its causes are the granted requests that chose each item's menu, or say truly that the item has none. | obstacles, reports |
 | Clashing letters are found. | In any one setup, every two commands or submenus with one letter in one menu are in a clash, and each clash is of such items. Each has a report that lists its items and isn't spare. | findings, reports |
+| A misspelled anchor never passes. | If a request names the editor or a loaded plugin, and no such item is loaded, or no such menu for `inside`, no report calls it spare. If it's yours, every setup's count is above zero. | catalog, findings, reports, survey |
+| "Use these" does no harm. | With an offer taken, no setup has more problems for you than it has now, counted as the grid counts them. The items that it lists are just those of the new plugin that aren't in your present one. | offers, survey |
 
 The proofs stop at these points:
 
 - **At the words.** A report is proved to name the right item and request, and to have a sentence for
-  each cause. What its sentences say, and whether it counts as spare, are tested.
+  each cause. What its sentences say, and which other requests count as spare, are tested.
 - **At the views.** They get the columns, rows and reports that are proved, but what they draw is tested.
 - **At "somewhere below".** The proofs allow any order that meets the granted requests. How near an item
   is to its anchor is only tested.
-- **At one setup.** Nothing is proved of the survey, which gathers all of them.
+- **At one setup's count.** The survey is proved to record each setup's count in turn. The rest of what
+  it gathers is tested, and so is that the setups' numbers cover every mix of plugins.
 - **At the three menus that the columns need.** With fewer in the bar, the board would panic. Quill has
   four, and no manifest can change that.
 
@@ -119,18 +121,26 @@ The proofs stop at these points:
 
 A *tangle* is a generated set of plugins, in which yours has submenus, letters and requests, the others
 name your items, and a request may be made twice. It has 11 items and three other plugins. A *crowd* is
-like that, with seven commands that are all in one menu.
+like that, with seven commands that are all in one menu. In a *nest*, most choices of menu are other
+plugins' submenus.
 
 - **Deriving requests.** Every sample command is dropped in every gap, and series of drags are made in
   tangles. The warning has to come just when the menus differ from a plain move of one row. Unless other
   plugins' rows depend on yours, a drag has to land and move nothing else in the menus. Deleting and its
   warning are tried in tangles too, and so is that a drag keeps the requests that it has no use for.
+- **Dragging while a plugin is off.** In nests, an item has to be back in that plugin's submenu after any
+  series of drags, with a reminder, and its new `after` and `before` requests may be no problem there
+  unless they're contradicted. Just which requests are kept has examples.
+- **Offers.** In crowds and nests, one is made just when the drop would add to no square's count. It has to
+  change only the requests that it lists, and move no row. That the page shows that list, takes it in one
+  step of Undo, and offers nothing while it's still trying, has examples.
 - **Which anchors are preferred.** In crowds, each of your commands is dropped in every gap. Where the
   editor's row above or below would do, no other plugin's item may be named, and unless other plugins
   name yours, it has to land among the same rows of the editor in every setup. The rest has examples.
 - **The survey.** In tangles, the grid's counts, the clashes in each setup and "free in every setup" are
-  compared with a plain count, which also checks what's spare. Each problem and landing has to be listed
-  with just the setups that show it. "Happens whenever…" is read back for every set of three plugins' setups.
+  compared with a plain count, which also checks what's spare, in nests and with typos too. Each problem
+  and landing has to be listed with just the setups that show it. "Happens whenever…" is read back for
+  every set of three plugins' setups.
 - **The wording.** In tangles, each cause is read back from its words and checked against the manifests
   and the menus. The other sentences have examples.
 - **What's drawn.** The board's rows and the grid's counts are read back from the page for some fixed
@@ -144,11 +154,11 @@ like that, with seven commands that are all in one menu.
 
 ## The code
 
-It's all in site/src. The rules have no vars or views: `plugin` and `manifest` describe plugins;
-`ordering`, `rulings`, `seating`, `settling` and `layout` merge them; `columns` arranges the board;
-`anchors`, `placing` and `authoring` change the author's; and `findings`, `obstacles`, `reports`,
-`setups` and `survey` say what went wrong. The state is in `document`, `session` and `surveyor`, and the
-views start at `app`.
+It's all in site/src. The rules have no vars or views: `plugin`, `manifest` and `catalog` describe
+plugins; `ordering`, `rulings`, `seating`, `settling` and `layout` merge them; `columns` arranges the
+board; `anchors`, `placing`, `standing`, `offers` and `authoring` change the author's; and `findings`,
+`obstacles`, `reports`, `setups` and `survey` say what went wrong. The state is in `document`, `session`
+and `surveyor`, and the views start at `app`.
 
 The page uses Stet's look, sortable, code_view, undo, tabs, dialog, toasts, tooltips, shortcuts,
 combobox and icons. It leaves these parts:
