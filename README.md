@@ -43,8 +43,8 @@ You start as the author of Wordsmith, which has a problem in all 64 setups. Try 
   every setup that has the asker. **An anchor of a plugin that isn't loaded can't be checked,** so it's
   spare if another request does its job, even if it's misspelled, or the typo is in the plugin's id.
 - A request that's made twice is listed and counted twice.
-- The grid counts refusals, clashes and items that ask for no menu. It doesn't count an item that lands
-  in different places in different setups, or whose submenu waits in More Commands. The item's own panel
+- The grid counts refusals, clashes, swaps and items that ask for no menu. It doesn't count an item that
+  lands in different places without a swap, or whose submenu waits in More Commands. The item's own panel
   lists where it lands.
 - A drop replaces that item's requests, going by the plugins that are on. It names the editor's
   items where it can, or yours if no other plugin can move them. It names another plugin's only to get
@@ -73,6 +73,25 @@ You start as the author of Wordsmith, which has a problem in all 64 setups. Try 
 - If another tab changes a plugin while its manifest is open, Load warns once before it replaces that.
 - While large plugins are being tried again, the grid is dimmed, and nothing is promised of every setup.
 - Up to eight other plugins can be loaded, since each doubles the setups.
+
+## Your own items' order
+
+- Two of your items that share a menu have a *meant order* there. It's the one in the setup with the most
+  plugins on that has both in that menu, or the last in the grid of several such. A setup that has them
+  the other way round has a *swap*, which is one problem for each pair, and is never spare. Each menu is
+  judged apart. More Commands has no swaps, and nor do other plugins' items.
+- A pair has one card for each menu, which is also in both items' panels. Their rows are marked in a
+  setup that has the swap.
+- A drop keeps the item in order with your others in that menu, in every setup. For that it names only
+  your own items, and none that the editor's rows always keep apart from it. Items that you drop in
+  another plugin's submenu keep that order where they fall back to.
+- When you drag or delete an item, those left behind keep their order in every setup. One that loses its
+  only anchor that's always there gets another.
+- A drag with a plugin off keeps the order of your items in its submenu. If the drop needs the opposite
+  order, and no requests give both, the drop wins and you're told.
+- **A drop can't always prevent a swap.** Other plugins' requests, ones that you wrote, or drops made with
+  plugins off may rule that out. It lands all the same, and the swap is reported.
+- "Use these" is also offered on either item of a swap, and makes the order on screen hold in every setup.
 
 ## The rules, and how they're checked
 
