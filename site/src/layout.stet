@@ -10,7 +10,7 @@ pub type Layout {
   pub readonly homes: List<Home>,
   pub readonly rulings: List<Ruling>,
   depths: List<Size>,
-  ranks: List<Size>,
+  pub readonly ranks: List<Size>,
 }
   // Every item has one home, which can be reached from the bar or the fallback group. If that's a
   // menu, the item asked for it.

@@ -18,15 +18,15 @@ pub view Advice(item: Item) {
 
   // Like the survey, this can take seconds, so it stops now and then.
   task look_for_offer {
-    restart on session.scene, @is_wanted
+    restart on session.scene, surveyor.surveyed.tally, @is_wanted
 
     @found = none
     if not @is_wanted { return }
-    var proposal = offers.propose(item.id, session.scene) else return
+    var proposal = offers.propose(item.id, session.scene, surveyor.surveyed.tally) else return
     var items = 0
     loop {
       match proposal.try_next() {
-        :passed(count) => items += count
+        :working(count) => items += count
         :harmful => return
         :ready(offer) => {
           @found = offer

@@ -1,18 +1,12 @@
-import ./survey { Survey }
-import ./worlds { crowd, nest, outline, switched_off }
+import ./worlds { crowd, nest, outline, survey_of, switched_off }
 
-fn counts(all_on: Scene) -> List<Int> {
-  var surveyed = Survey {}
-  while surveyed.try_next(all_on.editor, all_on.others, all_on.mine) is not none {}
-
-  surveyed.counts
-}
+fn counts(all_on: Scene) -> List<Int> { survey_of(all_on).tally.counts }
 
 fn offer_for(id: Str, scene: Scene) -> Offer? {
-  var proposal = try propose(id, scene)
+  var proposal = try propose(id, scene, survey_of(scene).tally)
   loop {
     match proposal.try_next() {
-      :passed(_) => continue
+      :working(_) => continue
       :harmful => return none
       :ready(offer) => return offer
     }
@@ -30,8 +24,8 @@ test "an offer changes just the requests that it shows, and moves no row" (seed:
       changed.place = shown.place
     }
 
-    expect offer.mine == expected and expected != scene.mine
-    expect outline(Scene { ..scene, mine: offer.mine }.merged()) == outline(scene.merged())
+    expect offer.mine() == expected and expected != scene.mine
+    expect outline(Scene { ..scene, mine: offer.mine() }.merged()) == outline(scene.merged())
   }
 }
 
@@ -42,10 +36,10 @@ test "an offer is made just when it adds to no square's count, whichever plugins
   now = counts(all_on)
   for scene in [all_on, switched_off(["a"], all_on)] {
     for item in scene.mine.items {
-      proposal = propose(item.id, scene) else continue
-      then = counts(Scene { ..all_on, mine: proposal.mine })
+      proposed = propose(item.id, scene, survey_of(scene).tally)?.then.mine else continue
+      then = counts(Scene { ..all_on, mine: proposed })
       is_harmless = not List.filled_by(now.size, setup => then[setup] > now[setup]).has(true)
-      expect offer_for(item.id, scene)?.mine == if is_harmless { some(proposal.mine) } else { none }
+      expect offer_for(item.id, scene)?.mine() == if is_harmless { some(proposed) } else { none }
     }
   }
 }

@@ -5,7 +5,7 @@ import ./standing
 import ./survey
 import ./worlds {
   Outline, Wishes, command, editor, generated, in_menus, leaves_others_alone, menu, outline, pick,
-  menu_with, nest, plugins_of, scene_of, switched_off, tangle, unnamed,
+  menu_with, nest, plugins_of, scene_of, survey_of, switched_off, tangle, unnamed,
 }
 
 // Drops me.x, and returns the requests of each of the author's items.
@@ -331,10 +331,7 @@ test "a drop that the editor's rows could hold lands among the same ones in ever
   for drop in start.mine.items.flat_map(item => drops_in_file(item.id, start)) {
     scene = Scene { ..start, mine: place(start, drop).mine }
     if not needs_only_the_editor(drop, start, scene) { continue }
-    var surveyed = survey.Survey {}
-    while surveyed.try_next(scene.editor, scene.others, scene.mine) is not none {}
-
-    expect surveyed.fates[drop.id].landings.size == 1
+    expect survey_of(scene).fates[drop.id].landings.size == 1
   }
 }
 
@@ -396,10 +393,7 @@ test "a drop's requests for a place are no problem while the item is in a submen
   for item in start.mine.items {
     scene = switched_off(["a"], start)
     mine = place(scene, any_drop_of(item.id, edit generator, scene)).mine
-    var surveyed = survey.Survey {}
-    while surveyed.try_next(start.editor, start.others, mine) is not none {}
-
-    for trouble in surveyed.troubles {
+    for trouble in survey_of(Scene { ..start, mine }).troubles {
       request = trouble.report.request else continue
       if not trouble.report.is_about(item.id) or trouble.report.topic == :contradiction { continue }
       if request.relation == :inside or request.anchor.starts_with("a.") { continue }

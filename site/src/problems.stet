@@ -4,6 +4,7 @@ import ./parts { Dot }
 import ./reports { Report, Topic }
 import ./session
 import ./setups
+import ./survey { Trouble }
 import ./surveyor
 
 pub view Problems() {
@@ -13,22 +14,27 @@ pub view Problems() {
 
   <section aria-label="Yours, in this setup">
     <h2>"Yours, in this setup"</h2>
-    if session.my_problems.is_empty() {
+    if session.my_problems.is_empty() and surveyor.swaps_here.is_empty() {
       <p class="all-clear">
         <Icon name={icons.circle_check}/>
-        if @lurking.is_empty() and not surveyor.is_busy {
+        if surveyor.is_busy {
+          "None here so far."
+        } else if @lurking.is_empty() {
           "None here, or in any other setup."
         } else {
           "None here."
         }
       </p>
     }
-    for position, report in session.my_problems key position { <Card report={report}/> }
+    for position, report in session.my_problems key position {
+      <Card report={report} chosen={setups_with(report)}/>
+    }
+    <Cards troubles={surveyor.swaps_here}/>
   </section>
   if not @lurking.is_empty() {
     <section aria-label="Yours, in other setups">
       <h2>"Yours, in other setups"</h2>
-      for position, trouble in @lurking key position { <Card report={trouble.report}/> }
+      <Cards troubles={@lurking}/>
     </section>
   }
   if not @theirs.is_empty() {
@@ -49,7 +55,18 @@ pub view Problems() {
   }
 }
 
-view Card(report: Report) {
+fn setups_with(report: Report) -> List<Int> {
+  surveyor.surveyed.troubles.first_where(one => one.report == report)?.setups else []
+}
+
+view Cards(troubles: [Trouble]) {
+  for position, trouble in troubles key position {
+    <Card report={trouble.report} chosen={trouble.setups}/>
+  }
+}
+
+// `chosen` has the setups that it happens in, if it's one of hers.
+view Card(report: Report, chosen: [Int] = []) {
   subject = report.parties.first_where(id => session.is_mine(id)) else report.parties[0]
 
   <article class="report" class.harmless={report.is_harmless}>
@@ -59,9 +76,7 @@ view Card(report: Report) {
     <div>
       <h3><button class="plain" on.click={session.select(subject)}>{report.headline}</button></h3>
       <Explanation report={report}/>
-      if surveyor.surveyed.troubles.first_where(one => one.report == report) is some(trouble) {
-        <When chosen={trouble.setups} subject={report.headline}/>
-      }
+      if not chosen.is_empty() { <When chosen={chosen} subject={report.headline}/> }
     </div>
   </article>
 }
@@ -101,5 +116,6 @@ pub view TopicIcon(topic: Topic) {
     :missing_anchor => <Icon name={icons.unlink}/>
     :wrong_menu => <Icon name={icons.split}/>
     :letter_clash => <Icon name={icons.keyboard}/>
+    :swap => <Icon name={icons.arrow_up_down}/>
   }
 }

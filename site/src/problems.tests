@@ -29,8 +29,11 @@ test "her problems are listed apart from other plugins', and their rows are flag
 test "switching plugins off ends some problems and starts others" {
   tab = open_page()
   for name in ["Git", "Linter", "Snippets"] { tab.click(role(:switch, name)) }
-  expect headlines(tab, "Yours, in this setup")
-    == ["“Word Count” doesn't ask for a menu", "“Swap Synonym” can't go after snippets.insert"]
+  expect headlines(tab, "Yours, in this setup") == [
+    "“Word Count” doesn't ask for a menu",
+    "“Swap Synonym” can't go after snippets.insert",
+    "“Swap Synonym” and “Curl Quotes” change places in Edit",
+  ]
   expect tab.is_visible("That's “Insert Snippet…”, and Snippets is off.")
   expect headlines(tab, "Spare requests") == [
     "“Save to Cloud” can't go before git.revert",

@@ -5,6 +5,7 @@ import ./layout { Layout }
 import ./obstacles { Obstacle }
 import ./plugin { Item, Plugin, Request, owner_of }
 import ./rulings { Home, Ruling }
+import ./swaps { Pair }
 
 pub const fallback_name = "More Commands"
 
@@ -14,6 +15,7 @@ pub table Topic  | title: Str {
   missing_anchor | "Missing anchor"
   wrong_menu     | "Different menus"
   letter_clash   | "Letter clash"
+  swap           | "Swap"
 }
 
 // One of the requests that stands in the way, and the id of the plugin that made it.
@@ -36,9 +38,9 @@ pub fn Report.involves(self, plugin_id: Str) -> Bool {
   @parties.any(id => owner_of(id) == plugin_id)
 }
 
-// A clash is about all of its parties, but a contradiction only about the one that lost.
+// A clash or a swap is about all of its parties, but a contradiction only about the one that lost.
 pub fn Report.is_about(self, id: Str) -> Bool {
-  if @topic == :letter_clash { @parties.has(id) } else { @parties.first() == id }
+  if @topic is :letter_clash | :swap { @parties.has(id) } else { @parties.first() == id }
 }
 
 // Says what comes of a request that couldn't apply, when the item has no other to fall back on.
@@ -131,6 +133,18 @@ pub fn explain(finding: Finding, menus: Layout, known: [Plugin]) -> Report {
 
   parties = finding.parties().map(index => menus.items[index].id)
   Report { ..report, parties, is_harmless: finding.is_harmless(menus, known) }
+}
+
+// The menu goes by its label and not its path, which may differ from one setup to another.
+pub fn explain_swap(pair: Pair, mine: Plugin, known: [Plugin]) -> Report {
+  (upper, lower) = (mine.items[pair.upper], mine.items[pair.lower])
+  menu = catalog.find(pair.menu, known)?.label else panic("a swap's menu is loaded")
+  Report {
+    topic: :swap,
+    headline: "{quoted(upper)} and {quoted(lower)} change places in {menu}",
+    detail: "In the {menu} menu, {quoted(upper)} is meant to be above {quoted(lower)}.",
+    parties: [upper.id, lower.id],
+  }
 }
 
 fn explain_refusal(ruling: Ruling, menus: Layout, known: [Plugin]) -> Report {

@@ -102,7 +102,7 @@ pub fn drop(dropped: Drop) {
 
 pub fn take_offer(id: Str, offer: Offer) {
   if offer.scene != @scene { panic("an offer is withdrawn as soon as anything changes") }
-  keep_placement(id, offer.mine)
+  keep_placement(id, offer.mine())
 }
 
 fn keep_placement(id: Str, changed: Plugin) {

@@ -3,8 +3,11 @@ import ./inspector { Inspector }
 import ./instructions { Instructions }
 import ./problems { Problems }
 import ./session { Panel }
+import ./surveyor
 
 pub view SidePanel() {
+  live count = session.my_problems.size + surveyor.swaps_here.size
+
   <tabs.Tabs
     id="panel"
     aria-label="Details"
@@ -14,8 +17,8 @@ pub view SidePanel() {
   >
     view label(panel) {
       {panel.title}
-      if panel == :problems and not session.my_problems.is_empty() {
-        " " <span class="badge warning">{session.my_problems.size}</span>
+      if panel == :problems and @count > 0 {
+        " " <span class="badge warning">{@count}</span>
       }
     }
   </tabs.Tabs>

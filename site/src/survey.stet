@@ -1,10 +1,9 @@
 // Tries the author's plugin in every setup, and gathers what happened to it.
-import ./catalog
-import ./findings { Finding }
 import ./layout { Layout }
 import ./plugin { Item, Plugin, owner_of }
 import ./reports { Report, path_of, quoted }
-import ./setups
+import ./swaps { Pair }
+import ./tally { Tally, Trial }
 
 pub data Trouble { report: Report, setups: List<Int> }
 
@@ -16,70 +15,45 @@ pub data Fate {
   rivals: Map<Char, Item> = Map(),
 }
 
-pub data Survey {
-  // How many problems involve her plugin, in each setup.
-  counts: List<Int> = [],
-  troubles: List<Trouble> = [],
-  fates: Map<Text, Fate> = Map(),
+pub type Survey {
+  pub readonly tally: Tally,
+  pub readonly troubles: List<Trouble> = [],
+  pub readonly fates: Map<Text, Fate> = Map(),
+  // Where each swap is among the troubles, since there can be thousands.
+  swap_positions: Map<Pair, Int> = Map(),
 }
 
-// The menus of one setup, and the problems there that involve her plugin.
-pub data Trial { menus: Layout, problems: List<Finding> }
+pub fn Survey.new(editor: Plugin, others: [Plugin], mine: Plugin) -> Survey {
+  Survey { tally: Tally(editor, others, mine) }
+}
 
-pub fn try_setup(setup: Int, editor: Plugin, others: [Plugin], mine: Plugin) -> Trial {
-  // No setup is green while one of her requests can never work.
-  claim every item in mine.items {
-    every request in item.place {
-      if owner_of(item.id) == mine.id and catalog.can_never_work(request, others + [editor, mine]) {
-        not result.problems.is_empty()
+// Takes the next step, and returns how many items it went through, or none if it has finished.
+pub fn Survey.try_next(edit self) -> Int? {
+  step = try @tally.try_next()
+  known = @tally.others + [@tally.editor, @tally.mine]
+  match step {
+    :merged(setup, Trial { menus, problems }) => {
+      for problem in problems { @note(reports.explain(problem, menus, known), setup) }
+      for index, item in menus.items {
+        if owner_of(item.id) != @tally.mine.id { continue }
+        @fates.get_or_insert(item.id, Fate {}).note(index, menus, setup)
       }
+    }
+    :counted(setup, swapped) => {
+      for pair in swapped { @note_swap(pair, setup, known) }
     }
   }
 
-  on = setups.switched_on(setup, others) + [mine]
-  menus = layout.merge(editor, on)
-  known = others + [editor, mine]
-  proof layout.items_have_sources(editor, on)
-  Trial { problems: problems_of(mine.id, menus, known), menus }
+  @tally.items_in(step)
 }
 
-fn problems_of(author: Str, menus: Layout, known: [Plugin]) -> List<Finding> {
-  proved require every item in menus.items {
-    any one in known { one.items.has(item) }
-  }
-
-  claim every item in menus.items {
-    every request in item.place {
-      if owner_of(item.id) == author and catalog.can_never_work(request, known) {
-        not result.is_empty()
-      }
-    }
-  }
-
-  findings.find_all(menus).filter(finding => {
-    finding.parties().any(party => owner_of(menus.items[party].id) == author)
-      and not finding.is_harmless(menus, known)
+fn Survey.note_swap(edit self, pair: Pair, setup: Int, known: [Plugin]) {
+  if @swap_positions.get(pair) is some(position) { return @troubles[position].setups.push(setup) }
+  @swap_positions[pair] = @troubles.size
+  @troubles.push(Trouble {
+    report: reports.explain_swap(pair, @tally.mine, known),
+    setups: [setup],
   })
-}
-
-// Tries the next setup, and returns how many items it had, or none if every setup has been tried.
-pub fn Survey.try_next(edit self, editor: Plugin, others: [Plugin], mine: Plugin) -> Int? {
-  claim if result is not none {
-    @counts == (old @counts) + [try_setup((old @counts).size, editor, others, mine).problems.size]
-  }
-
-  setup = @counts.size
-  if setup == setups.count(others) { return none }
-  Trial { menus, problems } = try_setup(setup, editor, others, mine)
-  @counts.push(problems.size)
-  known = others + [editor, mine]
-  for problem in problems { @note(reports.explain(problem, menus, known), setup) }
-  for index, item in menus.items {
-    if owner_of(item.id) != mine.id { continue }
-    @fates.get_or_insert(item.id, Fate {}).note(index, menus, setup)
-  }
-
-  menus.items.size
 }
 
 fn Survey.note(edit self, report: Report, setup: Int) {

@@ -1,15 +1,10 @@
 import ./placing { Scene }
 import ./plugin { Item, Request }
-import ./samples
+import ./findings
+import ./setups
 import ./worlds {
   command, editor, is_met, menu, menu_with, nest, outline, plugin_of, plugins_of, scene_of, tangle,
-}
-
-fn survey_of(scene: Scene) -> Survey {
-  var survey = Survey {}
-  while survey.try_next(scene.editor, scene.others, scene.mine) is not none {}
-
-  survey
+  beside_samples, crowd, every_setup, in_menus, survey_of,
 }
 
 fn surveyed() -> Survey {
@@ -27,7 +22,7 @@ fn surveyed() -> Survey {
 
 test "only her own problems are counted, each with the setups that have it" {
   survey = surveyed()
-  expect survey.counts == [1, 0, 2, 1]
+  expect survey.tally.counts == [1, 0, 2, 1]
   expect survey.troubles.map(trouble => (trouble.report.headline, trouble.setups))
     == [("“x” can't go after a.menu", [0, 2]), ("“x” and “x” share the letter X", [2, 3])]
 }
@@ -54,10 +49,7 @@ test "a request that's made twice fails in each setup once" {
 }
 
 // Tries the samples' 64 setups, when her only command asks for this.
-fn with_samples(requests: Str) -> Survey {
-  mine = plugin_of([command("me.a", requests)])
-  survey_of(Scene { editor: samples.editor, others: samples.others, mine })
-}
+fn with_samples(requests: Str) -> Survey { survey_of(beside_samples([command("me.a", requests)])) }
 
 test "a request about a later choice of menu is no problem while the item has an earlier one" {
   requests = each(
@@ -67,7 +59,7 @@ test "a request about a later choice of menu is no problem while the item has an
     "inside markdown.menu, inside editor.tools, after editor.terminal, before git.menu",
     "inside markdown.menu, inside git.menu, inside editor.tools, after cloud.sync, after git.push, after editor.terminal",
   )
-  expect with_samples(requests).counts == List.filled(64, 0)
+  expect with_samples(requests).tally.counts == List.filled(64, 0)
 }
 
 test "a request about any other menu is a problem, and so is a contradiction" {
@@ -76,7 +68,7 @@ test "a request about any other menu is a problem, and so is a contradiction" {
     "inside editor.file, inside editor.tools, after git.changes",
     "inside editor.file, inside editor.tools, after editor.quit, before editor.save",
   )
-  expect with_samples(requests).counts == List.filled(64, 1)
+  expect with_samples(requests).tally.counts == List.filled(64, 1)
 }
 
 test "a request that names what its owner doesn't have is a problem in every setup" {
@@ -88,12 +80,12 @@ test "a request that names what its owner doesn't have is a problem in every set
     "inside editor.file, after me.gone, before editor.quit",
   )
   survey = with_samples(requests)
-  expect survey.counts == List.filled(64, 1) and survey.troubles.size == 1
+  expect survey.tally.counts == List.filled(64, 1) and survey.troubles.size == 1
 }
 
 test "an anchor that isn't loaded, or is only off, can still be spare" {
   anchor = each("vim.write", "git.revert")
-  expect with_samples("inside editor.file, after {anchor}, before editor.quit").counts
+  expect with_samples("inside editor.file, after {anchor}, before editor.quit").tally.counts
     == List.filled(64, 0)
 }
 
@@ -111,20 +103,11 @@ test "in any tangle, the letters of dividers change nothing in the survey" (seed
     survey_of(scene)
   }) else panic("there are two")
 
-  expect lettered == bare
+  expect lettered.tally.counts == bare.tally.counts
+  expect lettered.troubles == bare.troubles and lettered.fates == bare.fates
 }
 
 // What follows works the survey out again in a plain way, from the menus as a person reads them.
-
-// Each plugin doubles the list, with those that have it off coming first.
-fn every_setup(scene: Scene) -> List<Scene> {
-  var scenes: List<Scene> = [Scene { ..scene, others: [] }]
-  for one in scene.others {
-    scenes += scenes.map(earlier => Scene { ..earlier, others: earlier.others + [one] })
-  }
-
-  scenes
-}
 
 fn is_hers(id: Str) -> Bool { id.starts_with("me.") }
 
@@ -174,11 +157,38 @@ fn names_nothing(request: Request, all_on: Layout) -> Bool {
   all_on.find(request.anchor) is none
 }
 
+// Returns each menu with two of her rows in it, the upper one first.
+fn her_pairs(scene: Scene) -> List<(Text, Text, Text)> {
+  var pairs = List<(Text, Text, Text)>()
+  for name, rows in in_menus(outline(scene.merged())) {
+    hers = rows.filter(id => is_hers(id))
+    for at, upper in hers {
+      for lower in hers[at + 1..] { pairs.push((name, upper, lower)) }
+    }
+  }
+
+  pairs
+}
+
+// Returns the menu and the meant order of each pair that a setup has the other way round.
+fn plain_swaps(scene: Scene, loaded: Scene) -> List<(Text, Text, Text)> {
+  setups_pairs = every_setup(loaded).map(tried => (tried.others.size, her_pairs(tried)))
+  her_pairs(scene).map(((name, upper, lower)) => (name, lower, upper)).filter(other_way => {
+    var most = 0, is_meant = false
+    for (plugins_on, pairs) in setups_pairs {
+      has_both = pairs.has(other_way) or pairs.has((other_way.0, other_way.2, other_way.1))
+      if has_both and plugins_on >= most { (most, is_meant) = (plugins_on, pairs.has(other_way)) }
+    }
+
+    is_meant
+  })
+}
+
 // `loaded` has every plugin on.
 fn plain_count(scene: Scene, loaded: Scene) -> Int {
   menus = scene.merged()
   rows = outline(menus)
-  var count = plain_clashes(menus).size
+  var count = plain_clashes(menus).size + plain_swaps(scene, loaded).size
   count += scene.mine.items.count(item => item.place.all(one => one.relation != :inside))
 
   // Only the rulings know of loops, and what they say of those is proved.
@@ -201,10 +211,10 @@ fn plain_count(scene: Scene, loaded: Scene) -> Int {
 }
 
 test "each square has a plain count of her problems" (seed: u64) {
-  scene = each(tangle(seed), nest(seed), worlds.with_typos(nest(seed), seed))
+  scene = each(tangle(seed), crowd(seed), nest(seed), worlds.with_typos(nest(seed), seed))
   survey = survey_of(scene)
-  expect survey.counts == every_setup(scene).map(tried => plain_count(tried, scene))
-  for setup, count in survey.counts {
+  expect survey.tally.counts == every_setup(scene).map(tried => plain_count(tried, scene))
+  for setup, count in survey.tally.counts {
     expect (count == 0) == not survey.troubles.any(trouble => trouble.setups.has(setup))
   }
 }
@@ -245,7 +255,7 @@ test "a trouble or a landing is listed with just the setups that show it" (seed:
   })
 
   all = List.filled_by(merges.size, setup => Int(setup))
-  for trouble in survey.troubles {
+  for trouble in survey.troubles.filter(one => one.report.topic != :swap) {
     expect trouble.setups == all.filter(setup => shown[setup].has(trouble.report))
   }
 
@@ -258,4 +268,30 @@ test "a trouble or a landing is listed with just the setups that show it" (seed:
     places = merges.map(menus => landing(menus.find(item.id) else panic("it's lost"), menus))
     expect survey.fates[item.id].landings == all.group_by(setup => places[setup])
   }
+}
+
+test "a swap has one card for each menu, with its meant order and just the setups that have it" (
+  seed: u64,
+) {
+  scene = each(tangle(seed), crowd(seed), nest(seed))
+  var expected = Map<(Text, Text, Text), List<Int>>()
+  for setup, tried in every_setup(scene) {
+    for swap in plain_swaps(tried, scene) { expected.get_or_insert(swap, []).push(setup) }
+  }
+
+  items = scene.merged().items
+  labels = Map.of(items, item => (item.id, item.label))
+  worded = expected.map((swap, chosen) => {
+    (name, upper, lower) = (labels[swap.0], labels[swap.1], labels[swap.2])
+    ("In the {name} menu, “{upper}” is meant to be above “{lower}”.", swap.1, swap.2, chosen)
+  })
+
+  cards = survey_of(scene).troubles.filter(trouble => trouble.report.topic == :swap)
+  expect cards.all(card => not card.report.is_harmless)
+  expect worded.sorted()
+    == cards
+      .map(card => {
+        (card.report.detail, card.report.parties[0], card.report.parties[1], card.setups)
+      })
+      .sorted()
 }

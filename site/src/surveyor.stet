@@ -7,22 +7,29 @@ import ./survey { Survey }
 // This is enough for the samples to be surveyed without a stop.
 pub const items_between_frames = 4000
 
-var latest = Survey {}
+var latest = Survey(samples.editor, [], samples.wordsmith)
 var latest_ids: List<Text> = []
 pub var is_busy = true
 
 live ids = session.by_id.map(one => one.id)
+live blank = Survey(samples.editor, session.by_id, session.mine)
 
 // The last survey stands in while the next is made, unless its setups were of other plugins. It may
 // be out of date then, so a view promises nothing from it while `is_busy`.
-pub live surveyed = if @latest_ids == @ids { @latest } else { Survey {} }
+pub live surveyed = if @latest_ids == @ids { @latest } else { @blank }
+
+// A swap is known only from a whole survey, and an old survey's meant order may be hers no longer.
+pub live swaps =
+  @surveyed.troubles.filter(trouble => not @is_busy and trouble.report.topic == :swap)
+
+pub live swaps_here = @swaps.filter(trouble => trouble.setups.has(session.setup))
 
 task keep_up {
   restart on session.by_id, session.mine
 
   @is_busy = true
-  var next = Survey {}, items = 0
-  while next.try_next(samples.editor, session.by_id, session.mine) is some(count) {
+  var next = copy @blank, items = 0
+  while next.try_next() is some(count) {
     items += count
     if items > items_between_frames {
       items = 0

@@ -7,7 +7,7 @@ import ./surveyor
 
 pub view Trials() {
   live total = setups.count(session.by_id)
-  live clean = surveyor.surveyed.counts.count(count => count == 0)
+  live clean = surveyor.surveyed.tally.counts.count(count => count == 0)
   live across = session.by_id.size.ceil_div(2)
   live width = 1 << @across
 
@@ -65,7 +65,7 @@ view Bars(setup: Int, from: Int, to: Int) {
 }
 
 view Square(setup: Int) {
-  count = surveyor.surveyed.counts.get(setup) else return
+  count = surveyor.surveyed.tally.counts.get(setup) else return
   name = "{setups.name(setup, session.by_id)}: {count.with_noun("problem", "problems")}"
 
   <button

@@ -8,10 +8,10 @@ test "each square counts her problems in its setup" {
   tab = open_page()
 
   // In the order of their ids, the plugins are cloud, format, git, lint, markdown and snippets.
-  // Word Count is always unplaced. Git and Linter each bring a problem, and the last two each end
-  // one.
+  // Word Count is always unplaced. Git and Linter each bring a problem. Markdown ends one, and
+  // Snippets ends a missing anchor and a swap.
   expected =
-    List.filled_by(64, n => "{1 + n / 4 % 2 + n / 8 % 2 + (1 - n / 16 % 2) + (1 - n / 32)}")
+    List.filled_by(64, n => "{1 + n / 4 % 2 + n / 8 % 2 + (1 - n / 16 % 2) + 2 * (1 - n / 32)}")
   expect tab.texts(css(".square")) == expected
   expect tab.texts(css(".score strong")) == ["0 of 64"]
 }
@@ -27,25 +27,29 @@ test "the bars beside a square show the plugins that it switches on" {
 
 test "the squares, the arrow keys and the switches agree" {
   tab = open_page()
-  tab.click("No other plugins: 3 problems")
+  tab.click("No other plugins: 4 problems")
   expect menu(tab, "Tools") == "Terminal, Check Spelling, Settings…"
   tab.press("left")
   tab.press("down")
-  expect tab.is_focused(role(:button, "Linter: 4 problems"))
+  expect tab.is_focused(role(:button, "Linter: 5 problems"))
   tab.click(role(:switch, "Git"))
-  expect tab.name_of(css(".square[aria-pressed=true]")) == "Git and Linter: 5 problems"
+  expect tab.name_of(css(".square[aria-pressed=true]")) == "Git and Linter: 6 problems"
 }
 
 test "a problem in another setup says when it happens, and can be shown" {
   tab = open_page()
   footnote = "“Add Footnote” can't go inside markdown.menu"
-  expect headlines(tab, "Yours, in other setups")
-    == [footnote, "“Swap Synonym” can't go after snippets.insert"]
+  expect headlines(tab, "Yours, in other setups") == [
+    footnote,
+    "“Swap Synonym” can't go after snippets.insert",
+    "“Swap Synonym” and “Curl Quotes” change places in Edit",
+  ]
   expect tab.texts(css(".when")) == [
     "Happens whenever Git is on.",
     "Happens in every setup.",
     "Happens whenever Linter is on.",
     "Happens whenever Markdown is off. Show me",
+    "Happens whenever Snippets is off. Show me",
     "Happens whenever Snippets is off. Show me",
   ]
   expect tab.texts(css("[aria-label^=Yours] .outcome"))

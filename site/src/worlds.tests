@@ -4,6 +4,8 @@ import ./layout { Layout }
 import ./placing { Scene }
 import ./plugin { Item, Kind, Plugin, Relation, Request }
 import ./rulings { Home }
+import ./samples
+import ./survey { Survey }
 import ./workspace { Workspace }
 
 // Reads requests such as "inside editor.file, after editor.save".
@@ -163,9 +165,32 @@ pub fn scene_of(items: [Item]) -> Scene {
   Scene { editor: editor(), others: plugins.filter(one => one.id != "me"), mine }
 }
 
+// Gives her these items, with the six sample plugins on.
+pub fn beside_samples(items: [Item]) -> Scene {
+  Scene { editor: samples.editor, others: samples.others, mine: plugin_of(items) }
+}
+
+// The setups go by the plugins' ids, as the grid's do.
+pub fn survey_of(scene: Scene) -> Survey {
+  var survey = Survey(scene.editor, scene.loaded().sorted_by(one => one.id), scene.mine)
+  while survey.try_next() is not none {}
+
+  survey
+}
+
 // The same plugins are loaded, but those with these ids are switched off.
 pub fn switched_off(ids: [Text], all_on: Scene) -> Scene {
   Workspace(all_on.mine, all_on.others).scene(all_on.editor, ids)
+}
+
+// Each plugin doubles the list, with those that have it off coming first.
+pub fn every_setup(scene: Scene) -> List<Scene> {
+  var scenes: List<Scene> = [Scene { ..scene, others: [], off: [] }]
+  for one in scene.loaded().sorted_by(other => other.id) {
+    scenes += scenes.map(earlier => Scene { ..earlier, others: earlier.others + [one] })
+  }
+
+  scenes
 }
 
 // The ids in each menu from top to bottom, with those in the fallback group under "".

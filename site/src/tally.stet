@@ -1,0 +1,101 @@
+// Counts her problems in every setup. Swaps can be told only once all the setups have been merged,
+// so it goes through them twice, a step at a time.
+import ./catalog
+import ./findings { Finding }
+import ./layout { Layout }
+import ./plugin { Plugin, owner_of }
+import ./setups
+import ./swaps { Pair, Spots }
+
+// The menus of one setup, and the problems there that involve her plugin, apart from swaps.
+pub data Trial { menus: Layout, problems: List<Finding> }
+
+pub fn try_setup(setup: Int, editor: Plugin, others: [Plugin], mine: Plugin) -> Trial {
+  // No setup is green while one of her requests can never work.
+  claim every item in mine.items {
+    every request in item.place {
+      if owner_of(item.id) == mine.id and catalog.can_never_work(request, others + [editor, mine]) {
+        not result.problems.is_empty()
+      }
+    }
+  }
+
+  on = setups.switched_on(setup, others) + [mine]
+  menus = layout.merge(editor, on)
+  known = others + [editor, mine]
+  proof layout.items_have_sources(editor, on)
+  Trial { problems: problems_of(mine.id, menus, known), menus }
+}
+
+fn problems_of(author: Str, menus: Layout, known: [Plugin]) -> List<Finding> {
+  proved require every item in menus.items {
+    any one in known { one.items.has(item) }
+  }
+
+  claim every item in menus.items {
+    every request in item.place {
+      if owner_of(item.id) == author and catalog.can_never_work(request, known) {
+        not result.is_empty()
+      }
+    }
+  }
+
+  findings.find_all(menus).filter(finding => {
+    finding.parties().any(party => owner_of(menus.items[party].id) == author)
+      and not finding.is_harmless(menus, known)
+  })
+}
+
+pub type Tally {
+  pub readonly editor: Plugin,
+  pub readonly others: List<Plugin>,
+  pub readonly mine: Plugin,
+  // These two are of the setups that have been merged.
+  found: List<Int> = [],
+  spots: List<Spots> = [],
+  // How many problems involve her plugin, swaps included, in each setup that has been counted.
+  pub readonly counts: List<Int> = [],
+}
+  claim @spots.size == @found.size and @counts.size <= @found.size <= setups.count(@others)
+  claim @counts.is_empty() or @found.size == setups.count(@others)
+  claim every setup, count in @found {
+    count == try_setup(setup, @editor, @others, @mine).problems.size
+  }
+  claim every setup, spots in @spots {
+    spots == swaps.spots_of(@mine, try_setup(setup, @editor, @others, @mine).menus)
+  }
+  claim every setup, count in @counts {
+    count == @found[setup] + swaps.swaps_in(setup, @spots).size
+  }
+
+pub type Step = merged(setup: Int, trial: Trial) | counted(setup: Int, swaps: List<Pair>)
+
+pub fn Tally.new(editor: Plugin, others: [Plugin], mine: Plugin) -> Tally {
+  Tally { editor, others, mine }
+}
+
+pub fn Tally.is_finished(self) -> Bool { @counts.size == setups.count(@others) }
+
+// Takes the next step, unless it has finished.
+pub fn Tally.try_next(edit self) -> Step? {
+  claim @editor == old @editor and @others == old @others and @mine == old @mine
+
+  if @found.size < setups.count(@others) {
+    setup = @found.size
+    trial = try_setup(setup, @editor, @others, @mine)
+    @found.push(trial.problems.size)
+    @spots.push(swaps.spots_of(@mine, trial.menus))
+    return :merged(setup, trial)
+  }
+
+  if @is_finished() { return none }
+  setup = @counts.size
+  swapped = swaps.swaps_in(setup, @spots)
+  @counts.push(@found[setup] + swapped.size)
+  :counted(setup, swapped)
+}
+
+// Returns how many items a step went through, so that the page knows when to stop and draw.
+pub fn Tally.items_in(self, step: Step) -> Int {
+  if step is :merged(_, trial) { trial.menus.items.size } else { @mine.items.size }
+}
