@@ -6,9 +6,10 @@ import ./parts { Dot, Label, tint }
 import ./placing { Drop }
 import ./plugin { Item }
 import ./problems { TopicIcon }
-import ./reports { path_of }
+import ./reports { Topic, path_of }
 import ./rulings { Home }
 import ./session
+import ./surveyor
 import ./ties
 
 pub view Board() {
@@ -104,13 +105,16 @@ view Row(item: Item) {
       if not item.is_built_in() and not is_mine { <Dot of={item.id}/> }
       <Label item={item}/>
       if session.problems.first_where(report => report.is_about(item.id)) is some(report) {
-        <span class="flag" role="img" aria-label={report.topic.title}>
-          <TopicIcon topic={report.topic}/>
-        </span>
+        <Flag topic={report.topic}/>
       }
-      if item.kind == :menu { <Icon name={icons.chevron_right}/> }
     }
+    if surveyor.swapped_here.has(item.id) { <Flag topic={:swap}/> }
+    if item.kind == :menu { <Icon name={icons.chevron_right}/> }
   </div>
+}
+
+view Flag(topic: Topic) {
+  <span class="flag" role="img" aria-label={topic.title}><TopicIcon topic={topic}/></span>
 }
 
 view Ties(home: Home) {

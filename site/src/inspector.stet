@@ -3,7 +3,7 @@ import icons { Icon }
 import ./mending { Advice, LetterPicker, RequestAdder }
 import ./parts { Dot }
 import ./plugin { Item, Request }
-import ./problems { Explanation, When }
+import ./problems { Cards, Explanation, When }
 import ./reports { Report, owner_name }
 import ./session
 import ./survey
@@ -19,6 +19,8 @@ pub view Inspector() {
 }
 
 view Details(item: Item, landed: Str) {
+  live swaps = surveyor.swaps.filter(trouble => trouble.report.is_about(item.id))
+
   <div class="inspector">
     <header>
       <h2>{item.label}</h2>
@@ -43,6 +45,12 @@ view Details(item: Item, landed: Str) {
         <Advice item={item}/>
       }
     </section>
+    if not @swaps.is_empty() {
+      <section aria-label="Swaps">
+        <h3>"Swaps"</h3>
+        <Cards troubles={@swaps}/>
+      </section>
+    }
     if surveyor.surveyed.fates.get(item.id) is some(fate) {
       if item.kind != :divider {
         <section aria-label="Keyboard letter">

@@ -59,7 +59,7 @@ fn setups_with(report: Report) -> List<Int> {
   surveyor.surveyed.troubles.first_where(one => one.report == report)?.setups else []
 }
 
-view Cards(troubles: [Trouble]) {
+pub view Cards(troubles: [Trouble]) {
   for position, trouble in troubles key position {
     <Card report={trouble.report} chosen={trouble.setups}/>
   }

@@ -1,5 +1,8 @@
 import test_tabs { css, role }
-import ./steps { headlines, open_page }
+import ./plugin { Item }
+import ./steps { headlines, menu, open_page, row, store_work }
+import ./samples
+import ./worlds { command, plugin_of }
 
 with test_tabs
 
@@ -40,4 +43,39 @@ test "switching plugins off ends some problems and starts others" {
     "“Format Text” can't go before lint.fix",
     "“Curl Quotes” can't go after lint.fix",
   ]
+}
+
+test "a swap is in both items' panels, and their rows are marked in a setup that has it" {
+  tab = open_page()
+  (headline, marked) =
+    ("“Swap Synonym” and “Curl Quotes” change places in Edit", css(".item:has([aria-label=Swap])"))
+  for id in ["wordsmith.synonym", "wordsmith.quotes"] {
+    tab.click(row(id))
+    expect tab.texts(css("section[aria-label=Swaps] .report :is(h3, p)")) == [
+      headline,
+      "In the Edit menu, “Swap Synonym” is meant to be above “Curl Quotes”.",
+      "Happens whenever Snippets is off. Show me",
+    ]
+  }
+
+  expect tab.count(marked) == 0
+  tab.click("Show me: {headline}")
+  expect tab.texts(marked) == ["Curl Quotes", "Swap Synonym"]
+  expect menu(tab, "Edit").ends_with("Curl Quotes, Swap Synonym")
+  expect tab.texts(css("[role=tab] .badge")) == ["5"]
+  tab.click(row("wordsmith.focus"))
+  expect tab.count(css("section[aria-label=Swaps]")) == 0
+}
+
+test "a divider or a submenu can swap too" {
+  tab = open_page()
+  asked = "inside editor.view, after editor.sidebar"
+  mine = plugin_of([
+    Item { ..command("me.line", "{asked}, before lint.problems"), kind: :divider },
+    worlds.menu("me.more", "{asked}, before git.changes"),
+  ])
+  store_work(tab, mine, samples.others)
+  tab.click(role(:switch, "Git"))
+  expect headlines(tab, "Yours, in this setup") == ["“more” and line change places in View"]
+  expect ["me.line", "me.more"].all(id => tab.count(css("[data-id='{id}'] [aria-label=Swap]")) == 1)
 }

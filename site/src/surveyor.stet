@@ -23,6 +23,7 @@ pub live swaps =
   @surveyed.troubles.filter(trouble => not @is_busy and trouble.report.topic == :swap)
 
 pub live swaps_here = @swaps.filter(trouble => trouble.setups.has(session.setup))
+pub live swapped_here = Set.of(@swaps_here.flat_map(trouble => trouble.report.parties))
 
 task keep_up {
   restart on session.by_id, session.mine

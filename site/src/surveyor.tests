@@ -46,6 +46,23 @@ test "nothing is promised of every setup on the strength of an old survey" {
   expect becomes_true(5s, () => tab.is_visible("S is taken by “Save”, from Quill."))
 }
 
+test "an old survey's swap isn't shown as this setup's" {
+  set_time_limit(180s)
+  mine = plugin_of([
+    command("me.y", "inside editor.tools, after p1.c0"),
+    command("me.z", "inside editor.tools, after p2.c0"),
+  ])
+
+  tab = open_page()
+  store_work(tab, mine, large_plugins())
+  tab.click(role(:switch, "P1"))
+  expect becomes_true(10s, () => tab.count(css(".item [aria-label=Swap]")) == 2)
+  tab.click(row("me.z"))
+  tab.click("Remove after p2.c0")
+  expect tab.texts(css(".score strong")) == ["Trying 256…"]
+  expect tab.count(css("[aria-label^=Swap]")) == 0
+}
+
 test "there's no offer until every setup is tried, and none outlasts a change" {
   set_time_limit(180s)
   mine = plugin_of([command("me.x", "inside editor.tools, after p0.c0")])
