@@ -31,7 +31,7 @@ fn slug(label: Str) -> Text {
 pub fn without(id: Str, scene: Scene) -> Placed {
   require scene.mine.items.any(item => item.id == id)
 
-  var mine = (placing.place(scene, Drop { id, menu: none, before: none }).mine) catch _ {
+  var mine = (placing.land(scene, Drop { id, menu: none, before: none }).mine) catch _ {
     scene.mine
   }
 

@@ -204,6 +204,8 @@ pub fn Layout.differs_only_by(self, moved: Size, earlier: Layout) -> Bool {
   homes.all(home => @others_in(home, moved) == earlier.others_in(home, moved))
 }
 
+pub fn Layout.looks_like(self, other: Layout) -> Bool { @differs_only_by(@items.size, other) }
+
 fn Layout.others_in(self, home: Home, moved: Size) -> List<Size> {
   @rows(home).filter(row => row != moved)
 }

@@ -1,6 +1,7 @@
 // Turns a drag into requests. Each suggestion is tried in a real merge, and the first one that
 // gives the menu as the author left it is kept.
 import ./anchors { Gap }
+import ./keeping
 import ./layout { Layout }
 import ./plugin { Item, Plugin, Request }
 import ./rulings { Home }
@@ -19,12 +20,27 @@ pub data Placed { mine: Plugin, is_exact: Bool }
 
 pub fn Scene.merged(self) -> Layout { layout.merge(@editor, @others + [@mine]) }
 
+pub fn Scene.merged_with(self, mine: Plugin) -> Layout { layout.merge(@editor, @others + [mine]) }
+
 pub fn Scene.loaded(self) -> List<Plugin> { @others + @off }
+
+// Lands a drop, and then sees to the order of her items in other setups.
+pub fn place(start: Scene, drop: Drop) -> Placed {
+  // She's warned just when the menus that her new requests give differ from her drop.
+  claim if succeeds {
+    result.is_exact
+      == is_as_dropped(drop, start.merged(), Scene { ..start, mine: result.mine }.merged())
+  }
+
+  landed = land(start, drop)
+  mine = keeping.in_order(drop.id, start, landed.mine)
+  if mine == landed.mine { return landed }
+  Placed { mine, is_exact: is_as_dropped(drop, start.merged(), Scene { ..start, mine }.merged()) }
+}
 
 // The author moved one row, so her others should stay where they are. Those that hang from it would
 // go along, so they're cut loose, and then fixed again.
-pub fn place(start: Scene, drop: Drop) -> Placed {
-  // She's warned just when the menus that her new requests give differ from her drop.
+pub fn land(start: Scene, drop: Drop) -> Placed {
   claim if succeeds {
     result.is_exact
       == is_as_dropped(drop, start.merged(), Scene { ..start, mine: result.mine }.merged())

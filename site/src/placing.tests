@@ -306,7 +306,9 @@ test "a drop moves nothing else in the menus, unless other plugins' rows depend 
 }
 
 // Whether naming just the editor's row above her drop, or the one below, would have done as well.
-fn needs_only_the_editor(drop: Drop, start: Scene, scene: Scene) -> Bool {
+// The requests for her items' order come afterward, so they can't be counted on.
+fn needs_only_the_editor(drop: Drop, start: Scene) -> Bool {
+  scene = Scene { ..start, mine: land(start, drop).mine }
   (id, rows) = (drop.id, outline(scene.merged()))
   wanted = moved(outline(start.merged()), drop, rows)["editor.file"]
   marks = wanted.filter(row => row == id or row.starts_with("editor."))
@@ -330,7 +332,15 @@ test "a drop that the editor's rows could hold lands among the same ones in ever
   start = unnamed(worlds.crowd(seed))
   for drop in start.mine.items.flat_map(item => drops_in_file(item.id, start)) {
     scene = Scene { ..start, mine: place(start, drop).mine }
-    if not needs_only_the_editor(drop, start, scene) { continue }
+    if not needs_only_the_editor(drop, start) { continue }
+    landed = survey_of(Scene { ..start, mine: land(start, drop).mine })
+    expect landed.fates[drop.id].landings.size == 1
+
+    // It may have to go along with one of her items that wanders, to keep their order.
+    if landed.troubles.any(one => one.report.topic == :swap and one.report.is_about(drop.id)) {
+      continue
+    }
+
     expect survey_of(scene).fates[drop.id].landings.size == 1
   }
 }
@@ -339,7 +349,7 @@ test "a drop names no other plugin's item where the editor's would do, exact or 
   start = worlds.crowd(seed)
   for drop in start.mine.items.flat_map(item => drops_in_file(item.id, start)) {
     scene = Scene { ..start, mine: place(start, drop).mine }
-    if not needs_only_the_editor(drop, start, scene) { continue }
+    if not needs_only_the_editor(drop, start) { continue }
     expect scene.place_of(drop.id).all(one => plugin.owner_of(one.anchor) is "editor" | "me")
   }
 }

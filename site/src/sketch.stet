@@ -1,0 +1,127 @@
+// A drop can't wait for every setup of large plugins. So it tries a sketch, which has just the
+// menus that it touches, and just the rows there that could move her items.
+import ./layout { Layout }
+import ./placing { Scene }
+import ./plugin { Item, Plugin, owner_of }
+import ./setups
+import ./swaps
+import ./tally { Trial }
+
+// A merge's work goes by the square of its items. This much takes about a frame.
+const work_per_try = 100_000
+
+// `chosen` has the setups of `others` that are tried, with the heaviest first.
+pub type Sketch { editor: Plugin, others: List<Plugin>, ids: Set<Text>, chosen: List<Int> }
+
+// `landed` is her plugin after she has moved the item with this id.
+pub fn Sketch.new(id: Str, start: Scene, landed: Plugin) -> Sketch {
+  loaded = start.loaded().sorted_by(one => one.id)
+  changed = start.mine.items.filter(item => not landed.items.has(item)).map(item => item.id)
+  all = ([start.editor, start.mine, landed] + loaded).flat_map(one => one.items)
+  ids = bearing_on(changed + [Text(id)], landed.id, all)
+  others = loaded.map(one => cut_to(ids, one)).filter(one => not one.items.is_empty())
+  on_screen = setups.number_of(others, start.off.map(one => one.id))
+  chosen = affordable(on_screen, others, ids.size).sorted_by(swaps.weight).reversed()
+  Sketch { editor: cut_to(ids, start.editor), others, ids, chosen }
+}
+
+// Returns these items, the rows of their menus that matter, and all that any of those name. Another
+// plugin's row that names only one other just hangs there, so it matters only if it's named.
+fn bearing_on(first: [Text], author: Str, all: [Item]) -> Set<Text> {
+  var ids = Set.of(first), menus = Set<Text>()
+  loop {
+    known = ids.size + menus.size
+    for _, item in reverse all {
+      is_hers = owner_of(item.id) == author
+      if ids.has(item.id) {
+        for request in item.place {
+          ids.add(request.anchor)
+          if is_hers and request.relation == :inside { menus.add(request.anchor) }
+        }
+      } else if item.place.first_where(one => one.relation == :inside and menus.has(one.anchor)) is some(inside) {
+        can_push = item.place.count(request => request.relation != :inside) > 1
+        if is_hers or can_push or is_fixture(item.id, inside.anchor, author) { ids.add(item.id) }
+      }
+    }
+
+    if ids.size + menus.size == known { return ids }
+  }
+}
+
+// A menu's fixtures are the rows that its owner supplies: the editor's, or a plugin's in its submenu.
+pub fn is_fixture(id: Str, menu: Str, author: Str) -> Bool {
+  owner_of(id) == owner_of(menu) and owner_of(id) != author
+}
+
+fn cut_to(ids: Set<Text>, whole: Plugin) -> Plugin {
+  Plugin { id: whole.id, name: whole.name, items: whole.items.filter(item => ids.has(item.id)) }
+}
+
+// A small sketch is tried in all of its setups. A large one gets those nearest to all on or all off,
+// and always enough to have every mix of any three plugins.
+fn affordable(on_screen: Int, others: [Plugin], items: Int) -> List<Int> {
+  List.filled_by(setups.count(others), setup => Int(setup))
+    .sorted_by(setup => (setup != on_screen, min(setup.count_ones(), others.size - setup.count_ones())))
+    .first_items(max(3 + 2 * others.size, work_per_try / (items * items)))
+}
+
+// Two of her items in one menu, the upper one first.
+pub data Order { menu: Text, upper: Text, lower: Text }
+
+pub fn Order.reversed(self) -> Order { Order { menu: @menu, upper: @lower, lower: @upper } }
+
+pub fn Order.has(self, id: Str) -> Bool { @upper == id or @lower == id }
+
+// How her plugin fares in a sketch's setups.
+pub data Outlook {
+  trials: List<Trial> = [],
+  // Every order that some setup has. Of two opposite ones, the meant one comes first.
+  orders: Set<Order> = Set(),
+  // Neighbors that have no fixture between them, and no request to hold their order.
+  untied: Set<Order> = Set(),
+  // Each of her items, with a menu and how many fixtures some setup has above it there.
+  places: Set<(Text, Text, Int)> = Set(),
+}
+
+pub fn Sketch.outlook(self, mine: Plugin) -> Outlook {
+  sketched = cut_to(@ids, mine)
+  trials = @chosen.map(setup => tally.try_setup(setup, @editor, @others, sketched))
+  var outlook = Outlook {}, lists = Set<(Text, List<Text>)>()
+  for trial in trials {
+    for home in Set.of(trial.menus.homes) {
+      :menu(index) = home else continue
+      (menu, rows) = (trial.menus.items[index].id, trial.menus.items_in(home))
+      outlook.note_neighbors(menu, rows, mine.id)
+      lists.add((menu, rows.map(row => row.id).filter(id => owner_of(id) == mine.id)))
+    }
+  }
+
+  for (menu, hers) in lists {
+    for at, upper in hers {
+      for lower in hers[at + 1..] { outlook.orders.add(Order { menu, upper, lower }) }
+    }
+  }
+
+  outlook.trials = trials
+  outlook
+}
+
+fn Outlook.note_neighbors(edit self, menu: Str, rows: [Item], author: Str) {
+  var fixtures = 0, above: Int? = none
+  for at, row in rows {
+    if is_fixture(row.id, menu, author) { (fixtures, above) = (fixtures + 1, none) }
+    if owner_of(row.id) != author { continue }
+    @places.add((row.id, menu, fixtures))
+    if above is some(upper) and not asks_for(rows[upper], row) {
+      @untied.add(Order { menu, upper: rows[upper].id, lower: row.id })
+    }
+
+    above = at
+  }
+}
+
+// Whether either of them asks for this order.
+pub fn asks_for(upper: Item, lower: Item) -> Bool {
+  upper.place.any(request => request.relation == :before and request.anchor == lower.id)
+    or lower.place.any(request => request.relation == :after and request.anchor == upper.id)
+}
