@@ -49,7 +49,7 @@ fn are_tied(one: Item, other: Item) -> Bool {
 // Names the nearest steady row on each side, with the better of the two first.
 pub fn Gap.steady_requests(self) -> List<Request> { @nearest_of(@steady_rows()) }
 
-fn Gap.nearest_of(self, ids: [Text]) -> List<Request> {
+pub fn Gap.nearest_of(self, ids: [Text]) -> List<Request> {
   var found = List<(Int, Request)>()
   if @above.find_where(row => ids.has(row.id)) is some(distance) {
     row = @above[distance]

@@ -1,4 +1,5 @@
 // Adds items to the author's plugin, and takes them out.
+import ./keeping
 import ./layout { Layout }
 import ./placing { Drop, Placed, Scene }
 import ./plugin { Item, Kind, Plugin }
@@ -31,12 +32,13 @@ fn slug(label: Str) -> Text {
 pub fn without(id: Str, scene: Scene) -> Placed {
   require scene.mine.items.any(item => item.id == id)
 
-  var mine = (placing.land(scene, Drop { id, menu: none, before: none }).mine) catch _ {
+  var left = (placing.land(scene, Drop { id, menu: none, before: none }).mine) catch _ {
     scene.mine
   }
 
-  mine.items.retain(item => item.id != id)
-  for edit item in mine.items { item.place.retain(request => request.anchor != id) }
+  left.items.retain(item => item.id != id)
+  for edit item in left.items { item.place.retain(request => request.anchor != id) }
+  mine = keeping.in_order(id, scene, left)
 
   shown = scene.merged()
   deleted = shown.find(id) else panic("her items are all shown")

@@ -7,8 +7,9 @@ import ./remedies
 import ./sketch { Order, Outlook, Sketch }
 
 type Fault =
-  | disordered(Order)  // Some setup has them the other way round.
-  | untied(Order)      // Only chance keeps these neighbors in order.
+  | adrift(id: Text, trial: Int)  // It has lost what anchored it in one of the sketch's setups.
+  | disordered(Order)             // Some setup has them the other way round.
+  | untied(Order)                 // Only chance keeps these neighbors in order.
 
 type Keeper {
   // The item that she moved, and the scene and the menus once it has landed.
@@ -16,6 +17,8 @@ type Keeper {
   scene: Scene,
   screen: Layout,
   sketch: Sketch,
+  // How her plugin fared before she moved it.
+  earlier: Outlook,
   // Where each of her items is, reading down the screen and into each submenu on the way.
   lines: Map<Text, Int>,
   // The orders that have to hold. For the moved item's other pairs, either will do if it's steady.
@@ -25,15 +28,16 @@ type Keeper {
 
 data Draft { mine: Plugin, outlook: Outlook, faults: List<Fault> }
 
-// `landed` is her plugin after she has moved the item with this id.
+// `landed` is her plugin after she has moved or deleted the item with this id.
 pub fn in_order(id: Str, start: Scene, landed: Plugin) -> Plugin {
   scene = Scene { ..start, mine: landed }
-  screen = scene.merged()
+  (screen, small) = (scene.merged(), Sketch(id, start, landed))
   var keeper = Keeper {
     id,
     scene,
     screen,
-    sketch: Sketch(id, start, landed),
+    earlier: small.outlook(start.mine),
+    sketch: small,
     lines: lines_of(landed, screen),
   }
 
@@ -43,13 +47,12 @@ pub fn in_order(id: Str, start: Scene, landed: Plugin) -> Plugin {
   // A remedy can bring a new fault that turns out to have none, so the best draft is kept.
   var draft = keeper.judged(landed, first), tried = Set<Fault>()
   var best = (draft.harm(), landed)
-  while draft.faults.first_where(one => not tried.has(one)) is some(fault) {
+  loop {
+    fault = copy (draft.faults.first_where(one => not tried.has(one)) else return best.1)
     tried.add(fault)
     draft = keeper.mended(fault, draft) else continue
-    if draft.harm() <= best.0 { best = (draft.harm(), draft.mine) }
+    if fault is :adrift(_, _) or draft.harm() <= best.0 { best = (draft.harm(), draft.mine) }
   }
-
-  best.1
 }
 
 fn lines_of(mine: Plugin, screen: Layout) -> Map<Text, Int> {
@@ -69,7 +72,14 @@ fn trail_to(id: Str, screen: Layout) -> List<Size> {
 
 // Decides which way round a pair should be, the first time that it's seen.
 fn Keeper.take_aim(edit self, seen: Order) {
-  if not seen.has(@id) or @aim_for(seen) is not none { return }
+  if @aim_for(seen) is not none { return }
+
+  // Those left behind keep their order, if they had just one.
+  if not seen.has(@id) {
+    had = [seen, seen.reversed()].filter(order => @earlier.orders.has(order))
+    if had is [only] { @needed.add(only) }
+    return
+  }
 
   // The screen also gives an order for the menu that a submenu's items fall back to.
   on_screen = if @lines[seen.upper] < @lines[seen.lower] { seen } else { seen.reversed() }
@@ -97,10 +107,32 @@ fn Keeper.judged(self, mine: Plugin, take outlook: Outlook) -> Draft {
   })
 
   nearest_first = broken.sorted_by(order => (@lines[order.upper] - @lines[order.lower]).abs())
-  untied = outlook.untied.keys().filter_map(seen => @aim_for(seen))
-  faults =
-    nearest_first.map(order => Fault.disordered(order)) + untied.map(order => Fault.untied(order))
+  untied = outlook.untied.keys()
+    .filter(seen => not @was_left_to_chance(seen))
+    .filter_map(seen => @aim_for(seen))
+  faults = @adrift_in(outlook)
+    + nearest_first.map(order => Fault.disordered(order))
+    + untied.map(order => Fault.untied(order))
   Draft { mine, outlook, faults }
+}
+
+// Those left behind aren't tied if nothing tied them before, not even by way of the moved item.
+fn Keeper.was_left_to_chance(self, seen: Order) -> Bool {
+  ways = [seen, Order { ..seen, upper: @id }, Order { ..seen, lower: @id }]
+  not seen.has(@id) and ways.any(order => @earlier.untied.has(order))
+}
+
+fn Keeper.adrift_in(self, outlook: Outlook) -> List<Fault> {
+  var faults = List<Fault>()
+  for trial, anchored in @earlier.anchored {
+    for id in anchored {
+      if id == @id or outlook.anchored[trial].has(id) { continue }
+      menu = menu_of(id, @earlier.trials[trial].menus) else continue
+      if menu_of(id, outlook.trials[trial].menus) == menu { faults.push(:adrift(id, trial)) }
+    }
+  }
+
+  faults
 }
 
 fn Draft.harm(self) -> Int { @faults.count(fault => fault is :disordered(_)) }
@@ -136,6 +168,11 @@ fn adds_problems(next: Outlook, earlier: Outlook) -> Bool {
 
 fn Keeper.remedies_for(self, fault: Fault, draft: Draft) -> List<Plugin> {
   match fault {
+    :adrift(id, trial) => {
+      former = @earlier.trials[trial].menus
+      menus = if menu_of(id, former) == menu_of(id, @screen) { @screen } else { former }
+      remedies.anchored(id, @id, menus, draft.mine)
+    }
     :disordered(order) | :untied(order) => {
       ways: List<Order> = if @needed.has(order) { [order] } else { [order, order.reversed()] }
       ways.flat_map(way => remedies.tied(way, @id, draft.mine))

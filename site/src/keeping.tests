@@ -1,3 +1,5 @@
+import random
+import ./authoring
 import ./placing { Drop }
 import ./worlds {
   beside_samples, command, every_setup, in_menus, menu_with, outline, pick, survey_of, switched_off,
@@ -8,6 +10,10 @@ fn with_commands(names: [Str]) -> Scene { beside_samples(names.map(name => comma
 // Drags one of her commands to just above a row.
 fn drag(edit scene: Scene, name: Str, above: Text) {
   into = menu_with(above, outline(scene.merged()))
+  drag_to(edit scene, name, into, above)
+}
+
+fn drag_to(edit scene: Scene, name: Str, into: Text, above: Text?) {
   placed = placing.place(scene, Drop { id: "me.{name}", menu: into, before: above })
   expect placed.is_exact
   scene.mine = placed.mine
@@ -80,4 +86,104 @@ test "a drop still lands when her own requests rule out its order, and the swap 
   drag(edit scene, "b", "format.document")
   expect asked("b", scene) == "inside editor.edit, after editor.replace, before format.document"
   expect survey_of(scene).troubles.count(trouble => trouble.report.topic == :swap) == 1
+}
+
+test "those left behind keep their order when the one between them goes" {
+  var scene = three_in_view()
+  if each(true, false) {
+    scene.mine = authoring.without("me.b", scene).mine
+  } else {
+    drag_to(edit scene, "b", "editor.file", none)
+  }
+
+  expect orders_in("editor.view", scene) == ["ca"] and is_green(scene)
+}
+
+test "an item that loses its only anchor that's always there gets another" {
+  var scene = with_commands(["a", "b"])
+  drag(edit scene, "a", "editor.line-above-full-screen")
+  drag(edit scene, "b", "markdown.preview")
+  drag(edit scene, "a", "editor.zoom-in")
+  expect is_green(scene)
+
+  drag_to(edit scene, "b", "editor.view", none)
+  expect asked("a", scene) == "inside editor.view, before editor.zoom-in"
+  expect asked("b", scene) == "inside editor.view, after editor.full-screen"
+}
+
+test "an item in a plugin's submenu gets another anchor where it falls back to" {
+  var scene = with_commands(["a", "b"])
+  drag(edit scene, "a", "git.menu")
+  drag(edit scene, "b", "git.push")
+  expect asked("b", scene).ends_with("after me.a")
+  scene.mine = authoring.without("me.a", scene).mine
+  expect asked("b", scene).ends_with("before editor.spelling") and is_green(scene)
+}
+
+// Drags or deletes one of her commands. Most drags are to where other rows crowd the editor's.
+fn any_change(edit scene: Scene, into: [Text], edit generator: random.Rng) -> Text {
+  id = copy pick(edit generator, scene.mine.items).id
+  if scene.mine.items.size > 3 and generator.below(10) == 0 {
+    scene.mine = authoring.without(id, scene).mine
+    return id
+  }
+
+  shown = outline(scene.merged())
+  menu = pick(edit generator, into.filter(name => shown.has(name)))
+  rows = shown[menu].filter(row => row != id)
+  gaps = List.filled_by(rows.size + 1, gap => Int(gap))
+  crowded =
+    gaps.filter(gap => [gap - 1, gap].any(at => rows.get(at)?.starts_with("editor.") == false))
+  gap = pick(edit generator, gaps + crowded.repeat(3))
+  placed = placing.place(scene, Drop { id, menu, before: rows.get(gap) })
+  expect placed.is_exact or not scene.off.is_empty()
+  scene.mine = placed.mine
+  id
+}
+
+const sample_menus: List<List<Text>> = [
+  ["editor.view"],
+  ["editor.edit"],
+  ["editor.file", "editor.export", "editor.view"],
+  ["editor.tools", "git.menu", "markdown.menu"],
+  ["editor.tools", "git.menu"],
+]
+
+// Whether every setup that has both in one menu has one of the editor's rows between them.
+fn are_kept_apart(upper: Text, lower: Text, outlines: [worlds.Outline]) -> Bool {
+  outlines.all(menus => {
+    rows = menus[menu_with(upper, menus)]
+    (some(top), some(bottom)) = (rows.find(upper), rows.find(lower)) else return true
+    rows[min(top, bottom)..max(top, bottom)].any(row => row.starts_with("editor."))
+  })
+}
+
+// Her plugin may be heard before the samples, among them or after them.
+fn unplaced(commands: Int, edit generator: random.Rng) -> Scene {
+  author = pick(edit generator, ["a", "h", "me", "z"])
+  beside_samples(List.filled_by(commands, number => command("{author}.c{number}")))
+}
+
+fn drag_about(seed: u64, commands: Int, changes: Int) {
+  var generator = random.new(seed)
+  into = pick(edit generator, sample_menus)
+  var scene = unplaced(commands, edit generator)
+  for _ in 0..changes {
+    _ = any_change(edit scene, into, edit generator)
+    troubles = survey_of(scene).troubles.map(trouble => trouble.report)
+    expect troubles.filter(report => report.topic != :no_menu).map(report => report.headline) == []
+  }
+
+  outlines = every_setup(scene).map(tried => outline(tried.merged()))
+  for item in scene.mine.items {
+    for request in item.place {
+      is_hers = plugin.owner_of(request.anchor) == scene.mine.id
+      expect not is_hers or not are_kept_apart(item.id, request.anchor, outlines)
+    }
+  }
+}
+
+test "commands that she places only by dragging have no problem in any setup" (seed: u64) {
+  set_time_limit(120s)
+  drag_about(seed, 5, 10)
 }

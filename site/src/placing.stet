@@ -269,7 +269,7 @@ fn order_of(ids: [Text], menu: Str, menus: Layout) -> List<Text> {
   menus.ids_in(:menu(index)).filter(id => ids.has(id))
 }
 
-fn gap_of(id: Str, rows: [Item], author: Str, menu: Str) -> Gap {
+pub fn gap_of(id: Str, rows: [Item], author: Str, menu: Str) -> Gap {
   position = rows.find_where(row => row.id == id) else panic("an item is among its menu's rows")
   Gap { author, menu, above: rows[..position].reversed(), below: rows[position + 1..] }
 }

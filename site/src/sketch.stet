@@ -75,6 +75,8 @@ pub fn Order.has(self, id: Str) -> Bool { @upper == id or @lower == id }
 // How her plugin fares in a sketch's setups.
 pub data Outlook {
   trials: List<Trial> = [],
+  // In each trial, those of her items that have an anchor.
+  anchored: List<Set<Text>>,
   // Every order that some setup has. Of two opposite ones, the meant one comes first.
   orders: Set<Order> = Set(),
   // Neighbors that have no fixture between them, and no request to hold their order.
@@ -86,7 +88,8 @@ pub data Outlook {
 pub fn Sketch.outlook(self, mine: Plugin) -> Outlook {
   sketched = cut_to(@ids, mine)
   trials = @chosen.map(setup => tally.try_setup(setup, @editor, @others, sketched))
-  var outlook = Outlook {}, lists = Set<(Text, List<Text>)>()
+  var outlook = Outlook { anchored: trials.map(trial => anchored_in(trial.menus, mine.id)) }
+  var lists = Set<(Text, List<Text>)>()
   for trial in trials {
     for home in Set.of(trial.menus.homes) {
       :menu(index) = home else continue
@@ -104,6 +107,27 @@ pub fn Sketch.outlook(self, mine: Plugin) -> Outlook {
 
   outlook.trials = trials
   outlook
+}
+
+// Her items that name only each other hold nothing in place, so they don't count.
+fn anchored_in(menus: Layout, author: Str) -> Set<Text> {
+  var named = Map<Text, List<Text>>()
+  for ruling in menus.rulings {
+    (id, request) = (menus.items[ruling.ask.asker].id, ruling.ask.request)
+    if ruling.verdict == :honored and request.relation != :inside and owner_of(id) == author {
+      named.get_or_insert(id, []).push(request.anchor)
+    }
+  }
+
+  var anchored = Set<Text>()
+  loop {
+    known = anchored.size
+    for id, anchors in named {
+      if anchors.any(anchor => not named.has(anchor) or anchored.has(anchor)) { anchored.add(id) }
+    }
+
+    if anchored.size == known { return anchored }
+  }
 }
 
 fn Outlook.note_neighbors(edit self, menu: Str, rows: [Item], author: Str) {
