@@ -1,5 +1,7 @@
 import test_tabs { css, role, wait }
-import ./steps { copied_place, drag_above, hold_above, menu, open_page, row }
+import ./samples
+import ./steps { copied_place, drag_above, hold_above, menu, open_page, row, store_work }
+import ./worlds { command, plugin_of }
 
 with test_tabs
 
@@ -104,4 +106,26 @@ test "a command that's given a second home keeps its first" {
   drag_above(tab, "wordsmith.footnote", "editor.terminal")
   expect not tab.has_text(css(".toasts"), "Markdown")
   expect copied_place(tab, "wordsmith.footnote") == "inside editor.tools, before editor.terminal"
+}
+
+test "she's told when a drop reorders a submenu that's off, until she undoes it" {
+  set_time_limit(120s)
+  tab = open_page()
+  in_git = "inside git.menu, inside editor.tools"
+  mine = plugin_of([
+    command("me.a", "{in_git}, after git.push, before editor.terminal"),
+    command("me.b", "{in_git}, before git.commit, after editor.terminal"),
+  ])
+  store_work(tab, mine, samples.others)
+  tab.click(role(:switch, "Git"))
+  drag_above(tab, "me.b", "editor.terminal")
+  expect menu(tab, "Tools").starts_with("a, b, Terminal")
+  expect tab.has_text(
+    css(".toasts"),
+    "The order of your items in Git's submenu, Tools › Git, has changed.",
+  )
+  expect tab.texts(css(".score strong")) == ["64 of 64"]
+  tab.click("Undo change")
+  wait(1s)
+  expect not tab.has_text(css(".toasts"), "has changed")
 }

@@ -2,19 +2,27 @@
 // takes one fault at a time, and tries remedies until one works and leaves the screen as it is.
 import ./layout { Layout }
 import ./placing { Scene, menu_of }
-import ./plugin { Plugin }
+import ./plugin { Plugin, Request, owner_of }
 import ./remedies
+import ./rulings { Ruling }
 import ./sketch { Order, Outlook, Sketch }
+import ./tally { Trial }
 
+// Faults are mended in this order. A menu is hidden if it's the submenu of a plugin that's off, and
+// the middle four are about such menus.
 type Fault =
   | adrift(id: Text, trial: Int)  // It has lost what anchored it in one of the sketch's setups.
-  | disordered(Order)             // Some setup has them the other way round.
-  | untied(Order)                 // Only chance keeps these neighbors in order.
+  | disordered(Order)  // Some setup has them the other way round.
+  | opposed(Order)  // A new request asks for the opposite.
+  | looped(id: Text, request: Request)  // The drop has brought this request into a loop.
+  | upset(Order)  // They're the other way round, and a request might mend that.
+  | stuck(Order)  // They still are.
+  | untied(Order)  // Only chance keeps these neighbors in order.
 
 type Keeper {
-  // The item that she moved, and the scene and the menus once it has landed.
+  // The item that she moved, the scene before that, and the menus once it has landed.
   id: Text,
-  scene: Scene,
+  start: Scene,
   screen: Layout,
   sketch: Sketch,
   // How her plugin fared before she moved it.
@@ -26,15 +34,25 @@ type Keeper {
   preferred: Set<Order> = Set(),
 }
 
-data Draft { mine: Plugin, outlook: Outlook, faults: List<Fault> }
+// The drop wins, so the order of a hidden menu counts for least.
+data Harm is Ordered { disordered: Int, hidden_problems: Int, upset: Int }
+
+// `problems` counts those in each trial, apart from refusals in hidden menus.
+data Draft {
+  mine: Plugin,
+  faults: List<Fault>,
+  harm: Harm,
+  problems: List<Int>,
+  hidden_refusals: Int,
+  places: Int,
+}
 
 // `landed` is her plugin after she has moved or deleted the item with this id.
 pub fn in_order(id: Str, start: Scene, landed: Plugin) -> Plugin {
-  scene = Scene { ..start, mine: landed }
-  (screen, small) = (scene.merged(), Sketch(id, start, landed))
+  (screen, small) = (start.merged_with(landed), Sketch(id, start, landed))
   var keeper = Keeper {
     id,
-    scene,
+    start,
     screen,
     earlier: small.outlook(start.mine),
     sketch: small,
@@ -46,12 +64,14 @@ pub fn in_order(id: Str, start: Scene, landed: Plugin) -> Plugin {
 
   // A remedy can bring a new fault that turns out to have none, so the best draft is kept.
   var draft = keeper.judged(landed, first), tried = Set<Fault>()
-  var best = (draft.harm(), landed)
+  var best = copy draft
   loop {
-    fault = copy (draft.faults.first_where(one => not tried.has(one)) else return best.1)
+    fault = copy (draft.faults.first_where(one => not tried.has(one)) else return best.mine)
     tried.add(fault)
     draft = keeper.mended(fault, draft) else continue
-    if fault is :adrift(_, _) or draft.harm() <= best.0 { best = (draft.harm(), draft.mine) }
+    is_better =
+      draft.harm <= best.harm or (fault is :adrift(_, _) and tried.all(one => one is :adrift(_, _)))
+    if is_better and draft.hidden_refusals <= best.hidden_refusals { best = copy draft }
   }
 }
 
@@ -74,10 +94,10 @@ fn trail_to(id: Str, screen: Layout) -> List<Size> {
 fn Keeper.take_aim(edit self, seen: Order) {
   if @aim_for(seen) is not none { return }
 
-  // Those left behind keep their order, if they had just one.
-  if not seen.has(@id) {
+  // Pairs that the drop says nothing about keep their order, if they had just one.
+  if not @is_moved_in(seen) {
     had = [seen, seen.reversed()].filter(order => @earlier.orders.has(order))
-    if had is [only] { @needed.add(only) }
+    if had is [only] { @needed.add(only) } else if seen.has(@id) { @preferred.add(seen) }
     return
   }
 
@@ -92,6 +112,10 @@ fn Keeper.take_aim(edit self, seen: Order) {
   }
 }
 
+fn Keeper.is_hidden(self, id: Str) -> Bool { @start.off.any(one => one.id == owner_of(id)) }
+
+fn Keeper.is_moved_in(self, order: Order) -> Bool { order.has(@id) and not @is_hidden(order.menu) }
+
 fn Keeper.is_under(self, menu: Str, id: Str) -> Bool {
   trail_to(id, @screen).any(row => @screen.items[row].id == menu)
 }
@@ -101,33 +125,49 @@ fn Keeper.aim_for(self, seen: Order) -> Order? {
 }
 
 // The nearest pairs come first, since one request for them often mends those beyond.
-fn Keeper.judged(self, mine: Plugin, take outlook: Outlook) -> Draft {
-  broken = outlook.orders.keys().map(seen => seen.reversed()).filter(order => {
-    @needed.has(order) or (@preferred.has(order) and outlook.orders.has(order))
-  })
+fn Keeper.judged(self, mine: Plugin, outlook: Outlook) -> Draft {
+  broken = outlook.orders.keys()
+    .map(seen => seen.reversed())
+    .filter(order => @needed.has(order) or (@preferred.has(order) and outlook.orders.has(order)))
+    .sorted_by(order => (@lines[order.upper] - @lines[order.lower]).abs())
 
-  nearest_first = broken.sorted_by(order => (@lines[order.upper] - @lines[order.lower]).abs())
+  disordered = broken.filter(order => not @is_hidden(order.menu))
+  upset = broken.filter(order => @is_hidden(order.menu))
   untied = outlook.untied.keys()
     .filter(seen => not @was_left_to_chance(seen))
     .filter_map(seen => @aim_for(seen))
+
   faults = @adrift_in(outlook)
-    + nearest_first.map(order => Fault.disordered(order))
+    + disordered.map(order => Fault.disordered(order))
+    + @opposed_by(mine)
+    + @looped_in(outlook)
+    + upset.map(order => Fault.upset(order))
+    + upset.map(order => Fault.stuck(order))
     + untied.map(order => Fault.untied(order))
-  Draft { mine, outlook, faults }
+
+  problems = outlook.trials.map(trial => trial.problems.size - @hidden_refusals(trial).size)
+  hidden_refusals = outlook.trials.sum(trial => @hidden_refusals(trial).size)
+  hidden_problems = hidden_refusals + upset.count(order => outlook.orders.has(order))
+  harm = Harm { disordered: disordered.size, hidden_problems, upset: upset.size }
+  Draft { mine, faults, harm, problems, hidden_refusals, places: outlook.places.size }
 }
 
 // Those left behind aren't tied if nothing tied them before, not even by way of the moved item.
 fn Keeper.was_left_to_chance(self, seen: Order) -> Bool {
   ways = [seen, Order { ..seen, upper: @id }, Order { ..seen, lower: @id }]
-  not seen.has(@id) and ways.any(order => @earlier.untied.has(order))
+  not @is_moved_in(seen) and ways.any(order => @earlier.untied.has(order))
 }
 
 fn Keeper.adrift_in(self, outlook: Outlook) -> List<Fault> {
   var faults = List<Fault>()
-  for trial, anchored in @earlier.anchored {
-    for id in anchored {
-      if id == @id or outlook.anchored[trial].has(id) { continue }
+  for trial, holds in @earlier.holds {
+    for id, hold in holds {
+      if outlook.holds[trial].get(id) is some(now) and (now == hold or now == :firm) { continue }
       menu = menu_of(id, @earlier.trials[trial].menus) else continue
+
+      // The drop has replaced the moved item's anchors, but says nothing about a hidden menu.
+      named_hers = @start.place_of(id).any(request => owner_of(request.anchor) == @start.mine.id)
+      if id == @id and not (named_hers and @is_hidden(menu)) { continue }
       if menu_of(id, outlook.trials[trial].menus) == menu { faults.push(:adrift(id, trial)) }
     }
   }
@@ -135,35 +175,105 @@ fn Keeper.adrift_in(self, outlook: Outlook) -> List<Fault> {
   faults
 }
 
-fn Draft.harm(self) -> Int { @faults.count(fault => fault is :disordered(_)) }
+// A request about two of her items holds in every menu that they share, hidden or not.
+fn Keeper.opposed_by(self, mine: Plugin) -> List<Fault> {
+  var faults = List<Fault>()
+  for item in mine.items {
+    hidden = item.place.filter(one => one.relation == :inside and @is_hidden(one.anchor))
+    for inside in hidden {
+      for request in item.place {
+        if request.relation == :inside or @start.place_of(item.id).has(request) { continue }
+        below = Order { menu: inside.anchor, upper: request.anchor, lower: item.id }
+        opposite = if request.relation == :after { below.reversed() } else { below }
+        if @needed.has(opposite) { faults.push(:opposed(opposite)) }
+      }
+    }
+  }
+
+  faults
+}
+
+// Returns her requests that are in a new loop and do nothing on screen, the moved item's first.
+fn Keeper.looped_in(self, outlook: Outlook) -> List<Fault> {
+  var looped = Set<(Text, Request)>()
+  for at, trial in outlook.trials {
+    had = @hidden_loops(@earlier.trials[at])
+    for requests in @hidden_loops(trial) {
+      if had.has(requests) { continue }
+      for (id, request) in requests {
+        is_idle =
+          menu_of(request.anchor, @screen) != menu_of(id, @screen) or @is_hidden(request.anchor)
+        if owner_of(id) == @start.mine.id and is_idle { looped.add((id, request)) }
+      }
+    }
+  }
+
+  looped.keys().sorted_by(((id, _)) => id != @id).map(((id, request)) => Fault.looped(id, request))
+}
+
+fn Keeper.hidden_refusals(self, trial: Trial) -> List<Ruling> {
+  trial.problems.filter_map(problem => {
+    :refused(ruling) = problem else return none
+    menu = try menu_of(trial.menus.items[ruling.ask.asker].id, trial.menus)
+    if ruling.ask.request.relation != :inside and @is_hidden(menu) { ruling } else { none }
+  })
+}
+
+// Returns the requests that make up each loop in a hidden menu, with who made them.
+fn Keeper.hidden_loops(self, trial: Trial) -> List<List<(Text, Request)>> {
+  items = trial.menus.items
+  @hidden_refusals(trial).filter_map(ruling => {
+    :contradicted(chain) = ruling.verdict else return none
+    granted = chain.map(link => {
+      (items[link.asker].id, Request { relation: link.relation, anchor: items[link.anchor].id })
+    })
+
+    granted + [(items[ruling.ask.asker].id, ruling.ask.request)]
+  })
+}
 
 // Takes the first remedy that has no drawback, or else the one with the least.
 fn Keeper.mended(self, fault: Fault, draft: Draft) -> Draft? {
   var least: Draft? = none
   for mine in @remedies_for(fault, draft) {
     next = @judged(mine, @sketch.outlook(mine))
-    if next.faults.has(fault) or adds_problems(next.outlook, draft.outlook) { continue }
-    if fault is :untied(_) and next.harm() > draft.harm() { continue }
+    if not next.mends(fault, draft) { continue }
     if least is some(other) and other.drawback(draft) <= next.drawback(draft) { continue }
-    if not @scene.merged_with(mine).looks_like(@screen) { continue }
-    if next.drawback(draft) == (0, 0) { return next }
+    if not @start.merged_with(mine).looks_like(@screen) { continue }
+    if next.drawback(draft) == (0, 0, 0, 0) { return next }
     least = next
   }
 
   least
 }
 
-// Says how much harm it adds, and then how much more her items wander.
-fn Draft.drawback(self, earlier: Draft) -> (Int, Int) {
-  (max(@harm() - earlier.harm(), 0), max(@outlook.places.size - earlier.outlook.places.size, 0))
-}
-
-fn adds_problems(next: Outlook, earlier: Outlook) -> Bool {
-  for at, trial in next.trials {
-    if trial.problems.size > earlier.trials[at].problems.size { return true }
+fn Draft.mends(self, fault: Fault, earlier: Draft) -> Bool {
+  for trial, count in @problems {
+    if count > earlier.problems[trial] { return false }
   }
 
-  false
+  match fault {
+    // These may make other orders worse for now, since those have remedies of their own.
+    :adrift(_, _) => not @faults.has(fault) and @hidden_refusals <= earlier.hidden_refusals
+    :disordered(_) => not @faults.has(fault)
+    :looped(_, _) => @harm.disordered <= earlier.harm.disordered
+    :upset(_) => not @faults.has(fault)
+      and @harm.disordered <= earlier.harm.disordered
+      and @hidden_refusals <= earlier.hidden_refusals
+
+    :stuck(_) => @harm < earlier.harm
+    :opposed(_) | :untied(_) => not @faults.has(fault) and @harm <= earlier.harm
+  }
+}
+
+// Says how much each kind of harm has grown, and then how much more her items wander.
+fn Draft.drawback(self, earlier: Draft) -> (Int, Int, Int, Int) {
+  (
+    max(@harm.disordered - earlier.harm.disordered, 0),
+    max(@harm.hidden_problems - earlier.harm.hidden_problems, 0),
+    max(@harm.upset - earlier.harm.upset, 0),
+    max(@places - earlier.places, 0),
+  )
 }
 
 fn Keeper.remedies_for(self, fault: Fault, draft: Draft) -> List<Plugin> {
@@ -171,11 +281,29 @@ fn Keeper.remedies_for(self, fault: Fault, draft: Draft) -> List<Plugin> {
     :adrift(id, trial) => {
       former = @earlier.trials[trial].menus
       menus = if menu_of(id, former) == menu_of(id, @screen) { @screen } else { former }
-      remedies.anchored(id, @id, menus, draft.mine)
+      is_unseen = menu_of(id, former) is some(menu) and @is_hidden(menu)
+      lost = if is_unseen { remedies.restored(id, former, draft.mine) } else { [] }
+      lost + remedies.anchored(id, @id, menus, draft.mine)
     }
-    :disordered(order) | :untied(order) => {
-      ways: List<Order> = if @needed.has(order) { [order] } else { [order, order.reversed()] }
-      ways.flat_map(way => remedies.tied(way, @id, draft.mine))
+    :disordered(order) | :upset(order) | :untied(order) => @ties_for(order, draft.mine)
+    :opposed(order) => remedies.parted(order, @id, @screen, @sketch, draft.mine)
+    :looped(id, request) => [remedies.without(id, request, draft.mine)]
+
+    // If its old order can't be had, at least the new one should hold in every setup.
+    :stuck(order) => {
+      at = @earlier.trials.find_where(trial => {
+        [order.upper, order.lower].all(id => menu_of(id, trial.menus) == order.menu)
+      }) else return []
+
+      former = @earlier.trials[at].menus
+      [order.upper, order.lower].flat_map(id => remedies.restored(id, former, draft.mine))
+        + remedies.reseated(order, former, draft.mine)
+        + remedies.tied(order.reversed(), @id, draft.mine)
     }
   }
+}
+
+fn Keeper.ties_for(self, order: Order, mine: Plugin) -> List<Plugin> {
+  ways: List<Order> = if @needed.has(order) { [order] } else { [order, order.reversed()] }
+  ways.flat_map(way => remedies.tied(way, @id, mine))
 }

@@ -1,6 +1,7 @@
 import random
 import ./authoring
 import ./placing { Drop }
+import ./standing
 import ./worlds {
   beside_samples, command, every_setup, in_menus, menu_with, outline, pick, survey_of, switched_off,
 }
@@ -120,12 +121,69 @@ test "an item in a plugin's submenu gets another anchor where it falls back to" 
   expect asked("b", scene).ends_with("before editor.spelling") and is_green(scene)
 }
 
+test "a drag with a plugin off keeps the order of her items in its submenu" {
+  var scene = with_commands(["a", "b"])
+  drag(edit scene, "a", "git.push")
+  drag(edit scene, "b", "git.commit")
+  scene = switched_off(["git"], scene)
+  drag(edit scene, "b", "editor.zoom-in")
+  expect orders_in("git.menu", scene) == ["ba"] and is_green(scene)
+}
+
+const in_git = "inside git.menu, inside editor.tools"
+
+fn b_before_a() -> Scene {
+  switched_off(["git"], beside_samples([
+    command("me.a", "{in_git}, after git.push, after editor.terminal"),
+    command("me.b", "{in_git}, before me.a, after editor.terminal"),
+  ]))
+}
+
+test "it does so when one of them names the other there" {
+  var scene = b_before_a()
+  drag(edit scene, each("a", "b"), "editor.zoom-in")
+  expect orders_in("git.menu", scene) == ["ba"] and is_green(scene)
+  expect standing.reorderings(b_before_a(), scene.mine) == []
+}
+
+test "it does so when the drop has the opposite order, if some requests give both" {
+  var scene = b_before_a()
+  drag(edit scene, "a", "me.b")
+  expect orders_in("editor.tools", scene) == ["ab"] and orders_in("git.menu", scene) == ["ba"]
+  expect is_green(scene) and asked("a", scene).contains("after git.push")
+}
+
+test "if none give both, the drop wins and she's told" {
+  start = switched_off(["git"], beside_samples([
+    command("me.a", "{in_git}, after git.push, before editor.terminal"),
+    command("me.b", "{in_git}, before git.commit, after editor.terminal"),
+  ]))
+
+  // Of two items just above Terminal, the first in her manifest is nearer unless one names the
+  // other.
+  var scene = copy start
+  drag(edit scene, "b", "editor.terminal")
+  expect orders_in("editor.tools", scene) == ["ab"] and orders_in("git.menu", scene) == ["ab"]
+  expect is_green(scene)
+  expect standing.reorderings(start, scene.mine)
+    == ["The order of your items in Git's submenu, Tools › Git, has changed. It's now “a”, “b”."]
+}
+
+test "an item gets another anchor even if it and the one that left named only each other" {
+  var scene = beside_samples([
+    command("me.a", "inside editor.view, before me.b"),
+    command("me.b", "inside editor.view, after me.a, before markdown.preview"),
+  ])
+  drag(edit scene, "a", "editor.open")
+  expect is_green(scene)
+}
+
 // Drags or deletes one of her commands. Most drags are to where other rows crowd the editor's.
-fn any_change(edit scene: Scene, into: [Text], edit generator: random.Rng) -> Text {
+pub fn any_change(edit scene: Scene, into: [Text], edit generator: random.Rng) {
   id = copy pick(edit generator, scene.mine.items).id
   if scene.mine.items.size > 3 and generator.below(10) == 0 {
     scene.mine = authoring.without(id, scene).mine
-    return id
+    return
   }
 
   shown = outline(scene.merged())
@@ -138,7 +196,6 @@ fn any_change(edit scene: Scene, into: [Text], edit generator: random.Rng) -> Te
   placed = placing.place(scene, Drop { id, menu, before: rows.get(gap) })
   expect placed.is_exact or not scene.off.is_empty()
   scene.mine = placed.mine
-  id
 }
 
 const sample_menus: List<List<Text>> = [
@@ -159,7 +216,7 @@ fn are_kept_apart(upper: Text, lower: Text, outlines: [worlds.Outline]) -> Bool 
 }
 
 // Her plugin may be heard before the samples, among them or after them.
-fn unplaced(commands: Int, edit generator: random.Rng) -> Scene {
+pub fn unplaced(commands: Int, edit generator: random.Rng) -> Scene {
   author = pick(edit generator, ["a", "h", "me", "z"])
   beside_samples(List.filled_by(commands, number => command("{author}.c{number}")))
 }
@@ -169,7 +226,7 @@ fn drag_about(seed: u64, commands: Int, changes: Int) {
   into = pick(edit generator, sample_menus)
   var scene = unplaced(commands, edit generator)
   for _ in 0..changes {
-    _ = any_change(edit scene, into, edit generator)
+    any_change(edit scene, into, edit generator)
     troubles = survey_of(scene).troubles.map(trouble => trouble.report)
     expect troubles.filter(report => report.topic != :no_menu).map(report => report.headline) == []
   }
@@ -186,4 +243,49 @@ fn drag_about(seed: u64, commands: Int, changes: Int) {
 test "commands that she places only by dragging have no problem in any setup" (seed: u64) {
   set_time_limit(120s)
   drag_about(seed, 5, 10)
+}
+
+// Returns her items in a menu from top to bottom.
+pub fn hers_in(menu: Str, scene: Scene) -> List<Text> {
+  outline(scene.merged())[menu].filter(id => plugin.owner_of(id) == scene.mine.id)
+}
+
+fn drag_with_git_off(seed: u64, commands: Int, changes: Int) {
+  var generator = random.new(seed)
+  var scene = unplaced(commands, edit generator)
+  for _ in 0..2 * commands { any_change(edit scene, ["git.menu"], edit generator) }
+
+  into: List<Text> = if generator.below(2) == 0 {
+    ["editor.view"]
+  } else {
+    ["editor.view", "editor.tools"]
+  }
+
+  for _ in 0..changes {
+    start = switched_off(["git"], scene)
+    var changed = copy start
+    any_change(edit changed, into, edit generator)
+    had = hers_in("git.menu", scene).filter(one => changed.mine.items.any(item => item.id == one))
+    scene.mine = changed.mine
+    has = hers_in("git.menu", scene)
+    expect has.sorted() == had.sorted()
+    expect standing.reorderings(start, scene.mine).size == Int(has != had)
+    expect survey_of(scene).troubles
+        .filter(one => one.report.topic != :no_menu)
+        .map(one => one.report.headline)
+      == []
+
+    // Its order may change only if the screen has some pair the other way round.
+    expect has == had or ["editor.view", "editor.tools"].any(menu => {
+      shown = hers_in(menu, changed)
+      shown.filter(one => had.has(one)) != had.filter(one => shown.has(one))
+    })
+  }
+}
+
+test "drags with Git off keep its submenu's order unless they oppose it, and then she's told" (
+  seed: u64,
+) {
+  set_time_limit(120s)
+  drag_with_git_off(seed, 4, 5)
 }

@@ -1,4 +1,4 @@
-import test_tabs { BrowserTab, css, role, wait }
+import test_tabs { BrowserTab, becomes_true, css, role, wait }
 import ./samples
 import ./steps { copied_place, drag_above, headlines, menu, open_page, row, store_work }
 import ./worlds { command, plugin_of }
@@ -48,6 +48,25 @@ fn pick_a(a: Str, b: Str) -> BrowserTab {
 
 test "there's no offer that would give her a problem in a setup that has none" {
   set_time_limit(120s)
+  tab = open_page()
+
+  // A drop in Git's submenu would fall back to Tools, where Terminal has the letter.
+  asked =
+    "inside git.menu, inside editor.view, after git.push, before git.commit, after editor.sidebar"
+  store_work(tab, plugin_of([command("me.t", asked, letter: 'T')]), samples.others)
+  tab.click(row("me.t"))
+
+  // Git is the third plugin by id.
+  expect tab.texts(css(".square"))
+    == List<Text>.filled_by(64, n => if n / 4 % 2 == 0 { "✓" } else { "1" })
+  wait(1s)
+  expect not tab.is_visible("Use these")
+  tab.click("None")
+  expect becomes_true(5s, () => tab.is_visible("Use these"))
+}
+
+test "an offer gives another anchor to an item that hung from the one that it's for" {
+  set_time_limit(120s)
   tab = pick_a(
     "inside editor.edit, after format.document",
     "inside editor.edit, after me.a, after lint.fix",
@@ -56,8 +75,8 @@ test "there's no offer that would give her a problem in a setup that has none" {
   // Formatter is the second plugin by id.
   expect tab.texts(css(".square"))
     == List<Text>.filled_by(64, n => if n / 2 % 2 == 1 { "✓" } else { "1" })
-  wait(1s)
-  expect not tab.is_visible("Use these")
+  tab.click("Use these")
+  expect tab.texts(css(".score strong")) == ["64 of 64"]
 }
 
 test "an offer shows every item that it changes, and one Undo restores them all" {

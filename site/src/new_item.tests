@@ -35,7 +35,8 @@ test "her own submenu takes commands, and can't be dropped into itself" {
   tab.click("Move Prose")
   tab.click(row("wordsmith.count"))
   expect tab.is_visible("A submenu can't go inside itself.")
-  expect copied_place(tab, "wordsmith.prose") == "inside editor.edit, before editor.find"
+  expect copied_place(tab, "wordsmith.prose")
+    == "inside editor.edit, before editor.find, after wordsmith.synonym, before wordsmith.quotes"
 }
 
 test "she's told when deleting a submenu moves one of her other commands" {

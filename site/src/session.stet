@@ -106,22 +106,24 @@ pub fn take_offer(id: Str, offer: Offer) {
 }
 
 fn keep_placement(id: Str, changed: Plugin) {
+  @last_placed = (id, changed, standing.reorderings(@scene, changed))
   document.set_mine(changed)
   select(id)
-  @last_placed = (id, changed)
 }
 
-// The item that she last placed, and her plugin as that left it.
-var last_placed: (Text, Plugin)? = none
+// The item that she last placed or deleted, her plugin as that left it, and what that reordered
+// unseen.
+var last_placed: (Text, Plugin, List<Text>)? = none
 
 // Her next change may make the reminder untrue. A toast with a button goes when its task is
 // stopped.
 task remind {
   restart on @last_placed, @mine
 
-  (id, placed) = @last_placed else return
+  (id, placed, reorderings) = @last_placed else return
   if placed != @mine { return }
-  reminders = standing.reminders(id, @scene)
+  is_deleted = not placed.items.any(item => item.id == id)
+  reminders = if is_deleted { reorderings } else { reorderings + standing.reminders(id, @scene) }
   if not reminders.is_empty() { _ = await toasts.show_with_button(reminders.join(" "), "OK") }
 }
 
@@ -133,6 +135,7 @@ pub fn add_item(label: Str, kind: Kind) {
 
 pub fn delete_item(id: Str) {
   left = authoring.without(id, @scene)
+  @last_placed = (id, left.mine, standing.reorderings(@scene, left.mine))
   document.set_mine(left.mine)
   if not left.is_exact {
     toasts.show("Other requests depended on that item, so other rows have moved.")

@@ -25,22 +25,30 @@ pub fn Sketch.new(id: Str, start: Scene, landed: Plugin) -> Sketch {
   Sketch { editor: cut_to(ids, start.editor), others, ids, chosen }
 }
 
+pub fn Sketch.has(self, id: Str) -> Bool { @ids.has(id) }
+
 // Returns these items, the rows of their menus that matter, and all that any of those name. Another
-// plugin's row that names only one other just hangs there, so it matters only if it's named.
+// plugin's rows that name only one other just hang there, so one of them stands for the rest.
 fn bearing_on(first: [Text], author: Str, all: [Item]) -> Set<Text> {
-  var ids = Set.of(first), menus = Set<Text>()
+  var ids = Set.of(first), menus = Set<Text>(), stood_for = Set<(Text, Text)>()
   loop {
     known = ids.size + menus.size
+    for item in all {
+      (owner, asked_for) = (owner_of(item.id), item.place.filter(one => one.relation == :inside))
+      if asked_for.first_where(one => menus.has(one.anchor)) is some(inside) {
+        can_push = item.place.size - asked_for.size > 1
+        matters = owner == author or can_push or is_fixture(item.id, inside.anchor, author)
+        if matters or not stood_for.has((owner, inside.anchor)) { ids.add(item.id) }
+        stood_for.add((owner, inside.anchor))
+      }
+    }
+
+    // A row usually names the one before it, so a chain is followed fastest from its end.
     for _, item in reverse all {
-      is_hers = owner_of(item.id) == author
-      if ids.has(item.id) {
-        for request in item.place {
-          ids.add(request.anchor)
-          if is_hers and request.relation == :inside { menus.add(request.anchor) }
-        }
-      } else if item.place.first_where(one => one.relation == :inside and menus.has(one.anchor)) is some(inside) {
-        can_push = item.place.count(request => request.relation != :inside) > 1
-        if is_hers or can_push or is_fixture(item.id, inside.anchor, author) { ids.add(item.id) }
+      if not ids.has(item.id) { continue }
+      for request in item.place {
+        ids.add(request.anchor)
+        if request.relation == :inside and owner_of(item.id) == author { menus.add(request.anchor) }
       }
     }
 
@@ -48,7 +56,8 @@ fn bearing_on(first: [Text], author: Str, all: [Item]) -> Set<Text> {
   }
 }
 
-// A menu's fixtures are the rows that its owner supplies: the editor's, or a plugin's in its submenu.
+// A menu's fixtures are the rows that its owner supplies: the editor's, or a plugin's in its
+// submenu.
 pub fn is_fixture(id: Str, menu: Str, author: Str) -> Bool {
   owner_of(id) == owner_of(menu) and owner_of(id) != author
 }
@@ -57,11 +66,14 @@ fn cut_to(ids: Set<Text>, whole: Plugin) -> Plugin {
   Plugin { id: whole.id, name: whole.name, items: whole.items.filter(item => ids.has(item.id)) }
 }
 
-// A small sketch is tried in all of its setups. A large one gets those nearest to all on or all off,
-// and always enough to have every mix of any three plugins.
+// A small sketch is tried in all of its setups. A large one gets those nearest to all on or all
+// off, and always enough to have every mix of any three plugins.
 fn affordable(on_screen: Int, others: [Plugin], items: Int) -> List<Int> {
-  List.filled_by(setups.count(others), setup => Int(setup))
-    .sorted_by(setup => (setup != on_screen, min(setup.count_ones(), others.size - setup.count_ones())))
+  List
+    .filled_by(setups.count(others), setup => Int(setup))
+    .sorted_by(
+      setup => (setup != on_screen, min(setup.count_ones(), others.size - setup.count_ones()))
+    )
     .first_items(max(3 + 2 * others.size, work_per_try / (items * items)))
 }
 
@@ -72,11 +84,14 @@ pub fn Order.reversed(self) -> Order { Order { menu: @menu, upper: @lower, lower
 
 pub fn Order.has(self, id: Str) -> Bool { @upper == id or @lower == id }
 
+// Her items that name only each other hold nothing in place.
+pub type Hold = circular | firm
+
 // How her plugin fares in a sketch's setups.
 pub data Outlook {
   trials: List<Trial> = [],
-  // In each trial, those of her items that have an anchor.
-  anchored: List<Set<Text>>,
+  // How each of her items is held in each trial, if it has an anchor there.
+  holds: List<Map<Text, Hold>>,
   // Every order that some setup has. Of two opposite ones, the meant one comes first.
   orders: Set<Order> = Set(),
   // Neighbors that have no fixture between them, and no request to hold their order.
@@ -88,7 +103,7 @@ pub data Outlook {
 pub fn Sketch.outlook(self, mine: Plugin) -> Outlook {
   sketched = cut_to(@ids, mine)
   trials = @chosen.map(setup => tally.try_setup(setup, @editor, @others, sketched))
-  var outlook = Outlook { anchored: trials.map(trial => anchored_in(trial.menus, mine.id)) }
+  var outlook = Outlook { holds: trials.map(trial => holds_in(trial.menus, mine.id)) }
   var lists = Set<(Text, List<Text>)>()
   for trial in trials {
     for home in Set.of(trial.menus.homes) {
@@ -109,8 +124,7 @@ pub fn Sketch.outlook(self, mine: Plugin) -> Outlook {
   outlook
 }
 
-// Her items that name only each other hold nothing in place, so they don't count.
-fn anchored_in(menus: Layout, author: Str) -> Set<Text> {
+fn holds_in(menus: Layout, author: Str) -> Map<Text, Hold> {
   var named = Map<Text, List<Text>>()
   for ruling in menus.rulings {
     (id, request) = (menus.items[ruling.ask.asker].id, ruling.ask.request)
@@ -119,15 +133,17 @@ fn anchored_in(menus: Layout, author: Str) -> Set<Text> {
     }
   }
 
-  var anchored = Set<Text>()
+  var firm = Set<Text>()
   loop {
-    known = anchored.size
+    known = firm.size
     for id, anchors in named {
-      if anchors.any(anchor => not named.has(anchor) or anchored.has(anchor)) { anchored.add(id) }
+      if anchors.any(anchor => not named.has(anchor) or firm.has(anchor)) { firm.add(id) }
     }
 
-    if anchored.size == known { return anchored }
+    if firm.size == known { break }
   }
+
+  Map.of(named.keys(), id => (id, if firm.has(id) { Hold.firm } else { Hold.circular }))
 }
 
 fn Outlook.note_neighbors(edit self, menu: Str, rows: [Item], author: Str) {

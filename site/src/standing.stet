@@ -3,8 +3,9 @@
 import ./catalog
 import ./layout { Layout }
 import ./placing { Scene, menu_of }
-import ./plugin { Request, owner_of }
+import ./plugin { Plugin, Request, owner_of }
 import ./reports { listed, owner_name, path_of, quoted }
+import ./rulings { Home }
 
 // Returns its requests for such submenus, and those for a place among their plugins' rows there.
 pub fn requests_of(id: Str, scene: Scene, shown: Layout) -> (List<Request>, List<Request>) {
@@ -53,6 +54,39 @@ pub fn reminders(id: Str, scene: Scene) -> List<Text> {
   }
 
   told
+}
+
+// Tells her of each such submenu in which a change to her plugin has reordered her items, whether
+// its plugin alone is switched on or all of them are.
+pub fn reorderings(start: Scene, mine: Plugin) -> List<Text> {
+  hidden = mine.items.flat_map(item => item.place).filter(request => {
+    request.relation == :inside and catalog.is_menu(request.anchor, start.off)
+  })
+
+  Set.of(hidden)
+    .keys()
+    .filter(request => hidden.count(one => one == request) > 1)
+    .filter_map(request => {
+      owner = start.off.filter(one => one.id == owner_of(request.anchor))
+      reordering(request.anchor, start, start.others + owner, mine)
+        else reordering(request.anchor, start, start.loaded(), mine)
+    })
+}
+
+fn reordering(menu: Str, start: Scene, on: [Plugin], mine: Plugin) -> Text? {
+  (_, had) = hers_in(menu, start.editor, on, start.mine)
+  (path, has) = hers_in(menu, start.editor, on, mine)
+  if had.filter(id => has.has(id)) == has.filter(id => had.has(id)) { return none }
+  labels = has.map(id => quoted(catalog.find(id, [mine]) else panic("it's one of her items")))
+  "The order of your items in {owner_name(menu, start.off)}'s submenu, {path}, has changed. "
+    + "It's now {labels.join(", ")}."
+}
+
+// Returns a menu's path, and her items in it from top to bottom.
+fn hers_in(menu: Str, editor: Plugin, on: [Plugin], mine: Plugin) -> (Text, List<Text>) {
+  menus = layout.merge(editor, on + [mine])
+  home = Home.menu(menus.find(menu) else panic("its plugin is on"))
+  (path_of(home, menus), menus.ids_in(home).filter(id => owner_of(id) == mine.id))
 }
 
 fn with_owner_on(id: Str, scene: Scene) -> Layout {
