@@ -1,7 +1,7 @@
 // The controls with which the author changes one of her items without dragging it.
 import unicode
 import widgets/combobox { Combobox }
-import ./offers { Offer }
+import ./offers { Offer, Search }
 import ./parts { Dot }
 import ./plugin { Item, Relation, Request }
 import ./reports { owner_name, quoted }
@@ -12,9 +12,9 @@ import ./surveyor
 pub view Advice(item: Item) {
   var found: Offer? = none
 
-  live is_wanted = not surveyor.is_busy and surveyor.surveyed.troubles.any(trouble => {
-    trouble.report.is_about(item.id) and trouble.report.request is not none
-  })
+  live is_failing = surveyor.surveyed.has_failing_request(item.id)
+  live is_wanted =
+    not surveyor.is_busy and (@is_failing or not surveyor.surveyed.swaps_of(item.id).is_empty())
 
   // Like the survey, this can take seconds, so it stops now and then.
   task look_for_offer {
@@ -22,12 +22,11 @@ pub view Advice(item: Item) {
 
     @found = none
     if not @is_wanted { return }
-    var proposal = offers.propose(item.id, session.scene, surveyor.surveyed.tally) else return
-    var items = 0
-    loop {
-      match proposal.try_next() {
+    var search = Search(item.id, session.scene, surveyor.surveyed), items = 0
+    while search.try_next() is some(step) {
+      match step {
         :working(count) => items += count
-        :harmful => return
+        :harmful | :unhelpful => continue
         :ready(offer) => {
           @found = offer
           return
@@ -43,7 +42,13 @@ pub view Advice(item: Item) {
 
   if @found is some(offer) {
     <div class="advice">
-      <p>"Its requests fail in some setups. A drop in this same spot would ask for:"</p>
+      if @is_failing {
+        <p>"Its requests fail in some setups. A drop in this same spot would ask for:"</p>
+      } else {
+        <p>
+          "It changes places in some setups. These requests would keep one order in all of them:"
+        </p>
+      }
       <ul>
         for changed in offer.changes() key changed.id {
           <li>

@@ -94,6 +94,28 @@ test "an offer shows every item that it changes, and one Undo restores them all"
   expect copied_place(tab, "me.a") == a and copied_place(tab, "me.b") == b
 }
 
+test "a swap's offer holds the order on screen, moves no row, and is one step of Undo" {
+  set_time_limit(120s)
+  in_view = "inside editor.view, after editor.sidebar"
+  tab = pick_a("{in_view}, before lint.problems", "{in_view}, before git.changes")
+  rows = tab.texts(css(".item"))
+  expect tab.texts(css(".score strong")) == ["32 of 64"]
+  expect tab.has_text(css(".advice"), "It changes places in some setups.")
+  offered = tab.texts(css(".advice code")).join(", ")
+  tab.click("Use these")
+  expect tab.texts(css(".score strong")) == ["64 of 64"] and tab.texts(css(".item")) == rows
+  expect copied_place(tab, "me.a") == offered
+
+  tab.click("Undo change")
+  tab.click(role(:switch, "Git"))
+  expect tab.texts(css(".score strong")) == ["32 of 64"]
+  tab.click(row("me.a"))
+  tab.click("Use these")
+  tab.click(role(:switch, "Git"))
+  expect tab.texts(css(".score strong")) == ["64 of 64"]
+  expect tab.texts(css(".item.mine")) == ["a", "b"]
+}
+
 test "a letter counts as taken even while the plugin that has it is off" {
   tab = open_page()
   tab.click(role(:switch, "Git"))

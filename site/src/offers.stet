@@ -1,6 +1,9 @@
-// "Use these" offers what a drop in an item's own place would derive, if that does no harm.
+// "Use these" offers what a drop in an item's own place would derive, or the requests that end its
+// swaps, if that does no harm.
+import ./keeping
 import ./placing { Scene }
 import ./plugin { Item, Plugin }
+import ./survey { Survey }
 import ./tally { Tally }
 
 // `now` counts her problems as they are, and `then` as they would be if she took the offer.
@@ -27,34 +30,108 @@ spec fn is_no_worse(then: Tally, now: Tally) -> Bool {
   every setup, count in then.counts { count <= now.counts[setup] }
 }
 
-// A proposal becomes an offer once it has been counted in every setup.
-pub type Proposal { scene: Scene, now: Tally, then: Tally }
+// A proposal becomes an offer once it has been counted in every setup. If it's `mending` an item,
+// that has to be in no swap.
+type Proposal { scene: Scene, now: Tally, then: Tally, mending: Text? }
   claim is_tally_of(@scene, @now) and @then.editor == @now.editor and @then.others == @now.others
 
 pub type Step =
   | working(items: Int)  // It went through this many items.
   | harmful
+  | unhelpful
   | ready(Offer)
 
-// There's none if the drop would move a row, or change nothing, or if the tally is out of date.
-pub fn propose(id: Str, scene: Scene, now: Tally) -> Proposal? {
-  if not is_tally_of(scene, now) { return none }
-  drop = try placing.drop_in_place(id, scene.merged())
-  placed = placing.place(scene, drop) catch _ { return none }
-  if not placed.is_exact or placed.mine == scene.mine { return none }
-  Proposal { scene, now, then: Tally(now.editor, now.others, placed.mine) }
+// There's none if it would change nothing, or if the tally is out of date.
+fn propose(mine: Plugin, scene: Scene, now: Tally, mending: Text?) -> Proposal? {
+  if mine == scene.mine or not is_tally_of(scene, now) { return none }
+  Proposal { scene, now, then: Tally(now.editor, now.others, mine), mending }
 }
 
 // Tries one setup, so that the page can answer her between them.
-pub fn Proposal.try_next(edit self) -> Step {
+fn Proposal.try_next(edit self) -> Step {
   claim if result == :harmful { not is_no_worse(@then, @now) }
 
-  if @then.try_next() is some(step) { return :working(@then.items_in(step)) }
+  if @then.try_next() is some(step) {
+    items = @then.mine.items
+    is_left = step is :counted(_, swaps) and swaps.any(pair => {
+      @mending == items[pair.upper].id or @mending == items[pair.lower].id
+    })
+
+    return if is_left { :unhelpful } else { :working(@then.items_in(step)) }
+  }
+
   for setup, count in @then.counts {
     if count > @now.counts[setup] { return :harmful }
   }
 
   :ready(Offer { scene: @scene, now: @now, then: @then })
+}
+
+// A plan drops some items again where they are. With none, it only adds requests for their order.
+data Plan { to_drop: List<Text>, ends_swaps: Bool }
+
+// Looks for an offer for one item, by one plan after another.
+pub type Search {
+  id: Text,
+  scene: Scene,
+  now: Tally,
+  plans: List<Plan>,
+  // Her plugin after the first plan's drops so far, and the proposal once they've all been made.
+  draft: Plugin,
+  dropped: Int = 0,
+  proposal: Proposal? = none,
+}
+
+// Requests that only swap are changed as little as they can be. Ones that fail are replaced.
+pub fn Search.new(id: Text, scene: Scene, survey: Survey) -> Search {
+  partners = survey.swaps_of(id).flat_map(swap => swap.report.parties).filter(party => party != id)
+  [tie, drop, drop_both] = [[], [id].list(), [id] + Set.of(partners).keys()].map(to_drop => {
+    Plan { to_drop, ends_swaps: true }
+  }) else panic("there are three")
+
+  drop_anyway = Plan { ..drop, ends_swaps: false }
+  plans: List<Plan> = if partners.is_empty() {
+    [drop_anyway]
+  } else if survey.has_failing_request(id) {
+    [drop, drop_both, tie, drop_anyway]
+  } else {
+    [tie, drop, drop_both]
+  }
+
+  Search { id, scene, now: survey.tally, plans, draft: scene.mine }
+}
+
+// Takes a small step, or returns none if there's no offer.
+pub fn Search.try_next(edit self) -> Step? {
+  plan = copy (try @plans.first())
+  step = if edit @proposal is some(proposal) { proposal.try_next() } else { @follow(plan) }
+  if step is :harmful | :unhelpful {
+    _ = @plans.remove(0)
+    (@draft, @dropped, @proposal) = (@scene.mine, 0, none)
+  }
+
+  step
+}
+
+fn Search.follow(edit self, plan: Plan) -> Step {
+  if plan.to_drop.get(@dropped) is some(id) {
+    @draft = dropped_in_place(id, Scene { ..@scene, mine: copy @draft }) else return :unhelpful
+    @dropped += 1
+  } else {
+    if plan.to_drop.is_empty() { @draft = keeping.in_order(@id, @scene, @scene.mine) }
+    mending = if plan.ends_swaps { some(@id) } else { none }
+    @proposal = propose(@draft, @scene, @now, mending) else return :unhelpful
+  }
+
+  // A drop takes a dozen merges or so.
+  :working(12 * (@scene.others + [@scene.editor, @draft]).sum(one => one.items.size))
+}
+
+// There's none if the drop would move a row.
+fn dropped_in_place(id: Str, scene: Scene) -> Plugin? {
+  drop = try placing.drop_in_place(id, scene.merged())
+  placed = placing.place(scene, drop) catch _ { return none }
+  if placed.is_exact { placed.mine } else { none }
 }
 
 // Returns her plugin as it would be if she took the offer.

@@ -90,7 +90,7 @@ pub fn reseated(order: Order, former: Layout, mine: Plugin) -> List<Plugin> {
 }
 
 pub fn without(id: Str, request: Request, mine: Plugin) -> Plugin {
-  rewritten(id, mine, place => place.filter(other => other != request))
+  rewritten(id, copy mine, place => place.filter(other => other != request))
 }
 
 fn rows_of(menu: Str, menus: Layout) -> List<Item> {

@@ -68,7 +68,7 @@ pub fn reorderings(start: Scene, mine: Plugin) -> List<Text> {
     .filter(request => hidden.count(one => one == request) > 1)
     .filter_map(request => {
       owner = start.off.filter(one => one.id == owner_of(request.anchor))
-      reordering(request.anchor, start, start.others + owner, mine)
+      reordering(request.anchor, start, copy start.others + owner, mine)
         else reordering(request.anchor, start, start.loaded(), mine)
     })
 }
@@ -77,14 +77,16 @@ fn reordering(menu: Str, start: Scene, on: [Plugin], mine: Plugin) -> Text? {
   (_, had) = hers_in(menu, start.editor, on, start.mine)
   (path, has) = hers_in(menu, start.editor, on, mine)
   if had.filter(id => has.has(id)) == has.filter(id => had.has(id)) { return none }
-  labels = has.map(id => quoted(catalog.find(id, [mine]) else panic("it's one of her items")))
+  labels = has.map(
+    id => quoted(mine.items.first_where(item => item.id == id) else panic("it's one of her items"))
+  )
   "The order of your items in {owner_name(menu, start.off)}'s submenu, {path}, has changed. "
     + "It's now {labels.join(", ")}."
 }
 
 // Returns a menu's path, and her items in it from top to bottom.
 fn hers_in(menu: Str, editor: Plugin, on: [Plugin], mine: Plugin) -> (Text, List<Text>) {
-  menus = layout.merge(editor, on + [mine])
+  menus = layout.merge(editor, on + [copy mine])
   home = Home.menu(menus.find(menu) else panic("its plugin is on"))
   (path_of(home, menus), menus.ids_in(home).filter(id => owner_of(id) == mine.id))
 }

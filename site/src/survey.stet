@@ -47,6 +47,14 @@ pub fn Survey.try_next(edit self) -> Int? {
   @tally.items_in(step)
 }
 
+pub fn Survey.swaps_of(self, id: Str) -> List<Trouble> {
+  @troubles.filter(trouble => trouble.report.topic == :swap and trouble.report.is_about(id))
+}
+
+pub fn Survey.has_failing_request(self, id: Str) -> Bool {
+  @troubles.any(trouble => trouble.report.is_about(id) and trouble.report.request is not none)
+}
+
 fn Survey.note_swap(edit self, pair: Pair, setup: Int, known: [Plugin]) {
   if @swap_positions.get(pair) is some(position) { return @troubles[position].setups.push(setup) }
   @swap_positions[pair] = @troubles.size
