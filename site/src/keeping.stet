@@ -24,12 +24,14 @@ type Keeper {
   id: Text,
   start: Scene,
   screen: Layout,
+  // That item, and any others whose requests have changed.
+  touched: List<Text>,
   sketch: Sketch,
   // How her plugin fared before she moved it.
   earlier: Outlook,
   // Where each of her items is, reading down the screen and into each submenu on the way.
   lines: Map<Text, Int>,
-  // The orders that have to hold. For the moved item's other pairs, either will do if it's steady.
+  // The orders that have to hold. For other pairs of a touched item, either will do if it's steady.
   needed: Set<Order> = Set(),
   preferred: Set<Order> = Set(),
 }
@@ -49,11 +51,15 @@ data Draft {
 
 // `landed` is her plugin after she has moved or deleted the item with this id.
 pub fn in_order(id: Str, start: Scene, landed: Plugin) -> Plugin {
-  (screen, small) = (start.merged_with(landed), Sketch(id, start, landed))
+  touched = start.mine.items
+    .filter(item => item.id == id or not landed.items.has(item))
+    .map(item => item.id)
+  (screen, small) = (start.merged_with(landed), Sketch(touched, start, landed))
   var keeper = Keeper {
     id,
     start,
     screen,
+    touched,
     earlier: small.outlook(start.mine),
     sketch: small,
     lines: lines_of(landed, screen),
@@ -94,10 +100,16 @@ fn trail_to(id: Str, screen: Layout) -> List<Size> {
 fn Keeper.take_aim(edit self, seen: Order) {
   if @aim_for(seen) is not none { return }
 
-  // Pairs that the drop says nothing about keep their order, if they had just one.
+  // Pairs that the drop says nothing about keep their order, if they had just one. A swap that they
+  // had is left for her to mend, unless their requests are being rewritten anyway.
   if not @is_moved_in(seen) {
     had = [seen, seen.reversed()].filter(order => @earlier.orders.has(order))
-    if had is [only] { @needed.add(only) } else if seen.has(@id) { @preferred.add(seen) }
+    if had is [only] {
+      @needed.add(only)
+    } else if @touched.has(seen.upper) or @touched.has(seen.lower) {
+      @preferred.add(seen)
+    }
+
     return
   }
 

@@ -13,12 +13,11 @@ const work_per_try = 100_000
 // `chosen` has the setups of `others` that are tried, with the heaviest first.
 pub type Sketch { editor: Plugin, others: List<Plugin>, ids: Set<Text>, chosen: List<Int> }
 
-// `landed` is her plugin after she has moved the item with this id.
-pub fn Sketch.new(id: Str, start: Scene, landed: Plugin) -> Sketch {
+// `landed` is her plugin after a drop or a deletion, which touched these items.
+pub fn Sketch.new(touched: [Text], start: Scene, landed: Plugin) -> Sketch {
   loaded = start.loaded().sorted_by(one => one.id)
-  changed = start.mine.items.filter(item => not landed.items.has(item)).map(item => item.id)
   all = ([start.editor, start.mine, landed] + loaded).flat_map(one => one.items)
-  ids = bearing_on(changed + [Text(id)], landed.id, all)
+  ids = bearing_on(touched, landed.id, all)
   others = loaded.map(one => cut_to(ids, one)).filter(one => not one.items.is_empty())
   on_screen = setups.number_of(others, start.off.map(one => one.id))
   chosen = affordable(on_screen, others, ids.size).sorted_by(swaps.weight).reversed()
