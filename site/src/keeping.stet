@@ -70,15 +70,17 @@ pub fn in_order(id: Str, start: Scene, landed: Plugin) -> Plugin {
 
   // A remedy can bring a new fault that turns out to have none, so the best draft is kept.
   var draft = keeper.judged(landed, first), tried = Set<Fault>()
-  var best = copy draft
-  loop {
-    fault = copy (draft.faults.first_where(one => not tried.has(one)) else return best.mine)
+  var best = copy draft, tries_left = keeper.sketch.tries_allowed()
+  while tries_left > 0 {
+    fault = copy (draft.faults.first_where(one => not tried.has(one)) else break)
     tried.add(fault)
-    draft = keeper.mended(fault, draft) else continue
+    draft = keeper.mended(fault, draft, edit tries_left) else continue
     is_better =
       draft.harm <= best.harm or (fault is :adrift(_, _) and tried.all(one => one is :adrift(_, _)))
     if is_better and draft.hidden_refusals <= best.hidden_refusals { best = copy draft }
   }
+
+  best.mine
 }
 
 fn lines_of(mine: Plugin, screen: Layout) -> Map<Text, Int> {
@@ -136,12 +138,12 @@ fn Keeper.aim_for(self, seen: Order) -> Order? {
   [seen, seen.reversed()].first_where(order => @needed.has(order) or @preferred.has(order))
 }
 
-// The nearest pairs come first, since one request for them often mends those beyond.
+// Needed orders come first, and of those the nearest pairs, whose requests often mend those beyond.
 fn Keeper.judged(self, mine: Plugin, outlook: Outlook) -> Draft {
   broken = outlook.orders.keys()
     .map(seen => seen.reversed())
     .filter(order => @needed.has(order) or (@preferred.has(order) and outlook.orders.has(order)))
-    .sorted_by(order => (@lines[order.upper] - @lines[order.lower]).abs())
+    .sorted_by(order => (not @needed.has(order), (@lines[order.upper] - @lines[order.lower]).abs()))
 
   disordered = broken.filter(order => not @is_hidden(order.menu))
   upset = broken.filter(order => @is_hidden(order.menu))
@@ -245,9 +247,10 @@ fn Keeper.hidden_loops(self, trial: Trial) -> List<List<(Text, Request)>> {
 }
 
 // Takes the first remedy that has no drawback, or else the one with the least.
-fn Keeper.mended(self, fault: Fault, draft: Draft) -> Draft? {
+fn Keeper.mended(self, fault: Fault, draft: Draft, edit tries_left: Int) -> Draft? {
   var least: Draft? = none
   for mine in @remedies_for(fault, draft) {
+    tries_left -= 1
     next = @judged(mine, @sketch.outlook(mine))
     if not next.mends(fault, draft) { continue }
     if least is some(other) and other.drawback(draft) <= next.drawback(draft) { continue }

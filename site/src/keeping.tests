@@ -1,9 +1,11 @@
 import random
 import ./authoring
 import ./placing { Drop }
+import ./samples
 import ./standing
 import ./worlds {
-  beside_samples, command, every_setup, in_menus, menu_with, outline, pick, survey_of, switched_off,
+  beside_samples, command, every_setup, crowd, menu_with, nest, plugin_of, tangle, outline, pick,
+  survey_of, switched_off,
 }
 
 fn with_commands(names: [Str]) -> Scene { beside_samples(names.map(name => command("me.{name}"))) }
@@ -288,4 +290,65 @@ test "drags with Git off keep its submenu's order unless they oppose it, and the
 ) {
   set_time_limit(120s)
   drag_with_git_off(seed, 4, 5)
+}
+
+test "among eight large plugins, drops keep their order though few setups are tried" {
+  set_time_limit(120s)
+  others = List.filled_by(8, owner => plugin_of(List.filled_by(12, number => {
+    anchor = if number == 0 { "editor.terminal" } else { "p{owner}.c{number - 1}" }
+    command("p{owner}.c{number}", "inside editor.tools, after {anchor}")
+  })))
+
+  var scene = Scene { ..with_commands(["a", "b", "c", "d"]), others }
+  for (name, above) in [
+    ("a", "p6.c9"), ("b", "p1.c11"), ("c", "p4.c10"), ("d", "p0.c11"), ("b", "p7.c11"),
+  ] {
+    drag(edit scene, name, above)
+  }
+
+  expect orders_in("editor.tools", scene) == ["dcab"] and is_green(scene)
+}
+
+// Counts her problems in each setup, apart from swaps.
+fn other_problems(scene: Scene) -> List<Int> {
+  survey = survey_of(scene)
+  swaps = survey.troubles.filter(trouble => trouble.report.topic == :swap)
+  counts = survey.tally.counts
+  List.filled_by(counts.size, setup => counts[setup] - swaps.count(swap => swap.setups.has(setup)))
+}
+
+test "whatever plugins ask, keeping order moves no row, refuses nothing, and names no stranger" (
+  seed: u64,
+) {
+  start = each(crowd(seed), tangle(seed), nest(seed))
+  var generator = random.stream(seed, 1)
+  for item in start.mine.items {
+    rows = outline(start.merged())["editor.file"].filter(row => row != item.id)
+    drop = Drop {
+      id: item.id,
+      menu: "editor.file",
+      before: rows.get(generator.below(rows.size + 1)),
+    }
+
+    landed = Scene { ..start, mine: placing.land(start, drop).mine }
+    kept = Scene { ..start, mine: placing.place(start, drop).mine }
+    expect outline(kept.merged()) == outline(landed.merged())
+
+    had = other_problems(landed)
+    for setup, count in other_problems(kept) { expect count <= had[setup] }
+
+    // The dropped item names only her own. Others may also get an anchor that's always in their
+    // menu.
+    for changed in kept.mine.items {
+      asked_before = landed.place_of(changed.id)
+      expect asked_before.all(request => changed.place.has(request))
+      for request in changed.place.filter(one => not asked_before.has(one)) {
+        owner = plugin.owner_of(request.anchor)
+        is_fixture =
+          changed.place.any(one => one.relation == :inside and plugin.owner_of(one.anchor) == owner)
+        expect request.relation != :inside
+          and (owner == "me" or (changed.id != item.id and is_fixture))
+      }
+    }
+  }
 }

@@ -4,7 +4,7 @@ import ./worlds {
 
 fn counts(all_on: Scene) -> List<Int> { survey_of(all_on).tally.counts }
 
-fn offer_for(id: Str, scene: Scene) -> Offer? {
+pub fn offer_for(id: Str, scene: Scene) -> Offer? {
   var search = Search(id, scene, survey_of(scene))
   loop {
     if try search.try_next() is :ready(offer) { return offer }

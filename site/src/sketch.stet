@@ -7,8 +7,9 @@ import ./setups
 import ./swaps
 import ./tally { Trial }
 
-// A merge's work goes by the square of its items. This much takes about a frame.
+// A merge's work goes by the square of its items. In Chromium these take some 7 ms and 0.7 s.
 const work_per_try = 100_000
+const work_per_drop = 10_000_000
 
 // `chosen` has the setups of `others` that are tried, with the heaviest first.
 pub type Sketch { editor: Plugin, others: List<Plugin>, ids: Set<Text>, chosen: List<Int> }
@@ -22,6 +23,11 @@ pub fn Sketch.new(touched: [Text], start: Scene, landed: Plugin) -> Sketch {
   on_screen = setups.number_of(others, start.off.map(one => one.id))
   chosen = affordable(on_screen, others, ids.size).sorted_by(swaps.weight).reversed()
   Sketch { editor: cut_to(ids, start.editor), others, ids, chosen }
+}
+
+// A drop has to show at once, even among dozens of her items that each need a request.
+pub fn Sketch.tries_allowed(self) -> Int {
+  max(12, work_per_drop / (@chosen.size * @ids.size * @ids.size))
 }
 
 pub fn Sketch.has(self, id: Str) -> Bool { @ids.has(id) }
