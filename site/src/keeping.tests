@@ -1,7 +1,6 @@
 import random
 import ./authoring
 import ./placing { Drop }
-import ./samples
 import ./standing
 import ./worlds {
   beside_samples, command, every_setup, crowd, menu_with, nest, plugin_of, tangle, outline, pick,

@@ -5,7 +5,7 @@ import ./findings { Finding }
 import ./layout { Layout }
 import ./plugin { Plugin, owner_of }
 import ./setups
-import ./swaps { Pair, Spots }
+import ./swaps { Pair, Spots, is_above }
 
 // The menus of one setup, and the problems there that involve her plugin, apart from swaps.
 pub data Trial { menus: Layout, problems: List<Finding> }
@@ -51,7 +51,7 @@ pub type Tally {
   pub readonly others: List<Plugin>,
   pub readonly mine: Plugin,
   // These two are of the setups that have been merged.
-  found: List<Int> = [],
+  found: List<Size> = [],
   spots: List<Spots> = [],
   // How many problems involve her plugin, swaps included, in each setup that has been counted.
   pub readonly counts: List<Int> = [],
@@ -67,10 +67,15 @@ pub type Tally {
   claim every setup, count in @counts {
     count == @found[setup] + swaps.swaps_in(setup, @spots).size
   }
+  // Those calls were really made, so the claims above leave none out.
+  claim every setup in 0..@found.size { try_setup(setup, @editor, @others, @mine) returns _ }
+  claim every setup in 0..@counts.size { swaps.swaps_in(setup, @spots) returns _ }
 
 pub type Step = merged(setup: Int, trial: Trial) | counted(setup: Int, swaps: List<Pair>)
 
 pub fn Tally.new(editor: Plugin, others: [Plugin], mine: Plugin) -> Tally {
+  require others.size < 63  // Each has a bit of a setup's number.
+
   Tally { editor, others, mine }
 }
 
@@ -98,4 +103,20 @@ pub fn Tally.try_next(edit self) -> Step? {
 // Returns how many items a step went through, so that the page knows when to stop and draw.
 pub fn Tally.items_in(self, step: Step) -> Int {
   if step is :merged(_, trial) { trial.menus.items.size } else { @mine.items.size }
+}
+
+// If the grid is all green, two of her items that share a menu never change places in it.
+pub proof fn green_means_one_order(tally: Tally, pair: Pair, one: Int, other: Int) {
+  require tally.is_finished() and every count in tally.counts { count == 0 }
+  require 0 <= one < tally.counts.size and 0 <= other < tally.counts.size
+
+  spec in_one = try_setup(one, tally.editor, tally.others, tally.mine).menus
+  spec in_other = try_setup(other, tally.editor, tally.others, tally.mine).menus
+  claim not (is_above(pair, tally.mine, in_one) and is_above(pair.reversed(), tally.mine, in_other))
+
+  swaps.spots_show_the_order(pair, tally.mine, in_one)
+  swaps.spots_show_the_order(pair.reversed(), tally.mine, in_other)
+  if pair.holds_in(tally.spots[one]) and pair.reversed().holds_in(tally.spots[other]) {
+    swaps.a_change_of_places_is_a_swap(pair, one, other, tally.spots)
+  }
 }
