@@ -32,9 +32,7 @@ pub fn place(start: Scene, drop: Drop) -> Placed {
       == is_as_dropped(drop, start.merged(), Scene { ..start, mine: result.mine }.merged())
   }
 
-  landed = land(start, drop)
-  mine = keeping.in_order(drop.id, start, landed.mine)
-  if mine == landed.mine { return landed }
+  mine = keeping.in_order(drop.id, start, land(start, drop).mine)
   Placed { mine, is_exact: is_as_dropped(drop, start.merged(), Scene { ..start, mine }.merged()) }
 }
 
