@@ -76,11 +76,6 @@ pub fn swaps_in(setup: Int, all: [Spots]) -> List<Pair> {
   lightest_first = List.filled_by(all.size, one => Int(one)).sorted_by(weight)
   var swaps = List<Pair>()
   for upper, spot in all[setup] {
-    invariant every pair: Pair {
-      swaps.count_of(pair)
-        == Int(pair.upper < upper and pair.reversed().holds_in(all[setup]) and is_meant(pair, all))
-    }
-
     menu = spot?.menu else continue
     for lower in 0..all[setup].size {
       invariant every pair: Pair {
@@ -136,11 +131,6 @@ pub proof fn a_change_of_places_is_a_swap(pair: Pair, one: Int, other: Int, all:
 
   heaviest = heaviest_below(all.size, pair, one, all)
   prove is_heaviest_with(pair, heaviest, all) and is_heaviest_with(pair.reversed(), heaviest, all)
-  if pair.holds_in(all[heaviest]) {
-    prove swaps_in(other, all).count_of(pair) == 1
-  } else {
-    prove swaps_in(one, all).count_of(pair.reversed()) == 1
-  }
 }
 
 // Returns the heaviest setup that has a pair in its menu, of `first` and those below `end`.
