@@ -180,7 +180,7 @@ test "an item gets another anchor even if it and the one that left named only ea
 }
 
 // Drags or deletes one of her commands. Most drags are to where other rows crowd the editor's.
-pub fn any_change(edit scene: Scene, into: [Text], edit generator: random.Rng) {
+fn any_change(edit scene: Scene, into: [Text], edit generator: random.Rng) {
   id = copy pick(edit generator, scene.mine.items).id
   if scene.mine.items.size > 3 and generator.below(10) == 0 {
     scene.mine = authoring.without(id, scene).mine
@@ -205,6 +205,7 @@ const sample_menus: List<List<Text>> = [
   ["editor.file", "editor.export", "editor.view"],
   ["editor.tools", "git.menu", "markdown.menu"],
   ["editor.tools", "git.menu"],
+  ["editor.tools", "git.menu", "markdown.menu", "editor.view", "editor.edit"],
 ]
 
 // Whether every setup that has both in one menu has one of the editor's rows between them.
@@ -217,7 +218,7 @@ fn are_kept_apart(upper: Text, lower: Text, outlines: [worlds.Outline]) -> Bool 
 }
 
 // Her plugin may be heard before the samples, among them or after them.
-pub fn unplaced(commands: Int, edit generator: random.Rng) -> Scene {
+fn unplaced(commands: Int, edit generator: random.Rng) -> Scene {
   author = pick(edit generator, ["a", "h", "me", "z"])
   beside_samples(List.filled_by(commands, number => command("{author}.c{number}")))
 }
@@ -247,7 +248,7 @@ test "commands that she places only by dragging have no problem in any setup" (s
 }
 
 // Returns her items in a menu from top to bottom.
-pub fn hers_in(menu: Str, scene: Scene) -> List<Text> {
+fn hers_in(menu: Str, scene: Scene) -> List<Text> {
   outline(scene.merged())[menu].filter(id => plugin.owner_of(id) == scene.mine.id)
 }
 

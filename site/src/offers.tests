@@ -1,10 +1,11 @@
+import ./samples
 import ./worlds {
   beside_samples, command, every_setup, crowd, nest, outline, survey_of, switched_off,
 }
 
 fn counts(all_on: Scene) -> List<Int> { survey_of(all_on).tally.counts }
 
-pub fn offer_for(id: Str, scene: Scene) -> Offer? {
+fn offer_for(id: Str, scene: Scene) -> Offer? {
   var search = Search(id, scene, survey_of(scene))
   loop {
     if try search.try_next() is :ready(offer) { return offer }
@@ -103,4 +104,20 @@ test "an offer drops the other item again if its requests rule out the order" {
     command("me.b", "inside editor.edit, after lint.fix, before editor.find"),
   ])
   expect orders_after("me.a", "editor.edit", scene) == [["me.a", "me.b"]]
+}
+
+test "the sample plugin's offers end its swap, whichever is taken first and whatever is off" {
+  all_on = Scene { editor: samples.editor, others: samples.others, mine: samples.wordsmith }
+  var scene =
+    switched_off(each<List<Text>>([], ["snippets"], ["lint"], ["lint", "snippets"]), all_on)
+  ids = ["wordsmith.synonym", "wordsmith.quotes"]
+  for id in if each(true, false) { ids.list() } else { ids.reversed() } {
+    scene.mine = (offer_for(id, scene) else panic("there's no offer")).mine()
+    expect survey_of(scene).swaps_of(id).is_empty()
+    if not survey_of(scene).troubles.any(trouble => ids.any(one => trouble.report.is_about(one))) {
+      return
+    }
+  }
+
+  panic("one of them still has a problem")
 }
