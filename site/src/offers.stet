@@ -76,9 +76,9 @@ pub type Search {
   scene: Scene,
   now: Tally,
   plans: List<Plan>,
-  // Her plugin after the first plan's drops so far, and the proposal once they've all been made.
+  // Her plugin after the first plan's steps so far, and the proposal once they've all been taken.
   draft: Plugin,
-  dropped: Int = 0,
+  steps: Int = 0,
   proposal: Proposal? = none,
 }
 
@@ -107,24 +107,31 @@ pub fn Search.try_next(edit self) -> Step? {
   step = if edit @proposal is some(proposal) { proposal.try_next() } else { @follow(plan) }
   if step is :harmful | :unhelpful {
     _ = @plans.remove(0)
-    (@draft, @dropped, @proposal) = (@scene.mine, 0, none)
+    (@draft, @steps, @proposal) = (@scene.mine, 0, none)
   }
 
   step
 }
 
 fn Search.follow(edit self, plan: Plan) -> Step {
-  if plan.to_drop.get(@dropped) is some(id) {
-    @draft = dropped_in_place(id, Scene { ..@scene, mine: copy @draft }) else return :unhelpful
-    @dropped += 1
+  drafted = Scene { ..@scene, mine: copy @draft }
+  if plan.to_drop.get(@steps) is some(id) {
+    @draft = dropped_in_place(id, drafted) else return :unhelpful
   } else {
-    if plan.to_drop.is_empty() { @draft = keeping.in_order(@id, @scene, @scene.mine) }
-    mending = if plan.ends_swaps { some(@id) } else { none }
-    @proposal = propose(@draft, @scene, @now, mending) else return :unhelpful
+    // The search for order stops early among many items, so it's taken up again while it helps.
+    may_tie = plan.ends_swaps and @steps < plan.to_drop.size + @draft.items.size
+    if may_tie { @draft = keeping.in_order(@id, drafted, drafted.mine) }
+    if @draft == drafted.mine {
+      mending = if plan.ends_swaps { some(@id) } else { none }
+      @proposal = propose(@draft, @scene, @now, mending) else return :unhelpful
+    }
   }
 
-  // A drop takes a dozen merges or so.
-  :working(12 * (@scene.others + [@scene.editor, @draft]).sum(one => one.items.size))
+  @steps += 1
+
+  // Either takes a dozen merges or so, and more if she has many items.
+  items = (@scene.others + [@scene.editor, @draft]).sum(one => one.items.size)
+  :working(max(12, @draft.items.size) * items)
 }
 
 // There's none if the drop would move a row.
