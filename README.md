@@ -53,15 +53,16 @@ You start as the author of Wordsmith, which has a problem in all 64 setups. Try 
 - A drop keeps the item's requests for submenus of loaded plugins that are off, if they came ahead of the
   menu that it was dragged from, and from More Commands it keeps them all. It also keeps a later one if a
   loop puts the item there when that plugin is on. They stay in order, ahead of the new ones, and so do its
-  `after` and `before` requests that name that plugin's rows in that submenu. The page says where the item
-  still goes. To take it out of there, switch the plugin on and drag it.
+  `after` and `before` requests that name that plugin's rows in that submenu, unless the order of your own
+  items rules them out. The page says where the item still goes. To take it out of there, switch the
+  plugin on and drag it.
 - "Use these" shows the new requests of every item that it would change. It's offered only once every
   setup has been tried, and none would have more problems for you. That takes a few seconds with large
   plugins, and the page answers meanwhile.
 - Your other items stay put when you drag or delete their anchor, so their requests about rows of their
-  own menu may be rewritten. They also lose any request to be beside that item, and any for a menu that
-  only a loop through it had blocked. What was in a deleted submenu goes to its next choice of menu, where
-  its spare requests then apply.
+  own menu may be rewritten. They also lose any request to be beside that item, unless it's needed for
+  their order, and any for a menu that only a loop through it had blocked. What was in a deleted submenu
+  goes to its next choice of menu, where its spare requests then apply.
 - If a drop moves any other row, the page says that the menus differ from your drop. That goes for rows
   in More Commands too. It can happen when another plugin's item follows yours, or your old requests had
   pushed it aside. A deletion warns likewise, of any row that wasn't inside the deleted item.
@@ -72,6 +73,7 @@ You start as the author of Wordsmith, which has a problem in all 64 setups. Try 
   with no message, and is kept in the browser's storage as `workspace.unread`.
 - If another tab changes a plugin while its manifest is open, Load warns once before it replaces that.
 - While large plugins are being tried again, the grid is dimmed, and nothing is promised of every setup.
+  This setup's swaps are listed and marked only once that's over.
 - Up to eight other plugins can be loaded, since each doubles the setups.
 
 ## Your own items' order
@@ -83,15 +85,24 @@ You start as the author of Wordsmith, which has a problem in all 64 setups. Try 
 - A pair has one card for each menu, which is also in both items' panels. Their rows are marked in a
   setup that has the swap.
 - A drop keeps the item in order with your others in that menu, in every setup. For that it names only
-  your own items, and none that the editor's rows always keep apart from it. Items that you drop in
-  another plugin's submenu keep that order where they fall back to.
+  your own items, and none that the editor's rows always keep apart from it. The request may go on the
+  other item, if that's the one that wanders. If that one can't give way, the dropped item goes along with
+  it. Items that you drop in another plugin's submenu keep that order where they fall back to.
 - When you drag or delete an item, those left behind keep their order in every setup. One that loses its
-  only anchor that's always there gets another.
+  only anchor that's always there gets another. A swap that they already had is left for you to mend,
+  unless their requests are being rewritten anyway.
 - A drag with a plugin off keeps the order of your items in its submenu. If the drop needs the opposite
-  order, and no requests give both, the drop wins and you're told.
+  order, and no requests are found that give both, the drop wins and you're told. To give both, an item
+  may be moved among that plugin's own rows.
 - **A drop can't always prevent a swap.** Other plugins' requests, ones that you wrote, or drops made with
-  plugins off may rule that out. It lands all the same, and the swap is reported.
+  plugins off may rule that out. It lands all the same, and the swap is reported. No request is added for
+  order if it would move a row on screen or be refused. The requests come from a search, which has to be
+  quick. In large menus it tries only some setups, which have every mix of any three plugins, and it stops
+  early if dozens of your items each need a request.
 - "Use these" is also offered on either item of a swap, and makes the order on screen hold in every setup.
+  It only adds requests if that will do. Otherwise it's a drop in the same spot, of that item, or of the
+  others in its swaps too. If none of those ends all of the item's swaps, there's no offer, unless the item
+  also has a failing request, which gets its usual one.
 
 ## The rules, and how they're checked
 
@@ -112,8 +123,10 @@ input slips past them that way. Running out of memory or time isn't covered.
 | A contradiction comes with its cause. | The causes in its report are true of the menus and close a loop with it, and no outline could meet such a loop. They have every plugin's request in that loop, and a line for the editor stands for a run of its own requests. | obstacles, reports, ordering |
 | So does "different menus". | Its causes are the granted requests that chose each item's menu, or say truly that the item has none. | obstacles, reports |
 | Clashing letters are found. | In any one setup, every two commands or submenus with one letter in one menu are in a clash, and each clash is of such items. Each has a report that lists its items and isn't spare. | findings, reports |
-| A misspelled anchor never passes. | If a request names the editor or a loaded plugin, and no such item is loaded, or no such menu for `inside`, no report calls it spare. If it's yours, every setup's count is above zero. | catalog, findings, reports, survey |
-| "Use these" does no harm. | With an offer taken, no setup has more problems for you than it has now, counted as the grid counts them. The items that it lists are just those of the new plugin that aren't in your present one. | offers, survey |
+| A misspelled anchor never passes. | If a request names the editor or a loaded plugin, and no such item is loaded, or no such menu for `inside`, no report calls it spare. If it's yours, every setup's count is above zero. | catalog, findings, reports, tally |
+| Swaps are found by the rule. | A setup's count is its other problems, plus one for each pair of your items and menu that it has the other way round from the meant order. | swaps, tally |
+| A green grid means one order. | If every count is zero, no two setups have two of your items in one menu in opposite orders. | swaps, tally |
+| "Use these" does no harm. | With an offer taken, no setup has more problems for you than it has now, counted as the grid counts them, swaps included. The items that it lists are just those of the new plugin that aren't in your present one. | offers, tally |
 
 The proofs stop at these points:
 
@@ -122,8 +135,9 @@ The proofs stop at these points:
 - **At the views.** They get the columns, rows and reports that are proved, but what they draw is tested.
 - **At "somewhere below".** The proofs allow any order that meets the granted requests. How near an item
   is to its anchor is only tested.
-- **At one setup's count.** The survey is proved to record each setup's count in turn. The rest of what
-  it gathers is tested, and so is that the setups' numbers cover every mix of plugins.
+- **At the counts.** The survey's tally is proved to have each setup's count. The rest of what the survey
+  gathers is tested, such as the cards for swaps, and so is that the setups' numbers cover every mix of
+  plugins.
 - **At the three menus that the columns need.** With fewer in the bar, the board would panic. Quill has
   four, and no manifest can change that.
 
@@ -150,16 +164,23 @@ plugins' submenus.
 - **Dragging while a plugin is off.** In nests, an item has to be back in that plugin's submenu after any
   series of drags, with a reminder, and its new `after` and `before` requests may be no problem there
   unless they're contradicted. Just which requests are kept has examples.
-- **Offers.** In crowds and nests, one is made just when the drop would add to no square's count. It has to
-  change only the requests that it lists, and move no row. That the page shows that list, takes it in one
-  step of Undo, and offers nothing while it's still trying, has examples.
+- **Preventing swaps.** Beside the samples, commands are dragged and deleted at random. After each change
+  they may have no problem in any setup, and at the end none may name one that the editor's rows keep apart
+  from it. With Git off, its submenu's order may change only if the screen has the opposite, and you have
+  to be told just then. In crowds, tangles and nests, the requests for order may move no row and add no
+  refusal. That they're found when other plugins or your own requests get in the way has only examples.
+- **Offers.** In crowds and nests, an item with no swap gets one just when the drop would add to no square's
+  count, and one that's made for a swap has to end it. It has to change only the requests that it lists,
+  and move no row. That a swap gets an offer has examples. So has that the page shows the list, takes it in
+  one step of Undo, and offers nothing while it's still trying.
 - **Which anchors are preferred.** In crowds, each of your commands is dropped in every gap. Where the
   editor's row above or below would do, no other plugin's item may be named, and unless other plugins
-  name yours, it has to land among the same rows of the editor in every setup. The rest has examples.
-- **The survey.** In tangles, the grid's counts, the clashes in each setup and "free in every setup" are
-  compared with a plain count, which also checks what's spare, in nests and with typos too. Each problem
-  and landing has to be listed with just the setups that show it. "Happens whenever…" is read back for
-  every set of three plugins' setups.
+  name yours, or it would swap, it has to land among the same rows of the editor in every setup. The rest
+  has examples.
+- **The survey.** In tangles, the grid's counts, the clashes and swaps in each setup and "free in every
+  setup" are compared with a plain count, which also checks what's spare, in nests and with typos too. Each
+  problem and landing has to be listed with just the setups that show it. "Happens whenever…" is read back
+  for every set of three plugins' setups.
 - **The wording.** In tangles, each cause is read back from its words and checked against the manifests
   and the menus. The other sentences have examples.
 - **What's drawn.** The board's rows and the grid's counts are read back from the page for some fixed
@@ -175,9 +196,10 @@ plugins' submenus.
 
 It's all in site/src. The rules have no vars or views: `plugin`, `manifest` and `catalog` describe
 plugins; `ordering`, `rulings`, `seating`, `settling` and `layout` merge them; `columns` arranges the
-board; `anchors`, `placing`, `standing`, `offers` and `authoring` change the author's; and `findings`,
-`obstacles`, `reports`, `setups` and `survey` say what went wrong. The state is in `document`, `session`
-and `surveyor`, and the views start at `app`.
+board; `anchors`, `placing`, `standing`, `offers` and `authoring` change the author's; `keeping`, `sketch`
+and `remedies` keep her items in order; and `findings`, `swaps`, `obstacles`, `reports`, `setups`, `tally`
+and `survey` say what went wrong. The state is in `document`, `session` and `surveyor`, and the views start
+at `app`.
 
 The page uses Stet's look, sortable, code_view, undo, tabs, dialog, toasts, tooltips, shortcuts,
 combobox and icons. It leaves these parts:
