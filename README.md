@@ -96,7 +96,7 @@ You start as the author of Wordsmith, which has a problem in all 64 setups. Try 
   may be moved among that plugin's own rows.
 - **A drop can't always prevent a swap.** Other plugins' requests, ones that you wrote, or drops made with
   plugins off may rule that out. It lands all the same, and the swap is reported. No request is added for
-  order if it would move a row on screen or be refused. The requests come from a search, which has to be
+  order if it would move a row on screen or be a problem. The requests come from a search, which has to be
   quick. In large menus it tries only some setups, which have every mix of any three plugins, and it stops
   early if dozens of your items each need a request.
 - "Use these" is also offered on either item of a swap, and makes the order on screen hold in every setup.
