@@ -20,6 +20,7 @@ You start as the author of Wordsmith, which has a problem in all 64 setups. Try 
 - **Pick** any row to see its requests and what became of each. On one of yours you can also edit the
   requests, take those that a drop in the same spot would make, or choose a letter that's free in every
   setup.
+- **Rename** one of yours with the button beside its panel's heading. Enter renames, and Escape doesn't.
 - **Switch** other plugins on and off, or pick a square of the grid. Shuffle changes their load order.
 - **Add** commands and submenus, or paste manifests, both yours and other people's. Tab indents in a
   manifest, so press Escape first to leave it. Escape never closes a dialog that you've typed in.
@@ -103,6 +104,19 @@ You start as the author of Wordsmith, which has a problem in all 64 setups. Try 
   It only adds requests if that will do. Otherwise it's a drop in the same spot, of that item, or of the
   others in its swaps too. If none of those ends all of the item's swaps, there's no offer, unless the item
   also has a failing request, which gets its usual one.
+
+## Renaming
+
+- Spaces around the label are dropped. A blank label, or the present one, changes nothing. Any other is
+  one step of Undo. The item keeps its position in your manifest, and stays picked.
+- Every request that named the item still names it, and no row moves in any setup.
+- The id is made from the new label, and your requests follow it. If another of your items has that id, it
+  gets a number, as in `wordsmith.word-total-2`. So it does if a request already names that id, yours or a
+  loaded plugin's, since that request would begin to apply and could move a row.
+- If a loaded plugin, on or off, names the item, it keeps its id, and you're told which plugins do.
+  **Plugins that aren't loaded can't be checked for this,** so their requests for the old id would fail.
+- The item keeps its letter if the new label has it. A manifest can't have a letter that isn't in the
+  label, so otherwise it's left with none, and you're told. No other is chosen for you, as it might clash.
 
 ## The rules, and how they're checked
 
