@@ -1,21 +1,64 @@
-// Adds items to the author's plugin, and takes them out.
+// Adds items to the author's plugin, renames them, and takes them out.
 import ./keeping
 import ./layout { Layout }
 import ./placing { Drop, Placed, Scene }
-import ./plugin { Item, Kind, Plugin }
+import ./plugin { Item, Kind, Plugin, Request }
 
 // A new item asks for nothing, so it starts in the fallback group.
 pub fn new_item(label: Str, kind: Kind, mine: Plugin) -> Item {
   claim every item in mine.items { item.id != result.id }
 
-  stem = "{mine.id}.{slug(label)}"
+  id = free_id(label, mine.id, Set.of(mine.items.map(item => item.id)))
+  Item { id, label, kind, letter: plugin.letters_in(label).first() }
+}
+
+// Renames the item at a position in her manifest. `others` has every other plugin, on or off.
+pub fn renamed(at: Int, label: Str, mine: Plugin, others: [Plugin]) -> Plugin {
+  require 0 <= at < mine.items.size
+
+  item = mine.items[at]
+  id = id_after_rename(item.id, label, mine, others)
+  var items = mine.items.map(one => redirected(one, item.id, id))
+  items[at].id = id
+  items[at].label = label
+
+  // A manifest can't be read back if an item's letter isn't in its label.
+  if item.letter is some(letter) and not plugin.letters_in(label).has(letter) {
+    items[at].letter = none
+  }
+
+  Plugin { ..mine, items }
+}
+
+pub fn plugins_naming(id: Str, plugins: [Plugin]) -> List<Plugin> {
+  plugins.filter(one => one.anchors().has(id))
+}
+
+fn id_after_rename(id: Str, label: Str, mine: Plugin, others: [Plugin]) -> Text {
+  if not plugins_naming(id, others).is_empty() { return id }
+
+  // An id that's only named is taken too. Its request would begin to apply, and could move a row.
+  used = mine.items.map(item => item.id) + mine.anchors() + others.flat_map(one => one.anchors())
+  free_id(label, mine.id, Set.of(used.filter(other => other != id)))
+}
+
+fn redirected(item: Item, from: Str, to: Str) -> Item {
+  place = item.place.map(request => {
+    if request.anchor == from { Request { ..request, anchor: to } } else { request }
+  })
+
+  Item { ..item, place }
+}
+
+fn free_id(label: Str, plugin_id: Str, taken: Set<Text>) -> Text {
+  stem = "{plugin_id}.{slug(label)}"
   var id = copy stem, number = 1
-  while mine.items.any(item => item.id == id) {
+  while taken.has(id) {
     number += 1
     id = "{stem}-{number}"
   }
 
-  Item { id, label, kind, letter: plugin.letters_in(label).first() }
+  id
 }
 
 fn slug(label: Str) -> Text {
