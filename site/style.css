@@ -10,6 +10,7 @@
 
 h2 { margin: 0; font-size: 0.9375rem }
 .hint { margin: 0; color: var(--muted-foreground); font-size: 0.8125rem }
+.toast { overflow-wrap: anywhere }
 
 /* Each plugin has a color. The author's is the page's own. */
 .tint-editor { --tint: light-dark(#6b6b7b, #a3a3b5) }

@@ -1,7 +1,6 @@
 .inspector { display: grid; grid-template-columns: minmax(0, 1fr); gap: 1.375rem }
 section { display: grid; grid-template-columns: minmax(0, 1fr); gap: 0.5rem }
 
-h2 { font-size: 1.25rem }
 h3 { margin: 0; font-size: 0.875rem }
 .landing { margin: 0.5rem 0 0 }
 

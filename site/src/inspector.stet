@@ -1,5 +1,6 @@
 // Why the selected item is where it is.
 import icons { Icon }
+import ./heading { Heading }
 import ./mending { Advice, LetterPicker, RequestAdder }
 import ./parts { Dot }
 import ./plugin { Item, Request }
@@ -23,7 +24,7 @@ view Details(item: Item, landed: Str) {
 
   <div class="inspector">
     <header>
-      <h2>{item.label}</h2>
+      <Heading item={item}/>
       <p class="hint"><Dot of={item.id}/>" {owner_name(item.id, session.known)} · {item.id}"</p>
       <p class="landing">"Lands in {landed}."</p>
     </header>

@@ -1,5 +1,6 @@
 // The page's state, and everything that changes it.
 import random
+import unicode
 import extra/sortable
 import widgets/toasts
 import ./authoring
@@ -7,7 +8,7 @@ import ./document
 import ./offers { Offer }
 import ./placing { Drop, Refusal, Scene }
 import ./plugin { Item, Kind, Plugin, Request, owner_of }
-import ./reports
+import ./reports { listed, quoted }
 import ./samples
 import ./setups
 import ./standing
@@ -131,6 +132,26 @@ pub fn add_item(label: Str, kind: Kind) {
   item = authoring.new_item(label, kind, @mine)
   document.set_mine(Plugin { ..@mine, items: @mine.items + [item] })
   select(item.id)
+}
+
+pub fn rename_item(id: Str, typed: Str) {
+  at = @mine.items.find_where(item => item.id == id) else panic("only her items can be renamed")
+  (earlier, label) = (@mine.items[at], unicode.trim(typed))
+  if label.is_empty() or label == earlier.label or typed == earlier.label { return }
+
+  document.set_mine(authoring.renamed(at, label, @mine, @loaded))
+  item = @mine.items[at]
+  select(item.id)
+
+  namers = authoring.plugins_naming(id, @by_id).map(one => one.name)
+  if not namers.is_empty() {
+    verb = if namers.size == 1 { "names" } else { "name" }
+    toasts.show("{listed(namers)} {verb} {quoted(item)}, so its id is still {id}.", duration: 10s)
+  }
+
+  if earlier.hotkey() is some(letter) and item.letter is none {
+    toasts.show("{quoted(item)} has no {letter}, so it has lost its keyboard letter.", duration: 10s)
+  }
 }
 
 pub fn delete_item(id: Str) {

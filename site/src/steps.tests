@@ -49,3 +49,10 @@ pub fn copied_place(tab: BrowserTab, id: Str) -> Text {
   item = copied.items.first_where(item => item.id == id) else return "no such item"
   item.place.map(request => request.text()).join(", ")
 }
+
+// Renames the item that's picked.
+pub fn rename(tab: BrowserTab, label: Str) {
+  tab.click("Rename")
+  tab.type("New label", label)
+  tab.press("enter")
+}
