@@ -108,7 +108,8 @@ You start as the author of Wordsmith, which has a problem in all 64 setups. Try 
 ## Renaming
 
 - Spaces around the label are dropped. A blank label, or the present one, changes nothing. Any other is
-  one step of Undo. The item keeps its position in your manifest, and stays picked.
+  one step of Undo. The item keeps its position in your manifest, and stays picked, through Undo and Redo
+  too.
 - Every request that named the item still names it, and no row moves in any setup.
 - The id is made from the new label, and your requests follow it. If another of your items has that id, it
   gets a number, as in `wordsmith.word-total-2`. So it does if a request already names that id, yours or a

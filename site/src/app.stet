@@ -3,7 +3,6 @@ import widgets/shortcuts
 import widgets/toasts
 import widgets/tooltips
 import ./board { Board }
-import ./document
 import ./new_item { NewItem }
 import ./session
 import ./shelf { Shelf }
@@ -24,8 +23,8 @@ var listener = shortcuts.Listener()
 fn press(key: KeyEvent) {
   shortcut = @listener.press(key, commands) else return
   match shortcut {
-    :undo => document.undo()
-    :redo => document.redo()
+    :undo => session.undo()
+    :redo => session.redo()
   }
 }
 

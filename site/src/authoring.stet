@@ -34,6 +34,14 @@ pub fn plugins_naming(id: Str, plugins: [Plugin]) -> List<Plugin> {
   plugins.filter(one => one.anchors().has(id))
 }
 
+// Follows an item from one version of her plugin to the next, if its id is the only one to differ.
+pub fn id_now(id: Str, earlier: Plugin, later: Plugin) -> Text {
+  (had, has) = (earlier.items.map(item => item.id), later.items.map(item => item.id))
+  at = had.find(id) else return id
+  is_renamed = had.size == has.size and had[..at] == has[..at] and had[at + 1..] == has[at + 1..]
+  if is_renamed { has[at] } else { id }
+}
+
 fn id_after_rename(id: Str, label: Str, mine: Plugin, others: [Plugin]) -> Text {
   if not plugins_naming(id, others).is_empty() { return id }
 

@@ -133,3 +133,16 @@ test "a rename moves no row in any setup, and changes no count" (seed: u64) {
     expect survey_of(Scene { ..scene, mine }).tally.counts == counts
   }
 }
+
+test "only a change of one id is taken for a rename" {
+  earlier = plugin_of([command("me.a"), command("me.b")])
+  laters: List<List<Text>> = [
+    ["me.c", "me.b"],
+    ["me.a", "me.c"],
+    ["me.b", "me.a"],
+    ["me.b"],
+    ["me.c", "me.d"],
+  ]
+  expect laters.map(ids => id_now("me.a", earlier, plugin_of(ids.map(id => command(id)))))
+    == ["me.c", "me.a", "me.a", "me.a", "me.a"]
+}

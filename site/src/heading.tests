@@ -174,3 +174,23 @@ test "other people's items have no Rename button, and a field doesn't outlast it
   tab.click(row("wordsmith.count"))
   expect tab.texts(css(".inspector h2")) == ["Word Count"] and tab.is_visible("Rename")
 }
+
+test "the item stays picked while its renames are undone and redone" {
+  set_time_limit(120s)
+  tab = open_page()
+  tab.click(row("wordsmith.count"))
+  rename(tab, "Word Total")
+  rename(tab, "Words")
+  tab.press("ctrl+z")
+  expect picked(tab) == ["Word Total"]
+  tab.click("Undo change")
+  expect picked(tab) == ["Word Count"] and tab.is_disabled("Undo change")
+  tab.click("Redo change")
+  expect picked(tab) == ["Word Total"]
+  tab.press("ctrl+shift+z")
+  expect picked(tab) == ["Words"]
+
+  tab.click(row("wordsmith.focus"))
+  tab.click("Undo change")
+  expect picked(tab) == ["Focus Mode"]
+}

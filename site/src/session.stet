@@ -55,6 +55,17 @@ pub fn is_selected(id: Str) -> Bool { @selected == id }
 
 pub fn is_mine(id: Str) -> Bool { owner_of(id) == @mine.id }
 
+pub fn undo() { keeping_the_pick(() => document.undo()) }
+
+pub fn redo() { keeping_the_pick(() => document.redo()) }
+
+// Undoing or redoing a rename may change the picked item's id.
+fn keeping_the_pick(step: fn()) {
+  earlier = copy @mine
+  step()
+  if @selected is some(id) { @selected = authoring.id_now(id, earlier, @mine) }
+}
+
 pub fn start_over() {
   document.commit(samples.start)
   (@off, @selected, @panel) = ([], none, :problems)

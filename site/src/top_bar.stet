@@ -27,7 +27,7 @@ pub view TopBar() {
       aria-label="Undo change"
       data-tip="Undo the last change"
       disabled={not document.can_undo}
-      on.click={document.undo()}
+      on.click={session.undo()}
     >
       <Icon name={icons.undo_2}/>
     </button>
@@ -36,7 +36,7 @@ pub view TopBar() {
       aria-label="Redo change"
       data-tip="Redo it"
       disabled={not document.can_redo}
-      on.click={document.redo()}
+      on.click={session.redo()}
     >
       <Icon name={icons.redo_2}/>
     </button>
