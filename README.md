@@ -74,7 +74,8 @@ You start as the author of Wordsmith, which has a problem in all 64 setups. Try 
   with no message, and is kept in the browser's storage as `workspace.unread`.
 - If another tab changes a plugin while its manifest is open, Load warns once before it replaces that.
 - While large plugins are being tried again, the grid is dimmed, and nothing is promised of every setup.
-  This setup's swaps are listed and marked only once that's over.
+  This setup's swaps are listed and marked only once that's over. After a rename, so is all else that
+  comes of trying every setup, such as the cards for other setups and the choice of letters.
 - Up to eight other plugins can be loaded, since each doubles the setups.
 
 ## Your own items' order

@@ -47,6 +47,8 @@ pub fn Survey.try_next(edit self) -> Int? {
   @tally.items_in(step)
 }
 
+pub fn Survey.forget_all_but_counts(edit self) { self = Survey { tally: @tally } }
+
 pub fn Survey.swaps_of(self, id: Str) -> List<Trouble> {
   @troubles.filter(trouble => trouble.report.topic == :swap and trouble.report.is_about(id))
 }

@@ -9,6 +9,7 @@ pub const items_between_frames = 4000
 
 var latest = Survey(samples.editor, [], samples.wordsmith)
 var latest_ids: List<Text> = []
+var last_labels: List<Text> = []
 pub var is_busy = true
 
 live ids = session.by_id.map(one => one.id)
@@ -27,6 +28,11 @@ pub live swapped_here = Set.of(@swaps_here.flat_map(trouble => trouble.report.pa
 
 task keep_up {
   restart on session.by_id, session.mine
+
+  // After a rename, the old survey's cards would have the old name, so only its counts stand in.
+  labels = session.mine.items.map(item => item.label)
+  if labels.size == @last_labels.size and labels != @last_labels { @latest.forget_all_but_counts() }
+  @last_labels = labels
 
   @is_busy = true
   var next = copy @blank, items = 0

@@ -1,6 +1,6 @@
 import test_tabs { becomes_true, css, role }
 import ./plugin { Plugin }
-import ./steps { open_page, row, store_work }
+import ./steps { headlines, open_page, rename, row, store_work }
 import ./worlds { command, plugin_of }
 
 with test_tabs
@@ -78,4 +78,23 @@ test "there's no offer until every setup is tried, and none outlasts a change" {
 
   tab.click(role(:switch, "P7"))
   expect not tab.is_visible("Use these")
+}
+
+test "an old survey's cards don't show an item under the name that it had" {
+  set_time_limit(180s)
+  mine = plugin_of([command("me.old", "inside editor.tools, after p0.c0")])
+  tab = open_page()
+  store_work(tab, mine, large_plugins())
+  expect becomes_true(5s, () => tab.count(css(".square")) == 256)
+  expect headlines(tab, "Yours, in other setups") == ["“old” can't go after p0.c0"]
+
+  tab.click(row("me.old"))
+  rename(tab, "New")
+  expect tab.is_focused("Rename")
+  tab.click(css("[role=tab]", text: "Problems"))
+  expect tab.texts(css(".score strong")) == ["Trying 256…"] and tab.count(css(".square")) == 256
+  expect headlines(tab, "Yours, in other setups").is_empty()
+  expect becomes_true(5s, () => {
+    headlines(tab, "Yours, in other setups") == ["“New” can't go after p0.c0"]
+  })
 }
