@@ -143,6 +143,7 @@ input slips past them that way. Running out of memory or time isn't covered.
 | Swaps are found by the rule. | A setup's count is its other problems, plus one for each pair of your items and menu that it has the other way round from the meant order. | swaps, tally |
 | A green grid means one order. | If every count is zero, no two setups have two of your items in one menu in opposite orders. | swaps, tally |
 | "Use these" does no harm. | With an offer taken, no setup has more problems for you than it has now, counted as the grid counts them, swaps included. The items that it lists are just those of the new plugin that aren't in your present one. | offers, tally |
+| A rename breaks no request. | A request names the item afterwards just if it did before, whether it's yours or another loaded plugin's. Yours are otherwise the same, in the same order. The item has the new label, its position, its kind and an id of its own, and its letter just if the label has that. Your other items change in nothing else. | authoring |
 
 The proofs stop at these points:
 
@@ -189,6 +190,9 @@ plugins' submenus.
   count, and one that's made for a swap has to end it. It has to change only the requests that it lists,
   and move no row. That a swap gets an offer has examples. So has that the page shows the list, takes it in
   one step of Undo, and offers nothing while it's still trying.
+- **Renaming.** In crowds, tangles and nests, with typos, a rename may move no row and change no ruling in
+  any setup, and no count but by a lost letter. Which id it gets has examples. So have the field, the focus,
+  what you're told, Undo, and that the page checks the plugins that are off too.
 - **Which anchors are preferred.** In crowds, each of your commands is dropped in every gap. Where the
   editor's row above or below would do, no other plugin's item may be named, and unless other plugins
   name yours, or it would swap, it has to land among the same rows of the editor in every setup. The rest

@@ -2,19 +2,47 @@
 import ./keeping
 import ./layout { Layout }
 import ./placing { Drop, Placed, Scene }
-import ./plugin { Item, Kind, Plugin, Request }
+import ./plugin { Item, Kind, Plugin, Request, owner_of }
 
 // A new item asks for nothing, so it starts in the fallback group.
 pub fn new_item(label: Str, kind: Kind, mine: Plugin) -> Item {
   claim every item in mine.items { item.id != result.id }
 
-  id = free_id(label, mine.id, Set.of(mine.items.map(item => item.id)))
+  id = free_id(label, mine.id, wanted => mine.items.any(item => item.id == wanted))
   Item { id, label, kind, letter: plugin.letters_in(label).first() }
 }
 
 // Renames the item at a position in her manifest. `others` has every other plugin, on or off.
 pub fn renamed(at: Int, label: Str, mine: Plugin, others: [Plugin]) -> Plugin {
   require 0 <= at < mine.items.size
+
+  // The item has its new label where it stood, and the rest of her items are who they were.
+  claim result.id == mine.id and result.items.size == mine.items.size
+  claim result.items[at].label == label and result.items[at].kind == mine.items[at].kind
+  claim every index, item in mine.items {
+    index == at or result.items[index] == Item { ..item, place: result.items[index].place }
+  }
+
+  claim if mine.has_own_ids() { result.has_own_ids() }
+
+  // A request names the item afterwards just if it did before, whether it's hers or not.
+  claim every index, item in mine.items {
+    follows(item.place, result.items[index].place, mine.items[at].id, result.items[at].id)
+  }
+
+  claim every one in others {
+    every item in one.items {
+      every request in item.place {
+        (request.anchor == result.items[at].id) == (request.anchor == mine.items[at].id)
+      }
+    }
+  }
+
+  // It keeps its letter if the label has that, and is never left with one that the label lacks.
+  claim every letter: Char {
+    (result.items[at].letter == letter)
+      == (mine.items[at].letter == letter and plugin.letters_in(label).has(letter))
+  }
 
   item = mine.items[at]
   id = id_after_rename(item.id, label, mine, others)
@@ -30,8 +58,19 @@ pub fn renamed(at: Int, label: Str, mine: Plugin, others: [Plugin]) -> Plugin {
   Plugin { ..mine, items }
 }
 
+// Whether the requests are the same and in the same order, but for one item's change of id.
+spec fn follows(had: [Request], has: [Request], from: Str, to: Str) -> Bool {
+  has.size == had.size and every position, request in had {
+    if request.anchor == from {
+      has[position] == Request { ..request, anchor: to }
+    } else {
+      has[position] == request and request.anchor != to
+    }
+  }
+}
+
 pub fn plugins_naming(id: Str, plugins: [Plugin]) -> List<Plugin> {
-  plugins.filter(one => one.anchors().has(id))
+  plugins.filter(one => one.names(id))
 }
 
 // Follows an item from one version of her plugin to the next, if its id is the only one to differ.
@@ -43,11 +82,18 @@ pub fn id_now(id: Str, earlier: Plugin, later: Plugin) -> Text {
 }
 
 fn id_after_rename(id: Str, label: Str, mine: Plugin, others: [Plugin]) -> Text {
-  if not plugins_naming(id, others).is_empty() { return id }
+  claim if owner_of(id) == mine.id { owner_of(result) == mine.id }
+  claim result == id or not is_in_use(result, mine, others)
+  claim result == id or every one in others { not one.names(id) }
 
-  // An id that's only named is taken too. Its request would begin to apply, and could move a row.
-  used = mine.items.map(item => item.id) + mine.anchors() + others.flat_map(one => one.anchors())
-  free_id(label, mine.id, Set.of(used.filter(other => other != id)))
+  if not plugins_naming(id, others).is_empty() { return id }
+  free_id(label, mine.id, wanted => wanted != id and is_in_use(wanted, mine, others))
+}
+
+// An id that's only named counts too, since that request would begin to apply, and could move a
+// row.
+fn is_in_use(id: Str, mine: Plugin, others: [Plugin]) -> Bool {
+  mine.items.any(item => item.id == id) or mine.names(id) or others.any(one => one.names(id))
 }
 
 fn redirected(item: Item, from: Str, to: Str) -> Item {
@@ -58,10 +104,10 @@ fn redirected(item: Item, from: Str, to: Str) -> Item {
   Item { ..item, place }
 }
 
-fn free_id(label: Str, plugin_id: Str, taken: Set<Text>) -> Text {
+fn free_id(label: Str, plugin_id: Str, is_taken: fn(Str) -> Bool) -> Text {
   stem = "{plugin_id}.{slug(label)}"
   var id = copy stem, number = 1
-  while taken.has(id) {
+  while is_taken(id) {
     number += 1
     id = "{stem}-{number}"
   }

@@ -47,9 +47,8 @@ pub fn Plugin.has_own_ids(self) -> Bool {
   true
 }
 
-// Returns the id that each of its requests names.
-pub fn Plugin.anchors(self) -> List<Text> {
-  @items.flat_map(item => item.place.map(request => request.anchor))
+pub fn Plugin.names(self, id: Str) -> Bool {
+  @items.any(item => item.place.any(request => request.anchor == id))
 }
 
 pub fn Item.is_built_in(self) -> Bool { owner_of(@id) == editor_id }

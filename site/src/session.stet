@@ -161,7 +161,10 @@ pub fn rename_item(id: Str, typed: Str) {
   }
 
   if earlier.hotkey() is some(letter) and item.letter is none {
-    toasts.show("{quoted(item)} has no {letter}, so it has lost its keyboard letter.", duration: 10s)
+    toasts.show(
+      "{quoted(item)} has no {letter}, so it has lost its keyboard letter.",
+      duration: 10s,
+    )
   }
 }
 
