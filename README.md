@@ -124,8 +124,8 @@ You start as the author of Wordsmith, which has a problem in all 64 setups. Try 
 
 ### Proved
 
-These hold for any plugins. A merge always finishes without a panic, and so does explaining it, so no
-input slips past them that way. Running out of memory or time isn't covered.
+These hold for any plugins. Merging the menus and explaining their problems are also proved to finish
+without a panic, though not to be quick. For a drop, a deletion, a rename and saving, that's only tested.
 
 | Rule | What's proved | Where |
 |-|-|-|
@@ -135,35 +135,38 @@ input slips past them that way. Running out of memory or time isn't covered.
 | An id picks out one item. | Whichever of a workspace's plugins are on, no two items in the menus share an id. A manifest that's accepted has only its own ids, each once. | workspace, manifest, samples |
 | An item goes in the first menu that it can have. | It's only ever in a menu that it asked for. Each menu that it named before that, or at all if it's in the fallback group, is missing, isn't a menu or would close a loop. A command always gets the first loaded menu that it names. | layout, rulings |
 | Each request is honored or reported. | Every request has a ruling. An honored one is true of the menus, and so is the reason for any other. Each of those others has a report, and no report names a request that wasn't refused. | layout, rulings, findings, reports |
-| Earlier requests win. | The requests that one loses to were really made, were heard before it, and are met by the menus. | layout, rulings |
-| A contradiction comes with its cause. | The causes in its report are true of the menus and close a loop with it, and no outline could meet such a loop. They have every plugin's request in that loop, and a line for the editor stands for a run of its own requests. | obstacles, reports, ordering |
+| Earlier requests win. | If a request is refused for closing a loop, or because its item already has a menu, the requests that beat it were really made, were heard before it, and are met by the menus. | layout, rulings |
+| A contradiction comes with its cause. | The causes in its report are true of the menus, and form a loop with it that no menus could meet. Every plugin's request in that loop is listed. A run of the editor's own may be given as one. | obstacles, reports, ordering |
 | So does "different menus". | Its causes are the granted requests that chose each item's menu, or say truly that the item has none. | obstacles, reports |
 | Clashing letters are found. | In any one setup, every two commands or submenus with one letter in one menu are in a clash, and each clash is of such items. Each has a report that lists its items and isn't spare. | findings, reports |
-| A misspelled anchor never passes. | If a request names the editor or a loaded plugin, and no such item is loaded, or no such menu for `inside`, no report calls it spare. If it's yours, every setup's count is above zero. | catalog, findings, reports, tally |
-| Swaps are found by the rule. | A setup's count is its other problems, plus one for each pair of your items and menu that it has the other way round from the meant order. | swaps, tally |
-| A green grid means one order. | If every count is zero, no two setups have two of your items in one menu in opposite orders. | swaps, tally |
-| "Use these" does no harm. | With an offer taken, no setup has more problems for you than it has now, counted as the grid counts them, swaps included. The items that it lists are just those of the new plugin that aren't in your present one. | offers, tally |
-| A rename breaks no request. | A request names the item afterwards just if it did before, whether it's yours or another loaded plugin's. Yours are otherwise the same, in the same order. The item has the new label, its position, its kind and an id of its own, and its letter just if the label has that. Your other items change in nothing else. | authoring |
+| An anchor that its plugin lacks never passes. | If a request names an item that the editor or a loaded plugin doesn't have, or asks to be inside one that isn't a menu, it's never called spare. If it's yours, no square is green. A typo before the dot, as in `edtor.save`, isn't covered. | catalog, findings, reports, tally |
+| Every swap is counted. | Each pair of your items that a setup has the other way round from their meant order adds one to its count. | swaps, tally |
+| A green grid means one order. | If every count is zero, two of your items that share a menu never change places in it from one setup to another. More Commands isn't covered. | swaps, tally |
+| "Use these" raises no count. | Taking an offer raises no square's count, and the offer lists just the items that it would rewrite. It may still trade one problem for another, or move an item in a setup that isn't on screen. | offers, tally |
+| A rename breaks no loaded plugin's request. | Every request that named the item, yours or another loaded plugin's, still names it, and no other begins to. The item keeps its position and its kind, has an id of its own, and keeps its letter if the new label has it. Nothing else about your items changes. That no row moves is only tested. | authoring |
 
 The proofs stop at these points:
 
+- **At reading and saving.** The rules are about plugins that have been read. It's only tested that a
+  manifest is read as it was written, that your work comes back after a reload, and that the switches and
+  the grid's squares pick the right plugins.
 - **At the words.** A report is proved to name the right item and request, and to have a sentence for
   each cause. What its sentences say, and which other requests count as spare, are tested.
 - **At the views.** They get the columns, rows and reports that are proved, but what they draw is tested.
 - **At "somewhere below".** The proofs allow any order that meets the granted requests. How near an item
   is to its anchor is only tested.
-- **At the counts.** The survey's tally is proved to have each setup's count. The rest of what the survey
-  gathers is tested, such as the cards for swaps, and so is that the setups' numbers cover every mix of
-  plugins.
+- **At the counts.** A green grid is proved to have no swap, and no anchor of yours that its plugin lacks.
+  That it counts your other problems, such as contradictions and clashes, is only tested. So are the cards
+  for swaps and for other setups.
 - **At the three menus that the columns need.** With fewer in the bar, the board would panic. Quill has
   four, and no manifest can change that.
 
 ### Checked as it runs
 
 - **That a drop landed.** The requests come from a search, which can miss. Each result is merged and
-  compared with the drop, and you're told if they differ. It's proved that the comparison is of the menus
-  that your new requests give, and that it covers the other rows of every menu and of the fallback group.
-  Its check of the dragged row's gap is only tested, and so is that a drop finishes.
+  compared with the drop, and you're told if they differ. That covers only the setup on screen. It's proved
+  that the menus compared are those that your new requests give, and that the check for other rows that
+  moved misses none. The check of the dragged row, and how the two checks lead to a warning, are only tested.
 - **That tidying the order keeps every granted request.** If it didn't, the untidied order would be used.
   It's tested in crowds that this doesn't happen.
 
