@@ -94,3 +94,83 @@ I saw each of these. README.md allows them, but they could hurt an author.
   taking A out of M. It lists the new requests, but doesn't say that A will move.
 - **Saved work that can't be read gives way to the samples with no message.** That's what turns bug 1 into
   lost work.
+
+## 2027-01-08, of 230494a
+
+The code is the same as in the review above, whose three bugs are still open. I looked elsewhere.
+
+**What I tried.** In Chromium, on the built page: 18 odd or broken manifests, moving rows by keys, taps
+and touch, Undo during a drag and in a dialog, the field for adding requests, Back after another tab has
+saved, blocked storage, copying and pasting back, a phone's screen, 60 nested submenus, and offers among
+50 items that swap. None of that went wrong. In tests that aren't committed: 60,000 series of drops,
+deletions and offers in tangles, nests and crowds had no panic, and no drop that depended on the load
+order. In 24,000 more, among ordinary plugins, I watched where untouched rows land in every setup, and
+which problems the page's own requests bring. I found two bugs, and saw both in Chromium. Neither
+contradicts a claim.
+
+### 1. A drop undoes an earlier one in another setup, and moves another plugin's row, with no warning
+
+**Input.** From the samples as the page starts:
+
+1. Switch Markdown off, and drag Add Footnote to just above Git. Tools begins Terminal, **Add Footnote,
+   Git**, Check Spelling.
+2. Switch Markdown on. In Tools › Markdown, drag Word Count to just above Add Footnote.
+3. Switch Markdown off.
+
+**Right answer.** Add Footnote is still under Terminal, where she put it, and Git is still above Check
+Spelling. She dragged neither at step 2. README.md says that it's the dropped item that goes along if the
+other can't give way, and that she's told if a drop moves any other row. It admits that only the setup on
+screen is checked, but not that the page's requests may rearrange the others. Nothing forces the move:
+without Word Count's `after editor.spelling`, the drop still lands, and Tools begins Terminal, Word Count,
+Add Footnote, Git, Check Spelling.
+
+**What it did.** Tools begins Terminal, Check Spelling, Word Count, **Add Footnote, Git**. So the
+instructions that she copies move Git's submenu for anyone who has Git and not Markdown. There's no
+message and no card. With just two commands in her plugin, the same moves end at 64 of 64 and "lands
+cleanly in every setup". This isn't bug 2 above, since no two of her items change order.
+
+With Git, Markdown and Cloud Sync loaded and sometimes off, 58 of 1,500 random series of up to eight
+changes moved an untouched row in some setup. I didn't check that each could have been avoided.
+
+### 2. A drop in her own submenu names another plugin's item for nothing, and that request then fails
+
+**Input.** Replace her manifest by `{"id": "w", "name": "W", "items": []}`. Add the submenu Prose, and
+drag it above Terminal. Add this plugin:
+
+    {"id": "zen", "name": "Zen", "items": [
+      {"id": "zen.dim", "label": "Dim Lights", "place": ["inside w.prose"]}]}
+
+Add the command X, and drag it into Prose, above Dim Lights.
+
+**Right answer.** X asks only for `inside w.prose`. That gives the same menus, and 128 of 128. SPEC.md
+prefers anchors that are always present, and README.md says that a drop names another plugin's item "only
+to get between crowded rows or inside that plugin's submenu". This is neither.
+
+**What it did.** X also got `before zen.dim`, and the grid shows 64 of 128, with "“X” can't go before
+zen.dim" whenever Zen is off. "Use these" isn't offered, so she has to work out that the page's request
+can be removed. A drop in a third plugin's submenu that has no rows of its own does the same.
+
+### For the owner to decide
+
+I saw each of these in Chromium. README.md allows them, but they could hurt an author.
+
+- **A drop can write requests that contradict each other.** It's reported, but only as a problem of hers
+  in other setups. With an empty manifest, add X and Y, and drag X above Insert Link. With Markdown off,
+  drag X above Terminal. With it on, drag Y above X. The grid shows 32 of 64, since Y's new `before w.x`
+  and `after editor.spelling` can't both hold, and Y's panel has no offer. It can also happen with every
+  plugin on. Add one whose command asks for `inside git.menu`, `inside editor.tools`, `after git.commit`,
+  `after editor.spelling`. Drag X above Git, and Y to the end of Git's submenu: 96 of 128, and no offer.
+- **Moving a command by one row throws away its second home.** With Markdown off, drag Add Footnote into
+  Edit. With Markdown on, move it up a row in Markdown's submenu. Without Markdown it now goes in Tools,
+  and there's no message.
+- **A drag deletes her requests about plugins that aren't loaded.** Paste a command with `inside vim.menu`,
+  `inside editor.view`, `after vim.mode`, `after editor.zoom-in`, and move it within View. Both requests
+  about Vim leave her instructions, with no message. Only eight plugins can be loaded.
+- **A command can be in More Commands while the grid is green.** Add a plugin whose submenu asks only for
+  `inside git.menu`, and drop her command in it. With Git off it's in More Commands › Hub, though it also
+  asks for Tools, and the page says that it "lands cleanly in every setup".
+- **A drag can break a loaded plugin's request unseen.** Add Zen from the ticket's case 5, switch it off,
+  and drag Focus Mode to Edit. There's no message or card. Only with Zen on does its failing request show,
+  under "Other plugins' own".
+- **A request that no setup could honor passes.** `inside editor.edit`, `after editor.paste`,
+  `before editor.print` gets 64 of 64, though Print is always in File.
