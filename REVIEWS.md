@@ -157,9 +157,10 @@ I saw each of these in Chromium. README.md allows them, but they could hurt an a
 - **A drop can write requests that contradict each other.** It's reported, but only as a problem of hers
   in other setups. With an empty manifest, add X and Y, and drag X above Insert Link. With Markdown off,
   drag X above Terminal. With it on, drag Y above X. The grid shows 32 of 64, since Y's new `before w.x`
-  and `after editor.spelling` can't both hold, and Y's panel has no offer. It can also happen with every
-  plugin on. Add one whose command asks for `inside git.menu`, `inside editor.tools`, `after git.commit`,
-  `after editor.spelling`. Drag X above Git, and Y to the end of Git's submenu: 96 of 128, and no offer.
+  and `after editor.spelling` can't both hold. Y gets an offer only once Markdown is off again. It can also
+  happen when every drag is made with all plugins on. Add one whose command asks for `inside git.menu`,
+  `inside editor.tools`, `after git.commit`, `after editor.spelling`. Drag X above Git, and Y to the end of
+  Git's submenu. The grid shows 96 of 128.
 - **Moving a command by one row throws away its second home.** With Markdown off, drag Add Footnote into
   Edit. With Markdown on, move it up a row in Markdown's submenu. Without Markdown it now goes in Tools,
   and there's no message.
