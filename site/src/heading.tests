@@ -138,6 +138,22 @@ test "Escape, a blank label and the present one change nothing" {
   }
 }
 
+test "a label of invisible characters is blank too, and her work outlasts it" {
+  set_time_limit(120s)
+  tab = open_page()
+  tab.type("New item's label", "Reading Time")
+  tab.click("Add command")
+  drag_above(tab, "wordsmith.reading-time", "editor.zoom-in")
+  for typed in ["\u{200B}", "\u{2060}", " \u{200D} "] { rename(tab, typed) }
+
+  // The last step is still the drag.
+  tab.click("Undo change")
+  expect menu(tab, "More Commands") == "Word Count, Reading Time"
+  tab.click("Redo change")
+  tab.reload()
+  expect menu(tab, "View").starts_with("Reading Time, Zoom In")
+}
+
 test "a label that was pasted with spaces is the present one too" {
   set_time_limit(120s)
   tab = open_page()
