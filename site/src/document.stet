@@ -21,8 +21,12 @@ pub live can_redo = @history.can_redo()
 
 pub fn commit(next: Workspace) {
   if next == @work { return }
+
+  // Every change is saved here, so none can replace her work with what a reload would lose.
+  saved = next.saved()
+  if saved.restored() != next { panic("only what reads back is saved") }
   @history.record(@slot.value)
-  @slot.set(next.saved())
+  @slot.set(saved)
 }
 
 // These two are for changes that bring in no new id, and so can't be refused.

@@ -1,5 +1,5 @@
 import test_tabs { BrowserTab, css, role }
-import ./steps { menu, open_page, row, store_work }
+import ./steps { menu, open_page, rename, row, store_work }
 import ./worlds { command, plugins_of }
 
 with test_tabs
@@ -19,6 +19,30 @@ test "a change can be undone and redone, and outlasts a reload" {
   tab.press("ctrl+shift+z")
   tab.reload()
   expect menu(tab, "More Commands") == "Word Count, E-book…"
+}
+
+// Trimming, blankness, JSON and capitals each treat some of these in a way of their own.
+const odd_characters = "\t\u{B}\u{85}\u{A0}\u{2028}\u{3000}\u{200B}\u{200C}\u{200D}\u{2060}"
+  + "\u{FEFF}\u{AD}\u{200E}\u{1}\"\\ßǆ𐐨"
+
+test "whatever label she adds or renames to, a reload brings back what she had" {
+  set_time_limit(120s)
+  tab = open_page()
+  store_work(tab, plugins_of([command("me.x", letter: 'X')])[0], [])
+  for char in odd_characters.chars {
+    for label in ["{char}", " {char} {char}"] {
+      tab.type("New item's label", label)
+      tab.press("enter")
+      tab.click(css("ul[aria-label='More Commands'] li:first-child .item"))
+      rename(tab, label)
+    }
+
+    tab.click("Copy instructions")
+    had = tab.copied()
+    tab.reload()
+    tab.click("Copy instructions")
+    expect tab.copied() == had and (had else "").contains(`"id": "me"`)
+  }
 }
 
 test "starting over asks first, and can be undone" {
