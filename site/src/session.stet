@@ -148,7 +148,7 @@ pub fn add_item(label: Str, kind: Kind) {
 pub fn rename_item(id: Str, typed: Str) {
   at = @mine.items.find_where(item => item.id == id) else panic("only her items can be renamed")
   (earlier, label) = (@mine.items[at], unicode.trim(typed))
-  if label.is_empty() or label == earlier.label or typed == earlier.label { return }
+  if label.is_blank() or label == earlier.label or typed == earlier.label { return }
 
   document.set_mine(authoring.renamed(at, label, @mine, @loaded))
   item = @mine.items[at]
