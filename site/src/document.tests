@@ -80,6 +80,26 @@ test "saved work that can't be read gives way to the samples, and is kept aside"
   expect tab.stored(:local, "workspace.unread") == damaged
 }
 
+const unread_notice = "Your saved work couldn't be read"
+
+fn copied_saved_work(tab: BrowserTab) -> Text? {
+  tab.click("Copy its text")
+  tab.copied()
+}
+
+test "she's told when her saved work is cut off, and can copy it" {
+  set_time_limit(120s)
+  tab = open_page()
+  expect not tab.has_text(css("body"), unread_notice)
+  unplace_ebook(tab)
+  whole = tab.stored(:local, "workspace") else panic("her change was saved")
+  half = whole.first_bytes(whole.size / 2)
+  tab.store(:local, "workspace", half)
+  tab.reload()
+  expect menu(tab, "More Commands") == "Word Count" and tab.has_text(css("body"), unread_notice)
+  expect copied_saved_work(tab) == half
+}
+
 test "a manifest that's been open for a while doesn't erase what another tab added" {
   set_time_limit(120s)
   (first, second) = (open_page(), open_page())
