@@ -1,3 +1,4 @@
+import json
 import test_tabs { BrowserTab, css, role }
 import ./steps { menu, open_page, rename, row, store_work }
 import ./worlds { command, plugins_of }
@@ -98,6 +99,33 @@ test "she's told when her saved work is cut off, and can copy it" {
   tab.reload()
   expect menu(tab, "More Commands") == "Word Count" and tab.has_text(css("body"), unread_notice)
   expect copied_saved_work(tab) == half
+}
+
+test "however saved work is damaged, its exact text is on offer until she reloads with new work" {
+  set_time_limit(120s)
+  tab = open_page()
+  blank_label = `{"id": "w", "name": "W", "items": [{"id": "w.x", "label": " "}]}`
+  for damaged in [
+    "",
+    "null",
+    `{"mine": "oops", "others": []}`,
+    `{"mine": ` + json.quote(blank_label) + `, "others": []}`,
+    " \t<b>\u{200B}é\r\n\n",
+  ] {
+    // The page first hears of it as another tab's save.
+    tab.store(:local, "workspace", damaged)
+    expect copied_saved_work(tab) == damaged
+    tab.reload()
+    expect copied_saved_work(tab) == damaged
+  }
+
+  damaged = tab.stored(:local, "workspace")
+  unplace_ebook(tab)
+  tab.click("Copy instructions")
+  expect copied_saved_work(tab) == damaged
+  tab.reload()
+  expect menu(tab, "More Commands") == "Word Count, E-book…"
+  expect not tab.has_text(css("body"), unread_notice)
 }
 
 test "a manifest that's been open for a while doesn't erase what another tab added" {
