@@ -70,8 +70,10 @@ You start as the author of Wordsmith, which has a problem in all 64 setups. Try 
 - More Commands doesn't hold its order. Dragging or deleting an item there can reorder those that named it.
 - A divider's letter is ignored.
 - A reload keeps the plugins and their load order, but not the switches, the undo history or text in an
-  open dialog. Saved work that can't be read, which the page itself never writes, gives way to the samples
-  with no message, and is kept in the browser's storage as `workspace.unread`.
+  open dialog. If the browser won't store a change, the page says so.
+- Saved work that can't be read, which the page itself never writes, gives way to the samples. The page
+  says so, and lets you copy its text until you leave. Once you change something, that text is also kept
+  in the browser's storage as `workspace.unread`.
 - If another tab changes a plugin while its manifest is open, Load warns once before it replaces that.
 - While large plugins are being tried again, the grid is dimmed, and nothing is promised of every setup.
   This setup's swaps are listed and marked only once that's over. After a rename, so is all else that
@@ -108,9 +110,9 @@ You start as the author of Wordsmith, which has a problem in all 64 setups. Try 
 
 ## Renaming
 
-- Spaces around the label are dropped. A blank label, or the present one, changes nothing. Any other is
-  one step of Undo. The item keeps its position in your manifest, and stays picked, through Undo and Redo
-  too.
+- Spaces around the label are dropped. A blank label, even one of zero-width spaces, or the present one,
+  changes nothing. Any other is one step of Undo. The item keeps its position in your manifest, and stays
+  picked, through Undo and Redo too.
 - Every request that named the item still names it, and no row moves in any setup.
 - The id is made from the new label, and your requests follow it. If another of your items has that id, it
   gets a number, as in `wordsmith.word-total-2`. So it does if a request already names that id, yours or a
@@ -167,6 +169,8 @@ The proofs stop at these points:
   compared with the drop, and you're told if they differ. That covers only the setup on screen. It's proved
   that the menus compared are those that your new requests give, and that the check for other rows that
   moved misses none. The check of the dragged row, and how the two checks lead to a warning, are only tested.
+- **That a reload would bring back your work.** Each change is read back from its text before it's saved.
+  One that didn't come back the same would be a panic, and what was saved before would stay.
 - **That tidying the order keeps every granted request.** If it didn't, the untidied order would be used.
   It's tested in crowds that this doesn't happen.
 
@@ -213,7 +217,8 @@ plugins' submenus.
 - That plugins can't reorder the editor's own items.
 - That the keys reach every row and every button of a manifest's dialog, and the warning about another tab.
 - That a loop is the shortest one, and that the editor's runs are joined at all.
-- That a good manifest is accepted and reads back as it was written, saving, and undo.
+- That a good manifest is accepted and reads back as it was written, saving, undo, and copying saved
+  work that can't be read.
 
 ## The code
 

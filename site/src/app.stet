@@ -10,6 +10,7 @@ import ./side_panel { SidePanel }
 import ./surveyor
 import ./top_bar { TopBar }
 import ./trials { Trials }
+import ./unread { Unread }
 
 type Shortcut = undo | redo
 
@@ -36,6 +37,7 @@ view Page() {
       <Trials/>
     </aside>
     <main class="stage">
+      <Unread/>
       <Lead/>
       <Board/>
       <NewItem/>

@@ -7,13 +7,27 @@ import ./workspace { Saved, Workspace }
 
 var history = History<Saved>.new(max_steps: 200)
 
+const storage_key = "workspace"
+
 // After another tab has saved, an Undo here would erase its work.
 live slot = storage.slot(
-  "workspace",
+  storage_key,
   samples.start.saved(),
   from_text: workspace.read_saved,
   on.outside_change: @history.clear(),
 )
+
+// The last saved text that couldn't be read. It outlasts her next change, which saves over it.
+pub var unread: Text? = none
+
+fn look_for_unread() {
+  text = Storage.get(:local, storage_key) else return
+  if workspace.read_saved(text) is none { @unread = text }
+}
+
+task on_opening { look_for_unread() }
+
+live other_tabs = storage.watch(storage_key, on.outside_change: look_for_unread())
 
 pub live work = @slot.value.restored() else panic("only a readable workspace is kept")
 pub live can_undo = @history.can_undo()
