@@ -1,8 +1,11 @@
 import test_tabs { BrowserTab, css, role, wait }
+import ./placing { Scene }
 import ./plugin { Item, Plugin }
+import ./reports { listed, quoted }
 import ./samples
-import ./steps { drag_above, menu, open_page, store_work }
-import ./worlds { command }
+import ./steps { drag_above, menu, open_page, row, store_work }
+import ./workspace
+import ./worlds { command, crowd, every_setup, moved_rows, nest }
 
 with test_tabs
 
@@ -28,4 +31,48 @@ test "she's told when a drag moves the row of a plugin that's off, and is shown 
 
   tab.click(css(".toast button", text: "Show me"))
   expect menu(tab, "View") == "Focus Mode, Dim Lights, Zoom In, Zoom Out, Sidebar, Full Screen"
+}
+
+// Returns each row that has moved in each setup, in the words that would tell her of it.
+fn true_words(id: Str, start: Scene, mine: Plugin) -> List<Text> {
+  every_setup(start).flat_map(setup => {
+    on = match setup.others.size {
+      0 => "no other plugins"
+      3 => "every plugin"
+      else => "only {listed(setup.others.map(one => one.name))}"
+    }
+
+    items = setup.merged().items
+    moved_rows(id, setup, mine).map(moved => {
+      item = items.first_where(one => one.id == moved) else panic("it's in the menus")
+      "also moved {quoted(item)}, in the setup with {on} on."
+    })
+  })
+}
+
+test "she's told of a row and a setup just when a drag or a deletion moves one in any" {
+  set_time_limit(120s)
+  seed = u64(each(0..4))
+  start = Scene { ..each(crowd(seed), nest(seed)), editor: samples.editor }
+  tab = open_page()
+  store_work(tab, start.mine, start.others)
+  tab.click(role(:switch, "A"))
+  for item in start.mine.items.last_items(3) {
+    for is_deleted in [true, false] {
+      if is_deleted {
+        tab.click(row(item.id))
+        tab.click("Delete this item")
+      } else {
+        tab.press_in("Move {item.label}", "space")
+        for key in ["up", "up", "space"] { tab.press(key) }
+      }
+
+      saved = workspace.read_saved(tab.stored(:local, "workspace") else "")?.restored()
+      words = true_words(item.id, start, saved?.mine else panic("it's saved"))
+      messages = told(tab)
+      expect messages.size == Int(not words.is_empty())
+      expect messages.all(message => words.any(one => message.contains(one)))
+      tab.press("ctrl+z")
+    }
+  }
 }

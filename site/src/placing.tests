@@ -5,7 +5,7 @@ import ./standing
 import ./survey
 import ./worlds {
   Outline, Wishes, command, editor, generated, in_menus, leaves_others_alone, menu, outline, pick,
-  menu_with, nest, plugins_of, scene_of, survey_of, switched_off, tangle, unnamed,
+  is_within, menu_with, nest, plugins_of, scene_of, survey_of, switched_off, tangle, unnamed,
 }
 
 // Drops me.x, and returns the requests of each of the author's items.
@@ -248,10 +248,6 @@ fn any_drop_of(id: Text, edit generator: random.Rng, scene: Scene) -> Drop {
   into = pick(edit generator, ["editor.file"] + open)
   gaps = rows[into].filter(other => other != id)
   Drop { id, menu: into, before: gaps.get(generator.below(gaps.size + 1)) }
-}
-
-fn is_within(id: Str, outer: Str, rows: Outline) -> Bool {
-  id == outer or rows.get(outer) is some(inside) and inside.any(row => is_within(id, row, rows))
 }
 
 // The plain thing again. In the fallback group any position will do, so it's taken from `rebuilt`.

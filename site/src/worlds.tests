@@ -243,3 +243,22 @@ pub fn leaves_others_alone(scene: Scene) -> Bool {
     with_her[name].filter(id => not id.starts_with("me.")) == rows
   })
 }
+
+pub fn is_within(id: Str, outer: Str, rows: Outline) -> Bool {
+  id == outer or rows.get(outer) is some(inside) and inside.any(row => is_within(id, row, rows))
+}
+
+// Returns the rows that a drag or a deletion of this item didn't touch, and that are now in another
+// menu, or on the other side of another such row.
+pub fn moved_rows(id: Str, setup: Scene, mine: Plugin) -> List<Text> {
+  (had, has) = (outline(setup.merged()), outline(setup.merged_with(mine)))
+  had.keys().flat_map(name => {
+    untouched = had[name].filter(row => not is_within(row, id, had))
+    now = (has.get(name) else []).filter(row => untouched.has(row))
+    stayed = untouched.filter(row => now.has(row))
+    untouched.filter(row => {
+      (some(was_at), some(at)) = (stayed.find(row), now.find(row)) else return true
+      stayed[..was_at].sorted() != now[..at].sorted()
+    })
+  })
+}
