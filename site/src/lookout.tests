@@ -1,11 +1,11 @@
-import test_tabs { BrowserTab, css, role, wait }
+import test_tabs { BrowserTab, becomes_true, css, role, wait }
 import ./placing { Scene }
 import ./plugin { Item, Plugin }
 import ./reports { listed, quoted }
 import ./samples
 import ./steps { drag_above, menu, open_page, row, store_work }
 import ./workspace
-import ./worlds { command, crowd, every_setup, moved_rows, nest }
+import ./worlds { command, crowd, every_setup, moved_rows, nest, plugin_of }
 
 with test_tabs
 
@@ -75,4 +75,29 @@ test "she's told of a row and a setup just when a drag or a deletion moves one i
       tab.press("ctrl+z")
     }
   }
+}
+
+test "with large plugins she's told later, even if she has made another change by then" {
+  set_time_limit(180s)
+  others = List.filled_by(7, owner => plugin_of(List.filled_by(25, number => {
+    command("p{owner}.c{number}", "inside editor.tools, after editor.terminal")
+  })))
+
+  tab = open_page()
+  var mine = copy samples.wordsmith
+  mine.items[3].place = worlds.place("inside editor.view, before editor.zoom-in")
+  store_work(tab, mine, others + [zen])
+  tab.click(role(:switch, "Zen"))
+  for id in ["wordsmith.focus", "wordsmith.ebook"] {
+    tab.click(row(id))
+    tab.click("Delete this item")
+  }
+
+  tab.click(row("wordsmith.count"))
+  tab.click("None")
+  expect tab.count(css(".toast")) == 0
+  expect becomes_true(5s, () => tab.count(css(".toast")) > 0)
+  expect tab.is_visible(
+    "Deleting “Focus Mode” also moved “Dim Lights”, in the setup with only Zen on."
+  )
 }

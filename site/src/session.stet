@@ -5,12 +5,14 @@ import extra/sortable
 import widgets/toasts
 import ./authoring
 import ./document
+import ./lookout
 import ./offers { Offer }
 import ./placing { Drop, Refusal, Scene }
 import ./plugin { Item, Kind, Plugin, Request, owner_of }
 import ./reports { listed, quoted }
 import ./samples
 import ./setups
+import ./shifts
 import ./standing
 import ./workspace { Slot }
 
@@ -55,7 +57,10 @@ pub fn is_selected(id: Str) -> Bool { @selected == id }
 
 pub fn is_mine(id: Str) -> Bool { owner_of(id) == @mine.id }
 
-pub fn undo() { keeping_the_pick(() => document.undo()) }
+pub fn undo() {
+  lookout.tell.stop()
+  keeping_the_pick(() => document.undo())
+}
 
 pub fn redo() { keeping_the_pick(() => document.redo()) }
 
@@ -106,6 +111,7 @@ pub fn drop(dropped: Drop) {
     return toasts.show(excuse(refusal), kind: :warning)
   }
 
+  lookout.check(shifts.Search(dropped.id, @scene, placed.mine))
   keep_placement(dropped.id, placed.mine)
   if not placed.is_exact {
     toasts.show("Other requests depend on that item, so the menus differ from your drop.")
@@ -170,6 +176,7 @@ pub fn rename_item(id: Str, typed: Str) {
 
 pub fn delete_item(id: Str) {
   left = authoring.without(id, @scene)
+  lookout.check(shifts.Search(id, @scene, left.mine))
   @last_placed = (id, left.mine, standing.reorderings(@scene, left.mine))
   document.set_mine(left.mine)
   if not left.is_exact {
