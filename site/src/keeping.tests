@@ -1,10 +1,11 @@
 import random
 import ./authoring
 import ./placing { Drop }
+import ./samples
 import ./standing
 import ./worlds {
-  beside_samples, command, every_setup, crowd, menu_with, nest, plugin_of, tangle, outline, pick,
-  survey_of, switched_off,
+  beside_samples, command, every_setup, crowd, menu_with, moved_rows, nest, plugin_of, tangle,
+  outline, pick, survey_of, switched_off,
 }
 
 fn with_commands(names: [Str]) -> Scene { beside_samples(names.map(name => command("me.{name}"))) }
@@ -177,6 +178,68 @@ test "an item gets another anchor even if it and the one that left named only ea
   ])
   drag(edit scene, "a", "editor.open")
   expect is_green(scene)
+}
+
+// Drags an item to just above a row, while some plugins are off.
+fn dragged(all_on: Scene, off: [Text], id: Text, above: Text) -> Scene {
+  scene = switched_off(off, all_on)
+  drop = Drop { id, menu: menu_with(above, outline(scene.merged())), before: above }
+  placed = placing.place(scene, drop)
+  expect placed.is_exact
+  Scene { ..all_on, mine: placed.mine }
+}
+
+// Returns a menu's rows while some plugins are off, without their plugins' ids.
+fn rows_of(menu: Str, off: [Text], all_on: Scene) -> Text {
+  outline(switched_off(off, all_on).merged())[menu].map(id => id.cut('.').1 else id).join(" ")
+}
+
+fn moves_no_other(id: Str, start: Scene, changed: Scene) -> Bool {
+  every_setup(start).all(setup => moved_rows(id, setup, changed.mine).is_empty())
+}
+
+test "a drop gives way to an earlier one in the menu that they both fall back to" {
+  (count, footnote) = ("wordsmith.count", "wordsmith.footnote")
+  start = dragged(beside_samples(samples.wordsmith.items), ["markdown"], footnote, "git.menu")
+  scene = dragged(start, [], count, footnote)
+  expect rows_of("markdown.menu", [], scene) == "table link count footnote"
+  expect rows_of("editor.tools", ["markdown"], scene)
+    .starts_with("terminal count footnote menu spelling")
+  expect moves_no_other(count, start, scene)
+  expect not survey_of(scene).troubles
+    .any(trouble => trouble.report.is_about(count) or trouble.report.is_about(footnote))
+}
+
+fn x_y_and_z() -> Scene {
+  beside_samples(["x", "y", "z"].map(name => command("w.{name}")))
+}
+
+test "an item that follows the dragged one in a submenu that's off doesn't follow it elsewhere" {
+  var start = dragged(x_y_and_z(), [], "w.x", "git.commit")
+  start = dragged(start, [], "w.y", "markdown.table")
+  start = dragged(start, [], "w.z", "git.commit")
+  expect rows_of("editor.tools", ["git", "markdown"], start).starts_with("terminal x z spelling y")
+
+  scene = dragged(start, ["git"], "w.x", "markdown.link")
+  expect moves_no_other("w.x", start, scene) and is_green(scene)
+  expect rows_of("git.menu", [], scene).starts_with("x z commit")
+}
+
+test "those left behind aren't tied if they have the opposite order in another menu" {
+  var start = dragged(x_y_and_z(), [], "w.x", "cloud.sync")
+  start = dragged(start, [], "w.y", "w.x")
+  start = dragged(start, [], "w.z", "w.y")
+  start = dragged(start, ["git"], "w.y", "editor.terminal")
+  expect rows_of("editor.tools", ["git"], start).starts_with("y terminal z x")
+
+  scene = if each(true, false) {
+    dragged(start, [], "w.x", "editor.spelling")
+  } else {
+    Scene { ..start, mine: authoring.without("w.x", start).mine }
+  }
+
+  expect rows_of("git.menu", [], scene) == "commit push z y sync"
+  expect moves_no_other("w.x", start, scene) and is_green(scene)
 }
 
 // Drags or deletes one of her commands. Most drags are to where other rows crowd the editor's.
