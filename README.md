@@ -60,14 +60,6 @@ You start as the author of Wordsmith, which has a problem in all 64 setups. Try 
 - "Use these" shows the new requests of every item that it would change. It's offered only once every
   setup has been tried, and none would have more problems for you. That takes a few seconds with large
   plugins, and the page answers meanwhile.
-- Your other items stay put when you drag or delete their anchor, so their requests about rows of their
-  own menu may be rewritten. They also lose any request to be beside that item, unless it's needed for
-  their order, and any for a menu that only a loop through it had blocked. What was in a deleted submenu
-  goes to its next choice of menu, where its spare requests then apply.
-- If a drop moves any other row, the page says that the menus differ from your drop. That goes for rows
-  in More Commands too. It can happen when another plugin's item follows yours, or your old requests had
-  pushed it aside. A deletion warns likewise, of any row that wasn't inside the deleted item.
-- More Commands doesn't hold its order. Dragging or deleting an item there can reorder those that named it.
 - A divider's letter is ignored.
 - A reload keeps the plugins and their load order, but not the switches, the undo history or text in an
   open dialog. If the browser won't store a change, the page says so.
@@ -79,6 +71,30 @@ You start as the author of Wordsmith, which has a problem in all 64 setups. Try 
   This setup's swaps are listed and marked only once that's over. After a rename, so is all else that
   comes of trying every setup, such as the cards for other setups and the choice of letters.
 - Up to eight other plugins can be loaded, since each doubles the setups.
+
+## The rows that you didn't touch
+
+- A drag or a deletion leaves them in their menus and in their order, in every setup. Rows inside the item
+  count as touched. What was in a deleted submenu goes to its next choice of menu, where its spare requests
+  then apply.
+- For that, your other items' requests about rows of their own menus may be rewritten, and may come to name
+  another plugin's row beside them, where that's no problem. They also lose any request to be beside the
+  item, unless it's needed for their order, and any for a menu that only a loop through it had blocked.
+- Where two orders conflict in a setup that isn't on screen, the dragged item gives way there. One of yours
+  that wanders among the editor's rows may still be given a request that prevents a swap.
+- **It isn't always possible.** Another plugin's item may follow yours, or your old requests may have pushed
+  it aside. A row that went along with the item in just some setups may have nothing else to hold it there.
+  No row is held at the price of a swap or another problem, and one may even move on screen if holding it
+  would take a contradiction. More Commands may not hold its order either.
+- **The search can miss,** since it has to be quick. It changes one or two items at a time, and has the
+  same limits in large menus as the search for order, below. In trials with four commands in crowded menus
+  and plugins often off, it left two rows reversed, or a request contradicted, in about one drag in 2,000.
+- **If an untouched row moves in any setup, you're told** of one such row and one setup, with "Show me".
+  That goes for More Commands, and for an item that wanders. If it's on screen, you're also told at once
+  that the menus differ from your drop.
+- That check tries every setup in full, after the grid has. With the samples it takes a few frames. With
+  large plugins it takes up to twice as long as the grid did, and the page answers meanwhile. Each change is
+  checked in turn, even if you've made more since, but a reload ends the checks that are waiting.
 
 ## Your own items' order
 
@@ -96,8 +112,8 @@ You start as the author of Wordsmith, which has a problem in all 64 setups. Try 
   only anchor that's always there gets another. A swap that they already had is left for you to mend,
   unless their requests are being rewritten anyway.
 - A drag with a plugin off keeps the order of your items in its submenu. If the drop needs the opposite
-  order, and no requests are found that give both, the drop wins and you're told. To give both, an item
-  may be moved among that plugin's own rows.
+  order, and no requests are found that give both, the drop wins and you're told. To give both, the
+  dragged item may be moved among that plugin's own rows.
 - **A drop can't always prevent a swap.** Other plugins' requests, ones that you wrote, or drops made with
   plugins off may rule that out. It lands all the same, and the swap is reported. No request is added for
   order if it would move a row on screen or be a problem. The requests come from a search, which has to be
@@ -144,6 +160,7 @@ without a panic, though not to be quick. For a drop, a deletion, a rename and sa
 | An anchor that its plugin lacks never passes. | If a request names an item that the editor or a loaded plugin doesn't have, or asks to be inside one that isn't a menu, it's never called spare. If it's yours, no square is green. A typo before the dot, as in `edtor.save`, isn't covered. | catalog, findings, reports, tally |
 | Every swap is counted. | Each pair of your items that a setup has the other way round from their meant order adds one to its count. | swaps, tally |
 | A green grid means one order. | If every count is zero, two of your items that share a menu never change places in it from one setup to another. More Commands isn't covered. | swaps, tally |
+| No row moves unnoticed. | The check after a drag or a deletion ends with nothing to tell only if, in every setup, each untouched row is in the same menu, and no two of them have changed places. If it stops at a setup, one has moved there. | shifts |
 | "Use these" raises no count. | Taking an offer raises no square's count, and the offer lists just the items that it would rewrite. It may still trade one problem for another, or move an item in a setup that isn't on screen. | offers, tally |
 | A rename breaks no loaded plugin's request. | Every request that named the item, yours or another loaded plugin's, still names it, and no other begins to. The item keeps its position and its kind, has an id of its own, and keeps its letter if the new label has it. Nothing else about your items changes. That no row moves is only tested. | authoring |
 
@@ -160,6 +177,8 @@ The proofs stop at these points:
 - **At the counts.** A green grid is proved to have no swap, and no anchor of yours that its plugin lacks.
   That it counts your other problems, such as contradictions and clashes, is only tested. So are the cards
   for swaps and for other setups.
+- **At the message for a row that moved.** That the page checks each drag and deletion, which rows count as
+  inside the item, and the row and setup that the message names, are only tested.
 - **At the three menus that the columns need.** With fewer in the bar, the board would panic. Quill has
   four, and no manifest can change that.
 
@@ -185,6 +204,10 @@ plugins' submenus.
   tangles. The warning has to come just when the menus differ from a plain move of one row. Unless other
   plugins' rows depend on yours, a drag has to land and move nothing else in the menus. Deleting and its
   warning are tried in tangles too, and so is that a drag keeps the requests that it has no use for.
+- **Leaving other rows alone.** In 600 fixed series of drags and deletions, with plugins off at random, no
+  untouched row may get a menu or an order that it had in no setup before, and no request may be
+  contradicted. In crowds, tangles and nests, putting rows back may add no problem or swap, and what you're
+  told is compared with a plain comparison of every setup.
 - **Dragging while a plugin is off.** In nests, an item has to be back in that plugin's submenu after any
   series of drags, with a reminder, and its new `after` and `before` requests may be no problem there
   unless they're contradicted. Just which requests are kept has examples.
@@ -225,9 +248,10 @@ plugins' submenus.
 It's all in site/src. The rules have no vars or views: `plugin`, `manifest` and `catalog` describe
 plugins; `ordering`, `rulings`, `seating`, `settling` and `layout` merge them; `columns` arranges the
 board; `anchors`, `placing`, `standing`, `offers` and `authoring` change the author's; `keeping`, `sketch`
-and `remedies` keep her items in order; and `findings`, `swaps`, `obstacles`, `reports`, `setups`, `tally`
-and `survey` say what went wrong. The state is in `document`, `session` and `surveyor`, and the views start
-at `app`.
+and `remedies` keep her items in order; `shifts` finds other rows that have moved, and `steadying` and
+`nudges` put them back; and `findings`, `swaps`, `obstacles`, `reports`, `setups`, `tally` and `survey` say
+what went wrong. The state is in `document`, `session`, `surveyor` and `lookout`, and the views start at
+`app`.
 
 The page uses Stet's look, sortable, code_view, undo, tabs, dialog, toasts, tooltips, shortcuts,
 combobox and icons. It leaves these parts:

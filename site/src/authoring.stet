@@ -1,8 +1,8 @@
 // Adds items to the author's plugin, renames them, and takes them out.
-import ./keeping
 import ./layout { Layout }
 import ./placing { Drop, Placed, Scene }
 import ./plugin { Item, Kind, Plugin, Request, owner_of }
+import ./steadying
 
 // A new item asks for nothing, so it starts in the fallback group.
 pub fn new_item(label: Str, kind: Kind, mine: Plugin) -> Item {
@@ -135,7 +135,7 @@ pub fn without(id: Str, scene: Scene) -> Placed {
 
   left.items.retain(item => item.id != id)
   for edit item in left.items { item.place.retain(request => request.anchor != id) }
-  mine = keeping.in_order(id, scene, left)
+  mine = steadying.in_place(id, scene, left)
 
   shown = scene.merged()
   deleted = shown.find(id) else panic("her items are all shown")

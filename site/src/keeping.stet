@@ -42,15 +42,25 @@ data Harm is Ordered { disordered: Int, hidden_problems: Int, upset: Int }
 // `problems` counts those in each trial, apart from refusals in hidden menus.
 data Draft {
   mine: Plugin,
+  outlook: Outlook,
   faults: List<Fault>,
   harm: Harm,
   problems: List<Int>,
   hidden_refusals: Int,
-  places: Int,
+}
+
+// Her plugin once it's in order, with how it fares, and what a further search would start from.
+pub data Kept {
+  mine: Plugin,
+  outlook: Outlook,
+  screen: Layout,
+  sketch: Sketch,
+  earlier: Outlook,
+  tries_left: Int,
 }
 
 // `landed` is her plugin after she has moved or deleted the item with this id.
-pub fn in_order(id: Str, start: Scene, landed: Plugin) -> Plugin {
+pub fn in_order(id: Str, start: Scene, landed: Plugin) -> Kept {
   touched = start.mine.items
     .filter(item => item.id == id or not landed.items.has(item))
     .map(item => item.id)
@@ -80,7 +90,14 @@ pub fn in_order(id: Str, start: Scene, landed: Plugin) -> Plugin {
     if is_better and draft.hidden_refusals <= best.hidden_refusals { best = copy draft }
   }
 
-  best.mine
+  Kept {
+    mine: best.mine,
+    outlook: best.outlook,
+    screen: keeper.screen,
+    sketch: keeper.sketch,
+    earlier: keeper.earlier,
+    tries_left,
+  }
 }
 
 fn lines_of(mine: Plugin, screen: Layout) -> Map<Text, Int> {
@@ -139,7 +156,7 @@ fn Keeper.aim_for(self, seen: Order) -> Order? {
 }
 
 // Needed orders come first, and of those the nearest pairs, whose requests often mend those beyond.
-fn Keeper.judged(self, mine: Plugin, outlook: Outlook) -> Draft {
+fn Keeper.judged(self, mine: Plugin, take outlook: Outlook) -> Draft {
   broken = outlook.orders.keys()
     .map(seen => seen.reversed())
     .filter(order => @needed.has(order) or (@preferred.has(order) and outlook.orders.has(order)))
@@ -163,7 +180,7 @@ fn Keeper.judged(self, mine: Plugin, outlook: Outlook) -> Draft {
   hidden_refusals = outlook.trials.sum(trial => @hidden_refusals(trial).size)
   hidden_problems = hidden_refusals + upset.count(order => outlook.orders.has(order))
   harm = Harm { disordered: disordered.size, hidden_problems, upset: upset.size }
-  Draft { mine, faults, harm, problems, hidden_refusals, places: outlook.places.size }
+  Draft { mine, outlook, faults, harm, problems, hidden_refusals }
 }
 
 // Those left behind aren't tied if nothing tied them before, not even by way of the moved item.
@@ -287,7 +304,7 @@ fn Draft.drawback(self, earlier: Draft) -> (Int, Int, Int, Int) {
     max(@harm.disordered - earlier.harm.disordered, 0),
     max(@harm.hidden_problems - earlier.harm.hidden_problems, 0),
     max(@harm.upset - earlier.harm.upset, 0),
-    max(@places - earlier.places, 0),
+    max(@outlook.places.size - earlier.outlook.places.size, 0),
   )
 }
 

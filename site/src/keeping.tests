@@ -3,6 +3,7 @@ import ./authoring
 import ./placing { Drop }
 import ./samples
 import ./standing
+import ./survey { Survey }
 import ./worlds {
   beside_samples, command, every_setup, crowd, menu_with, moved_rows, nest, plugin_of, tangle,
   outline, pick, survey_of, switched_off,
@@ -152,7 +153,8 @@ test "it does so when the drop has the opposite order, if some requests give bot
   var scene = b_before_a()
   drag(edit scene, "a", "me.b")
   expect orders_in("editor.tools", scene) == ["ab"] and orders_in("git.menu", scene) == ["ba"]
-  expect is_green(scene) and asked("a", scene).contains("after git.push")
+  all_on = beside_samples(scene.mine.items)
+  expect is_green(scene) and rows_of("git.menu", [], all_on) == "commit push sync b a"
 }
 
 test "if none give both, the drop wins and she's told" {
@@ -232,14 +234,15 @@ test "those left behind aren't tied if they have the opposite order in another m
   start = dragged(start, ["git"], "w.y", "editor.terminal")
   expect rows_of("editor.tools", ["git"], start).starts_with("y terminal z x")
 
-  scene = if each(true, false) {
-    dragged(start, [], "w.x", "editor.spelling")
+  placed = if each(true, false) {
+    placing.place(start, Drop { id: "w.x", menu: "editor.tools", before: "editor.spelling" })
   } else {
-    Scene { ..start, mine: authoring.without("w.x", start).mine }
+    authoring.without("w.x", start)
   }
 
-  expect rows_of("git.menu", [], scene) == "commit push z y sync"
-  expect moves_no_other("w.x", start, scene) and is_green(scene)
+  scene = Scene { ..start, mine: placed.mine }
+  expect rows_of("editor.tools", ["git"], scene).starts_with("y terminal z") and is_green(scene)
+  expect placed.is_exact == (rows_of("git.menu", [], scene) == "commit push z y sync")
 }
 
 // Drags or deletes one of her commands. Most drags are to where other rows crowd the editor's.
@@ -372,6 +375,8 @@ test "among eight large plugins, drops keep their order though few setups are tr
   expect orders_in("editor.tools", scene) == ["dcab"] and is_green(scene)
 }
 
+fn swaps_in(survey: Survey) -> Int { survey.troubles.count(one => one.report.topic == :swap) }
+
 // Counts her problems in each setup, apart from swaps.
 fn other_problems(scene: Scene) -> List<Int> {
   survey = survey_of(scene)
@@ -394,11 +399,16 @@ test "whatever plugins ask, keeping order moves no row, refuses nothing, and nam
     }
 
     landed = Scene { ..start, mine: placing.land(start, drop).mine }
-    kept = Scene { ..start, mine: placing.place(start, drop).mine }
+    kept = Scene { ..start, mine: in_order(item.id, start, landed.mine).mine }
     expect outline(kept.merged()) == outline(landed.merged())
 
     had = other_problems(landed)
     for setup, count in other_problems(kept) { expect count <= had[setup] }
+
+    // Putting other rows back adds no problem either, swaps included.
+    (ordered, placed) = (survey_of(kept), Scene { ..start, mine: placing.place(start, drop).mine })
+    for setup, count in other_problems(placed) { expect count <= had[setup] }
+    expect swaps_in(survey_of(placed)) <= swaps_in(ordered)
 
     // The dropped item names only her own. Others may also get an anchor that's always in their
     // menu.

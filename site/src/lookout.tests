@@ -33,6 +33,38 @@ test "she's told when a drag moves the row of a plugin that's off, and is shown 
   expect menu(tab, "View") == "Focus Mode, Dim Lights, Zoom In, Zoom Out, Sidebar, Full Screen"
 }
 
+test "she's told of nothing when the dropped item has given way" {
+  set_time_limit(120s)
+  tab = open_page()
+  tab.click(role(:switch, "Markdown"))
+  drag_above(tab, "wordsmith.footnote", "git.menu")
+  tab.click(role(:switch, "Markdown"))
+  drag_above(tab, "wordsmith.count", "wordsmith.footnote")
+  expect menu(tab, "Tools › Markdown") == "Insert Table, Insert Link…, Word Count, Add Footnote"
+  expect told(tab) == []
+  tab.click(role(:switch, "Markdown"))
+  expect menu(tab, "Tools").starts_with("Terminal, Word Count, Add Footnote, Git, Check Spelling")
+}
+
+test "she's told what moved on screen when holding it would take a contradiction" {
+  set_time_limit(120s)
+  in_git = "inside git.menu, inside editor.tools"
+  mine = plugin_of([
+    command("w.x", "{in_git}, after git.push, before cloud.sync, after editor.terminal"),
+    command("w.y", "{in_git}, before editor.terminal, before w.x"),
+    command("w.z", "{in_git}, after editor.terminal, before w.x"),
+  ])
+
+  tab = open_page()
+  store_work(tab, mine, samples.others)
+  expect menu(tab, "Tools › Git") == "Commit…, Push, z, y, x, Sync Now"
+  tab.click(row("w.x"))
+  tab.click("Delete this item")
+  expect menu(tab, "Tools › Git") == "Commit…, Push, y, Sync Now, z" and told(tab).size == 1
+  expect tab.is_visible("Deleting “x” also moved “z”, in the setup with every plugin on.")
+  expect tab.texts(css(".score strong")) == ["64 of 64"]
+}
+
 // Returns each row that has moved in each setup, in the words that would tell her of it.
 fn true_words(id: Str, start: Scene, mine: Plugin) -> List<Text> {
   every_setup(start).flat_map(setup => {

@@ -120,7 +120,7 @@ fn Search.follow(edit self, plan: Plan) -> Step {
   } else {
     // The search for order stops early among many items, so it's taken up again while it helps.
     may_tie = plan.ends_swaps and @steps < plan.to_drop.size + @draft.items.size
-    if may_tie { @draft = keeping.in_order(@id, drafted, drafted.mine) }
+    if may_tie { @draft = keeping.in_order(@id, drafted, drafted.mine).mine }
     if @draft == drafted.mine {
       mending = if plan.ends_swaps { some(@id) } else { none }
       @proposal = propose(@draft, @scene, @now, mending) else return :unhelpful

@@ -1,11 +1,11 @@
 // Turns a drag into requests. Each suggestion is tried in a real merge, and the first one that
 // gives the menu as the author left it is kept.
 import ./anchors { Gap }
-import ./keeping
 import ./layout { Layout }
 import ./plugin { Item, Plugin, Request }
 import ./rulings { Home }
 import ./standing
+import ./steadying
 
 // `others` has only the plugins that are on, and `off` has the rest of those that are loaded.
 pub data Scene { editor: Plugin, others: List<Plugin>, mine: Plugin, off: List<Plugin> = [] }
@@ -24,7 +24,7 @@ pub fn Scene.merged_with(self, mine: Plugin) -> Layout { layout.merge(@editor, @
 
 pub fn Scene.loaded(self) -> List<Plugin> { @others + @off }
 
-// Lands a drop, and then sees to the order of her items in other setups.
+// Lands a drop, and then sees to the other setups.
 pub fn place(start: Scene, drop: Drop) -> Placed {
   // She's warned just when the menus that her new requests give differ from her drop.
   claim if succeeds {
@@ -32,7 +32,7 @@ pub fn place(start: Scene, drop: Drop) -> Placed {
       == is_as_dropped(drop, start.merged(), Scene { ..start, mine: result.mine }.merged())
   }
 
-  mine = keeping.in_order(drop.id, start, land(start, drop).mine)
+  mine = steadying.in_place(drop.id, start, land(start, drop).mine)
   Placed { mine, is_exact: is_as_dropped(drop, start.merged(), Scene { ..start, mine }.merged()) }
 }
 

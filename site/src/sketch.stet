@@ -2,7 +2,7 @@
 // menus that it touches, and just the rows there that could move her items.
 import ./layout { Layout }
 import ./placing { Scene }
-import ./plugin { Item, Plugin, owner_of }
+import ./plugin { Item, Plugin, Request, owner_of }
 import ./setups
 import ./swaps
 import ./tally { Trial }
@@ -11,8 +11,15 @@ import ./tally { Trial }
 const work_per_try = 100_000
 const work_per_drop = 10_000_000
 
-// `chosen` has the setups of `others` that are tried, with the heaviest first.
-pub type Sketch { editor: Plugin, others: List<Plugin>, ids: Set<Text>, chosen: List<Int> }
+// `chosen` has the setups of `others` that are tried, with the heaviest first, and `shown` is
+// the one on screen.
+pub type Sketch {
+  editor: Plugin,
+  others: List<Plugin>,
+  ids: Set<Text>,
+  chosen: List<Int>,
+  shown: Int,
+}
 
 // `landed` is her plugin after a drop or a deletion, which touched these items.
 pub fn Sketch.new(touched: [Text], start: Scene, landed: Plugin) -> Sketch {
@@ -22,7 +29,7 @@ pub fn Sketch.new(touched: [Text], start: Scene, landed: Plugin) -> Sketch {
   others = loaded.map(one => cut_to(ids, one)).filter(one => not one.items.is_empty())
   on_screen = setups.number_of(others, start.off.map(one => one.id))
   chosen = affordable(on_screen, others, ids.size).sorted_by(swaps.weight).reversed()
-  Sketch { editor: cut_to(ids, start.editor), others, ids, chosen }
+  Sketch { editor: cut_to(ids, start.editor), others, ids, chosen, shown: on_screen }
 }
 
 // A drop has to show at once, even among dozens of her items that each need a request.
@@ -33,9 +40,10 @@ pub fn Sketch.tries_allowed(self) -> Int {
 pub fn Sketch.has(self, id: Str) -> Bool { @ids.has(id) }
 
 // Returns these items, the rows of their menus that matter, and all that any of those name. Another
-// plugin's rows that name only one other just hang there, so one of them stands for the rest.
+// plugin's rows that name only one other just hang there, so one of them stands for the rest. Those
+// beside a fixture or one of these items need one for each such seat.
 fn bearing_on(first: [Text], author: Str, all: [Item]) -> Set<Text> {
-  var ids = Set.of(first), menus = Set<Text>(), stood_for = Set<(Text, Text)>()
+  var ids = Set.of(first), menus = Set<Text>(), stood_for = Set<(Text, Text, Request?)>()
   loop {
     known = ids.size + menus.size
     for item in all {
@@ -43,8 +51,14 @@ fn bearing_on(first: [Text], author: Str, all: [Item]) -> Set<Text> {
       if asked_for.first_where(one => menus.has(one.anchor)) is some(inside) {
         can_push = item.place.size - asked_for.size > 1
         matters = owner == author or can_push or is_fixture(item.id, inside.anchor, author)
-        if matters or not stood_for.has((owner, inside.anchor)) { ids.add(item.id) }
-        stood_for.add((owner, inside.anchor))
+        seat = item.place.first_where(one => {
+          one.relation != :inside
+            and (is_fixture(one.anchor, inside.anchor, author) or first.has(one.anchor))
+        })
+
+        if matters or not stood_for.has((owner, inside.anchor, seat)) { ids.add(item.id) }
+        stood_for.add((owner, inside.anchor, seat))
+        stood_for.add((owner, inside.anchor, none))
       }
     }
 
@@ -103,6 +117,25 @@ pub data Outlook {
   untied: Set<Order> = Set(),
   // Each of her items, with a menu and how many fixtures some setup has above it there.
   places: Set<(Text, Text, Int)> = Set(),
+}
+
+pub fn Outlook.has_swap(self, order: Order) -> Bool {
+  @orders.has(order) and @orders.has(order.reversed())
+}
+
+// Whether an item is on either side of one of a menu's fixtures, depending on the setup.
+pub fn Outlook.wanders(self, id: Str) -> Bool {
+  menus = @places.keys().filter(place => place.0 == id).map(place => place.1)
+  Set.of(menus).size < menus.size
+}
+
+// Returns what would be one of an outlook's trials.
+pub fn Sketch.trial(self, at: Int, mine: Plugin) -> Trial {
+  tally.try_setup(@chosen[at], @editor, @others, cut_to(@ids, mine))
+}
+
+pub fn Sketch.on_screen(self, mine: Plugin) -> Layout {
+  layout.merge(@editor, setups.switched_on(@shown, @others) + [cut_to(@ids, mine)])
 }
 
 pub fn Sketch.outlook(self, mine: Plugin) -> Outlook {
