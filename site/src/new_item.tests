@@ -1,4 +1,5 @@
 import test_tabs { css, wait }
+import ./samples
 import ./steps { copied_place, drag_above, menu, open_page, row, store_work }
 import ./worlds { command }
 
@@ -37,6 +38,19 @@ test "her own submenu takes commands, and can't be dropped into itself" {
   expect tab.is_visible("A submenu can't go inside itself.")
   expect copied_place(tab, "wordsmith.prose")
     == "inside editor.edit, before editor.find, after wordsmith.synonym, before wordsmith.quotes"
+}
+
+test "a drop above another plugin's command in her own submenu leaves the grid green" {
+  set_time_limit(120s)
+  prose = worlds.menu("w.prose", "inside editor.tools, before editor.terminal")
+  zen = worlds.plugin_of([command("zen.dim", "inside w.prose")])
+  tab = open_page()
+  store_work(tab, worlds.plugin_of([prose]), samples.others + [zen])
+  tab.type("New item's label", "X")
+  tab.click("Add command")
+  drag_above(tab, "w.x", "zen.dim")
+  expect menu(tab, "Tools › prose") == "X, dim" and copied_place(tab, "w.x") == "inside w.prose"
+  expect tab.texts(css(".score strong")) == ["128 of 128"]
 }
 
 test "she's told when deleting a submenu moves one of her other commands" {

@@ -32,6 +32,15 @@ test "a plugin's item is named only to settle a tie, and after the editor's" {
     == ["inside editor.file, after editor.open, before b.x"]
 }
 
+test "a plugin's item isn't named in a submenu that has no other, if the drop lands without it" {
+  items = [
+    command("me.x"),
+    menu("me.prose", "inside editor.tools"),
+    command("zen.dim", "inside me.prose"),
+  ]
+  expect dropped(items, "me.prose", "zen.dim")[0] == "inside me.prose"
+}
+
 test "in another plugin's submenu, an item also asks for that submenu's place" {
   items = [
     command("me.x"),
