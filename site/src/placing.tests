@@ -359,6 +359,37 @@ test "a drop names no other plugin's item where the editor's would do, exact or 
   }
 }
 
+test "in any menu, a drop needs each plugin's row that it names, if naming that is a problem" (
+  seed: u64,
+) {
+  set_time_limit(120s)
+  var all_on = each(tangle(seed), nest(seed)), generator = random.stream(seed, 1)
+  for _ in 0..6 {
+    start =
+      switched_off(["a", "zed"].map(id => Text(id)).filter(_ => generator.below(4) == 0), all_on)
+    drop = any_drop(edit generator, start)
+    scene = Scene { ..start, mine: place(start, drop).mine }
+    (rows, troubles) = (outline(scene.merged()), survey_of(scene).troubles)
+    for item in scene.mine.items {
+      for request in item.place {
+        if request.relation == :inside or plugin.owner_of(request.anchor) is "editor" | "me" {
+          continue
+        }
+
+        is_beside_drop = item.id == drop.id and rows[drop.menu else ""].has(request.anchor)
+        is_named = is_beside_drop or not start.place_of(item.id).has(request)
+        is_problem =
+          troubles.any(one => one.report.request == request and one.report.parties[0] == item.id)
+        var plain = copy scene
+        plain.set_place(item.id, item.place.filter(other => other != request))
+        expect not (is_named and is_problem) or outline(plain.merged()) != rows
+      }
+    }
+
+    all_on.mine = scene.mine
+  }
+}
+
 // Her other items' requests may be rewritten to hold their order in a menu that's on show.
 test "a drop keeps every request for a place that isn't about a menu on show" (seed: u64) {
   var scene = tangle(seed), generator = random.stream(seed, 1)
