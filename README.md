@@ -50,7 +50,8 @@ You start as the author of Wordsmith, which has a problem in all 64 setups. Try 
 - A drop replaces that item's requests, going by the plugins that are on. It names the editor's
   items where it can, or yours if no other plugin can move them. It names another plugin's only to get
   between crowded rows or inside that plugin's submenu. There it also asks for the submenu's own place,
-  for when the plugin is off.
+  for when the plugin is off. It names no other plugin's item where that would be a problem in some setup,
+  and the drop lands without it.
 - A drop keeps the item's requests for submenus of loaded plugins that are off, if they came ahead of the
   menu that it was dragged from, and from More Commands it keeps them all. It also keeps a later one if a
   loop puts the item there when that plugin is on. They stay in order, ahead of the new ones, and so do its
@@ -84,8 +85,8 @@ You start as the author of Wordsmith, which has a problem in all 64 setups. Try 
   that wanders among the editor's rows may still be given a request that prevents a swap.
 - **It isn't always possible.** Another plugin's item may follow yours, or your old requests may have pushed
   it aside. A row that went along with the item in just some setups may have nothing else to hold it there.
-  No row is held at the price of a swap or another problem, and one may even move on screen if holding it
-  would take a contradiction. More Commands may not hold its order either.
+  No row is held at the price of a new swap, and one of yours may even move on screen if it could only be
+  held by naming another that it contradicts. More Commands may not hold its order either.
 - **The search can miss,** since it has to be quick. It changes one or two items at a time, and has the
   same limits in large menus as the search for order, below. In trials with four commands in crowded menus
   and plugins often off, it left two rows reversed, or a request contradicted, in about one drag in 2,000.
@@ -206,7 +207,7 @@ plugins' submenus.
   warning are tried in tangles too, and so is that a drag keeps the requests that it has no use for.
 - **Leaving other rows alone.** In 600 fixed series of drags and deletions, with plugins off at random, no
   untouched row may get a menu or an order that it had in no setup before, and no request may be
-  contradicted. In crowds, tangles and nests, putting rows back may add no problem or swap, and what you're
+  contradicted. In crowds, tangles and nests, putting rows back may bring no new problem or swap, and what you're
   told is compared with a plain comparison of every setup.
 - **Dragging while a plugin is off.** In nests, an item has to be back in that plugin's submenu after any
   series of drags, with a reminder, and its new `after` and `before` requests may be no problem there
@@ -225,8 +226,8 @@ plugins' submenus.
   what you're told, Undo, and that the page checks the plugins that are off too.
 - **Which anchors are preferred.** In crowds, each of your commands is dropped in every gap. Where the
   editor's row above or below would do, no other plugin's item may be named, and unless other plugins
-  name yours, or it would swap, it has to land among the same rows of the editor in every setup. The rest
-  has examples.
+  name yours, or it would swap, it has to land among the same rows of the editor in every setup. In tangles
+  and nests, a drop has to need each other plugin's row whose naming is a problem. The rest has examples.
 - **The survey.** In tangles, the grid's counts, the clashes and swaps in each setup and "free in every
   setup" are compared with a plain count, which also checks what's spare, in nests and with typos too. Each
   problem and landing has to be listed with just the setups that show it. "Happens whenever…" is read back
@@ -247,7 +248,7 @@ plugins' submenus.
 
 It's all in site/src. The rules have no vars or views: `plugin`, `manifest` and `catalog` describe
 plugins; `ordering`, `rulings`, `seating`, `settling` and `layout` merge them; `columns` arranges the
-board; `anchors`, `placing`, `standing`, `offers` and `authoring` change the author's; `keeping`, `sketch`
+board; `anchors`, `placing`, `standing`, `pruning`, `offers` and `authoring` change the author's; `keeping`, `sketch`
 and `remedies` keep her items in order; `shifts` finds other rows that have moved, and `steadying` and
 `nudges` put them back; and `findings`, `swaps`, `obstacles`, `reports`, `setups`, `tally` and `survey` say
 what went wrong. The state is in `document`, `session`, `surveyor` and `lookout`, and the views start at

@@ -30,7 +30,13 @@ test "deleting a submenu frees what was in it, and leaves its neighbor in place"
     == [command("me.child"), command("me.next", "inside editor.file, after editor.open")]
 }
 
-test "deleting an item moves only what was inside it" (seed: u64) {
+test "deleting an item moves only what was inside it" (seed: u64) { delete_each(seed) }
+
+test "it does so even if holding a row in place is contradicted in another setup" {
+  delete_each(each<u64>(14525443108716631667, 12513847839562264635))
+}
+
+fn delete_each(seed: u64) {
   scene = unnamed(tangle(seed))
   if not leaves_others_alone(scene) { return }
   shown = outline(scene.merged())

@@ -3,7 +3,6 @@ import ./authoring
 import ./placing { Drop }
 import ./samples
 import ./standing
-import ./survey { Survey }
 import ./worlds {
   beside_samples, command, every_setup, crowd, menu_with, moved_rows, nest, plugin_of, tangle,
   outline, pick, survey_of, switched_off,
@@ -375,8 +374,6 @@ test "among eight large plugins, drops keep their order though few setups are tr
   expect orders_in("editor.tools", scene) == ["dcab"] and is_green(scene)
 }
 
-fn swaps_in(survey: Survey) -> Int { survey.troubles.count(one => one.report.topic == :swap) }
-
 // Counts her problems in each setup, apart from swaps.
 fn other_problems(scene: Scene) -> List<Int> {
   survey = survey_of(scene)
@@ -404,11 +401,6 @@ test "whatever plugins ask, keeping order moves no row, refuses nothing, and nam
 
     had = other_problems(landed)
     for setup, count in other_problems(kept) { expect count <= had[setup] }
-
-    // Putting other rows back adds no problem either, swaps included.
-    (ordered, placed) = (survey_of(kept), Scene { ..start, mine: placing.place(start, drop).mine })
-    for setup, count in other_problems(placed) { expect count <= had[setup] }
-    expect swaps_in(survey_of(placed)) <= swaps_in(ordered)
 
     // The dropped item names only her own. Others may also get an anchor that's always in their
     // menu.

@@ -41,7 +41,7 @@ pub fn Site.nudges(self, moved: Text, screen: Layout, start: Plugin, mine: Plugi
   letting_go = yielding.filter(item => item.place.size < requests_of(moved, mine).size)
   (yielding + held + restored).map(item => [item].list())
     + pairs(restored, yielding)
-    + pairs(held.filter(item => item.id == suspects[0].id), letting_go)
+    + pairs(held, letting_go)
 }
 
 fn pairs(ones: [Item], others: [Item]) -> List<Nudge> {

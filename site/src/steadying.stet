@@ -2,9 +2,11 @@
 // aren't on screen. This mends that by one nudge at a time.
 import ./keeping { Kept }
 import ./layout { Layout }
-import ./nudges { Site }
+import ./nudges { Nudge, Site }
 import ./placing { Scene }
-import ./plugin { Plugin }
+import ./plugin { Plugin, owner_of }
+import ./pruning
+import ./remedies
 import ./shifts { Shift }
 import ./sketch { Outlook }
 import ./tally { Trial }
@@ -25,7 +27,14 @@ fn Upset.size(self) -> (Int, Int) { (@looped.size, @shifts.size) }
 
 // These are summed over the setups, and the worst comes first. `reversed` counts the moved item's
 // orders that have been given up, and `adrift` her items that have no anchor.
-data Cost is Ordered { looped: Int, problems: Int, shifts: Int, reversed: Int, adrift: Int }
+data Cost is Ordered {
+  looped: Int,
+  problems: Int,
+  swaps: Int,
+  shifts: Int,
+  reversed: Int,
+  adrift: Int,
+}
 
 data Draft { mine: Plugin, screen: Layout, trials: List<Trial>, upsets: List<Upset>, cost: Cost }
 
@@ -35,6 +44,16 @@ fn Draft.setups_upset(self) -> (Int, Int) {
 
 // `landed` is her plugin after she has moved or deleted the item with this id.
 pub fn in_place(id: Str, start: Scene, landed: Plugin) -> Plugin {
+  first = steadied(id, start, landed)
+  pruned = pruning.without_needless(id, start, first.mine, first.screen, first.trials)
+  if pruned == first.mine { return pruned }
+
+  // What was needless on screen may have been holding a row in another setup.
+  again = steadied(id, start, pruned)
+  pruning.without_needless(id, start, again.mine, again.screen, again.trials)
+}
+
+fn steadied(id: Str, start: Scene, landed: Plugin) -> Draft {
   kept = keeping.in_order(id, start, landed)
   excused = kept.mine.items
     .filter(item => not landed.items.has(item) and item.place.any(one => one.anchor == id))
@@ -48,21 +67,20 @@ pub fn in_place(id: Str, start: Scene, landed: Plugin) -> Plugin {
   while merges_left > 0 {
     (at, site) = steadier.next_site(draft, tried) else break
     tried.add((site.row, site.menu))
-    var next = steadier.mended(at, site, draft, :everything, edit merges_left)
+    suggested = site.nudges(id, steadier.kept.sketch.on_screen(draft.mine), start.mine, draft.mine)
 
-    // A row that moves on screen does less harm than requests that contradict each other.
-    if next is none and draft.upsets[at].looped.has(site.row) {
-      next = steadier.mended(at, site, draft, :the_drop, edit merges_left)
-    }
+    // Those left behind may move on screen, sooner than be tied in a way that's contradicted.
+    draft = steadier.mended(at, suggested, :everything, draft, edit merges_left)
+      else steadier.mended(at, steadier.untyings(at, draft), :the_drop, draft, edit merges_left)
+      else continue
 
-    draft = next else continue
     tried.clear()
 
     // A row that moves less far has still moved, which isn't worth a request.
     if draft.setups_upset() < best.setups_upset() { best = copy draft }
   }
 
-  best.mine
+  best
 }
 
 fn Steadier.judged(self, mine: Plugin, screen: Layout, outlook: Outlook) -> Draft {
@@ -70,6 +88,7 @@ fn Steadier.judged(self, mine: Plugin, screen: Layout, outlook: Outlook) -> Draf
   cost = Cost {
     looped: upsets.sum(one => one.looped.size),
     problems: outlook.trials.sum(trial => trial.problems.size),
+    swaps: outlook.orders.count(order => outlook.has_swap(order)),
     shifts: upsets.sum(one => one.shifts.size),
     reversed: outlook.orders.count(order => order.has(@id) and not @kept.outlook.orders.has(order)),
     adrift: outlook.holds.sum(holds => mine.items.size - holds.size),
@@ -93,6 +112,16 @@ fn contradicted(trial: Trial) -> List<Text> {
   trial.problems.filter_map(problem => {
     :refused(ruling) = problem else return none
     if ruling.verdict is :contradicted(_) { trial.menus.items[ruling.ask.asker].id } else { none }
+  })
+}
+
+// Takes back each new request by which one of those left behind names another, if it's in a loop.
+fn Steadier.untyings(self, at: Int, draft: Draft) -> List<Nudge> {
+  if draft.upsets[at].looped.is_empty() { return [] }
+  draft.trials[at].troubled().filter_map(((asker, request)) => {
+    is_tie = [asker, request.anchor].all(id => id != @id and owner_of(id) == @start.mine.id)
+    if not is_tie or @start.place_of(asker).has(request) { return none }
+    remedies.without(asker, request, draft.mine).items.filter(item => item.id == asker)
   })
 }
 
@@ -120,18 +149,18 @@ fn Steadier.leaves(self, fixed: Fixed, earlier: Layout, later: Layout) -> Bool {
   }
 }
 
-// Takes the best of the nudges that help at this site, or the first that leaves nothing to mend.
+// Takes the best of the nudges that help in this trial, or the first that leaves nothing to mend.
 fn Steadier.mended(
   self,
   at: Int,
-  site: Site,
-  draft: Draft,
+  suggested: [Nudge],
   fixed: Fixed,
+  draft: Draft,
   edit merges_left: Int,
 ) -> Draft? {
   var least: Draft? = none
   shown = @kept.sketch.on_screen(draft.mine)
-  for nudge in site.nudges(@id, shown, @start.mine, draft.mine) {
+  for nudge in suggested {
     if merges_left <= 0 { break }
 
     // Most nudges fail in this setup or on screen, so the others are tried only after those two.
@@ -154,11 +183,15 @@ fn Steadier.mended(
   least
 }
 
-// No row is put back at the price of a problem or a swap.
+// No nudge may bring a problem or a swap that she had neither before the drop nor after it.
 fn Steadier.is_harmless(self, outlook: Outlook) -> Bool {
   for at, trial in outlook.trials {
-    if trial.problems.size > @kept.outlook.trials[at].problems.size { return false }
+    known = Set.of(@kept.earlier.trials[at].troubled() + @kept.outlook.trials[at].troubled())
+    if not trial.troubled().all(request => known.has(request)) { return false }
   }
 
-  outlook.orders.all(order => not outlook.has_swap(order) or @kept.outlook.has_swap(order))
+  outlook.orders.all(order => {
+    is_old = not order.has(@id) and @kept.earlier.has_swap(order)
+    not outlook.has_swap(order) or @kept.outlook.has_swap(order) or is_old
+  })
 }

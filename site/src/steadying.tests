@@ -1,9 +1,10 @@
 import random
 import ./authoring
-import ./placing { Drop, Scene }
-import ./plugin { Plugin }
+import ./placing { Drop }
 import ./samples
-import ./worlds { command, every_setup, outline, pick, plugin_of, switched_off }
+import ./worlds {
+  command, crowd, every_setup, nest, outline, pick, plugin_of, survey_of, switched_off, tangle,
+}
 
 const zen = plugin_of([
   command("zen.dim", "inside editor.tools, before editor.terminal"),
@@ -65,5 +66,37 @@ test "whichever plugins are off, drags and deletions reverse no other rows and c
     expect every_setup(all_on).all(setup => {
       not setup.merged().rulings.any(ruling => ruling.verdict is :contradicted(_))
     })
+  }
+}
+
+// Returns each of her failing requests with a setup in which it fails, and each pair that swaps.
+fn troubles_of(scene: Scene) -> List<Text> {
+  survey_of(scene).troubles.flat_map(trouble => {
+    report = trouble.report
+    if report.topic == :swap { return ["{report.parties.sorted().join(" ")} swap"] }
+    request = report.request else return []
+    if plugin.owner_of(report.parties[0]) != "me" { return [] }
+    trouble.setups.map(setup => "{report.parties[0]} {request.text()} in {setup}")
+  })
+}
+
+test "whatever plugins ask, putting rows back leaves the drop alone, and brings no new trouble" (
+  seed: u64,
+) {
+  set_time_limit(120s)
+  start = each(crowd(seed), tangle(seed), nest(seed))
+  var generator = random.stream(seed, 1)
+  had = troubles_of(start)
+  for item in start.mine.items {
+    rows = outline(start.merged())["editor.file"].filter(row => row != item.id)
+    before = rows.get(generator.below(rows.size + 1))
+    landed = placing.land(start, Drop { id: item.id, menu: "editor.file", before }).mine
+    kept = Scene { ..start, mine: keeping.in_order(item.id, start, landed).mine }
+    steady = Scene { ..start, mine: steadied(item.id, start, landed).mine }
+    expect placing.drop_in_place(item.id, steady.merged())
+      == placing.drop_in_place(item.id, kept.merged())
+
+    known = had + troubles_of(kept)
+    expect troubles_of(steady).filter(trouble => not known.has(trouble)) == []
   }
 }

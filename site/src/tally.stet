@@ -3,12 +3,25 @@
 import ./catalog
 import ./findings { Finding }
 import ./layout { Layout }
-import ./plugin { Plugin, owner_of }
+import ./ordering { Link }
+import ./plugin { Plugin, Request, owner_of }
 import ./setups
 import ./swaps { Pair, Spots, is_above }
 
 // The menus of one setup, and the problems there that involve her plugin, apart from swaps.
 pub data Trial { menus: Layout, problems: List<Finding> }
+
+// Returns the requests in those problems, whether refused or in a loop, with who made them.
+pub fn Trial.troubled(self) -> List<(Text, Request)> {
+  items = @menus.items
+  @problems.flat_map(problem => {
+    :refused(ruling) = problem else return []
+    chain: List<Link> = if ruling.verdict is :contradicted(links) { links } else { [] }
+    [(items[ruling.ask.asker].id, ruling.ask.request)] + chain.map(link => {
+      (items[link.asker].id, Request { relation: link.relation, anchor: items[link.anchor].id })
+    })
+  })
+}
 
 pub fn try_setup(setup: Int, editor: Plugin, others: [Plugin], mine: Plugin) -> Trial {
   // No setup is green while one of her requests can never work.
