@@ -4,8 +4,8 @@ import ./placing { Drop }
 import ./samples
 import ./standing
 import ./worlds {
-  beside_samples, command, every_setup, crowd, menu_with, moved_rows, nest, plugin_of, tangle,
-  outline, pick, survey_of, switched_off,
+  beside_samples, command, dragged, rows_of, every_setup, crowd, menu_with, moved_rows, nest,
+  plugin_of, tangle, outline, pick, survey_of, switched_off,
 }
 
 fn with_commands(names: [Str]) -> Scene { beside_samples(names.map(name => command("me.{name}"))) }
@@ -179,20 +179,6 @@ test "an item gets another anchor even if it and the one that left named only ea
   ])
   drag(edit scene, "a", "editor.open")
   expect is_green(scene)
-}
-
-// Drags an item to just above a row, while some plugins are off.
-fn dragged(all_on: Scene, off: [Text], id: Text, above: Text) -> Scene {
-  scene = switched_off(off, all_on)
-  drop = Drop { id, menu: menu_with(above, outline(scene.merged())), before: above }
-  placed = placing.place(scene, drop)
-  expect placed.is_exact
-  Scene { ..all_on, mine: placed.mine }
-}
-
-// Returns a menu's rows while some plugins are off, without their plugins' ids.
-fn rows_of(menu: Str, off: [Text], all_on: Scene) -> Text {
-  outline(switched_off(off, all_on).merged())[menu].map(id => id.cut('.').1 else id).join(" ")
 }
 
 fn moves_no_other(id: Str, start: Scene, changed: Scene) -> Bool {

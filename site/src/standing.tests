@@ -1,6 +1,8 @@
 import ./placing { Drop }
 import ./samples
-import ./worlds { command, menu, outline, plugin_of, scene_of, switched_off }
+import ./worlds {
+  beside_samples, command, menu, outline, plugin_of, rows_of, scene_of, survey_of, switched_off,
+}
 
 fn with_samples(requests: Str) -> Scene {
   mine = plugin_of([command("me.a", requests)])
@@ -79,4 +81,14 @@ test "she's reminded once of each plugin that would take the item, and of no oth
       + "To take it out, switch Git on and drag it.",
   ]
   expect reminders("me.a", switched_off(["git"], scene)) == []
+}
+
+test "a drag within a plugin's submenu keeps the item's second home, and a drag out of it doesn't" {
+  id = "wordsmith.footnote"
+  start = worlds.dragged(beside_samples(samples.wordsmith.items), ["markdown"], id, "editor.undo")
+  scene = worlds.dragged(start, [], id, "markdown.link")
+  expect rows_of("markdown.menu", [], scene) == "table footnote link"
+  expect rows_of("editor.edit", ["markdown"], scene).starts_with("footnote undo")
+  expect survey_of(scene).tally.counts == survey_of(start).tally.counts
+  expect worlds.dragged(scene, [], id, "editor.zoom-in").place_of(id) == worlds.place(by_zoom)
 }
