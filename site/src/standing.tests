@@ -1,7 +1,9 @@
+import random
 import ./placing { Drop }
 import ./samples
 import ./worlds {
-  beside_samples, command, menu, outline, plugin_of, rows_of, scene_of, survey_of, switched_off,
+  beside_samples, command, every_setup, menu, menu_with, nest, pick, outline, plugin_of, rows_of,
+  scene_of, survey_of, switched_off,
 }
 
 fn with_samples(requests: Str) -> Scene {
@@ -91,4 +93,67 @@ test "a drag within a plugin's submenu keeps the item's second home, and a drag 
   expect rows_of("editor.edit", ["markdown"], scene).starts_with("footnote undo")
   expect survey_of(scene).tally.counts == survey_of(start).tally.counts
   expect worlds.dragged(scene, [], id, "editor.zoom-in").place_of(id) == worlds.place(by_zoom)
+}
+
+fn dropped_in(into: Text, id: Text, scene: Scene, edit generator: random.Rng) -> Plugin {
+  rows = outline(scene.merged())[into].filter(row => row != id)
+  placing.place(scene, Drop {
+    id,
+    menu: into,
+    before: rows.get(generator.below(rows.size + 1)),
+  }).mine
+}
+
+test "whatever plugins ask, a drag within a submenu leaves the item its menu in every setup" (
+  seed: u64,
+) {
+  var generator = random.stream(seed, 1)
+  all_on = nest(seed)
+  scene =
+    switched_off(all_on.others.map(one => one.id).filter(_ => generator.below(4) == 0), all_on)
+  for item in scene.mine.items.filter(one => one.kind == :command) {
+    submenu = menu_with(item.id, outline(scene.merged()))
+    if owner_of(submenu) is "" | "editor" | "me" { continue }
+    mine = dropped_in(submenu, item.id, scene, edit generator)
+    for setup in every_setup(all_on) {
+      had = menu_with(item.id, outline(setup.merged()))
+      expect had == "" or menu_with(item.id, outline(setup.merged_with(mine))) == had
+    }
+  }
+}
+
+// The search may miss, so these series are fixed ones.
+test "it keeps its place there too, unless her items come in another order in the submenu" {
+  set_time_limit(120s)
+  var generator = random.new(u64(each(0..300)))
+  author = pick(edit generator, ["a", "h", "w"])
+  var all_on = beside_samples(["x", "y", "z"].map(name => command("{author}.{name}")))
+  all_on.others.retain(one => one.id is "git" | "markdown" | "cloud")
+  for _ in 0..8 {
+    id = copy pick(edit generator, all_on.mine.items).id
+    if menu_with(id, outline(all_on.merged())) != "git.menu" or generator.below(3) > 0 {
+      all_on.mine = drag_within_git(id, all_on, edit generator)
+    } else {
+      into = pick(edit generator, ["editor.tools", "editor.view", "markdown.menu"])
+      all_on.mine = dropped_in(into, id, switched_off(["git"], all_on), edit generator)
+    }
+  }
+}
+
+fn drag_within_git(id: Text, all_on: Scene, edit generator: random.Rng) -> Plugin {
+  mine = dropped_in("git.menu", id, all_on, edit generator)
+  if menu_with(id, outline(all_on.merged())) != "git.menu" { return mine }
+  submenu = outline(all_on.merged_with(mine))["git.menu"]
+  for setup in every_setup(all_on) {
+    (had, has) = (outline(setup.merged()), outline(setup.merged_with(mine)))
+    home = menu_with(id, had)
+    expect menu_with(id, has) == home
+    if had[home].filter(row => submenu.has(row)) != submenu.filter(row => had[home].has(row)) {
+      continue
+    }
+
+    expect home == "git.menu" or has[home] == had[home]
+  }
+
+  mine
 }
