@@ -58,6 +58,10 @@ You start as the author of Wordsmith, which has a problem in all 64 setups. Try 
   `after` and `before` requests that name that plugin's rows in that submenu, unless the order of your own
   items rules them out. The page says where the item still goes. To take it out of there, switch the
   plugin on and drag it.
+- A drag that leaves an item in the same submenu of another plugin keeps its *second home*: its other choices
+  of menu among the loaded plugins, and its place in each. It moves there only if the order of your own items
+  needs that, as when it has passed one that falls back to the same menu. If it has no anchor there, it gets
+  one where it can. Unless one of those menus is always there, it also asks for the submenu's own place.
 - "Use these" shows the new requests of every item that it would change. It's offered only once every
   setup has been tried, and none would have more problems for you. That takes a few seconds with large
   plugins, and the page answers meanwhile.
@@ -211,7 +215,9 @@ plugins' submenus.
   told is compared with a plain comparison of every setup.
 - **Dragging while a plugin is off.** In nests, an item has to be back in that plugin's submenu after any
   series of drags, with a reminder, and its new `after` and `before` requests may be no problem there
-  unless they're contradicted. Just which requests are kept has examples.
+  unless they're contradicted, or that's a second home. Just which requests are kept has examples.
+- **Second homes.** In nests, a command that's dragged within a submenu has to keep its menu in every setup.
+  In 300 fixed series it has to keep its place too, unless your items have another order in the submenu.
 - **Preventing swaps.** Beside the samples, commands are dragged and deleted at random. After each change
   they may have no problem in any setup, and at the end none may name one that the editor's rows keep apart
   from it. With Git off, its submenu's order may change only if the screen has the opposite, and you have

@@ -6,6 +6,7 @@ import ./plugin { Plugin, Request, owner_of }
 import ./remedies
 import ./rulings { Ruling }
 import ./sketch { Order, Outlook, Sketch }
+import ./standing
 import ./tally { Trial }
 
 // Faults are mended in this order. A menu is hidden if it's the submenu of a plugin that's off, and
@@ -31,6 +32,8 @@ type Keeper {
   earlier: Outlook,
   // Where each of her items is, reading down the screen and into each submenu on the way.
   lines: Map<Text, Int>,
+  // The rows of another plugin's submenu as they were, if she only moved the item among them.
+  stayed_among: List<Text>,
   // The orders that have to hold. For other pairs of a touched item, either will do if it's steady.
   needed: Set<Order> = Set(),
   preferred: Set<Order> = Set(),
@@ -56,6 +59,9 @@ pub data Kept {
   screen: Layout,
   sketch: Sketch,
   earlier: Outlook,
+  // The orders that were aimed for, and whether the item only moved within a plugin's submenu.
+  aims: Set<Order>,
+  has_stayed: Bool,
   tries_left: Int,
 }
 
@@ -71,6 +77,7 @@ pub fn in_order(id: Str, start: Scene, landed: Plugin) -> Kept {
     screen,
     touched,
     earlier: small.outlook(start.mine),
+    stayed_among: stayed_among(id, small.on_screen(start.mine), screen),
     sketch: small,
     lines: lines_of(landed, screen),
   }
@@ -96,8 +103,16 @@ pub fn in_order(id: Str, start: Scene, landed: Plugin) -> Kept {
     screen: keeper.screen,
     sketch: keeper.sketch,
     earlier: keeper.earlier,
+    aims: Set.of(keeper.needed.keys() + keeper.preferred.keys()),
+    has_stayed: not keeper.stayed_among.is_empty(),
     tries_left,
   }
+}
+
+fn stayed_among(id: Str, shown: Layout, screen: Layout) -> List<Text> {
+  menu = menu_of(id, screen) else return []
+  if not standing.stays_in(menu, id, shown) { return [] }
+  shown.ids_in(:menu(shown.find(menu) else panic("the item was in it")))
 }
 
 fn lines_of(mine: Plugin, screen: Layout) -> Map<Text, Int> {
@@ -145,7 +160,18 @@ fn Keeper.take_aim(edit self, seen: Order) {
 
 fn Keeper.is_hidden(self, id: Str) -> Bool { @start.off.any(one => one.id == owner_of(id)) }
 
-fn Keeper.is_moved_in(self, order: Order) -> Bool { order.has(@id) and not @is_hidden(order.menu) }
+fn Keeper.is_moved_in(self, order: Order) -> Bool {
+  order.has(@id) and not @is_hidden(order.menu) and not @stands_in_second_home(order)
+}
+
+// A drag within a submenu has a say in another menu only about the items that it passed.
+fn Keeper.stands_in_second_home(self, order: Order) -> Bool {
+  if @stayed_among.is_empty() or menu_of(@id, @screen) == order.menu { return false }
+  if @earlier.orders.has(order) == @earlier.orders.has(order.reversed()) { return false }
+  (some(upper), some(lower)) =
+    (@stayed_among.find(order.upper), @stayed_among.find(order.lower)) else return true
+  (upper < lower) == (@lines[order.upper] < @lines[order.lower])
+}
 
 fn Keeper.is_under(self, menu: Str, id: Str) -> Bool {
   trail_to(id, @screen).any(row => @screen.items[row].id == menu)

@@ -50,18 +50,23 @@ test "there's no offer that would give her a problem in a setup that has none" {
   set_time_limit(120s)
   tab = open_page()
 
-  // A drop in Git's submenu would fall back to Tools, where Terminal has the letter.
-  asked =
-    "inside git.menu, inside editor.view, after git.push, before git.commit, after editor.sidebar"
-  store_work(tab, plugin_of([command("me.t", asked, letter: 'T')]), samples.others)
+  // A drop would name a row of Git's submenu, which fails in Zen's unless that has an anchor too.
+  mine = plugin_of([
+    command("me.t", "inside git.menu, inside zen.menu"),
+    command(
+      "me.u",
+      "inside git.menu, inside editor.tools, before git.commit, after me.t, after editor.terminal",
+    ),
+  ])
+  var zen = plugin_of([worlds.menu("zen.menu", "inside editor.view")])
+  store_work(tab, mine, [samples.others[0], zen])
   tab.click(row("me.t"))
-
-  // Git is the third plugin by id.
-  expect tab.texts(css(".square"))
-    == List<Text>.filled_by(64, n => if n / 4 % 2 == 0 { "✓" } else { "1" })
+  expect tab.texts(css(".square")) == ["2", "✓", "✓", "✓"]
   wait(1s)
   expect not tab.is_visible("Use these")
-  tab.click("None")
+
+  zen.items.push(command("zen.dim", "inside zen.menu"))
+  store_work(tab, mine, [samples.others[0], zen])
   expect becomes_true(5s, () => tab.is_visible("Use these"))
 }
 

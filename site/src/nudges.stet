@@ -16,7 +16,7 @@ pub fn Site.new(row: Text, former: Layout, menus: Layout) -> Site {
   Site { row, menu, former: rows_with(row, former), rows: rows_with(row, menus) }
 }
 
-fn rows_with(id: Str, menus: Layout) -> List<Text> {
+pub fn rows_with(id: Str, menus: Layout) -> List<Text> {
   menus.ids_in(menus.homes[menus.find(id) else panic("it's in the menus")])
 }
 
@@ -68,6 +68,10 @@ fn Site.yielding(self, item: Item, suspects: [Item], screen: Layout) -> List<Ite
       Request { relation: :after, anchor: other.id },
     ] + beside(other.id, @former, row => is_fixture(row, @menu, author))
   })
+
+  if item.id == @row {
+    gains += @about_rows(around(item.id, @menu, @former, item.id))
+  }
 
   // If it needs another plugin's row on screen, the one on its other side may do as well.
   (shown, menu) = (rows_with(item.id, screen), menu_of(item.id, screen) else "")

@@ -88,8 +88,9 @@ fn attempt(scene: Scene, drop: Drop, shown: Layout, take loose: List<Text>) -> P
 
   // What still stands goes first, so that it decides the item's place when those plugins are on.
   (kept_inside, kept_beside) = standing.requests_of(drop.id, scene, shown)
-  (new_inside, spare) = ways_in(home, shown, scene.mine.id, loose + [drop.id])
-  leading = kept_inside + new_inside + kept_beside
+  (new_inside, new_spare) = ways_for(drop, home, scene, shown, loose)
+  leading = kept_inside + new_inside.filter(one => not kept_inside.has(one)) + kept_beside
+  spare = new_spare.filter(one => not kept_beside.has(one))
   draft.set_place(drop.id, kept_inside + kept_beside)
   if drop.menu is some(menu) {
     draft.pin(drop.id, menu, settled(wanted, menu, loose), leading, spare)
@@ -189,6 +190,27 @@ fn followers(id: Str, mine: Plugin) -> List<Text> {
   }
 }
 
+// An item that stays in a plugin's submenu keeps its second home. It also asks for the submenu's
+// own place, unless it has a home with every plugin off.
+fn ways_for(
+  drop: Drop,
+  home: Home,
+  scene: Scene,
+  shown: Layout,
+  loose: [Text],
+) -> (List<Request>, List<Request>) {
+  (inside, spare) = ways_in(home, shown, scene.mine.id, loose + [drop.id])
+  submenu = drop.menu else return (inside, spare)
+  if not standing.stays_in(submenu, drop.id, shown) { return (inside, spare) }
+
+  (homes, places) = standing.second_homes(submenu, drop.id, scene, shown)
+  if menu_of(drop.id, layout.merge(scene.editor, [scene.mine])) is not none {
+    return (inside[..1] + homes, places)
+  }
+
+  (Set.of(inside[..1] + homes + inside).keys(), Set.of(places + spare).keys())
+}
+
 // Returns the requests for a menu, and some spare ones for a place. Another plugin's submenu goes
 // when that plugin is off, so the item also asks to stand where the submenu stood.
 fn ways_in(
@@ -227,7 +249,7 @@ fn Scene.pin(edit self, id: Str, menu: Str, rows: [Item], leading: [Request], sp
   @set_place(id, (tried.min_by(one => one.0) else panic("there's always a suggestion")).1)
 }
 
-fn is_above(upper: Text, lower: Text, ids: [Text]) -> Bool {
+pub fn is_above(upper: Text, lower: Text, ids: [Text]) -> Bool {
   ids.first_where(id => id == upper or id == lower) == upper
 }
 

@@ -438,7 +438,12 @@ test "a drop's requests for a place are no problem while the item is in a submen
   start = nest(seed)
   for item in start.mine.items {
     scene = switched_off(["a"], start)
-    mine = place(scene, any_drop_of(item.id, edit generator, scene)).mine
+    drop = any_drop_of(item.id, edit generator, scene)
+    mine = place(scene, drop).mine
+
+    // A second home is kept behind the drop's menu, and A's has no row of its own to be an anchor.
+    choices = Scene { ..scene, mine }.place_of(item.id).filter(is_for_menu).map(one => one.anchor)
+    if drop.menu == "zed.menu" and is_above("zed.menu", "a.menu", choices) { continue }
     for trouble in survey_of(Scene { ..start, mine }).troubles {
       request = trouble.report.request else continue
       if not trouble.report.is_about(item.id) or trouble.report.topic == :contradiction { continue }

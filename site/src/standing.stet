@@ -1,9 +1,10 @@
-// She can't see the submenu of a plugin that's off, so a drag says nothing about it. These are the
-// dragged item's requests that still stand.
+// She can't see the submenu of a plugin that's off, so a drag says nothing about it. Nor does a
+// drag within a submenu say where the item goes without that. These are its requests that still
+// stand.
 import ./catalog
 import ./layout { Layout }
 import ./placing { Scene, menu_of }
-import ./plugin { Plugin, Request, owner_of }
+import ./plugin { Plugin, Request, editor_id, owner_of }
 import ./reports { listed, owner_name, path_of, quoted }
 import ./rulings { Home }
 
@@ -30,6 +31,48 @@ pub fn requests_of(id: Str, scene: Scene, shown: Layout) -> (List<Request>, List
         and catalog.can_be_in(kept.anchor, request.anchor, id, known)
     })
   })
+
+  (inside, beside)
+}
+
+// Whether a drop in this menu leaves the item in the same submenu of another plugin.
+pub fn stays_in(menu: Str, id: Str, shown: Layout) -> Bool {
+  menu_of(id, shown) == menu and owner_of(menu) != editor_id and owner_of(menu) != owner_of(id)
+}
+
+// Returns such an item's requests for its other menus, and those for its places in them.
+pub fn second_homes(
+  submenu: Text,
+  id: Text,
+  scene: Scene,
+  shown: Layout,
+) -> (List<Request>, List<Request>) {
+  known = scene.loaded() + [scene.editor, scene.mine]
+  asked = Set.of(scene.place_of(id)).keys()
+  inside = asked.filter(request => {
+    request.relation == :inside
+      and not [submenu, id].has(request.anchor)
+      and catalog.is_menu(request.anchor, known)
+  })
+
+  // One that names a row of the submenu would have a say in the drop too.
+  var beside = asked.filter(request => {
+    request.relation != :inside
+      and menu_of(request.anchor, shown) != submenu
+      and inside.any(home => catalog.can_be_in(home.anchor, request.anchor, id, known))
+  })
+
+  // Its new requests for the submenu are only spare where it has an anchor.
+  for home in inside.map(request => request.anchor) {
+    if beside.any(request => catalog.can_be_in(home, request.anchor, id, known)) { continue }
+    owner = scene.loaded().filter(one => one.id == owner_of(home))
+    menus = layout.merge(scene.editor, owner + [copy scene.mine])
+    if menu_of(id, menus) != home { continue }
+
+    rows = menus.items_in(:menu(menus.find(home) else panic("the item is in it")))
+    steady = placing.gap_of(id, rows, scene.mine.id, home).steady_requests()
+    beside += steady.filter(request => menu_of(request.anchor, shown) != submenu).first_items(1)
+  }
 
   (inside, beside)
 }

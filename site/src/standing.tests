@@ -95,6 +95,24 @@ test "a drag within a plugin's submenu keeps the item's second home, and a drag 
   expect worlds.dragged(scene, [], id, "editor.zoom-in").place_of(id) == worlds.place(by_zoom)
 }
 
+test "a second home gets an anchor if it has none, and a third if it can be off too" {
+  asked = ["inside editor.edit", "inside git.menu, before git.push", "inside vim.menu"].map(
+    second => {
+      scene = with_samples("inside markdown.menu, {second}")
+      worlds.dragged(scene, [], "me.a", "markdown.link")
+        .place_of("me.a")
+        .map(one => one.text())
+        .join(", ")
+    }
+  )
+
+  expect asked == [
+    "inside markdown.menu, inside editor.edit, before markdown.link, after editor.replace",
+    "inside markdown.menu, inside git.menu, inside editor.tools, before markdown.link, before git.push, after editor.spelling",
+    "inside markdown.menu, inside editor.tools, before markdown.link, after editor.spelling",
+  ]
+}
+
 fn dropped_in(into: Text, id: Text, scene: Scene, edit generator: random.Rng) -> Plugin {
   rows = outline(scene.merged())[into].filter(row => row != id)
   placing.place(scene, Drop {

@@ -3,7 +3,7 @@
 import ./keeping { Kept }
 import ./layout { Layout }
 import ./nudges { Nudge, Site }
-import ./placing { Scene }
+import ./placing { Scene, menu_of }
 import ./plugin { Plugin, owner_of }
 import ./pruning
 import ./remedies
@@ -21,25 +21,33 @@ type Steadier {
 }
 
 // What has gone wrong in one setup: the items that are newly contradicted, and the rows that moved.
-data Upset { looped: List<Text>, shifts: List<Shift> }
+// `strayed` counts the rows that the moved item has passed in its second home.
+data Upset { looped: List<Text>, shifts: List<Shift>, strayed: Int }
 
-fn Upset.size(self) -> (Int, Int) { (@looped.size, @shifts.size) }
+fn Upset.size(self) -> (Int, Int, Int) { (@looped.size, @shifts.size, @strayed) }
 
-// These are summed over the setups, and the worst comes first. `reversed` counts the moved item's
-// orders that have been given up, and `adrift` her items that have no anchor.
+// The worst comes first.
 data Cost is Ordered {
   looped: Int,
   problems: Int,
   swaps: Int,
   shifts: Int,
-  reversed: Int,
+  // The moved item's orders that have been given up: those that it already had, and then all.
+  undone: Int,
+  unmet: Int,
+  strayed: Int,
+  // How often one of her items has no anchor.
   adrift: Int,
 }
 
 data Draft { mine: Plugin, screen: Layout, trials: List<Trial>, upsets: List<Upset>, cost: Cost }
 
-fn Draft.setups_upset(self) -> (Int, Int) {
-  (@upsets.count(one => not one.looped.is_empty()), @upsets.count(one => not one.shifts.is_empty()))
+fn Draft.setups_upset(self) -> (Int, Int, Int) {
+  (
+    @upsets.count(one => not one.looped.is_empty()),
+    @upsets.count(one => not one.shifts.is_empty()),
+    @upsets.count(one => one.strayed > 0),
+  )
 }
 
 // `landed` is her plugin after she has moved or deleted the item with this id.
@@ -85,12 +93,15 @@ fn steadied(id: Str, start: Scene, landed: Plugin) -> Draft {
 
 fn Steadier.judged(self, mine: Plugin, screen: Layout, outlook: Outlook) -> Draft {
   upsets = List.filled_by(outlook.trials.size, at => @upset_in(at, outlook.trials[at]))
+  given_up = @kept.aims.keys().filter(aim => aim.has(@id) and outlook.orders.has(aim.reversed()))
   cost = Cost {
     looped: upsets.sum(one => one.looped.size),
     problems: outlook.trials.sum(trial => trial.problems.size),
     swaps: outlook.orders.count(order => outlook.has_swap(order)),
     shifts: upsets.sum(one => one.shifts.size),
-    reversed: outlook.orders.count(order => order.has(@id) and not @kept.outlook.orders.has(order)),
+    undone: given_up.count(order => @kept.earlier.orders.has(order)),
+    unmet: given_up.size,
+    strayed: upsets.sum(one => one.strayed),
     adrift: outlook.holds.sum(holds => mine.items.size - holds.size),
   }
 
@@ -105,7 +116,15 @@ fn Steadier.upset_in(self, at: Int, trial: Trial) -> Upset {
     shifts: shifts.between(@id, former.menus, trial.menus).filter(shift => {
       not shift.rows().any(row => @excused.has(former.menus.items[row].id))
     }),
+    strayed: @strayed(former.menus, trial.menus),
   }
+}
+
+fn Steadier.strayed(self, former: Layout, menus: Layout) -> Int {
+  home = menu_of(@id, former)
+  if not @kept.has_stayed or home is none or home == menu_of(@id, @kept.screen) { return 0 }
+  (had, has) = (nudges.rows_with(@id, former), nudges.rows_with(@id, menus))
+  had.count(row => placing.is_above(row, @id, had) != placing.is_above(row, @id, has))
 }
 
 fn contradicted(trial: Trial) -> List<Text> {
@@ -130,7 +149,8 @@ fn Steadier.next_site(self, draft: Draft, tried: Set<(Text, Text)>) -> (Int, Sit
   for at, upset in draft.upsets {
     former = @kept.earlier.trials[at].menus
     moved = shifts.farthest(upset.shifts, former).map(row => former.items[row].id)
-    for row in upset.looped + [moved].filter_map(one => one) {
+    strayed = if upset.strayed > 0 { some(@id) } else { none }
+    for row in upset.looped + [moved, strayed].filter_map(one => one) {
       site = Site(row, former, draft.trials[at].menus)
       if not tried.has((site.row, site.menu)) { return (at, site) }
     }
@@ -176,7 +196,7 @@ fn Steadier.mended(
     next = @judged(mine, @start.merged_with(mine), outlook)
     if next.cost >= (least?.cost else draft.cost) { continue }
     if not @leaves(fixed, draft.screen, next.screen) { continue }
-    if next.cost == (Cost { ..draft.cost, shifts: 0 }) { return next }
+    if next.cost == (Cost { ..draft.cost, shifts: 0, strayed: 0 }) { return next }
     least = next
   }
 
