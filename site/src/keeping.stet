@@ -45,7 +45,7 @@ data Harm is Ordered { disordered: Int, hidden_problems: Int, upset: Int }
 // `problems` counts those in each trial, apart from refusals in hidden menus.
 data Draft {
   mine: Plugin,
-  outlook: Outlook,
+  outlook: Frozen<Outlook>,
   faults: List<Fault>,
   harm: Harm,
   problems: List<Int>,
@@ -55,14 +55,13 @@ data Draft {
 // Her plugin once it's in order, with how it fares, and what a further search would start from.
 pub data Kept {
   mine: Plugin,
-  outlook: Outlook,
+  outlook: Frozen<Outlook>,
   screen: Layout,
   sketch: Sketch,
   earlier: Outlook,
   // The orders that were aimed for, and whether the item only moved within a plugin's submenu.
   aims: Set<Order>,
   has_stayed: Bool,
-  tries_left: Int,
 }
 
 // `landed` is her plugin after she has moved or deleted the item with this id.
@@ -105,7 +104,6 @@ pub fn in_order(id: Str, start: Scene, landed: Plugin) -> Kept {
     earlier: keeper.earlier,
     aims: Set.of(keeper.needed.keys() + keeper.preferred.keys()),
     has_stayed: not keeper.stayed_among.is_empty(),
-    tries_left,
   }
 }
 
@@ -206,7 +204,7 @@ fn Keeper.judged(self, mine: Plugin, take outlook: Outlook) -> Draft {
   hidden_refusals = outlook.trials.sum(trial => @hidden_refusals(trial).size)
   hidden_problems = hidden_refusals + upset.count(order => outlook.orders.has(order))
   harm = Harm { disordered: disordered.size, hidden_problems, upset: upset.size }
-  Draft { mine, outlook, faults, harm, problems, hidden_refusals }
+  Draft { mine, outlook: Frozen.of(outlook), faults, harm, problems, hidden_refusals }
 }
 
 // Those left behind aren't tied if nothing tied them before, not even by way of the moved item.

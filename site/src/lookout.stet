@@ -8,7 +8,8 @@ import ./surveyor
 pub action check(search: Search) {
   queue if running
 
-  // The drop is drawn first, and then the grid.
+  // The drop is drawn first, and then the grid. What runs in the next frame would still hold it up.
+  _ = await Window.next_frame()
   var rest = copy search, items = surveyor.items_between_frames
   loop {
     while items >= surveyor.items_between_frames or surveyor.is_busy {

@@ -11,6 +11,9 @@ import ./tally { Trial }
 const work_per_try = 100_000
 const work_per_drop = 10_000_000
 
+// Some rows can't be put back, so the search for that often uses all that it has.
+const work_for_nudges = 1_000_000
+
 // `chosen` has the setups of `others` that are tried, with the heaviest first, and `shown` is
 // the one on screen.
 pub type Sketch {
@@ -35,6 +38,11 @@ pub fn Sketch.new(touched: [Text], start: Scene, landed: Plugin) -> Sketch {
 // A drop has to show at once, even among dozens of her items that each need a request.
 pub fn Sketch.tries_allowed(self) -> Int {
   max(12, work_per_drop / (@chosen.size * @ids.size * @ids.size))
+}
+
+// However large the sketch is, the simplest nudges are tried.
+pub fn Sketch.merges_allowed(self) -> Int {
+  max(12 + 2 * @chosen.size, work_for_nudges / (@ids.size * @ids.size))
 }
 
 pub fn Sketch.has(self, id: Str) -> Bool { @ids.has(id) }

@@ -20,8 +20,8 @@ type Steadier {
   excused: List<Text>,
 }
 
-// What has gone wrong in one setup: the items that are newly contradicted, and the rows that moved.
-// `strayed` counts the rows that the moved item has passed in its second home.
+// What has gone wrong in one setup: the items that are newly contradicted, the rows that moved, and
+// how many the moved item has passed in its second home.
 data Upset { looped: List<Text>, shifts: List<Shift>, strayed: Int }
 
 fn Upset.size(self) -> (Int, Int, Int) { (@looped.size, @shifts.size, @strayed) }
@@ -40,7 +40,13 @@ data Cost is Ordered {
   adrift: Int,
 }
 
-data Draft { mine: Plugin, screen: Layout, trials: List<Trial>, upsets: List<Upset>, cost: Cost }
+data Draft {
+  mine: Plugin,
+  screen: Layout,
+  outlook: Frozen<Outlook>,
+  upsets: List<Upset>,
+  cost: Cost,
+}
 
 fn Draft.setups_upset(self) -> (Int, Int, Int) {
   (
@@ -53,12 +59,12 @@ fn Draft.setups_upset(self) -> (Int, Int, Int) {
 // `landed` is her plugin after she has moved or deleted the item with this id.
 pub fn in_place(id: Str, start: Scene, landed: Plugin) -> Plugin {
   first = steadied(id, start, landed)
-  pruned = pruning.without_needless(id, start, first.mine, first.screen, first.trials)
+  pruned = pruning.without_needless(id, start, first.mine, first.screen, first.outlook.trials)
   if pruned == first.mine { return pruned }
 
   // What was needless on screen may have been holding a row in another setup.
   again = steadied(id, start, pruned)
-  pruning.without_needless(id, start, again.mine, again.screen, again.trials)
+  pruning.without_needless(id, start, again.mine, again.screen, again.outlook.trials)
 }
 
 fn steadied(id: Str, start: Scene, landed: Plugin) -> Draft {
@@ -70,8 +76,10 @@ fn steadied(id: Str, start: Scene, landed: Plugin) -> Draft {
 
   steadier = Steadier { id, start, kept, excused }
   var draft = steadier.judged(steadier.kept.mine, steadier.kept.screen, steadier.kept.outlook)
+  if draft.setups_upset() == (0, 0, 0) { return draft }
+
   var best = copy draft, tried = Set<(Text, Text)>()
-  var merges_left = max(3, steadier.kept.tries_left) * draft.trials.size
+  var merges_left = steadier.kept.sketch.merges_allowed()
   while merges_left > 0 {
     (at, site) = steadier.next_site(draft, tried) else break
     tried.add((site.row, site.menu))
@@ -91,7 +99,7 @@ fn steadied(id: Str, start: Scene, landed: Plugin) -> Draft {
   best
 }
 
-fn Steadier.judged(self, mine: Plugin, screen: Layout, outlook: Outlook) -> Draft {
+fn Steadier.judged(self, mine: Plugin, screen: Layout, outlook: Frozen<Outlook>) -> Draft {
   upsets = List.filled_by(outlook.trials.size, at => @upset_in(at, outlook.trials[at]))
   given_up = @kept.aims.keys().filter(aim => aim.has(@id) and outlook.orders.has(aim.reversed()))
   cost = Cost {
@@ -105,7 +113,7 @@ fn Steadier.judged(self, mine: Plugin, screen: Layout, outlook: Outlook) -> Draf
     adrift: outlook.holds.sum(holds => mine.items.size - holds.size),
   }
 
-  Draft { mine, screen, trials: outlook.trials, upsets, cost }
+  Draft { mine, screen: copy screen, outlook, upsets, cost }
 }
 
 fn Steadier.upset_in(self, at: Int, trial: Trial) -> Upset {
@@ -137,7 +145,7 @@ fn contradicted(trial: Trial) -> List<Text> {
 // Takes back each new request by which one of those left behind names another, if it's in a loop.
 fn Steadier.untyings(self, at: Int, draft: Draft) -> List<Nudge> {
   if draft.upsets[at].looped.is_empty() { return [] }
-  draft.trials[at].troubled().filter_map(((asker, request)) => {
+  draft.outlook.trials[at].troubled().filter_map(((asker, request)) => {
     is_tie = [asker, request.anchor].all(id => id != @id and owner_of(id) == @start.mine.id)
     if not is_tie or @start.place_of(asker).has(request) { return none }
     remedies.without(asker, request, draft.mine).items.filter(item => item.id == asker)
@@ -151,7 +159,7 @@ fn Steadier.next_site(self, draft: Draft, tried: Set<(Text, Text)>) -> (Int, Sit
     moved = shifts.farthest(upset.shifts, former).map(row => former.items[row].id)
     strayed = if upset.strayed > 0 { some(@id) } else { none }
     for row in upset.looped + [moved, strayed].filter_map(one => one) {
-      site = Site(row, former, draft.trials[at].menus)
+      site = Site(row, former, draft.outlook.trials[at].menus)
       if not tried.has((site.row, site.menu)) { return (at, site) }
     }
   }
@@ -190,11 +198,14 @@ fn Steadier.mended(
     merges_left -= 1
     if not @leaves(fixed, shown, @kept.sketch.on_screen(mine)) { continue }
 
-    merges_left -= draft.trials.size
+    merges_left -= draft.outlook.trials.size
     outlook = @kept.sketch.outlook(mine)
     if not @is_harmless(outlook) { continue }
-    next = @judged(mine, @start.merged_with(mine), outlook)
+    var next = @judged(mine, draft.screen, Frozen.of(outlook))
     if next.cost >= (least?.cost else draft.cost) { continue }
+
+    // The sketch leaves rows out, so the real screen has the last word.
+    next.screen = @start.merged_with(mine)
     if not @leaves(fixed, draft.screen, next.screen) { continue }
     if next.cost == (Cost { ..draft.cost, shifts: 0, strayed: 0 }) { return next }
     least = next
