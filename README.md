@@ -91,15 +91,16 @@ You start as the author of Wordsmith, which has a problem in all 64 setups. Try 
   it aside. A row that went along with the item in just some setups may have nothing else to hold it there.
   No row is held at the price of a new swap, and one of yours may even move on screen if it could only be
   held by naming another that it contradicts. More Commands may not hold its order either.
-- **The search can miss,** since it has to be quick. It changes one or two items at a time, and has the
-  same limits in large menus as the search for order, below. In trials with four commands in crowded menus
-  and plugins often off, it left two rows reversed, or a request contradicted, in about one drag in 2,000.
+- **The search can miss,** since it has to be quick. It changes one or two items at a time. In large menus
+  it stops sooner, and tries only some setups, as the search for order does. In trials with four commands
+  in crowded menus and plugins often off, it left two rows reversed, or a request contradicted, in about
+  one drag in 4,000.
 - **If an untouched row moves in any setup, you're told** of one such row and one setup, with "Show me".
   That goes for More Commands, and for an item that wanders. If it's on screen, you're also told at once
   that the menus differ from your drop.
 - That check tries every setup in full, after the grid has. With the samples it takes a few frames. With
-  large plugins it takes up to twice as long as the grid did, and the page answers meanwhile. Each change is
-  checked in turn, even if you've made more since, but a reload ends the checks that are waiting.
+  large plugins it merges each setup twice more, which takes seconds, and the page answers meanwhile. Each
+  change is checked in turn, even if you've made more since, but a reload ends the checks that are waiting.
 
 ## Your own items' order
 
@@ -183,7 +184,8 @@ The proofs stop at these points:
   That it counts your other problems, such as contradictions and clashes, is only tested. So are the cards
   for swaps and for other setups.
 - **At the message for a row that moved.** That the page checks each drag and deletion, which rows count as
-  inside the item, and the row and setup that the message names, are only tested.
+  inside the item, how a row's old menu is matched with its new one, and the row and setup that the message
+  names, are only tested. So is that rows are put back.
 - **At the three menus that the columns need.** With fewer in the bar, the board would panic. Quill has
   four, and no manifest can change that.
 
@@ -211,8 +213,8 @@ plugins' submenus.
   warning are tried in tangles too, and so is that a drag keeps the requests that it has no use for.
 - **Leaving other rows alone.** In 600 fixed series of drags and deletions, with plugins off at random, no
   untouched row may get a menu or an order that it had in no setup before, and no request may be
-  contradicted. In crowds, tangles and nests, putting rows back may bring no new problem or swap, and what you're
-  told is compared with a plain comparison of every setup.
+  contradicted. In crowds, tangles and nests, putting rows back may bring no new problem or swap, and what
+  you're told is compared with a plain comparison of every setup.
 - **Dragging while a plugin is off.** In nests, an item has to be back in that plugin's submenu after any
   series of drags, with a reminder, and its new `after` and `before` requests may be no problem there
   unless they're contradicted, or that's a second home. Just which requests are kept has examples.
@@ -252,13 +254,13 @@ plugins' submenus.
 
 ## The code
 
-It's all in site/src. The rules have no vars or views: `plugin`, `manifest` and `catalog` describe
-plugins; `ordering`, `rulings`, `seating`, `settling` and `layout` merge them; `columns` arranges the
-board; `anchors`, `placing`, `standing`, `pruning`, `offers` and `authoring` change the author's; `keeping`, `sketch`
-and `remedies` keep her items in order; `shifts` finds other rows that have moved, and `steadying` and
-`nudges` put them back; and `findings`, `swaps`, `obstacles`, `reports`, `setups`, `tally` and `survey` say
-what went wrong. The state is in `document`, `session`, `surveyor` and `lookout`, and the views start at
-`app`.
+It's all in site/src. The rules have no vars or views: `plugin`, `manifest` and `catalog` describe plugins;
+`ordering`, `rulings`, `seating`, `settling` and `layout` merge them; `columns` arranges the board;
+`anchors`, `placing`, `standing`, `pruning`, `offers` and `authoring` change the author's; `keeping`,
+`sketch` and `remedies` keep her items in order; `shifts` finds other rows that have moved, and `steadying`
+and `nudges` put them back; and `findings`, `swaps`, `obstacles`, `reports`, `setups`, `tally` and `survey`
+say what went wrong. The state is in `document`, `session`, `surveyor` and `lookout`, and the views start
+at `app`.
 
 The page uses Stet's look, sortable, code_view, undo, tabs, dialog, toasts, tooltips, shortcuts,
 combobox and icons. It leaves these parts:
