@@ -1,6 +1,6 @@
 import test_tabs { css, role, wait }
 import ./samples
-import ./steps { copied_place, drag_above, hold_above, menu, open_page, row, store_work }
+import ./steps { copied_place, drag_above, hold_above, menu, open_page, rename, row, store_work }
 import ./worlds { command, plugin_of }
 
 with test_tabs
@@ -128,4 +128,30 @@ test "she's told when a drop reorders a submenu that's off, until she undoes it"
   tab.click("Undo change")
   wait(1s)
   expect not tab.has_text(css(".toasts"), "has changed")
+}
+
+test "a drag within More Commands is refused, and changes nothing" {
+  set_time_limit(120s)
+  tab = open_page()
+  tab.click(role(:switch, "Markdown"))
+  drag_above(tab, "wordsmith.footnote", "wordsmith.count")
+  expect tab.is_visible("The fallback group only holds what has no menu. Drag it into a menu.")
+  expect menu(tab, "More Commands") == "Word Count, Add Footnote"
+  expect copied_place(tab, "wordsmith.footnote") == "inside markdown.menu"
+  expect tab.is_disabled("Undo change")
+}
+
+test "a second home outlasts a drag within the first, a rename and a reload" {
+  set_time_limit(120s)
+  tab = open_page()
+  tab.click(role(:switch, "Markdown"))
+  drag_above(tab, "wordsmith.footnote", "editor.undo")
+  tab.click(role(:switch, "Markdown"))
+  drag_above(tab, "wordsmith.footnote", "markdown.link")
+  rename(tab, "Insert Note")
+  tab.reload()
+  expect copied_place(tab, "wordsmith.insert-note")
+    == "inside markdown.menu, inside editor.edit, before markdown.link, before editor.undo"
+  tab.click(role(:switch, "Markdown"))
+  expect menu(tab, "Edit").starts_with("Insert Note, Undo")
 }

@@ -3,7 +3,7 @@ import ./placing { Scene }
 import ./plugin { Item, Plugin }
 import ./reports { listed, quoted }
 import ./samples
-import ./steps { drag_above, menu, open_page, row, store_work }
+import ./steps { copied_place, drag_above, menu, open_page, row, store_work }
 import ./workspace
 import ./worlds { command, crowd, every_setup, moved_rows, nest, plugin_of }
 
@@ -33,6 +33,17 @@ test "she's told when a drag moves the row of a plugin that's off, and is shown 
   expect menu(tab, "View") == "Focus Mode, Dim Lights, Zoom In, Zoom Out, Sidebar, Full Screen"
 }
 
+test "Undo takes away the message about a row that moved" {
+  set_time_limit(120s)
+  tab = open_page()
+  store_work(tab, samples.wordsmith, samples.others + [zen])
+  tab.click(role(:switch, "Zen"))
+  drag_above(tab, "wordsmith.focus", "editor.zoom-in")
+  expect told(tab) is [message] and message.contains("also moved “Dim Lights”")
+  tab.click("Undo change")
+  expect told(tab) == [] and menu(tab, "View").ends_with("Full Screen, Focus Mode")
+}
+
 test "she's told of nothing when the dropped item has given way" {
   set_time_limit(120s)
   tab = open_page()
@@ -44,6 +55,23 @@ test "she's told of nothing when the dropped item has given way" {
   expect told(tab) == []
   tab.click(role(:switch, "Markdown"))
   expect menu(tab, "Tools").starts_with("Terminal, Word Count, Add Footnote, Git, Check Spelling")
+}
+
+test "she's told of nothing when she deletes the item that another went along with" {
+  set_time_limit(120s)
+  tab = open_page()
+  tab.click(role(:switch, "Markdown"))
+  drag_above(tab, "wordsmith.footnote", "git.menu")
+  tab.click(role(:switch, "Markdown"))
+  drag_above(tab, "wordsmith.count", "wordsmith.footnote")
+  tab.click(row("wordsmith.footnote"))
+  tab.click("Delete this item")
+  expect told(tab) == [] and not tab.has_text(css(".toasts"), "moved")
+  expect copied_place(tab, "wordsmith.count")
+    == "inside markdown.menu, inside editor.tools, "
+      + "after markdown.link, after editor.terminal, before git.menu"
+  tab.click(role(:switch, "Markdown"))
+  expect menu(tab, "Tools").starts_with("Terminal, Word Count, Git, Check Spelling")
 }
 
 test "she's told what moved on screen when holding it would take a contradiction" {
