@@ -1,9 +1,8 @@
 import random
+import ./generators { crowd, nest, pick, tangle, unnamed, with_typos }
 import ./manifest
-import ./worlds {
-  command, crowd, editor, every_setup, in_menus, leaves_others_alone, menu, nest, outline, pick,
-  plugin_of, survey_of, tangle, unnamed, with_typos,
-}
+import ./models { every_setup, in_menus, leaves_others_alone, outline }
+import ./worlds { command, editor, menu, plugin_of, survey_of }
 
 test "an id comes from the label, and is never used twice" {
   var mine = plugin_of([command("me.x")])

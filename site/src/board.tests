@@ -1,8 +1,8 @@
 import test_tabs { css }
+import ./generators { Wishes, generated, tangle }
 import ./layout
 import ./samples
 import ./steps { open_page, store_work }
-import ./worlds { Wishes, generated, tangle }
 
 test "whatever plugins ask, the columns have each of their items once" (wishes: [Wishes; 7]) {
   plugins = generated(wishes)

@@ -1,12 +1,12 @@
 import random
 import ./authoring
+import ./drags { dragged, rows_of }
+import ./generators { crowd, nest, pick, tangle }
+import ./models { Outline, every_setup, menu_with, moved_rows, outline }
 import ./placing { Drop }
 import ./samples
 import ./standing
-import ./worlds {
-  beside_samples, command, dragged, rows_of, every_setup, crowd, menu_with, moved_rows, nest,
-  plugin_of, tangle, outline, pick, survey_of, switched_off,
-}
+import ./worlds { beside_samples, command, plugin_of, survey_of, switched_off }
 
 fn with_commands(names: [Str]) -> Scene { beside_samples(names.map(name => command("me.{name}"))) }
 
@@ -260,7 +260,7 @@ const sample_menus: List<List<Text>> = [
 ]
 
 // Whether every setup that has both in one menu has one of the editor's rows between them.
-fn are_kept_apart(upper: Text, lower: Text, outlines: [worlds.Outline]) -> Bool {
+fn are_kept_apart(upper: Text, lower: Text, outlines: [Outline]) -> Bool {
   outlines.all(menus => {
     rows = menus[menu_with(upper, menus)]
     (some(top), some(bottom)) = (rows.find(upper), rows.find(lower)) else return true

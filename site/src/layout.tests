@@ -1,4 +1,5 @@
-import ./worlds { Wishes, command, editor, generated, home, menu, merged }
+import ./generators { Wishes, crowd, generated }
+import ./worlds { command, editor, home, menu, merged }
 
 fn file_menu(items: [Item]) -> Text {
   menus = merged(items)
@@ -107,7 +108,7 @@ fn is_held_above(upper: Item, lower: Item) -> Bool {
 test "an item is beyond one of the editor's rows from its seat only if a request holds it there" (
   seed: u64,
 ) {
-  menus = worlds.crowd(seed).merged()
+  menus = crowd(seed).merged()
   rows = menus.items_in(home(menus, "editor.file"))
   for at, item in rows {
     if item.is_built_in() { continue }

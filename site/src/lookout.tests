@@ -1,11 +1,13 @@
 import test_tabs { BrowserTab, becomes_true, css, role, wait }
+import ./generators { crowd, nest }
+import ./models { every_setup, moved_rows }
 import ./placing { Scene }
 import ./plugin { Item, Plugin }
 import ./reports { listed, quoted }
 import ./samples
 import ./steps { copied_place, drag_above, menu, open_page, row, store_work }
 import ./workspace
-import ./worlds { command, crowd, every_setup, moved_rows, nest, plugin_of }
+import ./worlds { command, plugin_of }
 
 with test_tabs
 

@@ -1,6 +1,6 @@
 import test_tabs { BrowserTab, becomes_true, css, role, wait }
 import ./samples
-import ./steps { copied_place, drag_above, headlines, menu, open_page, row, store_work }
+import ./steps { copied_place, drag_above, menu, open_page, row, store_work }
 import ./worlds { command, plugin_of }
 
 with test_tabs

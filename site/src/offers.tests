@@ -1,7 +1,7 @@
+import ./generators { crowd, nest }
+import ./models { every_setup, outline }
 import ./samples
-import ./worlds {
-  beside_samples, command, every_setup, crowd, nest, outline, survey_of, switched_off,
-}
+import ./worlds { beside_samples, command, survey_of, switched_off }
 
 fn counts(all_on: Scene) -> List<Int> { survey_of(all_on).tally.counts }
 

@@ -1,12 +1,11 @@
 import random
+import ./generators { Wishes, crowd, generated, nest, pick, tangle, unnamed }
+import ./models { Outline, in_menus, is_within, leaves_others_alone, menu_with, outline }
 import ./samples
 import ./setups
 import ./standing
 import ./survey
-import ./worlds {
-  Outline, Wishes, command, editor, generated, in_menus, leaves_others_alone, menu, outline, pick,
-  is_within, menu_with, nest, plugins_of, scene_of, survey_of, switched_off, tangle, unnamed,
-}
+import ./worlds { command, editor, menu, plugins_of, scene_of, survey_of, switched_off }
 
 // Drops me.x, and returns the requests of each of the author's items.
 fn dropped(items: [Item], into: Text?, before: Text?) -> List<Text> {
@@ -15,20 +14,22 @@ fn dropped(items: [Item], into: Text?, before: Text?) -> List<Text> {
   placed.mine.items.map(item => item.place.map(request => request.text()).join(", "))
 }
 
-const crowd: List<Item> = [
+const two_below_open: List<Item> = [
   command("me.x"),
   command("a.x", "inside editor.file, after editor.open"),
   command("b.x", "inside editor.file, after editor.open"),
 ]
 
 test "the editor's item is the anchor, even if a plugin's is the row above" {
-  expect dropped(crowd, "editor.file", "editor.quit") == ["inside editor.file, after editor.save"]
-  expect dropped(crowd, "editor.file", "editor.save") == ["inside editor.file, before editor.save"]
-  expect dropped(crowd, "editor.tools", none) == ["inside editor.tools"]
+  expect dropped(two_below_open, "editor.file", "editor.quit")
+    == ["inside editor.file, after editor.save"]
+  expect dropped(two_below_open, "editor.file", "editor.save")
+    == ["inside editor.file, before editor.save"]
+  expect dropped(two_below_open, "editor.tools", none) == ["inside editor.tools"]
 }
 
 test "a plugin's item is named only to settle a tie, and after the editor's" {
-  expect dropped(crowd, "editor.file", "b.x")
+  expect dropped(two_below_open, "editor.file", "b.x")
     == ["inside editor.file, after editor.open, before b.x"]
 }
 
@@ -52,7 +53,7 @@ test "in another plugin's submenu, an item also asks for that submenu's place" {
 }
 
 test "her item that hangs from a plugin's isn't a steady anchor" {
-  items = crowd + [command("me.y", "inside editor.file, after b.x")]
+  items = two_below_open + [command("me.y", "inside editor.file, after b.x")]
   expect dropped(items, "editor.file", "me.y")[0]
     == "inside editor.file, before editor.save, before me.y"
 }
@@ -334,7 +335,7 @@ fn drops_in_file(id: Str, scene: Scene) -> List<Drop> {
 test "a drop that the editor's rows could hold lands among the same ones in every setup" (
   seed: u64,
 ) {
-  start = unnamed(worlds.crowd(seed))
+  start = unnamed(crowd(seed))
   for drop in start.mine.items.flat_map(item => drops_in_file(item.id, start)) {
     scene = Scene { ..start, mine: place(start, drop).mine }
     if not needs_only_the_editor(drop, start) { continue }
@@ -351,7 +352,7 @@ test "a drop that the editor's rows could hold lands among the same ones in ever
 }
 
 test "a drop names no other plugin's item where the editor's would do, exact or not" (seed: u64) {
-  start = worlds.crowd(seed)
+  start = crowd(seed)
   for drop in start.mine.items.flat_map(item => drops_in_file(item.id, start)) {
     scene = Scene { ..start, mine: place(start, drop).mine }
     if not needs_only_the_editor(drop, start) { continue }

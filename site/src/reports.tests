@@ -1,6 +1,6 @@
-import ./worlds {
-  Wishes, command, editor, generated, is_met, menu, merged, outline, plugin_of, plugins_of, tangle,
-}
+import ./generators { Wishes, generated, tangle }
+import ./models { is_met, outline }
+import ./worlds { command, editor, menu, merged, plugin_of, plugins_of }
 
 // The plugin "off" is known, but isn't merged.
 fn reports_on(items: [Item]) -> List<Report> {

@@ -1,4 +1,4 @@
-import ./worlds { crowd }
+import ./generators { crowd }
 
 // If they didn't, `Ordering.settle` would pass them over without a word.
 test "the ranks keep every granted request, whatever order those were heard in" (seed: u64) {

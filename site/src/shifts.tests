@@ -1,8 +1,8 @@
 import random
 import ./authoring
-import ./worlds {
-  command, crowd, every_setup, moved_rows, nest, pick, scene_of, switched_off, tangle,
-}
+import ./generators { crowd, nest, pick, tangle }
+import ./models { every_setup, moved_rows }
+import ./worlds { command, scene_of, switched_off }
 
 fn first_moved(take search: Search) -> (Item, List<Plugin>)? {
   loop {

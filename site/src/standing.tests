@@ -1,10 +1,10 @@
 import random
+import ./drags { rows_of }
+import ./generators { nest, pick }
+import ./models { every_setup, menu_with, outline }
 import ./placing { Drop }
 import ./samples
-import ./worlds {
-  beside_samples, command, every_setup, menu, menu_with, nest, pick, outline, plugin_of, rows_of,
-  scene_of, survey_of, switched_off,
-}
+import ./worlds { beside_samples, command, menu, plugin_of, scene_of, survey_of, switched_off }
 
 fn with_samples(requests: Str) -> Scene {
   mine = plugin_of([command("me.a", requests)])
@@ -87,19 +87,19 @@ test "she's reminded once of each plugin that would take the item, and of no oth
 
 test "a drag within a plugin's submenu keeps the item's second home, and a drag out of it doesn't" {
   id = "wordsmith.footnote"
-  start = worlds.dragged(beside_samples(samples.wordsmith.items), ["markdown"], id, "editor.undo")
-  scene = worlds.dragged(start, [], id, "markdown.link")
+  start = drags.dragged(beside_samples(samples.wordsmith.items), ["markdown"], id, "editor.undo")
+  scene = drags.dragged(start, [], id, "markdown.link")
   expect rows_of("markdown.menu", [], scene) == "table footnote link"
   expect rows_of("editor.edit", ["markdown"], scene).starts_with("footnote undo")
   expect survey_of(scene).tally.counts == survey_of(start).tally.counts
-  expect worlds.dragged(scene, [], id, "editor.zoom-in").place_of(id) == worlds.place(by_zoom)
+  expect drags.dragged(scene, [], id, "editor.zoom-in").place_of(id) == worlds.place(by_zoom)
 }
 
 test "a second home gets an anchor if it has none, and a third if it can be off too" {
   asked = ["inside editor.edit", "inside git.menu, before git.push", "inside vim.menu"].map(
     second => {
       scene = with_samples("inside markdown.menu, {second}")
-      worlds.dragged(scene, [], "me.a", "markdown.link")
+      drags.dragged(scene, [], "me.a", "markdown.link")
         .place_of("me.a")
         .map(one => one.text())
         .join(", ")

@@ -1,10 +1,10 @@
 import random
 import ./authoring
+import ./generators { crowd, nest, pick, tangle }
+import ./models { every_setup, outline }
 import ./placing { Drop }
 import ./samples
-import ./worlds {
-  command, crowd, every_setup, nest, outline, pick, plugin_of, survey_of, switched_off, tangle,
-}
+import ./worlds { command, plugin_of, survey_of, switched_off }
 
 const zen = plugin_of([
   command("zen.dim", "inside editor.tools, before editor.terminal"),

@@ -1,10 +1,11 @@
+import ./findings
+import ./generators { crowd, nest, tangle, with_typos }
+import ./models { every_setup, in_menus, is_met, menu_with, outline }
 import ./placing { Scene }
 import ./plugin { Item, Request }
-import ./findings
 import ./setups
 import ./worlds {
-  command, editor, is_met, menu, menu_with, nest, outline, plugin_of, plugins_of, scene_of, tangle,
-  beside_samples, crowd, every_setup, in_menus, survey_of,
+  beside_samples, command, editor, menu, plugin_of, plugins_of, scene_of, survey_of,
 }
 
 fn surveyed() -> Survey {
@@ -211,7 +212,7 @@ fn plain_count(scene: Scene, loaded: Scene) -> Int {
 }
 
 test "each square has a plain count of her problems" (seed: u64) {
-  scene = each(tangle(seed), crowd(seed), nest(seed), worlds.with_typos(nest(seed), seed))
+  scene = each(tangle(seed), crowd(seed), nest(seed), with_typos(nest(seed), seed))
   survey = survey_of(scene)
   expect survey.tally.counts == every_setup(scene).map(tried => plain_count(tried, scene))
   for setup, count in survey.tally.counts {

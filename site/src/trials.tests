@@ -1,6 +1,6 @@
 import test_tabs { css, role }
+import ./generators { tangle }
 import ./steps { headlines, menu, open_page, store_work }
-import ./worlds { tangle }
 
 with test_tabs
 
