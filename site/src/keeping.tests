@@ -1,26 +1,15 @@
 import random
 import ./authoring
-import ./drags { dragged, rows_of }
+import ./drags { any_drop_in, dragged, drops_in, rows_of }
 import ./generators { crowd, nest, pick, tangle }
 import ./models { Outline, every_setup, menu_with, moved_rows, outline }
 import ./placing { Drop }
-import ./samples
 import ./standing
-import ./worlds { beside_samples, command, plugin_of, survey_of, switched_off }
+import ./worlds {
+  asked_by, beside_samples, command, is_green, large_plugins, sample_scene, survey_of, switched_off,
+}
 
 fn with_commands(names: [Str]) -> Scene { beside_samples(names.map(name => command("me.{name}"))) }
-
-// Drags one of her commands to just above a row.
-fn drag(edit scene: Scene, name: Str, above: Text) {
-  into = menu_with(above, outline(scene.merged()))
-  drag_to(edit scene, name, into, above)
-}
-
-fn drag_to(edit scene: Scene, name: Str, into: Text, above: Text?) {
-  placed = placing.place(scene, Drop { id: "me.{name}", menu: into, before: above })
-  expect placed.is_exact
-  scene.mine = placed.mine
-}
 
 // Returns each order that her items have in a menu in some setup, such as "cba".
 fn orders_in(menu: Str, scene: Scene) -> List<Text> {
@@ -33,40 +22,34 @@ fn orders_in(menu: Str, scene: Scene) -> List<Text> {
     .filter(order => not order.is_empty())
 }
 
-fn is_green(scene: Scene) -> Bool { survey_of(scene).tally.counts.all(count => count == 0) }
-
-fn asked(name: Str, scene: Scene) -> Text {
-  scene.place_of("me.{name}").map(request => request.text()).join(", ")
-}
-
 fn three_in_view() -> Scene {
   var scene = with_commands(["a", "b", "c"])
-  drag(edit scene, "a", "markdown.preview")
-  drag(edit scene, "b", "lint.problems")
-  drag(edit scene, "c", "git.changes")
+  scene = dragged(scene, "me.a", :above("markdown.preview"))
+  scene = dragged(scene, "me.b", :above("lint.problems"))
+  scene = dragged(scene, "me.c", :above("git.changes"))
   scene
 }
 
 test "drops among other plugins' rows keep their order in every setup" {
   scene = three_in_view()
   expect orders_in("editor.view", scene) == ["cba"] and is_green(scene)
-  expect asked("c", scene)
+  expect asked_by("me.c", scene)
     == "inside editor.view, after editor.sidebar, before git.changes, before me.b"
 }
 
 test "a drop doesn't name her item that the editor's rows keep apart from it" {
   var scene = with_commands(["a", "b"])
-  drag(edit scene, "a", "editor.sidebar")
-  drag(edit scene, "b", "git.changes")
-  expect not asked("a", scene).contains("me.") and not asked("b", scene).contains("me.")
+  scene = dragged(scene, "me.a", :above("editor.sidebar"))
+  scene = dragged(scene, "me.b", :above("git.changes"))
+  expect not asked_by("me.a", scene).contains("me.") and not asked_by("me.b", scene).contains("me.")
 }
 
 test "an item that wanders is named only if it could cross the drop" {
   var scene =
     beside_samples([command("me.a", "inside editor.edit, after snippets.insert"), command("me.b")])
-  drag(edit scene, "b", "editor.paste")
-  expect asked("b", scene) == "inside editor.edit, after editor.copy"
-  drag(edit scene, "b", "editor.replace")
+  scene = dragged(scene, "me.b", :above("editor.paste"))
+  expect asked_by("me.b", scene) == "inside editor.edit, after editor.copy"
+  scene = dragged(scene, "me.b", :above("editor.replace"))
   expect orders_in("editor.edit", scene) == ["ab"]
 
   // It's the one that wanders that gives way.
@@ -75,8 +58,8 @@ test "an item that wanders is named only if it could cross the drop" {
 
 test "items in another plugin's submenu keep their order where they fall back to" {
   var scene = with_commands(["a", "b"])
-  drag(edit scene, "a", "git.push")
-  drag(edit scene, "b", "git.commit")
+  scene = dragged(scene, "me.a", :above("git.push"))
+  scene = dragged(scene, "me.b", :above("git.commit"))
   expect orders_in("git.menu", scene) == ["ba"] and orders_in("editor.tools", scene) == ["ba"]
   expect is_green(scene)
 }
@@ -86,8 +69,9 @@ test "a drop still lands when her own requests rule out its order, and the swap 
     command("me.a", "inside editor.edit, after lint.fix, before editor.find"),
     command("me.b"),
   ])
-  drag(edit scene, "b", "format.document")
-  expect asked("b", scene) == "inside editor.edit, after editor.replace, before format.document"
+  scene = dragged(scene, "me.b", :above("format.document"))
+  expect asked_by("me.b", scene)
+    == "inside editor.edit, after editor.replace, before format.document"
   expect survey_of(scene).troubles.count(trouble => trouble.report.topic == :swap) == 1
 }
 
@@ -96,7 +80,7 @@ test "those left behind keep their order when the one between them goes" {
   if each(true, false) {
     scene.mine = authoring.without("me.b", scene).mine
   } else {
-    drag_to(edit scene, "b", "editor.file", none)
+    scene = dragged(scene, "me.b", :end_of("editor.file"))
   }
 
   expect orders_in("editor.view", scene) == ["ca"] and is_green(scene)
@@ -104,31 +88,31 @@ test "those left behind keep their order when the one between them goes" {
 
 test "an item that loses its only anchor that's always there gets another" {
   var scene = with_commands(["a", "b"])
-  drag(edit scene, "a", "editor.line-above-full-screen")
-  drag(edit scene, "b", "markdown.preview")
-  drag(edit scene, "a", "editor.zoom-in")
+  scene = dragged(scene, "me.a", :above("editor.line-above-full-screen"))
+  scene = dragged(scene, "me.b", :above("markdown.preview"))
+  scene = dragged(scene, "me.a", :above("editor.zoom-in"))
   expect is_green(scene)
 
-  drag_to(edit scene, "b", "editor.view", none)
-  expect asked("a", scene) == "inside editor.view, before editor.zoom-in"
-  expect asked("b", scene) == "inside editor.view, after editor.full-screen"
+  scene = dragged(scene, "me.b", :end_of("editor.view"))
+  expect asked_by("me.a", scene) == "inside editor.view, before editor.zoom-in"
+  expect asked_by("me.b", scene) == "inside editor.view, after editor.full-screen"
 }
 
 test "an item in a plugin's submenu gets another anchor where it falls back to" {
   var scene = with_commands(["a", "b"])
-  drag(edit scene, "a", "git.menu")
-  drag(edit scene, "b", "git.push")
-  expect asked("b", scene).ends_with("after me.a")
+  scene = dragged(scene, "me.a", :above("git.menu"))
+  scene = dragged(scene, "me.b", :above("git.push"))
+  expect asked_by("me.b", scene).ends_with("after me.a")
   scene.mine = authoring.without("me.a", scene).mine
-  expect asked("b", scene).ends_with("before editor.spelling") and is_green(scene)
+  expect asked_by("me.b", scene).ends_with("before editor.spelling") and is_green(scene)
 }
 
 test "a drag with a plugin off keeps the order of her items in its submenu" {
   var scene = with_commands(["a", "b"])
-  drag(edit scene, "a", "git.push")
-  drag(edit scene, "b", "git.commit")
+  scene = dragged(scene, "me.a", :above("git.push"))
+  scene = dragged(scene, "me.b", :above("git.commit"))
   scene = switched_off(["git"], scene)
-  drag(edit scene, "b", "editor.zoom-in")
+  scene = dragged(scene, "me.b", :above("editor.zoom-in"))
   expect orders_in("git.menu", scene) == ["ba"] and is_green(scene)
 }
 
@@ -142,15 +126,13 @@ fn b_before_a() -> Scene {
 }
 
 test "it does so when one of them names the other there" {
-  var scene = b_before_a()
-  drag(edit scene, each("a", "b"), "editor.zoom-in")
+  scene = dragged(b_before_a(), each("me.a", "me.b"), :above("editor.zoom-in"))
   expect orders_in("git.menu", scene) == ["ba"] and is_green(scene)
   expect standing.reorderings(b_before_a(), scene.mine) == []
 }
 
 test "it does so when the drop has the opposite order, if some requests give both" {
-  var scene = b_before_a()
-  drag(edit scene, "a", "me.b")
+  scene = dragged(b_before_a(), "me.a", :above("me.b"))
   expect orders_in("editor.tools", scene) == ["ab"] and orders_in("git.menu", scene) == ["ba"]
   all_on = beside_samples(scene.mine.items)
   expect is_green(scene) and rows_of("git.menu", [], all_on) == "commit push sync b a"
@@ -164,8 +146,7 @@ test "if none give both, the drop wins and she's told" {
 
   // Of two items just above Terminal, the first in her manifest is nearer unless one names the
   // other.
-  var scene = copy start
-  drag(edit scene, "b", "editor.terminal")
+  scene = dragged(start, "me.b", :above("editor.terminal"))
   expect orders_in("editor.tools", scene) == ["ab"] and orders_in("git.menu", scene) == ["ab"]
   expect is_green(scene)
   expect standing.reorderings(start, scene.mine)
@@ -177,7 +158,7 @@ test "an item gets another anchor even if it and the one that left named only ea
     command("me.a", "inside editor.view, before me.b"),
     command("me.b", "inside editor.view, after me.a, before markdown.preview"),
   ])
-  drag(edit scene, "a", "editor.open")
+  scene = dragged(scene, "me.a", :above("editor.open"))
   expect is_green(scene)
 }
 
@@ -187,8 +168,8 @@ fn moves_no_other(id: Str, start: Scene, changed: Scene) -> Bool {
 
 test "a drop gives way to an earlier one in the menu that they both fall back to" {
   (count, footnote) = ("wordsmith.count", "wordsmith.footnote")
-  start = dragged(beside_samples(samples.wordsmith.items), ["markdown"], footnote, "git.menu")
-  scene = dragged(start, [], count, footnote)
+  start = dragged(sample_scene(), footnote, :above("git.menu"), off: ["markdown"])
+  scene = dragged(start, count, :above(footnote))
   expect rows_of("markdown.menu", [], scene) == "table link count footnote"
   expect rows_of("editor.tools", ["markdown"], scene)
     .starts_with("terminal count footnote menu spelling")
@@ -202,21 +183,21 @@ fn x_y_and_z() -> Scene {
 }
 
 test "an item that follows the dragged one in a submenu that's off doesn't follow it elsewhere" {
-  var start = dragged(x_y_and_z(), [], "w.x", "git.commit")
-  start = dragged(start, [], "w.y", "markdown.table")
-  start = dragged(start, [], "w.z", "git.commit")
+  var start = dragged(x_y_and_z(), "w.x", :above("git.commit"))
+  start = dragged(start, "w.y", :above("markdown.table"))
+  start = dragged(start, "w.z", :above("git.commit"))
   expect rows_of("editor.tools", ["git", "markdown"], start).starts_with("terminal x z spelling y")
 
-  scene = dragged(start, ["git"], "w.x", "markdown.link")
+  scene = dragged(start, "w.x", :above("markdown.link"), off: ["git"])
   expect moves_no_other("w.x", start, scene) and is_green(scene)
   expect rows_of("git.menu", [], scene).starts_with("x z commit")
 }
 
 test "those left behind aren't tied if they have the opposite order in another menu" {
-  var start = dragged(x_y_and_z(), [], "w.x", "cloud.sync")
-  start = dragged(start, [], "w.y", "w.x")
-  start = dragged(start, [], "w.z", "w.y")
-  start = dragged(start, ["git"], "w.y", "editor.terminal")
+  var start = dragged(x_y_and_z(), "w.x", :above("cloud.sync"))
+  start = dragged(start, "w.y", :above("w.x"))
+  start = dragged(start, "w.z", :above("w.y"))
+  start = dragged(start, "w.y", :above("editor.terminal"), off: ["git"])
   expect rows_of("editor.tools", ["git"], start).starts_with("y terminal z x")
 
   placed = if each(true, false) {
@@ -240,12 +221,13 @@ fn any_change(edit scene: Scene, into: [Text], edit generator: random.Rng) {
 
   shown = outline(scene.merged())
   menu = pick(edit generator, into.filter(name => shown.has(name)))
-  rows = shown[menu].filter(row => row != id)
-  gaps = List.filled_by(rows.size + 1, gap => Int(gap))
-  crowded =
-    gaps.filter(gap => [gap - 1, gap].any(at => rows.get(at)?.starts_with("editor.") == false))
-  gap = pick(edit generator, gaps + crowded.repeat(3))
-  placed = placing.place(scene, Drop { id, menu, before: rows.get(gap) })
+  drops = drops_in(menu, id, scene)
+  gaps = List.filled_by(drops.size, gap => Int(gap))
+  crowded = gaps.filter(gap => {
+    [gap - 1, gap].any(at => drops.get(at)?.before?.starts_with("editor.") == false)
+  })
+
+  placed = placing.place(scene, drops[pick(edit generator, gaps + crowded.repeat(3))])
   expect placed.is_exact or not scene.off.is_empty()
   scene.mine = placed.mine
 }
@@ -345,16 +327,12 @@ test "drags with Git off keep its submenu's order unless they oppose it, and the
 
 test "among eight large plugins, drops keep their order though few setups are tried" {
   set_time_limit(120s)
-  others = List.filled_by(8, owner => plugin_of(List.filled_by(12, number => {
-    anchor = if number == 0 { "editor.terminal" } else { "p{owner}.c{number - 1}" }
-    command("p{owner}.c{number}", "inside editor.tools, after {anchor}")
-  })))
-
+  others = large_plugins(8, 12, is_chained: true)
   var scene = Scene { ..with_commands(["a", "b", "c", "d"]), others }
   for (name, above) in [
     ("a", "p6.c9"), ("b", "p1.c11"), ("c", "p4.c10"), ("d", "p0.c11"), ("b", "p7.c11"),
   ] {
-    drag(edit scene, name, above)
+    scene = dragged(scene, "me.{name}", :above(above))
   }
 
   expect orders_in("editor.tools", scene) == ["dcab"] and is_green(scene)
@@ -374,13 +352,7 @@ test "whatever plugins ask, keeping order moves no row, refuses nothing, and nam
   start = each(crowd(seed), tangle(seed), nest(seed))
   var generator = random.stream(seed, 1)
   for item in start.mine.items {
-    rows = outline(start.merged())["editor.file"].filter(row => row != item.id)
-    drop = Drop {
-      id: item.id,
-      menu: "editor.file",
-      before: rows.get(generator.below(rows.size + 1)),
-    }
-
+    drop = any_drop_in("editor.file", item.id, start, edit generator)
     landed = Scene { ..start, mine: placing.land(start, drop).mine }
     kept = Scene { ..start, mine: in_order(item.id, start, landed.mine).mine }
     expect outline(kept.merged()) == outline(landed.merged())

@@ -7,7 +7,7 @@ import ./reports { listed, quoted }
 import ./samples
 import ./steps { copied_place, drag_above, menu, open_page, row, store_work }
 import ./workspace
-import ./worlds { command, plugin_of }
+import ./worlds { command, large_plugins, plugin_of }
 
 with test_tabs
 
@@ -141,14 +141,10 @@ test "she's told of a row and a setup just when a drag or a deletion moves one i
 
 test "with large plugins she's told later, even if she has made another change by then" {
   set_time_limit(180s)
-  others = List.filled_by(7, owner => plugin_of(List.filled_by(25, number => {
-    command("p{owner}.c{number}", "inside editor.tools, after editor.terminal")
-  })))
-
   tab = open_page()
   var mine = copy samples.wordsmith
   mine.items[3].place = worlds.place("inside editor.view, before editor.zoom-in")
-  store_work(tab, mine, others + [zen])
+  store_work(tab, mine, large_plugins(7, 25) + [zen])
   tab.click(role(:switch, "Zen"))
   for id in ["wordsmith.focus", "wordsmith.ebook"] {
     tab.click(row(id))

@@ -1,7 +1,6 @@
 import ./generators { crowd, nest }
 import ./models { every_setup, outline }
-import ./samples
-import ./worlds { beside_samples, command, survey_of, switched_off }
+import ./worlds { beside_samples, command, sample_scene, survey_of, switched_off }
 
 fn counts(all_on: Scene) -> List<Int> { survey_of(all_on).tally.counts }
 
@@ -107,7 +106,7 @@ test "an offer drops the other item again if its requests rule out the order" {
 }
 
 test "the sample plugin's offers end its swap, whichever is taken first and whatever is off" {
-  all_on = Scene { editor: samples.editor, others: samples.others, mine: samples.wordsmith }
+  all_on = sample_scene()
   var scene =
     switched_off(each<List<Text>>([], ["snippets"], ["lint"], ["lint", "snippets"]), all_on)
   ids = ["wordsmith.synonym", "wordsmith.quotes"]

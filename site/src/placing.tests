@@ -1,17 +1,17 @@
 import random
+import ./drags { Target, any_drop_in, dragged, drops_in }
 import ./generators { Wishes, crowd, generated, nest, pick, tangle, unnamed }
 import ./models { Outline, in_menus, is_within, leaves_others_alone, menu_with, outline }
-import ./samples
 import ./setups
 import ./standing
 import ./survey
-import ./worlds { command, editor, menu, plugins_of, scene_of, survey_of, switched_off }
+import ./worlds {
+  command, editor, menu, plugins_of, sample_scene, scene_of, survey_of, switched_off, written,
+}
 
-// Drops me.x, and returns the requests of each of the author's items.
-fn dropped(items: [Item], into: Text?, before: Text?) -> List<Text> {
-  placed = place(scene_of(items), Drop { id: "me.x", menu: into, before })
-  expect placed.is_exact
-  placed.mine.items.map(item => item.place.map(request => request.text()).join(", "))
+// Returns the requests of each of her items, once me.x has been dragged.
+fn requests_after(items: [Item], to: Target) -> List<Text> {
+  dragged(scene_of(items), "me.x", to).mine.items.map(item => written(item.place))
 }
 
 const two_below_open: List<Item> = [
@@ -21,15 +21,15 @@ const two_below_open: List<Item> = [
 ]
 
 test "the editor's item is the anchor, even if a plugin's is the row above" {
-  expect dropped(two_below_open, "editor.file", "editor.quit")
+  expect requests_after(two_below_open, :above("editor.quit"))
     == ["inside editor.file, after editor.save"]
-  expect dropped(two_below_open, "editor.file", "editor.save")
+  expect requests_after(two_below_open, :above("editor.save"))
     == ["inside editor.file, before editor.save"]
-  expect dropped(two_below_open, "editor.tools", none) == ["inside editor.tools"]
+  expect requests_after(two_below_open, :end_of("editor.tools")) == ["inside editor.tools"]
 }
 
 test "a plugin's item is named only to settle a tie, and after the editor's" {
-  expect dropped(two_below_open, "editor.file", "b.x")
+  expect requests_after(two_below_open, :above("b.x"))
     == ["inside editor.file, after editor.open, before b.x"]
 }
 
@@ -39,7 +39,7 @@ test "a plugin's item isn't named in a submenu that has no other, if the drop la
     menu("me.prose", "inside editor.tools"),
     command("zen.dim", "inside me.prose"),
   ]
-  expect dropped(items, "me.prose", "zen.dim")[0] == "inside me.prose"
+  expect requests_after(items, :above("zen.dim"))[0] == "inside me.prose"
 }
 
 test "in another plugin's submenu, an item also asks for that submenu's place" {
@@ -48,13 +48,13 @@ test "in another plugin's submenu, an item also asks for that submenu's place" {
     menu("a.menu", "inside editor.file, after editor.save"),
     command("a.x", "inside a.menu"),
   ]
-  expect dropped(items, "a.menu", none)
+  expect requests_after(items, :end_of("a.menu"))
     == ["inside a.menu, inside editor.file, after a.x, after editor.save"]
 }
 
 test "her item that hangs from a plugin's isn't a steady anchor" {
   items = two_below_open + [command("me.y", "inside editor.file, after b.x")]
-  expect dropped(items, "editor.file", "me.y")[0]
+  expect requests_after(items, :above("me.y"))[0]
     == "inside editor.file, before editor.save, before me.y"
 }
 
@@ -63,12 +63,12 @@ test "her item that's only here while a plugin is off isn't a steady anchor" {
     command("me.x"),
     command("me.y", "inside off.menu, inside editor.file, after editor.quit"),
   ]
-  expect dropped(items, "editor.file", none)[0]
+  expect requests_after(items, :end_of("editor.file"))[0]
     == "inside editor.file, after editor.quit, after me.y"
 }
 
 test "her item that another plugin carries about isn't a steady anchor" {
-  scene = Scene { editor: samples.editor, others: samples.others, mine: samples.wordsmith }
+  scene = sample_scene()
 
   // That's just below Curl Quotes, which goes up above Find when Linter is off.
   mine = place(scene, Drop { id: "wordsmith.count", menu: "editor.edit", before: none }).mine
@@ -83,7 +83,7 @@ test "her items that hung from the dragged one stay where they were" {
     command("me.y", "inside editor.file, after me.x, before off.x"),
     command("me.z", "inside editor.file, after me.y"),
   ]
-  expect dropped(items, "editor.tools", none) == [
+  expect requests_after(items, :end_of("editor.tools")) == [
     "inside editor.tools",
     "inside editor.file, after editor.open, before off.x",
     "inside editor.file, after me.y",
@@ -96,7 +96,7 @@ test "her item stays where it was when the one that settled a tie above it leave
     command("me.y", "inside editor.file, after editor.open"),
     command("me.x", "inside editor.file, after editor.open, before a.x"),
   ]
-  expect dropped(items, "editor.tools", none)
+  expect requests_after(items, :end_of("editor.tools"))
     == ["inside editor.file, after editor.open", "inside editor.tools"]
 }
 
@@ -105,7 +105,7 @@ test "her item stays where it was when the one that held it there leaves" {
     command("me.y", "inside editor.file"),
     command("me.x", "inside editor.file, after me.y, before editor.save"),
   ]
-  expect dropped(items, "editor.tools", none)
+  expect requests_after(items, :end_of("editor.tools"))
     == ["inside editor.file, after editor.open", "inside editor.tools"]
 }
 
@@ -115,7 +115,7 @@ test "her items keep their order in the submenu of a plugin that's off" {
     command("me.y", "inside off.menu, after me.x, after me.z"),
     command("me.z", "inside off.menu, after me.x"),
   ]
-  expect dropped(items, "editor.tools", none)
+  expect requests_after(items, :end_of("editor.tools"))
     == ["inside editor.tools", "inside off.menu, after me.z", "inside off.menu"]
 }
 
@@ -131,7 +131,8 @@ test "a plugin's item isn't named just because another follows the drop" {
 }
 
 test "a drop in the fallback group clears an item's requests" {
-  expect dropped([command("me.x", "inside editor.file, after editor.open")], none, none) == [""]
+  expect requests_after([command("me.x", "inside editor.file, after editor.open")], :fallback)
+    == [""]
 }
 
 test "some drops are refused" {
@@ -153,12 +154,13 @@ test "a drop isn't exact if another plugin's submenu leaves the fallback group f
 
 test "her submenu stays put when the drag opens the loop that kept it out of another" {
   items = [menu("me.x", "inside me.y"), menu("me.y", "inside me.x, inside editor.file")]
-  expect dropped(items, "editor.tools", none) == ["inside editor.tools", "inside editor.file"]
+  expect requests_after(items, :end_of("editor.tools"))
+    == ["inside editor.tools", "inside editor.file"]
 }
 
 test "a drag keeps her refused request if its loop doesn't go through the dragged item" {
   items = [menu("me.x"), menu("me.y", "inside me.y, inside editor.file")]
-  expect dropped(items, "editor.tools", none)[1] == "inside me.y, inside editor.file"
+  expect requests_after(items, :end_of("editor.tools"))[1] == "inside me.y, inside editor.file"
 }
 
 test "a drag keeps her refused request for a place, even if its loop went through the item" {
@@ -169,7 +171,8 @@ test "a drag keeps her refused request for a place, even if its loop went throug
     command("a.x", "inside editor.file, after editor.quit"),
     command("a.y", "inside editor.file, after a.x, before me.y"),
   ]
-  expect dropped(items, "editor.tools", none)[1] == "inside editor.file, before editor.open"
+  expect requests_after(items, :end_of("editor.tools"))[1]
+    == "inside editor.file, before editor.open"
 }
 
 test "when a drop can't be made exact, her items that don't hang from it aren't rewritten" {
@@ -201,7 +204,7 @@ fn expect_lands(scene: Scene, id: Str, into: Size, position: Int) {
 
 test "each sample command lands in each gap of the sample menus" {
   set_time_limit(120s)
-  scene = Scene { editor: samples.editor, others: samples.others, mine: samples.wordsmith }
+  scene = sample_scene()
   shown = scene.merged()
   for item in scene.mine.items {
     for into, target in shown.items {
@@ -256,8 +259,7 @@ fn any_drop_of(id: Text, edit generator: random.Rng, scene: Scene) -> Drop {
 
   open = rows.keys().filter(name => name != "" and not is_within(name, id, rows))
   into = pick(edit generator, ["editor.file"] + open)
-  gaps = rows[into].filter(other => other != id)
-  Drop { id, menu: into, before: gaps.get(generator.below(gaps.size + 1)) }
+  any_drop_in(into, id, scene, edit generator)
 }
 
 // The plain thing again. In the fallback group any position will do, so it's taken from `rebuilt`.
@@ -327,16 +329,11 @@ fn needs_only_the_editor(drop: Drop, start: Scene) -> Bool {
   })
 }
 
-fn drops_in_file(id: Str, scene: Scene) -> List<Drop> {
-  rows = outline(scene.merged())["editor.file"].filter(other => other != id)
-  List.filled_by(rows.size + 1, gap => Drop { id, menu: "editor.file", before: rows.get(gap) })
-}
-
 test "a drop that the editor's rows could hold lands among the same ones in every setup" (
   seed: u64,
 ) {
   start = unnamed(crowd(seed))
-  for drop in start.mine.items.flat_map(item => drops_in_file(item.id, start)) {
+  for drop in start.mine.items.flat_map(item => drops_in("editor.file", item.id, start)) {
     scene = Scene { ..start, mine: place(start, drop).mine }
     if not needs_only_the_editor(drop, start) { continue }
     landed = survey_of(Scene { ..start, mine: land(start, drop).mine })
@@ -353,7 +350,7 @@ test "a drop that the editor's rows could hold lands among the same ones in ever
 
 test "a drop names no other plugin's item where the editor's would do, exact or not" (seed: u64) {
   start = crowd(seed)
-  for drop in start.mine.items.flat_map(item => drops_in_file(item.id, start)) {
+  for drop in start.mine.items.flat_map(item => drops_in("editor.file", item.id, start)) {
     scene = Scene { ..start, mine: place(start, drop).mine }
     if not needs_only_the_editor(drop, start) { continue }
     expect scene.place_of(drop.id).all(one => plugin.owner_of(one.anchor) is "editor" | "me")

@@ -1,29 +1,26 @@
 import random
-import ./drags { rows_of }
+import ./drags { any_drop_in, dragged, rows_of }
 import ./generators { nest, pick }
 import ./models { every_setup, menu_with, outline }
 import ./placing { Drop }
-import ./samples
-import ./worlds { beside_samples, command, menu, plugin_of, scene_of, survey_of, switched_off }
-
-fn with_samples(requests: Str) -> Scene {
-  mine = plugin_of([command("me.a", requests)])
-  Scene { editor: samples.editor, others: samples.others, mine }
+import ./worlds {
+  asked_by, beside_samples, command, menu, sample_scene, scene_of, survey_of, switched_off,
 }
 
-// Drags me.a to just above Zoom In while some plugins are off, and returns its requests.
-fn dragged(requests: Str, off: [Text]) -> Text {
-  drop = Drop { id: "me.a", menu: "editor.view", before: "editor.zoom-in" }
-  placed = placing.place(switched_off(off, with_samples(requests)), drop)
-  expect placed.is_exact
-  placed.mine.items[0].place.map(request => request.text()).join(", ")
+fn with_samples(requests: Str) -> Scene { beside_samples([command("me.a", requests)]) }
+
+// Returns what becomes of an item's requests if it's dragged to just above Zoom In.
+fn rewritten(requests: Str, off: [Text]) -> Text {
+  asked_by("me.a", dragged(with_samples(requests), "me.a", :above("editor.zoom-in"), off: off))
 }
 
 const by_zoom = "inside editor.view, before editor.zoom-in"
 
 test "an item keeps its place in a submenu that's off, and loses its other requests" {
-  asked =
-    dragged("inside git.menu, inside editor.tools, before git.push, after editor.terminal", ["git"])
+  asked = rewritten(
+    "inside git.menu, inside editor.tools, before git.push, after editor.terminal",
+    ["git"],
+  )
   expect asked == "inside git.menu, inside editor.view, before git.push, before editor.zoom-in"
 
   scene = with_samples(asked)
@@ -34,31 +31,30 @@ test "an item keeps its place in a submenu that's off, and loses its other reque
 
 test "only submenus ahead of the one that it's dragged from are kept, in their order" {
   off: List<Text> = ["git", "markdown"]
-  expect dragged("inside markdown.menu, inside git.menu", off)
+  expect rewritten("inside markdown.menu, inside git.menu", off)
     == "inside markdown.menu, inside git.menu, {by_zoom}"
-  expect dragged(
+  expect rewritten(
     "inside git.menu, inside editor.file, inside markdown.menu, after markdown.link, inside git.menu",
     off,
   ) == "inside git.menu, {by_zoom}"
-  expect dragged("inside git.menu, inside markdown.menu", ["markdown"]) == by_zoom
+  expect rewritten("inside git.menu, inside markdown.menu", ["markdown"]) == by_zoom
 }
 
 test "a request isn't kept unless it's for a real submenu of a plugin that's loaded" {
-  expect dragged("inside vim.menu, inside git.mneu, inside git.push, after git.push", ["git"])
+  expect rewritten("inside vim.menu, inside git.mneu, inside git.push, after git.push", ["git"])
     == by_zoom
 }
 
 test "an anchor isn't kept unless it's that plugin's row in that submenu" {
   asked = "inside git.menu, after git.revert, after cloud.sync, after git.psuh, after git.menu"
-  expect dragged(asked, ["git", "cloud"]) == "inside git.menu, {by_zoom}"
+  expect rewritten(asked, ["git", "cloud"]) == "inside git.menu, {by_zoom}"
 }
 
 test "a drop in the fallback group keeps them too" {
   scene =
     with_samples("inside git.menu, inside editor.tools, after git.push, after editor.terminal")
-  placed =
-    placing.place(switched_off(["git"], scene), Drop { id: "me.a", menu: none, before: none })
-  expect placed.mine.items[0].place == worlds.place("inside git.menu, after git.push")
+  expect asked_by("me.a", dragged(scene, "me.a", :fallback, off: ["git"]))
+    == "inside git.menu, after git.push"
 }
 
 test "a later choice is kept if a loop puts the item there whenever its plugin is on" {
@@ -87,22 +83,19 @@ test "she's reminded once of each plugin that would take the item, and of no oth
 
 test "a drag within a plugin's submenu keeps the item's second home, and a drag out of it doesn't" {
   id = "wordsmith.footnote"
-  start = drags.dragged(beside_samples(samples.wordsmith.items), ["markdown"], id, "editor.undo")
-  scene = drags.dragged(start, [], id, "markdown.link")
+  start = dragged(sample_scene(), id, :above("editor.undo"), off: ["markdown"])
+  scene = dragged(start, id, :above("markdown.link"))
   expect rows_of("markdown.menu", [], scene) == "table footnote link"
   expect rows_of("editor.edit", ["markdown"], scene).starts_with("footnote undo")
   expect survey_of(scene).tally.counts == survey_of(start).tally.counts
-  expect drags.dragged(scene, [], id, "editor.zoom-in").place_of(id) == worlds.place(by_zoom)
+  expect asked_by(id, dragged(scene, id, :above("editor.zoom-in"))) == by_zoom
 }
 
 test "a second home gets an anchor if it has none, and a third if it can be off too" {
   asked = ["inside editor.edit", "inside git.menu, before git.push", "inside vim.menu"].map(
     second => {
       scene = with_samples("inside markdown.menu, {second}")
-      drags.dragged(scene, [], "me.a", "markdown.link")
-        .place_of("me.a")
-        .map(one => one.text())
-        .join(", ")
+      asked_by("me.a", dragged(scene, "me.a", :above("markdown.link")))
     }
   )
 
@@ -111,15 +104,6 @@ test "a second home gets an anchor if it has none, and a third if it can be off 
     "inside markdown.menu, inside git.menu, inside editor.tools, before markdown.link, before git.push, after editor.spelling",
     "inside markdown.menu, inside editor.tools, before markdown.link, after editor.spelling",
   ]
-}
-
-fn dropped_in(into: Text, id: Text, scene: Scene, edit generator: random.Rng) -> Plugin {
-  rows = outline(scene.merged())[into].filter(row => row != id)
-  placing.place(scene, Drop {
-    id,
-    menu: into,
-    before: rows.get(generator.below(rows.size + 1)),
-  }).mine
 }
 
 test "whatever plugins ask, a drag within a submenu leaves the item its menu in every setup" (
@@ -132,7 +116,7 @@ test "whatever plugins ask, a drag within a submenu leaves the item its menu in 
   for item in scene.mine.items.filter(one => one.kind == :command) {
     submenu = menu_with(item.id, outline(scene.merged()))
     if owner_of(submenu) is "" | "editor" | "me" { continue }
-    mine = dropped_in(submenu, item.id, scene, edit generator)
+    mine = placing.place(scene, any_drop_in(submenu, item.id, scene, edit generator)).mine
     for setup in every_setup(all_on) {
       had = menu_with(item.id, outline(setup.merged()))
       expect had == "" or menu_with(item.id, outline(setup.merged_with(mine))) == had
@@ -153,13 +137,14 @@ test "it keeps its place there too, unless her items come in another order in th
       all_on.mine = drag_within_git(id, all_on, edit generator)
     } else {
       into = pick(edit generator, ["editor.tools", "editor.view", "markdown.menu"])
-      all_on.mine = dropped_in(into, id, switched_off(["git"], all_on), edit generator)
+      scene = switched_off(["git"], all_on)
+      all_on.mine = placing.place(scene, any_drop_in(into, id, scene, edit generator)).mine
     }
   }
 }
 
 fn drag_within_git(id: Text, all_on: Scene, edit generator: random.Rng) -> Plugin {
-  mine = dropped_in("git.menu", id, all_on, edit generator)
+  mine = placing.place(all_on, any_drop_in("git.menu", id, all_on, edit generator)).mine
   if menu_with(id, outline(all_on.merged())) != "git.menu" { return mine }
   submenu = outline(all_on.merged_with(mine))["git.menu"]
   for setup in every_setup(all_on) {

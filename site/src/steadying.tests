@@ -1,8 +1,9 @@
 import random
 import ./authoring
+import ./drags { any_drop_in }
 import ./generators { crowd, nest, pick, tangle }
 import ./models { every_setup, outline }
-import ./placing { Drop }
+import ./placing
 import ./samples
 import ./worlds { command, plugin_of, survey_of, switched_off }
 
@@ -45,8 +46,7 @@ fn changed(id: Text, into: [Text], scene: Scene, edit generator: random.Rng) -> 
 
   shown = outline(scene.merged())
   menu = pick(edit generator, into.filter(name => shown.has(name)))
-  rows = shown[menu].filter(row => row != id)
-  placing.place(scene, Drop { id, menu, before: rows.get(generator.below(rows.size + 1)) }).mine
+  placing.place(scene, any_drop_in(menu, id, scene, edit generator)).mine
 }
 
 // Two rows that already change places can't always be held. The search may miss others too, so
@@ -88,9 +88,7 @@ test "whatever plugins ask, putting rows back leaves the drop alone, and brings 
   var generator = random.stream(seed, 1)
   had = troubles_of(start)
   for item in start.mine.items {
-    rows = outline(start.merged())["editor.file"].filter(row => row != item.id)
-    before = rows.get(generator.below(rows.size + 1))
-    landed = placing.land(start, Drop { id: item.id, menu: "editor.file", before }).mine
+    landed = placing.land(start, any_drop_in("editor.file", item.id, start, edit generator)).mine
     kept = Scene { ..start, mine: keeping.in_order(item.id, start, landed).mine }
     steady = Scene { ..start, mine: steadied(item.id, start, landed).mine }
     expect placing.drop_in_place(item.id, steady.merged())

@@ -4,6 +4,7 @@ import test_tabs { BrowserTab, css, open_tab, wait }
 import ./manifest
 import ./plugin { Plugin }
 import ./workspace { Workspace }
+import ./worlds { written }
 
 pub fn open_page() -> BrowserTab {
   tab = open_tab("/")
@@ -47,7 +48,7 @@ pub fn copied_place(tab: BrowserTab, id: Str) -> Text {
   tab.click("Copy instructions")
   copied = manifest.read(tab.copied() else "")
   item = copied.items.first_where(item => item.id == id) else return "no such item"
-  item.place.map(request => request.text()).join(", ")
+  written(item.place)
 }
 
 // Renames the item that's picked.

@@ -1,24 +1,15 @@
 import test_tabs { becomes_true, css, role }
-import ./plugin { Plugin }
 import ./steps { headlines, open_page, rename, row, store_work }
-import ./worlds { command, plugin_of }
+import ./worlds { command, large_plugins, plugin_of }
 
 with test_tabs
-
-fn large_plugins() -> List<Plugin> {
-  List.filled_by(8, owner => {
-    plugin_of(List.filled_by(25, number => {
-      command("p{owner}.c{number}", "inside editor.tools, after editor.terminal")
-    }))
-  })
-}
 
 test "with eight large plugins, a change in the middle of a survey starts it again" {
   set_time_limit(180s)
   mine = plugin_of([command("me.x", "inside editor.tools, after p0.c0")])
 
   tab = open_page()
-  store_work(tab, mine, large_plugins())
+  store_work(tab, mine, large_plugins(8, 25))
   tab.click(row("me.x"))
   expect tab.texts(css(".score strong")) == ["Trying 256…"] and tab.count(css(".square")) == 0
   tab.click("Remove after p0.c0")
@@ -32,7 +23,7 @@ test "nothing is promised of every setup on the strength of an old survey" {
   mine = plugin_of([command("me.s", "inside editor.edit, inside editor.file", letter: 'S')])
 
   tab = open_page()
-  store_work(tab, mine, large_plugins())
+  store_work(tab, mine, large_plugins(8, 25))
   tab.click(row("me.s"))
   expect becomes_true(5s, () => tab.is_visible(clean) and tab.is_visible(free))
   expect tab.is_visible("S, free") and tab.texts(css(".when")) == ["Happens in every setup."]
@@ -54,7 +45,7 @@ test "an old survey's swap isn't shown as this setup's" {
   ])
 
   tab = open_page()
-  store_work(tab, mine, large_plugins())
+  store_work(tab, mine, large_plugins(8, 25))
   tab.click(role(:switch, "P1"))
   expect becomes_true(10s, () => tab.count(css(".item [aria-label=Swap]")) == 2)
   tab.click(row("me.z"))
@@ -67,7 +58,7 @@ test "there's no offer until every setup is tried, and none outlasts a change" {
   set_time_limit(180s)
   mine = plugin_of([command("me.x", "inside editor.tools, after p0.c0")])
   tab = open_page()
-  store_work(tab, mine, large_plugins())
+  store_work(tab, mine, large_plugins(8, 25))
   expect becomes_true(5s, () => tab.count(css(".square")) == 256)
 
   tab.click(row("me.x"))
@@ -84,7 +75,7 @@ test "an old survey's cards don't show an item under the name that it had" {
   set_time_limit(180s)
   mine = plugin_of([command("me.old", "inside editor.tools, after p0.c0")])
   tab = open_page()
-  store_work(tab, mine, large_plugins())
+  store_work(tab, mine, large_plugins(8, 25))
   expect becomes_true(5s, () => tab.count(css(".square")) == 256)
   expect headlines(tab, "Yours, in other setups") == ["“old” can't go after p0.c0"]
 

@@ -1,7 +1,6 @@
 import ./placing { Scene }
-import ./samples
 import ./setups
-import ./worlds { beside_samples, command, scene_of, survey_of }
+import ./worlds { beside_samples, command, sample_scene, scene_of, survey_of }
 
 // Says of each swap what's meant, and when it happens.
 fn swaps_of(scene: Scene) -> List<Text> {
@@ -14,11 +13,10 @@ fn swaps_of(scene: Scene) -> List<Text> {
 fn a_and_b(a: Str, b: Str) -> Scene { beside_samples([command("me.a", a), command("me.b", b)]) }
 
 test "the sample plugin has one swap" {
-  expect swaps_of(Scene { editor: samples.editor, others: samples.others, mine: samples.wordsmith })
-    == [
-      "In the Edit menu, “Swap Synonym” is meant to be above “Curl Quotes”. "
-        + "It isn't whenever Snippets is off.",
-    ]
+  expect swaps_of(sample_scene()) == [
+    "In the Edit menu, “Swap Synonym” is meant to be above “Curl Quotes”. "
+      + "It isn't whenever Snippets is off.",
+  ]
 }
 
 // In the order of their ids, the plugins are cloud, format, git, lint, markdown and snippets.

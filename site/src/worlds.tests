@@ -9,11 +9,16 @@ import ./workspace { Workspace }
 
 // Reads requests such as "inside editor.file, after editor.save".
 pub fn place(text: Str) -> List<Request> {
-  text.split_text(", ").filter_map(written => {
-    (word, anchor) = written.cut(' ')
+  text.split_text(", ").filter_map(request => {
+    (word, anchor) = request.cut(' ')
     Request { relation: try Relation.from_name(word), anchor: try anchor }
   })
 }
+
+// Writes requests as `place` reads them.
+pub fn written(requests: [Request]) -> Text { requests.map(request => request.text()).join(", ") }
+
+pub fn asked_by(id: Str, scene: Scene) -> Text { written(scene.place_of(id)) }
 
 pub fn command(id: Str, requests: Str = "", letter: Char? = none) -> Item {
   Item { id, label: id.cut('.').1 else id, letter, place: place(requests) }
@@ -57,6 +62,18 @@ pub fn beside_samples(items: [Item]) -> Scene {
   Scene { editor: samples.editor, others: samples.others, mine: plugin_of(items) }
 }
 
+// What the page starts with.
+pub fn sample_scene() -> Scene { samples.start.scene(samples.editor, []) }
+
+// Fills Tools with the commands p0.c0, p0.c1 and so on. Each is after Terminal, or in a chain,
+// after its plugin's previous one.
+pub fn large_plugins(count: Size, commands: Size, is_chained: Bool = false) -> List<Plugin> {
+  List.filled_by(count, owner => plugin_of(List.filled_by(commands, number => {
+    anchor = if is_chained and number > 0 { "p{owner}.c{number - 1}" } else { "editor.terminal" }
+    command("p{owner}.c{number}", "inside editor.tools, after {anchor}")
+  })))
+}
+
 // The setups go by the plugins' ids, as the grid's do.
 pub fn survey_of(scene: Scene) -> Survey {
   var survey = Survey(scene.editor, scene.loaded().sorted_by(one => one.id), scene.mine)
@@ -65,7 +82,9 @@ pub fn survey_of(scene: Scene) -> Survey {
   survey
 }
 
-// The same plugins are loaded, but those with these ids are switched off.
-pub fn switched_off(ids: [Text], all_on: Scene) -> Scene {
-  Workspace(all_on.mine, all_on.others).scene(all_on.editor, ids)
+pub fn is_green(scene: Scene) -> Bool { survey_of(scene).tally.counts.all(count => count == 0) }
+
+// The same plugins are loaded, but those with these ids are switched off too.
+pub fn switched_off(ids: [Text], scene: Scene) -> Scene {
+  Workspace(scene.mine, scene.loaded()).scene(scene.editor, ids + scene.off.map(one => one.id))
 }
