@@ -31,7 +31,10 @@ test "deleting a submenu frees what was in it, and leaves its neighbor in place"
 
 test "deleting an item moves only what was inside it" (seed: u64) { delete_each(seed) }
 
-test "it does so even if holding a row in place is contradicted in another setup" {
+// In both of these tangles, deleting me.one rewrites others of hers to hold them on screen. That
+// contradicts an older request of me.submenu's where a plugin is off: Zed in the first, and A in
+// the second. Rows once moved on screen to end the contradiction.
+test "a deletion moves no row on screen, even if holding one is contradicted in another setup" {
   delete_each(each<u64>(14525443108716631667, 12513847839562264635))
 }
 

@@ -36,7 +36,7 @@ test "a typo is mended in the label and the id, and the item keeps its place" {
     == Item { ..placed, id: "wordsmith.reding-time", label: "Reding Time" }
 }
 
-test "spaces are dropped, and the cards have the new name" {
+test "a rename drops the spaces around the label, and the cards have the new name" {
   set_time_limit(120s)
   tab = open_page()
   counts = tab.texts(css(".square"))
@@ -138,7 +138,7 @@ test "Escape, a blank label and the present one change nothing" {
   }
 }
 
-test "a label of invisible characters is blank too, and her work outlasts it" {
+test "a label of invisible characters is blank, and her work outlasts it" {
   set_time_limit(120s)
   tab = open_page()
   tab.type("New item's label", "Reading Time")
@@ -154,7 +154,7 @@ test "a label of invisible characters is blank too, and her work outlasts it" {
   expect menu(tab, "View").starts_with("Reading Time, Zoom In")
 }
 
-test "a label that was pasted with spaces is the present one too" {
+test "a rename to the present label changes nothing, even if that was pasted with spaces" {
   set_time_limit(120s)
   tab = open_page()
   store_work(tab, plugin_of([Item { ..command("me.x"), label: " Padded " }]), [])

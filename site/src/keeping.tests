@@ -2,11 +2,11 @@ import random
 import ./authoring
 import ./drags { any_drop_in, dragged, drops_in, rows_of }
 import ./generators { crowd, nest, pick, tangle }
-import ./models { Outline, every_setup, menu_with, moved_rows, outline }
-import ./placing { Drop }
+import ./models { Outline, every_setup, menu_with, outline }
+import ./placing
 import ./standing
 import ./worlds {
-  asked_by, beside_samples, command, is_green, large_plugins, sample_scene, survey_of, switched_off,
+  asked_by, beside_samples, command, is_green, large_plugins, survey_of, switched_off,
 }
 
 fn with_commands(names: [Str]) -> Scene { beside_samples(names.map(name => command("me.{name}"))) }
@@ -125,20 +125,20 @@ fn b_before_a() -> Scene {
   ]))
 }
 
-test "it does so when one of them names the other there" {
+test "a drag with a plugin off keeps its submenu's order when one item names the other there" {
   scene = dragged(b_before_a(), each("me.a", "me.b"), :above("editor.zoom-in"))
   expect orders_in("git.menu", scene) == ["ba"] and is_green(scene)
   expect standing.reorderings(b_before_a(), scene.mine) == []
 }
 
-test "it does so when the drop has the opposite order, if some requests give both" {
+test "a submenu that's off keeps its order against an opposite drop, if some requests give both" {
   scene = dragged(b_before_a(), "me.a", :above("me.b"))
   expect orders_in("editor.tools", scene) == ["ab"] and orders_in("git.menu", scene) == ["ba"]
   all_on = beside_samples(scene.mine.items)
   expect is_green(scene) and rows_of("git.menu", [], all_on) == "commit push sync b a"
 }
 
-test "if none give both, the drop wins and she's told" {
+test "a drop wins over the order of a submenu that's off if both can't hold, and she's told" {
   start = switched_off(["git"], beside_samples([
     command("me.a", "{in_git}, after git.push, before editor.terminal"),
     command("me.b", "{in_git}, before git.commit, after editor.terminal"),
@@ -160,55 +160,6 @@ test "an item gets another anchor even if it and the one that left named only ea
   ])
   scene = dragged(scene, "me.a", :above("editor.open"))
   expect is_green(scene)
-}
-
-fn moves_no_other(id: Str, start: Scene, changed: Scene) -> Bool {
-  every_setup(start).all(setup => moved_rows(id, setup, changed.mine).is_empty())
-}
-
-test "a drop gives way to an earlier one in the menu that they both fall back to" {
-  (count, footnote) = ("wordsmith.count", "wordsmith.footnote")
-  start = dragged(sample_scene(), footnote, :above("git.menu"), off: ["markdown"])
-  scene = dragged(start, count, :above(footnote))
-  expect rows_of("markdown.menu", [], scene) == "table link count footnote"
-  expect rows_of("editor.tools", ["markdown"], scene)
-    .starts_with("terminal count footnote menu spelling")
-  expect moves_no_other(count, start, scene)
-  expect not survey_of(scene).troubles
-    .any(trouble => trouble.report.is_about(count) or trouble.report.is_about(footnote))
-}
-
-fn x_y_and_z() -> Scene {
-  beside_samples(["x", "y", "z"].map(name => command("w.{name}")))
-}
-
-test "an item that follows the dragged one in a submenu that's off doesn't follow it elsewhere" {
-  var start = dragged(x_y_and_z(), "w.x", :above("git.commit"))
-  start = dragged(start, "w.y", :above("markdown.table"))
-  start = dragged(start, "w.z", :above("git.commit"))
-  expect rows_of("editor.tools", ["git", "markdown"], start).starts_with("terminal x z spelling y")
-
-  scene = dragged(start, "w.x", :above("markdown.link"), off: ["git"])
-  expect moves_no_other("w.x", start, scene) and is_green(scene)
-  expect rows_of("git.menu", [], scene).starts_with("x z commit")
-}
-
-test "those left behind aren't tied if they have the opposite order in another menu" {
-  var start = dragged(x_y_and_z(), "w.x", :above("cloud.sync"))
-  start = dragged(start, "w.y", :above("w.x"))
-  start = dragged(start, "w.z", :above("w.y"))
-  start = dragged(start, "w.y", :above("editor.terminal"), off: ["git"])
-  expect rows_of("editor.tools", ["git"], start).starts_with("y terminal z x")
-
-  placed = if each(true, false) {
-    placing.place(start, Drop { id: "w.x", menu: "editor.tools", before: "editor.spelling" })
-  } else {
-    authoring.without("w.x", start)
-  }
-
-  scene = Scene { ..start, mine: placed.mine }
-  expect rows_of("editor.tools", ["git"], scene).starts_with("y terminal z") and is_green(scene)
-  expect placed.is_exact == (rows_of("git.menu", [], scene) == "commit push z y sync")
 }
 
 // Drags or deletes one of her commands. Most drags are to where other rows crowd the editor's.

@@ -40,17 +40,17 @@ test "only submenus ahead of the one that it's dragged from are kept, in their o
   expect rewritten("inside git.menu, inside markdown.menu", ["markdown"]) == by_zoom
 }
 
-test "a request isn't kept unless it's for a real submenu of a plugin that's loaded" {
+test "a drag keeps no request for a menu unless it's a real submenu of a plugin that's loaded" {
   expect rewritten("inside vim.menu, inside git.mneu, inside git.push, after git.push", ["git"])
     == by_zoom
 }
 
-test "an anchor isn't kept unless it's that plugin's row in that submenu" {
+test "an anchor for a submenu that's off is kept only if it's that plugin's own row there" {
   asked = "inside git.menu, after git.revert, after cloud.sync, after git.psuh, after git.menu"
   expect rewritten(asked, ["git", "cloud"]) == "inside git.menu, {by_zoom}"
 }
 
-test "a drop in the fallback group keeps them too" {
+test "a drop in the fallback group keeps the item's requests for a submenu that's off" {
   scene =
     with_samples("inside git.menu, inside editor.tools, after git.push, after editor.terminal")
   expect asked_by("me.a", dragged(scene, "me.a", :fallback, off: ["git"]))
@@ -125,7 +125,7 @@ test "whatever plugins ask, a drag within a submenu leaves the item its menu in 
 }
 
 // The search may miss, so these series are fixed ones.
-test "it keeps its place there too, unless her items come in another order in the submenu" {
+test "a drag within a submenu keeps the item's place elsewhere, unless her items' order changes" {
   set_time_limit(120s)
   var generator = random.new(u64(each(0..300)))
   author = pick(edit generator, ["a", "h", "w"])

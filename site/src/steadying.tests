@@ -1,11 +1,62 @@
 import random
 import ./authoring
-import ./drags { any_drop_in }
+import ./drags { any_drop_in, dragged, rows_of }
 import ./generators { crowd, nest, pick, tangle }
-import ./models { every_setup, outline }
-import ./placing
+import ./models { every_setup, moved_rows, outline }
+import ./placing { Drop }
 import ./samples
-import ./worlds { command, plugin_of, survey_of, switched_off }
+import ./worlds {
+  beside_samples, command, is_green, plugin_of, sample_scene, survey_of, switched_off,
+}
+
+fn moves_no_other(id: Str, start: Scene, changed: Scene) -> Bool {
+  every_setup(start).all(setup => moved_rows(id, setup, changed.mine).is_empty())
+}
+
+test "a drop gives way to an earlier one in the menu that they both fall back to" {
+  (count, footnote) = ("wordsmith.count", "wordsmith.footnote")
+  start = dragged(sample_scene(), footnote, :above("git.menu"), off: ["markdown"])
+  scene = dragged(start, count, :above(footnote))
+  expect rows_of("markdown.menu", [], scene) == "table link count footnote"
+  expect rows_of("editor.tools", ["markdown"], scene)
+    .starts_with("terminal count footnote menu spelling")
+  expect moves_no_other(count, start, scene)
+  expect not survey_of(scene).troubles
+    .any(trouble => trouble.report.is_about(count) or trouble.report.is_about(footnote))
+}
+
+fn x_y_and_z() -> Scene {
+  beside_samples(["x", "y", "z"].map(name => command("w.{name}")))
+}
+
+test "an item that follows the dragged one in a submenu that's off doesn't follow it elsewhere" {
+  var start = dragged(x_y_and_z(), "w.x", :above("git.commit"))
+  start = dragged(start, "w.y", :above("markdown.table"))
+  start = dragged(start, "w.z", :above("git.commit"))
+  expect rows_of("editor.tools", ["git", "markdown"], start).starts_with("terminal x z spelling y")
+
+  scene = dragged(start, "w.x", :above("markdown.link"), off: ["git"])
+  expect moves_no_other("w.x", start, scene) and is_green(scene)
+  expect rows_of("git.menu", [], scene).starts_with("x z commit")
+}
+
+test "those left behind aren't tied if they have the opposite order in another menu" {
+  var start = dragged(x_y_and_z(), "w.x", :above("cloud.sync"))
+  start = dragged(start, "w.y", :above("w.x"))
+  start = dragged(start, "w.z", :above("w.y"))
+  start = dragged(start, "w.y", :above("editor.terminal"), off: ["git"])
+  expect rows_of("editor.tools", ["git"], start).starts_with("y terminal z x")
+
+  placed = if each(true, false) {
+    placing.place(start, Drop { id: "w.x", menu: "editor.tools", before: "editor.spelling" })
+  } else {
+    authoring.without("w.x", start)
+  }
+
+  scene = Scene { ..start, mine: placed.mine }
+  expect rows_of("editor.tools", ["git"], scene).starts_with("y terminal z") and is_green(scene)
+  expect placed.is_exact == (rows_of("git.menu", [], scene) == "commit push z y sync")
+}
 
 const zen = plugin_of([
   command("zen.dim", "inside editor.tools, before editor.terminal"),

@@ -63,7 +63,7 @@ test "a request about a later choice of menu is no problem while the item has an
   expect with_samples(requests).tally.counts == List.filled(64, 0)
 }
 
-test "a request about any other menu is a problem, and so is a contradiction" {
+test "a request about a menu that isn't a later choice is a problem, and so is a contradiction" {
   requests = each(
     "inside editor.file, inside editor.tools, after editor.zoom-in",
     "inside editor.file, inside editor.tools, after git.changes",

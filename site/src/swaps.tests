@@ -40,7 +40,7 @@ test "the meant order is from the fullest setup that has both in the menu" {
     == ["In the View menu, “b” is meant to be above “a”. It isn't whenever Git and Linter are off."]
 }
 
-test "each menu is judged apart" {
+test "two items may have opposite orders in two menus without a swap" {
   scene = a_and_b(
     "inside git.menu, inside editor.tools, after git.push, before editor.terminal",
     "inside git.menu, inside editor.tools, before git.commit, after editor.terminal",
