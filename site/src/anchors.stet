@@ -4,6 +4,20 @@ import ./plugin { Item, Request, editor_id, owner_of }
 // A gap in a menu. `above` and `below` hold the rows on each side of it, from the nearest outward.
 pub data Gap { author: Text, menu: Text, above: List<Item>, below: List<Item> }
 
+pub fn gap_of(id: Str, rows: [Item], author: Str, menu: Str) -> Gap {
+  position = rows.find_where(row => row.id == id) else panic("an item is among its menu's rows")
+  Gap { author, menu, above: rows[..position].reversed(), below: rows[position + 1..] }
+}
+
+// Counts the rows in `had` that are on the other side of an item in `has`.
+pub fn rows_passed(id: Text, had: [Text], has: [Text]) -> Int {
+  had.count(row => is_above(row, id, had) != is_above(row, id, has))
+}
+
+fn is_above(upper: Text, lower: Text, ids: [Text]) -> Bool {
+  ids.first_where(id => id == upper or id == lower) == upper
+}
+
 // The editor's items and the author's are always loaded, and a plugin's are whenever its menu is.
 fn Gap.is_always_loaded(self, id: Str) -> Bool {
   owner = owner_of(id)
@@ -12,7 +26,7 @@ fn Gap.is_always_loaded(self, id: Str) -> Bool {
 
 // Whether a row is in this menu whenever the menu exists.
 fn Gap.is_always_here(self, row: Item) -> Bool {
-  first_choice = row.place.first_where(request => request.relation == :inside)
+  first_choice = row.place.first_where(request => request.is_for_menu())
   @is_always_loaded(row.id) and first_choice?.anchor == @menu
 }
 
@@ -38,9 +52,7 @@ fn Gap.steady_rows(self) -> List<Text> {
 
 fn is_editors(id: Str) -> Bool { owner_of(id) == editor_id }
 
-fn neighbors_named(row: Item) -> List<Text> {
-  row.place.filter(request => request.relation != :inside).map(request => request.anchor)
-}
+fn neighbors_named(row: Item) -> List<Text> { row.for_places().map(request => request.anchor) }
 
 fn are_tied(one: Item, other: Item) -> Bool {
   neighbors_named(one).has(other.id) or neighbors_named(other).has(one.id)

@@ -1,7 +1,8 @@
 // Adds items to the author's plugin, renames them, and takes them out.
 import ./layout { Layout }
-import ./placing { Drop, Placed, Scene }
+import ./placing { Drop, Placed }
 import ./plugin { Item, Kind, Plugin, Request, owner_of }
+import ./scenes { Scene }
 import ./steadying
 
 // A new item asks for nothing, so it starts in the fallback group.

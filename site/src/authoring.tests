@@ -25,7 +25,7 @@ test "deleting a submenu frees what was in it, and leaves its neighbor in place"
     command("me.child", "inside me.menu"),
     command("me.next", "inside editor.file, after me.menu"),
   ])
-  expect without("me.menu", Scene { editor: editor(), others: [], mine }).mine.items
+  expect without("me.menu", Scene { editor: editor(), on: [], mine }).mine.items
     == [command("me.child"), command("me.next", "inside editor.file, after editor.open")]
 }
 
@@ -129,7 +129,7 @@ test "a rename moves no row in any setup, and changes no count" (seed: u64) {
   for at, _ in scene.mine.items {
     // These give her items' ids, and the misspelled ones.
     stem = pick(edit generator, ["one", "two", "menu", "new"]) + pick(edit generator, ["", "x"])
-    var mine = renamed(at, stem, scene.mine, scene.others)
+    var mine = renamed(at, stem, scene.mine, scene.on)
     for setup in every_setup(scene) {
       (before, after) = (setup.merged(), setup.merged_with(mine))
       expect after.homes == before.homes and after.ranks == before.ranks

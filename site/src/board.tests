@@ -2,6 +2,7 @@ import test_tabs { css }
 import ./generators { Wishes, generated, tangle }
 import ./layout
 import ./samples
+import ./scenes { Scene }
 import ./steps { open_page, store_work }
 
 test "whatever plugins ask, the columns have each of their items once" (wishes: [Wishes; 7]) {
@@ -14,12 +15,12 @@ test "whatever plugins ask, the columns have each of their items once" (wishes: 
 
 test "the page draws each item of a tangle once, in its place" with test_tabs {
   set_time_limit(120s)
-  scene = placing.Scene { ..tangle(u64(each(0..24))), editor: samples.editor }
+  scene = Scene { ..tangle(u64(each(0..24))), editor: samples.editor }
   tab = open_page()
-  store_work(tab, scene.mine, scene.others)
+  store_work(tab, scene.mine, scene.on)
 
   // The editor's menus in the bar are drawn as headings, and everything else as rows.
-  added = (scene.others + [scene.mine]).flat_map(one => one.items)
+  added = (scene.on + [scene.mine]).flat_map(one => one.items)
   labels =
     (samples.editor.items + added).filter(item => item.kind != :divider).map(one => one.label)
   expect tab.texts(css(".in-bar .label, .item .label")).sorted() == labels.sorted()

@@ -2,7 +2,8 @@
 import random
 import ./generators { pick }
 import ./models { menu_with, outline }
-import ./placing { Drop, Scene }
+import ./placing { Drop }
+import ./scenes { Scene }
 import ./worlds { switched_off }
 
 pub type Target = above(row: Text) | end_of(menu: Text) | fallback

@@ -1,7 +1,7 @@
 // Plugins for tests, generated from a seed or from a test's parameters.
 import random
-import ./placing { Scene }
 import ./plugin { Item, Kind, Plugin, Relation, Request }
+import ./scenes { Scene }
 import ./worlds { command, menu, plugins_of, scene_of }
 
 // With so few ids, generated requests often meet and contradict each other.
@@ -61,7 +61,7 @@ pub fn nest(seed: u64) -> Scene {
 pub fn with_typos(take scene: Scene, seed: u64) -> Scene {
   var generator = random.stream(seed, 2)
   misspell(edit scene.mine, edit generator)
-  for edit other in scene.others { misspell(edit other, edit generator) }
+  for edit other in scene.on { misspell(edit other, edit generator) }
   scene
 }
 
@@ -118,7 +118,7 @@ pub fn pick<T: Copy>(edit generator: random.Rng, choices: [T]) -> T {
 
 // Takes out other plugins' requests that name her items.
 pub fn unnamed(take scene: Scene) -> Scene {
-  for edit other in scene.others {
+  for edit other in scene.on {
     for edit item in other.items { item.place.retain(one => not one.anchor.starts_with("me.")) }
   }
 

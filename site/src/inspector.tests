@@ -71,7 +71,7 @@ test "Tab stops at every row that a click could pick" {
 
   tab = open_page()
   scene = scene_of(items)
-  store_work(tab, scene.mine, scene.others)
+  store_work(tab, scene.mine, scene.on)
   tab.focus(row("editor.new"))
   var reached = Set<Text>()
   while tab.count(css(".menus :focus")) == 1 {

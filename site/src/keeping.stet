@@ -1,10 +1,10 @@
 // Once a drop has landed, this adds the requests that keep her items in order in other setups. It
 // takes one fault at a time, and tries remedies until one works and leaves the screen as it is.
 import ./layout { Layout }
-import ./placing { Scene, menu_of }
 import ./plugin { Plugin, Request, owner_of }
 import ./remedies
 import ./rulings { Ruling }
+import ./scenes { Scene }
 import ./sketch { Order, Outlook, Sketch }
 import ./standing
 import ./tally { Trial }
@@ -108,7 +108,7 @@ pub fn in_order(id: Str, start: Scene, landed: Plugin) -> Kept {
 }
 
 fn stayed_among(id: Str, shown: Layout, screen: Layout) -> List<Text> {
-  menu = menu_of(id, screen) else return []
+  menu = screen.menu_of(id) else return []
   if not standing.stays_in(menu, id, shown) { return [] }
   shown.ids_in(:menu(shown.find(menu) else panic("the item was in it")))
 }
@@ -149,7 +149,7 @@ fn Keeper.take_aim(edit self, seen: Order) {
   on_screen = if @lines[seen.upper] < @lines[seen.lower] { seen } else { seen.reversed() }
   if not [seen.upper, seen.lower].all(id => @is_under(seen.menu, id)) {
     @preferred.add(seen)
-  } else if menu_of(seen.upper, @screen) == menu_of(seen.lower, @screen) {
+  } else if @screen.menu_of(seen.upper) == @screen.menu_of(seen.lower) {
     @needed.add(on_screen)
   } else {
     @preferred.add(on_screen)
@@ -164,7 +164,7 @@ fn Keeper.is_moved_in(self, order: Order) -> Bool {
 
 // A drag within a submenu has a say in another menu only about the items that it passed.
 fn Keeper.stands_in_second_home(self, order: Order) -> Bool {
-  if @stayed_among.is_empty() or menu_of(@id, @screen) == order.menu { return false }
+  if @stayed_among.is_empty() or @screen.menu_of(@id) == order.menu { return false }
   if @earlier.orders.has(order) == @earlier.orders.has(order.reversed()) { return false }
   (some(upper), some(lower)) =
     (@stayed_among.find(order.upper), @stayed_among.find(order.lower)) else return true
@@ -218,12 +218,13 @@ fn Keeper.adrift_in(self, outlook: Outlook) -> List<Fault> {
   for trial, holds in @earlier.holds {
     for id, hold in holds {
       if outlook.holds[trial].get(id) is some(now) and (now == hold or now == :firm) { continue }
-      menu = menu_of(id, @earlier.trials[trial].menus) else continue
+      menu = @earlier.trials[trial].menus.menu_of(id) else continue
 
       // The drop has replaced the moved item's anchors, but says nothing about a hidden menu.
-      named_hers = @start.place_of(id).any(request => owner_of(request.anchor) == @start.mine.id)
+      named_hers =
+        @start.mine.item(id).place.any(request => owner_of(request.anchor) == @start.mine.id)
       if id == @id and not (named_hers and @is_hidden(menu)) { continue }
-      if menu_of(id, outlook.trials[trial].menus) == menu { faults.push(:adrift(id, trial)) }
+      if outlook.trials[trial].menus.menu_of(id) == menu { faults.push(:adrift(id, trial)) }
     }
   }
 
@@ -234,10 +235,10 @@ fn Keeper.adrift_in(self, outlook: Outlook) -> List<Fault> {
 fn Keeper.opposed_by(self, mine: Plugin) -> List<Fault> {
   var faults = List<Fault>()
   for item in mine.items {
-    hidden = item.place.filter(one => one.relation == :inside and @is_hidden(one.anchor))
+    hidden = item.place.filter(one => one.is_for_menu() and @is_hidden(one.anchor))
     for inside in hidden {
       for request in item.place {
-        if request.relation == :inside or @start.place_of(item.id).has(request) { continue }
+        if request.is_for_menu() or @start.mine.item(item.id).place.has(request) { continue }
         below = Order { menu: inside.anchor, upper: request.anchor, lower: item.id }
         opposite = if request.relation == :after { below.reversed() } else { below }
         if @needed.has(opposite) { faults.push(:opposed(opposite)) }
@@ -257,7 +258,7 @@ fn Keeper.looped_in(self, outlook: Outlook) -> List<Fault> {
       if had.has(requests) { continue }
       for (id, request) in requests {
         is_idle =
-          menu_of(request.anchor, @screen) != menu_of(id, @screen) or @is_hidden(request.anchor)
+          @screen.menu_of(request.anchor) != @screen.menu_of(id) or @is_hidden(request.anchor)
         if owner_of(id) == @start.mine.id and is_idle { looped.add((id, request)) }
       }
     }
@@ -269,8 +270,8 @@ fn Keeper.looped_in(self, outlook: Outlook) -> List<Fault> {
 fn Keeper.hidden_refusals(self, trial: Trial) -> List<Ruling> {
   trial.problems.filter_map(problem => {
     :refused(ruling) = problem else return none
-    menu = try menu_of(trial.menus.items[ruling.ask.asker].id, trial.menus)
-    if ruling.ask.request.relation != :inside and @is_hidden(menu) { ruling } else { none }
+    menu = try trial.menus.menu_of(trial.menus.items[ruling.ask.asker].id)
+    if not ruling.ask.request.is_for_menu() and @is_hidden(menu) { ruling } else { none }
   })
 }
 
@@ -336,8 +337,8 @@ fn Keeper.remedies_for(self, fault: Fault, draft: Draft) -> List<Plugin> {
   match fault {
     :adrift(id, trial) => {
       former = @earlier.trials[trial].menus
-      menus = if menu_of(id, former) == menu_of(id, @screen) { @screen } else { former }
-      is_unseen = menu_of(id, former) is some(menu) and @is_hidden(menu)
+      menus = if former.menu_of(id) == @screen.menu_of(id) { @screen } else { former }
+      is_unseen = former.menu_of(id) is some(menu) and @is_hidden(menu)
       lost = if is_unseen { remedies.restored(id, former, draft.mine) } else { [] }
       lost + remedies.anchored(id, @id, menus, draft.mine)
     }
@@ -348,7 +349,7 @@ fn Keeper.remedies_for(self, fault: Fault, draft: Draft) -> List<Plugin> {
     // If its old order can't be had, at least the new one should hold in every setup.
     :stuck(order) => {
       at = @earlier.trials.find_where(trial => {
-        [order.upper, order.lower].all(id => menu_of(id, trial.menus) == order.menu)
+        [order.upper, order.lower].all(id => trial.menus.menu_of(id) == order.menu)
       }) else return []
 
       former = @earlier.trials[at].menus

@@ -279,7 +279,7 @@ test "drags with Git off keep its submenu's order unless they oppose it, and the
 test "among eight large plugins, drops keep their order though few setups are tried" {
   set_time_limit(120s)
   others = large_plugins(8, 12, is_chained: true)
-  var scene = Scene { ..with_commands(["a", "b", "c", "d"]), others }
+  var scene = Scene { ..with_commands(["a", "b", "c", "d"]), on: others }
   for (name, above) in [
     ("a", "p6.c9"), ("b", "p1.c11"), ("c", "p4.c10"), ("d", "p0.c11"), ("b", "p7.c11"),
   ] {
@@ -314,7 +314,7 @@ test "whatever plugins ask, keeping order moves no row, refuses nothing, and nam
     // The dropped item names only her own. Others may also get an anchor that's always in their
     // menu.
     for changed in kept.mine.items {
-      asked_before = landed.place_of(changed.id)
+      asked_before = landed.mine.item(changed.id).place
       expect asked_before.all(request => changed.place.has(request))
       for request in changed.place.filter(one => not asked_before.has(one)) {
         owner = plugin.owner_of(request.anchor)

@@ -231,6 +231,13 @@ pub fn Layout.items_in(self, home: Home) -> List<Item> { @rows(home).map(index =
 
 pub fn Layout.ids_in(self, home: Home) -> List<Text> { @rows(home).map(index => @items[index].id) }
 
+// Returns the id of an item's menu. There's none in the bar or the fallback group, or if the item
+// is missing.
+pub fn Layout.menu_of(self, id: Str) -> Text? {
+  :menu(menu) = @homes[try @find(id)] else return none
+  @items[menu].id
+}
+
 // Returns the menus that lead to a home, from the innermost outward.
 pub fn Layout.menus_around(self, home: Home) -> List<Size> {
   var menus = List<Size>(), current = home

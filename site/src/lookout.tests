@@ -1,10 +1,10 @@
 import test_tabs { BrowserTab, becomes_true, css, role, wait }
 import ./generators { crowd, nest }
 import ./models { every_setup, moved_rows }
-import ./placing { Scene }
 import ./plugin { Item, Plugin }
 import ./reports { listed, quoted }
 import ./samples
+import ./scenes { Scene }
 import ./steps { copied_place, drag_above, menu, open_page, row, store_work }
 import ./workspace
 import ./worlds { command, large_plugins, plugin_of }
@@ -98,10 +98,10 @@ test "she's told what moved on screen when holding it would take a contradiction
 // Returns each row that has moved in each setup, in the words that would tell her of it.
 fn true_words(id: Str, start: Scene, mine: Plugin) -> List<Text> {
   every_setup(start).flat_map(setup => {
-    on = match setup.others.size {
+    on = match setup.on.size {
       0 => "no other plugins"
       3 => "every plugin"
-      else => "only {listed(setup.others.map(one => one.name))}"
+      else => "only {listed(setup.on.map(one => one.name))}"
     }
 
     items = setup.merged().items
@@ -117,7 +117,7 @@ test "she's told of a row and a setup just when a drag or a deletion moves one i
   seed = u64(each(0..4))
   start = Scene { ..each(crowd(seed), nest(seed)), editor: samples.editor }
   tab = open_page()
-  store_work(tab, start.mine, start.others)
+  store_work(tab, start.mine, start.on)
   tab.click(role(:switch, "A"))
   for item in start.mine.items.last_items(3) {
     for is_deleted in [true, false] {

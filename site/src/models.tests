@@ -1,14 +1,14 @@
 // Plain, slow models of the menus, which the tests compare the real code with. So they must never
 // be merged with that code.
 import ./layout { Layout }
-import ./placing { Scene }
 import ./plugin { Plugin, Request }
+import ./scenes { Scene }
 
 // Each plugin doubles the list, with those that have it off coming first.
 pub fn every_setup(scene: Scene) -> List<Scene> {
-  var scenes: List<Scene> = [Scene { ..scene, others: [], off: [] }]
+  var scenes: List<Scene> = [Scene { ..scene, on: [], off: [] }]
   for one in scene.loaded().sorted_by(other => other.id) {
-    scenes += scenes.map(earlier => Scene { ..earlier, others: earlier.others + [one] })
+    scenes += scenes.map(earlier => Scene { ..earlier, on: earlier.on + [one] })
   }
 
   scenes
@@ -51,7 +51,7 @@ pub fn in_menus(take rows: Outline) -> Outline {
 // Whether the other plugins' rows are where they'd be without her. Her requests can push them.
 pub fn leaves_others_alone(scene: Scene) -> Bool {
   with_her = outline(scene.merged())
-  outline(layout.merge(scene.editor, scene.others)).all((name, rows) => {
+  outline(layout.merge(scene.editor, scene.on)).all((name, rows) => {
     with_her[name].filter(id => not id.starts_with("me.")) == rows
   })
 }

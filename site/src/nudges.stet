@@ -1,6 +1,5 @@
 // Suggests small changes to her requests that might put a row back where it was in one setup.
 import ./layout { Layout }
-import ./placing { menu_of }
 import ./plugin { Item, Plugin, Request, owner_of }
 import ./sketch { is_fixture }
 
@@ -12,7 +11,7 @@ const most_suspects = 5
 pub data Site { row: Text, menu: Text, former: List<Text>, rows: List<Text> }
 
 pub fn Site.new(row: Text, former: Layout, menus: Layout) -> Site {
-  menu = menu_of(row, menus) else ""
+  menu = menus.menu_of(row) else ""
   Site { row, menu, former: rows_with(row, former), rows: rows_with(row, menus) }
 }
 
@@ -38,7 +37,7 @@ pub fn Site.nudges(self, moved: Text, screen: Layout, start: Plugin, mine: Plugi
   restored = suspects.flat_map(item => @restored(item, moved, start))
 
   // One item may have to let go of a row before another can hold it.
-  letting_go = yielding.filter(item => item.place.size < requests_of(moved, mine).size)
+  letting_go = yielding.filter(item => item.place.size < mine.item(moved).place.size)
   (yielding + held + restored).map(item => [item].list())
     + pairs(restored, yielding)
     + pairs(held, letting_go)
@@ -74,7 +73,7 @@ fn Site.yielding(self, item: Item, suspects: [Item], screen: Layout) -> List<Ite
   }
 
   // If it needs another plugin's row on screen, the one on its other side may do as well.
-  (shown, menu) = (rows_with(item.id, screen), menu_of(item.id, screen) else "")
+  (shown, menu) = (rows_with(item.id, screen), screen.menu_of(item.id) else "")
   is_crowded =
     loose.any(one => owner_of(one.anchor) != author and not is_fixture(one.anchor, @menu, author))
   gains += beside(item.id, shown, row => owner_of(row) == author)
@@ -85,12 +84,12 @@ fn Site.yielding(self, item: Item, suspects: [Item], screen: Layout) -> List<Ite
 // An item that she didn't touch loses only a request that's new, or that names the moved one. It
 // may name the rows that are around it, or what it or the moved item used to name.
 fn Site.held(self, item: Item, moved: Str, screen: Layout, start: Plugin) -> List<Item> {
-  had = requests_of(item.id, start)
+  had = start.item(item.id).place
   loose = @about_rows(item.place).filter(one => one.anchor == moved or not had.has(one))
-  var gains = @about_rows(around(item.id, @menu, @former, moved) + had + requests_of(moved, start))
+  var gains = @about_rows(around(item.id, @menu, @former, moved) + had + start.item(moved).place)
 
   // What it loses here may be what holds it on screen.
-  if not loose.is_empty() and menu_of(item.id, screen) is some(menu) {
+  if not loose.is_empty() and screen.menu_of(item.id) is some(menu) {
     gains += around(item.id, menu, rows_with(item.id, screen), moved)
   }
 
@@ -107,9 +106,9 @@ fn around(id: Text, menu: Str, rows: [Text], moved: Str) -> List<Request> {
 // Gives an item its old requests, without those that named the moved one, or with that one's own in
 // their stead.
 fn Site.restored(self, item: Item, moved: Str, start: Plugin) -> List<Item> {
-  had = requests_of(item.id, start)
+  had = start.item(item.id).place
   inherited =
-    @about_rows(requests_of(moved, start)).filter(one => one.anchor != item.id and not had.has(one))
+    @about_rows(start.item(moved).place).filter(one => one.anchor != item.id and not had.has(one))
   Set.of([[], inherited])
     .keys()
     .map(instead => had.flat_map(one => if one.anchor == moved { instead } else { [one] }))
@@ -118,7 +117,7 @@ fn Site.restored(self, item: Item, moved: Str, start: Plugin) -> List<Item> {
 }
 
 fn Site.about_rows(self, requests: [Request]) -> List<Request> {
-  Set.of(requests).keys().filter(one => one.relation != :inside and @rows.has(one.anchor))
+  Set.of(requests).keys().filter(one => not one.is_for_menu() and @rows.has(one.anchor))
 }
 
 // Takes away one of the loose requests, or all or none of them, and may add another. One that comes
@@ -132,9 +131,7 @@ fn variants(item: Item, loose: [Request], gains: [Request]) -> List<Item> {
       rest = place.filter(one => one != gain)
       places.add(rest + [gain])
       places.add(
-        rest.filter(one => one.relation == :inside)
-          + [gain]
-          + rest.filter(one => one.relation != :inside)
+        rest.filter(one => one.is_for_menu()) + [gain] + rest.filter(one => not one.is_for_menu())
       )
     }
   }
@@ -155,8 +152,4 @@ fn beside(id: Text, rows: [Text], will_do: fn(Str) -> Bool) -> List<Request> {
   }
 
   found
-}
-
-fn requests_of(id: Str, mine: Plugin) -> List<Request> {
-  mine.items.first_where(item => item.id == id)?.place else panic("it's one of her items")
 }

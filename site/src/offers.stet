@@ -1,8 +1,9 @@
 // "Use these" offers what a drop in an item's own place would derive, or the requests that end its
 // swaps, if that does no harm.
 import ./keeping
-import ./placing { Scene }
+import ./placing
 import ./plugin { Item, Plugin }
+import ./scenes { Scene }
 import ./survey { Survey }
 import ./tally { Tally }
 
@@ -130,7 +131,7 @@ fn Search.follow(edit self, plan: Plan) -> Step {
   @steps += 1
 
   // Either takes a dozen merges or so, and more if she has many items.
-  items = (@scene.others + [@scene.editor, @draft]).sum(one => one.items.size)
+  items = (@scene.on + [@scene.editor, @draft]).sum(one => one.items.size)
   :working(max(12, @draft.items.size) * items)
 }
 

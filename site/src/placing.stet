@@ -1,14 +1,12 @@
 // Turns a drag into requests. Each suggestion is tried in a real merge, and the first one that
 // gives the menu as the author left it is kept.
-import ./anchors { Gap }
+import ./anchors
 import ./layout { Layout }
 import ./plugin { Item, Plugin, Request }
 import ./rulings { Home }
+import ./scenes { Scene }
 import ./standing
 import ./steadying
-
-// `others` has only the plugins that are on, and `off` has the rest of those that are loaded.
-pub data Scene { editor: Plugin, others: List<Plugin>, mine: Plugin, off: List<Plugin> = [] }
 
 // A drop with no menu is in the fallback group, and one that's before nothing is at the end.
 pub data Drop { id: Text, menu: Text?, before: Text? }
@@ -17,12 +15,6 @@ pub type Refusal = not_mine | no_such_menu | into_itself | within_fallback
 
 // It's exact if the item landed in its gap, and every other row stayed where it was.
 pub data Placed { mine: Plugin, is_exact: Bool }
-
-pub fn Scene.merged(self) -> Layout { layout.merge(@editor, @others + [@mine]) }
-
-pub fn Scene.merged_with(self, mine: Plugin) -> Layout { layout.merge(@editor, @others + [mine]) }
-
-pub fn Scene.loaded(self) -> List<Plugin> { @others + @off }
 
 // Lands a drop, and then sees to the other setups.
 pub fn place(start: Scene, drop: Drop) -> Placed {
@@ -51,9 +43,9 @@ pub fn land(start: Scene, drop: Drop) -> Placed {
   if placed.is_exact { return placed }
 
   // An item can also owe its place to one that it doesn't name, if that keeps a third row below it.
-  menus = (hanging + [drop.id]).filter_map(id => menu_of(id, shown))
+  menus = (hanging + [drop.id]).filter_map(id => shown.menu_of(id))
   nearby = scene.mine.items.map(item => item.id).filter(id => {
-    id != drop.id and menu_of(id, shown) is some(menu) and menus.has(menu)
+    id != drop.id and shown.menu_of(id) is some(menu) and menus.has(menu)
   })
 
   thorough = attempt(scene, drop, shown, nearby + hanging.filter(id => not nearby.has(id)))
@@ -67,9 +59,9 @@ fn without_loops_through(id: Str, scene: Scene, shown: Layout) -> Scene {
   for ruling in shown.rulings {
     :contradicted(chain) = ruling.verdict else continue
     (asker, request) = (shown.items[ruling.ask.asker].id, ruling.ask.request)
-    is_opened = is_for_menu(request) and chain.any(link => shown.items[link.asker].id == id)
+    is_opened = request.is_for_menu() and chain.any(link => shown.items[link.asker].id == id)
     if is_opened and plugin.owner_of(asker) == scene.mine.id {
-      freed.set_place(asker, freed.place_of(asker).filter(other => other != request))
+      freed.mine.item(asker).place = freed.mine.item(asker).place.filter(other => other != request)
     }
   }
 
@@ -84,34 +76,36 @@ fn attempt(scene: Scene, drop: Drop, shown: Layout, take loose: List<Text>) -> P
   home = home_for(drop, scene.mine, shown)
   wanted = rows_after(drop, shown)
   var draft = copy scene
-  for id in loose { draft.set_place(id, scene.place_of(id).filter(is_for_menu)) }
+  for id in loose { draft.mine.item(id).place = scene.mine.item(id).for_menus() }
 
   // What still stands goes first, so that it decides the item's place when those plugins are on.
   (kept_inside, kept_beside) = standing.requests_of(drop.id, scene, shown)
   (new_inside, new_spare) = ways_for(drop, home, scene, shown, loose)
   leading = kept_inside + new_inside.filter(one => not kept_inside.has(one)) + kept_beside
   spare = new_spare.filter(one => not kept_beside.has(one))
-  draft.set_place(drop.id, kept_inside + kept_beside)
+  draft.mine.item(drop.id).place = kept_inside + kept_beside
   if drop.menu is some(menu) {
-    draft.pin(drop.id, menu, settled(wanted, menu, loose), leading, spare)
+    pin(edit draft, drop.id, menu, settled(wanted, menu, loose), leading, spare)
   }
 
   for id in copy loose {
     loose.retain(other => other != id)
-    its_menu = menu_of(id, shown)
-    kept = scene.place_of(id).filter(request => {
+    its_menu = shown.menu_of(id)
+    kept = scene.mine.item(id).place.filter(request => {
       anchor = request.anchor
-      is_adrift = loose.has(anchor) and its_menu is not none and menu_of(anchor, shown) == its_menu
-      is_for_menu(request) or (anchor != drop.id and not is_adrift)
+      is_adrift = loose.has(anchor) and its_menu is not none and shown.menu_of(anchor) == its_menu
+      request.is_for_menu() or (anchor != drop.id and not is_adrift)
     })
 
-    draft.set_place(id, kept)
-    if its_menu is some(menu) { draft.pin_again(id, menu, settled(wanted, menu, loose)) }
+    draft.mine.item(id).place = kept
+    if its_menu is some(menu) {
+      pin_again(edit draft, id, menu, settled(wanted, menu, loose))
+    }
   }
 
   // Only now that her other items are back can it be seen which anchors are steady, and enough.
   if drop.menu is some(menu) {
-    draft.pin_better(drop.id, menu, settled(wanted, menu, []), leading, spare)
+    pin_better(edit draft, drop.id, menu, settled(wanted, menu, []), leading, spare)
   }
 
   Placed { is_exact: is_as_dropped(drop, shown, draft.merged()), mine: draft.mine }
@@ -136,13 +130,13 @@ fn is_in_gap(dragged: Size, drop: Drop, menus: Layout) -> Bool {
 pub fn drop_in_place(id: Str, shown: Layout) -> Drop? {
   rows = shown.ids_in(shown.homes[try shown.find(id)])
   position = try rows.find_where(row => row == id)
-  Drop { id, menu: try menu_of(id, shown), before: rows.get(position + 1) }
+  Drop { id, menu: try shown.menu_of(id), before: rows.get(position + 1) }
 }
 
 fn home_for(drop: Drop, mine: Plugin, shown: Layout) -> Home {
-  if not mine.items.any(item => item.id == drop.id) { fail Refusal.not_mine }
+  if mine.find(drop.id) is none { fail Refusal.not_mine }
   menu_id = drop.menu else {
-    if menu_of(drop.id, shown) is none { fail Refusal.within_fallback }
+    if shown.menu_of(drop.id) is none { fail Refusal.within_fallback }
     return :fallback
   }
 
@@ -183,7 +177,7 @@ fn followers(id: Str, mine: Plugin) -> List<Text> {
   loop {
     next = mine.items.first_where(item => {
       not found.has(item.id)
-        and item.place.any(request => not is_for_menu(request) and found.has(request.anchor))
+        and item.place.any(request => not request.is_for_menu() and found.has(request.anchor))
     }) else return found[1..]
 
     found.push(next.id)
@@ -204,7 +198,7 @@ fn ways_for(
   if not standing.stays_in(submenu, drop.id, shown) { return (inside, spare) }
 
   (homes, places) = standing.second_homes(submenu, drop.id, scene, shown)
-  if menu_of(drop.id, layout.merge(scene.editor, [scene.mine])) is not none {
+  if layout.merge(scene.editor, [scene.mine]).menu_of(drop.id) is not none {
     return (inside[..1] + homes, places)
   }
 
@@ -224,9 +218,9 @@ fn ways_in(
     menu = shown.items[index]
     inside.push(Request { relation: :inside, anchor: menu.id })
     if menu.is_built_in() or plugin.owner_of(menu.id) == author { break }
-    outer = menu_of(menu.id, shown) else break
+    outer = shown.menu_of(menu.id) else break
     rows = shown.items_in(shown.homes[index]).filter(row => not moving.has(row.id))
-    spare.extend(gap_of(menu.id, rows, author, outer).steady_requests().first_items(1))
+    spare.extend(anchors.gap_of(menu.id, rows, author, outer).steady_requests().first_items(1))
   }
 
   (inside, spare)
@@ -234,77 +228,53 @@ fn ways_in(
 
 // If no suggestion works, it takes the sturdiest of those that leave the fewest rows on the wrong
 // side of the item.
-fn Scene.pin(edit self, id: Str, menu: Str, rows: [Item], leading: [Request], spare: [Request]) {
+fn pin(edit draft: Scene, id: Text, menu: Str, rows: [Item], leading: [Request], spare: [Request]) {
   wanted = rows.map(row => row.id)
-  latest = rows.map(row => @mine.items.first_where(item => item.id == row.id) else row)
+  latest = rows.map(row => draft.mine.find(row.id) else row)
   var tried = List<(Int, List<Request>)>()
-  for beside in gap_of(id, latest, @mine.id, menu).suggestions() {
-    @set_place(id, leading + beside + spare)
-    order = order_of(wanted, menu, @merged())
+  for beside in anchors.gap_of(id, latest, draft.mine.id, menu).suggestions() {
+    draft.mine.item(id).place = leading + beside + spare
+    order = order_of(wanted, menu, draft.merged())
     if order == wanted { return }
-    misses = wanted.count(row => is_above(row, id, wanted) != is_above(row, id, order))
-    tried.push((misses, @place_of(id)))
+    tried.push((anchors.rows_passed(id, wanted, order), draft.mine.item(id).place))
   }
 
-  @set_place(id, (tried.min_by(one => one.0) else panic("there's always a suggestion")).1)
-}
-
-pub fn is_above(upper: Text, lower: Text, ids: [Text]) -> Bool {
-  ids.first_where(id => id == upper or id == lower) == upper
+  draft.mine.item(id).place =
+    (tried.min_by(one => one.0) else panic("there's always a suggestion")).1
 }
 
 // Pins an item afresh, but goes back to requests that worked if the new ones don't, or are more.
-fn Scene.pin_better(
-  edit self,
-  id: Str,
+fn pin_better(
+  edit draft: Scene,
+  id: Text,
   menu: Str,
   rows: [Item],
   leading: [Request],
   spare: [Request],
 ) {
-  (earlier, did_work) = (@place_of(id), @shows(menu, rows))
-  @pin(id, menu, rows, leading, spare)
-  if did_work and (not @shows(menu, rows) or @place_of(id).size > earlier.size) {
-    @set_place(id, earlier)
+  (earlier, did_work) = (draft.mine.item(id).place, shows(draft, menu, rows))
+  pin(edit draft, id, menu, rows, leading, spare)
+  if did_work and (not shows(draft, menu, rows) or draft.mine.item(id).place.size > earlier.size) {
+    draft.mine.item(id).place = earlier
   }
 }
 
 // Leaves an item alone if the requests that it has left still hold it in its place.
-fn Scene.pin_again(edit self, id: Str, menu: Str, rows: [Item]) {
-  kept = @place_of(id)
+fn pin_again(edit draft: Scene, id: Text, menu: Str, rows: [Item]) {
+  kept = draft.mine.item(id).place
   ids = rows.map(row => row.id)
-  if kept.any(request => ids.has(request.anchor)) and @shows(menu, rows) { return }
-  spare = kept.filter(request => not is_for_menu(request) and not ids.has(request.anchor))
-  @pin(id, menu, rows, kept.filter(is_for_menu), spare)
+  if kept.any(request => ids.has(request.anchor)) and shows(draft, menu, rows) { return }
+  spare = kept.filter(request => not request.is_for_menu() and not ids.has(request.anchor))
+  pin(edit draft, id, menu, rows, draft.mine.item(id).for_menus(), spare)
 }
 
 // Whether a menu has these rows in this order, whatever else it has.
-fn Scene.shows(self, menu: Str, rows: [Item]) -> Bool {
+fn shows(draft: Scene, menu: Str, rows: [Item]) -> Bool {
   ids = rows.map(row => row.id)
-  order_of(ids, menu, @merged()) == ids
+  order_of(ids, menu, draft.merged()) == ids
 }
 
 fn order_of(ids: [Text], menu: Str, menus: Layout) -> List<Text> {
   index = menus.find(menu) else panic("a drop takes no menu away")
   menus.ids_in(:menu(index)).filter(id => ids.has(id))
-}
-
-pub fn gap_of(id: Str, rows: [Item], author: Str, menu: Str) -> Gap {
-  position = rows.find_where(row => row.id == id) else panic("an item is among its menu's rows")
-  Gap { author, menu, above: rows[..position].reversed(), below: rows[position + 1..] }
-}
-
-pub fn menu_of(id: Str, menus: Layout) -> Text? {
-  :menu(menu) = menus.homes[try menus.find(id)] else return none
-  menus.items[menu].id
-}
-
-fn is_for_menu(request: Request) -> Bool { request.relation == :inside }
-
-pub fn Scene.place_of(self, id: Str) -> List<Request> {
-  @mine.items.first_where(item => item.id == id)?.place else panic("it's one of her items")
-}
-
-fn Scene.set_place(edit self, id: Str, requests: [Request]) {
-  if edit @mine.items.first_where(item => item.id == id) is some(item) { item.place = requests }
 }

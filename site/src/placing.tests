@@ -72,7 +72,7 @@ test "her item that another plugin carries about isn't a steady anchor" {
 
   // That's just below Curl Quotes, which goes up above Find when Linter is off.
   mine = place(scene, Drop { id: "wordsmith.count", menu: "editor.edit", before: none }).mine
-  alone = Scene { ..scene, others: [], mine }.merged()
+  alone = Scene { ..scene, on: [], mine }.merged()
   expect survey.landing(alone.find("wordsmith.count") else panic("it's lost"), alone)
     == "Edit, below “Replace…”"
 }
@@ -222,7 +222,7 @@ test "a drop by an author who's heard first leaves other plugins' rows in their 
     command("b.x", "inside editor.file"),
     command("c.x", "inside editor.file, before editor.quit"),
   ])
-  scene = Scene { editor: editor(), others, mine: worlds.plugin_of([command("0.x")]) }
+  scene = Scene { editor: editor(), on: others, mine: worlds.plugin_of([command("0.x")]) }
   for position in 0..=7 { expect_lands(scene, "0.x", 0, position) }
 }
 
@@ -233,7 +233,7 @@ test "one drag after another lands, whatever other plugins ask" (
 ) {
   author = if is_heard_first { "0" } else { "me" }
   mine = worlds.plugin_of(["x", "y", "z"].map(name => command("{author}.{name}")))
-  var scene = Scene { editor: editor(), others: generated(wishes), mine }
+  var scene = Scene { editor: editor(), on: generated(wishes), mine }
   for (which, where_to, gap) in drags.first_items(8) {
     shown = scene.merged()
     id = mine.items[which % 3].id
@@ -324,7 +324,7 @@ fn needs_only_the_editor(drop: Drop, start: Scene) -> Bool {
   [("after", at - 1), ("before", at + 1)].any(((word, position)) => {
     anchor = marks.get(position) else return false
     var plain = copy scene
-    plain.set_place(id, worlds.place("inside editor.file, {word} {anchor}"))
+    plain.mine.item(id).place = worlds.place("inside editor.file, {word} {anchor}")
     outline(plain.merged()) == rows
   })
 }
@@ -353,7 +353,7 @@ test "a drop names no other plugin's item where the editor's would do, exact or 
   for drop in start.mine.items.flat_map(item => drops_in("editor.file", item.id, start)) {
     scene = Scene { ..start, mine: place(start, drop).mine }
     if not needs_only_the_editor(drop, start) { continue }
-    expect scene.place_of(drop.id).all(one => plugin.owner_of(one.anchor) is "editor" | "me")
+    expect scene.mine.item(drop.id).place.all(one => plugin.owner_of(one.anchor) is "editor" | "me")
   }
 }
 
@@ -375,11 +375,11 @@ test "in any menu, a drop needs each plugin's row that it names, if naming that 
         }
 
         is_beside_drop = item.id == drop.id and rows[drop.menu else ""].has(request.anchor)
-        is_named = is_beside_drop or not start.place_of(item.id).has(request)
+        is_named = is_beside_drop or not start.mine.item(item.id).place.has(request)
         is_problem =
           troubles.any(one => one.report.request == request and one.report.parties[0] == item.id)
         var plain = copy scene
-        plain.set_place(item.id, item.place.filter(other => other != request))
+        plain.mine.item(item.id).place = item.place.filter(other => other != request)
         expect not (is_named and is_problem) or outline(plain.merged()) != rows
       }
     }
@@ -400,7 +400,7 @@ test "a drop keeps every request for a place that isn't about a menu on show" (s
         pair = [item.id, request.anchor]
         is_on_show = shown.any((_, rows) => pair.all(id => rows.has(id)))
         if request.relation == :inside or is_on_show or pair.has(drop.id) { continue }
-        expect next.place_of(item.id).has(request)
+        expect next.mine.item(item.id).place.has(request)
       }
     }
 
@@ -413,7 +413,7 @@ test "an item is still in a plugin's submenu after any drags while that plugin w
 ) {
   var generator = random.stream(seed, 1)
   start = nest(seed)
-  already_off = start.others.map(one => one.id).filter(_ => generator.below(4) == 0)
+  already_off = start.on.map(one => one.id).filter(_ => generator.below(4) == 0)
   for item in start.mine.items {
     submenu = menu_with(item.id, outline(switched_off(already_off, start).merged()))
     owner = Text(plugin.owner_of(submenu))
@@ -440,14 +440,18 @@ test "a drop's requests for a place are no problem while the item is in a submen
     mine = place(scene, drop).mine
 
     // A second home is kept behind the drop's menu, and A's has no row of its own to be an anchor.
-    choices = Scene { ..scene, mine }.place_of(item.id).filter(is_for_menu).map(one => one.anchor)
-    if drop.menu == "zed.menu" and is_above("zed.menu", "a.menu", choices) { continue }
+    choices = mine.item(item.id).for_menus().map(one => one.anchor)
+    if drop.menu == "zed.menu"
+        and choices.first_where(one => one is "zed.menu" | "a.menu") == "zed.menu" {
+      continue
+    }
+
     for trouble in survey_of(Scene { ..start, mine }).troubles {
       request = trouble.report.request else continue
       if not trouble.report.is_about(item.id) or trouble.report.topic == :contradiction { continue }
       if request.relation == :inside or request.anchor.starts_with("a.") { continue }
       for setup in trouble.setups {
-        menus = layout.merge(start.editor, setups.switched_on(setup, start.others) + [mine])
+        menus = layout.merge(start.editor, setups.switched_on(setup, start.on) + [mine])
         expect menu_with(item.id, outline(menus)) != "a.menu"
       }
     }

@@ -24,6 +24,8 @@ pub data Plugin { id: Text, name: Text, items: List<Item> }
 
 pub fn Request.text(self) -> Text { "{@relation.name} {@anchor}" }
 
+pub fn Request.is_for_menu(self) -> Bool { @relation == :inside }
+
 // Every id begins with its plugin's, so even a missing anchor says who should have supplied it.
 pub fn owner_of(id: Str) -> Str { id.cut('.').0 }
 
@@ -47,8 +49,20 @@ pub fn Plugin.has_own_ids(self) -> Bool {
   true
 }
 
+pub fn Plugin.find(self, id: Str) -> edit Item? { @items.first_where(item => item.id == id) }
+
+// This is for an id that's known to be the plugin's.
+pub fn Plugin.item(self, id: Str) -> edit Item { @find(id) else panic("it's one of its items") }
+
 pub fn Plugin.names(self, id: Str) -> Bool {
   @items.any(item => item.place.any(request => request.anchor == id))
+}
+
+// Its `inside` requests, and then its `after` and `before` requests.
+pub fn Item.for_menus(self) -> List<Request> { @place.filter(request => request.is_for_menu()) }
+
+pub fn Item.for_places(self) -> List<Request> {
+  @place.filter(request => not request.is_for_menu())
 }
 
 pub fn Item.is_built_in(self) -> Bool { owner_of(@id) == editor_id }

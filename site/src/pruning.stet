@@ -1,8 +1,8 @@
 // Takes out a drop's requests that name another plugin's row to no purpose, and are a problem too.
 import ./layout { Layout }
-import ./placing { Scene, menu_of }
 import ./plugin { Plugin, editor_id, owner_of }
 import ./remedies
+import ./scenes { Scene }
 import ./tally { Trial }
 
 // `trials` are of her plugin as it is after she has moved or deleted the item with this id.
@@ -19,8 +19,8 @@ pub fn without_needless(
 
     // A request that she had before stands, unless the drop has made it afresh.
     is_afresh =
-      asker == id and menu_of(id, screen) is some(menu) and menu_of(request.anchor, screen) == menu
-    if request.relation == :inside or (start.place_of(asker).has(request) and not is_afresh) {
+      asker == id and screen.menu_of(id) is some(menu) and screen.menu_of(request.anchor) == menu
+    if request.is_for_menu() or (start.mine.item(asker).place.has(request) and not is_afresh) {
       continue
     }
 

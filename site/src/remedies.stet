@@ -1,6 +1,6 @@
 // Suggests changes to her requests that might keep her items in order, with the gentlest first.
+import ./anchors
 import ./layout { Layout }
-import ./placing
 import ./plugin { Item, Plugin, Request, owner_of }
 import ./sketch { Order, Sketch, is_fixture }
 
@@ -31,9 +31,7 @@ pub fn restored(id: Str, former: Layout, mine: Plugin) -> List<Plugin> {
   former.rulings
     .filter(ruling => ruling.verdict == :honored and former.items[ruling.ask.asker].id == id)
     .map(ruling => ruling.ask.request)
-    .filter(
-      request => request.relation != :inside and mine.items.any(item => item.id == request.anchor)
-    )
+    .filter(request => not request.is_for_menu() and mine.find(request.anchor) is not none)
     .map(request => with_last(id, request, mine))
 }
 
@@ -54,10 +52,10 @@ pub fn parted(
 
   var suggested: List<Plugin> = [apart]
   for (id, other) in pairs {
-    menu = placing.menu_of(id, screen) else continue
+    menu = screen.menu_of(id) else continue
     rows = rows_of(menu, screen).filter(row => row.id != other and small.has(row.id))
     theirs = rows.map(row => row.id).filter(row => owner_of(row) != mine.id)
-    for beside in placing.gap_of(id, rows, mine.id, menu).suggestions() {
+    for beside in anchors.gap_of(id, rows, mine.id, menu).suggestions() {
       suggested.push(with_instead(id, beside, theirs, apart))
     }
   }
@@ -99,10 +97,10 @@ fn rows_of(menu: Str, menus: Layout) -> List<Item> {
 
 // Names the nearest row that will do on each side of her item, given the row's id and the menu's.
 fn nearest(id: Str, menus: Layout, will_do: fn(Str, Str) -> Bool) -> List<Request> {
-  menu = placing.menu_of(id, menus) else panic("only an item in a menu needs an anchor")
+  menu = menus.menu_of(id) else panic("only an item in a menu needs an anchor")
   rows = rows_of(menu, menus)
   ids = rows.map(row => row.id).filter(row => will_do(row, menu))
-  placing.gap_of(id, rows, owner_of(id), menu).nearest_of(ids)
+  anchors.gap_of(id, rows, owner_of(id), menu).nearest_of(ids)
 }
 
 fn with_last(id: Str, request: Request, mine: Plugin) -> Plugin {
@@ -116,15 +114,15 @@ fn with_first(id: Str, request: Request, mine: Plugin) -> Plugin {
 // Seats an item by new requests, which replace any that name these rows.
 fn with_instead(id: Str, beside: [Request], rows: [Text], mine: Plugin) -> Plugin {
   rewritten(id, mine, place => {
-    kept = place.filter(other => other.relation != :inside and not rows.has(other.anchor))
-    place.filter(other => other.relation == :inside)
+    kept = place.filter(other => not other.is_for_menu() and not rows.has(other.anchor))
+    place.filter(other => other.is_for_menu())
       + beside
       + kept.filter(other => not beside.has(other))
   })
 }
 
 fn rewritten(id: Str, take mine: Plugin, change: fn([Request]) -> List<Request>) -> Plugin {
-  edit item = mine.items.first_where(one => one.id == id) else panic("it's one of her items")
+  edit item = mine.item(id)
   item.place = change(item.place)
   mine
 }

@@ -136,7 +136,7 @@ test "in any tangle, the causes that she reads are true, and rule the request ou
   scene = tangle(seed)
   menus = scene.merged()
   rows = outline(menus)
-  for report in explain_all(menus, [scene.editor, scene.mine] + scene.others) {
+  for report in explain_all(menus, [scene.editor, scene.mine] + scene.on) {
     refused = report.request else continue
     said = report.causes.map(cause => said_by(cause, menus.items))
     for one in said {

@@ -7,7 +7,7 @@ import ./authoring
 import ./document
 import ./lookout
 import ./offers { Offer }
-import ./placing { Drop, Refusal, Scene }
+import ./placing { Drop, Refusal }
 import ./plugin { Item, Kind, Plugin, Request, owner_of }
 import ./reports { listed, quoted }
 import ./samples
@@ -140,7 +140,7 @@ task remind {
 
   (id, placed, reorderings) = @last_placed else return
   if placed != @mine { return }
-  is_deleted = not placed.items.any(item => item.id == id)
+  is_deleted = placed.find(id) is none
   reminders = if is_deleted { reorderings } else { reorderings + standing.reminders(id, @scene) }
   if not reminders.is_empty() { _ = await toasts.show_with_button(reminders.join(" "), "OK") }
 }
@@ -196,7 +196,7 @@ pub fn set_letter(id: Str, letter: Char?) { change_item(id, item => item.letter 
 
 fn change_item(id: Str, change: fn(edit Item)) {
   var changed = copy @mine
-  if edit changed.items.first_where(item => item.id == id) is some(item) { change(edit item) }
+  if edit changed.find(id) is some(item) { change(edit item) }
   document.set_mine(changed)
 }
 

@@ -1,8 +1,8 @@
 // Finds the rows that a drag or a deletion has moved, though she didn't touch them.
 import ./layout { Layout }
-import ./placing { Scene, menu_of }
 import ./plugin { Item, Plugin }
 import ./reports { listed, quoted }
+import ./scenes { Scene }
 import ./setups
 
 // Rows are known by their indexes in the earlier menus, where `upper` was above `lower`.
@@ -160,8 +160,8 @@ pub fn Search.try_next(edit self) -> Step? {
 }
 
 pub fn Search.message(self, row: Item, on: [Plugin]) -> Text {
-  item = @start.mine.items.first_where(one => one.id == @id) else panic("it was one of her items")
-  verb = if @mine.items.any(one => one.id == @id) { "Dragging" } else { "Deleting" }
+  item = @start.mine.item(@id)
+  verb = if @mine.find(@id) is not none { "Dragging" } else { "Deleting" }
   plugins = if on.is_empty() {
     "no other plugins"
   } else if on.size == @start.loaded().size {

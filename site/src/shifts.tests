@@ -24,7 +24,7 @@ test "whatever becomes of her requests, a row is found just if a plain compariso
     }
 
     if first_moved(Search(item.id, start, mine)) is some((row, on)) {
-      expect moved_rows(item.id, Scene { ..start, others: on }, mine).has(row.id)
+      expect moved_rows(item.id, Scene { ..start, on: on }, mine).has(row.id)
       expect not row.is_built_in()
     } else {
       expect every_setup(start).all(setup => moved_rows(item.id, setup, mine).is_empty())

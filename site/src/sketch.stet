@@ -1,8 +1,8 @@
 // A drop can't wait for every setup of large plugins. So it tries a sketch, which has just the
 // menus that it touches, and just the rows there that could move her items.
 import ./layout { Layout }
-import ./placing { Scene }
 import ./plugin { Item, Plugin, Request, owner_of }
+import ./scenes { Scene }
 import ./setups
 import ./swaps
 import ./tally { Trial }
@@ -55,12 +55,12 @@ fn bearing_on(first: [Text], author: Str, all: [Item]) -> Set<Text> {
   loop {
     known = ids.size + menus.size
     for item in all {
-      (owner, asked_for) = (owner_of(item.id), item.place.filter(one => one.relation == :inside))
+      (owner, asked_for) = (owner_of(item.id), item.for_menus())
       if asked_for.first_where(one => menus.has(one.anchor)) is some(inside) {
         can_push = item.place.size - asked_for.size > 1
         matters = owner == author or can_push or is_fixture(item.id, inside.anchor, author)
         seat = item.place.first_where(one => {
-          one.relation != :inside
+          not one.is_for_menu()
             and (is_fixture(one.anchor, inside.anchor, author) or first.has(one.anchor))
         })
 
@@ -75,7 +75,7 @@ fn bearing_on(first: [Text], author: Str, all: [Item]) -> Set<Text> {
       if not ids.has(item.id) { continue }
       for request in item.place {
         ids.add(request.anchor)
-        if request.relation == :inside and owner_of(item.id) == author { menus.add(request.anchor) }
+        if request.is_for_menu() and owner_of(item.id) == author { menus.add(request.anchor) }
       }
     }
 
@@ -174,7 +174,7 @@ fn holds_in(menus: Layout, author: Str) -> Map<Text, Hold> {
   var named = Map<Text, List<Text>>()
   for ruling in menus.rulings {
     (id, request) = (menus.items[ruling.ask.asker].id, ruling.ask.request)
-    if ruling.verdict == :honored and request.relation != :inside and owner_of(id) == author {
+    if ruling.verdict == :honored and not request.is_for_menu() and owner_of(id) == author {
       named.get_or_insert(id, []).push(request.anchor)
     }
   }

@@ -111,8 +111,7 @@ test "whatever plugins ask, a drag within a submenu leaves the item its menu in 
 ) {
   var generator = random.stream(seed, 1)
   all_on = nest(seed)
-  scene =
-    switched_off(all_on.others.map(one => one.id).filter(_ => generator.below(4) == 0), all_on)
+  scene = switched_off(all_on.on.map(one => one.id).filter(_ => generator.below(4) == 0), all_on)
   for item in scene.mine.items.filter(one => one.kind == :command) {
     submenu = menu_with(item.id, outline(scene.merged()))
     if owner_of(submenu) is "" | "editor" | "me" { continue }
@@ -130,7 +129,7 @@ test "a drag within a submenu keeps the item's place elsewhere, unless her items
   var generator = random.new(u64(each(0..300)))
   author = pick(edit generator, ["a", "h", "w"])
   var all_on = beside_samples(["x", "y", "z"].map(name => command("{author}.{name}")))
-  all_on.others.retain(one => one.id is "git" | "markdown" | "cloud")
+  all_on.on.retain(one => one.id is "git" | "markdown" | "cloud")
   for _ in 0..8 {
     id = copy pick(edit generator, all_on.mine.items).id
     if menu_with(id, outline(all_on.merged())) != "git.menu" or generator.below(3) > 0 {

@@ -1,12 +1,14 @@
 // A drop's requests can move rows that she didn't touch, or contradict others, in setups that
 // aren't on screen. This mends that by one nudge at a time.
+import ./anchors
 import ./keeping { Kept }
 import ./layout { Layout }
 import ./nudges { Nudge, Site }
-import ./placing { Scene, menu_of }
+import ./placing
 import ./plugin { Plugin, owner_of }
 import ./pruning
 import ./remedies
+import ./scenes { Scene }
 import ./shifts { Shift }
 import ./sketch { Outlook }
 import ./tally { Trial }
@@ -129,10 +131,10 @@ fn Steadier.upset_in(self, at: Int, trial: Trial) -> Upset {
 }
 
 fn Steadier.strayed(self, former: Layout, menus: Layout) -> Int {
-  home = menu_of(@id, former)
-  if not @kept.has_stayed or home is none or home == menu_of(@id, @kept.screen) { return 0 }
+  home = former.menu_of(@id)
+  if not @kept.has_stayed or home is none or home == @kept.screen.menu_of(@id) { return 0 }
   (had, has) = (nudges.rows_with(@id, former), nudges.rows_with(@id, menus))
-  had.count(row => placing.is_above(row, @id, had) != placing.is_above(row, @id, has))
+  anchors.rows_passed(@id, had, has)
 }
 
 fn contradicted(trial: Trial) -> List<Text> {
@@ -147,7 +149,7 @@ fn Steadier.untyings(self, at: Int, draft: Draft) -> List<Nudge> {
   if draft.upsets[at].looped.is_empty() { return [] }
   draft.outlook.trials[at].troubled().filter_map(((asker, request)) => {
     is_tie = [asker, request.anchor].all(id => id != @id and owner_of(id) == @start.mine.id)
-    if not is_tie or @start.place_of(asker).has(request) { return none }
+    if not is_tie or @start.mine.item(asker).place.has(request) { return none }
     remedies.without(asker, request, draft.mine).items.filter(item => item.id == asker)
   })
 }

@@ -107,7 +107,7 @@ test "whichever plugins are off, drags and deletions reverse no other rows and c
   var generator = random.new(u64(each(0..600)))
   (author, into) = (pick(edit generator, ["a", "h", "w", "zz"]), pick(edit generator, targets))
   mine = plugin_of(List.filled_by(4, number => command("{author}.c{number}")))
-  var all_on = Scene { editor: samples.editor, others: crowding, mine }
+  var all_on = Scene { editor: samples.editor, on: crowding, mine }
   for _ in 0..10 {
     off = crowding.map(one => one.id).filter(_ => generator.below(3) == 0)
     id = copy pick(edit generator, all_on.mine.items).id

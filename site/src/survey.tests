@@ -1,8 +1,8 @@
 import ./findings
 import ./generators { crowd, nest, tangle, with_typos }
 import ./models { every_setup, in_menus, is_met, menu_with, outline }
-import ./placing { Scene }
 import ./plugin { Item, Request }
+import ./scenes { Scene }
 import ./setups
 import ./worlds {
   beside_samples, command, editor, menu, plugin_of, plugins_of, scene_of, survey_of,
@@ -18,7 +18,7 @@ fn surveyed() -> Survey {
     command("me.x", "inside editor.file, after a.menu", letter: 'X'),
     command("me.y", "inside a.menu, inside editor.tools"),
   ])
-  survey_of(Scene { editor: editor(), others, mine })
+  survey_of(Scene { editor: editor(), on: others, mine })
 }
 
 test "only her own problems are counted, each with the setups that have it" {
@@ -45,7 +45,7 @@ test "a letter is taken if it's taken in any setup" {
 test "a request that's made twice fails in each setup once" {
   scene = scene_of([command("a.x"), command("me.x", "inside editor.file, after a.y, after a.y")])
   survey = survey_of(scene)
-  expect survey.troubles.map(trouble => setups.describe(trouble.setups, scene.others))
+  expect survey.troubles.map(trouble => setups.describe(trouble.setups, scene.on))
     == ["in every setup"]
 }
 
@@ -93,7 +93,7 @@ test "an anchor that isn't loaded, or is only off, can still be spare" {
 test "in any tangle, the letters of dividers change nothing in the survey" (seed: u64) {
   [lettered, bare] = [true, false].map(has_letters => {
     var scene = tangle(seed)
-    for edit other in scene.others {
+    for edit other in scene.on {
       for edit item in other.items {
         if not item.id.ends_with(".one") { continue }
         item.kind = :divider
@@ -173,7 +173,7 @@ fn her_pairs(scene: Scene) -> List<(Text, Text, Text)> {
 
 // Returns the menu and the meant order of each pair that a setup has the other way round.
 fn plain_swaps(scene: Scene, loaded: Scene) -> List<(Text, Text, Text)> {
-  setups_pairs = every_setup(loaded).map(tried => (tried.others.size, her_pairs(tried)))
+  setups_pairs = every_setup(loaded).map(tried => (tried.on.size, her_pairs(tried)))
   her_pairs(scene).map(((name, upper, lower)) => (name, lower, upper)).filter(other_way => {
     var most = 0, is_meant = false
     for (plugins_on, pairs) in setups_pairs {
@@ -249,7 +249,7 @@ test "a letter is called free just when taking it would clash in no setup" (seed
 test "a trouble or a landing is listed with just the setups that show it" (seed: u64) {
   scene = tangle(seed)
   survey = survey_of(scene)
-  known = [scene.editor, scene.mine] + scene.others
+  known = [scene.editor, scene.mine] + scene.on
   merges = every_setup(scene).map(tried => tried.merged())
   shown = merges.map(menus => {
     findings.find_all(menus).map(finding => reports.explain(finding, menus, known))

@@ -1,4 +1,4 @@
-import ./placing { Scene }
+import ./scenes { Scene }
 import ./setups
 import ./worlds { beside_samples, command, sample_scene, scene_of, survey_of }
 

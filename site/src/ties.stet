@@ -14,7 +14,7 @@ pub fn of(item: Size, home: Home, menus: Layout) -> List<Tie> {
   var ties = List<Tie?>()
   for ruling in menus.rulings {
     request = ruling.ask.request
-    if ruling.ask.asker != item or request.relation == :inside { continue }
+    if ruling.ask.asker != item or request.is_for_menu() { continue }
     anchor = menus.find(request.anchor) else continue
     if ruling.verdict == :honored { ties.push(between(item, anchor, rows, :honored)) }
     if ruling.verdict is :contradicted(chain) {

@@ -65,7 +65,7 @@ test "in a tangle, a square counts the problems that are listed when it's picked
   tab = open_page()
 
   // The grid goes by the plugins' ids, whatever order they were loaded in.
-  store_work(tab, scene.mine, scene.others.reversed())
+  store_work(tab, scene.mine, scene.on.reversed())
   counts = tab.texts(css(".square"))
   expect counts.size == 8
   for setup, count in counts {

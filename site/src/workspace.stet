@@ -2,8 +2,8 @@
 import json { Json }
 import ./layout
 import ./manifest
-import ./placing { Scene }
 import ./plugin { Plugin, editor_id }
+import ./scenes { Scene }
 
 // Each plugin doubles the number of setups, and all of them are tried after every change.
 pub const max_others = 8
@@ -53,7 +53,7 @@ pub fn Workspace.new(mine: Plugin, others: [Plugin]) -> Workspace {
 pub fn Workspace.scene(self, editor: Plugin, off: [Text]) -> Scene {
   Scene {
     editor,
-    others: @others.filter(one => not off.has(one.id)),
+    on: @others.filter(one => not off.has(one.id)),
     mine: @mine,
     off: @others.filter(one => off.has(one.id)),
   }

@@ -1,9 +1,9 @@
 // Editors, plugins and scenes that tests write by hand.
 import ./layout { Layout }
-import ./placing { Scene }
 import ./plugin { Item, Plugin, Relation, Request }
 import ./rulings { Home }
 import ./samples
+import ./scenes { Scene }
 import ./survey { Survey }
 import ./workspace { Workspace }
 
@@ -18,7 +18,7 @@ pub fn place(text: Str) -> List<Request> {
 // Writes requests as `place` reads them.
 pub fn written(requests: [Request]) -> Text { requests.map(request => request.text()).join(", ") }
 
-pub fn asked_by(id: Str, scene: Scene) -> Text { written(scene.place_of(id)) }
+pub fn asked_by(id: Str, scene: Scene) -> Text { written(scene.mine.item(id).place) }
 
 pub fn command(id: Str, requests: Str = "", letter: Char? = none) -> Item {
   Item { id, label: id.cut('.').1 else id, letter, place: place(requests) }
@@ -54,12 +54,12 @@ pub fn home(menus: Layout, id: Str) -> Home { :menu(menus.find(id) else panic("n
 pub fn scene_of(items: [Item]) -> Scene {
   plugins = plugins_of(items)
   mine = plugins.first_where(one => one.id == "me") else panic("she has no items")
-  Scene { editor: editor(), others: plugins.filter(one => one.id != "me"), mine }
+  Scene { editor: editor(), on: plugins.filter(one => one.id != "me"), mine }
 }
 
 // Gives her these items, with the six sample plugins on.
 pub fn beside_samples(items: [Item]) -> Scene {
-  Scene { editor: samples.editor, others: samples.others, mine: plugin_of(items) }
+  Scene { editor: samples.editor, on: samples.others, mine: plugin_of(items) }
 }
 
 // What the page starts with.
