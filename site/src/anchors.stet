@@ -1,12 +1,30 @@
 // Suggests requests that might put an item in a gap, with the sturdiest first.
+import ./layout { Layout }
 import ./plugin { Item, Request, editor_id, owner_of }
 
-// A gap in a menu. `above` and `below` hold the rows on each side of it, from the nearest outward.
-pub data Gap { author: Text, menu: Text, above: List<Item>, below: List<Item> }
+// The gap that the item with this id stands in, among a menu's rows from top to bottom.
+pub data Gap { id: Text, rows: List<Item>, menu: Text, author: Text }
 
-pub fn gap_of(id: Str, rows: [Item], author: Str, menu: Str) -> Gap {
-  position = rows.find_where(row => row.id == id) else panic("an item is among its menu's rows")
-  Gap { author, menu, above: rows[..position].reversed(), below: rows[position + 1..] }
+// Returns the gap that one of her items has in these menus.
+pub fn gap_in(menus: Layout, id: Text) -> Gap {
+  menu = menus.menu_of(id) else panic("only an item in a menu needs an anchor")
+  Gap { id, rows: menus.items_in(menus.home_of(id)), menu, author: owner_of(id) }
+}
+
+// Names the nearest row that will do on each side of an item, if it's among these rows. The one
+// above comes first.
+pub fn nearest(id: Text, rows: [Text], will_do: fn(Str) -> Bool) -> List<Request> {
+  at = rows.find(id) else return []
+  var found = List<Request>()
+  if rows[..at].last_where(row => will_do(row)) is some(anchor) {
+    found.push(Request { relation: :after, anchor })
+  }
+
+  if rows[at + 1..].first_where(row => will_do(row)) is some(anchor) {
+    found.push(Request { relation: :before, anchor })
+  }
+
+  found
 }
 
 // Counts the rows in `had` that are on the other side of an item in `has`.
@@ -33,7 +51,7 @@ fn Gap.is_always_here(self, row: Item) -> Bool {
 // Returns the ids of the rows that are always here, and that no other plugin can move. If there are
 // none, being always here has to do.
 fn Gap.steady_rows(self) -> List<Text> {
-  rows = @above + @below
+  rows = @rows.filter(row => row.id != @id)
   here = rows.filter(row => @is_always_here(row))
   ids = here.map(row => row.id)
   var shaky = rows.filter(row => {
@@ -58,45 +76,38 @@ fn are_tied(one: Item, other: Item) -> Bool {
   neighbors_named(one).has(other.id) or neighbors_named(other).has(one.id)
 }
 
-// Names the nearest steady row on each side, with the better of the two first.
-pub fn Gap.steady_requests(self) -> List<Request> { @nearest_of(@steady_rows()) }
+pub fn Gap.ids(self) -> List<Text> { @rows.map(row => row.id) }
 
-pub fn Gap.nearest_of(self, ids: [Text]) -> List<Request> {
-  var found = List<(Int, Request)>()
-  if @above.find_where(row => ids.has(row.id)) is some(distance) {
-    row = @above[distance]
-    found.push((@cost(row, distance), Request { relation: :after, anchor: row.id }))
-  }
+// Gives the same requests as `nearest`, but with the better of the two first.
+pub fn Gap.best_of(self, will_do: fn(Str) -> Bool) -> List<Request> {
+  nearest(@id, @ids(), will_do).sorted_by(request => @cost(request.anchor))
+}
 
-  if @below.find_where(row => ids.has(row.id)) is some(distance) {
-    row = @below[distance]
-    found.push((@cost(row, distance), Request { relation: :before, anchor: row.id }))
-  }
-
-  found.sorted_by(one => one.0).map(one => one.1)
+pub fn Gap.steady_requests(self) -> List<Request> {
+  steady = @steady_rows()
+  @best_of(id => steady.has(id))
 }
 
 // A nearer row is better. Of two as near, the author's own is likelier to move than the editor's,
 // and a divider means least to someone who reads the manifest.
-fn Gap.cost(self, row: Item, distance: Int) -> Int {
-  3 * distance + if row.kind == :divider { 2 } else if owner_of(row.id) == @author { 1 } else { 0 }
+fn Gap.cost(self, id: Str) -> Int {
+  at = @position_of(id)
+  penalty = if @rows[at].kind == :divider { 2 } else if owner_of(id) == @author { 1 } else { 0 }
+  3 * (at - @position_of(@id)).abs() + penalty
+}
+
+fn Gap.position_of(self, id: Str) -> Int {
+  @rows.find_where(row => row.id == id) else panic("it's among the menu's rows")
 }
 
 // One steady anchor is best, even if it's the editor's row beyond hers. If other rows crowd it, a
 // neighbor is named as well, and failing that both neighbors are. An item sits beside the first of
 // its anchors, so each order is worth a try.
 pub fn Gap.suggestions(self) -> List<List<Request>> {
-  var neighbors = List<Request>()
-  if @below.first() is some(row) {
-    neighbors.push(Request { relation: :before, anchor: row.id })
-  }
-
-  if @above.first() is some(row) { neighbors.push(Request { relation: :after, anchor: row.id }) }
-
+  neighbors = nearest(@id, @ids(), _ => true).reversed()  // The one below is tried first.
   steady = @steady_requests()
-  built_in = (@above + @below).map(row => row.id).filter(id => is_editors(id))
   var suggested = List<List<Request>>()
-  for main in steady + @nearest_of(built_in) { suggested.push_unique([main]) }
+  for main in steady + @best_of(is_editors) { suggested.push_unique([main]) }
   for main in steady {
     for neighbor in neighbors {
       if neighbor != main { suggested.extend([[main, neighbor], [neighbor, main]]) }

@@ -3,6 +3,7 @@
 import ./layout { Layout }
 import ./plugin { Plugin, Request, owner_of }
 import ./remedies
+import ./rewrites { Rewrite }
 import ./rulings { Ruling }
 import ./scenes { Scene }
 import ./sketch { Order, Outlook, Sketch }
@@ -291,7 +292,8 @@ fn Keeper.hidden_loops(self, trial: Trial) -> List<List<(Text, Request)>> {
 // Takes the first remedy that has no drawback, or else the one with the least.
 fn Keeper.mended(self, fault: Fault, draft: Draft, edit tries_left: Int) -> Draft? {
   var least: Draft? = none
-  for mine in @remedies_for(fault, draft) {
+  for rewrite in @remedies_for(fault, draft) {
+    mine = rewrites.applied(rewrite, draft.mine)
     tries_left -= 1
     next = @judged(mine, @sketch.outlook(mine))
     if not next.mends(fault, draft) { continue }
@@ -333,18 +335,18 @@ fn Draft.drawback(self, earlier: Draft) -> (Int, Int, Int, Int) {
   )
 }
 
-fn Keeper.remedies_for(self, fault: Fault, draft: Draft) -> List<Plugin> {
+fn Keeper.remedies_for(self, fault: Fault, draft: Draft) -> List<Rewrite> {
   match fault {
     :adrift(id, trial) => {
       former = @earlier.trials[trial].menus
       menus = if former.menu_of(id) == @screen.menu_of(id) { @screen } else { former }
       is_unseen = former.menu_of(id) is some(menu) and @is_hidden(menu)
       lost = if is_unseen { remedies.restored(id, former, draft.mine) } else { [] }
-      lost + remedies.anchored(id, @id, menus, draft.mine)
+      lost + remedies.anchored(draft.mine.item(id), @id, menus)
     }
     :disordered(order) | :upset(order) | :untied(order) => @ties_for(order, draft.mine)
     :opposed(order) => remedies.parted(order, @id, @screen, @sketch, draft.mine)
-    :looped(id, request) => [remedies.without(id, request, draft.mine)]
+    :looped(id, request) => [[rewrites.without(draft.mine.item(id), other => other == request)]]
 
     // If its old order can't be had, at least the new one should hold in every setup.
     :stuck(order) => {
@@ -360,7 +362,7 @@ fn Keeper.remedies_for(self, fault: Fault, draft: Draft) -> List<Plugin> {
   }
 }
 
-fn Keeper.ties_for(self, order: Order, mine: Plugin) -> List<Plugin> {
+fn Keeper.ties_for(self, order: Order, mine: Plugin) -> List<Rewrite> {
   ways: List<Order> = if @needed.has(order) { [order] } else { [order, order.reversed()] }
   ways.flat_map(way => remedies.tied(way, @id, mine))
 }

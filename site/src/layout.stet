@@ -238,6 +238,11 @@ pub fn Layout.menu_of(self, id: Str) -> Text? {
   @items[menu].id
 }
 
+// These two are for an item that's known to be in the menus.
+pub fn Layout.home_of(self, id: Str) -> Home { @homes[@find(id) else panic("it's in the menus")] }
+
+pub fn Layout.rows_with(self, id: Str) -> List<Text> { @ids_in(@home_of(id)) }
+
 // Returns the menus that lead to a home, from the innermost outward.
 pub fn Layout.menus_around(self, home: Home) -> List<Size> {
   var menus = List<Size>(), current = home

@@ -1,34 +1,29 @@
-// Suggests small changes to her requests that might put a row back where it was in one setup.
+// Suggests small rewrites that might put a row back where it was in one setup.
+import ./anchors { nearest }
 import ./layout { Layout }
 import ./plugin { Item, Plugin, Request, owner_of }
+import ./rewrites { Rewrite, singly, with_first, with_last, without }
 import ./sketch { is_fixture }
 
 // Her items that are further from the row than these seldom have a hand in it.
 const most_suspects = 5
 
-// The menu in which `row` is out of place, with its rows before and after she moved an item. The
-// fallback group has no id.
-pub data Site { row: Text, menu: Text, former: List<Text>, rows: List<Text> }
+// The menu in which `row` is out of place, with its rows before and after she moved an item. As in
+// a drop, the fallback group is no menu.
+pub data Site { row: Text, menu: Text?, former: List<Text>, rows: List<Text> }
 
 pub fn Site.new(row: Text, former: Layout, menus: Layout) -> Site {
-  menu = menus.menu_of(row) else ""
-  Site { row, menu, former: rows_with(row, former), rows: rows_with(row, menus) }
-}
-
-pub fn rows_with(id: Str, menus: Layout) -> List<Text> {
-  menus.ids_in(menus.homes[menus.find(id) else panic("it's in the menus")])
-}
-
-// A nudge has new versions of one or two of her items.
-pub type Nudge = List<Item>
-
-pub fn applied(nudge: [Item], mine: Plugin) -> Plugin {
-  items = mine.items.map(item => nudge.first_where(one => one.id == item.id) else item)
-  Plugin { id: mine.id, name: mine.name, items }
+  Site { row, menu: menus.menu_of(row), former: former.rows_with(row), rows: menus.rows_with(row) }
 }
 
 // The moved item gives way first. `start` is her plugin before she moved it.
-pub fn Site.nudges(self, moved: Text, screen: Layout, start: Plugin, mine: Plugin) -> List<Nudge> {
+pub fn Site.nudges(
+  self,
+  moved: Text,
+  screen: Layout,
+  start: Plugin,
+  mine: Plugin,
+) -> List<Rewrite> {
   hers = mine.items.filter(item => @rows.has(item.id)).sorted_by(item => @distance_to(item.id))
   suspects = hers.filter(item => item.id != moved).first_items(most_suspects)
   yielding =
@@ -38,12 +33,10 @@ pub fn Site.nudges(self, moved: Text, screen: Layout, start: Plugin, mine: Plugi
 
   // One item may have to let go of a row before another can hold it.
   letting_go = yielding.filter(item => item.place.size < mine.item(moved).place.size)
-  (yielding + held + restored).map(item => [item].list())
-    + pairs(restored, yielding)
-    + pairs(held, letting_go)
+  singly(yielding + held + restored) + pairs(restored, yielding) + pairs(held, letting_go)
 }
 
-fn pairs(ones: [Item], others: [Item]) -> List<Nudge> {
+fn pairs(ones: [Item], others: [Item]) -> List<Rewrite> {
   ones.flat_map(one => others.map(other => [copy one, other].list()))
 }
 
@@ -65,7 +58,7 @@ fn Site.yielding(self, item: Item, suspects: [Item], screen: Layout) -> List<Ite
     [
       Request { relation: :before, anchor: other.id },
       Request { relation: :after, anchor: other.id },
-    ] + beside(other.id, @former, row => is_fixture(row, @menu, author))
+    ] + nearest(other.id, @former, row => is_fixture(row, @menu, author))
   })
 
   if item.id == @row {
@@ -73,11 +66,11 @@ fn Site.yielding(self, item: Item, suspects: [Item], screen: Layout) -> List<Ite
   }
 
   // If it needs another plugin's row on screen, the one on its other side may do as well.
-  (shown, menu) = (rows_with(item.id, screen), screen.menu_of(item.id) else "")
+  (shown, menu) = (screen.rows_with(item.id), screen.menu_of(item.id))
   is_crowded =
     loose.any(one => owner_of(one.anchor) != author and not is_fixture(one.anchor, @menu, author))
-  gains += beside(item.id, shown, row => owner_of(row) == author)
-  gains += beside(item.id, shown, row => is_crowded or is_fixture(row, menu, author))
+  gains += nearest(item.id, shown, row => owner_of(row) == author)
+  gains += nearest(item.id, shown, row => is_crowded or is_fixture(row, menu, author))
   variants(item, loose, gains)
 }
 
@@ -90,17 +83,17 @@ fn Site.held(self, item: Item, moved: Str, screen: Layout, start: Plugin) -> Lis
 
   // What it loses here may be what holds it on screen.
   if not loose.is_empty() and screen.menu_of(item.id) is some(menu) {
-    gains += around(item.id, menu, rows_with(item.id, screen), moved)
+    gains += around(item.id, menu, screen.rows_with(item.id), moved)
   }
 
   variants(item, loose, gains)
 }
 
 // Names the nearest fixtures, rows of any kind, and rows that aren't hers.
-fn around(id: Text, menu: Str, rows: [Text], moved: Str) -> List<Request> {
-  beside(id, rows, row => is_fixture(row, menu, owner_of(id)))
-    + beside(id, rows, row => row != moved)
-    + beside(id, rows, row => owner_of(row) != owner_of(id))
+fn around(id: Text, menu: Text?, rows: [Text], moved: Str) -> List<Request> {
+  nearest(id, rows, row => is_fixture(row, menu, owner_of(id)))
+    + nearest(id, rows, row => row != moved)
+    + nearest(id, rows, row => owner_of(row) != owner_of(id))
 }
 
 // Gives an item its old requests, without those that named the moved one, or with that one's own in
@@ -120,36 +113,17 @@ fn Site.about_rows(self, requests: [Request]) -> List<Request> {
   Set.of(requests).keys().filter(one => not one.is_for_menu() and @rows.has(one.anchor))
 }
 
-// Takes away one of the loose requests, or all or none of them, and may add another. One that comes
-// first gives the item a new seat.
+// Takes away one of the loose requests, or all or none of them, and may add another.
 fn variants(item: Item, loose: [Request], gains: [Request]) -> List<Item> {
   losses = [List<Request>()] + loose.map(one => [one].list()) + [loose.list()]
-  kept = losses.map(lost => item.place.filter(one => not lost.has(one)))
-  var places = Set.of(kept)
-  for place in kept {
-    for gain in gains.filter(one => one.anchor != item.id) {
-      rest = place.filter(one => one != gain)
-      places.add(rest + [gain])
-      places.add(
-        rest.filter(one => one.is_for_menu()) + [gain] + rest.filter(one => not one.is_for_menu())
-      )
+  plainer = losses.map(lost => without(item, request => lost.has(request)))
+  var found = Set.of(plainer)
+  for one in plainer {
+    for gain in gains.filter(request => request.anchor != item.id) {
+      found.add(with_last(one, gain))
+      found.add(with_first(one, [gain]))
     }
   }
 
-  places.keys().filter(place => place != item.place).map(place => Item { ..item, place })
-}
-
-// Names the nearest row that will do on each side of an item, if it's among these rows.
-fn beside(id: Text, rows: [Text], will_do: fn(Str) -> Bool) -> List<Request> {
-  at = rows.find(id) else return []
-  var found = List<Request>()
-  if rows[..at].last_where(row => will_do(row)) is some(anchor) {
-    found.push(Request { relation: :after, anchor })
-  }
-
-  if rows[at + 1..].first_where(row => will_do(row)) is some(anchor) {
-    found.push(Request { relation: :before, anchor })
-  }
-
-  found
+  found.keys().filter(one => one != item)
 }

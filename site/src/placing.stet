@@ -1,6 +1,6 @@
 // Turns a drag into requests. Each suggestion is tried in a real merge, and the first one that
 // gives the menu as the author left it is kept.
-import ./anchors
+import ./anchors { Gap }
 import ./layout { Layout }
 import ./plugin { Item, Plugin, Request }
 import ./rulings { Home }
@@ -220,7 +220,7 @@ fn ways_in(
     if menu.is_built_in() or plugin.owner_of(menu.id) == author { break }
     outer = shown.menu_of(menu.id) else break
     rows = shown.items_in(shown.homes[index]).filter(row => not moving.has(row.id))
-    spare.extend(anchors.gap_of(menu.id, rows, author, outer).steady_requests().first_items(1))
+    spare.extend(Gap { id: menu.id, rows, menu: outer, author }.steady_requests().first_items(1))
   }
 
   (inside, spare)
@@ -232,7 +232,8 @@ fn pin(edit draft: Scene, id: Text, menu: Str, rows: [Item], leading: [Request],
   wanted = rows.map(row => row.id)
   latest = rows.map(row => draft.mine.find(row.id) else row)
   var tried = List<(Int, List<Request>)>()
-  for beside in anchors.gap_of(id, latest, draft.mine.id, menu).suggestions() {
+  gap = Gap { id, rows: latest, menu, author: draft.mine.id }
+  for beside in gap.suggestions() {
     draft.mine.item(id).place = leading + beside + spare
     order = order_of(wanted, menu, draft.merged())
     if order == wanted { return }

@@ -1,7 +1,6 @@
 // Takes out a drop's requests that name another plugin's row to no purpose, and are a problem too.
 import ./layout { Layout }
 import ./plugin { Plugin, editor_id, owner_of }
-import ./remedies
 import ./scenes { Scene }
 import ./tally { Trial }
 
@@ -24,7 +23,8 @@ pub fn without_needless(
       continue
     }
 
-    plainer = remedies.without(asker, request, mine)
+    var plainer = copy mine
+    plainer.item(asker).place.retain(other => other != request)
     if start.merged_with(plainer).looks_like(screen) { mine = plainer }
   }
 

@@ -84,9 +84,9 @@ fn bearing_on(first: [Text], author: Str, all: [Item]) -> Set<Text> {
 }
 
 // A menu's fixtures are the rows that its owner supplies: the editor's, or a plugin's in its
-// submenu.
-pub fn is_fixture(id: Str, menu: Str, author: Str) -> Bool {
-  owner_of(id) == owner_of(menu) and owner_of(id) != author
+// submenu. The fallback group has none.
+pub fn is_fixture(id: Str, menu: Str?, author: Str) -> Bool {
+  menu is some(name) and owner_of(id) == owner_of(name) and owner_of(id) != author
 }
 
 fn cut_to(ids: Set<Text>, whole: Plugin) -> Plugin {

@@ -70,8 +70,7 @@ pub fn second_homes(
     menus = layout.merge(scene.editor, owner + [copy scene.mine])
     if menus.menu_of(id) != home { continue }
 
-    rows = menus.items_in(:menu(menus.find(home) else panic("the item is in it")))
-    steady = anchors.gap_of(id, rows, scene.mine.id, home).steady_requests()
+    steady = anchors.gap_in(menus, id).steady_requests()
     beside += steady.filter(request => shown.menu_of(request.anchor) != submenu).first_items(1)
   }
 

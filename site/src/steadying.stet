@@ -3,11 +3,11 @@
 import ./anchors
 import ./keeping { Kept }
 import ./layout { Layout }
-import ./nudges { Nudge, Site }
+import ./nudges { Site }
 import ./placing
 import ./plugin { Plugin, owner_of }
 import ./pruning
-import ./remedies
+import ./rewrites { Rewrite }
 import ./scenes { Scene }
 import ./shifts { Shift }
 import ./sketch { Outlook }
@@ -80,7 +80,7 @@ fn steadied(id: Str, start: Scene, landed: Plugin) -> Draft {
   var draft = steadier.judged(steadier.kept.mine, steadier.kept.screen, steadier.kept.outlook)
   if draft.setups_upset() == (0, 0, 0) { return draft }
 
-  var best = copy draft, tried = Set<(Text, Text)>()
+  var best = copy draft, tried = Set<(Text, Text?)>()
   var merges_left = steadier.kept.sketch.merges_allowed()
   while merges_left > 0 {
     (at, site) = steadier.next_site(draft, tried) else break
@@ -133,7 +133,7 @@ fn Steadier.upset_in(self, at: Int, trial: Trial) -> Upset {
 fn Steadier.strayed(self, former: Layout, menus: Layout) -> Int {
   home = former.menu_of(@id)
   if not @kept.has_stayed or home is none or home == @kept.screen.menu_of(@id) { return 0 }
-  (had, has) = (nudges.rows_with(@id, former), nudges.rows_with(@id, menus))
+  (had, has) = (former.rows_with(@id), menus.rows_with(@id))
   anchors.rows_passed(@id, had, has)
 }
 
@@ -145,17 +145,17 @@ fn contradicted(trial: Trial) -> List<Text> {
 }
 
 // Takes back each new request by which one of those left behind names another, if it's in a loop.
-fn Steadier.untyings(self, at: Int, draft: Draft) -> List<Nudge> {
+fn Steadier.untyings(self, at: Int, draft: Draft) -> List<Rewrite> {
   if draft.upsets[at].looped.is_empty() { return [] }
   draft.outlook.trials[at].troubled().filter_map(((asker, request)) => {
     is_tie = [asker, request.anchor].all(id => id != @id and owner_of(id) == @start.mine.id)
     if not is_tie or @start.mine.item(asker).place.has(request) { return none }
-    remedies.without(asker, request, draft.mine).items.filter(item => item.id == asker)
+    [rewrites.without(draft.mine.item(asker), other => other == request)].list()
   })
 }
 
 // Returns a trial, and the row there that seems most at fault.
-fn Steadier.next_site(self, draft: Draft, tried: Set<(Text, Text)>) -> (Int, Site)? {
+fn Steadier.next_site(self, draft: Draft, tried: Set<(Text, Text?)>) -> (Int, Site)? {
   for at, upset in draft.upsets {
     former = @kept.earlier.trials[at].menus
     moved = shifts.farthest(upset.shifts, former).map(row => former.items[row].id)
@@ -183,7 +183,7 @@ fn Steadier.leaves(self, fixed: Fixed, earlier: Layout, later: Layout) -> Bool {
 fn Steadier.mended(
   self,
   at: Int,
-  suggested: [Nudge],
+  suggested: [Rewrite],
   fixed: Fixed,
   draft: Draft,
   edit merges_left: Int,
@@ -195,7 +195,7 @@ fn Steadier.mended(
 
     // Most nudges fail in this setup or on screen, so the others are tried only after those two.
     merges_left -= 1
-    mine = nudges.applied(nudge, draft.mine)
+    mine = rewrites.applied(nudge, draft.mine)
     if @upset_in(at, @kept.sketch.trial(at, mine)).size() >= draft.upsets[at].size() { continue }
     merges_left -= 1
     if not @leaves(fixed, shown, @kept.sketch.on_screen(mine)) { continue }
