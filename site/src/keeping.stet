@@ -1,7 +1,7 @@
 // Once a drop has landed, this adds the requests that keep her items in order in other setups. It
 // takes one fault at a time, and tries remedies until one works and leaves the screen as it is.
-import ./layout { Layout }
-import ./plugin { Plugin, Request, owner_of }
+import ./layout { Asked, Layout }
+import ./plugin { Plugin, owner_of }
 import ./remedies
 import ./rewrites { Rewrite }
 import ./rulings { Ruling }
@@ -14,12 +14,12 @@ import ./tally { Trial }
 // the middle four are about such menus.
 type Fault =
   | adrift(id: Text, trial: Int)  // It has lost what anchored it in one of the sketch's setups.
-  | disordered(Order)  // Some setup has them the other way round.
-  | opposed(Order)  // A new request asks for the opposite.
-  | looped(id: Text, request: Request)  // The drop has brought this request into a loop.
-  | upset(Order)  // They're the other way round, and a request might mend that.
-  | stuck(Order)  // They still are.
-  | untied(Order)  // Only chance keeps these neighbors in order.
+  | disordered(Order)             // Some setup has them the other way round.
+  | opposed(Order)                // A new request asks for the opposite.
+  | looped(Asked)                 // The drop has brought this request into a loop.
+  | upset(Order)                  // They're the other way round, and a request might mend that.
+  | stuck(Order)                  // They still are.
+  | untied(Order)                 // Only chance keeps these neighbors in order.
 
 type Keeper {
   // The item that she moved, the scene before that, and the menus once it has landed.
@@ -252,41 +252,34 @@ fn Keeper.opposed_by(self, mine: Plugin) -> List<Fault> {
 
 // Returns her requests that are in a new loop and do nothing on screen, the moved item's first.
 fn Keeper.looped_in(self, outlook: Outlook) -> List<Fault> {
-  var looped = Set<(Text, Request)>()
+  var looped = Set<Asked>()
   for at, trial in outlook.trials {
     had = @hidden_loops(@earlier.trials[at])
     for requests in @hidden_loops(trial) {
       if had.has(requests) { continue }
-      for (id, request) in requests {
-        is_idle =
-          @screen.menu_of(request.anchor) != @screen.menu_of(id) or @is_hidden(request.anchor)
-        if owner_of(id) == @start.mine.id and is_idle { looped.add((id, request)) }
+      for asked in requests {
+        (id, anchor) = (asked.asker, asked.request.anchor)
+        is_idle = @screen.menu_of(anchor) != @screen.menu_of(id) or @is_hidden(anchor)
+        if owner_of(id) == @start.mine.id and is_idle { looped.add(asked) }
       }
     }
   }
 
-  looped.keys().sorted_by(((id, _)) => id != @id).map(((id, request)) => Fault.looped(id, request))
+  looped.keys().sorted_by(asked => asked.asker != @id).map(asked => Fault.looped(asked))
 }
 
 fn Keeper.hidden_refusals(self, trial: Trial) -> List<Ruling> {
-  trial.problems.filter_map(problem => {
-    :refused(ruling) = problem else return none
-    menu = try trial.menus.menu_of(trial.menus.items[ruling.ask.asker].id)
-    if not ruling.ask.request.is_for_menu() and @is_hidden(menu) { ruling } else { none }
+  trial.refusals().filter(ruling => {
+    menu = trial.menus.menu_of(trial.menus.items[ruling.ask.asker].id) else return false
+    not ruling.ask.request.is_for_menu() and @is_hidden(menu)
   })
 }
 
-// Returns the requests that make up each loop in a hidden menu, with who made them.
-fn Keeper.hidden_loops(self, trial: Trial) -> List<List<(Text, Request)>> {
-  items = trial.menus.items
-  @hidden_refusals(trial).filter_map(ruling => {
-    :contradicted(chain) = ruling.verdict else return none
-    granted = chain.map(link => {
-      (items[link.asker].id, Request { relation: link.relation, anchor: items[link.anchor].id })
-    })
-
-    granted + [(items[ruling.ask.asker].id, ruling.ask.request)]
-  })
+// Returns each loop in a hidden menu, which ends with the request that was refused.
+fn Keeper.hidden_loops(self, trial: Trial) -> List<List<Asked>> {
+  @hidden_refusals(trial)
+    .filter(ruling => ruling.verdict is :contradicted(_))
+    .map(ruling => trial.menus.loop_against(ruling) + [trial.menus.asked_in(ruling)])
 }
 
 // Takes the first remedy that has no drawback, or else the one with the least.
@@ -315,7 +308,7 @@ fn Draft.mends(self, fault: Fault, earlier: Draft) -> Bool {
     // These may make other orders worse for now, since those have remedies of their own.
     :adrift(_, _) => not @faults.has(fault) and @hidden_refusals <= earlier.hidden_refusals
     :disordered(_) => not @faults.has(fault)
-    :looped(_, _) => @harm.disordered <= earlier.harm.disordered
+    :looped(_) => @harm.disordered <= earlier.harm.disordered
     :upset(_) => not @faults.has(fault)
       and @harm.disordered <= earlier.harm.disordered
       and @hidden_refusals <= earlier.hidden_refusals
@@ -346,7 +339,7 @@ fn Keeper.remedies_for(self, fault: Fault, draft: Draft) -> List<Rewrite> {
     }
     :disordered(order) | :upset(order) | :untied(order) => @ties_for(order, draft.mine)
     :opposed(order) => remedies.parted(order, @id, @screen, @sketch, draft.mine)
-    :looped(id, request) => [[rewrites.without(draft.mine.item(id), other => other == request)]]
+    :looped(asked) => [rewrites.withdrawing(asked, draft.mine)]
 
     // If its old order can't be had, at least the new one should hold in every setup.
     :stuck(order) => {

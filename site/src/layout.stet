@@ -259,3 +259,19 @@ pub fn Layout.menus_around(self, home: Home) -> List<Size> {
 
   menus
 }
+
+// A request, with the id of the item that made it. Unlike a ruling, it means the same in any merge.
+pub data Asked { asker: Text, request: Request }
+
+pub fn Layout.asked_in(self, ruling: Ruling) -> Asked {
+  Asked { asker: @items[ruling.ask.asker].id, request: ruling.ask.request }
+}
+
+// Returns the granted requests with which a refused one would close a loop, if that's the reason.
+pub fn Layout.loop_against(self, ruling: Ruling) -> List<Asked> {
+  :contradicted(chain) = ruling.verdict else return []
+  chain.map(link => Asked {
+    asker: @items[link.asker].id,
+    request: Request { relation: link.relation, anchor: @items[link.anchor].id },
+  })
+}

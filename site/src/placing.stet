@@ -1,7 +1,7 @@
 // Turns a drag into requests. Each suggestion is tried in a real merge, and the first one that
 // gives the menu as the author left it is kept.
 import ./anchors { Gap }
-import ./layout { Layout }
+import ./layout { Asked, Layout }
 import ./plugin { Item, Plugin, Request }
 import ./rulings { Home }
 import ./scenes { Scene }
@@ -57,12 +57,10 @@ pub fn land(start: Scene, drop: Drop) -> Placed {
 fn without_loops_through(id: Str, scene: Scene, shown: Layout) -> Scene {
   var freed = copy scene
   for ruling in shown.rulings {
-    :contradicted(chain) = ruling.verdict else continue
-    (asker, request) = (shown.items[ruling.ask.asker].id, ruling.ask.request)
-    is_opened = request.is_for_menu() and chain.any(link => shown.items[link.asker].id == id)
-    if is_opened and plugin.owner_of(asker) == scene.mine.id {
-      freed.mine.item(asker).place = freed.mine.item(asker).place.filter(other => other != request)
-    }
+    if not ruling.ask.request.is_for_menu() { continue }
+    if not shown.loop_against(ruling).any(granted => granted.asker == id) { continue }
+    Asked { asker, request } = shown.asked_in(ruling)
+    if edit freed.mine.find(asker) is some(item) { item.place.retain(other => other != request) }
   }
 
   freed

@@ -1,6 +1,7 @@
 // Takes out a drop's requests that name another plugin's row to no purpose, and are a problem too.
-import ./layout { Layout }
+import ./layout { Asked, Layout }
 import ./plugin { Plugin, editor_id, owner_of }
+import ./rewrites
 import ./scenes { Scene }
 import ./tally { Trial }
 
@@ -12,7 +13,8 @@ pub fn without_needless(
   screen: Layout,
   trials: [Trial],
 ) -> Plugin {
-  for (asker, request) in Set.of(trials.flat_map(trial => trial.troubled())) {
+  for asked in Set.of(trials.flat_map(trial => trial.troubled())) {
+    Asked { asker, request } = asked
     owner = owner_of(request.anchor)
     if owner_of(asker) != mine.id or owner == mine.id or owner == editor_id { continue }
 
@@ -23,8 +25,7 @@ pub fn without_needless(
       continue
     }
 
-    var plainer = copy mine
-    plainer.item(asker).place.retain(other => other != request)
+    plainer = rewrites.applied(rewrites.withdrawing(asked, mine), mine)
     if start.merged_with(plainer).looks_like(screen) { mine = plainer }
   }
 

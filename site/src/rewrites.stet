@@ -1,4 +1,5 @@
 // The changes to her requests that the searches try.
+import ./layout { Asked }
 import ./plugin { Item, Plugin, Request }
 
 // A rewrite has new versions of one or two of her items.
@@ -11,6 +12,10 @@ pub fn applied(rewrite: [Item], mine: Plugin) -> Plugin {
 
 // Makes a rewrite of each item by itself.
 pub fn singly(items: [Item]) -> List<Rewrite> { items.map(item => [item].list()) }
+
+pub fn withdrawing(asked: Asked, mine: Plugin) -> Rewrite {
+  [without(mine.item(asked.asker), request => request == asked.request)]
+}
 
 pub fn without(item: Item, is_lost: fn(Request) -> Bool) -> Item {
   Item { ..item, place: item.place.filter(request => not is_lost(request)) }

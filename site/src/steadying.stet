@@ -2,7 +2,7 @@
 // aren't on screen. This mends that by one nudge at a time.
 import ./anchors
 import ./keeping { Kept }
-import ./layout { Layout }
+import ./layout { Asked, Layout }
 import ./nudges { Site }
 import ./placing
 import ./plugin { Plugin, owner_of }
@@ -138,19 +138,19 @@ fn Steadier.strayed(self, former: Layout, menus: Layout) -> Int {
 }
 
 fn contradicted(trial: Trial) -> List<Text> {
-  trial.problems.filter_map(problem => {
-    :refused(ruling) = problem else return none
-    if ruling.verdict is :contradicted(_) { trial.menus.items[ruling.ask.asker].id } else { none }
-  })
+  trial.refusals()
+    .filter(ruling => ruling.verdict is :contradicted(_))
+    .map(ruling => trial.menus.items[ruling.ask.asker].id)
 }
 
 // Takes back each new request by which one of those left behind names another, if it's in a loop.
 fn Steadier.untyings(self, at: Int, draft: Draft) -> List<Rewrite> {
   if draft.upsets[at].looped.is_empty() { return [] }
-  draft.outlook.trials[at].troubled().filter_map(((asker, request)) => {
+  draft.outlook.trials[at].troubled().filter_map(asked => {
+    Asked { asker, request } = asked
     is_tie = [asker, request.anchor].all(id => id != @id and owner_of(id) == @start.mine.id)
     if not is_tie or @start.mine.item(asker).place.has(request) { return none }
-    [rewrites.without(draft.mine.item(asker), other => other == request)].list()
+    rewrites.withdrawing(asked, draft.mine)
   })
 }
 

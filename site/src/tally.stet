@@ -2,25 +2,22 @@
 // so it goes through them twice, a step at a time.
 import ./catalog
 import ./findings { Finding }
-import ./layout { Layout }
-import ./ordering { Link }
-import ./plugin { Plugin, Request, owner_of }
+import ./layout { Asked, Layout }
+import ./plugin { Plugin, owner_of }
+import ./rulings { Ruling }
 import ./setups
 import ./swaps { Pair, Spots, is_above }
 
 // The menus of one setup, and the problems there that involve her plugin, apart from swaps.
 pub data Trial { menus: Layout, problems: List<Finding> }
 
-// Returns the requests in those problems, whether refused or in a loop, with who made them.
-pub fn Trial.troubled(self) -> List<(Text, Request)> {
-  items = @menus.items
-  @problems.flat_map(problem => {
-    :refused(ruling) = problem else return []
-    chain: List<Link> = if ruling.verdict is :contradicted(links) { links } else { [] }
-    [(items[ruling.ask.asker].id, ruling.ask.request)] + chain.map(link => {
-      (items[link.asker].id, Request { relation: link.relation, anchor: items[link.anchor].id })
-    })
-  })
+pub fn Trial.refusals(self) -> List<Ruling> {
+  @problems.filter_map(problem => if problem is :refused(ruling) { some(ruling) } else { none })
+}
+
+// Returns each refused request, and after it the rest of its loop.
+pub fn Trial.troubled(self) -> List<Asked> {
+  @refusals().flat_map(ruling => [@menus.asked_in(ruling)] + @menus.loop_against(ruling))
 }
 
 pub fn try_setup(setup: Int, editor: Plugin, others: [Plugin], mine: Plugin) -> Trial {
