@@ -1,6 +1,7 @@
 // Adds items to the author's plugin, renames them, and takes them out.
 import ./layout { Layout }
-import ./placing { Drop, Placed }
+import ./placing/drops { Drop, Placed }
+import ./placing/landing
 import ./plugin { Item, Kind, Plugin, Request, owner_of }
 import ./scenes { Scene }
 import ./steadying
@@ -130,7 +131,7 @@ fn slug(label: Str) -> Text {
 pub fn without(id: Str, scene: Scene) -> Placed {
   require scene.mine.items.any(item => item.id == id)
 
-  var left = (placing.land(scene, Drop { id, menu: none, before: none }).mine) catch _ {
+  var left = (landing.land(scene, Drop { id, menu: none, before: none }).mine) catch _ {
     scene.mine
   }
 

@@ -3,7 +3,7 @@ import icons { Icon }
 import extra/sortable
 import ./columns
 import ./parts { Dot, Label, tint }
-import ./placing { Drop }
+import ./placing/drops { Drop }
 import ./plugin { Item }
 import ./problems { TopicIcon }
 import ./reports { Topic, path_of }

@@ -2,7 +2,8 @@
 import random
 import ./generators { pick }
 import ./models { menu_with, outline }
-import ./placing { Drop }
+import ./placing
+import ./placing/drops { Drop }
 import ./scenes { Scene }
 import ./worlds { switched_off }
 

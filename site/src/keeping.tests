@@ -4,6 +4,7 @@ import ./drags { any_drop_in, dragged, drops_in, rows_of }
 import ./generators { crowd, nest, pick, tangle }
 import ./models { Outline, every_setup, menu_with, outline }
 import ./placing
+import ./placing/landing
 import ./standing
 import ./worlds {
   asked_by, beside_samples, command, is_green, large_plugins, survey_of, switched_off,
@@ -304,7 +305,7 @@ test "whatever plugins ask, keeping order moves no row, refuses nothing, and nam
   var generator = random.stream(seed, 1)
   for item in start.mine.items {
     drop = any_drop_in("editor.file", item.id, start, edit generator)
-    landed = Scene { ..start, mine: placing.land(start, drop).mine }
+    landed = Scene { ..start, mine: landing.land(start, drop).mine }
     kept = Scene { ..start, mine: in_order(item.id, start, landed.mine).mine }
     expect outline(kept.merged()) == outline(landed.merged())
 

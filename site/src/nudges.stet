@@ -1,6 +1,6 @@
 // Suggests small rewrites that might put a row back where it was in one setup.
-import ./anchors { nearest }
 import ./layout { Layout }
+import ./placing/anchors { nearest }
 import ./plugin { Item, Plugin, Request, owner_of }
 import ./rewrites { Rewrite, singly, with_first, with_last, without }
 import ./sketch { is_fixture }

@@ -2,6 +2,7 @@
 // swaps, if that does no harm.
 import ./keeping
 import ./placing
+import ./placing/drops
 import ./plugin { Item, Plugin }
 import ./scenes { Scene }
 import ./survey { Survey }
@@ -137,7 +138,7 @@ fn Search.follow(edit self, plan: Plan) -> Step {
 
 // There's none if the drop would move a row.
 fn dropped_in_place(id: Str, scene: Scene) -> Plugin? {
-  drop = try placing.drop_in_place(id, scene.merged())
+  drop = try drops.drop_in_place(id, scene.merged())
   placed = placing.place(scene, drop) catch _ { return none }
   if placed.is_exact { placed.mine } else { none }
 }

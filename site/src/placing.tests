@@ -1,7 +1,10 @@
 import random
 import ./drags { Target, any_drop_in, dragged, drops_in }
 import ./generators { Wishes, crowd, generated, nest, pick, tangle, unnamed }
+import ./layout
 import ./models { Outline, in_menus, is_within, leaves_others_alone, menu_with, outline }
+import ./placing/drops { Refusal }
+import ./plugin { Item, Plugin }
 import ./setups
 import ./standing
 import ./survey
@@ -316,7 +319,7 @@ test "a drop moves nothing else in the menus, unless other plugins' rows depend 
 // Whether naming just the editor's row above her drop, or the one below, would have done as well.
 // The requests for her items' order come afterward, so they can't be counted on.
 fn needs_only_the_editor(drop: Drop, start: Scene) -> Bool {
-  scene = Scene { ..start, mine: land(start, drop).mine }
+  scene = Scene { ..start, mine: landing.land(start, drop).mine }
   (id, rows) = (drop.id, outline(scene.merged()))
   wanted = moved(outline(start.merged()), drop, rows)["editor.file"]
   marks = wanted.filter(row => row == id or row.starts_with("editor."))
@@ -336,7 +339,7 @@ test "a drop that the editor's rows could hold lands among the same ones in ever
   for drop in start.mine.items.flat_map(item => drops_in("editor.file", item.id, start)) {
     scene = Scene { ..start, mine: place(start, drop).mine }
     if not needs_only_the_editor(drop, start) { continue }
-    landed = survey_of(Scene { ..start, mine: land(start, drop).mine })
+    landed = survey_of(Scene { ..start, mine: landing.land(start, drop).mine })
     expect landed.fates[drop.id].landings.size == 1
 
     // It may have to go along with one of her items that wanders, to keep their order.

@@ -1,6 +1,6 @@
 // Suggests rewrites that might keep her items in order, with the gentlest first.
-import ./anchors
 import ./layout { Layout }
+import ./placing/anchors
 import ./plugin { Item, Plugin, Request, owner_of }
 import ./rewrites { Rewrite, singly, with_first, with_last, without }
 import ./sketch { Order, Sketch, is_fixture }

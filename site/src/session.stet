@@ -7,7 +7,8 @@ import ./authoring
 import ./document
 import ./lookout
 import ./offers { Offer }
-import ./placing { Drop, Refusal }
+import ./placing
+import ./placing/drops { Drop, Refusal }
 import ./plugin { Item, Kind, Plugin, Request, owner_of }
 import ./reports { listed, quoted }
 import ./samples

@@ -1,9 +1,9 @@
 // She can't see the submenu of a plugin that's off, so a drag says nothing about it. Nor does a
 // drag within a submenu say where the item goes without that. These are its requests that still
 // stand.
-import ./anchors
 import ./catalog
 import ./layout { Layout }
+import ./placing/anchors
 import ./plugin { Plugin, Request, editor_id, owner_of }
 import ./reports { listed, owner_name, path_of, quoted }
 import ./rulings { Home }

@@ -2,7 +2,8 @@ import random
 import ./drags { any_drop_in, dragged, rows_of }
 import ./generators { nest, pick }
 import ./models { every_setup, menu_with, outline }
-import ./placing { Drop }
+import ./placing
+import ./placing/drops { Drop }
 import ./worlds {
   asked_by, beside_samples, command, menu, sample_scene, scene_of, survey_of, switched_off,
 }

@@ -1,10 +1,10 @@
 // A drop's requests can move rows that she didn't touch, or contradict others, in setups that
 // aren't on screen. This mends that by one nudge at a time.
-import ./anchors
 import ./keeping { Kept }
 import ./layout { Asked, Layout }
 import ./nudges { Site }
-import ./placing
+import ./placing/anchors
+import ./placing/drops
 import ./plugin { Plugin, owner_of }
 import ./pruning
 import ./rewrites { Rewrite }
@@ -175,7 +175,7 @@ type Fixed = everything | the_drop
 fn Steadier.leaves(self, fixed: Fixed, earlier: Layout, later: Layout) -> Bool {
   match fixed {
     :everything => later.looks_like(earlier)
-    :the_drop => placing.drop_in_place(@id, later) == placing.drop_in_place(@id, earlier)
+    :the_drop => drops.drop_in_place(@id, later) == drops.drop_in_place(@id, earlier)
   }
 }
 

@@ -3,7 +3,9 @@ import ./authoring
 import ./drags { any_drop_in, dragged, rows_of }
 import ./generators { crowd, nest, pick, tangle }
 import ./models { every_setup, moved_rows, outline }
-import ./placing { Drop }
+import ./placing
+import ./placing/drops { Drop }
+import ./placing/landing
 import ./samples
 import ./worlds {
   beside_samples, command, is_green, plugin_of, sample_scene, survey_of, switched_off,
@@ -139,11 +141,11 @@ test "whatever plugins ask, putting rows back leaves the drop alone, and brings 
   var generator = random.stream(seed, 1)
   had = troubles_of(start)
   for item in start.mine.items {
-    landed = placing.land(start, any_drop_in("editor.file", item.id, start, edit generator)).mine
+    landed = landing.land(start, any_drop_in("editor.file", item.id, start, edit generator)).mine
     kept = Scene { ..start, mine: keeping.in_order(item.id, start, landed).mine }
     steady = Scene { ..start, mine: steadied(item.id, start, landed).mine }
-    expect placing.drop_in_place(item.id, steady.merged())
-      == placing.drop_in_place(item.id, kept.merged())
+    expect drops.drop_in_place(item.id, steady.merged())
+      == drops.drop_in_place(item.id, kept.merged())
 
     known = had + troubles_of(kept)
     expect troubles_of(steady).filter(trouble => not known.has(trouble)) == []

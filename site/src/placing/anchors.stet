@@ -1,6 +1,6 @@
 // Suggests requests that might put an item in a gap, with the sturdiest first.
-import ./layout { Layout }
-import ./plugin { Item, Request, editor_id, owner_of }
+import ../layout { Layout }
+import ../plugin { Item, Request, editor_id, owner_of }
 
 // The gap that the item with this id stands in, among a menu's rows from top to bottom.
 pub data Gap { id: Text, rows: List<Item>, menu: Text, author: Text }
