@@ -1,13 +1,13 @@
 // Once a drop has landed, this adds the requests that keep her items in order in other setups. It
 // takes one fault at a time, and tries remedies until one works and leaves the screen as it is.
 import ./layout { Asked, Layout }
+import ./placing/menu_choices
 import ./plugin { Plugin, owner_of }
 import ./remedies
 import ./rewrites { Rewrite }
 import ./rulings { Ruling }
 import ./scenes { Scene }
 import ./sketch { Order, Outlook, Sketch }
-import ./standing
 import ./tally { Trial }
 
 // Faults are mended in this order. A menu is hidden if it's the submenu of a plugin that's off, and
@@ -110,7 +110,7 @@ pub fn in_order(id: Str, start: Scene, landed: Plugin) -> Kept {
 
 fn stayed_among(id: Str, shown: Layout, screen: Layout) -> List<Text> {
   menu = screen.menu_of(id) else return []
-  if not standing.stays_in(menu, id, shown) { return [] }
+  if not menu_choices.stays_in(menu, id, shown) { return [] }
   shown.ids_in(:menu(shown.find(menu) else panic("the item was in it")))
 }
 

@@ -5,7 +5,7 @@ import ./generators { crowd, nest, pick, tangle }
 import ./models { Outline, every_setup, menu_with, outline }
 import ./placing
 import ./placing/landing
-import ./standing
+import ./reminders
 import ./worlds {
   asked_by, beside_samples, command, is_green, large_plugins, survey_of, switched_off,
 }
@@ -129,7 +129,7 @@ fn b_before_a() -> Scene {
 test "a drag with a plugin off keeps its submenu's order when one item names the other there" {
   scene = dragged(b_before_a(), each("me.a", "me.b"), :above("editor.zoom-in"))
   expect orders_in("git.menu", scene) == ["ba"] and is_green(scene)
-  expect standing.reorderings(b_before_a(), scene.mine) == []
+  expect reminders.reorderings(b_before_a(), scene.mine) == []
 }
 
 test "a submenu that's off keeps its order against an opposite drop, if some requests give both" {
@@ -150,7 +150,7 @@ test "a drop wins over the order of a submenu that's off if both can't hold, and
   scene = dragged(start, "me.b", :above("editor.terminal"))
   expect orders_in("editor.tools", scene) == ["ab"] and orders_in("git.menu", scene) == ["ab"]
   expect is_green(scene)
-  expect standing.reorderings(start, scene.mine)
+  expect reminders.reorderings(start, scene.mine)
     == ["The order of your items in Git's submenu, Tools › Git, has changed. It's now “a”, “b”."]
 }
 
@@ -256,7 +256,7 @@ fn drag_with_git_off(seed: u64, commands: Int, changes: Int) {
     scene.mine = changed.mine
     has = hers_in("git.menu", scene)
     expect has.sorted() == had.sorted()
-    expect standing.reorderings(start, scene.mine).size == Int(has != had)
+    expect reminders.reorderings(start, scene.mine).size == Int(has != had)
     expect survey_of(scene).troubles
         .filter(one => one.report.topic != :no_menu)
         .map(one => one.report.headline)

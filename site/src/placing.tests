@@ -5,8 +5,8 @@ import ./layout
 import ./models { Outline, in_menus, is_within, leaves_others_alone, menu_with, outline }
 import ./placing/drops { Refusal }
 import ./plugin { Item, Plugin }
+import ./reminders
 import ./setups
-import ./standing
 import ./survey
 import ./worlds {
   command, editor, menu, plugins_of, sample_scene, scene_of, survey_of, switched_off, written,
@@ -426,7 +426,7 @@ test "an item is still in a plugin's submenu after any drags while that plugin w
       scene.mine = place(scene, any_drop_of(item.id, edit generator, scene)).mine
       on_again = switched_off(already_off, Scene { ..start, mine: scene.mine })
       expect menu_with(item.id, outline(on_again.merged())) == submenu
-      told = standing.reminders(item.id, scene)
+      told = reminders.kept_homes(item.id, scene)
       expect told.count(text => text.starts_with("With {owner.upper_ascii()} on")) == 1
     }
   }

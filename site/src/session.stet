@@ -10,11 +10,11 @@ import ./offers { Offer }
 import ./placing
 import ./placing/drops { Drop, Refusal }
 import ./plugin { Item, Kind, Plugin, Request, owner_of }
+import ./reminders
 import ./reports { listed, quoted }
 import ./samples
 import ./setups
 import ./shifts
-import ./standing
 import ./workspace { Slot }
 
 pub table Panel | title: Str {
@@ -125,7 +125,7 @@ pub fn take_offer(id: Str, offer: Offer) {
 }
 
 fn keep_placement(id: Str, changed: Plugin) {
-  @last_placed = (id, changed, standing.reorderings(@scene, changed))
+  @last_placed = (id, changed, reminders.reorderings(@scene, changed))
   document.set_mine(changed)
   select(id)
 }
@@ -142,8 +142,8 @@ task remind {
   (id, placed, reorderings) = @last_placed else return
   if placed != @mine { return }
   is_deleted = placed.find(id) is none
-  reminders = if is_deleted { reorderings } else { reorderings + standing.reminders(id, @scene) }
-  if not reminders.is_empty() { _ = await toasts.show_with_button(reminders.join(" "), "OK") }
+  told = if is_deleted { reorderings } else { reorderings + reminders.kept_homes(id, @scene) }
+  if not told.is_empty() { _ = await toasts.show_with_button(told.join(" "), "OK") }
 }
 
 pub fn add_item(label: Str, kind: Kind) {
@@ -178,7 +178,7 @@ pub fn rename_item(id: Str, typed: Str) {
 pub fn delete_item(id: Str) {
   left = authoring.without(id, @scene)
   lookout.check(shifts.Search(id, @scene, left.mine))
-  @last_placed = (id, left.mine, standing.reorderings(@scene, left.mine))
+  @last_placed = (id, left.mine, reminders.reorderings(@scene, left.mine))
   document.set_mine(left.mine)
   if not left.is_exact {
     toasts.show("Other requests depended on that item, so other rows have moved.")

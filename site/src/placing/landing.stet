@@ -1,13 +1,12 @@
 // Gives her plugin the requests that show a drop on screen, and leave the other rows where they
 // are.
 import ../layout { Asked, Layout }
-import ../plugin { Item, Plugin, Request }
+import ../plugin { Item, Plugin }
 import ../rulings { Home }
 import ../scenes { Scene }
-import ../standing
-import ./anchors { Gap }
 import ./drops { Drop, Placed, Refusal, is_as_dropped }
-import ./pinning { Frame, pin, pin_again, pin_better }
+import ./menu_choices
+import ./pinning { pin, pin_again, pin_better }
 
 // The author moved one row, so her others should stay where they are. Those that hang from it would
 // go along, so they're cut loose, and then fixed again.
@@ -57,12 +56,8 @@ fn attempt(scene: Scene, drop: Drop, shown: Layout, take loose: List<Text>) -> P
   var draft = copy scene
   for id in loose { draft.mine.item(id).place = scene.mine.item(id).for_menus() }
 
-  // What still stands goes first, so that it decides the item's place when those plugins are on.
-  (kept_inside, kept_beside) = standing.requests_of(drop.id, scene, shown)
-  (new_inside, new_spare) = ways_for(drop, home, scene, shown, loose)
-  leading = kept_inside + new_inside.filter(one => not kept_inside.has(one)) + kept_beside
-  frame = Frame { leading, trailing: new_spare.filter(one => not kept_beside.has(one)) }
-  draft.mine.item(drop.id).place = kept_inside + kept_beside
+  frame = menu_choices.frame_for(drop, home, scene, shown, loose)
+  draft.mine.item(drop.id).place = frame.leading
   if drop.menu is some(menu) {
     pin(edit draft, drop.id, menu, settled(wanted, menu, loose), frame)
   }
@@ -139,46 +134,4 @@ fn followers(id: Str, mine: Plugin) -> List<Text> {
 
     found.push(next.id)
   }
-}
-
-// An item that stays in a plugin's submenu keeps its second home. It also asks for the submenu's
-// own place, unless it has a home with every plugin off.
-fn ways_for(
-  drop: Drop,
-  home: Home,
-  scene: Scene,
-  shown: Layout,
-  loose: [Text],
-) -> (List<Request>, List<Request>) {
-  (inside, spare) = ways_in(home, shown, scene.mine.id, loose + [drop.id])
-  submenu = drop.menu else return (inside, spare)
-  if not standing.stays_in(submenu, drop.id, shown) { return (inside, spare) }
-
-  (homes, places) = standing.second_homes(submenu, drop.id, scene, shown)
-  if layout.merge(scene.editor, [scene.mine]).menu_of(drop.id) is not none {
-    return (inside[..1] + homes, places)
-  }
-
-  (Set.of(inside[..1] + homes + inside).keys(), Set.of(places + spare).keys())
-}
-
-// Returns the requests for a menu, and some spare ones for a place. Another plugin's submenu goes
-// when that plugin is off, so the item also asks to stand where the submenu stood.
-fn ways_in(
-  home: Home,
-  shown: Layout,
-  author: Str,
-  moving: [Text],
-) -> (List<Request>, List<Request>) {
-  var inside = List<Request>(), spare = List<Request>()
-  for index in shown.menus_around(home) {
-    menu = shown.items[index]
-    inside.push(Request { relation: :inside, anchor: menu.id })
-    if menu.is_built_in() or plugin.owner_of(menu.id) == author { break }
-    outer = shown.menu_of(menu.id) else break
-    rows = shown.items_in(shown.homes[index]).filter(row => not moving.has(row.id))
-    spare.extend(Gap { id: menu.id, rows, menu: outer, author }.steady_requests().first_items(1))
-  }
-
-  (inside, spare)
 }

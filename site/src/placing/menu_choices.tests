@@ -1,12 +1,14 @@
 import random
-import ./drags { any_drop_in, dragged, rows_of }
-import ./generators { nest, pick }
-import ./models { every_setup, menu_with, outline }
-import ./placing
-import ./placing/drops { Drop }
-import ./worlds {
+import ../drags { any_drop_in, dragged, rows_of }
+import ../generators { nest, pick }
+import ../models { every_setup, menu_with, outline }
+import ../placing
+import ../plugin { Plugin }
+import ../scenes { Scene }
+import ../worlds {
   asked_by, beside_samples, command, menu, sample_scene, scene_of, survey_of, switched_off,
 }
+import ./drops { Drop }
 
 fn with_samples(requests: Str) -> Scene { beside_samples([command("me.a", requests)]) }
 
@@ -69,17 +71,6 @@ test "a later choice is kept if a loop puts the item there whenever its plugin i
   drop = Drop { id: "me.x", menu: "editor.tools", before: none }
   expect placing.place(switched_off(["a"], scene), drop).mine.items[1].place
     == worlds.place("inside a.menu, inside editor.tools")
-}
-
-test "she's reminded once of each plugin that would take the item, and of no other" {
-  scene = with_samples("inside markdown.menu, inside git.menu, inside git.menu, inside editor.view")
-  expect reminders("me.a", switched_off(["git", "markdown"], scene)) == [
-    "With Markdown on, “a” still goes in Markdown's submenu, Tools › Markdown. "
-      + "To take it out, switch Markdown on and drag it.",
-    "With Git on and Markdown off, “a” still goes in Git's submenu, Tools › Git. "
-      + "To take it out, switch Git on and drag it.",
-  ]
-  expect reminders("me.a", switched_off(["git"], scene)) == []
 }
 
 test "a drag within a plugin's submenu keeps the item's second home, and a drag out of it doesn't" {
