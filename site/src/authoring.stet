@@ -2,9 +2,9 @@
 import ./layout { Layout }
 import ./placing/drops { Drop, Placed }
 import ./placing/landing
+import ./placing/put_back_search
 import ./plugin { Item, Kind, Plugin, Request, owner_of }
 import ./scenes { Scene }
-import ./steadying
 
 // A new item asks for nothing, so it starts in the fallback group.
 pub fn new_item(label: Str, kind: Kind, mine: Plugin) -> Item {
@@ -137,7 +137,7 @@ pub fn without(id: Str, scene: Scene) -> Placed {
 
   left.items.retain(item => item.id != id)
   for edit item in left.items { item.place.retain(request => request.anchor != id) }
-  mine = steadying.in_place(id, scene, left)
+  mine = put_back_search.in_place(id, scene, left)
 
   shown = scene.merged()
   deleted = shown.find(id) else panic("her items are all shown")

@@ -1,8 +1,8 @@
 // Turns a drag into requests.
 import ./placing/drops { Drop, Placed, is_as_dropped }
 import ./placing/landing
+import ./placing/put_back_search
 import ./scenes { Scene }
-import ./steadying
 
 // Lands a drop, and then sees to the other setups.
 pub fn place(start: Scene, drop: Drop) -> Placed {
@@ -12,6 +12,6 @@ pub fn place(start: Scene, drop: Drop) -> Placed {
       == is_as_dropped(drop, start.merged(), Scene { ..start, mine: result.mine }.merged())
   }
 
-  mine = steadying.in_place(drop.id, start, landing.land(start, drop).mine)
+  mine = put_back_search.in_place(drop.id, start, landing.land(start, drop).mine)
   Placed { mine, is_exact: is_as_dropped(drop, start.merged(), Scene { ..start, mine }.merged()) }
 }

@@ -1,14 +1,14 @@
 // Once a drop has landed, this adds the requests that keep her items in order in other setups. It
 // takes one fault at a time, and tries remedies until one works and leaves the screen as it is.
-import ./layout { Asked, Layout }
-import ./placing/menu_choices
-import ./plugin { Plugin, owner_of }
-import ./remedies
+import ../layout { Asked, Layout }
+import ../plugin { Plugin, owner_of }
+import ../rulings { Ruling }
+import ../scenes { Scene }
+import ../tally { Trial }
+import ./menu_choices
+import ./order_rewrites
 import ./rewrites { Rewrite }
-import ./rulings { Ruling }
-import ./scenes { Scene }
 import ./sketch { Order, Outlook, Sketch }
-import ./tally { Trial }
 
 // Faults are mended in this order. A menu is hidden if it's the submenu of a plugin that's off, and
 // the middle four are about such menus.
@@ -334,11 +334,11 @@ fn Keeper.remedies_for(self, fault: Fault, draft: Draft) -> List<Rewrite> {
       former = @earlier.trials[trial].menus
       menus = if former.menu_of(id) == @screen.menu_of(id) { @screen } else { former }
       is_unseen = former.menu_of(id) is some(menu) and @is_hidden(menu)
-      lost = if is_unseen { remedies.restored(id, former, draft.mine) } else { [] }
-      lost + remedies.anchored(draft.mine.item(id), @id, menus)
+      lost = if is_unseen { order_rewrites.restored(id, former, draft.mine) } else { [] }
+      lost + order_rewrites.anchored(draft.mine.item(id), @id, menus)
     }
     :disordered(order) | :upset(order) | :untied(order) => @ties_for(order, draft.mine)
-    :opposed(order) => remedies.parted(order, @id, @screen, @sketch, draft.mine)
+    :opposed(order) => order_rewrites.parted(order, @id, @screen, @sketch, draft.mine)
     :looped(asked) => [rewrites.withdrawing(asked, draft.mine)]
 
     // If its old order can't be had, at least the new one should hold in every setup.
@@ -348,14 +348,14 @@ fn Keeper.remedies_for(self, fault: Fault, draft: Draft) -> List<Rewrite> {
       }) else return []
 
       former = @earlier.trials[at].menus
-      [order.upper, order.lower].flat_map(id => remedies.restored(id, former, draft.mine))
-        + remedies.reseated(order, former, draft.mine)
-        + remedies.tied(order.reversed(), @id, draft.mine)
+      [order.upper, order.lower].flat_map(id => order_rewrites.restored(id, former, draft.mine))
+        + order_rewrites.reseated(order, former, draft.mine)
+        + order_rewrites.tied(order.reversed(), @id, draft.mine)
     }
   }
 }
 
 fn Keeper.ties_for(self, order: Order, mine: Plugin) -> List<Rewrite> {
   ways: List<Order> = if @needed.has(order) { [order] } else { [order, order.reversed()] }
-  ways.flat_map(way => remedies.tied(way, @id, mine))
+  ways.flat_map(way => order_rewrites.tied(way, @id, mine))
 }

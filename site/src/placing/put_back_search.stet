@@ -1,17 +1,17 @@
 // A drop's requests can move rows that she didn't touch, or contradict others, in setups that
 // aren't on screen. This mends that by one nudge at a time.
-import ./keeping { Kept }
-import ./layout { Asked, Layout }
-import ./nudges { Site }
-import ./placing/anchors
-import ./placing/drops
-import ./plugin { Plugin, owner_of }
+import ../layout { Asked, Layout }
+import ../plugin { Plugin, owner_of }
+import ../scenes { Scene }
+import ../shifts { Shift }
+import ../tally { Trial }
+import ./anchors
+import ./drops
+import ./order_search { Kept }
 import ./pruning
+import ./put_back_rewrites { Site }
 import ./rewrites { Rewrite }
-import ./scenes { Scene }
-import ./shifts { Shift }
 import ./sketch { Outlook }
-import ./tally { Trial }
 
 type Steadier {
   // The item that she moved, the scene before that, and her plugin once it has been put in order.
@@ -70,7 +70,7 @@ pub fn in_place(id: Str, start: Scene, landed: Plugin) -> Plugin {
 }
 
 fn steadied(id: Str, start: Scene, landed: Plugin) -> Draft {
-  kept = keeping.in_order(id, start, landed)
+  kept = order_search.in_order(id, start, landed)
   excused = kept.mine.items
     .filter(item => not landed.items.has(item) and item.place.any(one => one.anchor == id))
     .map(item => item.id)

@@ -1,6 +1,6 @@
 // The changes to her requests that the searches try.
-import ./layout { Asked }
-import ./plugin { Item, Plugin, Request }
+import ../layout { Asked }
+import ../plugin { Item, Plugin, Request }
 
 // A rewrite has new versions of one or two of her items.
 pub type Rewrite = List<Item>

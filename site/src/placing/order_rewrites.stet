@@ -1,7 +1,7 @@
 // Suggests rewrites that might keep her items in order, with the gentlest first.
-import ./layout { Layout }
-import ./placing/anchors
-import ./plugin { Item, Plugin, Request, owner_of }
+import ../layout { Layout }
+import ../plugin { Item, Plugin, Request, owner_of }
+import ./anchors
 import ./rewrites { Rewrite, singly, with_first, with_last, without }
 import ./sketch { Order, Sketch, is_fixture }
 

@@ -1,7 +1,7 @@
 // Suggests small rewrites that might put a row back where it was in one setup.
-import ./layout { Layout }
-import ./placing/anchors { nearest }
-import ./plugin { Item, Plugin, Request, owner_of }
+import ../layout { Layout }
+import ../plugin { Item, Plugin, Request, owner_of }
+import ./anchors { nearest }
 import ./rewrites { Rewrite, singly, with_first, with_last, without }
 import ./sketch { is_fixture }
 

@@ -1,15 +1,15 @@
 import random
-import ./authoring
-import ./drags { any_drop_in, dragged, rows_of }
-import ./generators { crowd, nest, pick, tangle }
-import ./models { every_setup, moved_rows, outline }
-import ./placing
-import ./placing/drops { Drop }
-import ./placing/landing
-import ./samples
-import ./worlds {
+import ../authoring
+import ../drags { any_drop_in, dragged, rows_of }
+import ../generators { crowd, nest, pick, tangle }
+import ../models { every_setup, moved_rows, outline }
+import ../placing
+import ../samples
+import ../worlds {
   beside_samples, command, is_green, plugin_of, sample_scene, survey_of, switched_off,
 }
+import ./drops { Drop }
+import ./landing
 
 fn moves_no_other(id: Str, start: Scene, changed: Scene) -> Bool {
   every_setup(start).all(setup => moved_rows(id, setup, changed.mine).is_empty())
@@ -142,7 +142,7 @@ test "whatever plugins ask, putting rows back leaves the drop alone, and brings 
   had = troubles_of(start)
   for item in start.mine.items {
     landed = landing.land(start, any_drop_in("editor.file", item.id, start, edit generator)).mine
-    kept = Scene { ..start, mine: keeping.in_order(item.id, start, landed).mine }
+    kept = Scene { ..start, mine: order_search.in_order(item.id, start, landed).mine }
     steady = Scene { ..start, mine: steadied(item.id, start, landed).mine }
     expect drops.drop_in_place(item.id, steady.merged())
       == drops.drop_in_place(item.id, kept.merged())

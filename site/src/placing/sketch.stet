@@ -1,11 +1,11 @@
 // A drop can't wait for every setup of large plugins. So it tries a sketch, which has just the
 // menus that it touches, and just the rows there that could move her items.
-import ./layout { Layout }
-import ./plugin { Item, Plugin, Request, owner_of }
-import ./scenes { Scene }
-import ./setups
-import ./swaps
-import ./tally { Trial }
+import ../layout { Layout }
+import ../plugin { Item, Plugin, Request, owner_of }
+import ../scenes { Scene }
+import ../setups
+import ../swaps
+import ../tally { Trial }
 
 // A merge's work goes by the square of its items. In Chromium these take some 7 ms and 0.7 s.
 const work_per_try = 100_000

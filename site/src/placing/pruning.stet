@@ -1,9 +1,9 @@
 // Takes out a drop's requests that name another plugin's row to no purpose, and are a problem too.
-import ./layout { Asked, Layout }
-import ./plugin { Plugin, editor_id, owner_of }
+import ../layout { Asked, Layout }
+import ../plugin { Plugin, editor_id, owner_of }
+import ../scenes { Scene }
+import ../tally { Trial }
 import ./rewrites
-import ./scenes { Scene }
-import ./tally { Trial }
 
 // `trials` are of her plugin as it is after she has moved or deleted the item with this id.
 pub fn without_needless(

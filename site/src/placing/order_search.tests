@@ -1,14 +1,14 @@
 import random
-import ./authoring
-import ./drags { any_drop_in, dragged, drops_in, rows_of }
-import ./generators { crowd, nest, pick, tangle }
-import ./models { Outline, every_setup, menu_with, outline }
-import ./placing
-import ./placing/landing
-import ./reminders
-import ./worlds {
+import ../authoring
+import ../drags { any_drop_in, dragged, drops_in, rows_of }
+import ../generators { crowd, nest, pick, tangle }
+import ../models { Outline, every_setup, menu_with, outline }
+import ../placing
+import ../reminders
+import ../worlds {
   asked_by, beside_samples, command, is_green, large_plugins, survey_of, switched_off,
 }
+import ./landing
 
 fn with_commands(names: [Str]) -> Scene { beside_samples(names.map(name => command("me.{name}"))) }
 
