@@ -1,10 +1,5 @@
-// Adds items to the author's plugin, renames them, and takes them out.
-import ./layout { Layout }
-import ./placing/drops { Drop, Placed }
-import ./placing/landing
-import ./placing/put_back_search
+// Adds items to the author's plugin, and renames them.
 import ./plugin { Item, Kind, Plugin, Request, owner_of }
-import ./scenes { Scene }
 
 // A new item asks for nothing, so it starts in the fallback group.
 pub fn new_item(label: Str, kind: Kind, mine: Plugin) -> Item {
@@ -124,35 +119,4 @@ fn slug(label: Str) -> Text {
   }
 
   if spaced.is_blank() { "item" } else { spaced.words().list().join("-") }
-}
-
-// The item is first dropped in the fallback group, so that those that hung from it stay in place.
-// It's exact if only the rows that were inside it have moved.
-pub fn without(id: Str, scene: Scene) -> Placed {
-  require scene.mine.items.any(item => item.id == id)
-
-  var left = (landing.land(scene, Drop { id, menu: none, before: none }).mine) catch _ {
-    scene.mine
-  }
-
-  left.items.retain(item => item.id != id)
-  for edit item in left.items { item.place.retain(request => request.anchor != id) }
-  mine = put_back_search.in_place(id, scene, left)
-
-  shown = scene.merged()
-  deleted = shown.find(id) else panic("her items are all shown")
-  going = shown.ids_in(:menu(deleted)) + [Text(id)]
-  rebuilt = Scene { ..scene, mine }.merged()
-  Placed { mine, is_exact: places_of_all_but(going, rebuilt) == places_of_all_but(going, shown) }
-}
-
-// Gives each of the other rows its menu, if it has one, and its position among them there.
-fn places_of_all_but(going: [Text], menus: Layout) -> Map<Text, (Text?, Int)> {
-  var places = Map<Text, (Text?, Int)>()
-  for home in Set.of(menus.homes) {
-    name: Text? = if home is :menu(menu) { menus.items[menu].id } else { none }
-    for at, id in menus.ids_in(home).filter(row => not going.has(row)) { places[id] = (name, at) }
-  }
-
-  places
 }

@@ -2,7 +2,6 @@
 // swaps, if that does no harm.
 import ./placing
 import ./placing/drops
-import ./placing/order_search
 import ./plugin { Item, Plugin }
 import ./scenes { Scene }
 import ./survey { Survey }
@@ -122,9 +121,7 @@ fn Search.follow(edit self, plan: Plan) -> Step {
   } else {
     // The search for order stops early among many items, so it's taken up again while it helps.
     may_tie = plan.ends_swaps and @steps < plan.to_drop.size + @draft.items.size
-    if may_tie {
-      @draft = order_search.in_order(@id, drafted, drafted.mine).mine
-    }
+    if may_tie { @draft = placing.hold_order(@id, drafted) }
 
     if @draft == drafted.mine {
       mending = if plan.ends_swaps { some(@id) } else { none }

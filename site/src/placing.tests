@@ -9,7 +9,8 @@ import ./reminders
 import ./setups
 import ./survey
 import ./worlds {
-  command, editor, menu, plugins_of, sample_scene, scene_of, survey_of, switched_off, written,
+  command, editor, menu, plugin_of, plugins_of, sample_scene, scene_of, survey_of, switched_off,
+  written,
 }
 
 // Returns the requests of each of her items, once me.x has been dragged.
@@ -458,5 +459,65 @@ test "a drop's requests for a place are no problem while the item is in a submen
         expect menu_with(item.id, outline(menus)) != "a.menu"
       }
     }
+  }
+}
+
+test "deleting a submenu frees what was in it, and leaves its neighbor in place" {
+  mine = plugin_of([
+    menu("me.menu", "inside editor.file, after editor.open"),
+    command("me.child", "inside me.menu"),
+    command("me.next", "inside editor.file, after me.menu"),
+  ])
+  expect delete("me.menu", Scene { editor: editor(), on: [], mine }).mine.items
+    == [command("me.child"), command("me.next", "inside editor.file, after editor.open")]
+}
+
+test "deleting an item moves only what was inside it" (seed: u64) { delete_each(seed) }
+
+// In both of these tangles, deleting me.one rewrites others of hers to hold them on screen. That
+// contradicts an older request of me.submenu's where a plugin is off: Zed in the first, and A in
+// the second. Rows once moved on screen to end the contradiction.
+test "a deletion moves no row on screen, even if holding one is contradicted in another setup" {
+  delete_each(each<u64>(14525443108716631667, 12513847839562264635))
+}
+
+fn delete_each(seed: u64) {
+  scene = unnamed(tangle(seed))
+  if not leaves_others_alone(scene) { return }
+  shown = outline(scene.merged())
+  for item in scene.mine.items {
+    mine = delete(item.id, scene).mine
+    expect mine.items.map(one => one.id)
+      == scene.mine.items.map(one => one.id).filter(id => id != item.id)
+    expect not mine.items.any(one => one.place.any(request => request.anchor == item.id))
+
+    freed = shown.get(item.id) else []
+    for name, rows in in_menus(outline(Scene { ..scene, mine }.merged())) {
+      stayed = shown[name].filter(id => id != item.id)
+
+      // An item that moves on to its next choice of menu wakes the spare requests that it has
+      // there, and those that name it, which may reorder that menu.
+      if rows.any(id => freed.has(id)) {
+        expect rows.filter(id => not freed.has(id)).sorted() == stayed.sorted()
+      } else {
+        expect rows == stayed
+      }
+    }
+  }
+}
+
+test "in any tangle, she's warned just when a deletion moves a row that wasn't inside it" (
+  seed: u64,
+) {
+  scene = tangle(seed)
+  shown = outline(scene.merged())
+  for item in scene.mine.items {
+    left = delete(item.id, scene)
+    expected_to_go = (shown.get(item.id) else []) + [item.id]
+    rebuilt = outline(Scene { ..scene, mine: left.mine }.merged())
+    expect left.is_exact == rebuilt.all((name, rows) => {
+      rows.filter(id => not expected_to_go.has(id))
+        == shown[name].filter(id => not expected_to_go.has(id))
+    })
   }
 }

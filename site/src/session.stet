@@ -176,7 +176,7 @@ pub fn rename_item(id: Str, typed: Str) {
 }
 
 pub fn delete_item(id: Str) {
-  left = authoring.without(id, @scene)
+  left = placing.delete(id, @scene)
   lookout.check(shifts.Search(id, @scene, left.mine))
   @last_placed = (id, left.mine, reminders.reorderings(@scene, left.mine))
   document.set_mine(left.mine)

@@ -1,7 +1,7 @@
 import random
-import ./authoring
 import ./generators { crowd, nest, pick, tangle }
 import ./models { every_setup, moved_rows }
+import ./placing
 import ./worlds { command, scene_of, switched_off }
 
 fn first_moved(take search: Search) -> (Item, List<Plugin>)? {
@@ -39,7 +39,7 @@ test "she's told of the row that went along, and not of one that it passed" {
     command("b.tail", "inside editor.file, after me.lead"),
     command("c.idle", "inside editor.tools"),
   ])
-  mine = authoring.without("me.lead", start).mine
+  mine = placing.delete("me.lead", start).mine
   messages = [["a", "b", "c"].list(), ["c"], []].map(off => {
     search = Search("me.lead", switched_off(off.map(id => Text(id)), start), mine)
     (row, on) = first_moved(search) else panic("it has lost its anchor")

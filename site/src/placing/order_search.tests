@@ -1,5 +1,4 @@
 import random
-import ../authoring
 import ../drags { any_drop_in, dragged, drops_in, rows_of }
 import ../generators { crowd, nest, pick, tangle }
 import ../models { Outline, every_setup, menu_with, outline }
@@ -8,7 +7,10 @@ import ../reminders
 import ../worlds {
   asked_by, beside_samples, command, is_green, large_plugins, survey_of, switched_off,
 }
+import ./aims { Aims }
+import ./change { Change }
 import ./landing
+import ../scenes { Scene }
 
 fn with_commands(names: [Str]) -> Scene { beside_samples(names.map(name => command("me.{name}"))) }
 
@@ -79,7 +81,7 @@ test "a drop still lands when her own requests rule out its order, and the swap 
 test "those left behind keep their order when the one between them goes" {
   var scene = three_in_view()
   if each(true, false) {
-    scene.mine = authoring.without("me.b", scene).mine
+    scene.mine = placing.delete("me.b", scene).mine
   } else {
     scene = dragged(scene, "me.b", :end_of("editor.file"))
   }
@@ -104,7 +106,7 @@ test "an item in a plugin's submenu gets another anchor where it falls back to" 
   scene = dragged(scene, "me.a", :above("git.menu"))
   scene = dragged(scene, "me.b", :above("git.push"))
   expect asked_by("me.b", scene).ends_with("after me.a")
-  scene.mine = authoring.without("me.a", scene).mine
+  scene.mine = placing.delete("me.a", scene).mine
   expect asked_by("me.b", scene).ends_with("before editor.spelling") and is_green(scene)
 }
 
@@ -167,7 +169,7 @@ test "an item gets another anchor even if it and the one that left named only ea
 fn any_change(edit scene: Scene, into: [Text], edit generator: random.Rng) {
   id = copy pick(edit generator, scene.mine.items).id
   if scene.mine.items.size > 3 and generator.below(10) == 0 {
-    scene.mine = authoring.without(id, scene).mine
+    scene.mine = placing.delete(id, scene).mine
     return
   }
 
@@ -306,7 +308,8 @@ test "whatever plugins ask, keeping order moves no row, refuses nothing, and nam
   for item in start.mine.items {
     drop = any_drop_in("editor.file", item.id, start, edit generator)
     landed = Scene { ..start, mine: landing.land(start, drop).mine }
-    kept = Scene { ..start, mine: in_order(item.id, start, landed.mine).mine }
+    change = Change(item.id, start, landed.mine)
+    kept = Scene { ..start, mine: in_order(change, Aims(change)).mine }
     expect outline(kept.merged()) == outline(landed.merged())
 
     had = other_problems(landed)

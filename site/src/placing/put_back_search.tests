@@ -1,15 +1,17 @@
 import random
-import ../authoring
 import ../drags { any_drop_in, dragged, rows_of }
 import ../generators { crowd, nest, pick, tangle }
 import ../models { every_setup, moved_rows, outline }
 import ../placing
+import ../plugin { Plugin }
 import ../samples
+import ../scenes { Scene }
 import ../worlds {
   beside_samples, command, is_green, plugin_of, sample_scene, survey_of, switched_off,
 }
 import ./drops { Drop }
 import ./landing
+import ./order_search
 
 fn moves_no_other(id: Str, start: Scene, changed: Scene) -> Bool {
   every_setup(start).all(setup => moved_rows(id, setup, changed.mine).is_empty())
@@ -52,7 +54,7 @@ test "those left behind aren't tied if they have the opposite order in another m
   placed = if each(true, false) {
     placing.place(start, Drop { id: "w.x", menu: "editor.tools", before: "editor.spelling" })
   } else {
-    authoring.without("w.x", start)
+    placing.delete("w.x", start)
   }
 
   scene = Scene { ..start, mine: placed.mine }
@@ -94,7 +96,7 @@ fn orders_without(id: Str, all_on: Scene) -> Set<(Text, Text, Text)> {
 
 fn changed(id: Text, into: [Text], scene: Scene, edit generator: random.Rng) -> Plugin {
   if scene.mine.items.size > 2 and generator.below(12) == 0 {
-    return authoring.without(id, scene).mine
+    return placing.delete(id, scene).mine
   }
 
   shown = outline(scene.merged())
@@ -142,8 +144,10 @@ test "whatever plugins ask, putting rows back leaves the drop alone, and brings 
   had = troubles_of(start)
   for item in start.mine.items {
     landed = landing.land(start, any_drop_in("editor.file", item.id, start, edit generator)).mine
-    kept = Scene { ..start, mine: order_search.in_order(item.id, start, landed).mine }
-    steady = Scene { ..start, mine: steadied(item.id, start, landed).mine }
+    change = Change(item.id, start, landed)
+    ordered = order_search.in_order(change, Aims(change))
+    kept = Scene { ..start, mine: ordered.mine }
+    steady = Scene { ..start, mine: put_back(change, Aims(change), ordered).mine }
     expect drops.drop_in_place(item.id, steady.merged())
       == drops.drop_in_place(item.id, kept.merged())
 
