@@ -60,6 +60,10 @@ fn trail_to(id: Str, screen: Layout) -> List<Size> {
   screen.menus_around(screen.homes[index]).reversed() + [index]
 }
 
+pub fn Change.lines_apart(self, order: Order) -> Int {
+  (@lines[order.upper] - @lines[order.lower]).abs()
+}
+
 // A plugin's submenu and its rows are hidden while it's off.
 pub fn Change.is_hidden(self, id: Str) -> Bool { @start.off.any(one => one.id == owner_of(id)) }
 

@@ -17,7 +17,7 @@ pub fn Site.new(row: Text, former: Layout, menus: Layout) -> Site {
 }
 
 // The moved item gives way first. `start` is her plugin before she moved it.
-pub fn Site.nudges(
+pub fn Site.suggestions(
   self,
   moved: Text,
   screen: Layout,

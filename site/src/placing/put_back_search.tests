@@ -146,12 +146,12 @@ test "whatever plugins ask, putting rows back leaves the drop alone, and brings 
     landed = landing.land(start, any_drop_in("editor.file", item.id, start, edit generator)).mine
     change = Change(item.id, start, landed)
     ordered = order_search.in_order(change, Aims(change))
-    kept = Scene { ..start, mine: ordered.mine }
-    steady = Scene { ..start, mine: put_back(change, Aims(change), ordered).mine }
-    expect drops.drop_in_place(item.id, steady.merged())
-      == drops.drop_in_place(item.id, kept.merged())
+    in_order = Scene { ..start, mine: ordered.mine }
+    restored = Scene { ..start, mine: put_back(change, Aims(change), ordered).mine }
+    expect drops.drop_in_place(item.id, restored.merged())
+      == drops.drop_in_place(item.id, in_order.merged())
 
-    known = had + troubles_of(kept)
-    expect troubles_of(steady).filter(trouble => not known.has(trouble)) == []
+    known = had + troubles_of(in_order)
+    expect troubles_of(restored).filter(trouble => not known.has(trouble)) == []
   }
 }

@@ -12,7 +12,7 @@ const work_per_try = 100_000
 const work_per_drop = 10_000_000
 
 // Some rows can't be put back, so the search for that often uses all that it has.
-const work_for_nudges = 1_000_000
+const work_for_putting_back = 1_000_000
 
 // `chosen` has the setups of `others` that are tried, with the heaviest first, and `shown` is
 // the one on screen.
@@ -40,9 +40,9 @@ pub fn Sketch.tries_allowed(self) -> Int {
   max(12, work_per_drop / (@chosen.size * @ids.size * @ids.size))
 }
 
-// However large the sketch is, the simplest nudges are tried.
+// However large the sketch is, the simplest rewrites are tried.
 pub fn Sketch.merges_allowed(self) -> Int {
-  max(12 + 2 * @chosen.size, work_for_nudges / (@ids.size * @ids.size))
+  max(12 + 2 * @chosen.size, work_for_putting_back / (@ids.size * @ids.size))
 }
 
 pub fn Sketch.has(self, id: Str) -> Bool { @ids.has(id) }
