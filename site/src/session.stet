@@ -8,7 +8,7 @@ import ./document
 import ./lookout
 import ./offers { Offer }
 import ./placing
-import ./placing/drops { Drop, Refusal }
+import ./placing/drops { Drop, Placed, Refusal }
 import ./plugin { Item, Kind, Plugin, Request, owner_of }
 import ./reminders
 import ./reports { listed, quoted }
@@ -112,37 +112,54 @@ pub fn drop(dropped: Drop) {
     return toasts.show(excuse(refusal), kind: :warning)
   }
 
-  lookout.check(shifts.Search(dropped.id, @scene, placed.mine))
-  keep_placement(dropped.id, placed.mine)
-  if not placed.is_exact {
-    toasts.show("Other requests depend on that item, so the menus differ from your drop.")
-  }
+  if_inexact = "Other requests depend on that item, so the menus differ from your drop."
+  check_and_save(dropped.id, placed, if_inexact)
+  select(dropped.id)
 }
 
+pub fn delete_item(id: Str) {
+  if_inexact = "Other requests depended on that item, so other rows have moved."
+  check_and_save(id, placing.delete(id, @scene), if_inexact)
+}
+
+// An offer isn't checked for rows that have moved. It moves none on screen, and moving her items in
+// other setups is what it's for.
 pub fn take_offer(id: Str, offer: Offer) {
   if offer.scene != @scene { panic("an offer is withdrawn as soon as anything changes") }
-  keep_placement(id, offer.mine())
-}
-
-fn keep_placement(id: Str, changed: Plugin) {
-  @last_placed = (id, changed, reminders.reorderings(@scene, changed))
-  document.set_mine(changed)
+  save_placement(id, offer.mine())
   select(id)
 }
 
-// The item that she last placed or deleted, her plugin as that left it, and what that reordered
-// unseen.
-var last_placed: (Text, Plugin, List<Text>)? = none
+// A drag or a deletion should move no other row. She's told at once if it has on screen, and the
+// lookout goes on to try every setup.
+fn check_and_save(id: Str, placed: Placed, if_inexact: Str) {
+  lookout.check(shifts.Search(id, @scene, placed.mine))
+  save_placement(id, placed.mine)
+  if not placed.is_exact { toasts.show(if_inexact) }
+}
+
+// A drag, a deletion and an offer are all saved here, and `remind` then follows them up.
+fn save_placement(id: Str, changed: Plugin) {
+  reorderings = reminders.reorderings(@scene, changed)
+  @last_placement = Placement { id, mine: changed, reorderings }
+  document.set_mine(changed)
+}
+
+// The item that she placed or deleted, her plugin as that left it, and what that reordered unseen.
+data Placement { id: Text, mine: Plugin, reorderings: List<Text> }
+
+var last_placement: Placement? = none
 
 // Her next change may make the reminder untrue. A toast with a button goes when its task is
 // stopped.
 task remind {
-  restart on @last_placed, @mine
+  restart on @last_placement, @mine
 
-  (id, placed, reorderings) = @last_placed else return
-  if placed != @mine { return }
-  is_deleted = placed.find(id) is none
-  told = if is_deleted { reorderings } else { reorderings + reminders.kept_homes(id, @scene) }
+  last = @last_placement else return
+  if last.mine != @mine { return }
+  var told = copy last.reorderings
+  is_deleted = @mine.find(last.id) is none
+  if not is_deleted { told += reminders.kept_homes(last.id, @scene) }
   if not told.is_empty() { _ = await toasts.show_with_button(told.join(" "), "OK") }
 }
 
@@ -172,16 +189,6 @@ pub fn rename_item(id: Str, typed: Str) {
       "{quoted(item)} has no {letter}, so it has lost its keyboard letter.",
       duration: 10s,
     )
-  }
-}
-
-pub fn delete_item(id: Str) {
-  left = placing.delete(id, @scene)
-  lookout.check(shifts.Search(id, @scene, left.mine))
-  @last_placed = (id, left.mine, reminders.reorderings(@scene, left.mine))
-  document.set_mine(left.mine)
-  if not left.is_exact {
-    toasts.show("Other requests depended on that item, so other rows have moved.")
   }
 }
 
