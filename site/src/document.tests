@@ -98,7 +98,7 @@ test "she's told when her saved work is cut off, and can copy it" {
   tab.store(:local, "workspace", half)
   tab.reload()
   expect menu(tab, "More Commands") == "Word Count" and tab.has_text(css("body"), unread_notice)
-  expect copied_saved_work(tab) == half
+  expect copied_saved_work(tab) == half and tab.is_visible("The saved text is copied.")
 }
 
 test "however saved work is damaged, its exact text is on offer until she reloads with new work" {

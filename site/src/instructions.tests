@@ -9,6 +9,7 @@ test "the instructions that are shown and copied follow a drag" {
   drag_above(tab, "wordsmith.count", "editor.print")
   expect copied_place(tab, "wordsmith.count") == "inside editor.file, after editor.export"
   expect tab.has_text(role(:tabpanel), `"after editor.export"`)
+  expect tab.is_visible("The instructions are copied.")
 }
 
 test "a command in a plugin's submenu takes that submenu's place when the plugin is off" {

@@ -1,5 +1,6 @@
 // Tells her if a drag or a deletion has moved another row, in any setup.
 import widgets/toasts
+import ./pacing { Pace }
 import ./session
 import ./shifts { Search }
 import ./surveyor
@@ -9,16 +10,15 @@ pub action check(search: Search) {
   queue if running
 
   // The drop is drawn first, and then the grid. What runs in the next frame would still hold it up.
-  _ = await Window.next_frame()
-  var rest = copy search, items = surveyor.items_between_frames
+  var pace = Pace {}
+  for _ in 0..2 { await pace.wait_a_frame() }
+
+  var rest = copy search
   loop {
-    while items >= surveyor.items_between_frames or surveyor.is_busy {
-      items = 0
-      _ = await Window.next_frame()
-    }
+    while surveyor.is_busy { await pace.wait_a_frame() }
 
     match rest.try_next() else return {
-      :working(count) => items += count
+      :working(items) => await pace.count(items)
       :moved(row, on) => return tell(rest.message(row, on), on.map(one => one.id))
     }
   }

@@ -2,6 +2,7 @@
 import unicode
 import widgets/combobox { Combobox }
 import ./offers { Offer, Search }
+import ./pacing { Pace }
 import ./parts { Dot }
 import ./plugin { Item, Relation, Request }
 import ./reports { owner_name, quoted }
@@ -16,26 +17,20 @@ pub view Advice(item: Item) {
   live is_wanted =
     not surveyor.is_busy and (@is_failing or not surveyor.surveyed.swaps_of(item.id).is_empty())
 
-  // Like the survey, this can take seconds, so it stops now and then.
   task look_for_offer {
     restart on session.scene, surveyor.surveyed.tally, @is_wanted
 
     @found = none
     if not @is_wanted { return }
-    var search = Search(item.id, session.scene, surveyor.surveyed), items = 0
+    var search = Search(item.id, session.scene, surveyor.surveyed), pace = Pace {}
     while search.try_next() is some(step) {
       match step {
-        :working(count) => items += count
+        :working(items) => await pace.count(items)
         :harmful | :unhelpful => continue
         :ready(offer) => {
           @found = offer
           return
         }
-      }
-
-      if items > surveyor.items_between_frames {
-        items = 0
-        _ = await Window.next_frame()
       }
     }
   }

@@ -1,11 +1,8 @@
-// Keeps the survey up to date. Large plugins can take seconds, so it stops now and then to let the
-// page draw and answer.
+// Keeps the survey up to date.
+import ./pacing { Pace }
 import ./samples
 import ./session
 import ./survey { Survey }
-
-// This is enough for the samples to be surveyed without a stop.
-pub const items_between_frames = 4000
 
 var latest = Survey(samples.editor, [], samples.wordsmith)
 var latest_ids: List<Text> = []
@@ -35,14 +32,8 @@ task keep_up {
   @last_labels = labels
 
   @is_busy = true
-  var next = copy @blank, items = 0
-  while next.try_next() is some(count) {
-    items += count
-    if items > items_between_frames {
-      items = 0
-      _ = await Window.next_frame()
-    }
-  }
+  var next = copy @blank, pace = Pace {}
+  while next.try_next() is some(items) { await pace.count(items) }
 
   (@latest, @latest_ids, @is_busy) = (next, @ids, false)
 }

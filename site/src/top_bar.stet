@@ -1,6 +1,6 @@
 import icons { Icon }
 import widgets/dialog
-import widgets/toasts
+import ./copying
 import ./document
 import ./manifest
 import ./session
@@ -9,14 +9,7 @@ action copy_instructions() {
   skip if running
 
   session.open(:instructions)
-  if await Clipboard.write(manifest.write(session.mine)) {
-    toasts.show("The instructions are copied.", kind: :success)
-  } else {
-    toasts.show(
-      "This browser wouldn't copy them. Select the text and copy it yourself.",
-      kind: :error,
-    )
-  }
+  await copying.copy_text(manifest.write(session.mine), "The instructions are copied.", "them")
 }
 
 pub view TopBar() {

@@ -1,19 +1,12 @@
 // Says so when the samples have taken the place of saved work that can't be read.
 import extra/code_view
-import widgets/toasts
+import ./copying
 import ./document
 
 action copy_saved(text: Text) {
   skip if running
 
-  if await Clipboard.write(text) {
-    toasts.show("The saved text is copied.", kind: :success)
-  } else {
-    toasts.show(
-      "This browser wouldn't copy it. Select the text and copy it yourself.",
-      kind: :error,
-    )
-  }
+  await copying.copy_text(text, "The saved text is copied.", "it")
 }
 
 pub view Unread() {
