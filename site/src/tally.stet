@@ -11,8 +11,13 @@ import ./swaps { Pair, Spots, is_above }
 // The menus of one setup, and the problems there that involve her plugin, apart from swaps.
 pub data Trial { menus: Layout, problems: List<Finding> }
 
-pub fn Trial.refusals(self) -> List<Ruling> {
-  @problems.filter_map(problem => if problem is :refused(ruling) { some(ruling) } else { none })
+pub fn Trial.refusals(self) -> List<read Ruling> {
+  var refused = List<read Ruling>()
+  for problem in @problems {
+    if problem is :refused(ruling) { refused.push(ruling) }
+  }
+
+  refused
 }
 
 // Returns each refused request, and after it the rest of its loop.

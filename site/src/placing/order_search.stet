@@ -87,7 +87,7 @@ fn OrderSearch.diagnosed(self, mine: Plugin, outlook: Frozen<Outlook>) -> Diagno
     + untied.map(order => Fault.untied(order))
 
   problems = outlook.trials.map(trial => trial.problems.size - @hidden_refusals(trial).size)
-  hidden_refusals = outlook.trials.sum(trial => @hidden_refusals(trial).size)
+  hidden_refusals = outlook.trials.sum(trial => trial.problems.size) - problems.sum()
   hidden_problems = hidden_refusals + hidden_disordered.count(order => outlook.orders.has(order))
   harm = Harm {
     disordered: disordered.size,
@@ -159,7 +159,7 @@ fn OrderSearch.looped_in(self, outlook: Outlook) -> List<Fault> {
   looped.keys().sorted_by(asked => asked.asker != @change.id).map(asked => Fault.looped(asked))
 }
 
-fn OrderSearch.hidden_refusals(self, trial: Trial) -> List<Ruling> {
+fn OrderSearch.hidden_refusals(self, trial: Trial) -> List<read Ruling> {
   trial.refusals().filter(ruling => {
     menu = trial.menus.menu_of(trial.menus.items[ruling.ask.asker].id) else return false
     not ruling.ask.request.is_for_menu() and @change.is_hidden(menu)
