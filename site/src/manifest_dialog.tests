@@ -131,3 +131,27 @@ test "in every dialog, the keys reach each button, and Escape never loses what's
   tab.press("escape")
   expect tab.count(css("dialog")) == Int(is_changed)
 }
+
+const readme_manifest = """
+  \{
+    "id": "tidy",
+    "name": "Tidy",
+    "items": [
+      \{ "id": "tidy.menu", "label": "Whitespace", "letter": "W", "kind": "menu",
+        "place": ["inside editor.edit", "after editor.paste"] },
+      \{ "id": "tidy.trim", "label": "Trim Spaces", "letter": "T",
+        "place": ["inside tidy.menu"] }
+    ]
+  }
+  """
+
+test "README.md's manifest loads as hers, or as another plugin" {
+  set_time_limit(120s)
+  tab = open_page()
+  tab.click(role(:tab, "Instructions"))
+  is_hers = each(true, false)
+  tab.click(if is_hers { "Edit, or paste your own" } else { "Add a plugin" })
+  load(tab, readme_manifest)
+  expect menu(tab, "Edit › Whitespace") == "Trim Spaces"
+  expect tab.texts(css(".score strong")) == [if is_hers { "64 of 64" } else { "0 of 128" }]
+}

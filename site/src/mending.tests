@@ -5,11 +5,13 @@ import ./worlds { command, plugin_of }
 
 with test_tabs
 
+// README.md takes a newcomer through these steps.
 test "the sample plugin can be made trouble-free in every setup" {
   set_time_limit(120s)
   tab = open_page()
   drag_above(tab, "wordsmith.count", "editor.spelling")
   expect tab.texts(css(".score strong")) == ["4 of 64"]
+  expect copied_place(tab, "wordsmith.count") == "inside editor.tools, before editor.spelling"
 
   menus = tab.texts(css(".item"))
   for (name, score) in [("synonym", 8), ("quotes", 16), ("footnote", 32)] {
