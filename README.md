@@ -221,7 +221,7 @@ is its *anchor*. An item's id begins with its plugin's, and its keyboard letter 
   four commands in crowded menus and plugins often off, about one drag in 4,000 left two rows reversed or a
   request contradicted.
 - "Use these" may trade one problem for another. It may also move an item in a setup that isn't on screen,
-  even one that you dropped there, and it doesn't say so.
+  and it doesn't say so.
 
 ## How the rules are checked
 
